@@ -1,0 +1,22 @@
+// The pages for machines.
+import markup { Html }
+import server/http { Request, Response, SignedIn }
+import server/verbs { Verbs }
+import ./layout
+import ./state { database }
+
+pub fn add_routes(edit router: http.Router<Text>) { router.read("GET /", list) }
+
+fn list(_: SignedIn<Text>, request: Request) -> Response {
+  database.read(request, state => {
+    var items = List<Html>()
+    for machine in state.machines.all().values() { items.push("<li>{machine.name}</li>") }
+    content: Html = if items.is_empty() {
+      "<p>There are no machines yet.</p>"
+    } else {
+      "<ul>{items}</ul>"
+    }
+
+    layout.respond("Machines", content)
+  })
+}

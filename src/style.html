@@ -1,0 +1,17 @@
+<style>
+  body { margin: 0; font: 17px/1.5 system-ui, sans-serif; color: #1b2430; background: #f4f6f8; }
+  header { display: flex; flex-wrap: wrap; gap: .5rem 1.25rem; align-items: center; padding: .75rem 1.5rem; color: #fff; background: #1b2430; }
+  header a { color: #fff; }
+  header form { margin-left: auto; }
+  .brand { font-weight: 700; text-decoration: none; }
+  main { max-width: 60rem; margin: 0 auto; padding: 0 1.5rem 3rem; overflow-wrap: anywhere; }
+  a { color: #0b57b8; }
+  table { border-collapse: collapse; margin: .75rem 0; background: #fff; }
+  th, td { padding: .4rem .9rem; border: 1px solid #cfd6de; text-align: left; overflow-wrap: normal; }
+  thead th { background: #e6ebf0; }
+  label { display: block; margin: .75rem 0; }
+  label input { display: block; width: min(24rem, 90%); }
+  input, select, button { padding: .4rem .7rem; font: inherit; }
+  button { border: 0; border-radius: 4px; color: #fff; background: #0b57b8; cursor: pointer; }
+  button.quiet { color: #1b2430; background: #dbe1e8; }
+</style>
