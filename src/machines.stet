@@ -2,12 +2,14 @@
 import markup { Html }
 import server/http { Request, Response, SignedIn }
 import server/verbs { Verbs }
+import ./access
 import ./layout
 import ./state { database }
 
 pub fn add_routes(edit router: http.Router<Text>) { router.read("GET /", list) }
 
-fn list(_: SignedIn<Text>, request: Request) -> Response {
+fn list(caller: SignedIn<Text>, request: Request) -> Response {
+  viewer = access.viewer(caller)
   database.read(request, state => {
     var items = List<Html>()
     for machine in state.machines.all().values() { items.push("<li>{machine.name}</li>") }
@@ -17,6 +19,6 @@ fn list(_: SignedIn<Text>, request: Request) -> Response {
       "<ul>{items}</ul>"
     }
 
-    layout.respond("Machines", content)
+    layout.member_page(viewer, "Machines", content)
   })
 }

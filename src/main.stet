@@ -2,6 +2,7 @@
 // approves them. NOTES.md lists the rules that must always hold.
 
 import cores
+import error
 import settings
 import system
 import server/auth
@@ -10,6 +11,7 @@ import server/http
 import server/members
 import server/saved_state
 import ./accounts
+import ./layout
 import ./machines
 import ./state { database }
 
@@ -21,6 +23,25 @@ fn add_routes(edit router: http.Router<Text>) {
 
 fn sign_in(request: http.SignInRequest) -> auth.SignIn<Text> {
   members.identify_caller(request, database.members())
+}
+
+fn error_page(request: http.Request, failure: error.Error) -> http.Response {
+  if failure.status == 401 {
+    return accounts.login_page(
+      401,
+      destination: if request.method == "GET" { request.path } else { "/" },
+    )
+  }
+
+  title = if failure.status == 404 { "Not found" } else { "That didn't work" }
+  layout.public_page(
+    title,
+    """
+      {layout.alert(failure.public_message())}
+      <p>Go back to try again, or go to <a href="/">the machines</a>.</p>
+      """,
+    failure.status,
+  )
 }
 
 // HOSTS lists the names that the server answers to, and DATA is the folder for its data.
@@ -36,19 +57,12 @@ fn main() {
 
   // Check the settings first, since opening the data may upgrade it, and that can't be undone.
   http_config.validate(host)
-  with saved_state.Store = database.open() {
+  options = saved_state.Options { members: members.Options { token_transport: :cookie } }
+  with saved_state.Store = database.open(options) {
     // Up to four cores serve requests. They share what's provided above, and each has its own
     // copy of anything that's created inside this call.
     cores.each(config.core_count(port), _ => {
-      http.serve(
-        host,
-        port,
-        http_config,
-        sign_in,
-        http.coded_errors,
-        add_routes,
-        store: database.upkeep(),
-      )
+      http.serve(host, port, http_config, sign_in, error_page, add_routes, store: database.upkeep())
     })
   }
 }

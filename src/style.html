@@ -14,4 +14,5 @@
   input, select, button { padding: .4rem .7rem; font: inherit; }
   button { border: 0; border-radius: 4px; color: #fff; background: #0b57b8; cursor: pointer; }
   button.quiet { color: #1b2430; background: #dbe1e8; }
+  .alert { padding: .6rem 1rem; border-left: 5px solid #b3261e; background: #fde7e5; }
 </style>
