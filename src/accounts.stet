@@ -1,5 +1,6 @@
 // Making an account, signing in and out, and changing a password.
 import error
+import markup { Html }
 import server/account { Password }
 import server/http { Anyone, NoLimit, Request, Response, SignedIn }
 import server/members
@@ -80,10 +81,18 @@ fn join(_: Anyone<NoLimit>, request: Request, form: JoinForm) -> Response {
 }
 
 fn account_page(caller: SignedIn<Text>) -> Response {
+  viewer = access.viewer(caller)
+  standing: Html = if viewer.has_role(:operator) {
+    "<p>Your role is <strong>{viewer.role.title}</strong>.</p>"
+  } else {
+    "<p>You have no access yet. Ask an admin to give <strong>{viewer.name}</strong> a role.</p>"
+  }
+
   layout.member_page(
-    access.viewer(caller),
+    viewer,
     "Your account",
     """
+      {standing}
       <h2>Change your password</h2>
       <form method="post" action="/password">
         <label>Current password <input name="current" type="password" autocomplete="current-password" required></label>

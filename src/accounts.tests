@@ -54,7 +54,7 @@ test "a new password needs the current one, and ends the other sessions" {
 
 test "a new shop has no machines" {
   with_server(() => {
-    expect sign_up("ann").get("/").contains("There are no machines yet.")
+    expect sign_in("boss").get("/").contains("There are no machines yet.")
     expect anonymous().get("/").status() == 401
   })
 }

@@ -20,9 +20,22 @@ pub fn alert(problem: Str?) -> Html {
   "<p class='alert' role='alert'>{message}</p>"
 }
 
+pub const page_size = 50
+
+// Where a page of a long list starts.
+pub data Paging is http.Query { from: Text = "" }
+
+pub fn next_page_link(cursor: Str?) -> Html {
+  next = cursor else return ""
+  "<p><a href='?from={next}'>Next page</a></p>"
+}
+
 fn navigation(viewer: Viewer) -> Html {
+  var links = List<Html>()
+  if viewer.has_role(:operator) { links.push("<a href='/'>Machines</a>") }
+  if viewer.has_role(:admin) { links.push("<a href='/people'>People</a>") }
   """
-    <a href="/">Machines</a>
+    {links}
     <form method="post" action="/logout">
       <a href="/account">{viewer.name}</a> <button class="quiet">Sign out</button>
     </form>

@@ -10,14 +10,17 @@ import server/config
 import server/http
 import server/members
 import server/saved_state
+import ./access { Role }
 import ./accounts
 import ./layout
 import ./machines
+import ./people
 import ./state { database }
 
 fn add_routes(edit router: http.Router<Text>) {
   accounts.add_routes(edit router)
   machines.add_routes(edit router)
+  people.add_routes(edit router)
   router.health("/healthz", () => true)
 }
 
@@ -38,7 +41,7 @@ fn error_page(request: http.Request, failure: error.Error) -> http.Response {
     title,
     """
       {layout.alert(failure.public_message())}
-      <p>Go back to try again, or go to <a href="/">the machines</a>.</p>
+      <p>Go back to try again, or see <a href="/account">your account and role</a>.</p>
       """,
     failure.status,
   )
@@ -59,6 +62,8 @@ fn main() {
   http_config.validate(host)
   options = saved_state.Options { members: members.Options { token_transport: :cookie } }
   with saved_state.Store = database.open(options) {
+    members.add_admin_from_env("ADMIN_NAME", "ADMIN_PASSWORD", database, Role.admin.rank)
+
     // Up to four cores serve requests. They share what's provided above, and each has its own
     // copy of anything that's created inside this call.
     cores.each(config.core_count(port), _ => {
