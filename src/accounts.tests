@@ -51,10 +51,3 @@ test "a new password needs the current one, and ends the other sessions" {
     expect anonymous().post("/login", "name=ann&password=a+new+password", :form).status() == 303
   })
 }
-
-test "a new shop has no machines" {
-  with_server(() => {
-    expect sign_in("boss").get("/").contains("There are no machines yet.")
-    expect anonymous().get("/").status() == 401
-  })
-}

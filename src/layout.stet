@@ -3,6 +3,7 @@ import markup { Html }
 import server/http { Response }
 import server/page
 import ./access { Viewer }
+import ./axes { Microns }
 
 const style: Html = embed "style.html"
 
@@ -18,6 +19,16 @@ pub fn member_page(viewer: Viewer, title: Str, content: Html, status: u16 = 200)
 pub fn alert(problem: Str?) -> Html {
   message = problem else return ""
   "<p class='alert' role='alert'>{message}</p>"
+}
+
+// Microns are shown without separators, which could be misread as the decimal mark of millimeters.
+pub fn microns_cell(value: Microns?) -> Html {
+  microns = value else return "<td class='number unset'>not set</td>"
+  "<td class='number'>{microns}</td>"
+}
+
+pub fn microns_input(name: Str, label: Str, value: Microns?) -> Html {
+  "<input type='number' step='1' name='{name}' aria-label='{label}' value='{value}'>"
 }
 
 pub const page_size = 50

@@ -1,24 +1,84 @@
 // The pages for machines.
+import format
 import markup { Html }
-import server/http { Request, Response, SignedIn }
+import server/http { Request, Response }
 import server/verbs { Verbs }
-import ./access { Operator }
+import ./access { Admin, Operator }
+import ./axes { Axis, Limits }
 import ./layout
-import ./state { database }
+import ./limits_form { LimitsForm }
+import ./state { database, Machine, Name }
 
-pub fn add_routes(edit router: http.Router<Text>) { router.read("GET /", list) }
+pub fn add_routes(edit router: http.Router<Text>) {
+  router.read("GET /", list)
+  router.write("POST /machines", add)
+  router.read("GET /machines/:id", show)
+}
 
 fn list(operator: Operator, request: Request) -> Response {
   viewer = access.viewer(operator.caller)
   database.read(request, state => {
-    var items = List<Html>()
-    for machine in state.machines.all().values() { items.push("<li>{machine.name}</li>") }
-    content: Html = if items.is_empty() {
+    items =
+      state.machines.all_by(it => it.name).to_list().map(((id, machine)) => list_item(id, machine))
+    var content: Html = if items.is_empty() {
       "<p>There are no machines yet.</p>"
     } else {
       "<ul>{items}</ul>"
     }
 
+    if viewer.has_role(:admin) { content.add(new_machine_form()) }
     layout.member_page(viewer, "Machines", content)
   })
+}
+
+fn list_item(id: Str, machine: Machine) -> Html {
+  "<li><a href='/machines/{id}'>{machine.name}</a></li>"
+}
+
+fn new_machine_form() -> Html {
+  """
+    <details><summary>Add a machine</summary>
+      <form method="post" action="/machines">
+        <label>Name <input name="name" maxlength="60" required></label>
+        {limits_form.fields(Limits())}
+        <button>Add the machine</button>
+      </form>
+    </details>
+    """
+}
+
+data NewMachine is http.Form { name: Name, travel: format.Flat<LimitsForm> }
+
+fn add(admin: Admin, request: Request, form: NewMachine) -> Response {
+  machine = Machine { name: form.name, limits: form.travel.value.limits() }
+  database.write(request, admin.caller, (state, tx) => {
+    id = state.add_machine(edit tx, machine)
+    http.redirect("/machines/{id}")
+  })
+}
+
+fn show(operator: Operator, request: Request, id: Str) -> Response {
+  viewer = access.viewer(operator.caller)
+  database.read(request, state => {
+    machine = state.machine(id)
+    layout.member_page(viewer, machine.name, limits_table(machine.limits))
+  })
+}
+
+fn limits_table(limits: Limits) -> Html {
+  var rows = List<Html>()
+  for axis in Axis.all {
+    travel = limits.get(axis) else continue
+    rows.push(
+      "<tr><th>{axis.letter}</th>{layout.microns_cell(travel.min)}{layout.microns_cell(travel.max)}</tr>"
+    )
+  }
+
+  """
+    <h2>Travel limits</h2>
+    <table>
+      <thead><tr><th>Axis</th><th>Lowest (µm)</th><th>Highest (µm)</th></tr></thead>
+      <tbody>{rows}</tbody>
+    </table>
+    """
 }

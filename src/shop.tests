@@ -1,5 +1,5 @@
 // Helpers for the tests that run the real server, on a simulated network, disk and clock.
-import server/scenarios { TestClient, anonymous, as_user }
+import server/scenarios { Reply, TestClient, anonymous, as_user }
 import ./access { Role }
 import ./main
 
@@ -35,4 +35,25 @@ pub fn hire(admin: TestClient, name: Str, role: Role) -> TestClient {
   person = sign_up(name)
   set_role(admin, name, role)
   person
+}
+
+// The page that a form which was saved leads to.
+pub fn destination(reply: Reply) -> Text {
+  expect reply.status() == 303
+  reply.header("location")
+}
+
+// The cells of the first table row that begins with `heading`, without their markup.
+pub fn cells(page: Str, heading: Str) -> List<Text> {
+  between(page, ">{heading}</", "</tr>")
+    .split_text("<td")
+    .list()[1..]
+    .map(cell => between(cell, ">", "<"))
+}
+
+pub const mill_limits = "x_min=-1000&x_max=1000&y_min=-2000&y_max=2000&z_min=-500&z_max=-10"
+
+// Returns the machine's path.
+pub fn add_mill(admin: TestClient, name: Str) -> Text {
+  destination(admin.post("/machines", "name={name}&{mill_limits}", :form))
 }

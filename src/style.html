@@ -15,4 +15,9 @@
   button { border: 0; border-radius: 4px; color: #fff; background: #0b57b8; cursor: pointer; }
   button.quiet { color: #1b2430; background: #dbe1e8; }
   .alert { padding: .6rem 1rem; border-left: 5px solid #b3261e; background: #fde7e5; }
+  .number { text-align: right; font-variant-numeric: tabular-nums; white-space: nowrap; }
+  .unset { color: #5c6773; font-style: italic; }
+  input[type=number] { width: 9rem; text-align: right; }
+  details { margin: 1rem 0; }
+  summary { color: #0b57b8; cursor: pointer; }
 </style>
