@@ -24,6 +24,7 @@ pub fn Role.with_rank(rank: Int) -> Role {
 
 // A handler's first parameter, which turns away anyone with a lower role.
 pub type Operator = verbs.HasRole<Text, operator_rank>
+pub type Technician = verbs.HasRole<Text, technician_rank>
 pub type Admin = verbs.HasRole<Text, admin_rank>
 
 // The person whom a page is for.

@@ -19,3 +19,9 @@ pub data Travel { min: Microns, max: Microns } where min <= max
 
 // A machine has just the axes that it has limits for.
 pub type Limits = Map<Axis, Travel>
+
+// A frame's values. An axis that has never been set is left out.
+pub type Offsets = Map<Axis, Microns>
+
+// The machine's axes, in the order that they're shown.
+pub fn axes_of(limits: Limits) -> List<Axis> { Axis.all.filter(axis => limits.has(axis)) }

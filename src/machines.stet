@@ -5,6 +5,7 @@ import server/http { Request, Response }
 import server/verbs { Verbs }
 import ./access { Admin, Operator }
 import ./axes { Axis, Limits }
+import ./frames
 import ./layout
 import ./limits_form { LimitsForm }
 import ./state { database, Machine, Name }
@@ -61,7 +62,10 @@ fn show(operator: Operator, request: Request, id: Str) -> Response {
   viewer = access.viewer(operator.caller)
   database.read(request, state => {
     machine = state.machine(id)
-    layout.member_page(viewer, machine.name, limits_table(machine.limits))
+    var content: Html =
+      "<h2>Offsets</h2>{frames.offset_table(state, id)}{limits_table(machine.limits)}"
+    if viewer.has_role(:technician) { content.add(frames.new_frame_form(id)) }
+    layout.member_page(viewer, machine.name, content)
   })
 }
 

@@ -12,6 +12,7 @@ import server/members
 import server/saved_state
 import ./access { Role }
 import ./accounts
+import ./frames
 import ./layout
 import ./machines
 import ./people
@@ -19,6 +20,7 @@ import ./state { database }
 
 fn add_routes(edit router: http.Router<Text>) {
   accounts.add_routes(edit router)
+  frames.add_routes(edit router)
   machines.add_routes(edit router)
   people.add_routes(edit router)
   router.health("/healthz", () => true)

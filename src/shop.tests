@@ -57,3 +57,31 @@ pub const mill_limits = "x_min=-1000&x_max=1000&y_min=-2000&y_max=2000&z_min=-50
 pub fn add_mill(admin: TestClient, name: Str) -> Text {
   destination(admin.post("/machines", "name={name}&{mill_limits}", :form))
 }
+
+// Returns the frame's path.
+pub fn add_frame(technician: TestClient, machine: Str, name: Str) -> Text {
+  destination(technician.post("{machine}/frames", "name={name}", :form))
+}
+
+// A shop with two technicians, an operator, and a mill with one frame that has no values yet.
+pub data Shop {
+  boss: TestClient,
+  ann: TestClient,
+  bo: TestClient,
+  olga: TestClient,
+  mill: Text,
+  frame: Text,
+}
+
+pub fn with_shop(scene: fn(Shop)) {
+  with_server(() => {
+    boss = sign_in("boss")
+    (ann, bo) = (hire(boss, "ann", :technician), hire(boss, "bo", :technician))
+    mill = add_mill(boss, "Mill")
+    frame = add_frame(ann, mill, "G54")
+    scene(Shop { boss, ann, bo, olga: hire(boss, "olga", :operator), mill, frame })
+  })
+}
+
+// The frame's X, Y, Z and revision, as the mill's page shows them.
+pub fn Shop.offsets(self) -> List<Text> { cells(@olga.get(@mill).body, "G54") }

@@ -5,7 +5,7 @@ import unicode
 import server/saved_state { Tx }
 import server/store
 import ./access
-import ./axes { Limits }
+import ./axes { Limits, Offsets }
 
 pub type Name = Text where is_name(it), "must be one line of 1 to 60 characters"
 
@@ -25,9 +25,27 @@ pub MachineIndexes is store.Indexes<Text, Machine> {
   }
 }
 
+// The machine's id, and then the frame's own.
+pub type FrameKey = (Text, Text)
+
+// `revision` goes up by one with each approved change.
+pub data Frame { name: Name, revision: Int = 0, offsets: Offsets = Offsets() }
+
+pub data FrameIndexes { name: store.Index<(Text, Text)> }
+
+pub FrameIndexes is store.Indexes<FrameKey, Frame> {
+  fn add_keys(edit self, key: FrameKey, frame: Frame) {
+    @name.add_unique((key.0, unicode.name_key(frame.name)))
+  }
+}
+
+// A machine's page shows all of its frames at once.
+const max_frames_per_machine = 1_000
+
 // Other modules can only change these tables through the methods below.
 pub type State {
   pub readonly machines: store.Table<Text, Machine, store.InMemory, MachineIndexes> = store.Table(),
+  pub readonly frames: store.Table<FrameKey, Frame, store.InMemory, FrameIndexes> = store.Table(),
 }
 
 pub State is store.Tables
@@ -35,6 +53,7 @@ pub State is store.Tables
 pub const database = saved_state.Database<State>.new()
 
 pub fn State.machine(self, id: Str) -> Machine { error.found(@machines.get(id)) }
+pub fn State.frame(self, key: FrameKey) -> Frame { error.found(@frames.get(key)) }
 
 // Returns the new machine's id.
 pub fn State.add_machine(edit self, edit tx: Tx, take machine: Machine) -> Text {
@@ -45,12 +64,30 @@ pub fn State.add_machine(edit self, edit tx: Tx, take machine: Machine) -> Text 
   id
 }
 
+// The frame starts with no values, since it takes two people to set one.
+pub fn State.add_frame(edit self, edit tx: Tx, machine_id: Str, name: Name) -> FrameKey {
+  access.require_role(tx, :technician)
+  if not @machines.has(machine_id) { fail error.not_found() }
+  if @frames.count_under(machine_id) >= max_frames_per_machine {
+    fail error.conflict("A machine can have at most {max_frames_per_machine} frames.")
+  }
+
+  key: FrameKey = (machine_id, tx.new_id())
+  frame = Frame { name }
+  if @frames.has_conflict(key, frame) {
+    fail error.conflict("This machine already has a frame with that name.")
+  }
+
+  @frames.insert(key, frame)
+  key
+}
+
 pub State is saved_state.Stored {
   keeps_members = true
 
   // This runs after every change, whichever route made it. If a rule is broken, nothing is saved.
   fn rules(before: State, after: State, edit tx: Tx) {
-    State { machines } = after
+    State { machines, frames: _ } = after
 
     by_admin = machines.all_changes(before.machines, (_, _, _) => tx.role >= access.Role.admin.rank)
     tx.guard_rule("only an admin sets up a machine", by_admin)

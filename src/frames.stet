@@ -1,0 +1,89 @@
+// The pages for fixture frames.
+import markup { Html }
+import server/http { Request, Response }
+import server/verbs { Verbs }
+import ./access { Operator, Technician }
+import ./axes { Axis }
+import ./layout
+import ./state { database, Frame, FrameKey, Name, State }
+
+pub fn add_routes(edit router: http.Router<Text>) {
+  router.write("POST /machines/:machine_id/frames", add)
+  router.read("GET /machines/:machine_id/frames/:id", show)
+}
+
+pub fn path(key: FrameKey) -> Href { "/machines/{key.0}/frames/{key.1}" }
+
+// The live offsets of all of a machine's frames.
+pub fn offset_table(state: State, machine_id: Str) -> Html {
+  frames = state.frames.all_by(it => it.name).under(machine_id).to_list()
+  if frames.is_empty() { return "<p>This machine has no frames yet.</p>" }
+
+  shown = axes.axes_of(state.machine(machine_id).limits)
+  headings = shown.map(axis => axis_heading(axis))
+  rows = frames.map(((key, frame)) => offset_row(key, frame, shown))
+  """
+    <table>
+      <thead><tr><th>Frame</th>{headings}<th>Revision</th></tr></thead>
+      <tbody>{rows}</tbody>
+    </table>
+    """
+}
+
+fn axis_heading(axis: Axis) -> Html { "<th class='number'>{axis.letter} (µm)</th>" }
+
+fn offset_row(key: FrameKey, frame: Frame, shown: [Axis]) -> Html {
+  cells = shown.map(axis => layout.microns_cell(frame.offsets.get(axis)))
+  "<tr><th><a href='{path(key)}'>{frame.name}</a></th>{cells}<td class='number'>{frame.revision}</td></tr>"
+}
+
+pub fn new_frame_form(machine_id: Str) -> Html {
+  """
+    <details><summary>Add a frame</summary>
+      <form method="post" action="/machines/{machine_id}/frames">
+        <label>Name, such as G54 <input name="name" maxlength="60" required></label>
+        <p>It will have no values until a proposal for it is approved.</p>
+        <button>Add the frame</button>
+      </form>
+    </details>
+    """
+}
+
+data NewFrame is http.Form { name: Name }
+
+fn add(technician: Technician, request: Request, machine_id: Str, form: NewFrame) -> Response {
+  database.write(request, technician.caller, (state, tx) => {
+    http.redirect(path(state.add_frame(edit tx, machine_id, form.name)))
+  })
+}
+
+fn show(operator: Operator, request: Request, machine_id: Str, id: Str) -> Response {
+  viewer = access.viewer(operator.caller)
+  database.read(request, state => {
+    key: FrameKey = (machine_id, id)
+    layout.member_page(viewer, title(state, key), current_values(state, key))
+  })
+}
+
+pub fn title(state: State, key: FrameKey) -> Text {
+  "{state.frame(key).name} on {state.machine(key.0).name}"
+}
+
+fn current_values(state: State, key: FrameKey) -> Html {
+  (machine, frame) = (state.machine(key.0), state.frame(key))
+  var rows = List<Html>()
+  for axis in Axis.all {
+    travel = machine.limits.get(axis) else continue
+    cells =
+      [frame.offsets.get(axis), travel.min, travel.max].map(value => layout.microns_cell(value))
+    rows.push("<tr><th>{axis.letter}</th>{cells}</tr>")
+  }
+
+  """
+    <p>This frame of <a href="/machines/{key.0}">{machine.name}</a> is at revision {frame.revision}.</p>
+    <table>
+      <thead><tr><th>Axis</th><th>Offset (µm)</th><th>Lowest (µm)</th><th>Highest (µm)</th></tr></thead>
+      <tbody>{rows}</tbody>
+    </table>
+    """
+}
