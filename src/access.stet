@@ -4,7 +4,7 @@ import error
 import server/http { SignedIn }
 import server/saved_state { Tx }
 import server/verbs
-import ./state { database }
+import ./state { database, Signature }
 
 const operator_rank = 1
 const technician_rank = 2
@@ -40,4 +40,11 @@ pub fn Viewer.has_role(self, least: Role) -> Bool { @role.rank >= least.rank }
 // Fails unless the change is made by someone who has this role, or a higher one.
 pub fn require_role(tx: Tx, least: Role) {
   if tx.role < least.rank { fail error.forbidden("Your role doesn't allow that.") }
+}
+
+// Signs for whoever is making the change. Fails unless they're a technician.
+pub fn technician_signature(tx: Tx) -> Signature {
+  require_role(tx, :technician)
+  member = tx.members.get(tx.user_id) else panic("accounts are never removed")
+  Signature { member_id: tx.user_id, name: member.name, at: tx.now }
 }

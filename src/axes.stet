@@ -1,7 +1,7 @@
 // Axes, their values and their travel limits.
 
 // Values are in microns, so there are no rotary axes.
-pub table Axis | letter: Str {
+pub table Axis | letter: Literal {
   x            | "X"
   y            | "Y"
   z            | "Z"
@@ -25,3 +25,20 @@ pub type Offsets = Map<Axis, Microns>
 
 // The machine's axes, in the order that they're shown.
 pub fn axes_of(limits: Limits) -> List<Axis> { Axis.all.filter(axis => limits.has(axis)) }
+
+// False if the machine doesn't have that axis.
+pub fn allows(limits: Limits, axis: Axis, value: Microns) -> Bool {
+  limits.get(axis) is some(travel) and travel.min <= value <= travel.max
+}
+
+// The first axis whose value the limits don't allow.
+pub fn axis_outside(limits: Limits, offsets: Offsets) -> Axis? {
+  for axis, value in offsets {
+    if not allows(limits, axis, value) { return axis }
+  }
+
+  none
+}
+
+// How far an axis moves, and in which direction. An axis that had no value has no distance.
+pub fn distance(from: Microns?, to: Microns) -> Int? { to - (try from) }

@@ -1,15 +1,17 @@
-// The pages for fixture frames.
+// The pages for fixture frames, where technicians also propose changes.
 import markup { Html }
 import server/http { Request, Response }
 import server/verbs { Verbs }
-import ./access { Operator, Technician }
+import ./access { Operator, Technician, Viewer }
 import ./axes { Axis }
 import ./layout
-import ./state { database, Frame, FrameKey, Name, State }
+import ./proposal_form { ProposalForm }
+import ./state { database, Draft, Frame, FrameKey, Name, State }
 
 pub fn add_routes(edit router: http.Router<Text>) {
   router.write("POST /machines/:machine_id/frames", add)
   router.read("GET /machines/:machine_id/frames/:id", show)
+  router.write("POST /machines/:machine_id/frames/:id/proposals", propose)
 }
 
 pub fn path(key: FrameKey) -> Href { "/machines/{key.0}/frames/{key.1}" }
@@ -59,10 +61,36 @@ fn add(technician: Technician, request: Request, machine_id: Str, form: NewFrame
 
 fn show(operator: Operator, request: Request, machine_id: Str, id: Str) -> Response {
   viewer = access.viewer(operator.caller)
-  database.read(request, state => {
-    key: FrameKey = (machine_id, id)
-    layout.member_page(viewer, title(state, key), current_values(state, key))
-  })
+  database.read(request, state => frame_page(state, viewer, (machine_id, id), refused: none))
+}
+
+fn propose(
+  technician: Technician,
+  request: Request,
+  machine_id: Str,
+  id: Str,
+  form: ProposalForm,
+) -> Response {
+  key: FrameKey = (machine_id, id)
+  draft = form.draft()
+  database.write(request, technician.caller, (state, tx) => {
+    http.redirect("/proposals/{state.propose(edit tx, key, draft)}")
+  }) catch failure {
+    if failure.status is not 400 | 409 { fail failure }
+
+    viewer = access.viewer(technician.caller)
+    refused = RefusedDraft { draft, status: failure.status, problem: failure.public_message() }
+    database.read(request, state => frame_page(state, viewer, key, refused))
+  }
+}
+
+// A refused draft is shown again, so that its values needn't be typed twice.
+data RefusedDraft { draft: Draft, status: u16, problem: Text }
+
+fn frame_page(state: State, viewer: Viewer, key: FrameKey, refused: RefusedDraft?) -> Response {
+  var content: Html = "{layout.alert(refused?.problem)}{current_values(state, key)}"
+  if viewer.has_role(:technician) { content.add(proposal_form.html(state, key, refused?.draft)) }
+  layout.member_page(viewer, title(state, key), content, refused?.status else 200)
 }
 
 pub fn title(state: State, key: FrameKey) -> Text {

@@ -1,5 +1,5 @@
 import server/scenarios
-import ./shop { add_frame, add_mill, cells, with_shop }
+import ./shop { add_frame, add_mill, cells, send_proposal, with_shop }
 
 with scenarios
 
@@ -25,5 +25,45 @@ test "adding a frame takes a technician and a machine" {
   with_shop(site => {
     expect site.olga.post("{site.mill}/frames", "name=G55", :form).status() == 403
     expect site.ann.post("/machines/nothing/frames", "name=G55", :form).status() == 404
+  })
+}
+
+test "a proposal is shown beside the old values, and changes nothing yet" {
+  with_shop(site => {
+    page = site.bo.get(site.propose(site.ann, "x=250&y=&z=-20"))
+    expect page.contains("<strong>ann</strong> at 2027-03-01 09:00 UTC")
+      and page.contains("Probed the vise")
+    expect cells(page.body, "X") == ["not set", "250", "first value"]
+    expect cells(page.body, "Y") == ["not set", "not set", "unchanged"]
+    expect site.offsets() == ["not set", "not set", "not set", "0"]
+  })
+}
+
+test "a proposal may reach the travel limits, and not pass them" {
+  with_shop(site => {
+    for values in ["x=-1000", "x=1000", "z=-10"] { _ = site.propose(site.ann, values) }
+    for values in ["x=-1001", "x=1001", "z=0", "x=5&u=0"] {
+      reply = send_proposal(site.ann, site.frame, values)
+      expect reply.status() == 400 and reply.contains("is outside the machine's travel limits")
+    }
+  })
+}
+
+test "a refused proposal comes back with what was typed" {
+  with_shop(site => {
+    reply = send_proposal(site.ann, site.frame, "x=7&y=9999")
+    expect reply.contains("That value of Y is outside")
+    expect reply.body.contains("aria-label='New X' value='7'") and reply.contains("Probed the vise")
+  })
+}
+
+test "a proposal needs a technician, whole microns and a reason" {
+  with_shop(site => {
+    path = "{site.frame}/proposals"
+    expect not site.olga.get(site.frame).contains("Propose a change")
+    expect site.olga.post(path, "revision=0&reason=Worn&x=1", :form).status() == 403
+    for form in ["reason=Worn&x=", "reason=Worn&x=1.5", "reason=+&x=1", "x=1"] {
+      expect site.ann.post(path, "revision=0&{form}", :form).status() == 400
+    }
   })
 }

@@ -1,5 +1,6 @@
 // What every page has in common.
 import markup { Html }
+import time
 import server/http { Response }
 import server/page
 import ./access { Viewer }
@@ -29,6 +30,11 @@ pub fn microns_cell(value: Microns?) -> Html {
 
 pub fn microns_input(name: Str, label: Str, value: Microns?) -> Html {
   "<input type='number' step='1' name='{name}' aria-label='{label}' value='{value}'>"
+}
+
+pub fn time_text(moment: Moment) -> Text {
+  clock = time.time_of_day(moment)
+  "{time.date(moment)} {clock.hour.zero_pad(2)}:{clock.minute.zero_pad(2)} UTC"
 }
 
 pub const page_size = 50

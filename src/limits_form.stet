@@ -37,7 +37,7 @@ pub fn LimitsForm.limits(self) -> Limits {
     match @ends(axis) {
       (none, none) => {}
       (some(min), some(max)) if min <= max => limits[axis] = Travel { min, max }
-      else => fail error.bad_request("Axis {axis} needs both limits, with the lowest first.")
+      else => fail error.bad_request("Axis {axis.letter} needs both limits, with the lowest first.")
     }
   }
 

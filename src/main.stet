@@ -16,6 +16,7 @@ import ./frames
 import ./layout
 import ./machines
 import ./people
+import ./review
 import ./state { database }
 
 fn add_routes(edit router: http.Router<Text>) {
@@ -23,6 +24,7 @@ fn add_routes(edit router: http.Router<Text>) {
   frames.add_routes(edit router)
   machines.add_routes(edit router)
   people.add_routes(edit router)
+  review.add_routes(edit router)
   router.health("/healthz", () => true)
 }
 

@@ -85,3 +85,14 @@ pub fn with_shop(scene: fn(Shop)) {
 
 // The frame's X, Y, Z and revision, as the mill's page shows them.
 pub fn Shop.offsets(self) -> List<Text> { cells(@olga.get(@mill).body, "G54") }
+
+// Opens the frame's page and sends its form, with `values` such as "x=5&z=-20".
+pub fn send_proposal(technician: TestClient, frame: Str, values: Str) -> Reply {
+  revision = between(technician.get(frame).body, `name="revision" value="`, `"`)
+  technician.post("{frame}/proposals", "revision={revision}&reason=Probed+the+vise&{values}", :form)
+}
+
+// Returns the proposal's path.
+pub fn Shop.propose(self, technician: TestClient, values: Str) -> Text {
+  destination(send_proposal(technician, @frame, values))
+}

@@ -7,11 +7,12 @@ import server/store
 import ./access
 import ./axes { Limits, Offsets }
 
-pub type Name = Text where is_name(it), "must be one line of 1 to 60 characters"
+pub type Name = Text where is_line(it, 60), "must be one line of 1 to 60 characters"
+pub type Reason = Text where is_line(it, 500), "must be one line of 1 to 500 characters"
 
-fn is_name(text: Str) -> Bool {
+fn is_line(text: Str, max_chars: Int) -> Bool {
   1 <= unicode.trim(text).size
-    and text.char_count() <= 60
+    and text.char_count() <= max_chars
     and not text.chars.any(c => c.is_unsafe_to_print())
 }
 
@@ -39,6 +40,22 @@ pub FrameIndexes is store.Indexes<FrameKey, Frame> {
   }
 }
 
+// Who did something, and when.
+pub data Signature { member_id: Text, name: Text, at: Moment }
+
+// What a technician asks for. `changes` has just the axes that they named.
+pub data Draft { base_revision: Int, changes: Offsets, reason: Reason }
+
+// `old_offsets` is the frame's values at `base_revision`.
+pub data Proposal {
+  frame: FrameKey,
+  base_revision: Int,
+  old_offsets: Offsets,
+  changes: Offsets,
+  reason: Reason,
+  proposer: Signature,
+}
+
 // A machine's page shows all of its frames at once.
 const max_frames_per_machine = 1_000
 
@@ -46,6 +63,7 @@ const max_frames_per_machine = 1_000
 pub type State {
   pub readonly machines: store.Table<Text, Machine, store.InMemory, MachineIndexes> = store.Table(),
   pub readonly frames: store.Table<FrameKey, Frame, store.InMemory, FrameIndexes> = store.Table(),
+  pub readonly proposals: store.Table<Text, Proposal> = store.Table(),
 }
 
 pub State is store.Tables
@@ -54,6 +72,7 @@ pub const database = saved_state.Database<State>.new()
 
 pub fn State.machine(self, id: Str) -> Machine { error.found(@machines.get(id)) }
 pub fn State.frame(self, key: FrameKey) -> Frame { error.found(@frames.get(key)) }
+pub fn State.proposal(self, id: Str) -> Proposal { error.found(@proposals.get(id)) }
 
 // Returns the new machine's id.
 pub fn State.add_machine(edit self, edit tx: Tx, take machine: Machine) -> Text {
@@ -82,12 +101,45 @@ pub fn State.add_frame(edit self, edit tx: Tx, machine_id: Str, name: Name) -> F
   key
 }
 
+// Returns the new proposal's id.
+pub fn State.propose(edit self, edit tx: Tx, key: FrameKey, draft: Draft) -> Text {
+  proposer = access.technician_signature(tx)
+  frame = @frame(key)
+
+  // The values were chosen from what the form showed, so that's the revision that they're based on.
+  if draft.base_revision != frame.revision {
+    fail error.conflict(
+      "The frame changed while you were writing. Check its new values, and send this again."
+    )
+  }
+
+  if draft.changes.all((axis, value) => frame.offsets.get(axis) == value) {
+    fail error.bad_request("Give a new value for at least one axis.")
+  }
+
+  if axes.axis_outside(@machine(key.0).limits, draft.changes) is some(axis) {
+    fail error.bad_request("That value of {axis.letter} is outside the machine's travel limits.")
+  }
+
+  id = tx.new_id()
+  @proposals.insert(id, Proposal {
+    frame: key,
+    base_revision: draft.base_revision,
+    old_offsets: frame.offsets,
+    changes: draft.changes,
+    reason: draft.reason,
+    proposer,
+  })
+
+  id
+}
+
 pub State is saved_state.Stored {
   keeps_members = true
 
   // This runs after every change, whichever route made it. If a rule is broken, nothing is saved.
   fn rules(before: State, after: State, edit tx: Tx) {
-    State { machines, frames: _ } = after
+    State { machines, frames: _, proposals: _ } = after
 
     by_admin = machines.all_changes(before.machines, (_, _, _) => tx.role >= access.Role.admin.rank)
     tx.guard_rule("only an admin sets up a machine", by_admin)

@@ -20,4 +20,6 @@
   input[type=number] { width: 9rem; text-align: right; }
   details { margin: 1rem 0; }
   summary { color: #0b57b8; cursor: pointer; }
+  .changed td { font-weight: 700; background: #fff6d6; }
+  blockquote { margin: .75rem 0; padding: .2rem 1rem; border-left: 4px solid #cfd6de; }
 </style>

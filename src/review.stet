@@ -1,0 +1,60 @@
+// The pages where technicians review proposals.
+import markup { Html }
+import server/http { Request, Response }
+import server/verbs { Verbs }
+import ./access { Operator }
+import ./axes { Axis, Microns }
+import ./frames
+import ./layout
+import ./state { database, Proposal, Signature, State }
+
+pub fn add_routes(edit router: http.Router<Text>) { router.read("GET /proposals/:id", show) }
+
+fn show(operator: Operator, request: Request, id: Str) -> Response {
+  viewer = access.viewer(operator.caller)
+  database.read(request, state => {
+    proposal = state.proposal(id)
+    machine_id = proposal.frame.0
+    layout.member_page(
+      viewer,
+      "Proposal for {frames.title(state, proposal.frame)}",
+      """
+        {summary(state, proposal)}
+        <h2>Live offsets of <a href="/machines/{machine_id}">{state.machine(machine_id).name}</a></h2>
+        {frames.offset_table(state, machine_id)}
+        """,
+    )
+  })
+}
+
+// Who wants what, and why, with the old and new values side by side.
+fn summary(state: State, proposal: Proposal) -> Html {
+  rows =
+    axes.axes_of(state.machine(proposal.frame.0).limits).map(axis => comparison(proposal, axis))
+  """
+    <p>Proposed by {signed(proposal.proposer)}, for revision {proposal.base_revision}.</p>
+    <blockquote>{proposal.reason}</blockquote>
+    <table>
+      <thead><tr><th>Axis</th><th>Old (µm)</th><th>New (µm)</th><th>Moves (µm)</th></tr></thead>
+      <tbody>{rows}</tbody>
+    </table>
+    """
+}
+
+fn signed(signature: Signature) -> Html {
+  "<strong>{signature.name}</strong> at {layout.time_text(signature.at)}"
+}
+
+fn comparison(proposal: Proposal, axis: Axis) -> Html {
+  from = proposal.old_offsets.get(axis)
+  old_cell = layout.microns_cell(from)
+  to = proposal.changes.get(axis)
+    else return "<tr><th>{axis.letter}</th>{old_cell}{old_cell}<td class='number unset'>unchanged</td></tr>"
+
+  "<tr class='changed'><th>{axis.letter}</th>{old_cell}{layout.microns_cell(to)}<td class='number'>{move_text(from, to)}</td></tr>"
+}
+
+fn move_text(from: Microns?, to: Microns) -> Text {
+  microns = axes.distance(from, to) else return "first value"
+  if microns > 0 { "+{microns}" } else { "{microns}" }
+}
