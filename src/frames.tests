@@ -67,3 +67,19 @@ test "a proposal needs a technician, whole microns and a reason" {
     }
   })
 }
+
+test "a form that was opened before the frame changed comes back, with the new revision" {
+  with_shop(site => {
+    site.change("x=1")
+    reply = site.bo.post("{site.frame}/proposals", "revision=0&reason=Worn&y=7", :form)
+    expect reply.status() == 409 and reply.contains("The frame changed while you were writing.")
+    expect reply.body.contains(`name="revision" value="1"`) and cells(reply.body, "X")[0] == "1"
+  })
+}
+
+test "a proposal has to move something" {
+  with_shop(site => {
+    site.change("x=1")
+    expect send_proposal(site.ann, site.frame, "x=1").status() == 400
+  })
+}

@@ -96,3 +96,12 @@ pub fn send_proposal(technician: TestClient, frame: Str, values: Str) -> Reply {
 pub fn Shop.propose(self, technician: TestClient, values: Str) -> Text {
   destination(send_proposal(technician, @frame, values))
 }
+
+pub fn send_approval(technician: TestClient, proposal: Str) -> Reply {
+  technician.post("{proposal}/approve", "", :form)
+}
+
+// Ann proposes these values, and Bo approves them.
+pub fn Shop.change(self, values: Str) {
+  expect send_approval(@bo, @propose(@ann, values)).status() == 303
+}

@@ -5,6 +5,7 @@ import unicode
 import server/saved_state { Tx }
 import server/store
 import ./access
+import ./approval
 import ./axes { Limits, Offsets }
 
 pub type Name = Text where is_line(it, 60), "must be one line of 1 to 60 characters"
@@ -46,6 +47,8 @@ pub data Signature { member_id: Text, name: Text, at: Moment }
 // What a technician asks for. `changes` has just the axes that they named.
 pub data Draft { base_revision: Int, changes: Offsets, reason: Reason }
 
+pub type Status = pending | approved(Signature)
+
 // `old_offsets` is the frame's values at `base_revision`.
 pub data Proposal {
   frame: FrameKey,
@@ -54,6 +57,7 @@ pub data Proposal {
   changes: Offsets,
   reason: Reason,
   proposer: Signature,
+  status: Status = :pending,
 }
 
 // A machine's page shows all of its frames at once.
@@ -132,6 +136,23 @@ pub fn State.propose(edit self, edit tx: Tx, key: FrameKey, draft: Draft) -> Tex
   })
 
   id
+}
+
+// Why this technician can't approve the proposal now, or none if they can.
+pub fn State.refusal(self, proposal: Proposal, approver_id: Str) -> approval.Refusal? {
+  approval.refusal(proposal, @frame(proposal.frame), @machine(proposal.frame.0).limits, approver_id)
+}
+
+pub fn State.approve(edit self, edit tx: Tx, id: Str) {
+  approver = access.technician_signature(tx)
+  proposal = @proposal(id)
+  if @refusal(proposal, approver.member_id) is some(refusal) { fail refusal.error() }
+
+  var frame = @frame(proposal.frame)
+  frame.offsets = approval.applied(frame.offsets, proposal.changes)
+  frame.revision += 1
+  @frames.put(proposal.frame, frame)
+  @proposals.put(id, Proposal { ..proposal, status: :approved(approver) })
 }
 
 pub State is saved_state.Stored {

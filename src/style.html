@@ -22,4 +22,5 @@
   summary { color: #0b57b8; cursor: pointer; }
   .changed td { font-weight: 700; background: #fff6d6; }
   blockquote { margin: .75rem 0; padding: .2rem 1rem; border-left: 4px solid #cfd6de; }
+  .good { padding: .6rem 1rem; border-left: 5px solid #1d7a3c; background: #e3f4e8; }
 </style>

@@ -1,0 +1,96 @@
+import tasks
+import server/scenarios
+import ./shop { add_frame, cells, destination, hire, send_approval, send_proposal, with_shop }
+
+with scenarios
+
+test "an approval sets the axes that are named, and leaves the others" {
+  with_shop(site => {
+    site.change("x=100&y=200&z=-300")
+    proposal = site.propose(site.bo, "x=-40&z=-290")
+    page = site.ann.get(proposal)
+    expect cells(page.body, "X") == ["100", "-40", "-140"]
+    expect cells(page.body, "Y") == ["200", "200", "unchanged"]
+    expect cells(page.body, "Z") == ["-300", "-290", "+10"]
+    expect page.contains("The frame hasn't been edited") and page.contains("{proposal}/approve")
+
+    expect destination(send_approval(site.ann, proposal)) == proposal
+    expect site.offsets() == ["-40", "200", "-290", "2"]
+    expect site.olga.get(proposal).contains("Approved by <strong>ann</strong>")
+  })
+}
+
+test "an approval is refused once the frame has changed, even on another axis" {
+  with_shop(site => {
+    proposal = site.propose(site.ann, "x=100")
+    site.change("y=5")
+    page = site.bo.get(proposal)
+    expect page.contains("The frame was edited after") and not page.contains("{proposal}/approve")
+
+    refused = send_approval(site.bo, proposal)
+    expect refused.status() == 409 and refused.contains("The frame has changed")
+    expect site.offsets() == ["not set", "5", "not set", "1"]
+    expect site.bo.get(proposal).body == page.body
+  })
+}
+
+test "a change that was undone still refuses an approval" {
+  with_shop(site => {
+    site.change("x=1")
+    proposal = site.propose(site.ann, "y=100")
+    site.change("x=2")
+    site.change("x=1")
+    expect send_approval(site.bo, proposal).status() == 409
+  })
+}
+
+test "a change to another frame doesn't get in the way" {
+  with_shop(site => {
+    other = add_frame(site.ann, site.mill, "G55")
+    proposal = destination(send_proposal(site.ann, other, "x=9"))
+    site.change("x=1")
+    expect send_approval(site.bo, proposal).status() == 303
+    expect site.offsets() == ["1", "not set", "not set", "1"]
+  })
+}
+
+test "nobody approves their own proposal, and an operator approves none" {
+  with_shop(site => {
+    for proposer in [site.ann, site.boss] {
+      proposal = site.propose(proposer, "x=100")
+      for refused in [proposer, site.olga] {
+        expect not refused.get(proposal).contains("{proposal}/approve")
+        expect send_approval(refused, proposal).status() == 403
+      }
+    }
+
+    expect site.offsets() == ["not set", "not set", "not set", "0"]
+  })
+}
+
+test "a proposal is applied once" {
+  with_shop(site => {
+    proposal = site.propose(site.ann, "x=100")
+    expect send_approval(site.bo, proposal).status() == 303
+    expect send_approval(site.boss, proposal).contains("already been decided")
+    expect site.offsets() == ["100", "not set", "not set", "1"]
+  })
+}
+
+test "of several approvals for one frame at the same time, just one takes effect" {
+  with_shop(site => {
+    proposals = [site.propose(site.ann, "x=1"), site.propose(site.ann, "y=2")]
+    approvers = [site.bo, site.boss]
+    statuses = simulate(only: [], () => {
+      tasks.map_index(4, i => send_approval(approvers[i / 2], proposals[i % 2]).status())
+    })
+
+    expect statuses.sorted() == [303, 409, 409, 409]
+    expect site.offsets()
+      == if statuses[0] == 303 or statuses[2] == 303 {
+        ["1", "not set", "not set", "1"]
+      } else {
+        ["not set", "2", "not set", "1"]
+      }
+  })
+}
