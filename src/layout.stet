@@ -49,7 +49,10 @@ pub fn next_page_link(cursor: Str?) -> Html {
 
 fn navigation(viewer: Viewer) -> Html {
   var links = List<Html>()
-  if viewer.has_role(:operator) { links.push("<a href='/'>Machines</a>") }
+  if viewer.has_role(:operator) {
+    links.push("<a href='/'>Machines</a><a href='/proposals'>Pending proposals</a>")
+  }
+
   if viewer.has_role(:admin) { links.push("<a href='/people'>People</a>") }
   """
     {links}

@@ -6,12 +6,40 @@ import ./access { Operator, Technician, Viewer }
 import ./approval
 import ./axes { Axis, Microns }
 import ./frames
-import ./layout
+import ./layout { Paging }
 import ./state { database, Frame, Proposal, Signature, State }
 
 pub fn add_routes(edit router: http.Router<Text>) {
+  router.read("GET /proposals", list)
   router.read("GET /proposals/:id", show)
   router.write("POST /proposals/:id/approve", approve)
+  router.write("POST /proposals/:id/reject", reject)
+}
+
+fn list(operator: Operator, request: Request, paging: Paging) -> Response {
+  viewer = access.viewer(operator.caller)
+  database.read(request, state => {
+    page = state.proposals
+      .all_by(it => it.pending)
+      .page(paging.from, layout.page_size, (id, proposal) => card(state, id, proposal))
+    content: Html = if page.items.is_empty() {
+      "<p>No proposals are waiting.</p>"
+    } else {
+      "{page.items}{layout.next_page_link(page.next)}"
+    }
+
+    layout.member_page(viewer, "Pending proposals", content)
+  })
+}
+
+// A card has no buttons, so that a click can't land on the wrong proposal when the list moves.
+fn card(state: State, id: Str, proposal: Proposal) -> Html {
+  """
+    <article>
+      <h2><a href="/proposals/{id}">{frames.title(state, proposal.frame)}</a></h2>
+      {summary(state, proposal)}
+    </article>
+    """
 }
 
 fn show(operator: Operator, request: Request, id: Str) -> Response {
@@ -22,6 +50,13 @@ fn show(operator: Operator, request: Request, id: Str) -> Response {
 fn approve(technician: Technician, request: Request, id: Str) -> Response {
   database.write(request, technician.caller, (state, tx) => {
     state.approve(edit tx, id)
+    http.redirect("/proposals/{id}")
+  })
+}
+
+fn reject(technician: Technician, request: Request, id: Str) -> Response {
+  database.write(request, technician.caller, (state, tx) => {
+    state.reject(edit tx, id)
     http.redirect("/proposals/{id}")
   })
 }
@@ -44,11 +79,19 @@ fn proposal_page(state: State, viewer: Viewer, id: Str) -> Response {
 fn actions(state: State, viewer: Viewer, id: Str) -> Html {
   proposal = state.proposal(id)
   if proposal.status is not :pending or not viewer.has_role(:technician) { return "" }
-  if state.refusal(proposal, viewer.id) is some(refusal) {
-    return "<p>{refusal.error().public_message()}</p>"
+
+  approve_form: Html = match state.refusal(proposal, viewer.id) {
+    none => "<form method='post' action='/proposals/{id}/approve'><button>Approve and apply</button></form>"
+    some(refusal) => "<p>{refusal.error().public_message()}</p>"
   }
 
-  "<form method='post' action='/proposals/{id}/approve'><button>Approve and apply</button></form>"
+  label = if viewer.id == proposal.proposer.member_id { "Withdraw" } else { "Reject" }
+  """
+    <div class="actions">
+      {approve_form}
+      <form method="post" action="/proposals/{id}/reject"><button class="quiet">{label}</button></form>
+    </div>
+    """
 }
 
 // Who wants what, and why, with the old and new values side by side.
@@ -71,6 +114,9 @@ fn standing(proposal: Proposal, frame: Frame) -> Html {
     :pending if approval.is_stale(proposal, frame) => "<p class='alert'>The frame was edited after this was written, and is now at revision {frame.revision}.</p>"
     :pending => "<p class='good'>The frame hasn't been edited since this was written.</p>"
     :approved(approver) => "<p class='good'>Approved by {signed(approver)}.</p>"
+    :rejected(by) if by.member_id == proposal.proposer.member_id =>
+      "<p class='alert'>Withdrawn by {signed(by)}.</p>"
+    :rejected(by) => "<p class='alert'>Rejected by {signed(by)}.</p>"
   }
 }
 

@@ -94,3 +94,62 @@ test "of several approvals for one frame at the same time, just one takes effect
       }
   })
 }
+
+test "a proposal that's rejected or withdrawn can't be approved, and changes nothing" {
+  with_shop(site => {
+    for (technician, outcome) in [(site.bo, "Rejected by"), (site.ann, "Withdrawn by")] {
+      proposal = site.propose(site.ann, "x=100")
+      expect site.olga.post("{proposal}/reject", "", :form).status() == 403
+      expect technician.post("{proposal}/reject", "", :form).status() == 303
+      expect site.olga.get(proposal).contains(outcome)
+      expect send_approval(site.bo, proposal).status() == 409
+    }
+
+    expect site.offsets() == ["not set", "not set", "not set", "0"]
+  })
+}
+
+test "when a proposal is approved and rejected at the same time, just one of those holds" {
+  with_shop(site => {
+    proposal = site.propose(site.ann, "x=100")
+    (approved, rejected) = simulate(
+      only: [],
+      () => tasks.all(
+        () => send_approval(site.bo, proposal).status(),
+        () => site.ann.post("{proposal}/reject", "", :form).status(),
+      ),
+    )
+
+    expect [approved, rejected].sorted() == [303, 409]
+    expect site.offsets()[0] == if approved == 303 { "100" } else { "not set" }
+  })
+}
+
+test "the list has the pending proposals, and says which are stale" {
+  with_shop(site => {
+    expect site.bo.get("/proposals").contains("No proposals are waiting.")
+    stale = site.propose(site.ann, "x=1")
+    site.change("x=2")
+    fresh = site.propose(site.ann, "x=5")
+
+    [_, first, second] = site.bo.get("/proposals").body
+        .split_text("<article>")
+        .map(card => Text(card)) else {
+      panic("two proposals are pending")
+    }
+
+    expect first.contains(stale) and first.contains("The frame was edited after")
+    expect second.contains(fresh) and second.contains("The frame hasn't been edited")
+    expect cells(second, "X") == ["2", "5", "+3"]
+  })
+}
+
+test "a long list goes on to another page" {
+  with_shop(site => {
+    proposals = List.filled_by(layout.page_size + 1, i => site.propose(site.ann, "x={i}"))
+    first = site.bo.get("/proposals").body
+    second = site.bo.get("/proposals?from={shop.between(first, "?from=", "'")}").body
+    expect proposals.filter(proposal => not first.contains(proposal)) == proposals.last_items(1)
+    expect proposals.filter(proposal => second.contains(proposal)) == proposals.last_items(1)
+  })
+}

@@ -47,7 +47,8 @@ pub data Signature { member_id: Text, name: Text, at: Moment }
 // What a technician asks for. `changes` has just the axes that they named.
 pub data Draft { base_revision: Int, changes: Offsets, reason: Reason }
 
-pub type Status = pending | approved(Signature)
+// A proposal that its own proposer rejected is shown as withdrawn.
+pub type Status = pending | approved(Signature) | rejected(Signature)
 
 // `old_offsets` is the frame's values at `base_revision`.
 pub data Proposal {
@@ -60,6 +61,19 @@ pub data Proposal {
   status: Status = :pending,
 }
 
+pub data ProposalIndexes { pending: store.Index<Text>, pending_from: store.Index<Text> }
+
+pub ProposalIndexes is store.Indexes<Text, Proposal> {
+  fn add_keys(edit self, id: Text, proposal: Proposal) {
+    if proposal.status is :pending {
+      @pending.add(id)  // Ids sort by age.
+      @pending_from.add(proposal.proposer.member_id)
+    }
+  }
+}
+
+const max_pending_per_technician = 1_000
+
 // A machine's page shows all of its frames at once.
 const max_frames_per_machine = 1_000
 
@@ -67,7 +81,8 @@ const max_frames_per_machine = 1_000
 pub type State {
   pub readonly machines: store.Table<Text, Machine, store.InMemory, MachineIndexes> = store.Table(),
   pub readonly frames: store.Table<FrameKey, Frame, store.InMemory, FrameIndexes> = store.Table(),
-  pub readonly proposals: store.Table<Text, Proposal> = store.Table(),
+  pub readonly proposals: store.Table<Text, Proposal, store.InMemory, ProposalIndexes> =
+    store.Table(),
 }
 
 pub State is store.Tables
@@ -125,6 +140,12 @@ pub fn State.propose(edit self, edit tx: Tx, key: FrameKey, draft: Draft) -> Tex
     fail error.bad_request("That value of {axis.letter} is outside the machine's travel limits.")
   }
 
+  if @proposals.count_by(it => it.pending_from, proposer.member_id) >= max_pending_per_technician {
+    fail error.conflict(
+      "You have {max_pending_per_technician} proposals waiting. Withdraw one first."
+    )
+  }
+
   id = tx.new_id()
   @proposals.insert(id, Proposal {
     frame: key,
@@ -153,6 +174,13 @@ pub fn State.approve(edit self, edit tx: Tx, id: Str) {
   frame.revision += 1
   @frames.put(proposal.frame, frame)
   @proposals.put(id, Proposal { ..proposal, status: :approved(approver) })
+}
+
+pub fn State.reject(edit self, edit tx: Tx, id: Str) {
+  technician = access.technician_signature(tx)
+  proposal = @proposal(id)
+  if proposal.status is not :pending { fail approval.Refusal.already_decided.error() }
+  @proposals.put(id, Proposal { ..proposal, status: :rejected(technician) })
 }
 
 pub State is saved_state.Stored {
