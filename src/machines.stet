@@ -14,6 +14,7 @@ pub fn add_routes(edit router: http.Router<Text>) {
   router.read("GET /", list)
   router.write("POST /machines", add)
   router.read("GET /machines/:id", show)
+  router.write("POST /machines/:id/limits", set_limits)
 }
 
 fn list(operator: Operator, request: Request) -> Response {
@@ -65,6 +66,7 @@ fn show(operator: Operator, request: Request, id: Str) -> Response {
     var content: Html =
       "<h2>Offsets</h2>{frames.offset_table(state, id)}{limits_table(machine.limits)}"
     if viewer.has_role(:technician) { content.add(frames.new_frame_form(id)) }
+    if viewer.has_role(:admin) { content.add(change_limits_form(id, machine.limits)) }
     layout.member_page(viewer, machine.name, content)
   })
 }
@@ -85,4 +87,23 @@ fn limits_table(limits: Limits) -> Html {
       <tbody>{rows}</tbody>
     </table>
     """
+}
+
+fn change_limits_form(id: Str, limits: Limits) -> Html {
+  """
+    <details><summary>Change the travel limits</summary>
+      <form method="post" action="/machines/{id}/limits">
+        {limits_form.fields(limits)}
+        <button>Save the limits</button>
+      </form>
+    </details>
+    """
+}
+
+fn set_limits(admin: Admin, request: Request, id: Str, form: LimitsForm) -> Response {
+  limits = form.limits()
+  database.write(request, admin.caller, (state, tx) => {
+    state.set_limits(tx, id, limits)
+    http.redirect("/machines/{id}")
+  })
 }

@@ -1,5 +1,6 @@
+import tasks
 import server/scenarios { anonymous }
-import ./shop { add_mill, cells, hire, mill_limits, sign_in, with_server }
+import ./shop { add_mill, cells, hire, mill_limits, send_approval, sign_in, with_server, with_shop }
 
 with scenarios
 
@@ -44,5 +45,45 @@ test "a machine needs a name of its own, and limits that make sense" {
     ] {
       expect boss.post("/machines", form, :form).status() == 400
     }
+  })
+}
+
+test "limits can be narrowed as far as the live offsets, and no further" {
+  with_shop(site => {
+    site.change("x=100")
+    path = "{site.mill}/limits"
+    expect site.ann.post(path, "x_min=0&x_max=100", :form).status() == 403
+    expect site.boss.post(path, "x_min=0&x_max=99", :form).status() == 409
+    expect site.boss.post(path, "y_min=0&y_max=100", :form).status() == 409
+    expect site.boss.post(path, "x_min=0&x_max=100", :form).status() == 303
+    expect cells(site.olga.get(site.frame).body, "X") == ["100", "0", "100"]
+  })
+}
+
+test "an approval goes by the limits as they are now" {
+  with_shop(site => {
+    (too_far, lost_axis) = (site.propose(site.ann, "x=100"), site.propose(site.ann, "y=1"))
+    expect site.boss.post("{site.mill}/limits", "x_min=0&x_max=99", :form).status() == 303
+    for proposal in [too_far, lost_axis] {
+      expect send_approval(site.bo, proposal).contains("is outside the machine's travel limits")
+    }
+
+    expect cells(site.bo.get(lost_axis).body, "Y") == ["not set", "1", "first value"]
+    expect site.offsets() == ["not set", "0"]
+  })
+}
+
+test "when limits are narrowed during an approval that passes them, one of the two is refused" {
+  with_shop(site => {
+    proposal = site.propose(site.ann, "x=100")
+    (approved, narrowed) = simulate(
+      only: [],
+      () => tasks.all(
+        () => send_approval(site.bo, proposal).status(),
+        () => site.boss.post("{site.mill}/limits", "x_min=0&x_max=99", :form).status(),
+      ),
+    )
+
+    expect [approved, narrowed].sorted() == [303, 409]
   })
 }

@@ -96,8 +96,10 @@ fn actions(state: State, viewer: Viewer, id: Str) -> Html {
 
 // Who wants what, and why, with the old and new values side by side.
 fn summary(state: State, proposal: Proposal) -> Html {
-  rows =
-    axes.axes_of(state.machine(proposal.frame.0).limits).map(axis => comparison(proposal, axis))
+  // The machine may have lost an axis since the proposal named it.
+  limits = state.machine(proposal.frame.0).limits
+  shown = Axis.all.filter(axis => limits.has(axis) or proposal.changes.has(axis))
+  rows = shown.map(axis => comparison(proposal, axis))
   """
     <p>Proposed by {signed(proposal.proposer)}, for revision {proposal.base_revision}.</p>
     <blockquote>{proposal.reason}</blockquote>

@@ -6,7 +6,7 @@ import server/saved_state { Tx }
 import server/store
 import ./access
 import ./approval
-import ./axes { Limits, Offsets }
+import ./axes { Axis, Limits, Offsets }
 
 pub type Name = Text where is_line(it, 60), "must be one line of 1 to 60 characters"
 pub type Reason = Text where is_line(it, 500), "must be one line of 1 to 500 characters"
@@ -100,6 +100,28 @@ pub fn State.add_machine(edit self, edit tx: Tx, take machine: Machine) -> Text 
   if @machines.has_conflict(id, machine) { fail error.conflict("Another machine has that name.") }
   @machines.insert(id, machine)
   id
+}
+
+// Pending proposals are left alone, since an approval checks the limits again.
+pub fn State.set_limits(edit self, tx: Tx, machine_id: Str, limits: Limits) {
+  access.require_role(tx, :admin)
+  machine = @machine(machine_id)
+  if @axis_outside(machine_id, limits) is some(axis) {
+    fail error.conflict(
+      "A frame's offset in {axis.letter} would be outside those limits. It has to be changed first."
+    )
+  }
+
+  @machines.put(machine_id, Machine { ..machine, limits })
+}
+
+// An axis on which one of the machine's frames has a value that these limits don't allow.
+fn State.axis_outside(self, machine_id: Str, limits: Limits) -> Axis? {
+  for frame in @frames.all().under(machine_id).values() {
+    if axes.axis_outside(limits, frame.offsets) is some(axis) { return axis }
+  }
+
+  none
 }
 
 // The frame starts with no values, since it takes two people to set one.
