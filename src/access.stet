@@ -2,6 +2,7 @@
 // row is private.
 import error
 import server/http { SignedIn }
+import server/members { Member, Members }
 import server/saved_state { Tx }
 import server/verbs
 import ./state { database, Signature }
@@ -22,6 +23,16 @@ pub fn Role.with_rank(rank: Int) -> Role {
   Role.all.first_where(role => role.rank == rank) else panic("only these ranks are ever given")
 }
 
+pub fn Role.includes(self, other: Role) -> Bool { @rank >= other.rank }
+
+pub fn role_of(accounts: Members, member_id: Str) -> Role {
+  Role.with_rank(account(accounts, member_id).role)
+}
+
+fn account(accounts: Members, member_id: Str) -> Member {
+  accounts.get(member_id) else panic("accounts are never removed")
+}
+
 // A handler's first parameter, which turns away anyone with a lower role.
 pub type Operator = verbs.HasRole<Text, operator_rank>
 pub type Technician = verbs.HasRole<Text, technician_rank>
@@ -31,11 +42,11 @@ pub type Admin = verbs.HasRole<Text, admin_rank>
 pub data Viewer { id: Text, name: Text, role: Role }
 
 pub fn viewer(caller: SignedIn<Text>) -> Viewer {
-  member = database.members().get(caller.id) else panic("accounts are never removed")
+  member = account(database.members(), caller.id)
   Viewer { id: member.id, name: member.name, role: Role.with_rank(caller.role) }
 }
 
-pub fn Viewer.has_role(self, least: Role) -> Bool { @role.rank >= least.rank }
+pub fn Viewer.has_role(self, least: Role) -> Bool { @role.includes(least) }
 
 // Fails unless the change is made by someone who has this role, or a higher one.
 pub fn require_role(tx: Tx, least: Role) {
@@ -45,6 +56,5 @@ pub fn require_role(tx: Tx, least: Role) {
 // Signs for whoever is making the change. Fails unless they're a technician.
 pub fn technician_signature(tx: Tx) -> Signature {
   require_role(tx, :technician)
-  member = tx.members.get(tx.user_id) else panic("accounts are never removed")
-  Signature { member_id: tx.user_id, name: member.name, at: tx.now }
+  Signature { member_id: tx.user_id, name: account(tx.members, tx.user_id).name, at: tx.now }
 }

@@ -1,9 +1,15 @@
 // Whether a proposal may be approved, and what that does to its frame.
 import error
+import ./access { Role }
 import ./axes { Axis, Limits, Offsets }
 import ./state { Frame, Proposal }
 
-pub type Refusal = already_decided | own_proposal | frame_changed | outside_limits(Axis)
+pub type Refusal =
+  | already_decided
+  | own_proposal
+  | proposer_lost_role
+  | frame_changed
+  | outside_limits(Axis)
 
 // This goes by the revision and not the values, so a change that was undone still counts.
 pub fn is_stale(proposal: Proposal, frame: Frame) -> Bool {
@@ -11,9 +17,16 @@ pub fn is_stale(proposal: Proposal, frame: Frame) -> Bool {
 }
 
 // Why this technician can't approve the proposal, or none if they can.
-pub fn refusal(proposal: Proposal, frame: Frame, limits: Limits, approver_id: Str) -> Refusal? {
+pub fn refusal(
+  proposal: Proposal,
+  frame: Frame,
+  limits: Limits,
+  approver_id: Str,
+  proposer_role: Role,
+) -> Refusal? {
   if proposal.status is not :pending { return :already_decided }
   if approver_id == proposal.proposer.member_id { return :own_proposal }
+  if not proposer_role.includes(:technician) { return :proposer_lost_role }
   if is_stale(proposal, frame) { return :frame_changed }
   if axes.axis_outside(limits, proposal.changes) is some(axis) { return :outside_limits(axis) }
   none
@@ -24,6 +37,9 @@ pub fn Refusal.error(self) -> error.Error {
     :already_decided => error.conflict("This proposal has already been decided.")
     :own_proposal =>
       error.forbidden("You wrote this proposal, so another technician has to approve it.")
+    :proposer_lost_role => error.conflict(
+      "Whoever wrote this proposal is no longer a technician, so it can't be approved."
+    )
     :frame_changed => error.conflict(
       "The frame has changed since this proposal was written, so it can't be approved."
     )

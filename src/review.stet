@@ -1,6 +1,7 @@
 // The pages where technicians review proposals.
 import markup { Html }
 import server/http { Request, Response }
+import server/members { Members }
 import server/verbs { Verbs }
 import ./access { Operator, Technician, Viewer }
 import ./approval
@@ -44,7 +45,8 @@ fn card(state: State, id: Str, proposal: Proposal) -> Html {
 
 fn show(operator: Operator, request: Request, id: Str) -> Response {
   viewer = access.viewer(operator.caller)
-  database.read(request, state => proposal_page(state, viewer, id))
+  accounts = database.members()
+  database.read(request, state => proposal_page(state, accounts, viewer, id))
 }
 
 fn approve(technician: Technician, request: Request, id: Str) -> Response {
@@ -61,7 +63,7 @@ fn reject(technician: Technician, request: Request, id: Str) -> Response {
   })
 }
 
-fn proposal_page(state: State, viewer: Viewer, id: Str) -> Response {
+fn proposal_page(state: State, accounts: Members, viewer: Viewer, id: Str) -> Response {
   proposal = state.proposal(id)
   machine_id = proposal.frame.0
   layout.member_page(
@@ -69,18 +71,18 @@ fn proposal_page(state: State, viewer: Viewer, id: Str) -> Response {
     "Proposal for {frames.title(state, proposal.frame)}",
     """
       {summary(state, proposal)}
-      {actions(state, viewer, id)}
-      <h2>Live offsets of <a href="/machines/{machine_id}">{state.machine(machine_id).name}</a></h2>
+      {actions(state, accounts, viewer, id)}
+      <h2>Live offsets of <a href="/machines/{machine_id}">{state.machine_of(proposal).name}</a></h2>
       {frames.offset_table(state, machine_id)}
       """,
   )
 }
 
-fn actions(state: State, viewer: Viewer, id: Str) -> Html {
+fn actions(state: State, accounts: Members, viewer: Viewer, id: Str) -> Html {
   proposal = state.proposal(id)
   if proposal.status is not :pending or not viewer.has_role(:technician) { return "" }
 
-  approve_form: Html = match state.refusal(proposal, viewer.id) {
+  approve_form: Html = match state.refusal(proposal, viewer.id, accounts) {
     none => "<form method='post' action='/proposals/{id}/approve'><button>Approve and apply</button></form>"
     some(refusal) => "<p>{refusal.error().public_message()}</p>"
   }
@@ -97,7 +99,7 @@ fn actions(state: State, viewer: Viewer, id: Str) -> Html {
 // Who wants what, and why, with the old and new values side by side.
 fn summary(state: State, proposal: Proposal) -> Html {
   // The machine may have lost an axis since the proposal named it.
-  limits = state.machine(proposal.frame.0).limits
+  limits = state.machine_of(proposal).limits
   shown = Axis.all.filter(axis => limits.has(axis) or proposal.changes.has(axis))
   rows = shown.map(axis => comparison(proposal, axis))
   """
@@ -107,7 +109,7 @@ fn summary(state: State, proposal: Proposal) -> Html {
       <thead><tr><th>Axis</th><th>Old (µm)</th><th>New (µm)</th><th>Moves (µm)</th></tr></thead>
       <tbody>{rows}</tbody>
     </table>
-    {standing(proposal, state.frame(proposal.frame))}
+    {standing(proposal, state.frame_of(proposal))}
     """
 }
 

@@ -1,6 +1,6 @@
 import tasks
 import server/scenarios
-import ./shop { add_frame, cells, destination, hire, send_approval, send_proposal, with_shop }
+import ./shop { add_frame, cells, destination, send_approval, send_proposal, with_shop }
 
 with scenarios
 
@@ -151,5 +151,18 @@ test "a long list goes on to another page" {
     second = site.bo.get("/proposals?from={shop.between(first, "?from=", "'")}").body
     expect proposals.filter(proposal => not first.contains(proposal)) == proposals.last_items(1)
     expect proposals.filter(proposal => second.contains(proposal)) == proposals.last_items(1)
+  })
+}
+
+test "both people have to be technicians at the time of the approval" {
+  with_shop(site => {
+    proposal = site.propose(site.ann, "x=100")
+    shop.set_role(site.boss, "bo", :operator)
+    expect send_approval(site.bo, proposal).status() == 403
+
+    shop.set_role(site.boss, "ann", :operator)
+    refused = send_approval(site.boss, proposal)
+    expect refused.status() == 409 and refused.contains("no longer a technician")
+    expect site.offsets() == ["not set", "not set", "not set", "0"]
   })
 }

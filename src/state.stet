@@ -2,6 +2,7 @@
 // synced to a log on disk before its response is sent.
 import error
 import unicode
+import server/members { Members }
 import server/saved_state { Tx }
 import server/store
 import ./access
@@ -89,9 +90,18 @@ pub State is store.Tables
 
 pub const database = saved_state.Database<State>.new()
 
+// These three are for ids that come from a request, and fail with 404.
 pub fn State.machine(self, id: Str) -> Machine { error.found(@machines.get(id)) }
 pub fn State.frame(self, key: FrameKey) -> Frame { error.found(@frames.get(key)) }
 pub fn State.proposal(self, id: Str) -> Proposal { error.found(@proposals.get(id)) }
+
+pub fn State.machine_of(self, proposal: Proposal) -> Machine {
+  @machines.get(proposal.frame.0) else panic("machines are never removed")
+}
+
+pub fn State.frame_of(self, proposal: Proposal) -> Frame {
+  @frames.get(proposal.frame) else panic("frames are never removed")
+}
 
 // Returns the new machine's id.
 pub fn State.add_machine(edit self, edit tx: Tx, take machine: Machine) -> Text {
@@ -182,16 +192,28 @@ pub fn State.propose(edit self, edit tx: Tx, key: FrameKey, draft: Draft) -> Tex
 }
 
 // Why this technician can't approve the proposal now, or none if they can.
-pub fn State.refusal(self, proposal: Proposal, approver_id: Str) -> approval.Refusal? {
-  approval.refusal(proposal, @frame(proposal.frame), @machine(proposal.frame.0).limits, approver_id)
+pub fn State.refusal(
+  self,
+  proposal: Proposal,
+  approver_id: Str,
+  accounts: Members,
+) -> approval.Refusal? {
+  proposer_role = access.role_of(accounts, proposal.proposer.member_id)
+  approval.refusal(
+    proposal,
+    @frame_of(proposal),
+    @machine_of(proposal).limits,
+    approver_id,
+    proposer_role,
+  )
 }
 
 pub fn State.approve(edit self, edit tx: Tx, id: Str) {
   approver = access.technician_signature(tx)
   proposal = @proposal(id)
-  if @refusal(proposal, approver.member_id) is some(refusal) { fail refusal.error() }
+  if @refusal(proposal, approver.member_id, tx.members) is some(refusal) { fail refusal.error() }
 
-  var frame = @frame(proposal.frame)
+  var frame = @frame_of(proposal)
   frame.offsets = approval.applied(frame.offsets, proposal.changes)
   frame.revision += 1
   @frames.put(proposal.frame, frame)
