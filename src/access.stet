@@ -54,7 +54,12 @@ pub fn require_role(tx: Tx, least: Role) {
 }
 
 // Signs for whoever is making the change. Fails unless they're a technician.
-pub fn technician_signature(tx: Tx) -> Signature {
+pub fn technician_signature(edit tx: Tx) -> Signature {
   require_role(tx, :technician)
-  Signature { member_id: tx.user_id, name: account(tx.members, tx.user_id).name, at: tx.now }
+  Signature {
+    id: tx.new_id(),
+    member_id: tx.user_id,
+    name: account(tx.members, tx.user_id).name,
+    at: tx.now,
+  }
 }

@@ -13,6 +13,7 @@ import server/saved_state
 import ./access { Role }
 import ./accounts
 import ./frames
+import ./history
 import ./layout
 import ./machines
 import ./people
@@ -22,6 +23,7 @@ import ./state { database }
 fn add_routes(edit router: http.Router<Text>) {
   accounts.add_routes(edit router)
   frames.add_routes(edit router)
+  history.add_routes(edit router)
   machines.add_routes(edit router)
   people.add_routes(edit router)
   review.add_routes(edit router)

@@ -42,8 +42,8 @@ pub FrameIndexes is store.Indexes<FrameKey, Frame> {
   }
 }
 
-// Who did something, and when.
-pub data Signature { member_id: Text, name: Text, at: Moment }
+// Who did something, and when. Later signatures have later ids, even if the clock is set back.
+pub data Signature { id: Text, member_id: Text, name: Text, at: Moment }
 
 // What a technician asks for. `changes` has just the axes that they named.
 pub data Draft { base_revision: Int, changes: Offsets, reason: Reason }
@@ -62,13 +62,22 @@ pub data Proposal {
   status: Status = :pending,
 }
 
-pub data ProposalIndexes { pending: store.Index<Text>, pending_from: store.Index<Text> }
+// A machine's history is its approved proposals themselves, so the two can't disagree.
+pub data ProposalIndexes {
+  pending: store.Index<Text>,
+  pending_from: store.Index<Text>,
+  history: store.Index<(Text, Text)>,
+}
 
 pub ProposalIndexes is store.Indexes<Text, Proposal> {
   fn add_keys(edit self, id: Text, proposal: Proposal) {
-    if proposal.status is :pending {
-      @pending.add(id)  // Ids sort by age.
-      @pending_from.add(proposal.proposer.member_id)
+    match proposal.status {
+      :pending => {
+        @pending.add(id)  // Ids sort by age.
+        @pending_from.add(proposal.proposer.member_id)
+      }
+      :approved(approver) => @history.add((proposal.frame.0, approver.id))
+      :rejected(_) => {}
     }
   }
 }
@@ -154,7 +163,7 @@ pub fn State.add_frame(edit self, edit tx: Tx, machine_id: Str, name: Name) -> F
 
 // Returns the new proposal's id.
 pub fn State.propose(edit self, edit tx: Tx, key: FrameKey, draft: Draft) -> Text {
-  proposer = access.technician_signature(tx)
+  proposer = access.technician_signature(edit tx)
   frame = @frame(key)
 
   // The values were chosen from what the form showed, so that's the revision that they're based on.
@@ -209,7 +218,7 @@ pub fn State.refusal(
 }
 
 pub fn State.approve(edit self, edit tx: Tx, id: Str) {
-  approver = access.technician_signature(tx)
+  approver = access.technician_signature(edit tx)
   proposal = @proposal(id)
   if @refusal(proposal, approver.member_id, tx.members) is some(refusal) { fail refusal.error() }
 
@@ -221,7 +230,7 @@ pub fn State.approve(edit self, edit tx: Tx, id: Str) {
 }
 
 pub fn State.reject(edit self, edit tx: Tx, id: Str) {
-  technician = access.technician_signature(tx)
+  technician = access.technician_signature(edit tx)
   proposal = @proposal(id)
   if proposal.status is not :pending { fail approval.Refusal.already_decided.error() }
   @proposals.put(id, Proposal { ..proposal, status: :rejected(technician) })

@@ -1,0 +1,120 @@
+// A machine's approved changes, as a page and as a CSV file.
+import csv
+import markup { Html }
+import time
+import server/http { Request, Response }
+import server/sheets
+import server/verbs { Verbs }
+import ./access { Operator }
+import ./axes { Axis }
+import ./layout { Paging }
+import ./state { database, Proposal, Signature, State }
+
+pub fn add_routes(edit router: http.Router<Text>) {
+  router.read("GET /machines/:id/history", show)
+  router.read("GET /machines/:id/history.csv", download)
+}
+
+fn approver(proposal: Proposal) -> Signature {
+  :approved(signature) = proposal.status else panic("the history has only approved proposals")
+  signature
+}
+
+fn show(operator: Operator, request: Request, id: Str, paging: Paging) -> Response {
+  viewer = access.viewer(operator.caller)
+  database.read(request, state => {
+    machine = state.machine(id)
+    newest_first = state.proposals.all_by(it => it.history).under(id).reversed()
+    page = newest_first.page(
+      paging.from,
+      layout.page_size,
+      (proposal_id, proposal) => row(state, proposal_id, proposal),
+    )
+    changes: Html = if page.items.is_empty() {
+      "<p>No changes have been approved yet.</p>"
+    } else {
+      """
+        <table>
+          <thead><tr><th>Approved</th><th>Frame</th><th>Revision</th><th>New values (µm)</th><th>Proposed by</th><th>Approved by</th></tr></thead>
+          <tbody>{page.items}</tbody>
+        </table>
+        """
+    }
+
+    layout.member_page(
+      viewer,
+      "History of {machine.name}",
+      """
+        <p><a href="/machines/{id}">Live offsets</a> · <a href="/machines/{id}/history.csv">Download all of the history as CSV</a></p>
+        {changes}{layout.next_page_link(page.next)}
+        """,
+    )
+  })
+}
+
+fn row(state: State, id: Str, proposal: Proposal) -> Html {
+  signature = approver(proposal)
+  values = Axis.all.filter_map(axis => "{axis.letter} {try proposal.changes.get(axis)}").join(", ")
+  """
+    <tr>
+      <th><a href="/proposals/{id}">{layout.time_text(signature.at)}</a></th>
+      <td>{state.frame_of(proposal).name}</td><td class="number">{proposal.base_revision + 1}</td>
+      <td>{values}</td><td>{proposal.proposer.name}</td><td>{signature.name}</td>
+    </tr>
+    """
+}
+
+// What people wrote is `:words`, so that a spreadsheet doesn't take it for a number or a formula.
+table Column   | format: csv.ColumnFormat {
+  approved_at  | :general
+  machine      | :words
+  frame        | :words
+  revision     | :general
+  axis         | :general
+  old_microns  | :general
+  new_microns  | :general
+  move_microns | :general
+  proposed_by  | :words
+  proposed_at  | :general
+  approved_by  | :words
+  reason       | :words
+}
+
+// The file has a row for each axis that a change named, with the oldest change first.
+fn download(_: Operator, request: Request, id: Str) -> Response {
+  database.read(request, state => {
+    machine = state.machine(id)
+    var sheet = csv.Writer.for_people(',', Column.all.map(column => column.format))
+    sheet.write_row(Column.all.map(column => Text(column.name)))
+    for entry in state.proposals.all_by(it => it.history).under(id) {
+      proposal = entry.value()
+      write_change(edit sheet, machine.name, state.frame_of(proposal).name, proposal)
+    }
+
+    sheets.download("{machine.name} offset history.csv", sheet)
+  })
+}
+
+fn write_change(edit sheet: csv.Writer, machine_name: Str, frame_name: Str, proposal: Proposal) {
+  signature = approver(proposal)
+  for axis in Axis.all {
+    to = proposal.changes.get(axis) else continue
+    from = proposal.old_offsets.get(axis)
+    sheet.write_row(Column.all.map<Text>(column => match column {
+      :approved_at => time.format_ms(signature.at)
+      :machine => machine_name
+      :frame => frame_name
+      :revision => "{proposal.base_revision + 1}"
+      :axis => axis.letter
+      :old_microns => number_or_blank(from)
+      :new_microns => "{to}"
+      :move_microns => number_or_blank(axes.distance(from, to))
+      :proposed_by => proposal.proposer.name
+      :proposed_at => time.format_ms(proposal.proposer.at)
+      :approved_by => signature.name
+      :reason => proposal.reason
+    }))
+  }
+}
+
+fn number_or_blank(number: Int?) -> Text { "{number else return ""}" }

@@ -1,0 +1,74 @@
+import server/scenarios { TestClient, move_clock }
+import ./shop { add_frame, add_mill, between, destination, send_approval, send_proposal, with_shop }
+
+with scenarios
+
+// The file's rows, without its header.
+fn rows(client: TestClient, machine: Str) -> List<List<Text>> {
+  copy csv.rows(client.get("{machine}/history.csv").body, ',')[1..]
+}
+
+test "an operator downloads a row for each axis of each approved change" {
+  with_shop(site => {
+    site.change("z=-300&x=100")
+    site.change("x=-40")
+    file = site.olga.get("{site.mill}/history.csv")
+    expect file.header("content-type") == sheets.content_type
+    expect file.header("content-disposition").contains("Mill offset history.csv")
+    expect file.body.contains(
+      "approved_at,machine,frame,revision,axis,old_microns,new_microns,move_microns,proposed_by,proposed_at,approved_by,reason"
+    )
+
+    history = rows(site.olga, site.mill)
+    expect history.map(cells => cells[1..9].join(",")) == [
+      "Mill,G54,1,X,,100,,ann",
+      "Mill,G54,1,Z,,-300,,ann",
+      "Mill,G54,2,X,100,-40,-140,ann",
+    ]
+    expect history.all(cells => cells[0].starts_with("2027-03-01T09:00") and cells[9] <= cells[0])
+    expect history.all(cells => cells[10..].join(",") == "bo,Probed the vise")
+  })
+}
+
+test "the history has only this machine's approved changes" {
+  with_shop(site => {
+    other = add_mill(site.boss, "Other")
+    elsewhere = destination(send_proposal(site.ann, add_frame(site.ann, other, "G54"), "x=1"))
+    expect send_approval(site.bo, elsewhere).status() == 303
+    _ = site.propose(site.ann, "x=2")
+    expect site.bo.post("{site.propose(site.ann, "x=3")}/reject", "", :form).status() == 303
+
+    expect rows(site.olga, site.mill).is_empty() and rows(site.olga, other).size == 1
+    expect site.olga.get("{site.mill}/history").contains("No changes have been approved yet.")
+    expect site.olga.get("/machines/nothing/history.csv").status() == 404
+  })
+}
+
+test "the history is in the order of approval, even if the clock is set back" {
+  with_shop(site => {
+    written_first =
+      destination(send_proposal(site.ann, add_frame(site.ann, site.mill, "G55"), "x=2"))
+    site.change("x=1")
+    move_clock(-1h)
+    expect send_approval(site.bo, written_first).status() == 303
+
+    expect rows(site.olga, site.mill).map(cells => cells[2]) == ["G54", "G55"]
+    expect between(site.olga.get("{site.mill}/history").body, "<td>G55", "<td>G54").contains("X 2")
+  })
+}
+
+test "a reason can't run as a formula, or as markup" {
+  with_shop(site => {
+    reason = `=SUM(1,2) "<b>"`
+    proposal = destination(
+      site.ann.post(
+        "{site.frame}/proposals",
+        "revision=0&x=1&reason={reason.percent_encode()}",
+        :form,
+      )
+    )
+    expect not site.bo.get(proposal).body.contains("<b>")
+    expect send_approval(site.bo, proposal).status() == 303
+    expect rows(site.olga, site.mill)[0][11] == "'{reason}"
+  })
+}
