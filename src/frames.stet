@@ -5,6 +5,7 @@ import server/verbs { Verbs }
 import ./access { Operator, Technician, Viewer }
 import ./axes { Axis }
 import ./layout
+import ./live
 import ./proposal_form { ProposalForm }
 import ./state { database, Draft, Frame, FrameKey, Name, State }
 
@@ -88,7 +89,8 @@ fn propose(
 data RefusedDraft { draft: Draft, status: u16, problem: Text }
 
 fn frame_page(state: State, viewer: Viewer, key: FrameKey, refused: RefusedDraft?) -> Response {
-  var content: Html = "{layout.alert(refused?.problem)}{current_values(state, key)}"
+  var content: Html =
+    "{layout.alert(refused?.problem)}{live.region(path(key), current_values(state, key))}"
   if viewer.has_role(:technician) { content.add(proposal_form.html(state, key, refused?.draft)) }
   layout.member_page(viewer, title(state, key), content, refused?.status else 200)
 }

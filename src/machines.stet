@@ -8,6 +8,7 @@ import ./axes { Axis, Limits }
 import ./frames
 import ./layout
 import ./limits_form { LimitsForm }
+import ./live
 import ./state { database, Machine, Name }
 
 pub fn add_routes(edit router: http.Router<Text>) {
@@ -63,12 +64,13 @@ fn show(operator: Operator, request: Request, id: Str) -> Response {
   viewer = access.viewer(operator.caller)
   database.read(request, state => {
     machine = state.machine(id)
-    var content: Html = """
+    overview: Html = """
       <h2>Offsets</h2>
       {frames.offset_table(state, id)}
       <p><a href="/machines/{id}/history">History</a> · <a href="/machines/{id}/history.csv">Download the history as CSV</a></p>
       {limits_table(machine.limits)}
       """
+    var content = live.region("/machines/{id}", overview)
     if viewer.has_role(:technician) { content.add(frames.new_frame_form(id)) }
     if viewer.has_role(:admin) { content.add(change_limits_form(id, machine.limits)) }
     layout.member_page(viewer, machine.name, content)

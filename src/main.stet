@@ -15,6 +15,7 @@ import ./accounts
 import ./frames
 import ./history
 import ./layout
+import ./live
 import ./machines
 import ./people
 import ./review
@@ -24,6 +25,7 @@ fn add_routes(edit router: http.Router<Text>) {
   accounts.add_routes(edit router)
   frames.add_routes(edit router)
   history.add_routes(edit router)
+  live.add_routes(edit router)
   machines.add_routes(edit router)
   people.add_routes(edit router)
   review.add_routes(edit router)

@@ -8,6 +8,7 @@ import ./approval
 import ./axes { Axis, Microns }
 import ./frames
 import ./layout { Paging }
+import ./live
 import ./state { database, Frame, Proposal, Signature, State }
 
 pub fn add_routes(edit router: http.Router<Text>) {
@@ -29,7 +30,11 @@ fn list(operator: Operator, request: Request, paging: Paging) -> Response {
       "{page.items}{layout.next_page_link(page.next)}"
     }
 
-    layout.member_page(viewer, "Pending proposals", content)
+    layout.member_page(
+      viewer,
+      "Pending proposals",
+      live.region("/proposals?from={paging.from}", content),
+    )
   })
 }
 
@@ -66,16 +71,15 @@ fn reject(technician: Technician, request: Request, id: Str) -> Response {
 fn proposal_page(state: State, accounts: Members, viewer: Viewer, id: Str) -> Response {
   proposal = state.proposal(id)
   machine_id = proposal.frame.0
-  layout.member_page(
-    viewer,
-    "Proposal for {frames.title(state, proposal.frame)}",
+  content: Html = """
+    {summary(state, proposal)}
+    {actions(state, accounts, viewer, id)}
+    <h2>Live offsets of <a href="/machines/{machine_id}">{state.machine_of(proposal).name}</a></h2>
+    {frames.offset_table(state, machine_id)}
     """
-      {summary(state, proposal)}
-      {actions(state, accounts, viewer, id)}
-      <h2>Live offsets of <a href="/machines/{machine_id}">{state.machine_of(proposal).name}</a></h2>
-      {frames.offset_table(state, machine_id)}
-      """,
-  )
+
+  title = "Proposal for {frames.title(state, proposal.frame)}"
+  layout.member_page(viewer, title, live.region("/proposals/{id}", content))
 }
 
 fn actions(state: State, accounts: Members, viewer: Viewer, id: Str) -> Html {

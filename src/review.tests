@@ -148,7 +148,7 @@ test "a long list goes on to another page" {
   with_shop(site => {
     proposals = List.filled_by(layout.page_size + 1, i => site.propose(site.ann, "x={i}"))
     first = site.bo.get("/proposals").body
-    second = site.bo.get("/proposals?from={shop.between(first, "?from=", "'")}").body
+    second = site.bo.get("/proposals?from={shop.between(first, "href='?from=", "'")}").body
     expect proposals.filter(proposal => not first.contains(proposal)) == proposals.last_items(1)
     expect proposals.filter(proposal => second.contains(proposal)) == proposals.last_items(1)
   })

@@ -93,6 +93,7 @@ pub type State {
   pub readonly frames: store.Table<FrameKey, Frame, store.InMemory, FrameIndexes> = store.Table(),
   pub readonly proposals: store.Table<Text, Proposal, store.InMemory, ProposalIndexes> =
     store.Table(),
+  counters: store.Table<Text, Int> = store.Table(),
 }
 
 pub State is store.Tables
@@ -111,6 +112,9 @@ pub fn State.machine_of(self, proposal: Proposal) -> Machine {
 pub fn State.frame_of(self, proposal: Proposal) -> Frame {
   @frames.get(proposal.frame) else panic("frames are never removed")
 }
+
+// Goes up with every change, which is how open pages know to refresh.
+pub fn State.version(self) -> Int { @counters.get("version") else 0 }
 
 // Returns the new machine's id.
 pub fn State.add_machine(edit self, edit tx: Tx, take machine: Machine) -> Text {
@@ -239,9 +243,13 @@ pub fn State.reject(edit self, edit tx: Tx, id: Str) {
 pub State is saved_state.Stored {
   keeps_members = true
 
+  fn add_to_change(before: State, edit after: State, edit _tx: Tx) {
+    after.counters.put("version", before.version() + 1)
+  }
+
   // This runs after every change, whichever route made it. If a rule is broken, nothing is saved.
   fn rules(before: State, after: State, edit tx: Tx) {
-    State { machines, frames: _, proposals: _ } = after
+    State { machines, frames: _, proposals: _, counters: _ } = after
 
     by_admin = machines.all_changes(before.machines, (_, _, _) => tx.role >= access.Role.admin.rank)
     tx.guard_rule("only an admin sets up a machine", by_admin)

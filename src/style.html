@@ -25,4 +25,5 @@
   .good { padding: .6rem 1rem; border-left: 5px solid #1d7a3c; background: #e3f4e8; }
   article { margin: 1rem 0; padding: .1rem 1.25rem; border: 1px solid #cfd6de; border-radius: 6px; background: #fff; }
   .actions { display: flex; gap: 2rem; align-items: center; justify-content: space-between; }
+  #not-live { position: sticky; top: 0; }
 </style>

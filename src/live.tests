@@ -1,0 +1,67 @@
+import server/scenarios { OpenStream, TestClient, anonymous }
+import ./shop { between, cells, send_approval, send_proposal, with_shop }
+
+with scenarios
+
+fn has_news(events: OpenStream) -> Bool { not events.read_for(2s).is_empty() }
+
+// Does what live.js does at an event, and returns the page's new live region.
+fn refreshed(client: TestClient, page: Str) -> Text {
+  address = between(between(page, `id="not-live"`, "Reload"), `href="`, `"`)
+  between(client.get(address).body, `<div id="live">`, "<script")
+}
+
+test "an open page hears of each change to a proposal, a frame or a machine" {
+  with_shop(site => {
+    events = site.olga.stream("/events")
+    expect has_news(events) and not has_news(events)
+
+    (first, second) = (site.propose(site.ann, "x=1"), site.propose(site.ann, "x=2"))
+    expect has_news(events)
+    _ = send_approval(site.bo, first)
+    expect has_news(events)
+    expect send_approval(site.bo, second).status() == 409
+    expect not has_news(events)
+    _ = site.bo.post("{second}/reject", "", :form)
+    expect has_news(events)
+    _ = site.boss.post("{site.mill}/limits", "x_min=0&x_max=9", :form)
+    expect has_news(events)
+  })
+}
+
+test "an open review comes to show the new offsets, and that its proposal is stale" {
+  with_shop(site => {
+    proposal = site.propose(site.ann, "x=1")
+    (review, pending) = (site.boss.get(proposal).body, site.boss.get("/proposals").body)
+    (machine, frame) = (site.boss.get(site.mill).body, site.boss.get(site.frame).body)
+    refused_form = send_proposal(site.boss, site.frame, "x=9999").body
+    site.change("y=7")
+
+    for page in [review, pending] {
+      expect refreshed(site.boss, page).contains("The frame was edited after")
+    }
+
+    for page in [review, machine] {
+      expect cells(refreshed(site.boss, page), "G54") == ["not set", "7", "not set", "1"]
+    }
+
+    for page in [frame, refused_form] {
+      expect cells(refreshed(site.boss, page), "Y")[0] == "7"
+
+      // A refresh mustn't move a half-written proposal on to the new revision.
+      expect not refreshed(site.boss, page).contains("<input")
+    }
+  })
+}
+
+test "news takes a role, and stops when that's lost" {
+  with_shop(site => {
+    expect anonymous().get("/live.js").contains("EventSource")
+    expect anonymous().get("/events").status() == 401
+
+    events = site.olga.stream("/events")
+    shop.set_role(site.boss, "olga", :no_access)
+    _ = events.wait_for_close(1m)
+    expect site.olga.get("/events").status() == 403
+  })
+}
