@@ -1,5 +1,5 @@
-// The stored data, and the rules that it follows. Rows are kept in memory, and each change is
-// synced to a log on disk before its response is sent.
+// The stored data, and the changes that can be made to it. Rows are kept in memory, and each change
+// is synced to a log on disk before its response is sent.
 import error
 import unicode
 import server/members { Members }
@@ -8,6 +8,7 @@ import server/store
 import ./access
 import ./approval
 import ./axes { Axis, Limits, Offsets }
+import ./rules
 
 pub type Name = Text where is_line(it, 60), "must be one line of 1 to 60 characters"
 pub type Reason = Text where is_line(it, 500), "must be one line of 1 to 500 characters"
@@ -31,8 +32,13 @@ pub MachineIndexes is store.Indexes<Text, Machine> {
 // The machine's id, and then the frame's own.
 pub type FrameKey = (Text, Text)
 
-// `revision` goes up by one with each approved change.
-pub data Frame { name: Name, revision: Int = 0, offsets: Offsets = Offsets() }
+// `revision` goes up by one with each approved change, and `last_proposal` is the latest one's id.
+pub data Frame {
+  name: Name,
+  revision: Int = 0,
+  offsets: Offsets = Offsets(),
+  last_proposal: Text? = none,
+}
 
 pub data FrameIndexes { name: store.Index<(Text, Text)> }
 
@@ -229,6 +235,7 @@ pub fn State.approve(edit self, edit tx: Tx, id: Str) {
   var frame = @frame_of(proposal)
   frame.offsets = approval.applied(frame.offsets, proposal.changes)
   frame.revision += 1
+  frame.last_proposal = id
   @frames.put(proposal.frame, frame)
   @proposals.put(id, Proposal { ..proposal, status: :approved(approver) })
 }
@@ -247,11 +254,9 @@ pub State is saved_state.Stored {
     after.counters.put("version", before.version() + 1)
   }
 
-  // This runs after every change, whichever route made it. If a rule is broken, nothing is saved.
   fn rules(before: State, after: State, edit tx: Tx) {
-    State { machines, frames: _, proposals: _, counters: _ } = after
-
-    by_admin = machines.all_changes(before.machines, (_, _, _) => tx.role >= access.Role.admin.rank)
-    tx.guard_rule("only an admin sets up a machine", by_admin)
+    // A new table won't compile until it's listed here, as a reminder to give it a rule.
+    State { machines: _, frames: _, proposals: _, counters: _ } = after
+    rules.enforce(before, after, edit tx)
   }
 }

@@ -1,0 +1,125 @@
+// The rules in NOTES.md, as tests of a change from `before` to `after`. They run on every change,
+// whichever route made it, and if one is broken nothing is saved.
+//
+// They don't call the code that decides or applies an approval, so that one slip can't change both.
+import server/saved_state { Tx }
+import ./access { Role }
+import ./axes { Axis, Limits, Offsets }
+import ./state { Frame, Proposal, State }
+
+pub fn enforce(before: State, after: State, edit tx: Tx) {
+  tx.guard_rule(
+    "an approval needs the revision that was proposed on",
+    is_on_base_revision(before, after),
+  )
+  tx.guard_rule("a frame changes only by an approval", changes_only_by_approval(before, after))
+  tx.guard_rule("a change takes two technicians", takes_two_technicians(before, after, tx))
+  tx.guard_rule("an approval sets just the axes that it names", sets_named_axes(before, after))
+  tx.guard_rule("every offset is within the travel limits", stays_within_limits(before, after))
+  tx.guard_rule("a proposal starts from the frame as it is", starts_from_frame(before, after))
+  tx.guard_rule("a proposal is never edited, and is decided once", is_decided_once(before, after))
+  tx.guard_rule("only an admin sets up a machine", is_set_up_by_admin(before, after, tx))
+}
+
+// Tests each proposal that the change approves, with its frame before and after.
+fn all_approvals(
+  before: State,
+  after: State,
+  rule: fn(Text, Proposal, Frame, Frame) -> Bool,
+) -> Bool {
+  after.proposals.all_changes(before.proposals, (id, _, saved) => {
+    proposal = saved else return true
+    if proposal.status is not :approved(_) { return true }
+
+    before.frames.get(proposal.frame) is some(old_frame)
+      and after.frames.get(proposal.frame) is some(new_frame)
+      and rule(id, proposal, old_frame, new_frame)
+  })
+}
+
+// The revision goes up, so no other proposal that's based on the old one can follow.
+fn is_on_base_revision(before: State, after: State) -> Bool {
+  all_approvals(before, after, (id, proposal, old_frame, new_frame) => {
+    old_frame.revision == proposal.base_revision
+      and new_frame.revision == old_frame.revision + 1
+      and new_frame.last_proposal == id
+  })
+}
+
+fn changes_only_by_approval(before: State, after: State) -> Bool {
+  after.frames.all_changes(before.frames, (key, old_frame, new_frame) => {
+    frame = new_frame else return false
+    if old_frame is none { return frame.offsets.is_empty() }
+
+    frame.last_proposal is some(id)
+      and before.proposals.get(id)?.status == :pending
+      and after.proposals.get(id) is some(proposal)
+      and proposal.status is :approved(_)
+      and proposal.frame == key
+  })
+}
+
+fn takes_two_technicians(before: State, after: State, tx: Tx) -> Bool {
+  after.proposals.all_changes(before.proposals, (_, _, saved) => {
+    proposal = saved else return true
+    tx.role >= Role.technician.rank and match proposal.status {
+      :pending => proposal.proposer.member_id == tx.user_id
+      :approved(by) => by.member_id == tx.user_id and proposal.proposer.member_id != tx.user_id
+      :rejected(by) => by.member_id == tx.user_id
+    }
+  })
+}
+
+fn sets_named_axes(before: State, after: State) -> Bool {
+  all_approvals(before, after, (_, proposal, old_frame, new_frame) => {
+    Axis.all.all(
+      axis => new_frame.offsets.get(axis)
+        == (proposal.changes.get(axis) else old_frame.offsets.get(axis))
+    )
+  })
+}
+
+// This can be broken by changing a frame, or by changing its machine.
+fn stays_within_limits(before: State, after: State) -> Bool {
+  frames_fit = after.frames.all_changes(before.frames, ((machine_id, _), _, saved) => {
+    frame = saved else return true
+    after.machines.get(machine_id) is some(machine) and fits(frame.offsets, machine.limits)
+  })
+
+  frames_fit and after.machines.all_changes(before.machines, (id, _, saved) => {
+    machine = saved else return false
+    after.frames.all().under(id).values().all(frame => fits(frame.offsets, machine.limits))
+  })
+}
+
+fn fits(offsets: Offsets, limits: Limits) -> Bool {
+  offsets.all(
+    (axis, value) => limits.get(axis) is some(travel) and travel.min <= value <= travel.max
+  )
+}
+
+// The reviewer is shown these old values, and the history keeps them.
+fn starts_from_frame(before: State, after: State) -> Bool {
+  after.proposals.all_changes(before.proposals, (_, old_proposal, saved) => {
+    if old_proposal is not none { return true }
+
+    saved is some(proposal)
+      and proposal.status is :pending
+      and after.frames.get(proposal.frame) is some(frame)
+      and proposal.base_revision == frame.revision
+      and proposal.old_offsets == frame.offsets
+  })
+}
+
+fn is_decided_once(before: State, after: State) -> Bool {
+  after.proposals.all_changes(before.proposals, (_, old_proposal, saved) => {
+    was = old_proposal else return true
+    was.status is :pending
+      and saved is some(proposal)
+      and proposal == Proposal { ..was, status: proposal.status }
+  })
+}
+
+fn is_set_up_by_admin(before: State, after: State, tx: Tx) -> Bool {
+  after.machines.all_changes(before.machines, (_, _, _) => tx.role >= Role.admin.rank)
+}
