@@ -24,6 +24,16 @@ pub fn refusal(
   approver_id: Str,
   proposer_role: Role,
 ) -> Refusal? {
+  // A proposal is refused for these reasons, and for no others.
+  claim (result is none)
+    == (proposal.status is :pending
+      and frame.revision == proposal.base_revision
+      and approver_id != proposal.proposer.member_id
+      and proposer_role is :technician | :admin
+      and every axis, value in proposal.changes {
+        limits.get(axis) is some(travel) and travel.min <= value <= travel.max
+      })
+
   if proposal.status is not :pending { return :already_decided }
   if approver_id == proposal.proposer.member_id { return :own_proposal }
   if not proposer_role.includes(:technician) { return :proposer_lost_role }
@@ -50,6 +60,12 @@ pub fn Refusal.error(self) -> error.Error {
 
 // `offsets`, with the axes that `changes` names set to their new values.
 pub fn applied(offsets: Offsets, changes: Offsets) -> Offsets {
+  claim every axis: Axis {
+    result.get(axis) == (changes.get(axis) else offsets.get(axis))
+  }
+
+  claim every axis, value in result { changes.get(axis) == value or offsets.get(axis) == value }
+
   var updated = copy offsets
   for axis, value in changes { updated[axis] = value }
   updated

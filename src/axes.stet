@@ -33,6 +33,8 @@ pub fn allows(limits: Limits, axis: Axis, value: Microns) -> Bool {
 
 // The first axis whose value the limits don't allow.
 pub fn axis_outside(limits: Limits, offsets: Offsets) -> Axis? {
+  claim (result is none) == every axis, value in offsets { allows(limits, axis, value) }
+
   for axis, value in offsets {
     if not allows(limits, axis, value) { return axis }
   }

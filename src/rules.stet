@@ -1,25 +1,10 @@
-// The rules in NOTES.md, as tests of a change from `before` to `after`. They run on every change,
-// whichever route made it, and if one is broken nothing is saved.
+// The rules in NOTES.md, as tests of a change from `before` to `after`. `State.rules` runs them.
 //
 // They don't call the code that decides or applies an approval, so that one slip can't change both.
 import server/saved_state { Tx }
 import ./access { Role }
 import ./axes { Axis, Limits, Offsets }
 import ./state { Frame, Proposal, State }
-
-pub fn enforce(before: State, after: State, edit tx: Tx) {
-  tx.guard_rule(
-    "an approval needs the revision that was proposed on",
-    is_on_base_revision(before, after),
-  )
-  tx.guard_rule("a frame changes only by an approval", changes_only_by_approval(before, after))
-  tx.guard_rule("a change takes two technicians", takes_two_technicians(before, after, tx))
-  tx.guard_rule("an approval sets just the axes that it names", sets_named_axes(before, after))
-  tx.guard_rule("every offset is within the travel limits", stays_within_limits(before, after))
-  tx.guard_rule("a proposal starts from the frame as it is", starts_from_frame(before, after))
-  tx.guard_rule("a proposal is never edited, and is decided once", is_decided_once(before, after))
-  tx.guard_rule("only an admin sets up a machine", is_set_up_by_admin(before, after, tx))
-}
 
 // Tests each proposal that the change approves, with its frame before and after.
 fn all_approvals(
@@ -38,7 +23,7 @@ fn all_approvals(
 }
 
 // The revision goes up, so no other proposal that's based on the old one can follow.
-fn is_on_base_revision(before: State, after: State) -> Bool {
+pub fn is_on_base_revision(before: State, after: State) -> Bool {
   all_approvals(before, after, (id, proposal, old_frame, new_frame) => {
     old_frame.revision == proposal.base_revision
       and new_frame.revision == old_frame.revision + 1
@@ -46,7 +31,7 @@ fn is_on_base_revision(before: State, after: State) -> Bool {
   })
 }
 
-fn changes_only_by_approval(before: State, after: State) -> Bool {
+pub fn changes_only_by_approval(before: State, after: State) -> Bool {
   after.frames.all_changes(before.frames, (key, old_frame, new_frame) => {
     frame = new_frame else return false
     if old_frame is none { return frame.offsets.is_empty() }
@@ -59,7 +44,7 @@ fn changes_only_by_approval(before: State, after: State) -> Bool {
   })
 }
 
-fn takes_two_technicians(before: State, after: State, tx: Tx) -> Bool {
+pub fn takes_two_technicians(before: State, after: State, tx: Tx) -> Bool {
   after.proposals.all_changes(before.proposals, (_, _, saved) => {
     proposal = saved else return true
     tx.role >= Role.technician.rank and match proposal.status {
@@ -70,7 +55,7 @@ fn takes_two_technicians(before: State, after: State, tx: Tx) -> Bool {
   })
 }
 
-fn sets_named_axes(before: State, after: State) -> Bool {
+pub fn sets_named_axes(before: State, after: State) -> Bool {
   all_approvals(before, after, (_, proposal, old_frame, new_frame) => {
     Axis.all.all(
       axis => new_frame.offsets.get(axis)
@@ -80,14 +65,16 @@ fn sets_named_axes(before: State, after: State) -> Bool {
 }
 
 // This can be broken by changing a frame, or by changing its machine.
-fn stays_within_limits(before: State, after: State) -> Bool {
+pub fn stays_within_limits(before: State, after: State) -> Bool {
   frames_fit = after.frames.all_changes(before.frames, ((machine_id, _), _, saved) => {
     frame = saved else return true
     after.machines.get(machine_id) is some(machine) and fits(frame.offsets, machine.limits)
   })
 
-  frames_fit and after.machines.all_changes(before.machines, (id, _, saved) => {
+  frames_fit and after.machines.all_changes(before.machines, (id, old_machine, saved) => {
     machine = saved else return false
+    if old_machine is none { return true }  // Any frames that it has are new too.
+
     after.frames.all().under(id).values().all(frame => fits(frame.offsets, machine.limits))
   })
 }
@@ -99,7 +86,7 @@ fn fits(offsets: Offsets, limits: Limits) -> Bool {
 }
 
 // The reviewer is shown these old values, and the history keeps them.
-fn starts_from_frame(before: State, after: State) -> Bool {
+pub fn starts_from_frame(before: State, after: State) -> Bool {
   after.proposals.all_changes(before.proposals, (_, old_proposal, saved) => {
     if old_proposal is not none { return true }
 
@@ -111,7 +98,7 @@ fn starts_from_frame(before: State, after: State) -> Bool {
   })
 }
 
-fn is_decided_once(before: State, after: State) -> Bool {
+pub fn is_decided_once(before: State, after: State) -> Bool {
   after.proposals.all_changes(before.proposals, (_, old_proposal, saved) => {
     was = old_proposal else return true
     was.status is :pending
@@ -120,6 +107,6 @@ fn is_decided_once(before: State, after: State) -> Bool {
   })
 }
 
-fn is_set_up_by_admin(before: State, after: State, tx: Tx) -> Bool {
+pub fn is_set_up_by_admin(before: State, after: State, tx: Tx) -> Bool {
   after.machines.all_changes(before.machines, (_, _, _) => tx.role >= Role.admin.rank)
 }

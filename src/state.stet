@@ -228,6 +228,8 @@ pub fn State.refusal(
 }
 
 pub fn State.approve(edit self, edit tx: Tx, id: Str) {
+  claim if fails { identical(self, old self) }
+
   approver = access.technician_signature(edit tx)
   proposal = @proposal(id)
   if @refusal(proposal, approver.member_id, tx.members) is some(refusal) { fail refusal.error() }
@@ -247,6 +249,32 @@ pub fn State.reject(edit self, edit tx: Tx, id: Str) {
   @proposals.put(id, Proposal { ..proposal, status: :rejected(technician) })
 }
 
+// This is true of a new shop, and every change keeps it true.
+spec fn State.is_valid(self) -> Bool { @is_within_limits() and @shows_true_old_values() }
+
+spec fn State.is_within_limits(self) -> Bool {
+  every key: FrameKey {
+    if @frames.row(key) is some(frame) {
+      @machines.row(key.0) is some(machine) and every axis, value in frame.offsets {
+        machine.limits.get(axis) is some(travel) and travel.min <= value <= travel.max
+      }
+    }
+  }
+}
+
+// While a proposal's revision is current, its old values are the ones that it would replace.
+spec fn State.shows_true_old_values(self) -> Bool {
+  every id: Text {
+    if @proposals.row(id) is some(proposal) {
+      @frames.row(proposal.frame) is some(frame)
+        and proposal.base_revision <= frame.revision
+        and if proposal.base_revision == frame.revision { proposal.old_offsets == frame.offsets }
+    }
+  }
+}
+
+pub proof fn new_state_is_valid() { claim State {}.is_valid() }
+
 pub State is saved_state.Stored {
   keeps_members = true
 
@@ -254,9 +282,59 @@ pub State is saved_state.Stored {
     after.counters.put("version", before.version() + 1)
   }
 
+  // These run on every change, and if one is broken nothing is saved. They're also proved for every
+  // route, including any that's added later.
   fn rules(before: State, after: State, edit tx: Tx) {
     // A new table won't compile until it's listed here, as a reminder to give it a rule.
     State { machines: _, frames: _, proposals: _, counters: _ } = after
-    rules.enforce(before, after, edit tx)
+
+    on_base_revision = tx.keeps_rule(
+      "an approval needs the revision that was proposed on",
+      rules.is_on_base_revision(before, after),
+    )
+    proved require on_base_revision
+
+    only_by_approval = tx.keeps_rule(
+      "a frame changes only by an approval",
+      rules.changes_only_by_approval(before, after),
+    )
+    proved require only_by_approval
+
+    two_technicians = tx.keeps_rule(
+      "a change takes two technicians",
+      rules.takes_two_technicians(before, after, tx),
+    )
+    proved require two_technicians
+
+    named_axes = tx.keeps_rule(
+      "an approval sets just the axes that it names",
+      rules.sets_named_axes(before, after),
+    )
+    proved require named_axes
+
+    from_frame = tx.keeps_rule(
+      "a proposal starts from the frame as it is",
+      rules.starts_from_frame(before, after),
+    )
+    proved require from_frame
+
+    decided_once = tx.keeps_rule(
+      "a proposal is never edited, and is decided once",
+      rules.is_decided_once(before, after),
+    )
+    proved require decided_once
+
+    by_admin =
+      tx.keeps_rule("only an admin sets up a machine", rules.is_set_up_by_admin(before, after, tx))
+    proved require by_admin
+
+    // An approval doesn't check the axes that it leaves alone, so this rule's proof needs to know
+    // that they were within the limits already.
+    within_limits = rules.stays_within_limits(before, after)
+    tx.guard_rule("every offset is within the travel limits", within_limits)
+    if not tx.skips_proof {
+      proved require if before.is_valid() { within_limits }
+      proved require if before.is_valid() { after.is_valid() }
+    }
   }
 }
