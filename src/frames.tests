@@ -83,3 +83,16 @@ test "a proposal has to move something" {
     expect send_proposal(site.ann, site.frame, "x=1").status() == 400
   })
 }
+
+test "each field of the forms goes to its own axis" {
+  with_shop(site => {
+    expect site.boss.post("{site.mill}/limits", shop.six_axis_limits, :form).status() == 303
+    site.change("x=1&y=2&z=3&u=4&v=5&w=6")
+    expect site.offsets() == ["1", "2", "3", "4", "5", "6", "1"]
+
+    page = site.olga.get(site.frame).body
+    for i, letter in ["X", "Y", "Z", "U", "V", "W"] {
+      expect cells(page, letter) == ["{i + 1}", "-{i + 1}", "{i + 11}"]
+    }
+  })
+}

@@ -32,7 +32,7 @@ fn add_routes(edit router: http.Router<Text>) {
   router.health("/healthz", () => true)
 }
 
-fn sign_in(request: http.SignInRequest) -> auth.SignIn<Text> {
+fn identify(request: http.SignInRequest) -> auth.SignIn<Text> {
   members.identify_caller(request, database.members())
 }
 
@@ -75,7 +75,15 @@ fn main() {
     // Up to four cores serve requests. They share what's provided above, and each has its own
     // copy of anything that's created inside this call.
     cores.each(config.core_count(port), _ => {
-      http.serve(host, port, http_config, sign_in, error_page, add_routes, store: database.upkeep())
+      http.serve(
+        host,
+        port,
+        http_config,
+        identify,
+        error_page,
+        add_routes,
+        store: database.upkeep(),
+      )
     })
   }
 }

@@ -53,6 +53,8 @@ pub fn cells(page: Str, heading: Str) -> List<Text> {
 
 pub const mill_limits = "x_min=-1000&x_max=1000&y_min=-2000&y_max=2000&z_min=-500&z_max=-10"
 
+pub const six_axis_limits = "x_min=-1&x_max=11&y_min=-2&y_max=12&z_min=-3&z_max=13&u_min=-4&u_max=14&v_min=-5&v_max=15&w_min=-6&w_max=16"
+
 // Returns the machine's path.
 pub fn add_mill(admin: TestClient, name: Str) -> Text {
   destination(admin.post("/machines", "name={name}&{mill_limits}", :form))
