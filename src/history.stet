@@ -2,6 +2,7 @@
 import csv
 import markup { Html }
 import time
+import server/exports
 import server/http { Request, Response }
 import server/sheets
 import server/verbs { Verbs }
@@ -12,7 +13,7 @@ import ./state { database, Proposal, Signature, State }
 
 pub fn add_routes(edit router: http.Router<Text>) {
   router.read("GET /machines/:id/history", show)
-  router.read("GET /machines/:id/history.csv", download)
+  router.with(exports.long, group => group.stream("GET /machines/:id/history.csv", download))
 }
 
 fn approver(proposal: Proposal) -> Signature {
@@ -81,18 +82,26 @@ table Column   | format: csv.ColumnFormat {
 }
 
 // The file has a row for each axis that a change named, with the oldest change first.
-fn download(_: Operator, request: Request, id: Str) -> Response {
-  database.read(request, state => {
-    machine = state.machine(id)
-    var sheet = csv.Writer.for_people(',', Column.all.map(column => column.format))
-    sheet.write_row(Column.all.map(column => Text(column.name)))
-    for entry in state.proposals.all_by(it => it.history).under(id) {
-      proposal = entry.value()
-      write_change(edit sheet, machine.name, state.frame_of(proposal).name, proposal)
-    }
-
-    sheets.download("{machine.name} offset history.csv", sheet)
-  })
+// A history never stops growing, so the file isn't built in memory.
+fn download(operator: Operator, edit out: http.Stream, id: Str) {
+  snapshot = database.state()
+  machine = snapshot.machine(id)
+  var sheet = csv.Writer.for_people(',', Column.all.map(column => column.format))
+  sheet.write_row(Column.all.map(column => Text(column.name)))
+  sheets.send(
+    database.upload_folder().path,
+    operator.caller.id,
+    exports.File { name: "{machine.name} offset history.csv" },
+    take sheet,
+    snapshot,
+    (state, rows) => {
+      rows.of(state.proposals.all_by(it => it.history).under(id), (_, proposal, cells) => {
+        write_change(edit cells, machine.name, state.frame_of(proposal).name, proposal)
+      })
+    },
+    () => access.role_of(database.members(), operator.caller.id).includes(:operator),
+    edit out,
+  )
 }
 
 fn write_change(edit sheet: csv.Writer, machine_name: Str, frame_name: Str, proposal: Proposal) {
