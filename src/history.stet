@@ -2,7 +2,6 @@
 import csv
 import markup { Html }
 import time
-import server/exports
 import server/http { Request, Response }
 import server/sheets
 import server/verbs { Verbs }
@@ -13,7 +12,7 @@ import ./state { database, Proposal, Signature, State }
 
 pub fn add_routes(edit router: http.Router<Text>) {
   router.read("GET /machines/:id/history", show)
-  router.with(exports.long, group => group.stream("GET /machines/:id/history.csv", download))
+  router.stream("GET /machines/:id/history.csv", download)
 }
 
 fn approver(proposal: Proposal) -> Signature {
@@ -82,26 +81,40 @@ table Column   | format: csv.ColumnFormat {
 }
 
 // The file has a row for each axis that a change named, with the oldest change first.
-// A history never stops growing, so the file isn't built in memory.
-fn download(operator: Operator, edit out: http.Stream, id: Str) {
-  snapshot = database.state()
-  machine = snapshot.machine(id)
+// A history never stops growing, so it's sent in batches. It only grows at its end, so none is
+// missed.
+fn download(_: Operator, edit out: http.Stream, id: Str) {
+  machine = database.state().machine(id)
   var sheet = csv.Writer.for_people(',', Column.all.map(column => column.format))
   sheet.write_row(Column.all.map(column => Text(column.name)))
-  sheets.send(
-    database.upload_folder().path,
-    operator.caller.id,
-    exports.File { name: "{machine.name} offset history.csv" },
-    take sheet,
-    snapshot,
-    (state, rows) => {
-      rows.of(state.proposals.all_by(it => it.history).under(id), (_, proposal, cells) => {
-        write_change(edit cells, machine.name, state.frame_of(proposal).name, proposal)
-      })
-    },
-    () => access.role_of(database.members(), operator.caller.id).includes(:operator),
-    edit out,
-  )
+
+  file = http.bytes(200, sheets.content_type, []).as_attachment("{machine.name} offset history.csv")
+  out.send_with(file, to => {
+    to.add("\u{feff}")  // Without this mark, Excel misreads letters outside ASCII.
+    var cursor: Text? = ""
+    while cursor is some(from) {
+      cursor = write_batch(edit sheet, database.state(), id, from)
+      to.add(sheet.take_text())
+    }
+  })
+}
+
+const changes_per_batch = 100
+
+// Returns the cursor of the next batch, if there is one.
+fn write_batch(edit sheet: csv.Writer, state: State, machine_id: Str, cursor: Str) -> Text? {
+  oldest_first = state.proposals.all_by(it => it.history).under(machine_id)
+  batch = oldest_first.page(cursor, changes_per_batch, (_, proposal) => proposal)
+  for proposal in batch.items {
+    write_change(
+      edit sheet,
+      state.machine_of(proposal).name,
+      state.frame_of(proposal).name,
+      proposal,
+    )
+  }
+
+  batch.next
 }
 
 fn write_change(edit sheet: csv.Writer, machine_name: Str, frame_name: Str, proposal: Proposal) {

@@ -72,3 +72,11 @@ test "a reason can't run as a formula, or as markup" {
     expect rows(site.olga, site.mill)[0][11] == "'{reason}"
   })
 }
+
+test "a history of several batches has each change once, in order" {
+  with_shop(site => {
+    count = changes_per_batch + 1
+    for i in 0..count { site.change("x={i}") }
+    expect rows(site.olga, site.mill).map(cells => cells[6]) == List.filled_by(count, i => "{i}")
+  })
+}
