@@ -10,7 +10,7 @@ import subprocess
 from urllib.parse import urlencode
 
 PORT = int(os.environ["PORT"])
-CHANGES = 20_000  # Their CSV is more than one request may hold in memory.
+CHANGES = int(os.environ.get("CHANGES", 2_000))  # in the history, which has no limit
 QUOTA = 1_000  # of frames on a machine, and of a technician's pending proposals
 MOST = 1_000_000_000
 AXES = "xyzuvw"
