@@ -51,3 +51,17 @@ test "a new password needs the current one, and ends the other sessions" {
     expect anonymous().post("/login", "name=ann&password=a+new+password", :form).status() == 303
   })
 }
+
+test "a refusal about an account says what to do" {
+  with_server(() => {
+    ann = sign_up("ann")
+    for (path, form, words) in [
+      ("/join", "name=ann&password=another+password", "Another account has that name."),
+      ("/join", "name=a/b&password=another+password", "no slashes"),
+      ("/join", "name=bo&password=password", "isn't a common one"),
+      ("/password", "current=a+wrong+guess&password=a+new+password", "isn't your current password"),
+    ] {
+      expect ann.post(path, form, :form).contains(words)
+    }
+  })
+}

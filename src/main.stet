@@ -48,11 +48,22 @@ fn error_page(request: http.Request, failure: error.Error) -> http.Response {
   layout.public_page(
     title,
     """
-      {layout.alert(failure.public_message())}
-      <p>Go back to try again, or see <a href="/account">your account and role</a>.</p>
+      {layout.alert(explanation(failure))}
+      <p>Go back, or go to <a href="/">the machines</a>, <a href="/proposals">the pending proposals</a> or <a href="/account">your account</a>.</p>
       """,
     failure.status,
   )
+}
+
+// The library's refusals about accounts have a code, but no words for people.
+fn explanation(failure: error.Error) -> Text {
+  match failure.client_code() {
+    "taken" => "Another account has that name."
+    "bad_name" => "A name has to be short, with no slashes or invisible characters."
+    "bad_password" if failure.status == 403 => "That isn't your current password."
+    "bad_password" => "Choose a password of at least 8 characters that isn't a common one."
+    else => failure.public_message()
+  }
 }
 
 // HOSTS lists the names that the server answers to, and DATA is the folder for its data.
