@@ -22,3 +22,26 @@
 4. No offset is ever outside its machine's travel limits.
 5. What I reviewed is what's applied: a proposal is never edited, and is decided only once.
 6. Every approved change is in the history, and stays there as it was.
+
+## Other rules
+
+- A proposal is based on the revision that its form showed. If the frame changed while it was being
+  typed, the form comes back to be checked and sent again.
+- A proposal has to move at least one axis, and is refused at once if a value is outside the limits.
+  The limits are checked again at approval, and include both ends.
+- Any approved change makes a frame's other pending proposals stale, even those for other axes.
+  They stay in the list, marked, until a technician rejects them or their author withdraws them.
+- A proposal can't be approved unless its author is still a technician.
+- An axis that has a value can't be cleared, or taken off its machine.
+- Machines, frames and accounts are never renamed or removed. Someone who leaves is set to "No access".
+- An admin may change anyone's role but their own.
+- There's no password reset. Someone who forgets theirs makes a new account, and an admin sets the
+  old one to "No access", which also stops them from approving its proposals.
+- Machine names are unique, as are the frame names on one machine, whatever their case.
+- Those names are one line of up to 60 characters, and a reason is one of up to 500. Values are whole
+  microns, up to a kilometer from zero.
+- A machine has at most 1,000 frames, and a technician at most 1,000 pending proposals.
+- The CSV has a row for each axis that a change named, oldest first. An axis's first value has no
+  old value or distance. Text that a spreadsheet would run or convert has a ' before it.
+- Times are in UTC.
+- A live page that loses touch with the server says so.
