@@ -21,7 +21,8 @@
    exactly as they were.
 4. No offset is ever outside its machine's travel limits.
 5. What I reviewed is what's applied: a proposal is never edited, and is decided only once.
-6. Every approved change is in the history, and stays there as it was.
+6. Every approved change is in the history, and stays there as it was. So machines, frames and
+   accounts are never renamed or removed.
 
 ## Other rules
 
@@ -33,7 +34,7 @@
   They stay in the list, marked, until a technician rejects them or their author withdraws them.
 - A proposal can't be approved unless its author is still a technician.
 - An axis that has a value can't be cleared, or taken off its machine.
-- Machines, frames and accounts are never renamed or removed. Someone who leaves is set to "No access".
+- Someone who leaves is set to "No access".
 - An admin may change anyone's role but their own.
 - There's no password reset. Someone who forgets theirs makes a new account, and an admin sets the
   old one to "No access", which also stops them from approving its proposals.

@@ -7,3 +7,6 @@ limits src/main.stet
   // `including` lets an operator link a subfolder to another disk, which they name in MORE_DATA.
   may edit ($DATA or data) including $MORE_DATA
   nobody may use saved_state.Tx.skip_proof
+  // An account's name is all that the history shows of it, so it's never freed for someone else.
+  nobody may use members.set_name, members.change_name
+  nobody may use members.remove_account, members.delete_account

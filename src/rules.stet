@@ -107,6 +107,14 @@ pub fn is_decided_once(before: State, after: State) -> Bool {
   })
 }
 
+// The history shows each machine's and frame's name as it is now. Other rules forbid a removal.
+pub fn keeps_names(before: State, after: State) -> Bool {
+  after.machines.all_changes(before.machines, (_, was, now) => is_same_name(was?.name, now?.name))
+    and after.frames.all_changes(before.frames, (_, was, now) => is_same_name(was?.name, now?.name))
+}
+
+fn is_same_name(was: Str?, now: Str?) -> Bool { was is none or now is none or now == was }
+
 pub fn is_set_up_by_admin(before: State, after: State, tx: Tx) -> Bool {
   after.machines.all_changes(before.machines, (_, _, _) => tx.role >= Role.admin.rank)
 }

@@ -328,6 +328,10 @@ pub State is saved_state.Stored {
       tx.keeps_rule("only an admin sets up a machine", rules.is_set_up_by_admin(before, after, tx))
     proved require by_admin
 
+    same_names =
+      tx.keeps_rule("a machine or a frame keeps its name", rules.keeps_names(before, after))
+    proved require same_names
+
     // An approval doesn't check the axes that it leaves alone, so this rule's proof needs to know
     // that they were within the limits already.
     within_limits = rules.stays_within_limits(before, after)

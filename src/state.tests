@@ -132,3 +132,10 @@ test "only an admin sets up a machine" {
   expect broken_by("ann", :technician, state => state.machines.put("mill", machine))
     == "only an admin sets up a machine"
 }
+
+test "a machine or a frame keeps its name" {
+  rule = "a machine or a frame keeps its name"
+  machine = Machine { name: "Lathe", limits: limits_up_to(10) }
+  expect broken_by("boss", :admin, state => state.machines.put("mill", machine)) == rule
+  expect broken_by_approval_with(frame => frame.name = "G55") == rule
+}
