@@ -23,6 +23,7 @@
 5. What I reviewed is what's applied: a proposal is never edited, and is decided only once.
 6. Every approved change is in the history, and stays there as it was. So machines, frames and
    accounts are never renamed or removed.
+7. The history says truly who proposed and who approved each change, and when.
 
 ## Other rules
 

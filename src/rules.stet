@@ -55,6 +55,19 @@ pub fn takes_two_technicians(before: State, after: State, tx: Tx) -> Bool {
   })
 }
 
+// The history shows these names and times.
+pub fn is_signed_truly(before: State, after: State, tx: Tx) -> Bool {
+  after.proposals.all_changes(before.proposals, (_, _, saved) => {
+    proposal = saved else return true
+    signature = match proposal.status {
+      :pending => proposal.proposer
+      :approved(by) | :rejected(by) => by
+    }
+
+    signature.at == tx.now and tx.members.get(signature.member_id)?.name == signature.name
+  })
+}
+
 pub fn sets_named_axes(before: State, after: State) -> Bool {
   all_approvals(before, after, (_, proposal, old_frame, new_frame) => {
     Axis.all.all(

@@ -306,6 +306,12 @@ pub State is saved_state.Stored {
     )
     proved require two_technicians
 
+    signed_truly = tx.keeps_rule(
+      "a signature has its account's name and the time of the change",
+      rules.is_signed_truly(before, after, tx),
+    )
+    proved require signed_truly
+
     named_axes = tx.keeps_rule(
       "an approval sets just the axes that it names",
       rules.sets_named_axes(before, after),

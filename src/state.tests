@@ -1,12 +1,39 @@
 // These tests break each rule in rules.stet on purpose. The routes never do, so nothing else would
 // notice if a rule were weakened or removed.
+import clock { FakeRandom }
+import server/members
 import ./access { Role }
 import ./axes { Travel }
 
 const g54: FrameKey = ("mill", "g54")
 
+const now = Moment.from_seconds(1_800_000_000)
+
+const crew: List<(Text, Role)> = [
+  ("boss", :admin),
+  ("ann", :technician),
+  ("bo", :technician),
+  ("cy", :technician),
+  ("olga", :operator),
+]
+
+// The crew's accounts, which get the same ids at every call.
+fn accounts() -> Members {
+  with Random = FakeRandom.new() {
+    var tx = saved_state.fake_tx("", now)
+    for (name, role) in crew {
+      id = members.add_account(edit tx, name, members.no_password(), database).id
+      members.set_role(edit tx, id, role.rank, members.allowed_by_app(), database)
+    }
+
+    tx.members
+  }
+}
+
+fn account(name: Str) -> members.Member { accounts().by_name(name) else panic("the crew has it") }
+
 fn signature(name: Str) -> Signature {
-  Signature { id: "1", member_id: name, name, at: Moment.epoch() }
+  Signature { id: "1", member_id: account(name).id, name, at: now }
 }
 
 fn limits_up_to(max: axes.Microns) -> Limits {
@@ -34,6 +61,7 @@ fn sample() -> State {
   state.frames.put(g54, Frame { name: "G54", revision: 1, offsets: at_first })
   state.proposals.put("good", setting_x(5))
   state.proposals.put("twin", setting_x(5))
+  state.proposals.put("the boss's", Proposal { ..setting_x(5), proposer: signature("boss") })
   state.proposals.put("stale", setting_x(5, base_revision: 0))
   state.proposals.put("too far", setting_x(11))
   state.proposals.put("decided", Proposal { ..setting_x(5), status: :rejected(signature("bo")) })
@@ -41,9 +69,10 @@ fn sample() -> State {
 }
 
 // The name of the rule that refuses this edit of the sample, or "" if none does.
-fn broken_by(user: Str, role: Role, make_edit: fn(edit State)) -> Text {
+fn broken_by(user: Str, make_edit: fn(edit State)) -> Text {
   before = sample()
-  var after = copy before, tx = saved_state.fake_tx(user, Moment.epoch(), role.rank)
+  var after = copy before, tx = saved_state.fake_tx(account(user).id, now, account(user).role)
+  tx.members = accounts()
   make_edit(edit after)
   saved_state.run_rules(before, after, edit tx)
   "{tx.broken_rule else return ""}"
@@ -60,39 +89,58 @@ fn State.force(edit self, id: Str, approver: Str) {
 // The rule that refuses Bo's approval of the good proposal, if it comes with this edit of the
 // frame.
 fn broken_by_approval_with(edit_frame: fn(edit Frame)) -> Text {
-  broken_by("bo", :technician, state => {
+  broken_by("bo", state => {
     state.force("good", "bo")
     _ = state.frames.update(g54, edit_frame)
   })
 }
 
 test "the rules let a proper approval and a proper proposal through" {
-  expect broken_by("bo", :technician, state => state.force("good", "bo")) == ""
-  expect broken_by("ann", :technician, state => state.proposals.put("new", setting_x(3))) == ""
+  expect broken_by("bo", state => state.force("good", "bo")) == ""
+  expect broken_by("ann", state => state.proposals.put("new", setting_x(3))) == ""
 }
 
 test "an approval needs the revision that was proposed on, and uses it up" {
   rule = "an approval needs the revision that was proposed on"
-  expect broken_by("bo", :technician, state => state.force("stale", "bo")) == rule
+  expect broken_by("bo", state => state.force("stale", "bo")) == rule
   expect broken_by_approval_with(frame => frame.revision = 1) == rule
-  expect broken_by("bo", :technician, state => for id in ["good", "twin"] { state.force(id, "bo") })
-    == rule
+  expect broken_by("bo", state => for id in ["good", "twin"] { state.force(id, "bo") }) == rule
 }
 
 test "a frame changes only by an approval" {
   rule = "a frame changes only by an approval"
   frame = Frame { name: "G55", revision: 2, offsets: at_first, last_proposal: "good" }
-  expect broken_by("boss", :admin, state => state.frames.put(g54, frame)) == rule
-  expect broken_by("boss", :admin, state => state.frames.put(("mill", "g55"), frame)) == rule
-  expect broken_by("boss", :admin, state => state.frames.remove(g54)) == rule
+  expect broken_by("boss", state => state.frames.put(g54, frame)) == rule
+  expect broken_by("boss", state => state.frames.put(("mill", "g55"), frame)) == rule
+  expect broken_by("boss", state => state.frames.remove(g54)) == rule
 }
 
 test "a change takes two technicians, who each sign for themselves" {
   rule = "a change takes two technicians"
-  expect broken_by("ann", :admin, state => state.force("good", "ann")) == rule
-  expect broken_by("cy", :technician, state => state.force("good", "bo")) == rule
-  expect broken_by("olga", :operator, state => state.force("good", "olga")) == rule
-  expect broken_by("bo", :technician, state => state.proposals.put("new", setting_x(3))) == rule
+  expect broken_by("ann", state => state.force("good", "ann")) == rule
+  expect broken_by("boss", state => state.force("the boss's", "boss")) == rule
+  expect broken_by("cy", state => state.force("good", "bo")) == rule
+  expect broken_by("olga", state => state.force("good", "olga")) == rule
+  expect broken_by("bo", state => state.proposals.put("new", setting_x(3))) == rule
+}
+
+test "a signature has its account's name and the time of the change" {
+  rule = "a signature has its account's name and the time of the change"
+  true_one = signature("bo")
+  false_one = each(
+    Signature { ..true_one, name: "cy" },
+    Signature { ..true_one, at: now - 1ms },
+    Signature { ..true_one, at: now + 1ms },
+  )
+
+  proposal = Proposal { ..setting_x(3), proposer: false_one }
+  expect broken_by("bo", state => state.proposals.put("new", proposal)) == rule
+
+  decision = each(Status.approved(false_one), Status.rejected(false_one))
+  expect broken_by("bo", state => {
+    if decision is :approved(_) { state.force("good", "bo") }
+    state.proposals.put("good", Proposal { ..setting_x(5), status: decision })
+  }) == rule
 }
 
 test "an approval sets just the axes that it names" {
@@ -103,39 +151,38 @@ test "an approval sets just the axes that it names" {
 
 test "every offset is within the travel limits" {
   rule = "every offset is within the travel limits"
-  expect broken_by("bo", :technician, state => state.force("too far", "bo")) == rule
-  expect broken_by("boss", :admin, state => state.machines.put("mill", Machine {
+  expect broken_by("bo", state => state.force("too far", "bo")) == rule
+  expect broken_by("boss", state => state.machines.put("mill", Machine {
     name: "Mill",
     limits: limits_up_to(1),
   })) == rule
 
-  expect broken_by("boss", :admin, state => state.machines.remove("mill")) == rule
+  expect broken_by("boss", state => state.machines.remove("mill")) == rule
 }
 
 test "a proposal starts from the frame as it is" {
   proposal =
     each(setting_x(3, base_revision: 2), Proposal { ..setting_x(3), old_offsets: Offsets() })
-  expect broken_by("ann", :technician, state => state.proposals.put("new", proposal))
+  expect broken_by("ann", state => state.proposals.put("new", proposal))
     == "a proposal starts from the frame as it is"
 }
 
 test "a proposal is never edited, and is decided once" {
   rule = "a proposal is never edited, and is decided once"
-  expect broken_by("ann", :technician, state => state.proposals.put("good", setting_x(6))) == rule
-  expect broken_by("ann", :technician, state => state.proposals.put("decided", setting_x(5)))
-    == rule
-  expect broken_by("ann", :technician, state => state.proposals.remove("decided")) == rule
+  expect broken_by("ann", state => state.proposals.put("good", setting_x(6))) == rule
+  expect broken_by("ann", state => state.proposals.put("decided", setting_x(5))) == rule
+  expect broken_by("ann", state => state.proposals.remove("decided")) == rule
 }
 
 test "only an admin sets up a machine" {
   machine = Machine { name: "Mill", limits: limits_up_to(99) }
-  expect broken_by("ann", :technician, state => state.machines.put("mill", machine))
+  expect broken_by("ann", state => state.machines.put("mill", machine))
     == "only an admin sets up a machine"
 }
 
 test "a machine or a frame keeps its name" {
   rule = "a machine or a frame keeps its name"
   machine = Machine { name: "Lathe", limits: limits_up_to(10) }
-  expect broken_by("boss", :admin, state => state.machines.put("mill", machine)) == rule
+  expect broken_by("boss", state => state.machines.put("mill", machine)) == rule
   expect broken_by_approval_with(frame => frame.name = "G55") == rule
 }
