@@ -16,7 +16,8 @@
 
 1. An approval never lands on a frame that has changed since the proposal was written. It's
    refused, and nothing changes.
-2. Nobody approves their own proposal, and no offset changes without two technicians.
+2. Nobody approves their own proposal, and no offset changes without two technicians. Both are still
+   technicians at the approval.
 3. An approval sets the axes that its proposal names to the proposed values, and leaves the others
    exactly as they were.
 4. No offset is ever outside its machine's travel limits.
@@ -24,6 +25,7 @@
 6. Every approved change is in the history, and stays there as it was. So machines, frames and
    accounts are never renamed or removed.
 7. The history says truly who proposed and who approved each change, and when.
+8. Only an admin sets up a machine, and only a technician adds a frame.
 
 ## Other rules
 
@@ -33,7 +35,6 @@
   The limits are checked again at approval, and include both ends.
 - Any approved change makes a frame's other pending proposals stale, even those for other axes.
   They stay in the list, marked, until a technician rejects them or their author withdraws them.
-- A proposal can't be approved unless its author is still a technician.
 - An axis that has a value can't be cleared, or taken off its machine.
 - Someone who leaves is set to "No access".
 - An admin may change anyone's role but their own.

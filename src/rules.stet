@@ -55,6 +55,13 @@ pub fn takes_two_technicians(before: State, after: State, tx: Tx) -> Bool {
   })
 }
 
+pub fn proposer_is_still_technician(before: State, after: State, tx: Tx) -> Bool {
+  all_approvals(before, after, (_, proposal, _, _) => {
+    tx.members.get(proposal.proposer.member_id) is some(proposer)
+      and proposer.role >= Role.technician.rank
+  })
+}
+
 // The history shows these names and times.
 pub fn is_signed_truly(before: State, after: State, tx: Tx) -> Bool {
   after.proposals.all_changes(before.proposals, (_, _, saved) => {
@@ -130,4 +137,11 @@ fn is_same_name(was: Str?, now: Str?) -> Bool { was is none or now is none or no
 
 pub fn is_set_up_by_admin(before: State, after: State, tx: Tx) -> Bool {
   after.machines.all_changes(before.machines, (_, _, _) => tx.role >= Role.admin.rank)
+}
+
+pub fn frames_are_added_by_technician(before: State, after: State, tx: Tx) -> Bool {
+  after.frames.all_changes(
+    before.frames,
+    (_, old_frame, _) => old_frame is not none or tx.role >= Role.technician.rank,
+  )
 }

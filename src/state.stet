@@ -306,6 +306,12 @@ pub State is saved_state.Stored {
     )
     proved require two_technicians
 
+    still_technician = tx.keeps_rule(
+      "the proposer is still a technician at the approval",
+      rules.proposer_is_still_technician(before, after, tx),
+    )
+    proved require still_technician
+
     signed_truly = tx.keeps_rule(
       "a signature has its account's name and the time of the change",
       rules.is_signed_truly(before, after, tx),
@@ -333,6 +339,12 @@ pub State is saved_state.Stored {
     by_admin =
       tx.keeps_rule("only an admin sets up a machine", rules.is_set_up_by_admin(before, after, tx))
     proved require by_admin
+
+    by_technician = tx.keeps_rule(
+      "only a technician adds a frame",
+      rules.frames_are_added_by_technician(before, after, tx),
+    )
+    proved require by_technician
 
     same_names =
       tx.keeps_rule("a machine or a frame keeps its name", rules.keeps_names(before, after))

@@ -62,6 +62,7 @@ fn sample() -> State {
   state.proposals.put("good", setting_x(5))
   state.proposals.put("twin", setting_x(5))
   state.proposals.put("the boss's", Proposal { ..setting_x(5), proposer: signature("boss") })
+  state.proposals.put("Olga's", Proposal { ..setting_x(5), proposer: signature("olga") })
   state.proposals.put("stale", setting_x(5, base_revision: 0))
   state.proposals.put("too far", setting_x(11))
   state.proposals.put("decided", Proposal { ..setting_x(5), status: :rejected(signature("bo")) })
@@ -124,6 +125,12 @@ test "a change takes two technicians, who each sign for themselves" {
   expect broken_by("bo", state => state.proposals.put("new", setting_x(3))) == rule
 }
 
+test "the proposer is still a technician at the approval" {
+  expect broken_by("bo", state => state.force("Olga's", "bo"))
+    == "the proposer is still a technician at the approval"
+  expect broken_by("bo", state => state.force("the boss's", "bo")) == ""
+}
+
 test "a signature has its account's name and the time of the change" {
   rule = "a signature has its account's name and the time of the change"
   true_one = signature("bo")
@@ -178,6 +185,13 @@ test "only an admin sets up a machine" {
   machine = Machine { name: "Mill", limits: limits_up_to(99) }
   expect broken_by("ann", state => state.machines.put("mill", machine))
     == "only an admin sets up a machine"
+}
+
+test "only a technician adds a frame" {
+  (key, frame): (FrameKey, Frame) = (("mill", "g55"), Frame { name: "G55" })
+  expect broken_by("olga", state => state.frames.put(key, frame))
+    == "only a technician adds a frame"
+  expect broken_by("ann", state => state.frames.put(key, frame)) == ""
 }
 
 test "a machine or a frame keeps its name" {
