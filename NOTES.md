@@ -26,6 +26,7 @@
    accounts are never renamed or removed.
 7. The history says truly who proposed and who approved each change, and when.
 8. Only an admin sets up a machine, and only a technician adds a frame.
+9. Only an admin gives roles. They may change anyone's but their own.
 
 ## Other rules
 
@@ -37,7 +38,6 @@
   They stay in the list, marked, until a technician rejects them or their author withdraws them.
 - An axis that has a value can't be cleared, or taken off its machine.
 - Someone who leaves is set to "No access".
-- An admin may change anyone's role but their own.
 - There's no password reset. Someone who forgets theirs makes a new account, and an admin sets the
   old one to "No access", which also stops them from approving its proposals.
 - Machine names are unique, as are the frame names on one machine, whatever their case.

@@ -7,6 +7,8 @@ limits src/main.stet
   // `including` lets an operator link a subfolder to another disk, which they name in MORE_DATA.
   may edit ($DATA or data) including $MORE_DATA
   nobody may use saved_state.Tx.skip_proof
+  // These give a role without asking an admin.
+  only src/main may use members.add_admin_from_env, members.add_admin_from_env_with
   // An account's name is all that the history shows of it, so it's never freed for someone else.
   nobody may use members.set_name, members.change_name
   nobody may use members.remove_account, members.delete_account

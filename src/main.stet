@@ -21,6 +21,9 @@ import ./people
 import ./review
 import ./state { database }
 
+// Only an admin gives roles, apart from the admin whom the settings name.
+claim never uses members.set_role except [people.give_role]
+
 fn add_routes(edit router: http.Router<Text>) {
   accounts.add_routes(edit router)
   frames.add_routes(edit router)

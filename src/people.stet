@@ -3,6 +3,7 @@ import error
 import markup { Html }
 import server/http { Request, Response }
 import server/members { Member }
+import server/saved_state { Tx }
 import server/verbs { Verbs }
 import ./access { Admin, Role, Viewer }
 import ./layout { Paging }
@@ -49,13 +50,26 @@ fn role_option(role: Role, is_selected: Bool) -> Html {
 
 data RoleForm is http.Form { role: Role }
 
-// One admin may lower another, who may have left the site. Nobody changes their own role, so
-// there's always an admin left.
 fn set_role(admin: Admin, request: Request, id: Str, form: RoleForm) -> Response {
   database.write(request, admin.caller, (_, tx) => {
-    access.require_role(tx, :admin)
-    if id == tx.user_id { fail error.forbidden("You can't change your own role.") }
-    members.set_role(edit tx, id, form.role.rank, members.allowed_by_app(), database)
+    give_role(edit tx, id, form.role)
     http.redirect("/people")
   })
+}
+
+// One admin may lower another, who may have left the site. Nobody changes their own role, so
+// there's always an admin left. A claim in main.stet makes this the only way to give a role.
+pub fn give_role(edit tx: Tx, id: Str, role: Role) {
+  claim before members.set_role(_, member_id, rank, _, _) {
+    old tx.role >= Role.admin.rank
+      and member_id != old tx.user_id
+      and member_id == id
+      and rank == role.rank
+  }
+
+  claim if succeeds { members.set_role returned _ }
+
+  access.require_role(tx, :admin)
+  if id == tx.user_id { fail error.forbidden("You can't change your own role.") }
+  members.set_role(edit tx, id, role.rank, members.allowed_by_app(), database)
 }
