@@ -5,7 +5,7 @@ import unicode
 import server/members { Members }
 import server/saved_state { Tx }
 import server/store
-import ./access
+import ./access { Role }
 import ./approval
 import ./axes { Axis, Limits, Offsets }
 import ./rules
@@ -228,7 +228,9 @@ pub fn State.refusal(
 }
 
 pub fn State.approve(edit self, edit tx: Tx, id: Str) {
+  claim succeeds == (old self).is_approvable(id, old tx)
   claim if fails { identical(self, old self) }
+  claim if succeeds { @has_applied(id, old self) }
 
   approver = access.technician_signature(edit tx)
   proposal = @proposal(id)
@@ -242,7 +244,45 @@ pub fn State.approve(edit self, edit tx: Tx, id: Str) {
   @proposals.put(id, Proposal { ..proposal, status: :approved(approver) })
 }
 
+// All that an approval needs. This repeats `refusal` on purpose, with its lookups.
+spec fn State.is_approvable(self, id: Str, tx: Tx) -> Bool {
+  tx.role >= Role.technician.rank
+    and @proposals.row(id) is some(proposal)
+    and proposal.status is :pending
+    and proposal.proposer.member_id != tx.user_id
+    and tx.members.get(proposal.proposer.member_id) is some(proposer)
+    and proposer.role >= Role.technician.rank
+    and @frames.row(proposal.frame)?.revision == proposal.base_revision
+    and @allows(proposal.frame.0, proposal.changes)
+}
+
+spec fn State.allows(self, machine_id: Str, offsets: Offsets) -> Bool {
+  @machines.row(machine_id) is some(machine) and every axis, value in offsets {
+    machine.limits.get(axis) is some(travel) and travel.min <= value <= travel.max
+  }
+}
+
+// Since `before`, this proposal has been approved and its frame given its values, and no other row
+// has changed.
+spec fn State.has_applied(self, id: Str, before: State) -> Bool {
+  before.proposals.row(id) is some(proposal)
+    and @proposals.row(id)?.status is some(:approved(_))
+    and before.frames.row(proposal.frame) is some(old_frame)
+    and @frames.row(proposal.frame) is some(frame)
+    and (every axis: Axis {
+      frame.offsets.get(axis) == (proposal.changes.get(axis) else old_frame.offsets.get(axis))
+    })
+    and @proposals.differs_only_at(before.proposals, id)
+    and @frames.differs_only_at(before.frames, proposal.frame)
+    and identical(@machines, before.machines)
+}
+
 pub fn State.reject(edit self, edit tx: Tx, id: Str) {
+  claim succeeds
+    == (old tx.role >= Role.technician.rank and (old @proposals).row(id)?.status == :pending)
+  claim if succeeds { @proposals.row(id)?.status is some(:rejected(_)) }
+  claim identical(@frames, old @frames)
+
   technician = access.technician_signature(edit tx)
   proposal = @proposal(id)
   if proposal.status is not :pending { fail approval.Refusal.already_decided.error() }
@@ -254,11 +294,7 @@ spec fn State.is_valid(self) -> Bool { @is_within_limits() and @shows_true_old_v
 
 spec fn State.is_within_limits(self) -> Bool {
   every key: FrameKey {
-    if @frames.row(key) is some(frame) {
-      @machines.row(key.0) is some(machine) and every axis, value in frame.offsets {
-        machine.limits.get(axis) is some(travel) and travel.min <= value <= travel.max
-      }
-    }
+    if @frames.row(key) is some(frame) { @allows(key.0, frame.offsets) }
   }
 }
 
