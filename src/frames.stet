@@ -72,6 +72,10 @@ fn propose(
   id: Str,
   form: ProposalForm,
 ) -> Response {
+  claim before State.propose(_, _, frame, proposed) {
+    frame == (machine_id, id) and proposed == form.draft()
+  }
+
   key: FrameKey = (machine_id, id)
   draft = form.draft()
   database.write(request, technician.caller, (state, tx) => {

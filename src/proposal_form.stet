@@ -29,6 +29,14 @@ fn ProposalForm.value(self, axis: Axis) -> Microns? {
 }
 
 pub fn ProposalForm.draft(self) -> Draft {
+  claim result.base_revision == @revision and result.reason == @reason
+  claim result.changes.get(:x) == @x
+    and result.changes.get(:y) == @y
+    and result.changes.get(:z) == @z
+  claim result.changes.get(:u) == @u
+    and result.changes.get(:v) == @v
+    and result.changes.get(:w) == @w
+
   var changes = Offsets()
   for axis in Axis.all {
     if @value(axis) is some(microns) { changes[axis] = microns }

@@ -173,6 +173,15 @@ pub fn State.add_frame(edit self, edit tx: Tx, machine_id: Str, name: Name) -> F
 
 // Returns the new proposal's id.
 pub fn State.propose(edit self, edit tx: Tx, key: FrameKey, draft: Draft) -> Text {
+  claim succeeds == (old self).is_proposable(key, draft, old tx)
+  claim if succeeds {
+    @proposals.row(result) is some(proposal)
+      and proposal.frame == key
+      and proposal.base_revision == draft.base_revision
+      and proposal.changes == draft.changes
+      and proposal.reason == draft.reason
+  }
+
   proposer = access.technician_signature(edit tx)
   frame = @frame(key)
 
@@ -208,6 +217,16 @@ pub fn State.propose(edit self, edit tx: Tx, key: FrameKey, draft: Draft) -> Tex
   })
 
   id
+}
+
+// All that a proposal needs.
+spec fn State.is_proposable(self, key: FrameKey, draft: Draft, tx: Tx) -> Bool {
+  tx.role >= Role.technician.rank
+    and @frames.row(key) is some(frame)
+    and frame.revision == draft.base_revision
+    and (any axis, value in draft.changes { frame.offsets.get(axis) != value })
+    and @allows(key.0, draft.changes)
+    and @proposals.rows_with(it => it.pending_from, tx.user_id).size() < 1_000
 }
 
 // Why this technician can't approve the proposal now, or none if they can.
