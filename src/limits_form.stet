@@ -32,6 +32,17 @@ fn LimitsForm.ends(self, axis: Axis) -> (Microns?, Microns?) {
 }
 
 pub fn LimitsForm.limits(self) -> Limits {
+  claim if succeeds {
+    has_ends(result.get(:x), @x_min, @x_max)
+      and has_ends(result.get(:y), @y_min, @y_max)
+      and has_ends(result.get(:z), @z_min, @z_max)
+      and has_ends(result.get(:u), @u_min, @u_max)
+      and has_ends(result.get(:v), @v_min, @v_max)
+      and has_ends(result.get(:w), @w_min, @w_max)
+  }
+
+  claim succeeds == @makes_sense()
+
   var limits = Limits()
   for axis in Axis.all {
     match @ends(axis) {
@@ -43,6 +54,17 @@ pub fn LimitsForm.limits(self) -> Limits {
 
   error.check(not limits.is_empty(), "Give the travel limits of at least one axis.")
   limits
+}
+
+// Each axis has both ends in order or neither, and at least one has both.
+spec fn LimitsForm.makes_sense(self) -> Bool {
+  Axis.all.any(axis => @ends(axis) != (none, none)) and every axis: Axis {
+    @ends(axis) == (none, none) or (@ends(axis) is (some(min), some(max)) and min <= max)
+  }
+}
+
+spec fn has_ends(travel: Travel?, min: Microns?, max: Microns?) -> Bool {
+  travel?.min == min and travel?.max == max
 }
 
 pub fn fields(limits: Limits) -> Html {

@@ -9,7 +9,7 @@ import ./frames
 import ./layout
 import ./limits_form { LimitsForm }
 import ./live
-import ./state { database, Machine, Name }
+import ./state { database, Machine, Name, State }
 
 pub fn add_routes(edit router: http.Router<Text>) {
   router.read("GET /", list)
@@ -53,6 +53,10 @@ fn new_machine_form() -> Html {
 data NewMachine is http.Form { name: Name, travel: format.Flat<LimitsForm> }
 
 fn add(admin: Admin, request: Request, form: NewMachine) -> Response {
+  claim before State.add_machine(_, _, added) {
+    added.name == form.name and added.limits == form.travel.value.limits()
+  }
+
   machine = Machine { name: form.name, limits: form.travel.value.limits() }
   database.write(request, admin.caller, (state, tx) => {
     id = state.add_machine(edit tx, machine)
@@ -107,6 +111,10 @@ fn change_limits_form(id: Str, limits: Limits) -> Html {
 }
 
 fn set_limits(admin: Admin, request: Request, id: Str, form: LimitsForm) -> Response {
+  claim before State.set_limits(_, _, machine_id, given) {
+    machine_id == id and given == form.limits()
+  }
+
   limits = form.limits()
   database.write(request, admin.caller, (state, tx) => {
     state.set_limits(tx, id, limits)

@@ -124,6 +124,8 @@ pub fn State.version(self) -> Int { @counters.get("version") else 0 }
 
 // Returns the new machine's id.
 pub fn State.add_machine(edit self, edit tx: Tx, take machine: Machine) -> Text {
+  claim if succeeds { @machines.row(result) == old machine }
+
   access.require_role(tx, :admin)
   id = tx.new_id()
   if @machines.has_conflict(id, machine) { fail error.conflict("Another machine has that name.") }
@@ -133,6 +135,9 @@ pub fn State.add_machine(edit self, edit tx: Tx, take machine: Machine) -> Text 
 
 // Pending proposals are left alone, since an approval checks the limits again.
 pub fn State.set_limits(edit self, tx: Tx, machine_id: Str, limits: Limits) {
+  claim if succeeds { @machines.row(machine_id)?.limits == limits }
+  claim if succeeds { @machines.differs_only_at(old @machines, machine_id) }
+
   access.require_role(tx, :admin)
   machine = @machine(machine_id)
   if @axis_outside(machine_id, limits) is some(axis) {
