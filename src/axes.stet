@@ -43,4 +43,12 @@ pub fn axis_outside(limits: Limits, offsets: Offsets) -> Axis? {
 }
 
 // How far an axis moves, and in which direction. An axis that had no value has no distance.
-pub fn distance(from: Microns?, to: Microns) -> Int? { to - (try from) }
+pub fn distance(from: Microns?, to: Microns) -> Int? {
+  claim if from is some(start) {
+    result is some(moved) and start + moved == to
+  } else {
+    result is none
+  }
+
+  to - (try from)
+}

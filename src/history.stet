@@ -106,37 +106,48 @@ fn write_batch(edit sheet: csv.Writer, state: State, machine_id: Str, cursor: St
   oldest_first = state.proposals.all_by(it => it.history).under(machine_id)
   batch = oldest_first.page(cursor, changes_per_batch, (_, proposal) => proposal)
   for proposal in batch.items {
-    write_change(
-      edit sheet,
-      state.machine_of(proposal).name,
-      state.frame_of(proposal).name,
-      proposal,
-    )
+    (machine, frame) = (state.machine_of(proposal), state.frame_of(proposal))
+    for axis in Axis.all {
+      sheet.write_row(axis_row(machine.name, frame.name, proposal, axis) else continue)
+    }
   }
 
   batch.next
 }
 
-fn write_change(edit sheet: csv.Writer, machine_name: Str, frame_name: Str, proposal: Proposal) {
-  signature = approver(proposal)
-  for axis in Axis.all {
-    to = proposal.changes.get(axis) else continue
-    from = proposal.old_offsets.get(axis)
-    sheet.write_row(Column.all.map<Text>(column => match column {
-      :approved_at => time.format_ms(signature.at)
-      :machine => machine_name
-      :frame => frame_name
-      :revision => "{proposal.base_revision + 1}"
-      :axis => axis.letter
-      :old_microns => number_or_blank(from)
-      :new_microns => "{to}"
-      :move_microns => number_or_blank(axes.distance(from, to))
-      :proposed_by => proposal.proposer.name
-      :proposed_at => time.format_ms(proposal.proposer.at)
-      :approved_by => signature.name
-      :reason => proposal.reason
-    }))
+// The file's row for one axis of an approved proposal, or none if it didn't name that axis.
+fn axis_row(machine_name: Str, frame_name: Str, proposal: Proposal, axis: Axis) -> List<Text>? {
+  spec old_value = proposal.old_offsets.get(axis)
+  claim (result is not none) == proposal.changes.has(axis)
+  claim if result is some(cells) and proposal.changes.get(axis) is some(new_value) {
+    cells[Int(Column.axis)] == axis.letter
+      and cells[Int(Column.old_microns)].to_int() == old_value
+      and cells[Int(Column.new_microns)].to_int() == new_value
+      and cells[Int(Column.move_microns)].to_int() == old_value.map(start => new_value - start)
   }
+
+  claim if result is some(cells) and proposal.status is :approved(by) {
+    cells[Int(Column.proposed_by)] == proposal.proposer.name
+      and cells[Int(Column.approved_by)] == by.name
+  }
+
+  signature = approver(proposal)
+  to = try proposal.changes.get(axis)
+  from = proposal.old_offsets.get(axis)
+  Column.all.map<Text>(column => match column {
+    :approved_at => time.format_ms(signature.at)
+    :machine => machine_name
+    :frame => frame_name
+    :revision => "{proposal.base_revision + 1}"
+    :axis => axis.letter
+    :old_microns => number_or_blank(from)
+    :new_microns => "{to}"
+    :move_microns => number_or_blank(axes.distance(from, to))
+    :proposed_by => proposal.proposer.name
+    :proposed_at => time.format_ms(proposal.proposer.at)
+    :approved_by => signature.name
+    :reason => proposal.reason
+  })
 }
 
 fn number_or_blank(number: Int?) -> Text { "{number else return ""}" }

@@ -102,6 +102,9 @@ fn actions(state: State, accounts: Members, viewer: Viewer, id: Str) -> Html {
 
 // Who wants what, and why, with the old and new values side by side.
 fn summary(state: State, proposal: Proposal) -> Html {
+  // No axis is changed without the reviewer having been shown it.
+  claim every axis, _ in proposal.changes { comparison(_, axis) returned _ }
+
   // The machine may have lost an axis since the proposal named it.
   limits = state.machine_of(proposal).limits
   shown = Axis.all.filter(axis => limits.has(axis) or proposal.changes.has(axis))
@@ -133,6 +136,12 @@ fn signed(signature: Signature) -> Html {
 }
 
 fn comparison(proposal: Proposal, axis: Axis) -> Html {
+  claim if proposal.changes.get(axis) is some(new_value) {
+    any move_text(start, end) returned _ {
+      start == proposal.old_offsets.get(axis) and end == new_value
+    }
+  }
+
   from = proposal.old_offsets.get(axis)
   old_cell = layout.microns_cell(from)
   to = proposal.changes.get(axis)
@@ -142,6 +151,8 @@ fn comparison(proposal: Proposal, axis: Axis) -> Html {
 }
 
 fn move_text(from: Microns?, to: Microns) -> Text {
+  claim if from is some(start) { result.to_int() == to - start } else { result == "first value" }
+
   microns = axes.distance(from, to) else return "first value"
   if microns > 0 { "+{microns}" } else { "{microns}" }
 }
