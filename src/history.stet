@@ -24,7 +24,7 @@ fn show(operator: Operator, request: Request, id: Str, paging: Paging) -> Respon
   viewer = access.viewer(operator.caller)
   database.read(request, state => {
     machine = state.machine(id)
-    newest_first = state.proposals.all_by(it => it.history).under(id).reversed()
+    newest_first = state.history(id).reversed()
     page = newest_first.page(
       paging.from,
       layout.page_size,
@@ -103,8 +103,7 @@ const changes_per_batch = 100
 
 // Returns the cursor of the next batch, if there is one.
 fn write_batch(edit sheet: csv.Writer, state: State, machine_id: Str, cursor: Str) -> Text? {
-  oldest_first = state.proposals.all_by(it => it.history).under(machine_id)
-  batch = oldest_first.page(cursor, changes_per_batch, (_, proposal) => proposal)
+  batch = state.history(machine_id).page(cursor, changes_per_batch, (_, proposal) => proposal)
   for proposal in batch.items {
     (machine, frame) = (state.machine_of(proposal), state.frame_of(proposal))
     for axis in Axis.all {

@@ -119,6 +119,20 @@ pub fn State.frame_of(self, proposal: Proposal) -> Frame {
   @frames.get(proposal.frame) else panic("frames are never removed")
 }
 
+pub type History = store.Iter<Text, Proposal, store.InMemory, store.ByIndex<(Text, Text)>>
+
+// The machine's approved proposals, in the order of their approvals.
+pub fn State.history(self, machine_id: Str) -> History {
+  @proposals.all_by(it => it.history).under(machine_id)
+}
+
+pub proof fn history_has_just_the_approved(state: State, machine_id: Str, id: Text) {
+  claim state.history(machine_id).keys().has(id)
+    == (state.proposals.row(id) is some(proposal)
+      and proposal.status is :approved(_)
+      and proposal.frame.0 == machine_id)
+}
+
 // Goes up with every change, which is how open pages know to refresh.
 pub fn State.version(self) -> Int { @counters.get("version") else 0 }
 
