@@ -24,7 +24,8 @@
 5. What I reviewed is what's applied: a proposal is never edited, and is decided only once.
 6. Every approved change is in the history, and stays there as it was. So machines, frames and
    accounts are never renamed or removed.
-7. The history says truly who proposed and who approved each change, and when.
+7. The history says truly who proposed and who approved each change, and when. A frame's live
+   offsets are the ones that its latest change there left it with.
 8. Only an admin sets up a machine, and only a technician adds a frame.
 9. Only an admin gives roles. They may change anyone's but their own.
 
