@@ -1,0 +1,72 @@
+// What's proved of all of the stored rows together. None of this runs.
+part of state
+
+// This is true of a new shop, and every change keeps it true.
+spec fn State.is_valid(self) -> Bool {
+  @is_within_limits()
+    and @shows_true_old_values()
+    and @agrees_with_history()
+    and @has_one_approval_per_revision()
+}
+
+spec fn State.is_within_limits(self) -> Bool {
+  every key: FrameKey {
+    if @frames.row(key) is some(frame) { @allows(key.0, frame.offsets) }
+  }
+}
+
+// While a proposal's revision is current, its old values are the ones that it would replace.
+spec fn State.shows_true_old_values(self) -> Bool {
+  every id: Text {
+    if @proposals.row(id) is some(proposal) {
+      @frames.row(proposal.frame) is some(frame)
+        and proposal.base_revision <= frame.revision
+        and if proposal.base_revision == frame.revision { proposal.old_offsets == frame.offsets }
+    }
+  }
+}
+
+// A frame has no values until its first approval, and then those that its latest one left it with.
+spec fn State.agrees_with_history(self) -> Bool {
+  every key: FrameKey {
+    if @frames.row(key) is some(frame) {
+      if frame.last_proposal is some(id) {
+        @proposals.row(id) is some(latest)
+          and latest.status is :approved(_)
+          and latest.frame == key
+          and latest.base_revision + 1 == frame.revision
+          and every axis: Axis {
+            frame.offsets.get(axis) == (latest.changes.get(axis) else latest.old_offsets.get(axis))
+          }
+      } else {
+        frame.revision == 0 and frame.offsets.is_empty()
+      }
+    }
+  }
+}
+
+// Of two approvals on one revision, the second would overwrite what its reviewer hadn't seen.
+spec fn State.has_one_approval_per_revision(self) -> Bool {
+  every id: Text {
+    if @proposals.row(id) is some(proposal) and proposal.status is :approved(_) {
+      @frames.row(proposal.frame) is some(frame)
+        and proposal.base_revision < frame.revision
+        and every other_id: Text {
+          if other_id != id
+              and @proposals.row(other_id) is some(other)
+              and other.status is :approved(_) {
+            (other.frame, other.base_revision) != (proposal.frame, proposal.base_revision)
+          }
+        }
+    }
+  }
+}
+
+pub proof fn new_state_is_valid() { claim State {}.is_valid() }
+
+pub proof fn history_has_just_the_approved(state: State, machine_id: Str, id: Text) {
+  claim state.history(machine_id).keys().has(id)
+    == (state.proposals.row(id) is some(proposal)
+      and proposal.status is :approved(_)
+      and proposal.frame.0 == machine_id)
+}
