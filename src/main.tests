@@ -1,146 +1,16 @@
-// Tests of the server as a whole: against a plain model, under faults, and with generated requests.
+// Tests of the server as a whole: under faults, and with generated requests.
 import csv
-import tasks
 import server/access_test { Customer }
 import server/request_search
-import server/scenarios { anonymous, power_loss, start }
+import server/scenarios { anonymous }
 import ./shop {
-  add_frame, add_mill, cells, destination, hire, send_approval, send_proposal, sign_in, sign_up,
-  with_server, with_shop,
-}
-
-type Person = ann | bo
-type Value = Int where -3 <= it <= 3
-type Reach = Int where 1 <= it <= 3
-type Age = Int where 0 <= it <= 2  // 0 is the newest proposal.
-
-type Action =
-  | propose(Person, Value?, Value?)
-  | approve(Person, Age)
-  | propose_and_approve(Value?, Value?)
-  | reject(Person, Age)
-  | set_reach(Reach)
-  | lose_power
-
-type Actions = List<Action> where it.size <= 16
-
-// The model is written from SPEC.md and NOTES.md, and calls none of the server's code. It has one
-// frame with two axes, which may each be up to `reach` from zero.
-data Model {
-  values: [Int?; 2] = [none, none],
-  revision: Int = 0,
-  reach: Int = 3,
-  proposals: List<ModelProposal> = [],
-  history: List<Text> = [],
-}
-
-data ModelProposal {
-  path: Text,
-  by: Person,
-  revision: Int,
-  values: [Int?; 2],
-  is_pending: Bool = true,
-}
-
-fn are_within(values: [Int?], reach: Int) -> Bool {
-  values.all(value => (value else 0).abs() <= reach)
-}
-
-fn shown(value: Int?, blank: Str = "") -> Text { "{value else return blank}" }
-fn limits(reach: Int) -> Text { "x_min=-{reach}&x_max={reach}&y_min=-{reach}&y_max={reach}" }
-
-fn client(site: shop.Shop, person: Person) -> scenarios.TestClient {
-  if person == :ann { site.ann } else { site.bo }
-}
-
-fn Model.propose(edit self, site: shop.Shop, by: Person, values: [Int?; 2]) {
-  reply = send_proposal(client(site, by), site.frame, "x={shown(values[0])}&y={shown(values[1])}")
-  moves = [0, 1].any(axis => values[axis] is not none and values[axis] != @values[axis])
-  if moves and are_within(values, @reach) {
-    @proposals.push(ModelProposal { path: destination(reply), by, revision: @revision, values })
-  } else {
-    expect reply.status() == 400
-  }
-}
-
-fn Model.approve(edit self, site: shop.Shop, by: Person, age: Age) {
-  edit proposal = @proposals.get(@proposals.size - 1 - age) else return
-  expected = if proposal.is_pending and proposal.by == by {
-    403
-  } else if proposal.is_pending
-      and proposal.revision == @revision
-      and are_within(proposal.values, @reach) {
-    303
-  } else {
-    409
-  }
-
-  expect send_approval(client(site, by), proposal.path).status() == expected
-  if expected != 303 { return }
-
-  proposal.is_pending = false
-  @revision += 1
-  for axis, letter in ["X", "Y"] {
-    value = proposal.values[axis] else continue
-    moved = shown(@values[axis].map(was => value - was))
-    @history.push("{@revision},{letter},{shown(@values[axis])},{value},{moved},{proposal.by}")
-    @values[axis] = value
-  }
-}
-
-fn Model.reject(edit self, site: shop.Shop, by: Person, age: Age) {
-  edit proposal = @proposals.get(@proposals.size - 1 - age) else return
-  status = client(site, by).post("{proposal.path}/reject", "", :form).status()
-  expect status == if proposal.is_pending { 303 } else { 409 }
-  proposal.is_pending = false
-}
-
-fn Model.set_reach(edit self, site: shop.Shop, reach: Reach) {
-  status = site.boss.post("{site.mill}/limits", limits(reach), :form).status()
-  expect status == if are_within(@values, reach) { 303 } else { 409 }
-  if status == 303 { @reach = reach }
+  add_frame, destination, hire, send_approval, send_proposal, sign_in, sign_up, with_server,
+  with_shop,
 }
 
 fn history_rows(site: shop.Shop) -> List<Text> {
   file = site.olga.get("{site.mill}/history.csv").body
   csv.rows(file, ',')[1..].map(row => row[3..9].join(","))
-}
-
-fn Model.compare(self, site: shop.Shop) {
-  expect site.offsets()
-    == [shown(@values[0], "not set"), shown(@values[1], "not set"), "{@revision}"]
-  expect history_rows(site) == @history
-
-  pending = site.olga.get("/proposals").body
-  expect @proposals.all(proposal => pending.contains(proposal.path) == proposal.is_pending)
-  stale = @proposals.count(proposal => proposal.is_pending and proposal.revision != @revision)
-  expect pending.count("The frame was edited after") == stale
-}
-
-test "the server agrees with a plain model" (actions: Actions) with scenarios {
-  set_time_limit(5m)
-  with_shop(site => {
-    var model = Model {}
-    model.set_reach(site, 2)
-    for action in actions {
-      match action {
-        :propose(by, x, y) => model.propose(site, by, [x, y])
-        :approve(by, age) => model.approve(site, by, age)
-        :propose_and_approve(x, y) => {
-          model.propose(site, :ann, [x, y])
-          model.approve(site, :bo, 0)
-        }
-        :reject(by, age) => model.reject(site, by, age)
-        :set_reach(reach) => model.set_reach(site, reach)
-        :lose_power => {
-          power_loss()
-          start([])
-        }
-      }
-
-      model.compare(site)
-    }
-  })
 }
 
 // This runs many times, with a crash, a power loss, a full disk or a failed sync at each write.

@@ -1,0 +1,361 @@
+// Tests the server against a plain model, which is written from SPEC.md and NOTES.md and calls none
+// of the server's code.
+import csv
+import time
+import server/scenarios { Reply, TestClient, power_loss, start, wait }
+import ./access { Role }
+import ./shop { between, cells, destination, hire, role_path, send_approval, sign_in, with_server }
+
+type Person = ann | bo | cy
+type MachineName = mill | router
+type FrameName = g54 | g55
+type Letter = x | y | z | u | v | w
+type Value = Int where -3 <= it <= 3
+type Values = List<(Letter, Value)> where it.size <= 3
+type Age = Int where 0 <= it <= 3  // 0 is the newest proposal.
+
+data Place { machine: MachineName, frame: FrameName }
+
+// Where a person is optional, none is the boss, who is always an admin.
+type Action =
+  | propose(Person, Place, Values)
+  | propose_from_old_form(Person, Place, Values)
+  | propose_and_approve(Person, Place, Values)
+  | approve(Person?, Age)
+  | reject(Person, Age)
+  | set_travel(Person?, MachineName, Letter, (Value, Value)?)
+  | set_role(Person?, Person, Role)
+  | lose_power
+
+type Actions = List<Action> where it.size <= 24
+
+data User { name: Text, client: TestClient, role: Role, role_path: Text = "" }
+
+// The history is kept as the lines that its page and its CSV should have.
+data Machine {
+  path: Text,
+  travel: Map<Letter, (Int, Int)>,
+  page_rows: List<Text> = [],
+  csv_rows: List<Text> = [],
+}
+
+data Frame { path: Text, values: Map<Letter, Int> = Map(), revision: Int = 0 }
+
+data Proposal {
+  path: Text,
+  place: Place,
+  by: Person,
+  hour: Text,
+  reason: Text,
+  base: Frame,
+  values: Map<Letter, Int>,
+  is_pending: Bool = true,
+}
+
+data Model {
+  boss: User,
+  watcher: TestClient,
+  users: List<User> = [],
+  machines: List<Machine> = [],
+  frames: Map<Place, Frame> = Map(),
+  proposals: List<Proposal> = [],
+}
+
+// The mill has every axis, and the router has four. Their frames have the same names.
+fn Model.new() -> Model {
+  boss = sign_in("boss")
+  var model = Model {
+    boss: User { name: "boss", client: boss, role: :admin },
+    watcher: hire(boss, "olga", :operator),
+  }
+
+  for person in Person.all {
+    (name, role) = (person.name, if person == :cy { Role.admin } else { Role.technician })
+    client = hire(boss, name, role)
+    model.users.push(User { name, client, role, role_path: role_path(boss, name) })
+  }
+
+  for machine in MachineName.all {
+    letters = Letter.all.filter(letter => machine == :mill or letter is not :y | :v)
+    travel = Map.of(letters, letter => (letter, if machine == :mill { (-3, 2) } else { (-2, 3) }))
+    path = destination(boss.post("/machines", "name={machine}&{limits_form(travel)}", :form))
+    model.machines.push(Machine { path, travel })
+    for frame in FrameName.all {
+      model.frames[Place { machine, frame }] = Frame {
+        path: shop.add_frame(boss, path, frame.name),
+      }
+    }
+  }
+
+  model
+}
+
+fn Model.user(self, person: Person?) -> User { @users[Int(person else return @boss)] }
+fn User.is_technician(self) -> Bool { @role is :technician | :admin }
+fn Letter.shown(self) -> Text { @name.upper_ascii() }
+fn shown(value: Int?, blank: Str = "not set") -> Text { "{value else return blank}" }
+
+// Actions are an hour apart, so the hour tells them apart.
+fn this_hour() -> Text { hour_of(time.format(Clock.now())) }
+fn hour_of(timestamp: Str) -> Text { timestamp.first_bytes(13).replace("T", " ") }
+
+fn limits_form(travel: Map<Letter, (Int, Int)>) -> Text {
+  travel.map((letter, (low, high)) => "{letter}_min={low}&{letter}_max={high}").join("&")
+}
+
+fn are_within(values: Map<Letter, Int>, travel: Map<Letter, (Int, Int)>) -> Bool {
+  values.all((letter, value) => travel.get(letter) is some((low, high)) and low <= value <= high)
+}
+
+fn Model.frame(self, place: Place) -> Frame { @frames.get(place) else panic("every place has one") }
+fn Model.machine(self, place: Place) -> Machine { @machines[Int(place.machine)] }
+
+fn Model.is_stale(self, proposal: Proposal) -> Bool {
+  @frame(proposal.place).revision != proposal.base.revision
+}
+
+// `lag` is how many revisions ago the form was opened.
+fn Model.propose(edit self, by: Person, place: Place, typed: Values, lag: Int = 0) {
+  (user, base, reason) = (@user(by), @frame(place), "Reason {@proposals.size}")
+  values = Map.of(typed, ((letter, value)) => (letter, Int(value)))
+  fields = values.map((letter, value) => "&{letter}={value}").join("")
+  form = "revision={base.revision - lag}&reason={reason.percent_encode()}{fields}"
+  reply = user.client.post("{base.path}/proposals", form, :form)
+
+  moves = values.any((letter, value) => base.values.get(letter) != value)
+  if not user.is_technician() {
+    expect reply.status() == 403
+  } else if lag > 0 {
+    expect reply.status() == 409
+  } else if not moves or not are_within(values, @machine(place).travel) {
+    expect reply.status() == 400
+  } else {
+    path = destination(reply)
+    @proposals.push(Proposal { path, place, by, hour: this_hour(), reason, base, values })
+  }
+}
+
+fn Model.approval_status(self, by: Person?, proposal: Proposal) -> Int {
+  if not @user(by).is_technician() { return 403 }
+  if not proposal.is_pending { return 409 }
+  if by == proposal.by { return 403 }
+
+  is_proper = @user(proposal.by).is_technician()
+    and not @is_stale(proposal)
+    and are_within(proposal.values, @machine(proposal.place).travel)
+  if is_proper { 303 } else { 409 }
+}
+
+fn Model.approve(edit self, by: Person?, age: Age) {
+  at = @proposals.size - 1 - age
+  proposal = copy @proposals.get(at) else return
+  (user, expected) = (@user(by), @approval_status(by, proposal))
+  expect user.client.get(proposal.path).contains("{proposal.path}/approve") == (expected == 303)
+  expect send_approval(user.client, proposal.path).status() == expected
+  if expected != 303 { return }
+
+  @proposals[at].is_pending = false
+  edit frame = @frames.get(proposal.place) else panic("every place has one")
+  edit machine = @machines[Int(proposal.place.machine)]
+  frame.revision += 1
+
+  (place, people) = (proposal.place, "{proposal.by},{user.name}")
+  var new_values = List<Text>()
+  for letter in Letter.all {
+    value = proposal.values.get(letter) else continue
+    was = frame.values.get(letter)
+    numbers = "{shown(was, "")},{value},{shown(was.map(from => value - from), "")}"
+    machine.csv_rows.push(
+      "{this_hour()},{place.machine},{place.frame},{frame.revision},{letter.shown()},{numbers},{proposal.by},{proposal.hour},{user.name},{proposal.reason}"
+    )
+    new_values.push("{letter.shown()} {value}")
+    frame.values[letter] = value
+  }
+
+  machine.page_rows.push(
+    "{proposal.path},{this_hour()},{place.frame},{frame.revision},{new_values.join(", ")},{people}"
+  )
+}
+
+fn Model.reject(edit self, by: Person, age: Age) {
+  user = @user(by)
+  edit proposal = @proposals.get(@proposals.size - 1 - age) else return
+  expected = if not user.is_technician() { 403 } else if proposal.is_pending { 303 } else { 409 }
+  expect user.client.post("{proposal.path}/reject", "", :form).status() == expected
+  if expected == 303 { proposal.is_pending = false }
+}
+
+// With no ends, this takes the axis off the machine.
+fn Model.set_travel(
+  edit self,
+  by: Person?,
+  name: MachineName,
+  letter: Letter,
+  ends: (Value, Value)?,
+) {
+  user = @user(by)
+  var travel = copy @machines[Int(name)].travel
+  if ends is some((one, other)) {
+    travel[letter] = (min(one, other), max(one, other))
+  } else {
+    travel.retain((kept, _) => kept != letter)
+  }
+
+  fits = @frames.all((place, frame) => place.machine != name or are_within(frame.values, travel))
+  expected = if user.role != :admin {
+    403
+  } else if travel.is_empty() {
+    400
+  } else if fits {
+    303
+  } else {
+    409
+  }
+
+  edit machine = @machines[Int(name)]
+  expect user.client.post("{machine.path}/limits", limits_form(travel), :form).status() == expected
+  if expected == 303 { machine.travel = travel }
+}
+
+fn Model.set_role(edit self, by: Person?, person: Person, role: Role) {
+  giver = @user(by)
+  edit user = @users[Int(person)]
+  expected = if giver.role == :admin and by != person { 303 } else { 403 }
+  expect giver.client.post(user.role_path, "role={role.name}", :form).status() == expected
+  if expected == 303 { user.role = role }
+}
+
+fn Model.act(edit self, action: Action) {
+  wait(1h)
+  match action {
+    :propose(by, place, values) => @propose(by, place, values)
+    :propose_from_old_form(by, place, values) => @propose(by, place, values, lag: 1)
+    :propose_and_approve(by, place, values) => {
+      @propose(by, place, values)
+      @approve(none, 0)
+    }
+    :approve(by, age) => @approve(by, age)
+    :reject(by, age) => @reject(by, age)
+    :set_travel(by, machine, letter, ends) => @set_travel(by, machine, letter, ends)
+    :set_role(by, person, role) => @set_role(by, person, role)
+    :lose_power => {
+      power_loss()
+      start([])
+    }
+  }
+}
+
+fn Model.compare_machine(self, name: MachineName) {
+  machine = @machines[Int(name)]
+  page = @watcher.get(machine.path).body
+  letters = Letter.all.filter(letter => machine.travel.has(letter))
+  for frame_name in FrameName.all {
+    frame = @frame(Place { machine: name, frame: frame_name })
+    expect cells(page, frame_name.name)
+      == letters.map(letter => shown(frame.values.get(letter))) + ["{frame.revision}"]
+  }
+
+  for letter, (low, high) in machine.travel {
+    expect cells(page, letter.shown()) == ["{low}", "{high}"]
+  }
+
+  expect csv_rows(@watcher.get("{machine.path}/history.csv")) == machine.csv_rows
+  expect page_rows(@watcher.get("{machine.path}/history")) == machine.page_rows.reversed()
+}
+
+fn csv_rows(file: Reply) -> List<Text> {
+  csv.rows(file.body, ',')[1..]
+    .map(row => "{hour_of(row[0])},{row[1..9].join(",")},{hour_of(row[9])},{row[10..].join(",")}")
+}
+
+fn page_rows(page: Reply) -> List<Text> {
+  page.body.split_text(`<th><a href="`).list()[1..].map(row => {
+    (path, when) = (row.cut('"').0, between(row, ">", "<"))
+    "{path},{hour_of(when)},{cells(row, when).join(",")}"
+  })
+}
+
+// What a reviewer is shown of a pending proposal.
+fn Model.compare_card(self, proposal: Proposal, card: Str) {
+  expect card.contains(proposal.path)
+  expect card.contains(">{proposal.place.frame} on {proposal.place.machine}<")
+  expect card.contains("<strong>{proposal.by}</strong> at {proposal.hour}")
+  expect card.contains(">{proposal.reason}<")
+  expect card.contains("The frame was edited after") == @is_stale(proposal)
+
+  for letter in Letter.all {
+    was = proposal.base.values.get(letter)
+    if proposal.values.get(letter) is some(value) {
+      moves = was.map(from => "{if value > from { "+" } else { "" }}{value - from}")
+      expect cells(card, letter.shown()) == [shown(was), "{value}", moves else "first value"]
+    } else if @machine(proposal.place).travel.has(letter) {
+      expect cells(card, letter.shown()) == [shown(was), shown(was), "unchanged"]
+    }
+  }
+}
+
+fn Model.compare(self) {
+  for name in MachineName.all { @compare_machine(name) }
+
+  pending = @proposals.filter(proposal => proposal.is_pending)
+  list = @watcher.get("/proposals").body
+  cards = list.split_text("<article>").list()[1..]
+  expect cards.size == pending.size
+  for i, proposal in pending { @compare_card(proposal, cards[i]) }
+
+  for user in @users {
+    expect user.client.get("/").status() == if user.role == :no_access { 403 } else { 200 }
+  }
+}
+
+const mill_g54 = Place { machine: :mill, frame: :g54 }
+const mill_g55 = Place { machine: :mill, frame: :g55 }
+const router_g54 = Place { machine: :router, frame: :g54 }
+
+// A few random actions seldom get this far from an empty shop. It leaves three proposals pending,
+// and the newest two are for one frame.
+const opening: List<Action> = [
+  :propose_and_approve(:ann, mill_g54, [(:x, 1), (:v, -1)]),
+  :propose(:cy, router_g54, [(:z, 3), (:u, -2), (:w, 1)]),
+  :propose(:bo, mill_g54, [(:z, -3), (:u, 2), (:w, -2)]),
+  :propose(:ann, mill_g54, [(:x, -2), (:y, 2)]),
+]
+
+fn run(actions: [Action]) {
+  with_server(() => {
+    var model = Model()
+    for action in opening { model.act(action) }
+    for action in actions {
+      model.act(action)
+      model.compare()
+    }
+  })
+}
+
+test "the server agrees with a plain model" (actions: Actions) with scenarios {
+  set_time_limit(5m)
+  run(actions)
+}
+
+test "the server agrees about an approval, whatever came between it and its proposal"
+    with scenarios {
+  set_time_limit(5m)
+
+  // Each of these ends with the age that Ann's pending proposal has by then.
+  (meanwhile, age): (List<Action>, Age) = each(
+    ([:approve(:cy, 1)], 0),
+    ([:approve(:bo, 2)], 0),
+    ([:approve(:bo, 0)], 0),
+    ([:reject(:ann, 0)], 0),
+    ([:propose_and_approve(:bo, mill_g55, [(:x, 2)])], 1),
+    ([:set_travel(none, :mill, :x, (-1, 1))], 0),
+    ([:set_travel(none, :mill, :x, (-2, 1))], 0),
+    ([:set_travel(none, :mill, :y, none)], 0),
+    ([:set_travel(:cy, :router, :x, none)], 0),
+    ([:set_role(:cy, :ann, :operator)], 0),
+    ([:set_role(:cy, :ann, :no_access), :set_role(none, :ann, :admin)], 0),
+    ([:set_role(none, :bo, :operator), :lose_power], 0),
+  )
+
+  run(meanwhile + [:approve(:ann, age), :approve(:bo, age), :approve(:cy, age)])
+}
