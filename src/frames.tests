@@ -1,5 +1,5 @@
 import server/scenarios
-import ./shop { add_frame, add_mill, cells, send_proposal, with_shop }
+import ./shop { add_frame, add_mill, between, cells, inputs, send_proposal, with_shop }
 
 with scenarios
 
@@ -93,6 +93,22 @@ test "each field of the forms goes to its own axis" {
     page = site.olga.get(site.frame).body
     for i, letter in ["X", "Y", "Z", "U", "V", "W"] {
       expect cells(page, letter) == ["{i + 1}", "-{i + 1}", "{i + 11}"]
+    }
+  })
+}
+
+// The test above and the proofs go by the fields' names, which nobody sees.
+test "each input of the proposal form is on its own axis's row" {
+  with_shop(site => {
+    expect site.boss.post("{site.mill}/limits", shop.six_axis_limits, :form).status() == 303
+    form = between(site.ann.get(site.frame).body, "Propose a change", "</form>")
+    expect between(form, `action="`, `"`) == "{site.frame}/proposals"
+
+    refused = send_proposal(site.ann, site.frame, "x=91&y=92&z=93&u=94&v=95&w=96").body
+    for i, letter in ["X", "Y", "Z", "U", "V", "W"] {
+      expect inputs(form, letter) == ["{letter.lower_ascii()}="]
+      expect inputs(between(refused, "Propose a change", "</form>"), letter)
+        == ["{letter.lower_ascii()}={91 + i}"]
     }
   })
 }

@@ -60,6 +60,15 @@ test "limits can be narrowed as far as the live offsets, and no further" {
   })
 }
 
+test "the limits form starts with each limit in its own place, so saving it moves none" {
+  with_shop(site => {
+    expect site.boss.post("{site.mill}/limits", shop.six_axis_limits, :form).status() == 303
+    form = shop.between(site.boss.get(site.mill).body, "Change the travel limits", "</form>")
+    fields = ["X", "Y", "Z", "U", "V", "W"].flat_map(letter => shop.inputs(form, letter))
+    expect fields.join("&") == shop.six_axis_limits
+  })
+}
+
 test "an approval goes by the limits as they are now" {
   with_shop(site => {
     (too_far, lost_axis) = (site.propose(site.ann, "x=100"), site.propose(site.ann, "y=1"))

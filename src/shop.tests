@@ -51,6 +51,14 @@ pub fn cells(page: Str, heading: Str) -> List<Text> {
     .map(cell => between(cell, ">", "<"))
 }
 
+// The inputs on the first table row that begins with `heading`, each as "name=value".
+pub fn inputs(form: Str, heading: Str) -> List<Text> {
+  between(form, ">{heading}</", "</tr>").split_text("<input").list()[1..].map(input => {
+    value = if input.contains("value='") { between(input, "value='", "'") } else { "" }
+    "{between(input, "name='", "'")}={value}"
+  })
+}
+
 pub const mill_limits = "x_min=-1000&x_max=1000&y_min=-2000&y_max=2000&z_min=-500&z_max=-10"
 
 pub const six_axis_limits = "x_min=-1&x_max=11&y_min=-2&y_max=12&z_min=-3&z_max=13&u_min=-4&u_max=14&v_min=-5&v_max=15&w_min=-6&w_max=16"
