@@ -1,4 +1,4 @@
-import server/scenarios { TestClient, move_clock }
+import server/scenarios { TestClient, move_clock, power_loss, start, wait }
 import ./shop { add_frame, add_mill, between, destination, send_approval, send_proposal, with_shop }
 
 with scenarios
@@ -73,10 +73,37 @@ test "a reason can't run as a formula, or as markup" {
   })
 }
 
-test "a history of several batches has each change once, in order" {
+test "a history of several batches and pages has each change once, in order" {
   with_shop(site => {
     count = changes_per_batch + 1
     for i in 0..count { site.change("x={i}") }
     expect rows(site.olga, site.mill).map(cells => cells[6]) == List.filled_by(count, i => "{i}")
+
+    var newest_first = List<Text>(), cursor = ""
+    for _ in 0..count.ceil_div(layout.page_size) {
+      page = site.olga.get("{site.mill}/history?from={cursor}").body
+      newest_first.append(page.split_text("<td>X ").list()[1..].map(rest => Text(rest.cut('<').0)))
+      cursor = if page.contains("Next page") { between(page, "href='?from=", "'") } else { "" }
+    }
+
+    expect cursor == "" and newest_first.reversed() == List.filled_by(count, i => "{i}")
+  })
+}
+
+test "an approved change stays as it was, whatever happens to its people, its frame and its machine" {
+  with_shop(site => {
+    proposal = site.propose(site.ann, "x=100")
+    expect send_approval(site.bo, proposal).status() == 303
+    first = rows(site.olga, site.mill)
+
+    expect site.bo.post("{proposal}/reject", "", :form).status() == 409
+    site.change("x=1")
+    expect site.boss.post("{site.mill}/limits", "x_min=0&x_max=1", :form).status() == 303
+    for name in ["ann", "bo"] { shop.set_role(site.boss, name, :no_access) }
+    wait(400h)
+    power_loss()
+    start([])
+
+    expect rows(site.olga, site.mill).first_items(1) == first
   })
 }
