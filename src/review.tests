@@ -166,3 +166,26 @@ test "both people have to be technicians at the time of the approval" {
     expect site.offsets() == ["not set", "not set", "not set", "0"]
   })
 }
+
+test "when either person loses their role during an approval, it's applied whole or refused" {
+  with_shop(site => {
+    proposal = site.propose(site.ann, "x=100")
+    (name, refusal) = each(("ann", 409), ("bo", 403))
+    role_path = shop.role_path(site.boss, name)
+    (approved, lowered) = simulate(
+      only: [],
+      () => tasks.all(
+        () => send_approval(site.bo, proposal).status(),
+        () => site.boss.post(role_path, "role=operator", :form).status(),
+      ),
+    )
+
+    expect lowered == 303
+    expect (approved, site.offsets()[0])
+      == if site.olga.get(proposal).contains("Approved by") {
+        (303, "100")
+      } else {
+        (refusal, "not set")
+      }
+  })
+}
