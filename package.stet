@@ -7,6 +7,10 @@ limits src/main.stet
   // `including` lets an operator link a subfolder to another disk, which they name in MORE_DATA.
   may edit ($DATA or data) including $MORE_DATA
   nobody may use saved_state.Tx.skip_proof
+  // Anyone can make an account, so every other route has to ask for a role.
+  only src/accounts may use http.SignedIn.admit
+  only src/accounts, src/live may use http.Anyone.admit
+  nobody may use http.IfSignedIn.admit, http.Visitor.admit, http.MaybeStaff.admit
   // These give a role without asking an admin.
   only src/main may use members.add_admin_from_env, members.add_admin_from_env_with
   // An account's name is all that the history shows of it, so it's never freed for someone else.

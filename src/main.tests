@@ -3,6 +3,7 @@ import csv
 import server/access_test { Customer }
 import server/request_search
 import server/scenarios { anonymous }
+import server/two_worlds
 import ./shop {
   add_frame, destination, hire, send_approval, send_proposal, sign_in, sign_up, with_server,
   with_shop,
@@ -41,6 +42,22 @@ test "another site's form can't approve for a technician who's signed in" with s
     _ = browser.post("/login", "name=bo&password=bo+password")
     expect browser.post_cross_site("{proposal}/approve", "").status() == 403
     expect browser.post("{proposal}/approve", "").contains("Approved by")
+  })
+}
+
+// Anyone can make an account, so a count or a refusal mustn't tell them about the shop either.
+test "someone without a role can't tell what's in the shop" with scenarios {
+  set_time_limit(5m)
+  two_worlds.run(with_server, worlds => {
+    boss = sign_in("boss")
+    (ann, newcomer, leaver) =
+      (hire(boss, "ann", :technician), sign_up("newcomer"), hire(boss, "leaver", :admin))
+    shop.set_role(boss, "leaver", :no_access)
+    _ = worlds.secretly(owner: boss, outsiders: [newcomer, leaver, anonymous()], () => {
+      frame = add_frame(ann, shop.add_mill(boss, "Mill"), "G54")
+      _ = destination(send_approval(boss, destination(send_proposal(ann, frame, "x=1"))))
+      send_proposal(ann, frame, "x=2")
+    })
   })
 }
 
