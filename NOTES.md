@@ -28,6 +28,7 @@
    offsets are the ones that its latest change there left it with.
 8. Only an admin sets up a machine, and only a technician adds a frame.
 9. Only an admin gives roles. They may change anyone's but their own.
+10. Someone without a role learns nothing about the machines, frames or proposals.
 
 ## Other rules
 

@@ -26,21 +26,36 @@ Then open http://127.0.0.1:8080.
 These hold for every route, and each change is also checked against them before it's saved:
 
 - A proposal is approved only while its frame is at the revision that it was based on, and the approval raises that revision.
-- A frame's offsets change only by an approval. The proposer and the approver are different accounts, and each was a technician or an admin when they acted.
+- A frame's offsets change only by an approval. The proposer and the approver are different accounts, and both are technicians or admins at the approval, as the proposer was when they wrote it.
 - An approval sets the axes that it names to the proposed values, and leaves the others as they were.
 - Every offset is within its machine's travel limits, even after an admin changes those.
-- A proposal is never edited or removed, and is decided only once.
+- A proposal is never edited or removed, and is decided only once. Machines and frames are never renamed or removed.
+- Each proposal and decision is saved with the account that made it, that account's name, and the server's time.
+- Only an admin adds a machine or changes its limits, and only a technician or an admin adds a frame.
 
-It's also proved that a proposal's old values are the ones that its approval replaces, and that a refused approval changes nothing. The function that decides on an approval is proved to refuse only if it would break one of those rules, or the proposer is no longer a technician. The proofs trust the server library's sign-in and store, and can't tell if two accounts are one person.
+These are proved too, but nothing checks them as the server runs:
+
+- A proposal's old values are the ones that its approval replaces. A frame's live offsets are the ones that its latest approval left, and no two of its approvals were based on the same revision. These, and the proof about travel limits, take it that only this program has written the data.
+- A machine's history has all of its approved proposals, and nothing else. Putting them in order, and into pages and a file, is only tested.
+- An approval is refused only if the proposal doesn't exist or it would break a rule above. One that isn't refused is applied to its frame, and no other. A refused one changes nothing.
+- A technician's proposal is accepted if it's for the frame's present revision, moves an axis, is within the limits, and they have fewer than 1,000 pending.
+- Each field of the proposal and limits forms is saved for the axis that it's named after. That each input is on the right row of its page is only tested.
+- A distance, on a review page or in the CSV, is the new value less the old. A CSV row has its axis, its old and new values and both people's names in the right columns. A review page makes a row for every axis that's named, but where its numbers go on the page is only tested.
+- Only an admin gives a role, and never to themselves. The exception is the admin whom `ADMIN_NAME` adds at startup.
+
+The compiler also refuses code that renames or removes an account, and a route outside `src/accounts.stet` and `src/live.stet` that's open to strangers or to any account.
+
+The proofs trust the server library's sign-in, accounts, store and reading of forms, and the order of the roles in `src/access.stet`. They can't tell if two accounts are one person, or if the clock is right. Those that say a request is accepted are about the function that makes the change, and don't rule out a panic or a failed save.
 
 ## What's only tested
 
-- That the forms' values reach the right axes, and that a proper approval goes through.
-- What the pages and the CSV show, including distances, and that the history lists every approved change in order.
-- Who may read pages and give roles, and looking up the proposer's present role.
-- Approvals at the same moment, and during crashes, power losses and disk faults.
+- That the routes work from end to end. They're compared with a plain model that has two machines, four frames, all six axes, and people whose roles change.
+- The rest of what the pages and the CSV show, including the times, the order of the history and the warning that a frame was edited.
+- Who may read each page, and that someone without a role can't learn what's in the shop from any reply.
+- The smaller rules in NOTES.md, such as unique names and the most frames that a machine may have.
+- Approvals at the same moment as other changes, and during crashes, power losses and disk faults.
 - Live updates. The pages' script is tested against a fake browser, and not a real one.
 
 ## The code
 
-`src/state.stet` has the data and every change to it, `src/approval.stet` decides on an approval, and `src/rules.stet` states the rules. The other modules are mostly pages. NOTES.md has the open questions and the smaller rules.
+`src/state.stet` has the data and every change to it, `src/approval.stet` decides on an approval, `src/rules.stet` states the rules for each change, and `src/valid_state.stet` those for the data as a whole. The other modules are mostly pages. NOTES.md has the open questions and the smaller rules.
