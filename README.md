@@ -43,7 +43,7 @@ These are proved too, but nothing checks them as the server runs:
 - A distance, on a review page or in the CSV, is the new value less the old. A CSV row has its axis, its old and new values and both people's names in the right columns. A review page makes a row for every axis that's named, but where its numbers go on the page is only tested.
 - Only an admin gives a role, and never to themselves. The exception is the admin whom `ADMIN_NAME` adds at startup.
 
-The compiler also refuses code that renames or removes an account, and a route outside `src/accounts.stet` and `src/live.stet` that's open to strangers or to any account.
+The compiler also refuses code that renames or removes an account, and a handler outside `src/accounts.stet` and `src/live.stet` that takes `Anyone` or `SignedIn` in place of a role.
 
 The proofs trust the server library's sign-in, accounts, store and reading of forms, and the order of the roles in `src/access.stet`. They can't tell if two accounts are one person, or if the clock is right. Those that say a request is accepted are about the function that makes the change, and don't rule out a panic or a failed save.
 

@@ -70,3 +70,12 @@ pub proof fn history_has_just_the_approved(state: State, machine_id: Str, id: Te
       and proposal.status is :approved(_)
       and proposal.frame.0 == machine_id)
 }
+
+// The claim on `propose` counts these rows, so nothing else can use up a technician's quota.
+pub proof fn quota_counts_only_their_pending(state: State, member_id: Text, id: Text) {
+  claim if state.proposals.rows_with(it => it.pending_from, member_id).has(id) {
+    state.proposals.row(id) is some(proposal)
+      and proposal.status is :pending
+      and proposal.proposer.member_id == member_id
+  }
+}
