@@ -96,3 +96,17 @@ test "when limits are narrowed during an approval that passes them, one of the t
     expect [approved, narrowed].sorted() == [303, 409]
   })
 }
+
+test "a form that was opened before another admin narrowed a limit can't widen it again" {
+  with_shop(site => {
+    too_deep = site.propose(site.ann, "z=-400")
+    old_form = shop.open_limits(site.boss, site.mill)
+    cy = hire(site.boss, "cy", :admin)
+    expect shop.open_limits(cy, site.mill).save("z_min", -100).status() == 303
+
+    reply = old_form.save("x_max", 900)
+    expect send_approval(site.bo, too_deep).status() == 409
+    expect cells(site.olga.get(site.mill).body, "Z") == ["-100", "-10"]
+    expect reply.status() == 409 and reply.contains("changed after you opened this form")
+  })
+}

@@ -68,6 +68,26 @@ pub fn add_mill(admin: TestClient, name: Str) -> Text {
   destination(admin.post("/machines", "name={name}&{mill_limits}", :form))
 }
 
+// A machine's limits form, as it stays in a browser until the page is loaded again.
+pub data OpenLimits { admin: TestClient, action: Text, fields: Map<Text, Text> }
+
+pub fn open_limits(admin: TestClient, machine: Str) -> OpenLimits {
+  form = between(admin.get(machine).body, "Change the travel limits", "</form>").replace("'", `"`)
+  fields = Map.of(form.split_text("<input").list()[1..], input => {
+    value = if input.contains(`value="`) { between(input, `value="`, `"`) } else { "" }
+    (between(input, `name="`, `"`), value)
+  })
+
+  OpenLimits { admin, action: between(form, `action="`, `"`), fields }
+}
+
+// Types a value into one field, and sends the whole form.
+pub fn OpenLimits.save(self, field: Str, typed: Int) -> Reply {
+  sent =
+    @fields.map((name, value) => if name == field { "{name}={typed}" } else { "{name}={value}" })
+  @admin.post(@action, sent.join("&"), :form)
+}
+
 // Returns the frame's path.
 pub fn add_frame(technician: TestClient, machine: Str, name: Str) -> Text {
   destination(technician.post("{machine}/frames", "name={name}", :form))
