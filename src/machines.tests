@@ -110,3 +110,42 @@ test "a form that was opened before another admin narrowed a limit can't widen i
     expect reply.status() == 409 and reply.contains("changed after you opened this form")
   })
 }
+
+type Tab = Int where 0 <= it <= 2
+type LimitField = x_min | x_max | y_min | y_max | z_min | z_max
+type FormStep = reload(Tab) | save(Tab, LimitField)
+type FormSteps = List<FormStep> where it.size <= 8
+
+// The limits that the mill's page shows, in the order of `LimitField`.
+fn shown_limits(site: shop.Shop) -> List<Text> {
+  page = site.olga.get(site.mill).body
+  ["X", "Y", "Z"].flat_map(letter => cells(page, letter))
+}
+
+test "however old its form is, a save moves no limit but the one that was typed" (
+  steps: FormSteps,
+) {
+  with_shop(site => {
+    admins = [site.boss, site.boss, hire(site.boss, "cy", :admin)]
+    var forms = admins.map(admin => shop.open_limits(admin, site.mill))
+    var is_current = [true; 3]
+    for i, step in steps {
+      match step {
+        :reload(tab) => {
+          forms[tab] = shop.open_limits(admins[tab], site.mill)
+          is_current[tab] = true
+        }
+        :save(tab, field) => {
+          typed = if field.name.ends_with("min") { -100 - i } else { 100 + i }
+          var expected = shown_limits(site)
+          status = forms[tab].save(field.name, typed).status()
+          if status == 303 { expected[Int(field)] = "{typed}" }
+          expect shown_limits(site) == expected
+
+          expect status == if is_current[tab] { 303 } else { 409 }
+          if status == 303 { is_current = [false; 3] }
+        }
+      }
+    }
+  })
+}
