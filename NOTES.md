@@ -29,6 +29,8 @@
 8. Only an admin sets up a machine, and only a technician adds a frame.
 9. Only an admin gives roles. They may change anyone's but their own.
 10. Someone without a role learns nothing about the machines, frames or proposals.
+11. No admin undoes a limit that they haven't seen: a limits form is refused if the machine's limits
+    have been saved since it was opened.
 
 ## Other rules
 

@@ -41,6 +41,7 @@ These are proved too, but nothing checks them as the server runs:
 - A technician's proposal is accepted if it's for the frame's present revision, moves an axis, is within the limits, and they have fewer than 1,000 pending.
 - Each field of the proposal and limits forms is saved for the axis that it's named after. That each input is on the right row of its page is only tested.
 - A distance, on a review page or in the CSV, is the new value less the old. A CSV row has its axis, its old and new values and both people's names in the right columns. A review page makes a row for every axis that's named, but where its numbers go on the page is only tested.
+- A limits form is refused if the limits have been saved since the revision that it names. That the page puts the right revision in its form is only tested.
 - Only an admin gives a role, and never to themselves. The exception is the admin whom `ADMIN_NAME` adds at startup.
 
 The compiler also refuses code that renames or removes an account, and a handler outside `src/accounts.stet` and `src/live.stet` that takes `Anyone` or `SignedIn` in place of a role.

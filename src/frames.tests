@@ -86,7 +86,8 @@ test "a proposal has to move something" {
 
 test "each field of the forms goes to its own axis" {
   with_shop(site => {
-    expect site.boss.post("{site.mill}/limits", shop.six_axis_limits, :form).status() == 303
+    expect site.boss.post("{site.mill}/limits", "revision=0&{shop.six_axis_limits}", :form).status()
+      == 303
     site.change("x=1&y=2&z=3&u=4&v=5&w=6")
     expect site.offsets() == ["1", "2", "3", "4", "5", "6", "1"]
 
@@ -100,7 +101,8 @@ test "each field of the forms goes to its own axis" {
 // The test above and the proofs go by the fields' names, which nobody sees.
 test "each input of the proposal form is on its own axis's row" {
   with_shop(site => {
-    expect site.boss.post("{site.mill}/limits", shop.six_axis_limits, :form).status() == 303
+    expect site.boss.post("{site.mill}/limits", "revision=0&{shop.six_axis_limits}", :form).status()
+      == 303
     form = between(site.ann.get(site.frame).body, "Propose a change", "</form>")
     expect between(form, `action="`, `"`) == "{site.frame}/proposals"
 

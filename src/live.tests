@@ -24,7 +24,7 @@ test "an open page hears of each change to a proposal, a frame or a machine" {
     expect not has_news(events)
     _ = site.bo.post("{second}/reject", "", :form)
     expect has_news(events)
-    _ = site.boss.post("{site.mill}/limits", "x_min=0&x_max=9", :form)
+    _ = site.boss.post("{site.mill}/limits", "revision=0&x_min=0&x_max=9", :form)
     expect has_news(events)
   })
 }

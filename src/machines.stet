@@ -76,7 +76,7 @@ fn show(operator: Operator, request: Request, id: Str) -> Response {
       """
     var content = live.region("/machines/{id}", overview)
     if viewer.has_role(:technician) { content.add(frames.new_frame_form(id)) }
-    if viewer.has_role(:admin) { content.add(change_limits_form(id, machine.limits)) }
+    if viewer.has_role(:admin) { content.add(change_limits_form(id, machine)) }
     layout.member_page(viewer, machine.name, content)
   })
 }
@@ -99,25 +99,29 @@ fn limits_table(limits: Limits) -> Html {
     """
 }
 
-fn change_limits_form(id: Str, limits: Limits) -> Html {
+fn change_limits_form(id: Str, machine: Machine) -> Html {
   """
     <details><summary>Change the travel limits</summary>
       <form method="post" action="/machines/{id}/limits">
-        {limits_form.fields(limits)}
+        <input type="hidden" name="revision" value="{machine.revision}">
+        {limits_form.fields(machine.limits)}
         <button>Save the limits</button>
       </form>
     </details>
     """
 }
 
-fn set_limits(admin: Admin, request: Request, id: Str, form: LimitsForm) -> Response {
-  claim before State.set_limits(_, _, machine_id, given) {
-    machine_id == id and given == form.limits()
+// `revision` is the one that the machine had when the form was filled with its limits.
+data NewLimits is http.Form { revision: Int, travel: format.Flat<LimitsForm> }
+
+fn set_limits(admin: Admin, request: Request, id: Str, form: NewLimits) -> Response {
+  claim before State.set_limits(_, _, machine_id, base_revision, given) {
+    machine_id == id and base_revision == form.revision and given == form.travel.value.limits()
   }
 
-  limits = form.limits()
+  limits = form.travel.value.limits()
   database.write(request, admin.caller, (state, tx) => {
-    state.set_limits(tx, id, limits)
+    state.set_limits(tx, id, form.revision, limits)
     http.redirect("/machines/{id}")
   })
 }

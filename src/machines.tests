@@ -52,17 +52,18 @@ test "limits can be narrowed as far as the live offsets, and no further" {
   with_shop(site => {
     site.change("x=100")
     path = "{site.mill}/limits"
-    expect site.ann.post(path, "x_min=0&x_max=100", :form).status() == 403
-    expect site.boss.post(path, "x_min=0&x_max=99", :form).status() == 409
-    expect site.boss.post(path, "y_min=0&y_max=100", :form).status() == 409
-    expect site.boss.post(path, "x_min=0&x_max=100", :form).status() == 303
+    expect site.ann.post(path, "revision=0&x_min=0&x_max=100", :form).status() == 403
+    expect site.boss.post(path, "revision=0&x_min=0&x_max=99", :form).status() == 409
+    expect site.boss.post(path, "revision=0&y_min=0&y_max=100", :form).status() == 409
+    expect site.boss.post(path, "revision=0&x_min=0&x_max=100", :form).status() == 303
     expect cells(site.olga.get(site.frame).body, "X") == ["100", "0", "100"]
   })
 }
 
 test "the limits form starts with each limit in its own place, so saving it moves none" {
   with_shop(site => {
-    expect site.boss.post("{site.mill}/limits", shop.six_axis_limits, :form).status() == 303
+    expect site.boss.post("{site.mill}/limits", "revision=0&{shop.six_axis_limits}", :form).status()
+      == 303
     form = shop.between(site.boss.get(site.mill).body, "Change the travel limits", "</form>")
     fields = ["X", "Y", "Z", "U", "V", "W"].flat_map(letter => shop.inputs(form, letter))
     expect fields.join("&") == shop.six_axis_limits
@@ -72,7 +73,8 @@ test "the limits form starts with each limit in its own place, so saving it move
 test "an approval goes by the limits as they are now" {
   with_shop(site => {
     (too_far, lost_axis) = (site.propose(site.ann, "x=100"), site.propose(site.ann, "y=1"))
-    expect site.boss.post("{site.mill}/limits", "x_min=0&x_max=99", :form).status() == 303
+    expect site.boss.post("{site.mill}/limits", "revision=0&x_min=0&x_max=99", :form).status()
+      == 303
     for proposal in [too_far, lost_axis] {
       expect send_approval(site.bo, proposal).contains("is outside the machine's travel limits")
     }
@@ -89,7 +91,7 @@ test "when limits are narrowed during an approval that passes them, one of the t
       only: [],
       () => tasks.all(
         () => send_approval(site.bo, proposal).status(),
-        () => site.boss.post("{site.mill}/limits", "x_min=0&x_max=99", :form).status(),
+        () => site.boss.post("{site.mill}/limits", "revision=0&x_min=0&x_max=99", :form).status(),
       ),
     )
 
@@ -108,6 +110,17 @@ test "a form that was opened before another admin narrowed a limit can't widen i
     expect send_approval(site.bo, too_deep).status() == 409
     expect cells(site.olga.get(site.mill).body, "Z") == ["-100", "-10"]
     expect reply.status() == 409 and reply.contains("changed after you opened this form")
+  })
+}
+
+test "of two admins who save the limits at the same time, one is refused" {
+  with_shop(site => {
+    forms =
+      [site.boss, hire(site.boss, "cy", :admin)].map(admin => shop.open_limits(admin, site.mill))
+    statuses = simulate(only: [], () => tasks.map_index(2, i => forms[i].save("x_max", i).status()))
+    expect statuses.sorted() == [303, 409]
+    expect cells(site.olga.get(site.mill).body, "X")[1]
+      == if statuses[0] == 303 { "0" } else { "1" }
   })
 }
 

@@ -77,7 +77,7 @@ fn set_up_crew(name: Str) -> Customer {
     second.post("{destination(send_proposal(first, frame, "x=2"))}/reject", "", :form)
   )
   for values in ["x=3", "y=3"] { _ = destination(send_proposal(second, frame, values)) }
-  _ = destination(admin.post("{mill}/limits", shop.six_axis_limits, :form))
+  _ = destination(admin.post("{mill}/limits", "revision=0&{shop.six_axis_limits}", :form))
 
   passwords = "current={name}-spare+password&password=a+new+password"
   _ = destination(sign_up("{name}-spare").post("/password", passwords, :form))

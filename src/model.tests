@@ -35,6 +35,7 @@ data User { name: Text, client: TestClient, role: Role, role_path: Text = "" }
 data Machine {
   path: Text,
   travel: Map<Letter, (Int, Int)>,
+  revision: Int = 0,
   page_rows: List<Text> = [],
   csv_rows: List<Text> = [],
 }
@@ -213,8 +214,12 @@ fn Model.set_travel(
   }
 
   edit machine = @machines[Int(name)]
-  expect user.client.post("{machine.path}/limits", limits_form(travel), :form).status() == expected
-  if expected == 303 { machine.travel = travel }
+  form = "revision={machine.revision}&{limits_form(travel)}"
+  expect user.client.post("{machine.path}/limits", form, :form).status() == expected
+  if expected == 303 {
+    machine.travel = travel
+    machine.revision += 1
+  }
 }
 
 fn Model.set_role(edit self, by: Person?, person: Person, role: Role) {

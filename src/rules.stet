@@ -139,6 +139,15 @@ pub fn is_set_up_by_admin(before: State, after: State, tx: Tx) -> Bool {
   after.machines.all_changes(before.machines, (_, _, _) => tx.role >= Role.admin.rank)
 }
 
+// This is how a limits form is known to be out of date, whichever route changed the limits.
+pub fn raises_machine_revision(before: State, after: State) -> Bool {
+  after.machines.all_changes(before.machines, (_, old_machine, saved) => {
+    was = old_machine else return true
+    machine = saved else return true
+    machine.revision > was.revision
+  })
+}
+
 pub fn frames_are_added_by_technician(before: State, after: State, tx: Tx) -> Bool {
   after.frames.all_changes(
     before.frames,

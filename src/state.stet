@@ -21,7 +21,8 @@ fn is_line(text: Str, max_chars: Int) -> Bool {
     and not text.chars.any(c => c.is_unsafe_to_print())
 }
 
-pub data Machine { name: Name, limits: Limits }
+// `revision` goes up by one each time that the limits are saved.
+pub data Machine { name: Name, limits: Limits, revision: Int = 0 }
 
 pub data MachineIndexes { name: store.Index<Text> }
 
@@ -143,19 +144,28 @@ pub fn State.add_machine(edit self, edit tx: Tx, take machine: Machine) -> Text 
 }
 
 // Pending proposals are left alone, since an approval checks the limits again.
-pub fn State.set_limits(edit self, tx: Tx, machine_id: Str, limits: Limits) {
+pub fn State.set_limits(edit self, tx: Tx, machine_id: Str, base_revision: Int, limits: Limits) {
+  claim if succeeds { (old @machines).row(machine_id)?.revision == base_revision }
   claim if succeeds { @machines.row(machine_id)?.limits == limits }
   claim if succeeds { @machines.differs_only_at(old @machines, machine_id) }
 
   access.require_role(tx, :admin)
   machine = @machine(machine_id)
+
+  // The form sends every limit, so an old one would put back those that have changed since.
+  if base_revision != machine.revision {
+    fail error.conflict(
+      "The limits changed after you opened this form. Reload the machine's page, and try again."
+    )
+  }
+
   if @axis_outside(machine_id, limits) is some(axis) {
     fail error.conflict(
       "A frame's offset in {axis.letter} would be outside those limits. It has to be changed first."
     )
   }
 
-  @machines.put(machine_id, Machine { ..machine, limits })
+  @machines.put(machine_id, Machine { ..machine, limits, revision: machine.revision + 1 })
 }
 
 // An axis on which one of the machine's frames has a value that these limits don't allow.
@@ -396,6 +406,12 @@ pub State is saved_state.Stored {
     same_names =
       tx.keeps_rule("a machine or a frame keeps its name", rules.keeps_names(before, after))
     proved require same_names
+
+    new_revision = tx.keeps_rule(
+      "saving a machine raises its revision",
+      rules.raises_machine_revision(before, after),
+    )
+    proved require new_revision
 
     // An approval doesn't check the axes that it leaves alone, so this rule's proof needs to know
     // that they were within the limits already.

@@ -162,6 +162,7 @@ test "every offset is within the travel limits" {
   expect broken_by("boss", state => state.machines.put("mill", Machine {
     name: "Mill",
     limits: limits_up_to(1),
+    revision: 1,
   })) == rule
 
   expect broken_by("boss", state => state.machines.remove("mill")) == rule
@@ -185,6 +186,14 @@ test "only an admin sets up a machine" {
   machine = Machine { name: "Mill", limits: limits_up_to(99) }
   expect broken_by("ann", state => state.machines.put("mill", machine))
     == "only an admin sets up a machine"
+}
+
+test "saving a machine raises its revision" {
+  machine = Machine { name: "Mill", limits: limits_up_to(99) }
+  expect broken_by("boss", state => state.machines.put("mill", machine))
+    == "saving a machine raises its revision"
+  expect broken_by("boss", state => state.machines.put("mill", Machine { ..machine, revision: 1 }))
+    == ""
 }
 
 test "only a technician adds a frame" {

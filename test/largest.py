@@ -77,7 +77,7 @@ try:
 
     pending = [ann.post(f"{frames[1]}/proposals", swing(0)) for _ in range(QUOTA)]
     ann.post(f"{frames[1]}/proposals", swing(0), status=409)
-    boss.post(f"{mill}/limits", limits)
+    boss.post(f"{mill}/limits", {"revision": 0, **limits})
 
     listener = http.client.HTTPConnection("127.0.0.1", PORT, timeout=60)
     listener.request("GET", "/events", headers={"cookie": ann.cookie})
