@@ -107,3 +107,62 @@ test "no sequence of requests breaks a rule or gets a 500" (seed: request_search
   set_time_limit(5m)
   request_search.run(with_server, seed, set_up_crew)
 }
+
+// Ways to type "Vise 1" that a browser shows no differently.
+type Gap = Int where 0 <= it <= 6
+type Invisible = Int where 0 <= it <= 5
+type Space = Int where 0 <= it <= 3
+type Insertions = List<(Gap, Invisible)> where it.size <= 3
+data Disguise { space: Space, insertions: Insertions, is_padded: Bool }
+
+const invisibles: List<Text> = [
+  "\u{ad}",
+  "\u{200b}",
+  "\u{200d}",
+  "\u{2060}",
+  "\u{fe0f}",
+  "\u{feff}",
+]
+
+const spaces: List<Text> = [" ", "  ", "\u{a0}", " \u{202f}"]
+
+fn Disguise.spell(self, parts: [Text]) -> Text {
+  var name = ""
+  for gap in 0..=6 {
+    for (at, invisible) in @insertions {
+      if at == gap { name.add(invisibles[invisible]) }
+    }
+
+    if parts.get(gap) is some(part) {
+      name.add(if part == " " { spaces[@space] } else { part })
+    }
+  }
+
+  if @is_padded { " {name} " } else { name }
+}
+
+test "no two frames, machines or accounts look alike, and none looks blank" (
+  first: Disguise,
+  second: Disguise,
+) with scenarios {
+  with_shop(site => {
+    letters: List<Text> = ["V", "i", "s", "e", " ", "1"]
+    for path in ["{site.mill}/frames", "/machines"] {
+      expect add_named(site.boss, path, first.spell(letters)) == 303
+      expect add_named(site.boss, path, second.spell(letters)) == 409
+      expect add_named(site.boss, path, second.spell(letters[..4] + ["1"])) == 303
+      expect add_named(site.boss, path, second.spell([" "])) == 400
+    }
+
+    // An account's name has to be typed plainly.
+    expect add_named(anonymous(), "/join", "Vise 1") == 303
+    name = second.spell(letters)
+    expect add_named(anonymous(), "/join", name) == if name == "Vise 1" { 409 } else { 400 }
+  })
+}
+
+// Each form ignores the fields that are for the others.
+fn add_named(client: scenarios.TestClient, path: Str, name: Str) -> Int {
+  form = "name={name.percent_encode()}&password=a+fine+password&{shop.mill_limits}"
+  client.post(path, form, :form).status()
+}
