@@ -44,9 +44,10 @@
 - Someone who leaves is set to "No access".
 - There's no password reset. Someone who forgets theirs makes a new account, and an admin sets the
   old one to "No access", which also stops them from approving its proposals.
-- Machine names are unique, as are the frame names on one machine, whatever their case.
-- Those names are one line of up to 60 characters, and a reason is one of up to 500. Values are whole
-  microns, up to a kilometer from zero.
+- Machine names are unique, as are the frame names on one machine, whatever their case, the size of
+  their spaces or any invisible characters. An account's name can't have two spaces in a row.
+- Machine and frame names are one line of up to 60 characters, of which at least one can be seen. A
+  reason is one line of up to 500. Values are whole microns, up to a kilometer from zero.
 - A machine has at most 1,000 frames, and a technician at most 1,000 pending proposals.
 - The CSV has a row for each axis that a change named, oldest first. An axis's first value has no
   old value or distance. Text that a spreadsheet would run or convert has a ' before it.

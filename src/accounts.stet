@@ -76,6 +76,8 @@ fn join_page(_: Anyone) -> Response {
 data JoinForm is http.Form { name: Text, password: Password }
 
 fn join(_: Anyone<NoLimit>, request: Request, form: JoinForm) -> Response {
+  // A page would show these as one. server/members refuses other spaces, and invisible characters.
+  error.check(not form.name.contains("  "), "A name can't have two spaces in a row.")
   login = members.Login(form.name, form.password)
   members.sign_up_and_log_in(request, login, database, (_, _) => http.redirect("/account"))
 }

@@ -21,14 +21,32 @@ fn is_line(text: Str, max_chars: Int) -> Bool {
     and not text.chars.any(c => c.is_unsafe_to_print())
 }
 
+// The same for names that a page shows alike, or that differ only in case. A browser hides
+// invisible characters, and shows a run of spaces as one.
+fn appearance(name: Str) -> Text {
+  var visible = ""
+  for c in name.chars {
+    if not unicode.is_default_ignorable(c) { visible.push_char(c) }
+  }
+
+  unicode.name_key(unicode.words(visible).join(" "))
+}
+
+fn require_visible(name: Str) {
+  error.check(not appearance(name).is_empty(), "A name needs a character that can be seen.")
+}
+
 // `revision` goes up by one each time that the limits are saved.
 pub data Machine { name: Name, limits: Limits, revision: Int = 0 }
 
-pub data MachineIndexes { name: store.Index<Text> }
+// Here and for frames, `appearance` isn't a unique index, because the store wouldn't open on older
+// data that has two names which look alike.
+pub data MachineIndexes { name: store.Index<Text>, appearance: store.Index<Text> }
 
 pub MachineIndexes is store.Indexes<Text, Machine> {
   fn add_keys(edit self, _id: Text, machine: Machine) {
     @name.add_unique(unicode.name_key(machine.name))
+    @appearance.add(appearance(machine.name))
   }
 }
 
@@ -43,11 +61,12 @@ pub data Frame {
   last_proposal: Text? = none,
 }
 
-pub data FrameIndexes { name: store.Index<(Text, Text)> }
+pub data FrameIndexes { name: store.Index<(Text, Text)>, appearance: store.Index<(Text, Text)> }
 
 pub FrameIndexes is store.Indexes<FrameKey, Frame> {
   fn add_keys(edit self, key: FrameKey, frame: Frame) {
     @name.add_unique((key.0, unicode.name_key(frame.name)))
+    @appearance.add((key.0, appearance(frame.name)))
   }
 }
 
@@ -137,8 +156,12 @@ pub fn State.add_machine(edit self, edit tx: Tx, take machine: Machine) -> Text 
   claim if succeeds { @machines.row(result) == old machine }
 
   access.require_role(tx, :admin)
+  require_visible(machine.name)
+  if @machines.count_by(it => it.appearance, appearance(machine.name)) > 0 {
+    fail error.conflict("Another machine has that name.")
+  }
+
   id = tx.new_id()
-  if @machines.has_conflict(id, machine) { fail error.conflict("Another machine has that name.") }
   @machines.insert(id, machine)
   id
 }
@@ -185,13 +208,13 @@ pub fn State.add_frame(edit self, edit tx: Tx, machine_id: Str, name: Name) -> F
     fail error.conflict("A machine can have at most {max_frames_per_machine} frames.")
   }
 
-  key: FrameKey = (machine_id, tx.new_id())
-  frame = Frame { name }
-  if @frames.has_conflict(key, frame) {
+  require_visible(name)
+  if @frames.count_by(it => it.appearance, (machine_id, appearance(name))) > 0 {
     fail error.conflict("This machine already has a frame with that name.")
   }
 
-  @frames.insert(key, frame)
+  key: FrameKey = (machine_id, tx.new_id())
+  @frames.insert(key, Frame { name })
   key
 }
 
