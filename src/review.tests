@@ -154,6 +154,15 @@ test "a long list goes on to another page" {
   })
 }
 
+test "a later page that has emptied doesn't say that no proposals are waiting" {
+  with_shop(site => {
+    proposals = List.filled_by(layout.page_size + 1, i => site.propose(site.ann, "x={i}"))
+    second = "/proposals?from={shop.between(site.bo.get("/proposals").body, "href='?from=", "'")}"
+    expect site.bo.post("{proposals[layout.page_size]}/reject", "", :form).status() == 303
+    expect not site.bo.get(second).contains("No proposals are waiting.")
+  })
+}
+
 test "both people have to be technicians at the time of the approval" {
   with_shop(site => {
     proposal = site.propose(site.ann, "x=100")
