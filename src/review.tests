@@ -163,6 +163,29 @@ test "a later page that has emptied doesn't say that no proposals are waiting" {
   })
 }
 
+test "whichever are decided, each open page of the list says truly whether any are waiting" {
+  with_shop(site => {
+    size = layout.page_size
+    proposals = List.filled_by(size + 2, i => site.propose(site.ann, "x={i}"))
+    second = "/proposals?from={shop.between(site.bo.get("/proposals").body, "href='?from=", "'")}"
+
+    (left_on_first, left_on_second) = (each(0, 1, size), each(0, 1, 2))
+    for proposal in proposals[left_on_first..size] + proposals[size + left_on_second..] {
+      expect site.bo.post("{proposal}/reject", "", :form).status() == 303
+    }
+
+    left = left_on_first + left_on_second
+    for (path, cards) in [(Text("/proposals"), min(left, size)), (second, left_on_second)] {
+      page = site.bo.get(path).body
+      expect page.count("<article>") == cards
+      if left > 0 { expect not page.contains("No proposals are waiting.") }
+      if left > 0 and cards == 0 { expect page.contains("<a href='?from='>") }
+    }
+
+    expect site.bo.get("/proposals?from=").contains("No proposals are waiting.") == (left == 0)
+  })
+}
+
 test "both people have to be technicians at the time of the approval" {
   with_shop(site => {
     proposal = site.propose(site.ann, "x=100")
