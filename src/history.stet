@@ -31,7 +31,7 @@ fn show(operator: Operator, request: Request, id: Str, paging: Paging) -> Respon
       (proposal_id, proposal) => row(state, proposal_id, proposal),
     )
     changes: Html = if page.items.is_empty() {
-      "<p>No changes have been approved yet.</p>"
+      layout.empty_page(paging, "No changes have been approved yet.")
     } else {
       """
         <table>

@@ -42,6 +42,12 @@ pub const page_size = 50
 // Where a page of a long list starts.
 pub data Paging is http.Query { from: Text = "" }
 
+// What a page of a list says if it has no items. Only the first can tell that the list is empty.
+pub fn empty_page(paging: Paging, if_list_is_empty: Str) -> Html {
+  if paging.from.is_empty() { return "<p>{if_list_is_empty}</p>" }
+  "<p>There's nothing left on this page. <a href='?from='>Go to the first page</a></p>"
+}
+
 pub fn next_page_link(cursor: Str?) -> Html {
   next = cursor else return ""
   "<p><a href='?from={next}'>Next page</a></p>"

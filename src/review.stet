@@ -25,7 +25,7 @@ fn list(operator: Operator, request: Request, paging: Paging) -> Response {
       .all_by(it => it.pending)
       .page(paging.from, layout.page_size, (id, proposal) => card(state, id, proposal))
     content: Html = if page.items.is_empty() {
-      "<p>No proposals are waiting.</p>"
+      layout.empty_page(paging, "No proposals are waiting.")
     } else {
       "{page.items}{layout.next_page_link(page.next)}"
     }
