@@ -65,3 +65,14 @@ test "news takes a role, and stops when that's lost" {
     expect site.olga.get("/events").status() == 403
   })
 }
+
+test "a stranger who signs in doesn't make open pages fetch themselves" {
+  with_shop(site => {
+    _ = shop.sign_up("stranger")
+    events = site.olga.stream("/events")
+    expect has_news(events)
+
+    _ = shop.sign_in("stranger")
+    expect not has_news(events)
+  })
+}
