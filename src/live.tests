@@ -76,3 +76,25 @@ test "a stranger who signs in doesn't make open pages fetch themselves" {
     expect not has_news(events)
   })
 }
+
+test "nothing that someone without a role does is news, but a change of role is" {
+  with_shop(site => {
+    proposal = site.propose(site.ann, "x=1")
+    events = site.olga.stream("/events")
+    expect has_news(events)
+    shop.set_role(site.boss, "ann", :no_access)
+    expect has_news(events)
+
+    (path, form, status): (Text, Text, Int) = each(
+      ("/join", "name=cy&password=cy+password", 303),
+      ("/login", "name=ann&password=ann+password", 303),
+      ("/login", "name=ann&password=a+wrong+guess", 401),
+      ("/password", "current=ann+password&password=a+new+password", 303),
+      ("/logout", "", 303),
+      ("{proposal}/reject", "", 403),
+    )
+
+    expect site.ann.post(path, form, :form).status() == status
+    expect not has_news(events)
+  })
+}
