@@ -148,7 +148,7 @@ pub fn State.history(self, machine_id: Str) -> History {
   @proposals.all_by(it => it.history).under(machine_id)
 }
 
-// Goes up with every change, which is how open pages know to refresh.
+// Goes up with every change by someone who has a role, which is how open pages know to refresh.
 pub fn State.version(self) -> Int { @counters.get("version") else 0 }
 
 // Returns the new machine's id.
@@ -358,7 +358,9 @@ pub fn State.reject(edit self, edit tx: Tx, id: Str) {
 pub State is saved_state.Stored {
   keeps_members = true
 
-  fn add_to_change(before: State, edit after: State, edit _tx: Tx) {
+  fn add_to_change(before: State, edit after: State, edit tx: Tx) {
+    // Anyone can sign up and sign in, and that mustn't set every open page fetching.
+    if tx.role < Role.operator.rank { return }
     after.counters.put("version", before.version() + 1)
   }
 
