@@ -171,6 +171,13 @@ pub fn State.set_limits(edit self, tx: Tx, machine_id: Str, base_revision: Int, 
   claim if succeeds { (old @machines).row(machine_id)?.revision == base_revision }
   claim if succeeds { @machines.row(machine_id)?.limits == limits }
   claim if succeeds { @machines.differs_only_at(old @machines, machine_id) }
+  claim if succeeds {
+    every key: FrameKey {
+      if key.0 == machine_id and @frames.row(key) is some(frame) {
+        @allows(machine_id, frame.offsets)
+      }
+    }
+  }
 
   access.require_role(tx, :admin)
   machine = @machine(machine_id)
