@@ -5,11 +5,19 @@
 - **Who is a technician?** The spec doesn't say where accounts come from. Here anyone may make an
   account, which can do nothing until an admin gives it a role. The service tells people apart by
   account, so the two-person rule rests on admins giving each person just one. An admin is a
-  technician too, and could give a second account of their own a role.
+  technician too, and could give a second account of their own a role. Someone who replaces a
+  forgotten account can approve its proposals, until an admin sets it to "No access".
+- **Should people join by invitation instead?** Here a stranger can make 600 accounts an hour. They
+  stay on the People page for good, and stop others at that address from joining meanwhile. A name
+  may also copy another with letters that look alike, such as a Cyrillic А, as may a frame's.
+- **Should an approval ask for the password?** Here it doesn't, and a sign-in lasts 30 days. So on a
+  shared computer, anyone can approve as the technician who didn't sign out.
 - **Can a frame be edited in any way but an approval?** Here it can't, since sites require two
   people for every change. So a new frame has no values at all until its first approval.
 - **What if the travel limits are narrowed past a live offset?** Here that's refused, until two
-  technicians have moved the offset. One admin sets the limits alone.
+  technicians have moved the offset, even on a frame that's no longer used.
+- **Should a change of limits take two people?** Here one admin makes it alone, and it isn't in the
+  history.
 - **Are there rotary axes?** Values are in microns, so there are only linear ones: X, Y, Z, U, V and W.
 
 ## Rules that must always hold

@@ -1,6 +1,6 @@
 # Offset Change Approval
 
-A web service for changing a machine's work offsets under a two-person rule. One technician proposes new axis values for a fixture frame, and a second approves them. An approval is refused if the frame has changed since the proposal was written. Open pages update themselves, and each machine's history of approved changes can be downloaded as CSV.
+A web service for changing a machine's work offsets under a two-person rule. One technician proposes new axis values for a fixture frame, and a second approves them. An approval is refused if the frame has changed since the proposal was written. Open pages of offsets and proposals update themselves, and each machine's history of approved changes can be downloaded as CSV.
 
 ## Running it
 
@@ -40,7 +40,7 @@ These are proved too, but nothing checks them as the server runs:
 - An approval is refused only if the proposal doesn't exist or it would break a rule above. One that isn't refused is applied to its frame, and no other. A refused one changes nothing.
 - A technician's proposal is accepted if it's for the frame's present revision, moves an axis, is within the limits, and they have fewer than 1,000 pending.
 - Each field of the proposal and limits forms is saved for the axis that it's named after. That each input is on the right row of its page is only tested.
-- A distance, on a review page or in the CSV, is the new value less the old. A CSV row has its axis, its old and new values and both people's names in the right columns. A review page makes a row for every axis that's named, but where its numbers go on the page is only tested.
+- A distance, on a review page or in the CSV, is the new value less the old. A CSV row has its axis, its old and new values and both people's names in the right columns. A review page works out a row for every axis that's named. That the page shows those rows, with each number in its place, is only tested.
 - A limits form is refused if the limits have been saved since the revision that it names. That the page puts the right revision in its form is only tested.
 - Only an admin gives a role, and never to themselves. The exception is the admin whom `ADMIN_NAME` adds at startup.
 
@@ -51,6 +51,7 @@ The proofs trust the server library's sign-in, accounts, store and reading of fo
 ## What's only tested
 
 - That the routes work from end to end. They're compared with a plain model that has two machines, four frames, all six axes, and people whose roles change.
+- That the Approve and Reject buttons act on the proposal that their page shows, and that a rejection leaves other proposals alone.
 - The rest of what the pages and the CSV show, including the times, the order of the history and the warning that a frame was edited.
 - Who may read each page, and that someone without a role can't learn what's in the shop from any reply.
 - The smaller rules in NOTES.md, such as unique names and the most frames that a machine may have.
