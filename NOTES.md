@@ -2,23 +2,7 @@
 
 ## Open questions about the spec
 
-- **Who is a technician?** The spec doesn't say where accounts come from. Here anyone may make an
-  account, which can do nothing until an admin gives it a role. The service tells people apart by
-  account, so the two-person rule rests on admins giving each person just one. An admin is a
-  technician too, and could give a second account of their own a role. Someone who replaces a
-  forgotten account can approve its proposals, until an admin sets it to "No access".
-- **Should people join by invitation instead?** Here a stranger can make 600 accounts an hour. They
-  stay on the People page for good, and stop others at that address from joining meanwhile. A name
-  may also copy another with letters that look alike, such as a Cyrillic А, as may a frame's.
-- **Should an approval ask for the password?** Here it doesn't, and a sign-in lasts 30 days. So on a
-  shared computer, anyone can approve as the technician who didn't sign out.
-- **Can a frame be edited in any way but an approval?** Here it can't, since sites require two
-  people for every change. So a new frame has no values at all until its first approval.
-- **What if the travel limits are narrowed past a live offset?** Here that's refused, until two
-  technicians have moved the offset, even on a frame that's no longer used.
-- **Should a change of limits take two people?** Here one admin makes it alone, and it isn't in the
-  history.
-- **Are there rotary axes?** Values are in microns, so there are only linear ones: X, Y, Z, U, V and W.
+There are none.
 
 ## Rules that must always hold
 
@@ -39,11 +23,34 @@
 10. Someone without a role learns nothing about the machines, frames or proposals.
 11. No admin undoes a limit that they haven't seen: a limits form is refused if the machine's limits
     have been saved since it was opened.
+12. Nobody proposes or approves in my name without my password, even at a computer where I'm signed
+    in. No page or log ever holds a password.
+13. Every change of a machine's limits is on record, with who made it and when, and stays there as
+    it was. The latest entry for an axis gives the limits in force.
 
 ## Other rules
 
+- Anyone may make an account, with no invitation, since the service is for a shop's own network.
+  Admins are trusted to give each person one account, to close a replaced one, and to notice names
+  with look-alike letters.
+- Proposing and approving take the signed-in account's present password, every time. A wrong, empty
+  or missing one gets 403 and the same page, which says why. The proposal form keeps its values, its
+  reason and the revision that it was written for. Repeated wrong guesses are slowed.
+- The right password overrides nothing. The other refusals come after it, and are judged when the
+  change is saved. A role that's too low, or a form that can't be read, is refused before it.
+- A review page that updates itself keeps a half-typed password, for as long as the proposal can
+  be approved.
+- A frame changes only by an approval, so a new one has no values until its first.
+- There are only linear axes: X, Y, Z, U, V and W.
+- One admin changes a machine's limits. They can't be narrowed past a live offset, even on a frame
+  that's no longer used.
+- The record of limits has an entry for a machine's creation and for each save that changed a limit,
+  newest first. An entry shows just the axes that changed, with "none" for one that was added or
+  taken off. Whoever may read the history may read it.
+- A machine that's older than the record starts with no entries, and its first has the true old
+  limits.
 - A proposal is based on the revision that its form showed. If the frame changed while it was being
-  typed, the form comes back to be checked and sent again.
+  typed, the form comes back to be checked and sent again, with the password typed afresh.
 - A proposal has to move at least one axis, and is refused at once if a value is outside the limits.
   The limits are checked again at approval, and include both ends.
 - Any approved change makes a frame's other pending proposals stale, even those for other axes.
