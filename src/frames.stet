@@ -94,7 +94,7 @@ data RefusedDraft { draft: Draft, status: u16, problem: Text }
 
 fn frame_page(state: State, viewer: Viewer, key: FrameKey, refused: RefusedDraft?) -> Response {
   var content: Html =
-    "{layout.alert(refused?.problem)}{live.region(path(key), current_values(state, key))}"
+    "{layout.alert(refused?.problem)}{live.region(path(key), [current_values(state, key)])}"
   if viewer.has_role(:technician) { content.add(proposal_form.html(state, key, refused?.draft)) }
   layout.member_page(viewer, title(state, key), content, refused?.status else 200)
 }

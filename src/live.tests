@@ -54,6 +54,31 @@ test "an open review comes to show the new offsets, and that its proposal is sta
   })
 }
 
+// The parts of a review page's live region are its summary, its buttons and the live offsets.
+fn buttons(region: Str) -> Text { region.split_text("<div class='part'>").list()[2] }
+
+test "an open review's buttons are replaced only when it can no longer be approved, or can again" {
+  with_shop(site => {
+    proposal = site.propose(site.ann, "x=100")
+    review = site.bo.get(proposal).body
+    expect buttons(review).contains("{proposal}/approve")
+
+    _ = shop.add_frame(site.ann, site.mill, "G55")
+    expect site.boss.post("{site.mill}/limits", "revision=0&x_min=0&x_max=100", :form).status()
+      == 303
+    expect refreshed(site.bo, review).contains("G55")
+    expect buttons(refreshed(site.bo, review)) == buttons(review)
+
+    expect shop.open_limits(site.boss, site.mill).save("x_max", 99).status() == 303
+    expect not refreshed(site.bo, review).contains("{proposal}/approve")
+    expect shop.open_limits(site.boss, site.mill).save("x_max", 100).status() == 303
+    expect buttons(refreshed(site.bo, review)) == buttons(review)
+
+    shop.set_role(site.boss, "bo", :operator)
+    expect buttons(refreshed(site.bo, review)) == "</div>"
+  })
+}
+
 test "news takes a role, and stops when that's lost" {
   with_shop(site => {
     expect anonymous().get("/live.js").contains("EventSource")

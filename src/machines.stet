@@ -74,7 +74,7 @@ fn show(operator: Operator, request: Request, id: Str) -> Response {
       <p><a href="/machines/{id}/history">History</a> · <a href="/machines/{id}/history.csv">Download the history as CSV</a></p>
       {limits_table(machine.limits)}
       """
-    var content = live.region("/machines/{id}", overview)
+    var content = live.region("/machines/{id}", [overview])
     if viewer.has_role(:technician) { content.add(frames.new_frame_form(id)) }
     if viewer.has_role(:admin) { content.add(change_limits_form(id, machine)) }
     layout.member_page(viewer, machine.name, content)

@@ -30,11 +30,9 @@ fn list(operator: Operator, request: Request, paging: Paging) -> Response {
       "{page.items}{layout.next_page_link(page.next)}"
     }
 
-    layout.member_page(
-      viewer,
-      "Pending proposals",
-      live.region("/proposals?from={paging.from}", content),
-    )
+    layout.member_page(viewer, "Pending proposals", live.region("/proposals?from={paging.from}", [
+      content,
+    ]))
   })
 }
 
@@ -71,15 +69,14 @@ fn reject(technician: Technician, request: Request, id: Str) -> Response {
 fn proposal_page(state: State, accounts: Members, viewer: Viewer, id: Str) -> Response {
   proposal = state.proposal(id)
   machine_id = proposal.frame.0
-  content: Html = """
-    {summary(state, proposal)}
-    {actions(state, accounts, viewer, id)}
+  offsets: Html = """
     <h2>Live offsets of <a href="/machines/{machine_id}">{state.machine_of(proposal).name}</a></h2>
     {frames.offset_table(state, machine_id)}
     """
 
+  parts = [summary(state, proposal), actions(state, accounts, viewer, id), offsets]
   title = "Proposal for {frames.title(state, proposal.frame)}"
-  layout.member_page(viewer, title, live.region("/proposals/{id}", content))
+  layout.member_page(viewer, title, live.region("/proposals/{id}", parts))
 }
 
 fn actions(state: State, accounts: Members, viewer: Viewer, id: Str) -> Html {
