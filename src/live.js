@@ -55,6 +55,11 @@ function reconnect() {
   events.addEventListener("error", () => (warning.hidden = false));
 }
 
+// The Back button can restore a page as it was left, and the next person mustn't find it signed.
+addEventListener("pagehide", () => {
+  for (const field of document.querySelectorAll("input[type=password]")) field.value = "";
+});
+
 document.addEventListener("visibilitychange", reconnect);
 reconnect();
 

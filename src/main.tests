@@ -40,8 +40,8 @@ test "another site's form can't approve for a technician who's signed in" with s
     proposal = site.propose(site.ann, "x=1")
     var browser = anonymous().with_cookies()
     _ = browser.post("/login", "name=bo&password=bo+password")
-    expect browser.post_cross_site("{proposal}/approve", "").status() == 403
-    expect browser.post("{proposal}/approve", "").contains("Approved by")
+    expect browser.post_cross_site("{proposal}/approve", "password=bo+password").status() == 403
+    expect browser.post("{proposal}/approve", "password=bo+password").contains("Approved by")
   })
 }
 

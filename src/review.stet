@@ -1,5 +1,6 @@
 // The pages where technicians review proposals.
 import markup { Html }
+import server/account { Password }
 import server/http { Request, Response }
 import server/members { Members }
 import server/verbs { Verbs }
@@ -9,12 +10,13 @@ import ./axes { Axis, Microns }
 import ./frames
 import ./layout { Paging }
 import ./live
+import ./signing
 import ./state { database, Frame, Proposal, Signature, State }
 
 pub fn add_routes(edit router: http.Router<Text>) {
   router.read("GET /proposals", list)
   router.read("GET /proposals/:id", show)
-  router.write("POST /proposals/:id/approve", approve)
+  router.with(members.slow, group => group.write("POST /proposals/:id/approve", approve))
   router.write("POST /proposals/:id/reject", reject)
 }
 
@@ -49,12 +51,21 @@ fn card(state: State, id: Str, proposal: Proposal) -> Html {
 fn show(operator: Operator, request: Request, id: Str) -> Response {
   viewer = access.viewer(operator.caller)
   accounts = database.members()
-  database.read(request, state => proposal_page(state, accounts, viewer, id))
+  database.read(request, state => proposal_page(state, accounts, viewer, id, refused: none))
 }
 
-fn approve(technician: Technician, request: Request, id: Str) -> Response {
+data ApprovalForm is http.Form { password: Password? }
+
+fn approve(technician: Technician, request: Request, id: Str, form: ApprovalForm) -> Response {
+  confirmed = signing.confirm(
+    request, technician.caller, form.password,
+  ) catch signing.Refused(refused) {
+    (viewer, accounts) = (access.viewer(technician.caller), database.members())
+    return database.read(request, state => proposal_page(state, accounts, viewer, id, refused))
+  }
+
   database.write(request, technician.caller, (state, tx) => {
-    state.approve(edit tx, id)
+    state.approve(edit tx, confirmed, id)
     http.redirect("/proposals/{id}")
   })
 }
@@ -66,7 +77,13 @@ fn reject(technician: Technician, request: Request, id: Str) -> Response {
   })
 }
 
-fn proposal_page(state: State, accounts: Members, viewer: Viewer, id: Str) -> Response {
+fn proposal_page(
+  state: State,
+  accounts: Members,
+  viewer: Viewer,
+  id: Str,
+  refused: signing.Refused?,
+) -> Response {
   proposal = state.proposal(id)
   machine_id = proposal.frame.0
   offsets: Html = """
@@ -76,15 +93,17 @@ fn proposal_page(state: State, accounts: Members, viewer: Viewer, id: Str) -> Re
 
   parts = [summary(state, proposal), actions(state, accounts, viewer, id), offsets]
   title = "Proposal for {frames.title(state, proposal.frame)}"
-  layout.member_page(viewer, title, live.region("/proposals/{id}", parts))
+  content: Html = "{layout.alert(refused?.problem)}{live.region("/proposals/{id}", parts)}"
+  layout.member_page(viewer, title, content, refused?.status else 200)
 }
 
+// This mustn't change while the proposal can be approved, or a half-typed password would be lost.
 fn actions(state: State, accounts: Members, viewer: Viewer, id: Str) -> Html {
   proposal = state.proposal(id)
   if proposal.status is not :pending or not viewer.has_role(:technician) { return "" }
 
   approve_form: Html = match state.refusal(proposal, viewer.id, accounts) {
-    none => "<form method='post' action='/proposals/{id}/approve'><button>Approve and apply</button></form>"
+    none => "<form method='post' action='/proposals/{id}/approve'>{signing.field(viewer)}<button>Approve and apply</button></form>"
     some(refusal) => "<p>{refusal.error().public_message()}</p>"
   }
 

@@ -16,6 +16,9 @@ pub fn sign_in(name: Str) -> TestClient {
     .with_login(anonymous().post("/login", "name={name}&password={name}+password", :form))
 }
 
+// The form field with the password that this person joined with.
+pub fn password(person: TestClient) -> Text { "password={person.name}+password" }
+
 // The text between the first `start` and the `end` that follows it.
 pub fn between(text: Str, start: Str, end: Str) -> Text {
   rest = text.cut_text(start).1 else panic("the page lacks {start}")
@@ -128,7 +131,7 @@ pub fn Shop.propose(self, technician: TestClient, values: Str) -> Text {
 }
 
 pub fn send_approval(technician: TestClient, proposal: Str) -> Reply {
-  technician.post("{proposal}/approve", "", :form)
+  technician.post("{proposal}/approve", password(technician), :form)
 }
 
 // Ann proposes these values, and Bo approves them.

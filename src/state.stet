@@ -11,6 +11,7 @@ import ./access { Role }
 import ./approval
 import ./axes { Axis, Limits, Offsets }
 import ./rules
+import ./signing { Confirmed }
 
 pub type Name = Text where is_line(it, 60), "must be one line of 1 to 60 characters"
 pub type Reason = Text where is_line(it, 500), "must be one line of 1 to 500 characters"
@@ -300,12 +301,12 @@ pub fn State.refusal(
   )
 }
 
-pub fn State.approve(edit self, edit tx: Tx, id: Str) {
-  claim succeeds == (old self).is_approvable(id, old tx)
+pub fn State.approve(edit self, edit tx: Tx, confirmed: Confirmed, id: Str) {
+  claim succeeds == (confirmed.member_id == old tx.user_id and (old self).is_approvable(id, old tx))
   claim if fails { identical(self, old self) }
   claim if succeeds { @has_applied(id, old self) }
 
-  approver = access.technician_signature(edit tx)
+  approver = confirmed.signature(edit tx)
   proposal = @proposal(id)
   if @refusal(proposal, approver.member_id, tx.members) is some(refusal) { fail refusal.error() }
 
@@ -317,7 +318,8 @@ pub fn State.approve(edit self, edit tx: Tx, id: Str) {
   @proposals.put(id, Proposal { ..proposal, status: :approved(approver) })
 }
 
-// All that an approval needs. This repeats `refusal` on purpose, with its lookups.
+// All that an approval needs, but the password. This repeats `refusal` on purpose, with its
+// lookups.
 spec fn State.is_approvable(self, id: Str, tx: Tx) -> Bool {
   tx.role >= Role.technician.rank
     and @proposals.row(id) is some(proposal)

@@ -24,6 +24,6 @@
   blockquote { margin: .75rem 0; padding: .2rem 1rem; border-left: 4px solid #cfd6de; }
   .good { padding: .6rem 1rem; border-left: 5px solid #1d7a3c; background: #e3f4e8; }
   article { margin: 1rem 0; padding: .1rem 1.25rem; border: 1px solid #cfd6de; border-radius: 6px; background: #fff; }
-  .actions { display: flex; gap: 2rem; align-items: center; justify-content: space-between; }
+  .actions { display: flex; gap: 2rem; align-items: last baseline; justify-content: space-between; }
   #not-live { position: sticky; top: 0; }
 </style>

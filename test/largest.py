@@ -33,7 +33,8 @@ def start():
 class Person:
     def __init__(self, path, name):
         self.cookie = ""
-        reply = self.send("POST", path, {"name": name, "password": f"{name} password"})
+        self.password = {"password": f"{name} password"}
+        reply = self.send("POST", path, {"name": name, **self.password})
         reply.read()
         self.cookie = reply.getheader("set-cookie").split(";")[0]
 
@@ -73,7 +74,7 @@ try:
     ann.post(f"{mill}/frames", {"name": "One too many"}, status=409)
 
     for revision in range(CHANGES):
-        boss.post(ann.post(f"{frames[0]}/proposals", swing(revision)) + "/approve")
+        boss.post(ann.post(f"{frames[0]}/proposals", swing(revision)) + "/approve", boss.password)
 
     pending = [ann.post(f"{frames[1]}/proposals", swing(0)) for _ in range(QUOTA)]
     ann.post(f"{frames[1]}/proposals", swing(0), status=409)
@@ -84,14 +85,14 @@ try:
     events = listener.getresponse()
     next_event = lambda: next(line for line in events if b"changed" in line)
     next_event()
-    boss.post(f"{pending[0]}/approve")
+    boss.post(f"{pending[0]}/approve", boss.password)
     next_event()
 
     server.kill()
     server.wait()
     server = start()
 
-    boss.post(f"{pending[1]}/approve", status=409)
+    boss.post(f"{pending[1]}/approve", boss.password, status=409)
     assert ann.get(mill).count(f"{mill}/frames/") == QUOTA
     assert LONGEST_REASON in html.unescape(ann.get(pending[1]))
     assert ann.get("/proposals").count("The frame was edited after") == 50

@@ -20,16 +20,18 @@ const markupOf = (region) => region.children.map((part) => part.innerHTML).join(
 // Runs live.js in a fake page. A fetch waits until the test answers it, with the markup of the new
 // region, or with "" for a page that has none.
 function openPage(markup = "old") {
-  const page = { streams: [], fetches: [], region: regionOf(markup) };
+  const page = { streams: [], fetches: [], region: regionOf(markup), password: { value: "" } };
   page.warning = { hidden: true, querySelector: () => ({ href: "/proposals/1" }) };
   page.document = {
     hidden: false,
     getElementById: (id) => ({ live: page.region, "not-live": page.warning })[id],
+    querySelectorAll: (selector) => ({ "input[type=password]": [page.password] })[selector],
     addEventListener: (name, listener) => (page[name] = listener),
   };
 
   vm.runInNewContext(script, {
     AbortSignal,
+    addEventListener: (name, listener) => (page[name] = listener),
     document: page.document,
     setInterval: (tick) => (page.tick = tick),
     fetch: () =>
@@ -82,6 +84,13 @@ test("what was typed into a part stays until that part changes", async () => {
     assert.equal(form.typed, typed);
     assert.equal(markupOf(page.region).replace(", as an extension edited it", ""), markup);
   }
+});
+
+test("a page that's left keeps no password for the Back button to bring back", () => {
+  const page = openPage();
+  page.password.value = "bo password";
+  page.pagehide();
+  assert.equal(page.password.value, "");
 });
 
 test("a refresh that fails or is refused shows the warning, until one works", async () => {

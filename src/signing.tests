@@ -1,0 +1,152 @@
+import tasks
+import server/scenarios { checkpoint, count_writes_containing, wait }
+import ./shop { between, send_approval, with_shop }
+
+with scenarios
+
+const no_values: List<Text> = ["not set", "not set", "not set", "0"]
+
+test "an approval with a wrong, empty or missing password gets its page back, and changes nothing" {
+  with_shop(site => {
+    proposal = site.propose(site.ann, "x=100")
+    page = site.bo.get(proposal).body
+    expect between(page, "{proposal}/approve", "</form>")
+      .contains(`Password for bo <input name="password" type="password"`)
+
+    (form, problem): (Text, Text) = each(
+      ("password=ann+password", "That isn't your password"),
+      ("password=BO+PASSWORD", "That isn't your password"),
+      ("password=bo+password+", "That isn't your password"),
+      ("password=bo+password%00", "That isn't your password"),
+      ("password={"x".repeat(60_000)}", "That isn't your password"),
+      ("password=", "Enter your password."),
+      ("", "Enter your password."),
+    )
+
+    reply = site.bo.post("{proposal}/approve", form, :form)
+    expect reply.status() == 403 and reply.contains(problem)
+    expect reply.body.cut_text(`id="not-live"`).1 == page.cut_text(`id="not-live"`).1
+    expect site.offsets() == no_values and site.bo.get(proposal).body == page
+    expect send_approval(site.bo, proposal).status() == 303
+  })
+}
+
+test "an approval with no form at all is refused for its password" {
+  with_shop(site => {
+    path = "{site.propose(site.ann, "x=100")}/approve"
+    reply = each(site.bo.call_with_bytes("POST", path, []), site.bo.post(path, ""))
+    expect reply.status() == 403 and reply.contains("Enter your password.")
+  })
+}
+
+test "each approval needs the password, however lately it was given" {
+  with_shop(site => {
+    site.change("x=1")
+    proposal = site.propose(site.ann, "x=2")
+    expect shop.sign_in("bo").post("{proposal}/approve", "", :form).status() == 403
+    expect site.bo.post("{proposal}/approve", "", :form).status() == 403
+  })
+}
+
+// Uses up Bo's quick tries, so that his next password waits for over a second.
+fn guess_at_bo(site: shop.Shop, proposal: Str) {
+  for i in 0..5 {
+    expect site.bo.post("{proposal}/approve", "password=guess+{i}", :form).status() == 403
+  }
+}
+
+test "guesses wait after the fifth, and after the tenth there's one try every half minute" {
+  with_shop(site => {
+    proposal = site.propose(site.ann, "x=100")
+    began = Clock.now()
+    guess_at_bo(site, proposal)
+    expect Clock.now() - began < 1s
+    guess_at_bo(site, proposal)
+    expect Clock.now() - began > 7s
+
+    expect send_approval(site.bo, proposal).status() == 429
+    wait(30s)
+    expect send_approval(site.bo, proposal).status() == 303
+  })
+}
+
+test "guesses at the same time get no more tries, and those that are turned away are told why" {
+  with_shop(site => {
+    path = "{site.propose(site.ann, "x=100")}/approve"
+    replies = tasks.map_index(20, i => site.bo.post(path, "password=guess+{i}", :form))
+    turned_away = replies.filter(reply => reply.status() != 403)
+    expect turned_away.size >= 10
+    for reply in turned_away {
+      expect reply.status() == 429 and reply.contains("too many wrong") and reply.contains(path)
+    }
+  })
+}
+
+type Meanwhile = frame_changes | limits_narrow | withdrawn | ann_leaves | bo_leaves | bo_signs_out
+
+test "an approval is judged when it's saved, and not before its password has waited" {
+  with_shop(site => {
+    proposal = site.propose(site.ann, "x=100")
+    guess_at_bo(site, proposal)
+
+    meanwhile = each(Meanwhile.all)
+    (reply, _) = tasks.all(
+      () => send_approval(site.bo, proposal),
+      () => {
+        wait(500ms)
+        match meanwhile {
+          :frame_changes =>
+            _ = shop.destination(send_approval(site.boss, site.propose(site.ann, "y=1")))
+          :limits_narrow =>
+            _ = shop.destination(shop.open_limits(site.boss, site.mill).save("x_max", 99))
+          :withdrawn => _ = shop.destination(site.ann.post("{proposal}/reject", "", :form))
+          :ann_leaves => shop.set_role(site.boss, "ann", :operator)
+          :bo_leaves => shop.set_role(site.boss, "bo", :operator)
+          :bo_signs_out => _ = shop.destination(site.bo.post("/logout", "", :form))
+        }
+      },
+    )
+
+    expect reply.status() == match meanwhile {
+      :bo_signs_out => 401
+      :bo_leaves => 403
+      else => 409
+    }
+
+    expect site.offsets()[0] == "not set"
+  })
+}
+
+test "someone who loses their role while a guess waits isn't shown the page" {
+  with_shop(site => {
+    proposal = site.propose(site.ann, "x=100")
+    guess_at_bo(site, proposal)
+    (reply, _) = tasks.all(
+      () => site.bo.post("{proposal}/approve", "password=a+guess", :form),
+      () => {
+        wait(500ms)
+        shop.set_role(site.boss, "bo", :no_access)
+      },
+    )
+
+    expect reply.status() == 403 and not reply.contains("G54")
+  })
+}
+
+test "a password that's replaced while its approval is on the way doesn't sign it" {
+  with_shop(site => {
+    proposal = site.propose(site.ann, "x=100")
+    elsewhere = shop.sign_in("bo")
+    guess_at_bo(site, proposal)
+    (changed, approved) = tasks.all(
+      () => elsewhere.post("/password", "current=bo+password&password=a+new+password", :form),
+      () => {
+        wait(500ms)
+        send_approval(site.bo, proposal)
+      },
+    )
+
+    expect (changed.status(), approved.status()) == (303, 403)
+    expect site.offsets() == no_values
+  })
+}
