@@ -1,18 +1,22 @@
 // The pages for fixture frames, where technicians also propose changes.
 import markup { Html }
 import server/http { Request, Response }
+import server/members
 import server/verbs { Verbs }
 import ./access { Operator, Technician, Viewer }
 import ./axes { Axis }
 import ./layout
 import ./live
 import ./proposal_form { ProposalForm }
+import ./signing
 import ./state { database, Draft, Frame, FrameKey, Name, State }
 
 pub fn add_routes(edit router: http.Router<Text>) {
   router.write("POST /machines/:machine_id/frames", add)
   router.read("GET /machines/:machine_id/frames/:id", show)
-  router.write("POST /machines/:machine_id/frames/:id/proposals", propose)
+  router.with(members.slow, group => {
+    group.write("POST /machines/:machine_id/frames/:id/proposals", propose)
+  })
 }
 
 pub fn path(key: FrameKey) -> Href { "/machines/{key.0}/frames/{key.1}" }
@@ -72,20 +76,36 @@ fn propose(
   id: Str,
   form: ProposalForm,
 ) -> Response {
-  claim before State.propose(_, _, frame, proposed) {
+  claim before State.propose(_, _, _, frame, proposed) {
     frame == (machine_id, id) and proposed == form.draft()
   }
 
   key: FrameKey = (machine_id, id)
   draft = form.draft()
+  viewer = access.viewer(technician.caller)
+  confirmed = signing.confirm(
+    request, technician.caller, form.password,
+  ) catch signing.Refused(why) {
+    refused = RefusedDraft { draft, status: why.status, problem: why.problem }
+    return database.read(request, state => frame_page(state, viewer, key, refused))
+  }
+
   database.write(request, technician.caller, (state, tx) => {
-    http.redirect("/proposals/{state.propose(edit tx, key, draft)}")
+    http.redirect("/proposals/{state.propose(edit tx, confirmed, key, draft)}")
   }) catch failure {
     if failure.status is not 400 | 409 { fail failure }
 
-    viewer = access.viewer(technician.caller)
-    refused = RefusedDraft { draft, status: failure.status, problem: failure.public_message() }
-    database.read(request, state => frame_page(state, viewer, key, refused))
+    database.read(request, state => {
+      // They've now been told if the frame changed, so the form moves on to its present revision.
+      rebased = Draft { ..draft, base_revision: state.frame(key).revision }
+      refused = RefusedDraft {
+        draft: rebased,
+        status: failure.status,
+        problem: failure.public_message(),
+      }
+
+      frame_page(state, viewer, key, refused)
+    })
   }
 }
 
@@ -95,7 +115,10 @@ data RefusedDraft { draft: Draft, status: u16, problem: Text }
 fn frame_page(state: State, viewer: Viewer, key: FrameKey, refused: RefusedDraft?) -> Response {
   var content: Html =
     "{layout.alert(refused?.problem)}{live.region(path(key), [current_values(state, key)])}"
-  if viewer.has_role(:technician) { content.add(proposal_form.html(state, key, refused?.draft)) }
+  if viewer.has_role(:technician) {
+    content.add(proposal_form.html(state, viewer, key, refused?.draft))
+  }
+
   layout.member_page(viewer, title(state, key), content, refused?.status else 200)
 }
 

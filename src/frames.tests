@@ -68,9 +68,10 @@ test "a proposal needs a technician, whole microns and a reason" {
   with_shop(site => {
     path = "{site.frame}/proposals"
     expect not site.olga.get(site.frame).contains("Propose a change")
-    expect site.olga.post(path, "revision=0&reason=Worn&x=1", :form).status() == 403
+    expect site.olga.post(path, "revision=0&reason=Worn&x=1&password=olga+password", :form).status()
+      == 403
     for form in ["reason=Worn&x=", "reason=Worn&x=1.5", "reason=+&x=1", "x=1"] {
-      expect site.ann.post(path, "revision=0&{form}", :form).status() == 400
+      expect site.ann.post(path, "revision=0&{form}&password=ann+password", :form).status() == 400
     }
   })
 }
@@ -78,7 +79,11 @@ test "a proposal needs a technician, whole microns and a reason" {
 test "a form that was opened before the frame changed comes back, with the new revision" {
   with_shop(site => {
     site.change("x=1")
-    reply = site.bo.post("{site.frame}/proposals", "revision=0&reason=Worn&y=7", :form)
+    reply = site.bo.post(
+      "{site.frame}/proposals",
+      "revision=0&reason=Worn&y=7&password=bo+password",
+      :form,
+    )
     expect reply.status() == 409 and reply.contains("The frame changed while you were writing.")
     expect reply.body.contains(`name="revision" value="1"`) and cells(reply.body, "X")[0] == "1"
   })

@@ -63,7 +63,7 @@ test "a reason can't run as a formula, or as markup" {
     proposal = destination(
       site.ann.post(
         "{site.frame}/proposals",
-        "revision=0&x=1&reason={reason.percent_encode()}",
+        "revision=0&x=1&reason={reason.percent_encode()}&password=ann+password",
         :form,
       )
     )

@@ -115,13 +115,20 @@ fn Model.is_stale(self, proposal: Proposal) -> Bool {
   @frame(proposal.place).revision != proposal.base.revision
 }
 
+// Someone else's password. It's tried before each proposal and approval, and has to change nothing.
+fn Model.wrong_password(self, by: Person?) -> Text {
+  shop.password(@user(if by == :ann { :bo } else { :ann }).client)
+}
+
 // `lag` is how many revisions ago the form was opened.
 fn Model.propose(edit self, by: Person, place: Place, typed: Values, lag: Int = 0) {
   (user, base, reason) = (@user(by), @frame(place), "Reason {@proposals.size}")
   values = Map.of(typed, ((letter, value)) => (letter, Int(value)))
   fields = values.map((letter, value) => "&{letter}={value}").join("")
   form = "revision={base.revision - lag}&reason={reason.percent_encode()}{fields}"
-  reply = user.client.post("{base.path}/proposals", form, :form)
+  path = "{base.path}/proposals"
+  expect user.client.post(path, "{form}&{@wrong_password(by)}", :form).status() == 403
+  reply = user.client.post(path, "{form}&{shop.password(user.client)}", :form)
 
   moves = values.any((letter, value) => base.values.get(letter) != value)
   if not user.is_technician() {
@@ -131,8 +138,15 @@ fn Model.propose(edit self, by: Person, place: Place, typed: Values, lag: Int = 
   } else if not moves or not are_within(values, @machine(place).travel) {
     expect reply.status() == 400
   } else {
-    path = destination(reply)
-    @proposals.push(Proposal { path, place, by, hour: this_hour(), reason, base, values })
+    @proposals.push(Proposal {
+      path: destination(reply),
+      place,
+      by,
+      hour: this_hour(),
+      reason,
+      base,
+      values,
+    })
   }
 }
 
@@ -152,6 +166,7 @@ fn Model.approve(edit self, by: Person?, age: Age) {
   proposal = copy @proposals.get(at) else return
   (user, expected) = (@user(by), @approval_status(by, proposal))
   expect user.client.get(proposal.path).contains("{proposal.path}/approve") == (expected == 303)
+  expect user.client.post("{proposal.path}/approve", @wrong_password(by), :form).status() == 403
   expect send_approval(user.client, proposal.path).status() == expected
   if expected != 303 { return }
 

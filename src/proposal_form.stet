@@ -1,8 +1,11 @@
 // The form in which a technician proposes new values for a frame.
 import markup { Html }
+import server/account { Password }
 import server/http
+import ./access { Viewer }
 import ./axes { Axis, Microns, Offsets }
 import ./layout
+import ./signing
 import ./state { Draft, FrameKey, Reason, State }
 
 // `revision` is the one that the frame's page showed. A blank axis is left as it is.
@@ -15,6 +18,7 @@ pub data ProposalForm is http.Form {
   u: Microns?,
   v: Microns?,
   w: Microns?,
+  password: Password?,
 }
 
 fn ProposalForm.value(self, axis: Axis) -> Microns? {
@@ -46,15 +50,17 @@ pub fn ProposalForm.draft(self) -> Draft {
 }
 
 // `typed` is a draft that was refused, to fill the form with.
-pub fn html(state: State, key: FrameKey, typed: Draft?) -> Html {
+pub fn html(state: State, viewer: Viewer, key: FrameKey, typed: Draft?) -> Html {
+  revision = typed?.base_revision else state.frame(key).revision
   rows = axes.axes_of(state.machine(key.0).limits).map(axis => row(axis, typed?.changes.get(axis)))
   """
     <h2>Propose a change</h2>
     <form method="post" action="/machines/{key.0}/frames/{key.1}/proposals">
-      <input type="hidden" name="revision" value="{state.frame(key).revision}">
+      <input type="hidden" name="revision" value="{revision}">
       <p>Give the new value itself, and not the distance to move. Leave an axis blank to keep it as it is.</p>
       <table><thead><tr><th>Axis</th><th>New value (µm)</th></tr></thead><tbody>{rows}</tbody></table>
       <label>Reason <input name="reason" maxlength="500" value="{typed?.reason}" required></label>
+      {signing.field(viewer)}
       <button>Send for review</button>
     </form>
     """

@@ -122,7 +122,11 @@ pub fn Shop.offsets(self) -> List<Text> { cells(@olga.get(@mill).body, "G54") }
 // Opens the frame's page and sends its form, with `values` such as "x=5&z=-20".
 pub fn send_proposal(technician: TestClient, frame: Str, values: Str) -> Reply {
   revision = between(technician.get(frame).body, `name="revision" value="`, `"`)
-  technician.post("{frame}/proposals", "revision={revision}&reason=Probed+the+vise&{values}", :form)
+  technician.post(
+    "{frame}/proposals",
+    "revision={revision}&reason=Probed+the+vise&{values}&{password(technician)}",
+    :form,
+  )
 }
 
 // Returns the proposal's path.

@@ -150,3 +150,81 @@ test "a password that's replaced while its approval is on the way doesn't sign i
     expect site.offsets() == no_values
   })
 }
+
+test "a proposal with a wrong, empty or missing password comes back as it was, without the password" {
+  with_shop(site => {
+    (field, problem): (Text, Text) = each(
+      ("&password=bo+password", "That isn't your password"),
+      ("&password=", "Enter your password."),
+      ("", "Enter your password."),
+    )
+
+    reply =
+      site.ann.post("{site.frame}/proposals", "revision=0&reason=Worn&x=7&z=-20{field}", :form)
+    expect reply.status() == 403 and reply.contains(problem)
+    expect site.bo.get("/proposals").contains("No proposals are waiting.")
+
+    form = between(reply.body, "Propose a change", "</form>")
+    expect ["X", "Y", "Z"].flat_map(letter => shop.inputs(form, letter)) == ["x=7", "y=", "z=-20"]
+    expect form.contains(`value="Worn"`)
+    expect between(form, "Password for ann <input ", ">")
+      == `name="password" type="password" autocomplete="new-password" required`
+  })
+}
+
+test "a wrong password doesn't move a proposal on to a revision that its writer hasn't been told of" {
+  with_shop(site => {
+    site.change("x=1")
+    var revision = "0"
+    for (password, status, next_revision) in [("a+guess", 403, "0"), ("bo+password", 409, "1")] {
+      form = "revision={revision}&reason=Worn&y=7&password={password}"
+      reply = site.bo.post("{site.frame}/proposals", form, :form)
+      revision = between(reply.body, `name="revision" value="`, `"`)
+      expect reply.status() == status and revision == next_revision
+    }
+  })
+}
+
+test "a proposal shares the count of wrong guesses, and is judged when it's saved" {
+  with_shop(site => {
+    proposal = site.propose(site.ann, "x=100")
+    guess_at_bo(site, proposal)
+    (reply, _) = tasks.all(
+      () => shop.send_proposal(site.bo, site.frame, "y=1"),
+      () => {
+        wait(500ms)
+        expect send_approval(site.boss, proposal).status() == 303
+      },
+    )
+
+    expect reply.status() == 409 and reply.contains("The frame changed while you were writing.")
+  })
+}
+
+test "no page, log or file holds a password, whether it's right or wrong" {
+  with_shop(site => {
+    secret = "Qx7-secret-of-bo"
+    changed = site.bo.post("/password", "current=bo+password&password={secret}", :form)
+    bo = scenarios.as_user("bo").with_login(changed)
+    proposal = site.propose(site.ann, "x=100")
+    since = checkpoint()
+
+    for (path, form, status) in [
+      ("{site.frame}/proposals", "revision=0&reason=Worn&x=1&password={secret}x", 403),
+      ("{site.frame}/proposals", "revision=0&reason=Worn&x=9999&password={secret}", 400),
+      ("{site.frame}/proposals", "revision=0&reason=Worn&x=1.5&password={secret}", 400),
+      ("{site.frame}/proposals", "revision=0&reason=Worn&x=1&password={secret}", 303),
+      ("{proposal}/approve", "password={secret}x", 403),
+      ("{proposal}/approve", "password={secret}&password={secret}", 400),
+      ("{proposal}/approve", "password={secret}", 303),
+      ("{proposal}/approve", "password={secret}", 409),
+    ] {
+      reply = bo.post(path, form, :form)
+      expect reply.status() == status and not reply.contains(secret)
+    }
+
+    wait(10s)
+    expect since.was_logged("/approve") and since.places_reached(secret).is_empty()
+    expect count_writes_containing("Worn") > 0 and count_writes_containing(secret) == 0
+  })
+}

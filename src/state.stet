@@ -227,8 +227,15 @@ pub fn State.add_frame(edit self, edit tx: Tx, machine_id: Str, name: Name) -> F
 }
 
 // Returns the new proposal's id.
-pub fn State.propose(edit self, edit tx: Tx, key: FrameKey, draft: Draft) -> Text {
-  claim succeeds == (old self).is_proposable(key, draft, old tx)
+pub fn State.propose(
+  edit self,
+  edit tx: Tx,
+  confirmed: Confirmed,
+  key: FrameKey,
+  draft: Draft,
+) -> Text {
+  claim succeeds
+    == (confirmed.member_id == old tx.user_id and (old self).is_proposable(key, draft, old tx))
   claim if succeeds {
     @proposals.row(result) is some(proposal)
       and proposal.frame == key
@@ -237,7 +244,7 @@ pub fn State.propose(edit self, edit tx: Tx, key: FrameKey, draft: Draft) -> Tex
       and proposal.reason == draft.reason
   }
 
-  proposer = access.technician_signature(edit tx)
+  proposer = confirmed.signature(edit tx)
   frame = @frame(key)
 
   // The values were chosen from what the form showed, so that's the revision that they're based on.
@@ -274,7 +281,7 @@ pub fn State.propose(edit self, edit tx: Tx, key: FrameKey, draft: Draft) -> Tex
   id
 }
 
-// All that a proposal needs.
+// All that a proposal needs, but the password.
 spec fn State.is_proposable(self, key: FrameKey, draft: Draft, tx: Tx) -> Bool {
   tx.role >= Role.technician.rank
     and @frames.row(key) is some(frame)

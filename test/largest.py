@@ -58,9 +58,10 @@ class Person:
 
 
 def swing(revision):
-    """A proposal that takes every axis from one end of its travel to the other."""
+    """Ann's proposal that takes every axis from one end of its travel to the other."""
     value = MOST if revision % 2 == 0 else -MOST
-    return {"revision": revision, "reason": LONGEST_REASON, **{axis: value for axis in AXES}}
+    values = {axis: value for axis in AXES}
+    return {"revision": revision, "reason": LONGEST_REASON, **values, **ann.password}
 
 
 server = start()
