@@ -53,9 +53,9 @@ pub fn require_role(tx: Tx, least: Role) {
   if tx.role < least.rank { fail error.forbidden("Your role doesn't allow that.") }
 }
 
-// Signs for whoever is making the change. Fails unless they're a technician.
-pub fn technician_signature(edit tx: Tx) -> Signature {
-  require_role(tx, :technician)
+// Signs for whoever is making the change. Fails unless they have this role, or a higher one.
+pub fn signature(edit tx: Tx, least: Role) -> Signature {
+  require_role(tx, least)
   Signature {
     id: tx.new_id(),
     member_id: tx.user_id,

@@ -121,7 +121,7 @@ fn set_limits(admin: Admin, request: Request, id: Str, form: NewLimits) -> Respo
 
   limits = form.travel.value.limits()
   database.write(request, admin.caller, (state, tx) => {
-    state.set_limits(tx, id, form.revision, limits)
+    state.set_limits(edit tx, id, form.revision, limits)
     http.redirect("/machines/{id}")
   })
 }

@@ -4,7 +4,7 @@
 import server/saved_state { Tx }
 import ./access { Role }
 import ./axes { Axis, Limits, Offsets }
-import ./state { Frame, Proposal, State }
+import ./state { Frame, LimitsKey, Proposal, State }
 
 // Tests each proposal that the change approves, with its frame before and after.
 fn all_approvals(
@@ -145,6 +145,34 @@ pub fn raises_machine_revision(before: State, after: State) -> Bool {
     was = old_machine else return true
     machine = saved else return true
     machine.revision > was.revision
+  })
+}
+
+// The rule after this one tests what the entry says.
+pub fn records_limits(before: State, after: State) -> Bool {
+  after.machines.all_changes(before.machines, (id, old_machine, saved) => {
+    machine = saved else return true
+    key: LimitsKey = (id, machine.revision)
+    old_machine?.limits == machine.limits
+      or (after.limits_record.has(key) and not before.limits_record.has(key))
+  })
+}
+
+pub fn adds_true_entries(before: State, after: State, tx: Tx) -> Bool {
+  after.limits_record.all_changes(before.limits_record, ((id, revision), old_entry, saved) => {
+    if old_entry is not none { return false }
+
+    saved is some(entry)
+      and after.machines.get(id) is some(machine)
+      and revision == machine.revision
+      and entry.new_limits == machine.limits
+      and entry.admin.member_id == tx.user_id
+      and tx.members.get(tx.user_id)?.name == entry.admin.name
+      and entry.admin.at == tx.now
+      and match before.machines.get(id) {
+        some(was) => entry.old_limits == was.limits and was.limits != machine.limits
+        none => entry.old_limits.is_empty()
+      }
   })
 }
 

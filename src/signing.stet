@@ -41,7 +41,7 @@ pub fn Confirmed.signature(self, edit tx: Tx) -> Signature {
     fail error.forbidden("That password was for another account.")
   }
 
-  access.technician_signature(edit tx)
+  access.signature(edit tx, :technician)
 }
 
 fn explanation(failure: error.Error) -> Str? {

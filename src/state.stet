@@ -74,6 +74,12 @@ pub FrameIndexes is store.Indexes<FrameKey, Frame> {
 // Who did something, and when. Later signatures have later ids, even if the clock is set back.
 pub data Signature { id: Text, member_id: Text, name: Text, at: Moment }
 
+// The machine's id, and the revision that the change gave it.
+pub type LimitsKey = (Text, Int)
+
+// All of a machine's limits, before and after an admin changed some. A new machine had none.
+pub data LimitsEntry { admin: Signature, old_limits: Limits, new_limits: Limits }
+
 // What a technician asks for. `changes` has just the axes that they named.
 pub data Draft { base_revision: Int, changes: Offsets, reason: Reason }
 
@@ -122,6 +128,7 @@ pub type State {
   pub readonly frames: store.Table<FrameKey, Frame, store.InMemory, FrameIndexes> = store.Table(),
   pub readonly proposals: store.Table<Text, Proposal, store.InMemory, ProposalIndexes> =
     store.Table(),
+  pub readonly limits_record: store.Table<LimitsKey, LimitsEntry> = store.Table(),
   counters: store.Table<Text, Int> = store.Table(),
 }
 
@@ -156,19 +163,27 @@ pub fn State.version(self) -> Int { @counters.get("version") else 0 }
 pub fn State.add_machine(edit self, edit tx: Tx, take machine: Machine) -> Text {
   claim if succeeds { @machines.row(result) == old machine }
 
-  access.require_role(tx, :admin)
+  admin = access.signature(edit tx, :admin)
   require_visible(machine.name)
   if @machines.count_by(it => it.appearance, appearance(machine.name)) > 0 {
     fail error.conflict("Another machine has that name.")
   }
 
   id = tx.new_id()
+  entry = LimitsEntry { admin, old_limits: Limits(), new_limits: machine.limits }
+  @limits_record.insert((id, machine.revision), entry)
   @machines.insert(id, machine)
   id
 }
 
 // Pending proposals are left alone, since an approval checks the limits again.
-pub fn State.set_limits(edit self, tx: Tx, machine_id: Str, base_revision: Int, limits: Limits) {
+pub fn State.set_limits(
+  edit self,
+  edit tx: Tx,
+  machine_id: Str,
+  base_revision: Int,
+  limits: Limits,
+) {
   claim if succeeds { (old @machines).row(machine_id)?.revision == base_revision }
   claim if succeeds { @machines.row(machine_id)?.limits == limits }
   claim if succeeds { @machines.differs_only_at(old @machines, machine_id) }
@@ -180,7 +195,7 @@ pub fn State.set_limits(edit self, tx: Tx, machine_id: Str, base_revision: Int, 
     }
   }
 
-  access.require_role(tx, :admin)
+  admin = access.signature(edit tx, :admin)
   machine = @machine(machine_id)
 
   // The form sends every limit, so an old one would put back those that have changed since.
@@ -196,7 +211,12 @@ pub fn State.set_limits(edit self, tx: Tx, machine_id: Str, base_revision: Int, 
     )
   }
 
-  @machines.put(machine_id, Machine { ..machine, limits, revision: machine.revision + 1 })
+  revision = machine.revision + 1
+  @machines.put(machine_id, Machine { ..machine, limits, revision })
+  if limits != machine.limits {
+    entry = LimitsEntry { admin, old_limits: machine.limits, new_limits: limits }
+    @limits_record.insert((machine_id, revision), entry)
+  }
 }
 
 // An axis on which one of the machine's frames has a value that these limits don't allow.
@@ -365,7 +385,7 @@ pub fn State.reject(edit self, edit tx: Tx, id: Str) {
   claim if succeeds { @proposals.row(id)?.status is some(:rejected(_)) }
   claim identical(@frames, old @frames)
 
-  technician = access.technician_signature(edit tx)
+  technician = access.signature(edit tx, :technician)
   proposal = @proposal(id)
   if proposal.status is not :pending { fail approval.Refusal.already_decided.error() }
   @proposals.put(id, Proposal { ..proposal, status: :rejected(technician) })
@@ -384,7 +404,7 @@ pub State is saved_state.Stored {
   // route, including any that's added later.
   fn rules(before: State, after: State, edit tx: Tx) {
     // A new table won't compile until it's listed here, as a reminder to give it a rule.
-    State { machines: _, frames: _, proposals: _, counters: _ } = after
+    State { machines: _, frames: _, proposals: _, limits_record: _, counters: _ } = after
 
     on_base_revision = tx.keeps_rule(
       "an approval needs the revision that was proposed on",
@@ -453,6 +473,16 @@ pub State is saved_state.Stored {
       rules.raises_machine_revision(before, after),
     )
     proved require new_revision
+
+    on_record =
+      tx.keeps_rule("every change of limits is on record", rules.records_limits(before, after))
+    proved require on_record
+
+    true_entries = tx.keeps_rule(
+      "an entry tells of a real change of limits, and is never edited",
+      rules.adds_true_entries(before, after, tx),
+    )
+    proved require true_entries
 
     // An approval doesn't check the axes that it leaves alone, so this rule's proof needs to know
     // that they were within the limits already.

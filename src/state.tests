@@ -55,8 +55,23 @@ fn setting_x(value: axes.Microns, base_revision: Int = 1) -> Proposal {
   }
 }
 
+// The boss widens the sample's limits.
+fn widening() -> LimitsEntry {
+  LimitsEntry {
+    admin: signature("boss"),
+    old_limits: limits_up_to(10),
+    new_limits: limits_up_to(99),
+  }
+}
+
 fn sample() -> State {
   var state = State {}
+  state.limits_record.put(("mill", 0), LimitsEntry {
+    admin: signature("boss"),
+    old_limits: Limits(),
+    new_limits: limits_up_to(10),
+  })
+
   state.machines.put("mill", Machine { name: "Mill", limits: limits_up_to(10) })
   state.frames.put(g54, Frame { name: "G54", revision: 1, offsets: at_first })
   state.proposals.put("good", setting_x(5))
@@ -159,11 +174,10 @@ test "an approval sets just the axes that it names" {
 test "every offset is within the travel limits" {
   rule = "every offset is within the travel limits"
   expect broken_by("bo", state => state.force("too far", "bo")) == rule
-  expect broken_by("boss", state => state.machines.put("mill", Machine {
-    name: "Mill",
-    limits: limits_up_to(1),
-    revision: 1,
-  })) == rule
+  expect broken_by("boss", state => {
+    state.machines.put("mill", Machine { name: "Mill", limits: limits_up_to(1), revision: 1 })
+    state.limits_record.put(("mill", 1), LimitsEntry { ..widening(), new_limits: limits_up_to(1) })
+  }) == rule
 
   expect broken_by("boss", state => state.machines.remove("mill")) == rule
 }
@@ -192,8 +206,63 @@ test "saving a machine raises its revision" {
   machine = Machine { name: "Mill", limits: limits_up_to(99) }
   expect broken_by("boss", state => state.machines.put("mill", machine))
     == "saving a machine raises its revision"
-  expect broken_by("boss", state => state.machines.put("mill", Machine { ..machine, revision: 1 }))
-    == ""
+  expect broken_by("boss", state => state.widen(widening())) == ""
+}
+
+fn State.widen(edit self, entry: LimitsEntry?) {
+  @machines.put("mill", Machine { name: "Mill", limits: limits_up_to(99), revision: 1 })
+  if entry is some(recorded) { @limits_record.put(("mill", 1), recorded) }
+}
+
+test "every change of limits is on record" {
+  rule = "every change of limits is on record"
+  machine = Machine { name: "Mill", limits: limits_up_to(10), revision: 1 }
+  expect broken_by("boss", state => state.widen(none)) == rule
+  expect broken_by("boss", state => state.machines.put("lathe", Machine {
+    ..machine,
+    name: "Lathe",
+  })) == rule
+
+  expect broken_by("boss", state => state.machines.put("mill", machine)) == ""
+}
+
+const true_entries = "an entry tells of a real change of limits, and is never edited"
+
+test "an entry has the true limits, admin and time" {
+  (entry, boss) = (widening(), signature("boss"))
+  false_one = each(
+    LimitsEntry { ..entry, old_limits: limits_up_to(11) },
+    LimitsEntry { ..entry, old_limits: Limits() },
+    LimitsEntry { ..entry, new_limits: limits_up_to(11) },
+    LimitsEntry { ..entry, admin: Signature { ..boss, member_id: account("cy").id } },
+    LimitsEntry { ..entry, admin: Signature { ..boss, name: "cy" } },
+    LimitsEntry { ..entry, admin: Signature { ..boss, at: now - 1ms } },
+  )
+
+  expect broken_by("boss", state => state.widen(false_one)) == true_entries
+}
+
+test "a new machine's entry has no old limits" {
+  (old_limits, rule): (Limits, Str) = each((Limits(), ""), (limits_up_to(10), true_entries))
+  expect broken_by("boss", state => {
+    state.machines.put("lathe", Machine { name: "Lathe", limits: limits_up_to(99) })
+    state.limits_record.put(("lathe", 0), LimitsEntry { ..widening(), old_limits })
+  }) == rule
+}
+
+test "an entry is never edited, removed or made up" {
+  expect broken_by("boss", state => state.limits_record.remove(("mill", 0))) == true_entries
+  expect broken_by("boss", state => state.limits_record.put(("mill", 0), widening()))
+    == true_entries
+  expect broken_by("boss", state => {
+    state.widen(widening())
+    state.limits_record.put(("mill", 2), widening())
+  }) == true_entries
+
+  expect broken_by("boss", state => {
+    state.machines.put("mill", Machine { name: "Mill", limits: limits_up_to(10), revision: 1 })
+    state.limits_record.put(("mill", 1), LimitsEntry { ..widening(), new_limits: limits_up_to(10) })
+  }) == true_entries
 }
 
 test "only a technician adds a frame" {
