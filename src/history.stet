@@ -45,7 +45,7 @@ fn show(operator: Operator, request: Request, id: Str, paging: Paging) -> Respon
       viewer,
       "History of {machine.name}",
       """
-        <p><a href="/machines/{id}">Live offsets</a> · <a href="/machines/{id}/history.csv">Download all of the history as CSV</a></p>
+        <p><a href="/machines/{id}">Live offsets</a> · <a href="/machines/{id}/limits">Changes of limits</a> · <a href="/machines/{id}/history.csv">Download all of the history as CSV</a></p>
         {changes}{layout.next_page_link(page.next)}
         """,
     )

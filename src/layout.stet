@@ -5,6 +5,7 @@ import server/http { Response }
 import server/page
 import ./access { Viewer }
 import ./axes { Microns }
+import ./state { Signature }
 
 const style: Html = embed "style.html"
 
@@ -35,6 +36,10 @@ pub fn microns_input(name: Str, label: Str, value: Microns?) -> Html {
 pub fn time_text(moment: Moment) -> Text {
   clock = time.time_of_day(moment)
   "{time.date(moment)} {clock.hour.zero_pad(2)}:{clock.minute.zero_pad(2)} UTC"
+}
+
+pub fn signed(signature: Signature) -> Html {
+  "<strong>{signature.name}</strong> at {time_text(signature.at)}"
 }
 
 pub const page_size = 50

@@ -73,6 +73,7 @@ fn show(operator: Operator, request: Request, id: Str) -> Response {
       {frames.offset_table(state, id)}
       <p><a href="/machines/{id}/history">History</a> · <a href="/machines/{id}/history.csv">Download the history as CSV</a></p>
       {limits_table(machine.limits)}
+      <p><a href="/machines/{id}/limits">Changes of limits</a></p>
       """
     var content = live.region("/machines/{id}", [overview])
     if viewer.has_role(:technician) { content.add(frames.new_frame_form(id)) }

@@ -121,6 +121,12 @@ test "of two admins who save the limits at the same time, one is refused" {
     expect statuses.sorted() == [303, 409]
     expect cells(site.olga.get(site.mill).body, "X")[1]
       == if statuses[0] == 303 { "0" } else { "1" }
+
+    entries = shop.limits_entries(site.olga.get("{site.mill}/limits"))
+    expect entries.size == 2
+      and entries[0].starts_with(
+        if statuses[0] == 303 { "Changed by boss" } else { "Changed by cy" }
+      )
   })
 }
 

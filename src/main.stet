@@ -15,6 +15,7 @@ import ./accounts
 import ./frames
 import ./history
 import ./layout
+import ./limits_record
 import ./live
 import ./machines
 import ./people
@@ -28,6 +29,7 @@ fn add_routes(edit router: http.Router<Text>) {
   accounts.add_routes(edit router)
   frames.add_routes(edit router)
   history.add_routes(edit router)
+  limits_record.add_routes(edit router)
   live.add_routes(edit router)
   machines.add_routes(edit router)
   people.add_routes(edit router)

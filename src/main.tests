@@ -35,6 +35,19 @@ test "whatever fails, an approval is saved whole or not at all, and an acknowled
   })
 }
 
+test "whatever fails, new limits are saved with their entry or not at all" with scenarios {
+  set_time_limit(5m)
+  with_shop(site => {
+    form = shop.open_limits(site.boss, site.mill)
+    reply = simulate(() => form.save("x_max", 5))
+
+    is_saved = shop.cells(site.olga.get(site.mill).body, "X") == ["-1000", "5"]
+    if reply.end is :status(303) { expect is_saved }
+    expect shop.limits_entries(site.olga.get("{site.mill}/limits")).size
+      == if is_saved { 2 } else { 1 }
+  })
+}
+
 test "another site's form can't approve for a technician who's signed in" with scenarios {
   with_shop(site => {
     proposal = site.propose(site.ann, "x=1")

@@ -31,13 +31,15 @@ type Actions = List<Action> where it.size <= 24
 
 data User { name: Text, client: TestClient, role: Role, role_path: Text = "" }
 
-// The history is kept as the lines that its page and its CSV should have.
+// The history and the record of limits are kept as the lines that their pages and the CSV should
+// have.
 data Machine {
   path: Text,
   travel: Map<Letter, (Int, Int)>,
   revision: Int = 0,
   page_rows: List<Text> = [],
   csv_rows: List<Text> = [],
+  entries: List<Text>,
 }
 
 data Frame { path: Text, values: Map<Letter, Int> = Map(), revision: Int = 0 }
@@ -80,7 +82,7 @@ fn Model.new() -> Model {
     letters = Letter.all.filter(letter => machine == :mill or letter is not :y | :v)
     travel = Map.of(letters, letter => (letter, if machine == :mill { (-3, 2) } else { (-2, 3) }))
     path = destination(boss.post("/machines", "name={machine}&{limits_form(travel)}", :form))
-    model.machines.push(Machine { path, travel })
+    model.machines.push(Machine { path, travel, entries: [entry("Set up by boss", Map(), travel)] })
     for frame in FrameName.all {
       model.frames[Place { machine, frame }] = Frame {
         path: shop.add_frame(boss, path, frame.name),
@@ -102,6 +104,21 @@ fn hour_of(timestamp: Str) -> Text { timestamp.first_bytes(13).replace("T", " ")
 
 fn limits_form(travel: Map<Letter, (Int, Int)>) -> Text {
   travel.map((letter, (low, high)) => "{letter}_min={low}&{letter}_max={high}").join("&")
+}
+
+fn entry(deed: Str, was: Map<Letter, (Int, Int)>, now: Map<Letter, (Int, Int)>) -> Text {
+  var rows = List<Text>()
+  for letter in Letter.all {
+    (old_ends, new_ends) = (shown_ends(was.get(letter)), shown_ends(now.get(letter)))
+    if old_ends != new_ends { rows.push("{letter.shown()} {old_ends} {new_ends}") }
+  }
+
+  "{deed} at {this_hour()}: {rows.join(", ")}"
+}
+
+fn shown_ends(ends: (Int, Int)?) -> Text {
+  (low, high) = ends else return "none none"
+  "{low} {high}"
 }
 
 fn are_within(values: Map<Letter, Int>, travel: Map<Letter, (Int, Int)>) -> Bool {
@@ -232,6 +249,10 @@ fn Model.set_travel(
   form = "revision={machine.revision}&{limits_form(travel)}"
   expect user.client.post("{machine.path}/limits", form, :form).status() == expected
   if expected == 303 {
+    if travel != machine.travel {
+      machine.entries.push(entry("Changed by {user.name}", machine.travel, travel))
+    }
+
     machine.travel = travel
     machine.revision += 1
   }
@@ -281,7 +302,12 @@ fn Model.compare_machine(self, name: MachineName) {
 
   expect csv_rows(@watcher.get("{machine.path}/history.csv")) == machine.csv_rows
   expect page_rows(@watcher.get("{machine.path}/history")) == machine.page_rows.reversed()
+
+  entries = shop.limits_entries(@watcher.get("{machine.path}/limits"))
+  expect entries.map(line => without_minutes(line)) == machine.entries.reversed()
 }
+
+fn without_minutes(line: Str) -> Text { line.replace(":{between(line, ":", ":")}", "") }
 
 fn csv_rows(file: Reply) -> List<Text> {
   csv.rows(file.body, ',')[1..]

@@ -11,7 +11,7 @@ import ./frames
 import ./layout { Paging }
 import ./live
 import ./signing
-import ./state { database, Frame, Proposal, Signature, State }
+import ./state { database, Frame, Proposal, State }
 
 pub fn add_routes(edit router: http.Router<Text>) {
   router.read("GET /proposals", list)
@@ -126,7 +126,7 @@ fn summary(state: State, proposal: Proposal) -> Html {
   shown = Axis.all.filter(axis => limits.has(axis) or proposal.changes.has(axis))
   rows = shown.map(axis => comparison(proposal, axis))
   """
-    <p>Proposed by {signed(proposal.proposer)}, for revision {proposal.base_revision}.</p>
+    <p>Proposed by {layout.signed(proposal.proposer)}, for revision {proposal.base_revision}.</p>
     <blockquote>{proposal.reason}</blockquote>
     <table>
       <thead><tr><th>Axis</th><th>Old (µm)</th><th>New (µm)</th><th>Moves (µm)</th></tr></thead>
@@ -140,15 +140,11 @@ fn standing(proposal: Proposal, frame: Frame) -> Html {
   match proposal.status {
     :pending if approval.is_stale(proposal, frame) => "<p class='alert'>The frame was edited after this was written, and is now at revision {frame.revision}.</p>"
     :pending => "<p class='good'>The frame hasn't been edited since this was written.</p>"
-    :approved(approver) => "<p class='good'>Approved by {signed(approver)}.</p>"
+    :approved(approver) => "<p class='good'>Approved by {layout.signed(approver)}.</p>"
     :rejected(by) if by.member_id == proposal.proposer.member_id =>
-      "<p class='alert'>Withdrawn by {signed(by)}.</p>"
-    :rejected(by) => "<p class='alert'>Rejected by {signed(by)}.</p>"
+      "<p class='alert'>Withdrawn by {layout.signed(by)}.</p>"
+    :rejected(by) => "<p class='alert'>Rejected by {layout.signed(by)}.</p>"
   }
-}
-
-fn signed(signature: Signature) -> Html {
-  "<strong>{signature.name}</strong> at {layout.time_text(signature.at)}"
 }
 
 fn comparison(proposal: Proposal, axis: Axis) -> Html {

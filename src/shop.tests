@@ -91,6 +91,18 @@ pub fn OpenLimits.save(self, field: Str, typed: Int) -> Reply {
   @admin.post(@action, sent.join("&"), :form)
 }
 
+// A page of a machine's record of limits, with each entry as "Changed by … at …: X 0 1 0 2, Y …".
+pub fn limits_entries(page: Reply) -> List<Text> {
+  expect page.status() == 200
+  page.body.split_text("<article>").list()[1..].map(card => {
+    heading = between(card, "<p>", ".</p>").replace("<strong>", "").replace("</strong>", "")
+    body = between(card, "<tbody>", "</tbody>")
+    letters = body.split_text("<th>").list()[1..].map(row => Text(row.cut('<').0))
+    rows = letters.map(letter => "{letter} {cells(body, letter).join(" ")}")
+    "{heading}: {rows.join(", ")}"
+  })
+}
+
 // Returns the frame's path.
 pub fn add_frame(technician: TestClient, machine: Str, name: Str) -> Text {
   destination(technician.post("{machine}/frames", "name={name}", :form))

@@ -1,0 +1,71 @@
+import server/scenarios { move_clock, power_loss, start, wait }
+import ./shop { add_mill, between, hire, limits_entries, open_limits, with_shop }
+
+with scenarios
+
+const set_up = "Set up by boss at 2027-03-01 09:00 UTC: X none none -1000 1000, Y none none -2000 2000, Z none none -500 -10"
+
+fn entries(site: shop.Shop) -> List<Text> { limits_entries(site.olga.get("{site.mill}/limits")) }
+
+test "a machine's page and its history lead to its own record, which begins with its creation" {
+  with_shop(site => {
+    expect open_limits(site.boss, add_mill(site.boss, "Other")).save("x_max", 5).status() == 303
+    for path in [site.mill, "{site.mill}/history"] {
+      expect site.olga.get(path).contains("<a href=\"{site.mill}/limits\">")
+    }
+
+    expect entries(site) == [set_up]
+    expect site.olga.get("/machines/nothing/limits").status() == 404
+  })
+}
+
+test "an entry has its admin, its time and just the axes that changed, and stays as it was" {
+  with_shop(site => {
+    cy = hire(site.boss, "cy", :admin)
+    wait(2h)
+    form = "revision=0&x_min=-1000&x_max=1000&z_min=-500&z_max=-9&w_min=0&w_max=0"
+    expect cy.post("{site.mill}/limits", form, :form).status() == 303
+    move_clock(-1h)
+    expect open_limits(site.boss, site.mill).save("x_min", -1).status() == 303
+
+    shop.set_role(site.boss, "cy", :no_access)
+    power_loss()
+    start([])
+    expect entries(site) == [
+      "Changed by boss at 2027-03-01 10:00 UTC: X -1000 1000 -1 1000",
+      "Changed by cy at 2027-03-01 11:00 UTC: Y -2000 2000 none none, Z -500 -10 -500 -9, W none none 0 0",
+      set_up,
+    ]
+  })
+}
+
+test "a save that's refused, or changes no limit, makes no entry" {
+  with_shop(site => {
+    site.change("x=100")
+    old_form = open_limits(site.boss, site.mill)
+    expect old_form.save("x_max", 99).status() == 409
+    expect old_form.save("x_max", -1001).status() == 400
+    expect old_form.save("x_max", 1000).status() == 303
+    expect old_form.save("x_max", 500).status() == 409
+    expect site.ann.post("{site.mill}/limits", "revision=1&x_min=0&x_max=500", :form).status()
+      == 403
+    expect entries(site) == [set_up]
+  })
+}
+
+test "a long record has each entry once, newest first, though it grows while it's read" {
+  with_shop(site => {
+    for i in 0..=layout.page_size {
+      _ = shop.destination(open_limits(site.boss, site.mill).save("x_max", i))
+    }
+
+    first = site.olga.get("{site.mill}/limits")
+    expect open_limits(site.boss, site.mill).save("x_max", 999).status() == 303
+    second = site.olga.get("{site.mill}/limits?from={between(first.body, "href='?from=", "'")}")
+
+    all = limits_entries(first) + limits_entries(second)
+    expect limits_entries(first).size == layout.page_size and not second.contains("Next page")
+    expect all.map(entry => Text(entry.cut_last(' ').1 else "")).reversed()
+      == ["-10"] + List.filled_by(layout.page_size + 1, i => "{i}")
+  })
+}
