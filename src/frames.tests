@@ -96,6 +96,16 @@ test "a proposal has to move something" {
   })
 }
 
+test "a technician may have 1,000 proposals pending, and no more" {
+  set_time_limit(120s)
+  with_shop(site => {
+    (path, form) = ("{site.frame}/proposals", "revision=0&reason=Worn&x=1&password=ann+password")
+    for _ in 0..1_000 { expect site.ann.post(path, form, :form).status() == 303 }
+    refused = site.ann.post(path, form, :form)
+    expect refused.status() == 409 and refused.contains("Withdraw one first.")
+  })
+}
+
 test "each field of the forms goes to its own axis" {
   with_shop(site => {
     expect site.boss.post("{site.mill}/limits", "revision=0&{shop.six_axis_limits}", :form).status()

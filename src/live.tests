@@ -54,8 +54,7 @@ test "an open review comes to show the new offsets, and that its proposal is sta
   })
 }
 
-// The parts of a review page's live region are its summary, its buttons and the live offsets.
-fn buttons(region: Str) -> Text { region.split_text("<div class='part'>").list()[2] }
+fn buttons(review: Str) -> Text { shop.live_parts(review)[1] }
 
 test "an open review's buttons are replaced only when it can no longer be approved, or can again" {
   with_shop(site => {

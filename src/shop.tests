@@ -62,6 +62,11 @@ pub fn inputs(form: Str, heading: Str) -> List<Text> {
   })
 }
 
+// The parts of a page's live region. A review's are its summary, its buttons and the live offsets.
+pub fn live_parts(page: Str) -> List<Text> {
+  page.split_text("<div class='part'>").list()[1..].map(part => Text(part))
+}
+
 pub const mill_limits = "x_min=-1000&x_max=1000&y_min=-2000&y_max=2000&z_min=-500&z_max=-10"
 
 pub const six_axis_limits = "x_min=-1&x_max=11&y_min=-2&y_max=12&z_min=-3&z_max=13&u_min=-4&u_max=14&v_min=-5&v_max=15&w_min=-6&w_max=16"

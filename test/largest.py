@@ -1,60 +1,24 @@
 #!/usr/bin/env python3
-"""Takes the built server to its limits, with real sockets and files, and then kills it."""
+"""Takes the built server to its limits, with real sockets and files, and then kills it.
+
+Each proposal and approval hashes a password, so slow/long_history.sh runs the largest counts of those.
+"""
 import csv
 import html
 import http.client
 import io
 import os
 import re
-import subprocess
-from urllib.parse import urlencode
 
-PORT = int(os.environ["PORT"])
-CHANGES = int(os.environ.get("CHANGES", 2_000))  # in the history, which has no limit
+from support.server import PORT, Person, start
+
+CHANGES = int(os.environ.get("CHANGES", 101))  # in the history, which has no limit
+PENDING = int(os.environ.get("PENDING", 52))  # proposals, up to QUOTA
+SAVES = 1_000  # of the limits, whose record has no limit either
 QUOTA = 1_000  # of frames on a machine, and of a technician's pending proposals
 MOST = 1_000_000_000
 AXES = "xyzuvw"
 LONGEST_REASON = "🔧" * 500
-
-
-connection = http.client.HTTPConnection("127.0.0.1", PORT, timeout=60)
-
-
-def start():
-    connection.close()
-    settings = {**os.environ, "ADMIN_NAME": "boss", "ADMIN_PASSWORD": "boss password"}
-    server = subprocess.Popen(
-        [os.environ["PROGRAM"]], env=settings, stdout=subprocess.PIPE, stderr=open("log", "a")
-    )
-    assert server.stdout.readline().startswith(b"ready"), open("log").read()
-    return server
-
-
-class Person:
-    def __init__(self, path, name):
-        self.cookie = ""
-        self.password = {"password": f"{name} password"}
-        reply = self.send("POST", path, {"name": name, **self.password})
-        reply.read()
-        self.cookie = reply.getheader("set-cookie").split(";")[0]
-
-    def send(self, method, path, form=None):
-        headers = {"content-type": "application/x-www-form-urlencoded"}
-        if self.cookie:
-            headers["cookie"] = self.cookie
-        connection.request(method, path, urlencode(form or {}), headers)
-        return connection.getresponse()
-
-    def get(self, path):
-        reply = self.send("GET", path)
-        assert reply.status == 200, (path, reply.status)
-        return reply.read().decode("utf-8-sig")
-
-    def post(self, path, form=None, status=303):
-        reply = self.send("POST", path, form)
-        assert reply.status == status, (path, reply.status)
-        reply.read()
-        return reply.getheader("location")
 
 
 def swing(revision):
@@ -77,9 +41,17 @@ try:
     for revision in range(CHANGES):
         boss.post(ann.post(f"{frames[0]}/proposals", swing(revision)) + "/approve", boss.password)
 
-    pending = [ann.post(f"{frames[1]}/proposals", swing(0)) for _ in range(QUOTA)]
-    ann.post(f"{frames[1]}/proposals", swing(0), status=409)
-    boss.post(f"{mill}/limits", {"revision": 0, **limits})
+    pending = [ann.post(f"{frames[1]}/proposals", swing(0)) for _ in range(PENDING)]
+    if PENDING == QUOTA:
+        ann.post(f"{frames[1]}/proposals", swing(0), status=409)
+    ann.post(f"{frames[1]}/proposals", {**swing(0), "password": "x" * 50_000}, status=403)
+    boss.post(f"{pending[0]}/approve", {"password": "x" * 65_000}, status=403)
+
+    # Every other save takes a micron off each axis, at the end where no offset is.
+    end, narrower = ("max", MOST - 1) if CHANGES % 2 == 0 else ("min", 1 - MOST)
+    narrowed = limits | {f"{axis}_{end}": narrower for axis in AXES}
+    for revision in range(SAVES):
+        boss.post(f"{mill}/limits", {"revision": revision, **(limits if revision % 2 else narrowed)})
 
     listener = http.client.HTTPConnection("127.0.0.1", PORT, timeout=60)
     listener.request("GET", "/events", headers={"cookie": ann.cookie})
@@ -98,6 +70,13 @@ try:
     assert LONGEST_REASON in html.unescape(ann.get(pending[1]))
     assert ann.get("/proposals").count("The frame was edited after") == 50
     assert "Next page" in ann.get(f"{mill}/history")
+
+    entries, query = 0, "?from="
+    while query:
+        page = ann.get(f"{mill}/limits{query}")
+        entries += page.count("<article>")
+        query = "".join(re.findall(r"href='(\?from=[^']+)'", page))
+    assert entries == SAVES + 1
 
     rows = list(csv.DictReader(io.StringIO(ann.get(f"{mill}/history.csv"))))
     assert len(rows) == (CHANGES + 1) * len(AXES)

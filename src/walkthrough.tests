@@ -1,0 +1,118 @@
+// The owner's cases for passwords and the record of limits, in order. test/older_data.py has the
+// one about data from an earlier build.
+import server/scenarios { Reply, TestClient, as_user, kill, start }
+import ./shop {
+  Shop, between, destination, hire, send_approval, send_proposal, sign_in, with_server,
+}
+
+with scenarios
+
+const x_travel = "x_min=-762000&x_max=0"
+
+fn set_up_vf2() -> Shop {
+  boss = sign_in("boss")
+  (ann, bo) = (hire(boss, "ann", :technician), hire(boss, "bo", :technician))
+  mill = destination(boss.post("/machines", "name=VF-2&{x_travel}&z_min=-508000&z_max=0", :form))
+  frame = shop.add_frame(ann, mill, "G54")
+  site = Shop { boss, ann, bo, olga: hire(boss, "olga", :operator), mill, frame }
+  site.change("x=-381000&z=-312450")
+  site
+}
+
+fn propose_with(technician: TestClient, site: Shop, fields: Str, password: Str) -> Reply {
+  technician.post("{site.frame}/proposals", "reason=re-probed&{fields}&password={password}", :form)
+}
+
+// Returns the proposal's path.
+fn ann_mistypes_her_password(site: Shop) -> Text {
+  refused = propose_with(site.ann, site, "revision=1&z=-312455", "a+wrong+one")
+  expect refused.status() == 403 and not refused.contains("a wrong one")
+  expect site.olga.get("/proposals").contains("No proposals are waiting.")
+
+  form = between(refused.body, "Propose a change", "</form>")
+  expect shop.inputs(form, "Z") == ["z=-312455"] and form.contains(`value="re-probed"`)
+  expect not between(form, "Password for ann", ">").contains("value")
+  destination(propose_with(site.ann, site, "revision=1&z=-312455", "ann+password"))
+}
+
+fn ann_tries_to_approve_it(site: Shop, proposal: Str) {
+  for form in ["password=ann+password", ""] {
+    expect site.bo.post("{proposal}/approve", form, :form).status() == 403
+  }
+
+  own = send_approval(site.ann, proposal)
+  expect own.status() == 403 and own.contains("You wrote this proposal")
+  expect site.olga.get("/proposals").contains(proposal)
+  expect site.offsets() == ["-381000", "-312450", "1"]
+}
+
+// live.js leaves a part of the page alone if it comes back the same.
+fn bo_approves_as_a_frame_is_added(site: Shop, proposal: Str) {
+  opened = shop.live_parts(site.bo.get(proposal).body)
+  _ = shop.add_frame(site.ann, site.mill, "G55")
+  fresh = shop.live_parts(site.bo.get(proposal).body)
+  expect fresh[2].contains("G55") and fresh[1] == opened[1] and fresh[1].contains("Password for bo")
+
+  expect send_approval(site.bo, proposal).status() == 303
+  expect site.offsets() == ["-381000", "-312455", "2"]
+  expect site.olga.get("{site.mill}/history").contains("<td>Z -312455</td><td>ann</td><td>bo</td>")
+}
+
+fn the_right_password_overrides_nothing(site: Shop) {
+  (first, second) = (site.propose(site.ann, "x=-381010"), site.propose(site.ann, "z=-312460"))
+  expect send_approval(site.bo, first).status() == 303
+  expect send_approval(site.bo, second).status() == 409
+  expect site.offsets() == ["-381010", "-312455", "3"]
+  expect site.bo.post("{second}/reject", "", :form).status() == 303
+}
+
+// Returns his new session.
+fn boss_changes_his_password(site: Shop) -> TestClient {
+  changed = site.boss.post("/password", "current=boss+password&password=a+new+password", :form)
+  boss = as_user("boss").with_login(changed)
+  expect propose_with(boss, site, "revision=3&x=-1", "boss+password").status() == 403
+  expect propose_with(boss, site, "revision=3&x=-1", "a+new+password").status() == 303
+  boss
+}
+
+fn boss_widens_z_and_puts_it_back(site: Shop, boss: TestClient) {
+  for (field, typed, status) in [
+    ("z_min", -900_000, 303),
+    ("z_min", -900_000, 303),
+    ("x_min", -1_000, 409),
+  ] {
+    expect shop.open_limits(boss, site.mill).save(field, typed).status() == status
+  }
+
+  put_back = "revision=2&{x_travel}&y_min=-406000&y_max=0&z_min=-508000&z_max=0"
+  expect boss.post("{site.mill}/limits", put_back, :form).status() == 303
+
+  page = site.olga.get("{site.mill}/limits")
+  expect shop.limits_entries(page) == [
+    "Changed by boss at 2027-03-01 09:00 UTC: Y none none -406000 0, Z -900000 0 -508000 0",
+    "Changed by boss at 2027-03-01 09:00 UTC: Z -508000 0 -900000 0",
+    "Set up by boss at 2027-03-01 09:00 UTC: X none none -762000 0, Z none none -508000 0",
+  ]
+
+  kill()
+  start([])
+  expect site.olga.get("{site.mill}/limits").body == page.body
+}
+
+fn a_newcomer_looks_for_the_record(site: Shop) {
+  newcomer = shop.sign_up("newcomer")
+  (real, made_up) = (newcomer.get("{site.mill}/limits"), newcomer.get("/machines/nothing/limits"))
+  expect (real.status(), made_up.status()) == (403, 403) and real.body == made_up.body
+}
+
+test "a day at the VF-2" {
+  with_server(() => {
+    site = set_up_vf2()
+    proposal = ann_mistypes_her_password(site)
+    ann_tries_to_approve_it(site, proposal)
+    bo_approves_as_a_frame_is_added(site, proposal)
+    the_right_password_overrides_nothing(site)
+    boss_widens_z_and_puts_it_back(site, boss_changes_his_password(site))
+    a_newcomer_looks_for_the_record(site)
+  })
+}

@@ -1,0 +1,46 @@
+"""Starts the built server, and calls it as a browser would."""
+import http.client
+import os
+import subprocess
+from urllib.parse import urlencode
+
+PORT = int(os.environ["PORT"])
+
+connection = http.client.HTTPConnection("127.0.0.1", PORT, timeout=60)
+
+
+def start():
+    connection.close()
+    settings = {**os.environ, "ADMIN_NAME": "boss", "ADMIN_PASSWORD": "boss password"}
+    server = subprocess.Popen(
+        [os.environ["PROGRAM"]], env=settings, stdout=subprocess.PIPE, stderr=open("log", "a")
+    )
+    assert server.stdout.readline().startswith(b"ready"), open("log").read()
+    return server
+
+
+class Person:
+    def __init__(self, path, name):
+        self.cookie = ""
+        self.password = {"password": f"{name} password"}
+        reply = self.send("POST", path, {"name": name, **self.password})
+        reply.read()
+        self.cookie = reply.getheader("set-cookie").split(";")[0]
+
+    def send(self, method, path, form=None):
+        headers = {"content-type": "application/x-www-form-urlencoded"}
+        if self.cookie:
+            headers["cookie"] = self.cookie
+        connection.request(method, path, urlencode(form or {}), headers)
+        return connection.getresponse()
+
+    def get(self, path):
+        reply = self.send("GET", path)
+        assert reply.status == 200, (path, reply.status)
+        return reply.read().decode("utf-8-sig")
+
+    def post(self, path, form=None, status=303):
+        reply = self.send("POST", path, form)
+        assert reply.status == status, (path, reply.status)
+        reply.read()
+        return reply.getheader("location")
