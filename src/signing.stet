@@ -18,8 +18,9 @@ pub data Refused { status: u16, problem: Text }
 // For a route under `members.slow`, where a guess that comes too soon waits its turn.
 pub fn confirm(request: Request, caller: SignedIn<Text>, password: Password?) -> Confirmed {
   claim if succeeds {
-    result.member_id == caller.id
-      and any members.confirm_password(_, by, _, _) returned _ { by.id == caller.id }
+    result.member_id == caller.id and any members.confirm_password(_, by, checked, _) returned _ {
+      by.id == caller.id and identical(some(checked), password)
+    }
   }
 
   given = password else fail Refused { status: 403, problem: "Enter your password." }

@@ -332,6 +332,7 @@ pub fn State.approve(edit self, edit tx: Tx, confirmed: Confirmed, id: Str) {
   claim succeeds == (confirmed.member_id == old tx.user_id and (old self).is_approvable(id, old tx))
   claim if fails { identical(self, old self) }
   claim if succeeds { @has_applied(id, old self) }
+  claim if succeeds and (old self).is_within_limits() { @is_within_limits() }
 
   approver = confirmed.signature(edit tx)
   proposal = @proposal(id)
@@ -377,6 +378,7 @@ spec fn State.has_applied(self, id: Str, before: State) -> Bool {
     and @proposals.differs_only_at(before.proposals, id)
     and @frames.differs_only_at(before.frames, proposal.frame)
     and identical(@machines, before.machines)
+    and identical(@limits_record, before.limits_record)
 }
 
 pub fn State.reject(edit self, edit tx: Tx, id: Str) {

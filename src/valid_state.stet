@@ -7,6 +7,7 @@ spec fn State.is_valid(self) -> Bool {
     and @shows_true_old_values()
     and @agrees_with_history()
     and @has_one_approval_per_revision()
+    and @record_gives_limits_in_force()
 }
 
 spec fn State.is_within_limits(self) -> Bool {
@@ -58,6 +59,21 @@ spec fn State.has_one_approval_per_revision(self) -> Bool {
             (other.frame, other.base_revision) != (proposal.frame, proposal.base_revision)
           }
         }
+    }
+  }
+}
+
+// What an entry says of an axis is in force, unless a later entry shows that axis changing.
+spec fn State.record_gives_limits_in_force(self) -> Bool {
+  every key: LimitsKey {
+    if @limits_record.row(key) is some(entry) {
+      @machines.row(key.0) is some(machine) and key.1 <= machine.revision and every axis: Axis {
+        entry.new_limits.get(axis) == machine.limits.get(axis) or any revision: Int {
+          revision > key.1
+            and @limits_record.row((key.0, revision)) is some(later)
+            and later.old_limits.get(axis) != later.new_limits.get(axis)
+        }
+      }
     }
   }
 }
