@@ -35,7 +35,9 @@ There are none.
   with look-alike letters.
 - Proposing and approving take the signed-in account's present password, every time. A wrong, empty
   or missing one gets 403 and the same page, which says why. The proposal form keeps its values, its
-  reason and the revision that it was written for. Repeated wrong guesses are slowed.
+  reason and the revision that it was written for.
+- After five wrong passwords at those forms, an account's tries are 1.5 s apart. After ten it has
+  one every 30 s, and a try that's too soon gets 429 and the same page, even with the right password.
 - The right password overrides nothing. The other refusals come after it, and are judged when the
   change is saved. A role that's too low, or a form that can't be read, is refused before it.
 - A review page that updates itself keeps a half-typed password, for as long as the proposal can

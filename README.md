@@ -1,6 +1,6 @@
 # Offset Change Approval
 
-A web service for changing a machine's work offsets under a two-person rule. One technician proposes new axis values for a fixture frame, and a second approves them. An approval is refused if the frame has changed since the proposal was written. Open pages of offsets and proposals update themselves, and each machine's history of approved changes can be downloaded as CSV.
+A web service for changing a machine's work offsets under a two-person rule. One technician proposes new axis values for a fixture frame, and a second approves them. Each signs with their password. An approval is refused if the frame has changed since the proposal was written. Open pages of offsets and proposals update themselves, and each machine's history of approved changes can be downloaded as CSV. Changes of a machine's travel limits have a record of their own.
 
 ## Running it
 
@@ -11,8 +11,13 @@ Then open http://127.0.0.1:8080.
 
 1. Sign in as the admin, and add a machine with its travel limits.
 2. Have everyone else make an account, and give each a role under **People**. Operators see offsets and history, technicians also propose and review, and admins also set up machines and people.
-3. As a technician, open the machine, add a frame such as G54, and propose its values in microns.
-4. As another technician, open the proposal from **Pending proposals**, and approve or reject it.
+3. As a technician, open the machine, add a frame such as G54, and propose its values in microns, with your password.
+4. As another technician, open the proposal from **Pending proposals**, and approve it with your password, or reject it.
+5. To see who changed a machine's limits, and when, follow **Changes of limits** from its page or its history.
+
+**Admins, sign out of a shared computer.** Giving roles and changing limits ask for no password, so anyone could do those in your name. And nobody should let a shared browser save their password.
+
+Older data opens as it is, and its machines start with no record of their limits. Keep a backup if you may go back, since an earlier build refuses data that has such a record.
 
 | Setting | Meaning |
 |-|-|
@@ -32,32 +37,37 @@ These hold for every route, and each change is also checked against them before 
 - A proposal is never edited or removed, and is decided only once. Machines and frames are never renamed or removed.
 - Each proposal and decision is saved with the account that made it, that account's name, and the server's time.
 - Only an admin adds a machine or changes its limits, and only a technician or an admin adds a frame.
+- A machine's creation, and each save that changes a limit, adds an entry with the true old and new limits, the admin's account and name, and the server's time. Nothing else adds one, and none is ever edited or removed.
 
 These are proved too, but nothing checks them as the server runs:
 
-- A proposal's old values are the ones that its approval replaces. A frame's live offsets are the ones that its latest approval left, and no two of its approvals were based on the same revision. These, and the proof about travel limits, take it that only this program has written the data.
+- A proposal's old values are the ones that its approval replaces. A frame's live offsets are the ones that its latest approval left, and no two of its approvals were based on the same revision. The latest entry for an axis gives the limits in force. These, and the proof about travel limits, take it that only this program has written the data.
 - A machine's history has all of its approved proposals, and nothing else. Putting them in order, and into pages and a file, is only tested.
-- An approval is refused only if the proposal doesn't exist or it would break a rule above. One that isn't refused is applied to its frame, and no other. A refused one changes nothing.
-- A technician's proposal is accepted if it's for the frame's present revision, moves an axis, is within the limits, and they have fewer than 1,000 pending.
+- The functions that propose and approve succeed only for an account whose password the server library has just accepted. That the routes pass on the form's password, and that it's still the present one when the change is saved, is only tested.
+- With the right password, an approval is refused only if the proposal doesn't exist or it would break a rule above. One that isn't refused is applied to its frame, and no other. A refused one changes nothing.
+- A technician's proposal is accepted if it has the right password, is for the frame's present revision, moves an axis, is within the limits, and they have fewer than 1,000 pending.
 - Each field of the proposal and limits forms is saved for the axis that it's named after. That each input is on the right row of its page is only tested.
 - A distance, on a review page or in the CSV, is the new value less the old. A CSV row has its axis, its old and new values and both people's names in the right columns. A review page works out a row for every axis that's named. That the page shows those rows, with each number in its place, is only tested.
+- The axes that are picked for an entry's rows are just those that changed. That the page shows them, with each number in its place, and the entries' order and pages, is only tested.
 - A limits form is refused if the limits have been saved since the revision that it names. That the page puts the right revision in its form is only tested.
 - Only an admin gives a role, and never to themselves. The exception is the admin whom `ADMIN_NAME` adds at startup.
 
 The compiler also refuses code that renames or removes an account, and a handler outside `src/accounts.stet` and `src/live.stet` that takes `Anyone` or `SignedIn` in place of a role.
 
-The proofs trust the server library's sign-in, accounts, store and reading of forms, and the order of the roles in `src/access.stet`. They can't tell if two accounts are one person, or if the clock is right. Those that say a request is accepted are about the function that makes the change, and don't rule out a panic or a failed save.
+The proofs trust the server library's sign-in, check of passwords, accounts, store and reading of forms, and the order of the roles in `src/access.stet`. They can't tell if two accounts are one person, or if the clock is right. Those that say a request is accepted are about the function that makes the change, and don't rule out a panic or a failed save.
 
 ## What's only tested
 
 - That the routes work from end to end. They're compared with a plain model that has two machines, four frames, all six axes, and people whose roles change.
 - That the Approve and Reject buttons act on the proposal that their page shows, and that a rejection leaves other proposals alone.
 - The rest of what the pages and the CSV show, including the times, the order of the history and the warning that a frame was edited.
+- That a refused password gets its page back, with the proposal form's values and revision, that wrong guesses are slowed, and that no page, log or file holds a password.
+- That data from the previous build opens.
 - Who may read each page, and that someone without a role can't learn what's in the shop from any reply.
 - The smaller rules in NOTES.md, such as unique names and the most frames that a machine may have.
-- Approvals at the same moment as other changes, and during crashes, power losses and disk faults.
-- Live updates. The pages' script is tested against a fake browser, and not a real one.
+- Approvals and saves of limits at the same moment as other changes, and during crashes, power losses and disk faults.
+- Live updates, and that they keep a half-typed password. The pages' script is tested against a fake browser, and not a real one.
 
 ## The code
 
-`src/state.stet` has the data and every change to it, `src/approval.stet` decides on an approval, `src/rules.stet` states the rules for each change, and `src/valid_state.stet` those for the data as a whole. The other modules are mostly pages. NOTES.md has the open questions and the smaller rules.
+`src/state.stet` has the data and every change to it, `src/approval.stet` decides on an approval, `src/signing.stet` checks a password, `src/rules.stet` states the rules for each change, and `src/valid_state.stet` those for the data as a whole. The other modules are mostly pages. NOTES.md has the rules that must always hold, and the smaller ones.
