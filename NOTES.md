@@ -6,12 +6,12 @@ There are none.
 
 ## Rules that must always hold
 
-1. An approval never lands on a frame that has changed since the proposal was written. It's
-   refused, and nothing changes.
+1. An approval never lands on a frame that has changed since the proposal was written. If any of
+   its frames has, it's refused, and nothing changes.
 2. Nobody approves their own proposal, and no offset changes without two technicians. Both are still
    technicians at the approval.
-3. An approval sets the axes that its proposal names to the proposed values, and leaves the others
-   exactly as they were.
+3. In each of its frames, an approval sets the axes that its proposal names to the proposed values,
+   and leaves the others exactly as they were.
 4. No offset is ever outside its machine's travel limits.
 5. What I reviewed is what's applied: a proposal is never edited, and is decided only once.
 6. Every approved change is in the history, and stays there as it was. So machines, frames and
@@ -27,6 +27,8 @@ There are none.
     in. No page or log ever holds a password.
 13. Every change of a machine's limits is on record, with who made it and when, and stays there as
     it was. The latest entry for an axis gives the limits in force.
+14. A proposal is applied to all of its frames or to none, even in a crash, and no page or download
+    ever shows it partly applied.
 
 ## Other rules
 
@@ -34,8 +36,8 @@ There are none.
   Admins are trusted to give each person one account, to close a replaced one, and to notice names
   with look-alike letters.
 - Proposing and approving take the signed-in account's present password, every time. A wrong, empty
-  or missing one gets 403 and the same page, which says why. The proposal form keeps its values, its
-  reason and the revision that it was written for.
+  or missing one gets 403 and the same page, which says why. A proposal's form keeps its values,
+  its distances, its reason and the revisions that it was written for.
 - After five wrong passwords at those forms, an account's tries are 1.5 s apart. After ten it has
   one every 30 s, and a try that's too soon gets 429 and the same page, even with the right password.
 - The right password overrides nothing. The other refusals come after it, and are judged when the
@@ -51,12 +53,29 @@ There are none.
   taken off. Whoever may read the history may read it.
 - A machine that's older than the record starts with no entries, and its first has the true old
   limits.
-- A proposal is based on the revision that its form showed. If the frame changed while it was being
-  typed, the form comes back to be checked and sent again, with the password typed afresh.
+- A proposal changes 1 to 50 frames of one machine. It has one reason, one card and one review page,
+  and is approved, rejected or withdrawn as a whole. Its frames are always in the order of the
+  machine's table. Choosing none or over 50 gets 400, and a frame of another machine gets 404.
+- Each frame is based on the revision that its form showed. If any chosen frame changed while that
+  was being typed, even one that would be left out, the form comes back with 409, and names those
+  frames with their new offsets. It's to be checked and sent again, with the password typed afresh.
+  That refusal comes before those of the values.
+- "Move all by" adds a signed distance to an axis of every chosen frame, and 0 counts as blank. The
+  proposal holds the results. It's refused if a chosen frame has no value on that axis, or is also
+  given a new one. The message names the first frame and axis at fault.
+- A frame whose values wouldn't change is left out of its proposal. A frame that's kept has every
+  axis that was typed for it, even one that's the same as before.
 - A proposal has to move at least one axis, and is refused at once if a value is outside the limits.
   The limits are checked again at approval, and include both ends.
-- Any approved change makes a frame's other pending proposals stale, even those for other axes.
-  They stay in the list, marked, until a technician rejects them or their author withdraws them.
+- Any approved change makes every other pending proposal that shares a frame with it stale, even one
+  for other axes. They stay in the list, with their edited frames marked, until a technician rejects
+  them or their author withdraws them.
+- An approval that's refused for an edited frame, or for the limits, names a frame at fault.
+- Every card and review page gives the largest move above its tables, with its sign, frame and axis.
+  Size decides, and the first shown wins a tie. A first value isn't a move, and nor is a distance
+  of 0. If there's no move, it says so.
+- A frame's page links to the oldest 20 pending proposals that include it and aren't stale, with
+  their authors, and says if there are more. It updates live, for everyone who may see the frame.
 - An axis that has a value can't be cleared, or taken off its machine.
 - Someone who leaves is set to "No access".
 - There's no password reset. Someone who forgets theirs makes a new account, and an admin sets the
@@ -66,7 +85,9 @@ There are none.
 - Machine and frame names are one line of up to 60 characters, of which at least one can be seen. A
   reason is one line of up to 500. Values are whole microns, up to a kilometer from zero.
 - A machine has at most 1,000 frames, and a technician at most 1,000 pending proposals.
-- The CSV has a row for each axis that a change named, oldest first. An axis's first value has no
-  old value or distance. Text that a spreadsheet would run or convert has a ' before it.
+- The history has a line for each frame of a proposal, and one page has all of a proposal's lines.
+- The CSV has a row for each axis that a change named, oldest first, and within a proposal by frame
+  and then by axis. An axis's first value has no old value or distance. Text that a spreadsheet would
+  run or convert has a ' before it.
 - Times are in UTC.
 - A live page that loses touch with the server says so.
