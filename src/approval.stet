@@ -1,45 +1,44 @@
-// Whether a proposal may be approved, and what that does to its frame.
+// Whether a proposal may be approved, and what that does to its frames.
 import error
 import ./access { Role }
 import ./axes { Axis, Limits, Offsets }
-import ./state { Frame, Proposal }
+import ./state { Frame, FrameChange, Proposal }
 
 pub type Refusal =
   | already_decided
   | own_proposal
   | proposer_lost_role
-  | frame_changed
-  | outside_limits(Axis)
+  | frame_changed(frame_name: Text)
+  | outside_limits(frame_name: Text, axis: Axis)
 
 // This goes by the revision and not the values, so a change that was undone still counts.
-pub fn is_stale(proposal: Proposal, frame: Frame) -> Bool {
-  frame.revision != proposal.base_revision
+pub fn is_stale(change: FrameChange, frame: Frame) -> Bool {
+  frame.revision != change.base_revision
 }
 
-// Why this technician can't approve the proposal, or none if they can.
-pub fn refusal(
-  proposal: Proposal,
-  frame: Frame,
-  limits: Limits,
-  approver_id: Str,
-  proposer_role: Role,
-) -> Refusal? {
-  // A proposal is refused for these reasons, and for no others.
+// Why this technician can't approve the proposal, whatever its frames are like.
+pub fn refusal(proposal: Proposal, approver_id: Str, proposer_role: Role) -> Refusal? {
+  // A proposal is refused for these reasons and those of `frame_refusal`, and for no others.
   claim (result is none)
     == (proposal.status is :pending
-      and frame.revision == proposal.base_revision
       and approver_id != proposal.proposer.member_id
-      and proposer_role is :technician | :admin
-      and every axis, value in proposal.changes {
-        limits.get(axis) is some(travel) and travel.min <= value <= travel.max
-      })
+      and proposer_role is :technician | :admin)
 
   if proposal.status is not :pending { return :already_decided }
   if approver_id == proposal.proposer.member_id { return :own_proposal }
   if not proposer_role.includes(:technician) { return :proposer_lost_role }
-  if is_stale(proposal, frame) { return :frame_changed }
-  if axes.axis_outside(limits, proposal.changes) is some(axis) { return :outside_limits(axis) }
   none
+}
+
+// Why this frame stops its whole proposal from being approved, if it does.
+pub fn frame_refusal(change: FrameChange, frame: Frame, limits: Limits) -> Refusal? {
+  claim (result is none)
+    == (frame.revision == change.base_revision and every axis, value in change.changes {
+      limits.get(axis) is some(travel) and travel.min <= value <= travel.max
+    })
+
+  if is_stale(change, frame) { return :frame_changed(frame.name) }
+  :outside_limits(frame.name, try axes.axis_outside(limits, change.changes))
 }
 
 pub fn Refusal.error(self) -> error.Error {
@@ -50,12 +49,22 @@ pub fn Refusal.error(self) -> error.Error {
     :proposer_lost_role => error.conflict(
       "Whoever wrote this proposal is no longer a technician, so it can't be approved."
     )
-    :frame_changed => error.conflict(
-      "The frame has changed since this proposal was written, so it can't be approved."
+    :frame_changed(frame_name) => naming(
+      frame_name,
+      error.conflict(
+        "The frame has changed since this proposal was written, so it can't be approved."
+      ),
     )
-    :outside_limits(axis) =>
-      error.conflict("The new value of {axis.letter} is outside the machine's travel limits.")
+    :outside_limits(frame_name, axis) => naming(
+      frame_name,
+      error.conflict("The new value of {axis.letter} is outside the machine's travel limits."),
+    )
   }
+}
+
+// A page shows the frame's name before the message, and the log leaves it out.
+pub fn naming(frame_name: Str, take failure: error.Error) -> error.Error {
+  error.with_field(failure, frame_name, logged_as: "a frame")
 }
 
 // `offsets`, with the axes that `changes` names set to their new values.

@@ -8,7 +8,7 @@ import server/verbs { Verbs }
 import ./access { Operator }
 import ./axes { Axis }
 import ./layout { Paging }
-import ./state { database, Proposal, Signature, State }
+import ./state { database, FrameChange, Proposal, Signature, State }
 
 pub fn add_routes(edit router: http.Router<Text>) {
   router.read("GET /machines/:id/history", show)
@@ -28,7 +28,7 @@ fn show(operator: Operator, request: Request, id: Str, paging: Paging) -> Respon
     page = newest_first.page(
       paging.from,
       layout.page_size,
-      (proposal_id, proposal) => row(state, proposal_id, proposal),
+      (proposal_id, proposal) => frame_rows(state, proposal_id, proposal),
     )
     changes: Html = if page.items.is_empty() {
       layout.empty_page(paging, "No changes have been approved yet.")
@@ -52,13 +52,21 @@ fn show(operator: Operator, request: Request, id: Str, paging: Paging) -> Respon
   })
 }
 
-fn row(state: State, id: Str, proposal: Proposal) -> Html {
+// A line for each frame. Together they're one item of the list, so no page has just some of them.
+fn frame_rows(state: State, id: Str, proposal: Proposal) -> Html {
+  lines = proposal.frames.map(
+    (frame_id, change) => row(id, proposal, state.frame_of(proposal, frame_id).name, change)
+  )
+  "{lines}"
+}
+
+fn row(id: Str, proposal: Proposal, frame_name: Str, change: FrameChange) -> Html {
   signature = approver(proposal)
-  values = Axis.all.filter_map(axis => "{axis.letter} {try proposal.changes.get(axis)}").join(", ")
+  values = Axis.all.filter_map(axis => "{axis.letter} {try change.changes.get(axis)}").join(", ")
   """
     <tr>
       <th><a href="/proposals/{id}">{layout.time_text(signature.at)}</a></th>
-      <td>{state.frame_of(proposal).name}</td><td class="number">{proposal.base_revision + 1}</td>
+      <td>{frame_name}</td><td class="number">{change.base_revision + 1}</td>
       <td>{values}</td><td>{proposal.proposer.name}</td><td>{signature.name}</td>
     </tr>
     """
@@ -91,34 +99,43 @@ fn download(_: Operator, edit out: http.Stream, id: Str) {
   file = http.bytes(200, sheets.content_type, []).as_attachment("{machine.name} offset history.csv")
   out.send_with(file, to => {
     to.add("\u{feff}")  // Without this mark, Excel misreads letters outside ASCII.
+    to.add(sheet.take_text())
     var cursor: Text? = ""
     while cursor is some(from) {
-      cursor = write_batch(edit sheet, database.state(), id, from)
-      to.add(sheet.take_text())
+      batch = database.state().history(id).page(from, changes_per_batch, (_, proposal) => proposal)
+      for proposal in batch.items {
+        write_rows(edit sheet, database.state(), proposal)
+        to.add(sheet.take_text())
+      }
+
+      cursor = batch.next
     }
   })
 }
 
 const changes_per_batch = 100
 
-// Returns the cursor of the next batch, if there is one.
-fn write_batch(edit sheet: csv.Writer, state: State, machine_id: Str, cursor: Str) -> Text? {
-  batch = state.history(machine_id).page(cursor, changes_per_batch, (_, proposal) => proposal)
-  for proposal in batch.items {
-    (machine, frame) = (state.machine_of(proposal), state.frame_of(proposal))
+fn write_rows(edit sheet: csv.Writer, state: State, proposal: Proposal) {
+  machine = state.machine_of(proposal)
+  for frame_id, change in proposal.frames {
+    frame = state.frame_of(proposal, frame_id)
     for axis in Axis.all {
-      sheet.write_row(axis_row(machine.name, frame.name, proposal, axis) else continue)
+      sheet.write_row(axis_row(machine.name, frame.name, proposal, change, axis) else continue)
     }
   }
-
-  batch.next
 }
 
-// The file's row for one axis of an approved proposal, or none if it didn't name that axis.
-fn axis_row(machine_name: Str, frame_name: Str, proposal: Proposal, axis: Axis) -> List<Text>? {
-  spec old_value = proposal.old_offsets.get(axis)
-  claim (result is not none) == proposal.changes.has(axis)
-  claim if result is some(cells) and proposal.changes.get(axis) is some(new_value) {
+// The file's row for one axis of an approved change, or none if it didn't name that axis.
+fn axis_row(
+  machine_name: Str,
+  frame_name: Str,
+  proposal: Proposal,
+  change: FrameChange,
+  axis: Axis,
+) -> List<Text>? {
+  spec old_value = change.old_offsets.get(axis)
+  claim (result is not none) == change.changes.has(axis)
+  claim if result is some(cells) and change.changes.get(axis) is some(new_value) {
     cells[Int(Column.axis)] == axis.letter
       and cells[Int(Column.old_microns)].to_int() == old_value
       and cells[Int(Column.new_microns)].to_int() == new_value
@@ -131,13 +148,13 @@ fn axis_row(machine_name: Str, frame_name: Str, proposal: Proposal, axis: Axis) 
   }
 
   signature = approver(proposal)
-  to = try proposal.changes.get(axis)
-  from = proposal.old_offsets.get(axis)
+  to = try change.changes.get(axis)
+  from = change.old_offsets.get(axis)
   Column.all.map<Text>(column => match column {
     :approved_at => time.format_ms(signature.at)
     :machine => machine_name
     :frame => frame_name
-    :revision => "{proposal.base_revision + 1}"
+    :revision => "{change.base_revision + 1}"
     :axis => axis.letter
     :old_microns => number_or_blank(from)
     :new_microns => "{to}"

@@ -11,7 +11,7 @@ import ./frames
 import ./layout { Paging }
 import ./live
 import ./signing
-import ./state { database, Frame, Proposal, State }
+import ./state { database, FrameChange, Proposal, State }
 
 pub fn add_routes(edit router: http.Router<Text>) {
   router.read("GET /proposals", list)
@@ -42,10 +42,17 @@ fn list(operator: Operator, request: Request, paging: Paging) -> Response {
 fn card(state: State, id: Str, proposal: Proposal) -> Html {
   """
     <article>
-      <h2><a href="/proposals/{id}">{frames.title(state, proposal.frame)}</a></h2>
+      <h2><a href="/proposals/{id}">{subject(state, proposal)}</a></h2>
       {summary(state, proposal)}
     </article>
     """
+}
+
+fn subject(state: State, proposal: Proposal) -> Text {
+  match proposal.frames.keys() {
+    [frame_id] => frames.title(state, (proposal.machine_id, frame_id))
+    else => "{proposal.frames.size} frames on {state.machine_of(proposal).name}"
+  }
 }
 
 fn show(operator: Operator, request: Request, id: Str) -> Response {
@@ -85,14 +92,14 @@ fn proposal_page(
   refused: signing.Refused?,
 ) -> Response {
   proposal = state.proposal(id)
-  machine_id = proposal.frame.0
+  machine_id = proposal.machine_id
   offsets: Html = """
     <h2>Live offsets of <a href="/machines/{machine_id}">{state.machine_of(proposal).name}</a></h2>
     {frames.offset_table(state, machine_id)}
     """
 
   parts = [summary(state, proposal), actions(state, accounts, viewer, id), offsets]
-  title = "Proposal for {frames.title(state, proposal.frame)}"
+  title = "Proposal for {subject(state, proposal)}"
   content: Html = "{layout.alert(refused?.problem)}{live.region("/proposals/{id}", parts)}"
   layout.member_page(viewer, title, content, refused?.status else 200)
 }
@@ -118,27 +125,52 @@ fn actions(state: State, accounts: Members, viewer: Viewer, id: Str) -> Html {
 
 // Who wants what, and why, with the old and new values side by side.
 fn summary(state: State, proposal: Proposal) -> Html {
-  // No axis is changed without the reviewer having been shown it.
-  claim every axis, _ in proposal.changes { comparison(_, axis) returned _ }
+  // No frame is changed without the reviewer having been shown it.
+  claim every frame_id, change in proposal.frames {
+    any frame_section(_, _, id, shown) returned _ { id == frame_id and identical(shown, change) }
+  }
 
-  // The machine may have lost an axis since the proposal named it.
-  limits = state.machine_of(proposal).limits
-  shown = Axis.all.filter(axis => limits.has(axis) or proposal.changes.has(axis))
-  rows = shown.map(axis => comparison(proposal, axis))
+  sections = proposal.frames.map((id, change) => frame_section(state, proposal, id, change))
   """
-    <p>Proposed by {layout.signed(proposal.proposer)}, for revision {proposal.base_revision}.</p>
+    <p>Proposed by {layout.signed(proposal.proposer)}.</p>
     <blockquote>{proposal.reason}</blockquote>
-    <table>
-      <thead><tr><th>Axis</th><th>Old (µm)</th><th>New (µm)</th><th>Moves (µm)</th></tr></thead>
-      <tbody>{rows}</tbody>
-    </table>
-    {standing(proposal, state.frame_of(proposal))}
+    {sections}
+    {standing(state, proposal)}
     """
 }
 
-fn standing(proposal: Proposal, frame: Frame) -> Html {
+fn frame_section(state: State, proposal: Proposal, frame_id: Str, change: FrameChange) -> Html {
+  // Nor is any of its axes.
+  claim every axis, _ in change.changes { comparison(_, axis) returned _ }
+
+  frame = state.frame_of(proposal, frame_id)
+  mark: Html = if proposal.status is :pending and approval.is_stale(change, frame) {
+    "<p class='alert'>The frame was edited after this was written, and is now at revision {frame.revision}.</p>"
+  } else {
+    ""
+  }
+
+  // The machine may have lost an axis since the proposal named it.
+  limits = state.machine_of(proposal).limits
+  shown = Axis.all.filter(axis => limits.has(axis) or change.changes.has(axis))
+  rows = shown.map(axis => comparison(change, axis))
+  """
+    <section>
+      <h3>{frame.name}, for revision {change.base_revision}</h3>{mark}
+      <table>
+        <thead><tr><th>Axis</th><th>Old (µm)</th><th>New (µm)</th><th>Moves (µm)</th></tr></thead>
+        <tbody>{rows}</tbody>
+      </table>
+    </section>
+    """
+}
+
+fn standing(state: State, proposal: Proposal) -> Html {
   match proposal.status {
-    :pending if approval.is_stale(proposal, frame) => "<p class='alert'>The frame was edited after this was written, and is now at revision {frame.revision}.</p>"
+    :pending if state.is_stale(proposal) =>
+      "<p class='alert'>This proposal is stale, so none of it can be applied.</p>"
+    :pending if proposal.frames.size > 1 =>
+      "<p class='good'>None of these frames has been edited since this was written.</p>"
     :pending => "<p class='good'>The frame hasn't been edited since this was written.</p>"
     :approved(approver) => "<p class='good'>Approved by {layout.signed(approver)}.</p>"
     :rejected(by) if by.member_id == proposal.proposer.member_id =>
@@ -147,16 +179,16 @@ fn standing(proposal: Proposal, frame: Frame) -> Html {
   }
 }
 
-fn comparison(proposal: Proposal, axis: Axis) -> Html {
-  claim if proposal.changes.get(axis) is some(new_value) {
+fn comparison(change: FrameChange, axis: Axis) -> Html {
+  claim if change.changes.get(axis) is some(new_value) {
     any move_text(start, end) returned _ {
-      start == proposal.old_offsets.get(axis) and end == new_value
+      start == change.old_offsets.get(axis) and end == new_value
     }
   }
 
-  from = proposal.old_offsets.get(axis)
+  from = change.old_offsets.get(axis)
   old_cell = layout.microns_cell(from)
-  to = proposal.changes.get(axis)
+  to = change.changes.get(axis)
     else return "<tr><th>{axis.letter}</th>{old_cell}{old_cell}<td class='number unset'>unchanged</td></tr>"
 
   "<tr class='changed'><th>{axis.letter}</th>{old_cell}{layout.microns_cell(to)}<td class='number'>{move_text(from, to)}</td></tr>"

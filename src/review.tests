@@ -28,7 +28,7 @@ test "an approval is refused once the frame has changed, even on another axis" {
     expect page.contains("The frame was edited after") and not page.contains("{proposal}/approve")
 
     refused = send_approval(site.bo, proposal)
-    expect refused.status() == 409 and refused.contains("The frame has changed")
+    expect refused.status() == 409 and refused.contains("G54: The frame has changed")
     expect site.offsets() == ["not set", "5", "not set", "1"]
     expect site.bo.get(proposal).body == page.body
   })

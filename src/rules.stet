@@ -4,28 +4,31 @@
 import server/saved_state { Tx }
 import ./access { Role }
 import ./axes { Axis, Limits, Offsets }
-import ./state { Frame, LimitsKey, Proposal, State }
+import ./state { Frame, FrameChange, LimitsKey, Proposal, State }
 
-// Tests each proposal that the change approves, with its frame before and after.
+// Tests every frame of each proposal that the change approves, as it was before and after. So a
+// proposal that's only partly applied breaks the rules.
 fn all_approvals(
   before: State,
   after: State,
-  rule: fn(Text, Proposal, Frame, Frame) -> Bool,
+  rule: fn(Text, FrameChange, Frame, Frame) -> Bool,
 ) -> Bool {
   after.proposals.all_changes(before.proposals, (id, _, saved) => {
     proposal = saved else return true
     if proposal.status is not :approved(_) { return true }
 
-    before.frames.get(proposal.frame) is some(old_frame)
-      and after.frames.get(proposal.frame) is some(new_frame)
-      and rule(id, proposal, old_frame, new_frame)
+    proposal.frames.all((frame_id, change) => {
+      before.frames.get((proposal.machine_id, frame_id)) is some(old_frame)
+        and after.frames.get((proposal.machine_id, frame_id)) is some(new_frame)
+        and rule(id, change, old_frame, new_frame)
+    })
   })
 }
 
 // The revision goes up, so no other proposal that's based on the old one can follow.
 pub fn is_on_base_revision(before: State, after: State) -> Bool {
-  all_approvals(before, after, (id, proposal, old_frame, new_frame) => {
-    old_frame.revision == proposal.base_revision
+  all_approvals(before, after, (id, change, old_frame, new_frame) => {
+    old_frame.revision == change.base_revision
       and new_frame.revision == old_frame.revision + 1
       and new_frame.last_proposal == id
   })
@@ -40,7 +43,8 @@ pub fn changes_only_by_approval(before: State, after: State) -> Bool {
       and before.proposals.get(id)?.status == :pending
       and after.proposals.get(id) is some(proposal)
       and proposal.status is :approved(_)
-      and proposal.frame == key
+      and proposal.machine_id == key.0
+      and proposal.frames.has(key.1)
   })
 }
 
@@ -56,7 +60,10 @@ pub fn takes_two_technicians(before: State, after: State, tx: Tx) -> Bool {
 }
 
 pub fn proposer_is_still_technician(before: State, after: State, tx: Tx) -> Bool {
-  all_approvals(before, after, (_, proposal, _, _) => {
+  after.proposals.all_changes(before.proposals, (_, _, saved) => {
+    proposal = saved else return true
+    if proposal.status is not :approved(_) { return true }
+
     tx.members.get(proposal.proposer.member_id) is some(proposer)
       and proposer.role >= Role.technician.rank
   })
@@ -76,10 +83,10 @@ pub fn is_signed_truly(before: State, after: State, tx: Tx) -> Bool {
 }
 
 pub fn sets_named_axes(before: State, after: State) -> Bool {
-  all_approvals(before, after, (_, proposal, old_frame, new_frame) => {
+  all_approvals(before, after, (_, change, old_frame, new_frame) => {
     Axis.all.all(
       axis => new_frame.offsets.get(axis)
-        == (proposal.changes.get(axis) else old_frame.offsets.get(axis))
+        == (change.changes.get(axis) else old_frame.offsets.get(axis))
     )
   })
 }
@@ -112,9 +119,11 @@ pub fn starts_from_frame(before: State, after: State) -> Bool {
 
     saved is some(proposal)
       and proposal.status is :pending
-      and after.frames.get(proposal.frame) is some(frame)
-      and proposal.base_revision == frame.revision
-      and proposal.old_offsets == frame.offsets
+      and proposal.frames.all((frame_id, change) => {
+        after.frames.get((proposal.machine_id, frame_id)) is some(frame)
+          and change.base_revision == frame.revision
+          and change.old_offsets == frame.offsets
+      })
   })
 }
 

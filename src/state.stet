@@ -86,8 +86,42 @@ pub data Draft { base_revision: Int, changes: Offsets, reason: Reason }
 // A proposal that its own proposer rejected is shown as withdrawn.
 pub type Status = pending | approved(Signature) | rejected(Signature)
 
-// `old_offsets` is the frame's values at `base_revision`.
+// What a proposal does to one frame. `old_offsets` is the frame's values at `base_revision`.
+pub data FrameChange { base_revision: Int, old_offsets: Offsets, changes: Offsets }
+
+// `frames` is by the frames' own ids, in the order of the machine's table.
 pub data Proposal {
+  machine_id: Text,
+  frames: Map<Text, FrameChange>,
+  reason: Reason,
+  proposer: Signature,
+  status: Status = :pending,
+}
+
+pub Proposal is store.Row {
+  version = 2
+
+  fn upgrade(take old: ProposalV1) -> Proposal {
+    change = FrameChange {
+      base_revision: old.base_revision,
+      old_offsets: old.old_offsets,
+      changes: old.changes,
+    }
+
+    var frames = Map<Text, FrameChange>()
+    frames[old.frame.1] = change
+    Proposal {
+      machine_id: old.frame.0,
+      frames,
+      reason: old.reason,
+      proposer: old.proposer,
+      status: old.status,
+    }
+  }
+}
+
+// A proposal as it was saved when it could have only one frame.
+data ProposalV1 {
   frame: FrameKey,
   base_revision: Int,
   old_offsets: Offsets,
@@ -96,6 +130,8 @@ pub data Proposal {
   proposer: Signature,
   status: Status = :pending,
 }
+
+pub ProposalV1 is store.Row
 
 // A machine's history is its approved proposals themselves, so the two can't disagree.
 pub data ProposalIndexes {
@@ -111,7 +147,7 @@ pub ProposalIndexes is store.Indexes<Text, Proposal> {
         @pending.add(id)  // Ids sort by age.
         @pending_from.add(proposal.proposer.member_id)
       }
-      :approved(approver) => @history.add((proposal.frame.0, approver.id))
+      :approved(approver) => @history.add((proposal.machine_id, approver.id))
       :rejected(_) => {}
     }
   }
@@ -142,11 +178,16 @@ pub fn State.frame(self, key: FrameKey) -> Frame { error.found(@frames.get(key))
 pub fn State.proposal(self, id: Str) -> Proposal { error.found(@proposals.get(id)) }
 
 pub fn State.machine_of(self, proposal: Proposal) -> Machine {
-  @machines.get(proposal.frame.0) else panic("machines are never removed")
+  @machines.get(proposal.machine_id) else panic("machines are never removed")
 }
 
-pub fn State.frame_of(self, proposal: Proposal) -> Frame {
-  @frames.get(proposal.frame) else panic("frames are never removed")
+pub fn State.frame_of(self, proposal: Proposal, frame_id: Str) -> Frame {
+  @frames.get((proposal.machine_id, frame_id)) else panic("frames are never removed")
+}
+
+// One edited frame makes the whole proposal stale.
+pub fn State.is_stale(self, proposal: Proposal) -> Bool {
+  proposal.frames.any((id, change) => approval.is_stale(change, @frame_of(proposal, id)))
 }
 
 pub type History = store.Iter<Text, Proposal, store.InMemory, store.ByIndex<(Text, Text)>>
@@ -258,9 +299,11 @@ pub fn State.propose(
     == (confirmed.member_id == old tx.user_id and (old self).is_proposable(key, draft, old tx))
   claim if succeeds {
     @proposals.row(result) is some(proposal)
-      and proposal.frame == key
-      and proposal.base_revision == draft.base_revision
-      and proposal.changes == draft.changes
+      and proposal.machine_id == key.0
+      and proposal.frames.size == 1
+      and proposal.frames.get(key.1) is some(change)
+      and change.base_revision == draft.base_revision
+      and change.changes == draft.changes
       and proposal.reason == draft.reason
   }
 
@@ -288,16 +331,15 @@ pub fn State.propose(
     )
   }
 
-  id = tx.new_id()
-  @proposals.insert(id, Proposal {
-    frame: key,
+  var frames = Map<Text, FrameChange>()
+  frames[key.1] = FrameChange {
     base_revision: draft.base_revision,
     old_offsets: frame.offsets,
     changes: draft.changes,
-    reason: draft.reason,
-    proposer,
-  })
+  }
 
+  id = tx.new_id()
+  @proposals.insert(id, Proposal { machine_id: key.0, frames, reason: draft.reason, proposer })
   id
 }
 
@@ -319,13 +361,15 @@ pub fn State.refusal(
   accounts: Members,
 ) -> approval.Refusal? {
   proposer_role = access.role_of(accounts, proposal.proposer.member_id)
-  approval.refusal(
-    proposal,
-    @frame_of(proposal),
-    @machine_of(proposal).limits,
-    approver_id,
-    proposer_role,
-  )
+  if approval.refusal(proposal, approver_id, proposer_role) is some(refusal) { return refusal }
+
+  limits = @machine_of(proposal).limits
+  for frame_id, change in proposal.frames {
+    frame = @frame_of(proposal, frame_id)
+    if approval.frame_refusal(change, frame, limits) is some(refusal) { return refusal }
+  }
+
+  none
 }
 
 pub fn State.approve(edit self, edit tx: Tx, confirmed: Confirmed, id: Str) {
@@ -338,11 +382,14 @@ pub fn State.approve(edit self, edit tx: Tx, confirmed: Confirmed, id: Str) {
   proposal = @proposal(id)
   if @refusal(proposal, approver.member_id, tx.members) is some(refusal) { fail refusal.error() }
 
-  var frame = @frame_of(proposal)
-  frame.offsets = approval.applied(frame.offsets, proposal.changes)
-  frame.revision += 1
-  frame.last_proposal = id
-  @frames.put(proposal.frame, frame)
+  for frame_id, change in proposal.frames {
+    var frame = @frame_of(proposal, frame_id)
+    frame.offsets = approval.applied(frame.offsets, change.changes)
+    frame.revision += 1
+    frame.last_proposal = id
+    @frames.put((proposal.machine_id, frame_id), frame)
+  }
+
   @proposals.put(id, Proposal { ..proposal, status: :approved(approver) })
 }
 
@@ -355,8 +402,10 @@ spec fn State.is_approvable(self, id: Str, tx: Tx) -> Bool {
     and proposal.proposer.member_id != tx.user_id
     and tx.members.get(proposal.proposer.member_id) is some(proposer)
     and proposer.role >= Role.technician.rank
-    and @frames.row(proposal.frame)?.revision == proposal.base_revision
-    and @allows(proposal.frame.0, proposal.changes)
+    and every frame_id, change in proposal.frames {
+      @frames.row((proposal.machine_id, frame_id))?.revision == change.base_revision
+        and @allows(proposal.machine_id, change.changes)
+    }
 }
 
 spec fn State.allows(self, machine_id: Str, offsets: Offsets) -> Bool {
@@ -365,20 +414,30 @@ spec fn State.allows(self, machine_id: Str, offsets: Offsets) -> Bool {
   }
 }
 
-// Since `before`, this proposal has been approved and its frame given its values, and no other row
-// has changed.
+// Since `before`, this proposal has been approved and each of its frames given its values and its
+// next revision, and no other row has changed.
 spec fn State.has_applied(self, id: Str, before: State) -> Bool {
   before.proposals.row(id) is some(proposal)
     and @proposals.row(id)?.status is some(:approved(_))
-    and before.frames.row(proposal.frame) is some(old_frame)
-    and @frames.row(proposal.frame) is some(frame)
-    and (every axis: Axis {
-      frame.offsets.get(axis) == (proposal.changes.get(axis) else old_frame.offsets.get(axis))
+    and (every key: FrameKey {
+      if proposal.change_at(key) is some(change) {
+        before.frames.row(key) is some(old_frame)
+          and @frames.row(key) is some(frame)
+          and frame.revision == old_frame.revision + 1
+          and every axis: Axis {
+            frame.offsets.get(axis) == (change.changes.get(axis) else old_frame.offsets.get(axis))
+          }
+      } else {
+        identical(@frames.row(key), before.frames.row(key))
+      }
     })
     and @proposals.differs_only_at(before.proposals, id)
-    and @frames.differs_only_at(before.frames, proposal.frame)
     and identical(@machines, before.machines)
     and identical(@limits_record, before.limits_record)
+}
+
+spec fn Proposal.change_at(self, key: FrameKey) -> FrameChange? {
+  if key.0 == @machine_id { @frames.get(key.1) } else { none }
 }
 
 pub fn State.reject(edit self, edit tx: Tx, id: Str) {

@@ -6,6 +6,7 @@ import ./access { Role }
 import ./axes { Travel }
 
 const g54: FrameKey = ("mill", "g54")
+const g59: FrameKey = ("mill", "g59")
 
 const now = Moment.from_seconds(1_800_000_000)
 
@@ -42,17 +43,27 @@ fn limits_up_to(max: axes.Microns) -> Limits {
 
 const at_first: Offsets = Map.of_pairs([(Axis.x, 1), (Axis.y, 2)])
 
-// Ann's proposal to set X.
-fn setting_x(value: axes.Microns, base_revision: Int = 1) -> Proposal {
-  changes: Offsets = Map.of_pairs([(Axis.x, value)])
+fn change_of_x(value: axes.Microns, base_revision: Int = 1) -> FrameChange {
+  FrameChange { base_revision, old_offsets: at_first, changes: Map.of_pairs([(Axis.x, value)]) }
+}
+
+fn from_ann(frames: [(Text, FrameChange)]) -> Proposal {
   Proposal {
-    frame: g54,
-    base_revision,
-    old_offsets: at_first,
-    changes,
+    machine_id: "mill",
+    frames: Map.of_pairs(frames),
     reason: "Worn",
     proposer: signature("ann"),
   }
+}
+
+// Ann's proposal to set X of G54.
+fn setting_x(value: axes.Microns, base_revision: Int = 1) -> Proposal {
+  from_ann([("g54", change_of_x(value, base_revision))])
+}
+
+// Her proposal of a proper change to G54, and this one to G59.
+fn with_g59(change: FrameChange) -> Proposal {
+  from_ann([("g54", change_of_x(5)), ("g59", change)])
 }
 
 // The boss widens the sample's limits.
@@ -74,6 +85,10 @@ fn sample() -> State {
 
   state.machines.put("mill", Machine { name: "Mill", limits: limits_up_to(10) })
   state.frames.put(g54, Frame { name: "G54", revision: 1, offsets: at_first })
+  state.frames.put(g59, Frame { name: "G59", revision: 1, offsets: at_first })
+  state.proposals.put("pair", with_g59(change_of_x(6)))
+  state.proposals.put("half stale", with_g59(change_of_x(6, base_revision: 0)))
+  state.proposals.put("half too far", with_g59(change_of_x(11)))
   state.proposals.put("good", setting_x(5))
   state.proposals.put("twin", setting_x(5))
   state.proposals.put("the boss's", Proposal { ..setting_x(5), proposer: signature("boss") })
@@ -98,8 +113,11 @@ fn broken_by(user: Str, make_edit: fn(edit State)) -> Text {
 fn State.force(edit self, id: Str, approver: Str) {
   proposal = @proposals.get(id) else panic("the sample has it")
   @proposals.put(id, Proposal { ..proposal, status: :approved(signature(approver)) })
-  offsets = approval.applied(at_first, proposal.changes)
-  @frames.put(g54, Frame { name: "G54", revision: 2, offsets, last_proposal: id })
+  for frame_id, change in proposal.frames {
+    offsets = approval.applied(at_first, change.changes)
+    frame = Frame { ..@frame_of(proposal, frame_id), revision: 2, offsets, last_proposal: id }
+    @frames.put(("mill", frame_id), frame)
+  }
 }
 
 // The rule that refuses Bo's approval of the good proposal, if it comes with this edit of the
@@ -121,6 +139,32 @@ test "an approval needs the revision that was proposed on, and uses it up" {
   expect broken_by("bo", state => state.force("stale", "bo")) == rule
   expect broken_by_approval_with(frame => frame.revision = 1) == rule
   expect broken_by("bo", state => for id in ["good", "twin"] { state.force(id, "bo") }) == rule
+}
+
+test "a proposal is applied to all of its frames, and no others" {
+  expect broken_by("bo", state => state.force("pair", "bo")) == ""
+
+  left_out = each(g54, g59)
+  expect broken_by("bo", state => {
+    state.force("pair", "bo")
+    state.frames.put(left_out, sample().frame(left_out))
+  }) == "an approval needs the revision that was proposed on"
+
+  expect broken_by("bo", state => {
+    state.force("good", "bo")
+    state.frames.put(g59, Frame { ..state.frame(g54), name: "G59" })
+  }) == "a frame changes only by an approval"
+}
+
+test "the rules for an approval hold for each of its frames" {
+  expect broken_by("bo", state => state.force("half stale", "bo"))
+    == "an approval needs the revision that was proposed on"
+  expect broken_by("bo", state => state.force("half too far", "bo"))
+    == "every offset is within the travel limits"
+  expect broken_by("bo", state => {
+    state.force("pair", "bo")
+    _ = state.frames.update(g59, frame => frame.offsets[Axis.x] = 5)
+  }) == "an approval sets just the axes that it names"
 }
 
 test "a frame changes only by an approval" {
@@ -183,8 +227,9 @@ test "every offset is within the travel limits" {
 }
 
 test "a proposal starts from the frame as it is" {
-  proposal =
-    each(setting_x(3, base_revision: 2), Proposal { ..setting_x(3), old_offsets: Offsets() })
+  change =
+    each(change_of_x(3, base_revision: 2), FrameChange { ..change_of_x(3), old_offsets: Offsets() })
+  proposal = each(from_ann([("g54", change)]), with_g59(change))
   expect broken_by("ann", state => state.proposals.put("new", proposal))
     == "a proposal starts from the frame as it is"
 }

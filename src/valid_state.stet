@@ -19,10 +19,12 @@ spec fn State.is_within_limits(self) -> Bool {
 // While a proposal's revision is current, its old values are the ones that it would replace.
 spec fn State.shows_true_old_values(self) -> Bool {
   every id: Text {
-    if @proposals.row(id) is some(proposal) {
-      @frames.row(proposal.frame) is some(frame)
-        and proposal.base_revision <= frame.revision
-        and if proposal.base_revision == frame.revision { proposal.old_offsets == frame.offsets }
+    every key: FrameKey {
+      if @proposals.row(id) is some(proposal) and proposal.change_at(key) is some(change) {
+        @frames.row(key) is some(frame)
+          and change.base_revision <= frame.revision
+          and if change.base_revision == frame.revision { change.old_offsets == frame.offsets }
+      }
     }
   }
 }
@@ -34,10 +36,10 @@ spec fn State.agrees_with_history(self) -> Bool {
       if frame.last_proposal is some(id) {
         @proposals.row(id) is some(latest)
           and latest.status is :approved(_)
-          and latest.frame == key
-          and latest.base_revision + 1 == frame.revision
+          and latest.change_at(key) is some(change)
+          and change.base_revision + 1 == frame.revision
           and every axis: Axis {
-            frame.offsets.get(axis) == (latest.changes.get(axis) else latest.old_offsets.get(axis))
+            frame.offsets.get(axis) == (change.changes.get(axis) else change.old_offsets.get(axis))
           }
       } else {
         frame.revision == 0 and frame.offsets.is_empty()
@@ -49,17 +51,22 @@ spec fn State.agrees_with_history(self) -> Bool {
 // Of two approvals on one revision, the second would overwrite what its reviewer hadn't seen.
 spec fn State.has_one_approval_per_revision(self) -> Bool {
   every id: Text {
-    if @proposals.row(id) is some(proposal) and proposal.status is :approved(_) {
-      @frames.row(proposal.frame) is some(frame)
-        and proposal.base_revision < frame.revision
-        and every other_id: Text {
-          if other_id != id
-              and @proposals.row(other_id) is some(other)
-              and other.status is :approved(_) {
-            (other.frame, other.base_revision) != (proposal.frame, proposal.base_revision)
-          }
+    every key: FrameKey {
+      if @approved_base(id, key) is some(base) {
+        @frames.row(key) is some(frame) and base < frame.revision and every other_id: Text {
+          if other_id != id { @approved_base(other_id, key) != base }
         }
+      }
     }
+  }
+}
+
+// The frame's revision that this proposal was based on, if it has that frame and was approved.
+spec fn State.approved_base(self, id: Text, key: FrameKey) -> Int? {
+  if @proposals.row(id) is some(proposal) and proposal.status is :approved(_) {
+    proposal.change_at(key)?.base_revision
+  } else {
+    none
   }
 }
 
@@ -84,7 +91,7 @@ pub proof fn history_has_just_the_approved(state: State, machine_id: Str, id: Te
   claim state.history(machine_id).keys().has(id)
     == (state.proposals.row(id) is some(proposal)
       and proposal.status is :approved(_)
-      and proposal.frame.0 == machine_id)
+      and proposal.machine_id == machine_id)
 }
 
 // The claim on `propose` counts these rows, so nothing else can use up a technician's quota.

@@ -1,0 +1,39 @@
+#!/usr/bin/env python3
+"""Starts the built server on data from when a proposal had only one frame.
+
+The zip file also has the history's table and the CSV, as that build gave them. Ann has two proposals
+pending for G54, which is at revision 2. The first is stale, and the second sets X to -381010.
+"""
+import os
+import re
+import zipfile
+from pathlib import Path
+
+from support.server import Person, start
+
+os.umask(0o077)
+zipfile.ZipFile(Path(__file__).parent / "support/older_proposals.zip").extractall()
+old_csv, old_table = (Path(name).read_bytes().decode() for name in ["history.csv", "history.html"])
+
+server = start()
+try:
+    boss = Person("/login", "boss")
+    machine = re.search(r"/machines/\w+", boss.get("/"))[0]
+    assert boss.get(f"{machine}/history.csv") == old_csv
+    assert old_table in boss.get(f"{machine}/history")
+
+    stale, waiting = re.findall(r"/proposals/\w+", boss.get("/proposals"))
+    boss.post(f"{stale}/approve", boss.password, status=409)
+    boss.post(f"{waiting}/approve", boss.password)
+
+    # The data now has proposals that each build wrote.
+    server.kill()
+    server.wait()
+    server = start()
+
+    new_csv = boss.get(f"{machine}/history.csv")
+    assert new_csv.startswith(old_csv)
+    [added] = new_csv.removeprefix(old_csv).splitlines()
+    assert '"G54","3","X","-381000","-381010","-10","ann"' in added
+finally:
+    server.kill()
