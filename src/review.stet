@@ -134,9 +134,55 @@ fn summary(state: State, proposal: Proposal) -> Html {
   """
     <p>Proposed by {layout.signed(proposal.proposer)}.</p>
     <blockquote>{proposal.reason}</blockquote>
+    {largest_move_line(state, proposal)}
     {sections}
     {standing(state, proposal)}
     """
+}
+
+// A dropped digit is easy to miss among many frames.
+fn largest_move_line(state: State, proposal: Proposal) -> Html {
+  move =
+    largest_move(proposal) else return "<p>Nothing moves, apart from getting a first value.</p>"
+  frame = state.frame_of(proposal, move.frame_id)
+  "<p>Largest move: <strong>{with_sign(move.microns)} µm, on {move.axis.letter} of {frame.name}</strong></p>"
+}
+
+data Move { frame_id: Text, axis: Axis, microns: Int }
+
+// The first that's shown wins a tie.
+fn largest_move(proposal: Proposal) -> Move? {
+  claim if result is some(move) {
+    move.microns != 0
+      and proposal.frames.get(move.frame_id) is some(change)
+      and moved(change, move.axis) == move.microns
+  }
+
+  claim every _, change in proposal.frames {
+    every axis: Axis { moved(change, axis).abs() <= (result?.microns else 0).abs() }
+  }
+
+  var largest: Move? = none
+  for frame_id, change in proposal.frames {
+    for axis in Axis.all {
+      to = change.changes.get(axis) else continue
+      microns = axes.distance(change.old_offsets.get(axis), to) else continue
+      if microns.abs() > (largest?.microns else 0).abs() {
+        largest = Move { frame_id, axis, microns }
+      }
+    }
+  }
+
+  largest
+}
+
+// A first value doesn't count as a move.
+spec fn moved(change: FrameChange, axis: Axis) -> Int {
+  if change.old_offsets.get(axis) is some(from) and change.changes.get(axis) is some(to) {
+    to - from
+  } else {
+    0
+  }
 }
 
 fn frame_section(state: State, proposal: Proposal, frame_id: Str, change: FrameChange) -> Html {
@@ -197,6 +243,9 @@ fn comparison(change: FrameChange, axis: Axis) -> Html {
 fn move_text(from: Microns?, to: Microns) -> Text {
   claim if from is some(start) { result.to_int() == to - start } else { result == "first value" }
 
-  microns = axes.distance(from, to) else return "first value"
+  with_sign(axes.distance(from, to) else return "first value")
+}
+
+fn with_sign(microns: Int) -> Text {
   if microns > 0 { "+{microns}" } else { "{microns}" }
 }

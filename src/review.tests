@@ -20,6 +20,24 @@ test "an approval sets the axes that are named, and leaves the others" {
   })
 }
 
+test "a card and a review page give the largest move, by size, and the first shown wins a tie" {
+  with_shop(site => {
+    site.change("x=100&z=-300")
+    (values, expected): (Text, Text) = each(
+      ("x=110&z=-311", "-11 µm, on Z of G54"),
+      ("x=112&z=-311", "+12 µm, on X of G54"),
+      ("z=-290&x=90", "-10 µm, on X of G54"),
+      ("y=2000&z=-299", "+1 µm, on Z of G54"),
+      ("y=2000", "none"),
+      ("x=100&y=2000", "none"),
+    )
+
+    for path in [site.propose(site.ann, values), "/proposals"] {
+      expect shop.largest_move(site.olga.get(path).body) == expected
+    }
+  })
+}
+
 test "an approval is refused once the frame has changed, even on another axis" {
   with_shop(site => {
     proposal = site.propose(site.ann, "x=100")

@@ -62,6 +62,13 @@ pub fn inputs(form: Str, heading: Str) -> List<Text> {
   })
 }
 
+// What a card or a review page gives above its first table, such as "-60 µm, on Z of G55".
+pub fn largest_move(page: Str) -> Text {
+  top = page.cut_text("<table>").0
+  if top.contains("Nothing moves") { return "none" }
+  between(top, "Largest move: <strong>", "</strong>")
+}
+
 // The parts of a page's live region. A review's are its summary, its buttons and the live offsets.
 pub fn live_parts(page: Str) -> List<Text> {
   page.split_text("<div class='part'>").list()[1..].map(part => Text(part))
