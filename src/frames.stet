@@ -9,7 +9,7 @@ import ./layout
 import ./live
 import ./proposal_form { ProposalForm }
 import ./signing
-import ./state { database, Draft, Frame, FrameKey, Name, State }
+import ./state { database, Draft, Frame, FrameKey, Name, Proposal, State }
 
 pub fn add_routes(edit router: http.Router<Text>) {
   router.write("POST /machines/:machine_id/frames", add)
@@ -113,8 +113,8 @@ fn propose(
 data RefusedDraft { draft: Draft, status: u16, problem: Text }
 
 fn frame_page(state: State, viewer: Viewer, key: FrameKey, refused: RefusedDraft?) -> Response {
-  var content: Html =
-    "{layout.alert(refused?.problem)}{live.region(path(key), [current_values(state, key)])}"
+  parts = [current_values(state, key), pending_proposals(state, key)]
+  var content: Html = "{layout.alert(refused?.problem)}{live.region(path(key), parts)}"
   if viewer.has_role(:technician) {
     content.add(proposal_form.html(state, viewer, key, refused?.draft))
   }
@@ -143,4 +143,31 @@ fn current_values(state: State, key: FrameKey) -> Html {
       <tbody>{rows}</tbody>
     </table>
     """
+}
+
+const max_proposals_shown = 20
+
+// Any approval for this frame would make these stale.
+fn pending_proposals(state: State, key: FrameKey) -> Html {
+  found = state.fresh_proposals(key, most: max_proposals_shown + 1)
+  if found.is_empty() { return "" }
+
+  items =
+    found.first_items(max_proposals_shown).map(((id, proposal)) => proposal_item(id, proposal))
+  more: Html = if found.size > max_proposals_shown {
+    "<p>There are more than these, which are the oldest {max_proposals_shown}.</p>"
+  } else {
+    ""
+  }
+
+  """
+    <h2>Pending proposals</h2>
+    <p>Once any change to this frame is approved, the other proposals that include it become stale.</p>
+    <ul>{items}</ul>{more}
+    """
+}
+
+fn proposal_item(id: Str, proposal: Proposal) -> Html {
+  count = proposal.frames.size.with_noun("frame", "frames")
+  "<li><a href='/proposals/{id}'>A change to {count}</a>, proposed by {layout.signed(proposal.proposer)}</li>"
 }

@@ -106,6 +106,25 @@ test "a technician may have 1,000 proposals pending, and no more" {
   })
 }
 
+test "a frame's page links to the oldest 20 proposals that could still be spoiled" {
+  with_shop(site => {
+    _ = site.propose(site.ann, "x=1")
+    site.change("y=1")
+    _ = shop.destination(site.bo.post("{site.propose(site.ann, "x=1")}/reject", "", :form))
+    _ = shop.destination(send_proposal(site.ann, add_frame(site.ann, site.mill, "G55"), "x=1"))
+
+    var links = List<Text>()
+    for count in 0..=21 {
+      page = site.olga.get(site.frame).body
+      expect shop.linked_proposals(page) == links.first_items(20)
+      expect page.contains("There are more") == (count > 20)
+
+      author = if count % 2 == 0 { site.ann } else { site.bo }
+      links.push("{site.propose(author, "x={count}")} by {author.name}")
+    }
+  })
+}
+
 test "each field of the forms goes to its own axis" {
   with_shop(site => {
     expect site.boss.post("{site.mill}/limits", "revision=0&{shop.six_axis_limits}", :form).status()

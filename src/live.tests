@@ -54,6 +54,18 @@ test "an open review comes to show the new offsets, and that its proposal is sta
   })
 }
 
+test "an open frame's page comes to link to a new proposal, until that's stale" {
+  with_shop(site => {
+    page = site.bo.get(site.frame).body
+    proposal = site.propose(site.ann, "x=1")
+    expect shop.linked_proposals(refreshed(site.bo, page)) == ["{proposal} by ann"]
+    expect shop.live_parts(refreshed(site.bo, page)).size == shop.live_parts(page).size
+
+    site.change("y=7")
+    expect shop.linked_proposals(refreshed(site.bo, page)).is_empty()
+  })
+}
+
 fn buttons(review: Str) -> Text { shop.live_parts(review)[1] }
 
 test "an open review's buttons are replaced only when it can no longer be approved, or can again" {

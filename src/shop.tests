@@ -69,6 +69,13 @@ pub fn largest_move(page: Str) -> Text {
   between(top, "Largest move: <strong>", "</strong>")
 }
 
+// The proposals that a frame's page links to, each as "PATH by NAME".
+pub fn linked_proposals(page: Str) -> List<Text> {
+  page.split_text("<li>").list()[1..].map(item => {
+    "{between(item, "href='", "'")} by {between(item, "<strong>", "<")}"
+  })
+}
+
 // The parts of a page's live region. A review's are its summary, its buttons and the live offsets.
 pub fn live_parts(page: Str) -> List<Text> {
   page.split_text("<div class='part'>").list()[1..].map(part => Text(part))

@@ -137,6 +137,7 @@ pub ProposalV1 is store.Row
 pub data ProposalIndexes {
   pending: store.Index<Text>,
   pending_from: store.Index<Text>,
+  pending_on: store.Index<(Text, Int)>,  // a frame's own id, and the revision that's proposed on
   history: store.Index<(Text, Text)>,
 }
 
@@ -146,6 +147,9 @@ pub ProposalIndexes is store.Indexes<Text, Proposal> {
       :pending => {
         @pending.add(id)  // Ids sort by age.
         @pending_from.add(proposal.proposer.member_id)
+        for frame_id, change in proposal.frames {
+          @pending_on.add((frame_id, change.base_revision))
+        }
       }
       :approved(approver) => @history.add((proposal.machine_id, approver.id))
       :rejected(_) => {}
@@ -188,6 +192,18 @@ pub fn State.frame_of(self, proposal: Proposal, frame_id: Str) -> Frame {
 // One edited frame makes the whole proposal stale.
 pub fn State.is_stale(self, proposal: Proposal) -> Bool {
   proposal.frames.any((id, change) => approval.is_stale(change, @frame_of(proposal, id)))
+}
+
+// The oldest pending proposals that include this frame and aren't stale, with their ids.
+pub fn State.fresh_proposals(self, key: FrameKey, most: Int) -> List<(Text, Proposal)> {
+  var found = List<(Text, Proposal)>()
+  for row in @proposals.all_with_key(it => it.pending_on, (key.1, @frame(key).revision)) {
+    if found.size == most { break }
+    proposal = row.value()
+    if not @is_stale(proposal) { found.push((row.key(), proposal)) }
+  }
+
+  found
 }
 
 pub type History = store.Iter<Text, Proposal, store.InMemory, store.ByIndex<(Text, Text)>>
