@@ -5,11 +5,12 @@ import server/members
 import server/verbs { Verbs }
 import ./access { Operator, Technician, Viewer }
 import ./axes { Axis }
+import ./drafts { Row }
 import ./layout
 import ./live
 import ./proposal_form { ProposalForm }
 import ./signing
-import ./state { database, Draft, Frame, FrameKey, Name, Proposal, State }
+import ./state { database, Frame, FrameKey, Name, Proposal, State }
 
 pub fn add_routes(edit router: http.Router<Text>) {
   router.write("POST /machines/:machine_id/frames", add)
@@ -76,32 +77,32 @@ fn propose(
   id: Str,
   form: ProposalForm,
 ) -> Response {
-  claim before State.propose(_, _, _, frame, proposed) {
-    frame == (machine_id, id) and proposed == form.draft()
+  claim before State.propose(_, _, _, machine, proposed) {
+    machine == machine_id and proposed == form.draft(id)
   }
 
   key: FrameKey = (machine_id, id)
-  draft = form.draft()
+  (draft, row, reason) = (form.draft(id), form.row(), form.reason)
   viewer = access.viewer(technician.caller)
   confirmed = signing.confirm(
     request, technician.caller, form.password,
   ) catch signing.Refused(why) {
-    refused = RefusedDraft { draft, status: why.status, problem: why.problem }
+    refused = RefusedDraft { row, reason, status: why.status, problem: why.problem }
     return database.read(request, state => frame_page(state, viewer, key, refused))
   }
 
   database.write(request, technician.caller, (state, tx) => {
-    http.redirect("/proposals/{state.propose(edit tx, confirmed, key, draft)}")
+    http.redirect("/proposals/{state.propose(edit tx, confirmed, machine_id, draft)}")
   }) catch failure {
     if failure.status is not 400 | 409 { fail failure }
 
     database.read(request, state => {
       // They've now been told if the frame changed, so the form moves on to its present revision.
-      rebased = Draft { ..draft, base_revision: state.frame(key).revision }
       refused = RefusedDraft {
-        draft: rebased,
+        row: Row { ..row, base_revision: state.frame(key).revision },
+        reason,
         status: failure.status,
-        problem: failure.public_message(),
+        problem: "{failure.reason}",  // On its own page, the frame needn't be named.
       }
 
       frame_page(state, viewer, key, refused)
@@ -110,13 +111,13 @@ fn propose(
 }
 
 // A refused draft is shown again, so that its values needn't be typed twice.
-data RefusedDraft { draft: Draft, status: u16, problem: Text }
+data RefusedDraft { row: Row, reason: Text, status: u16, problem: Text }
 
 fn frame_page(state: State, viewer: Viewer, key: FrameKey, refused: RefusedDraft?) -> Response {
   parts = [current_values(state, key), pending_proposals(state, key)]
   var content: Html = "{layout.alert(refused?.problem)}{live.region(path(key), parts)}"
   if viewer.has_role(:technician) {
-    content.add(proposal_form.html(state, viewer, key, refused?.draft))
+    content.add(proposal_form.html(state, viewer, key, refused?.row, refused?.reason))
   }
 
   layout.member_page(viewer, title(state, key), content, refused?.status else 200)

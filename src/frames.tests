@@ -59,7 +59,7 @@ test "a proposal may reach the travel limits, and not pass them" {
 test "a refused proposal comes back with what was typed" {
   with_shop(site => {
     reply = send_proposal(site.ann, site.frame, "x=7&y=9999")
-    expect reply.contains("That value of Y is outside")
+    expect shop.alert(reply) == "That value of Y is outside the machine's travel limits."
     expect reply.body.contains("aria-label='New X' value='7'") and reply.contains("Probed the vise")
   })
 }

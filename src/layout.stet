@@ -29,7 +29,7 @@ pub fn microns_cell(value: Microns?) -> Html {
   "<td class='number'>{microns}</td>"
 }
 
-pub fn microns_input(name: Str, label: Str, value: Microns?) -> Html {
+pub fn microns_input(name: Str, label: Str, value: Int?) -> Html {
   "<input type='number' step='1' name='{name}' aria-label='{label}' value='{value}'>"
 }
 

@@ -3,10 +3,11 @@ import markup { Html }
 import server/account { Password }
 import server/http
 import ./access { Viewer }
-import ./axes { Axis, Microns, Offsets }
+import ./axes { Axis, Microns }
+import ./drafts { Draft, Row, Typed }
 import ./layout
 import ./signing
-import ./state { Draft, FrameKey, Reason, State }
+import ./state { FrameKey, Reason, State }
 
 // `revision` is the one that the frame's page showed. A blank axis is left as it is.
 pub data ProposalForm is http.Form {
@@ -32,40 +33,44 @@ fn ProposalForm.value(self, axis: Axis) -> Microns? {
   }
 }
 
-pub fn ProposalForm.draft(self) -> Draft {
-  claim result.base_revision == @revision and result.reason == @reason
-  claim result.changes.get(:x) == @x
-    and result.changes.get(:y) == @y
-    and result.changes.get(:z) == @z
-  claim result.changes.get(:u) == @u
-    and result.changes.get(:v) == @v
-    and result.changes.get(:w) == @w
+pub fn ProposalForm.row(self) -> Row {
+  claim result.base_revision == @revision
+  claim result.values.get(:x) == @x and result.values.get(:y) == @y and result.values.get(:z) == @z
+  claim result.values.get(:u) == @u and result.values.get(:v) == @v and result.values.get(:w) == @w
 
-  var changes = Offsets()
+  var values = Typed()
   for axis in Axis.all {
-    if @value(axis) is some(microns) { changes[axis] = microns }
+    if @value(axis) is some(microns) { values[axis] = microns }
   }
 
-  Draft { base_revision: @revision, changes, reason: @reason }
+  Row { base_revision: @revision, values }
 }
 
-// `typed` is a draft that was refused, to fill the form with.
-pub fn html(state: State, viewer: Viewer, key: FrameKey, typed: Draft?) -> Html {
+pub fn ProposalForm.draft(self, frame_id: Str) -> Draft {
+  claim result.rows.size == 1 and result.rows.get(frame_id) == @row() and result.reason == @reason
+
+  var rows = Map<Text, Row>()
+  rows[frame_id] = @row()
+  Draft { rows, reason: @reason }
+}
+
+// `typed` and `reason` are from a draft that was refused, to fill the form with.
+pub fn html(state: State, viewer: Viewer, key: FrameKey, typed: Row?, reason: Str?) -> Html {
   revision = typed?.base_revision else state.frame(key).revision
-  rows = axes.axes_of(state.machine(key.0).limits).map(axis => row(axis, typed?.changes.get(axis)))
+  rows = axes.axes_of(state.machine(key.0).limits).map(axis => row(axis, typed?.values.get(axis)))
   """
     <h2>Propose a change</h2>
     <form method="post" action="/machines/{key.0}/frames/{key.1}/proposals">
       <input type="hidden" name="revision" value="{revision}">
       <p>Give the new value itself, and not the distance to move. Leave an axis blank to keep it as it is.</p>
       <table><thead><tr><th>Axis</th><th>New value (µm)</th></tr></thead><tbody>{rows}</tbody></table>
-      <label>Reason <input name="reason" maxlength="500" value="{typed?.reason}" required></label>
+      <label>Reason <input name="reason" maxlength="500" value="{reason}" required></label>
       {signing.field(viewer)}
       <button>Send for review</button>
     </form>
     """
 }
 
-fn row(axis: Axis, value: Microns?) -> Html {
+fn row(axis: Axis, value: Int?) -> Html {
   "<tr><th>{axis.letter}</th><td>{layout.microns_input(axis.name, "New {axis.letter}", value)}</td></tr>"
 }

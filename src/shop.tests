@@ -25,6 +25,11 @@ pub fn between(text: Str, start: Str, end: Str) -> Text {
   rest.cut_text(end).0
 }
 
+// Why a request was refused, as its page says.
+pub fn alert(reply: Reply) -> Text {
+  between(reply.body, "role='alert'>", "</p>").replace("&#39;", "'")
+}
+
 // The path that sets this person's role.
 pub fn role_path(admin: TestClient, name: Str) -> Text {
   between(between(admin.get("/people").body, "<th>{name}</th>", "</tr>"), `action="`, `"`)

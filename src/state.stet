@@ -10,6 +10,7 @@ import server/store
 import ./access { Role }
 import ./approval
 import ./axes { Axis, Limits, Offsets }
+import ./drafts { Draft }
 import ./rules
 import ./signing { Confirmed }
 
@@ -80,19 +81,20 @@ pub type LimitsKey = (Text, Int)
 // All of a machine's limits, before and after an admin changed some. A new machine had none.
 pub data LimitsEntry { admin: Signature, old_limits: Limits, new_limits: Limits }
 
-// What a technician asks for. `changes` has just the axes that they named.
-pub data Draft { base_revision: Int, changes: Offsets, reason: Reason }
-
 // A proposal that its own proposer rejected is shown as withdrawn.
 pub type Status = pending | approved(Signature) | rejected(Signature)
 
 // What a proposal does to one frame. `old_offsets` is the frame's values at `base_revision`.
 pub data FrameChange { base_revision: Int, old_offsets: Offsets, changes: Offsets }
 
-// `frames` is by the frames' own ids, in the order of the machine's table.
+pub const max_frames_per_proposal = 50
+
+// By the frames' own ids, in the order of the machine's table.
+pub type FrameChanges = Map<Text, FrameChange> where 1 <= it.size <= max_frames_per_proposal
+
 pub data Proposal {
   machine_id: Text,
-  frames: Map<Text, FrameChange>,
+  frames: FrameChanges,
   reason: Reason,
   proposer: Signature,
   status: Status = :pending,
@@ -147,14 +149,17 @@ pub ProposalIndexes is store.Indexes<Text, Proposal> {
       :pending => {
         @pending.add(id)  // Ids sort by age.
         @pending_from.add(proposal.proposer.member_id)
-        for frame_id, change in proposal.frames {
-          @pending_on.add((frame_id, change.base_revision))
-        }
+        add_frame_keys(edit @pending_on, proposal)
       }
       :approved(approver) => @history.add((proposal.machine_id, approver.id))
       :rejected(_) => {}
     }
   }
+}
+
+// With this loop in `add_keys` itself, a proof couldn't tell what the other indexes hold.
+fn add_frame_keys(edit index: store.Index<(Text, Int)>, proposal: Proposal) {
+  for frame_id, change in proposal.frames { index.add((frame_id, change.base_revision)) }
 }
 
 const max_pending_per_technician = 1_000
@@ -187,6 +192,17 @@ pub fn State.machine_of(self, proposal: Proposal) -> Machine {
 
 pub fn State.frame_of(self, proposal: Proposal, frame_id: Str) -> Frame {
   @frames.get((proposal.machine_id, frame_id)) else panic("frames are never removed")
+}
+
+// These frames of the machine, in the order of its table. Fails with 404 if it lacks any of them.
+pub fn State.in_table_order(self, machine_id: Str, frame_ids: [Text]) -> List<Text> {
+  var keyed = List<(Text, Text)>()
+  for id in frame_ids {
+    keyed.push((unicode.name_key(@frame((machine_id, id)).name), id))
+  }
+
+  keyed.sort()
+  keyed.map(pair => pair.1)
 }
 
 // One edited frame makes the whole proposal stale.
@@ -308,65 +324,111 @@ pub fn State.propose(
   edit self,
   edit tx: Tx,
   confirmed: Confirmed,
-  key: FrameKey,
+  machine_id: Str,
   draft: Draft,
 ) -> Text {
   claim succeeds
-    == (confirmed.member_id == old tx.user_id and (old self).is_proposable(key, draft, old tx))
+    == (confirmed.member_id == old tx.user_id
+      and (old self).is_proposable(machine_id, draft, old tx))
   claim if succeeds {
     @proposals.row(result) is some(proposal)
-      and proposal.machine_id == key.0
-      and proposal.frames.size == 1
-      and proposal.frames.get(key.1) is some(change)
-      and change.base_revision == draft.base_revision
-      and change.changes == draft.changes
+      and proposal.machine_id == machine_id
       and proposal.reason == draft.reason
+      and (old self).comes_to(machine_id, draft, proposal.frames)
   }
 
   proposer = confirmed.signature(edit tx)
-  frame = @frame(key)
-
-  // The values were chosen from what the form showed, so that's the revision that they're based on.
-  if draft.base_revision != frame.revision {
-    fail error.conflict(
-      "The frame changed while you were writing. Check its new values, and send this again."
-    )
-  }
-
-  if draft.changes.all((axis, value) => frame.offsets.get(axis) == value) {
-    fail error.bad_request("Give a new value for at least one axis.")
-  }
-
-  if axes.axis_outside(@machine(key.0).limits, draft.changes) is some(axis) {
-    fail error.bad_request("That value of {axis.letter} is outside the machine's travel limits.")
-  }
-
+  frames = @frame_changes(machine_id, draft)
   if @proposals.count_by(it => it.pending_from, proposer.member_id) >= max_pending_per_technician {
     fail error.conflict(
       "You have {max_pending_per_technician} proposals waiting. Withdraw one first."
     )
   }
 
-  var frames = Map<Text, FrameChange>()
-  frames[key.1] = FrameChange {
-    base_revision: draft.base_revision,
-    old_offsets: frame.offsets,
-    changes: draft.changes,
-  }
-
   id = tx.new_id()
-  @proposals.insert(id, Proposal { machine_id: key.0, frames, reason: draft.reason, proposer })
+  @proposals.insert(id, Proposal { machine_id, frames, reason: draft.reason, proposer })
   id
 }
 
+// What the draft would do to each of its frames, apart from those that it wouldn't change.
+fn State.frame_changes(self, machine_id: Str, draft: Draft) -> FrameChanges {
+  claim succeeds == @is_sound(machine_id, draft)
+  claim if succeeds { @comes_to(machine_id, draft, result) }
+
+  limits = @machine(machine_id).limits
+  frame_ids = @in_table_order(machine_id, draft.rows.keys())
+
+  // The values were chosen from what the form showed, so that's the revision that they're based on.
+  if draft.rows.any((id, row) => @is_outdated((machine_id, id), row)) {
+    fail error.conflict(
+      "The frame changed while you were writing. Check its new values, and send this again."
+    )
+  }
+
+  var frames = Map<Text, FrameChange>()
+  for id in frame_ids {
+    row = draft.rows.get(id) else panic("these are the draft's own ids")
+    frame = @frame((machine_id, id))
+    changes = draft.changes(row, frame, limits)
+    if changes.all((axis, value) => frame.offsets.get(axis) == value) { continue }
+
+    frames[id] = FrameChange {
+      base_revision: row.base_revision,
+      old_offsets: frame.offsets,
+      changes,
+    }
+  }
+
+  error.check(not frames.is_empty(), "Give a new value for at least one axis.")
+  frames
+}
+
+// Whether the frame has changed since a form showed this row.
+pub fn State.is_outdated(self, key: FrameKey, row: drafts.Row) -> Bool {
+  @frame(key).revision != row.base_revision
+}
+
 // All that a proposal needs, but the password.
-spec fn State.is_proposable(self, key: FrameKey, draft: Draft, tx: Tx) -> Bool {
+spec fn State.is_proposable(self, machine_id: Str, draft: Draft, tx: Tx) -> Bool {
   tx.role >= Role.technician.rank
-    and @frames.row(key) is some(frame)
-    and frame.revision == draft.base_revision
-    and (any axis, value in draft.changes { frame.offsets.get(axis) != value })
-    and @allows(key.0, draft.changes)
+    and @is_sound(machine_id, draft)
     and @proposals.rows_with(it => it.pending_from, tx.user_id).size() < 1_000
+}
+
+// Every chosen frame is as its row showed it and gets values that it may have, and one would
+// change.
+spec fn State.is_sound(self, machine_id: Str, draft: Draft) -> Bool {
+  @machines.row(machine_id) is some(machine)
+    and (every id, row in draft.rows {
+      @frames.row((machine_id, id)) is some(frame)
+        and frame.revision == row.base_revision
+        and draft.fits(row, frame, machine.limits)
+    })
+    and any id, row in draft.rows {
+      @frames.row((machine_id, id)) is some(frame) and draft.alters(row, frame)
+    }
+}
+
+// `frames` has just the chosen frames that would change, each with the values that were asked for.
+spec fn State.comes_to(
+  self,
+  machine_id: Str,
+  draft: Draft,
+  frames: Map<Text, FrameChange>,
+) -> Bool {
+  every id: Text {
+    if draft.rows.get(id) is some(row)
+        and @frames.row((machine_id, id)) is some(frame)
+        and draft.alters(row, frame) {
+      frames.get(id) is some(change)
+        and change.base_revision == row.base_revision
+        and change.base_revision == frame.revision
+        and identical(change.old_offsets, frame.offsets)
+        and every axis: Axis { change.changes.get(axis) == draft.asks_for(row, frame, axis) }
+    } else {
+      not frames.has(id)
+    }
+  }
 }
 
 // Why this technician can't approve the proposal now, or none if they can.
