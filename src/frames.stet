@@ -28,7 +28,7 @@ pub fn offset_table(state: State, machine_id: Str) -> Html {
   if frames.is_empty() { return "<p>This machine has no frames yet.</p>" }
 
   shown = axes.axes_of(state.machine(machine_id).limits)
-  headings = shown.map(axis => axis_heading(axis))
+  headings = shown.map(axis => layout.axis_heading(axis))
   rows = frames.map(((key, frame)) => offset_row(key, frame, shown))
   """
     <table>
@@ -37,8 +37,6 @@ pub fn offset_table(state: State, machine_id: Str) -> Html {
     </table>
     """
 }
-
-fn axis_heading(axis: Axis) -> Html { "<th class='number'>{axis.letter} (µm)</th>" }
 
 fn offset_row(key: FrameKey, frame: Frame, shown: [Axis]) -> Html {
   cells = shown.map(axis => layout.microns_cell(frame.offsets.get(axis)))

@@ -4,7 +4,7 @@ import time
 import server/http { Response }
 import server/page
 import ./access { Viewer }
-import ./axes { Microns }
+import ./axes { Axis, Microns }
 import ./state { Signature }
 
 const style: Html = embed "style.html"
@@ -22,6 +22,8 @@ pub fn alert(problem: Str?) -> Html {
   message = problem else return ""
   "<p class='alert' role='alert'>{message}</p>"
 }
+
+pub fn axis_heading(axis: Axis) -> Html { "<th class='number'>{axis.letter} (µm)</th>" }
 
 // Microns are shown without separators, which could be misread as the decimal mark of millimeters.
 pub fn microns_cell(value: Microns?) -> Html {

@@ -76,13 +76,17 @@ fn show(operator: Operator, request: Request, id: Str) -> Response {
       <p><a href="/machines/{id}/limits">Changes of limits</a></p>
       """
     var content = live.region("/machines/{id}", [overview])
-    if viewer.has_role(:technician) { content.add(frames.new_frame_form(id)) }
+    if viewer.has_role(:technician) {
+      content.add("<p><a href='/machines/{id}/propose'>Propose a change to several frames</a></p>")
+      content.add(frames.new_frame_form(id))
+    }
+
     if viewer.has_role(:admin) { content.add(change_limits_form(id, machine)) }
     layout.member_page(viewer, machine.name, content)
   })
 }
 
-fn limits_table(limits: Limits) -> Html {
+pub fn limits_table(limits: Limits) -> Html {
   var rows = List<Html>()
   for axis in Axis.all {
     travel = limits.get(axis) else continue

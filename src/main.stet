@@ -19,6 +19,7 @@ import ./limits_record
 import ./live
 import ./machines
 import ./people
+import ./proposing
 import ./review
 import ./state { database }
 
@@ -33,6 +34,7 @@ fn add_routes(edit router: http.Router<Text>) {
   live.add_routes(edit router)
   machines.add_routes(edit router)
   people.add_routes(edit router)
+  proposing.add_routes(edit router)
   review.add_routes(edit router)
   router.health("/healthz", () => true)
 }

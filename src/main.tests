@@ -90,6 +90,11 @@ fn set_up_crew(name: Str) -> Customer {
     second.post("{destination(send_proposal(first, frame, "x=2"))}/reject", "", :form)
   )
   for values in ["x=3", "y=3"] { _ = destination(send_proposal(second, frame, values)) }
+  _ = add_frame(first, mill, "{name}+chuck")
+  both = shop.open_form(first, mill, ["{name} chuck", "{name} vise"])
+  _ = destination(
+    both.typed("New X of {name} chuck", "4").typed("New Y of {name} vise", "4").send()
+  )
   _ = destination(admin.post("{mill}/limits", "revision=0&{shop.six_axis_limits}", :form))
 
   passwords = "current={name}-spare+password&password=a+new+password"
@@ -102,6 +107,7 @@ fn set_up_crew(name: Str) -> Customer {
       (newcomer, "/* except {own_account}"),
       (operator, "POST /* except {own_account}"),
       (operator, "/people/*"),
+      (operator, "GET /machines/:id/propose"),
       (first, "/people/*"),
       (first, "POST /machines"),
       (first, "POST /machines/:id/limits"),

@@ -1,4 +1,5 @@
 // Helpers for the tests that run the real server, on a simulated network, disk and clock.
+import csv
 import server/scenarios { Reply, TestClient, anonymous, as_user }
 import ./access { Role }
 import ./main
@@ -23,6 +24,10 @@ pub fn password(person: TestClient) -> Text { "password={person.name}+password" 
 pub fn between(text: Str, start: Str, end: Str) -> Text {
   rest = text.cut_text(start).1 else panic("the page lacks {start}")
   rest.cut_text(end).0
+}
+
+pub fn all_between(text: Str, start: Str, end: Str) -> List<Text> {
+  text.split_text(start).list()[1..].map(rest => Text(rest.cut_text(end).0))
 }
 
 // Why a request was refused, as its page says.
@@ -153,7 +158,18 @@ pub fn with_shop(scene: fn(Shop)) {
 }
 
 // The frame's X, Y, Z and revision, as the mill's page shows them.
-pub fn Shop.offsets(self) -> List<Text> { cells(@olga.get(@mill).body, "G54") }
+pub fn Shop.offsets(self) -> List<Text> { @offsets_of("G54") }
+
+pub fn Shop.offsets_of(self, name: Str) -> List<Text> { cells(@olga.get(@mill).body, name) }
+
+pub fn Shop.has_none_pending(self) -> Bool {
+  @olga.get("/proposals").contains("No proposals are waiting.")
+}
+
+// The mill's CSV, with each row as "FRAME,REVISION,AXIS,OLD,NEW,MOVE".
+pub fn Shop.csv_rows(self) -> List<Text> {
+  csv.rows(@olga.get("{@mill}/history.csv").body, ',')[1..].map(row => row[2..8].join(","))
+}
 
 // Opens the frame's page and sends its form, with `values` such as "x=5&z=-20".
 pub fn send_proposal(technician: TestClient, frame: Str, values: Str) -> Reply {
@@ -178,3 +194,75 @@ pub fn send_approval(technician: TestClient, proposal: Str) -> Reply {
 pub fn Shop.change(self, values: Str) {
   expect send_approval(@bo, @propose(@ann, values)).status() == 303
 }
+
+// Ticks these frames on the machine's list, and sends it.
+pub fn choose(technician: TestClient, machine: Str, names: [Text]) -> Reply {
+  list = between(technician.get("{machine}/propose").body, `<form method="get"`, "</form>")
+  boxes = all_between(list, "<label>", "</label>")
+  ticked = names.map(name => {
+    box = boxes.first_where(box => box.ends_with(">{name}")) else panic("the list lacks {name}")
+    field_of(box)
+  })
+
+  query = encoded([field_of(between(list, "<input", ">"))] + ticked)
+  technician.get("{between(list, `action="`, `"`)}?{query}")
+}
+
+pub data Field { name: Text, label: Text, value: Text }
+
+fn field_of(input: Str) -> Field {
+  name = attribute(input, "name")
+  label = attribute(input, "aria-label")
+  Field { name, label, value: attribute(input, "value") }
+}
+
+fn attribute(tag: Str, name: Str) -> Text {
+  (tag.replace("'", `"`).cut_text(" {name}=\"").1 else return "").cut('"').0
+}
+
+fn encoded(fields: [Field]) -> Text {
+  fields.map(field => "{field.name}={field.value.percent_encode()}").join("&")
+}
+
+// The form for several frames, as it stays in a browser. `fields` has all but the password.
+pub data OpenForm { technician: TestClient, page: Text, action: Text, fields: List<Field> }
+
+fn form_in(technician: TestClient, reply: Reply) -> OpenForm {
+  form = between(between(reply.body, "<main>", "</main>"), "<form", "</form>")
+  fields = all_between(form, "<input", ">").map(input => field_of(input))
+  expect fields.last() == Field { name: "password", label: "", value: "" }
+  OpenForm {
+    technician,
+    page: reply.body,
+    action: attribute(form, "action"),
+    fields: fields[..fields.size - 1],
+  }
+}
+
+// Chooses these frames, and gives a reason.
+pub fn open_form(technician: TestClient, machine: Str, names: [Text]) -> OpenForm {
+  form_in(technician, choose(technician, machine, names)).typed("reason", "Re-seated")
+}
+
+// Types into the field that has this label or name.
+pub fn OpenForm.typed(take self, label: Str, value: Str) -> OpenForm {
+  at = @fields.find_where(field => field.label == label or field.name == label)
+    else panic("the form lacks {label}")
+  var fields = copy @fields
+  fields[at].value = value
+  OpenForm { ..self, fields }
+}
+
+pub fn OpenForm.send(self) -> Reply { @send_with(password(@technician)) }
+
+pub fn OpenForm.send_with(self, password_field: Str) -> Reply {
+  @technician.post(@action, "{encoded(@fields)}&{password_field}", :form)
+}
+
+// The form that came back with a refusal.
+pub fn OpenForm.after(self, refusal: Reply) -> OpenForm { form_in(@technician, refusal) }
+
+pub fn OpenForm.comes_back_in(self, refusal: Reply) -> Bool { @after(refusal).fields == @fields }
+
+// Its fields, without the hidden revisions.
+pub fn OpenForm.typing(self) -> List<Field> { @fields.filter(field => field.name != "revision") }

@@ -18,6 +18,11 @@
   .number { text-align: right; font-variant-numeric: tabular-nums; white-space: nowrap; }
   .unset { color: #5c6773; font-style: italic; }
   input[type=number] { width: 9rem; text-align: right; }
+  .wide { overflow-x: auto; }
+  .wide th { white-space: nowrap; }
+  .choices { columns: 14rem; margin: .75rem 0; }
+  .choices label { margin: 0; padding: .3rem 0; break-inside: avoid; }
+  .choices input { display: inline; width: auto; margin-right: .6rem; }
   details { margin: 1rem 0; }
   summary { color: #0b57b8; cursor: pointer; }
   .changed td { font-weight: 700; background: #fff6d6; }

@@ -1,0 +1,120 @@
+// The form in which a technician proposes new values for several frames.
+import error
+import markup { Html }
+import server/account { Password }
+import server/http
+import ./access { Viewer }
+import ./axes { Axis }
+import ./drafts { Draft, Row, Rows, Typed }
+import ./layout
+import ./signing
+import ./state { Frame, max_frames_per_proposal, Reason, State }
+
+// Each list is a column of the form's table, and has an item for each frame, even if that's blank.
+// An axis that the form doesn't show has none.
+pub data FramesForm is http.Form {
+  frame: List<Text>,
+  revision: List<Int>,
+  x: List<Int?>,
+  y: List<Int?>,
+  z: List<Int?>,
+  u: List<Int?>,
+  v: List<Int?>,
+  w: List<Int?>,
+  reason: Reason,
+  password: Password?,
+}
+
+fn FramesForm.column(self, axis: Axis) -> [Int?] {
+  match axis {
+    :x => @x
+    :y => @y
+    :z => @z
+    :u => @u
+    :v => @v
+    :w => @w
+  }
+}
+
+pub fn FramesForm.draft(self) -> Draft {
+  claim if succeeds { result.reason == @reason and result.rows.size == @frame.size }
+  claim if succeeds {
+    every i, id in @frame { result.rows.get(id) == @row(i) }
+  }
+
+  // With a cell missing, those below it would be taken for other frames'.
+  is_whole = @revision.size == @frame.size
+    and Axis.all.all(axis => @column(axis).is_empty() or @column(axis).size == @frame.size)
+  error.check(is_whole, "Each frame needs its revision, and a field for each axis.")
+
+  var rows = Map<Text, Row>()
+  for i, id in @frame {
+    error.check(not rows.has(id), "A frame can be chosen only once.")
+    rows[id] = @row(i)
+  }
+
+  Draft { rows: Rows.of(rows) else fail wrong_count(), reason: @reason }
+}
+
+pub fn wrong_count() -> error.Error {
+  error.bad_request("Choose 1 to {max_frames_per_proposal} frames.")
+}
+
+fn FramesForm.row(self, i: Size) -> Row {
+  require i < @revision.size
+  claim result.base_revision == @revision[i]
+  claim result.values.get(:x) == cell(@x, i) and result.values.get(:y) == cell(@y, i)
+  claim result.values.get(:z) == cell(@z, i) and result.values.get(:u) == cell(@u, i)
+  claim result.values.get(:v) == cell(@v, i) and result.values.get(:w) == cell(@w, i)
+
+  var values = Typed()
+  for axis in Axis.all {
+    if @column(axis).get(i) is some(some(value)) { values[axis] = value }
+  }
+
+  Row { base_revision: @revision[i], values }
+}
+
+spec fn cell(column: [Int?], i: Int) -> Int? {
+  if 0 <= i < column.size { column[i] } else { none }
+}
+
+// What the form is filled with. `edited` is the ids of the frames to mark as having changed.
+pub data Contents { rows: Map<Text, Row>, reason: Text = "", edited: List<Text> = [] }
+
+pub fn html(state: State, viewer: Viewer, machine_id: Str, contents: Contents) -> Html {
+  // The machine may have lost an axis since something was typed for it.
+  limits = state.machine(machine_id).limits
+  shown =
+    Axis.all.filter(axis => limits.has(axis) or contents.rows.any((_, row) => row.values.has(axis)))
+
+  headings = shown.map(axis => layout.axis_heading(axis))
+  rows = state.in_table_order(machine_id, contents.rows.keys())
+    .map(id => table_row(id, state.frame((machine_id, id)), shown, contents))
+  """
+    <form method="post" action="/machines/{machine_id}/proposals">
+      <p>Under each live offset, give the new value itself. Leave an axis blank to keep it as it is. A frame that wouldn't change is left out.</p>
+      <div class="wide"><table>
+        <thead><tr><th>Frame</th>{headings}</tr></thead>
+        <tbody>{rows}</tbody>
+      </table></div>
+      <label>Reason <input name="reason" maxlength="500" value="{contents.reason}" required></label>
+      {signing.field(viewer)}
+      <button>Send for review</button>
+    </form>
+    """
+}
+
+fn table_row(id: Str, frame: Frame, shown: [Axis], contents: Contents) -> Html {
+  row = contents.rows.get(id) else panic("the table has only the chosen frames")
+  cells = shown.map(axis => table_cell(frame, axis, row.values.get(axis)))
+  hidden: Html = "<input type='hidden' name='frame' value='{id}'><input type='hidden' name='revision' value='{row.base_revision}'>"
+  class = if contents.edited.has(id) { "changed" } else { "" }
+  "<tr class='{class}'><th><span>{frame.name}</span>{hidden}</th>{cells}</tr>"
+}
+
+fn table_cell(frame: Frame, axis: Axis, typed: Int?) -> Html {
+  input = layout.microns_input(axis.name, "New {axis.letter} of {frame.name}", typed)
+  offset = frame.offsets.get(axis) else return "<td class='number unset'>not set<br>{input}</td>"
+  "<td class='number'>{offset}<br>{input}</td>"
+}

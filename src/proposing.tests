@@ -1,0 +1,165 @@
+import server/scenarios
+import ./shop { Shop, add_frame, alert, between, destination, open_form, send_approval, with_shop }
+
+with scenarios
+
+// The mill has G54 at X 10 and Z -100, G55 at X 20 and Z -200, and G56 with no values.
+fn with_three_frames(scene: fn(Shop)) {
+  with_shop(site => {
+    for name in ["G56", "G55"] { _ = add_frame(site.ann, site.mill, name) }
+    form = open_form(site.ann, site.mill, ["G54", "G55"])
+      .typed("New X of G54", "10")
+      .typed("New Z of G54", "-100")
+      .typed("New X of G55", "20")
+      .typed("New Z of G55", "-200")
+    _ = destination(send_approval(site.bo, destination(form.send())))
+    scene(site)
+  })
+}
+
+test "only a technician is led to the frames, and has to choose some of this machine's" {
+  with_three_frames(site => {
+    path = "{site.mill}/propose"
+    expect site.ann.get(site.mill).contains(path) and not site.olga.get(site.mill).contains(path)
+    expect site.ann.get(path).status() == 200 and site.olga.get(path).status() == 403
+    expect site.ann.get("/machines/nothing/propose").status() == 404
+    expect site.ann.get("{path}?frame=nothing").status() == 404
+
+    refused = shop.choose(site.ann, site.mill, [])
+    expect refused.status() == 400 and alert(refused) == "Choose 1 to 50 frames."
+    expect site.ann.get("{shop.add_mill(site.boss, "Other")}/propose").contains("no frames yet")
+  })
+}
+
+test "each chosen frame has a row with its live offsets, and each field is saved for its own cell" {
+  with_three_frames(site => {
+    _ = destination(
+      site.boss.post(
+        "{site.mill}/limits",
+        "revision=0&x_min=0&x_max=99&y_min=0&y_max=99&z_min=-200&z_max=99&u_min=0&u_max=99&v_min=0&v_max=99&w_min=0&w_max=99",
+        :form,
+      )
+    )
+    var form = open_form(site.ann, site.mill, ["G56", "G55"])
+    expect shop.cells(form.page, "G55")
+      == ["20", "not set", "-200", "not set", "not set", "not set"]
+    expect shop.inputs(form.page, "G55")[2..] == ["x=", "y=", "z=", "u=", "v=", "w="]
+    expect not form.page.contains("G54")
+
+    for i, letter in ["X", "Y", "Z", "U", "V", "W"] {
+      form = form.typed("New {letter} of G55", "5{i}").typed("New {letter} of G56", "6{i}")
+    }
+
+    _ = destination(send_approval(site.bo, destination(form.send())))
+    expect site.offsets_of("G55") == ["50", "51", "52", "53", "54", "55", "2"]
+    expect site.offsets_of("G56") == ["60", "61", "62", "63", "64", "65", "1"]
+  })
+}
+
+test "a proposal's frames are everywhere in the table's order, however they were sent" {
+  with_shop(site => {
+    ids = ["é", "g9", "G10", "Z", "a b", "a"].map(name => {
+      Text(add_frame(site.ann, site.mill, name.percent_encode()).cut_last('/').1 else "")
+    })
+
+    rows = ids.map(id => "frame={id}&revision=0&x=1").join("&")
+    proposal = destination(
+      site.ann.post("{site.mill}/proposals", "{rows}&reason=New&password=ann+password", :form)
+    )
+    form = site.ann.get("{site.mill}/propose?frame={ids.join("&frame=")}").body
+    (review, list) = (site.bo.get(proposal).body, site.bo.get("/proposals").body)
+    _ = destination(send_approval(site.bo, proposal))
+
+    in_order: List<Text> = ["a", "a b", "G10", "g9", "Z", "é"]
+    table = between(site.olga.get(site.mill).body, "<tbody>", "</tbody>")
+    expect shop.all_between(table, "<th><a ", "</a>")
+        .map(link => between(link, ">", "<"))
+        .filter(name => name != "G54")
+      == in_order
+    expect shop.all_between(form, "<span>", "<") == in_order
+    for page in [review, list] { expect shop.all_between(page, "<h3>", ",") == in_order }
+    expect shop.all_between(site.olga.get("{site.mill}/history").body, "  <td>", "<")
+        .filter(cell => cell != "X 1")
+      == in_order
+    expect site.csv_rows().map(row => Text(row.cut(',').0)) == in_order
+  })
+}
+
+test "a value outside the limits is refused by name, however far out, and the form is kept" {
+  with_three_frames(site => {
+    form = open_form(site.ann, site.mill, ["G54", "G55"])
+      .typed("New X of G54", "11")
+      .typed("New Z of G55", each("-9", "-501", "-2000000000", "9223372036854775807"))
+    refused = form.send()
+    expect refused.status() == 400 and form.comes_back_in(refused)
+    expect alert(refused) == "G55: That value of Z is outside the machine's travel limits."
+    expect site.has_none_pending()
+  })
+}
+
+test "the form keeps a value for an axis that the machine has lost" {
+  with_three_frames(site => {
+    form = open_form(site.ann, site.mill, ["G54", "G55"]).typed("New Y of G55", "7")
+    limits = "revision=0&x_min=0&x_max=99&z_min=-200&z_max=0"
+    _ = destination(site.boss.post("{site.mill}/limits", limits, :form))
+    refused = form.send()
+    expect refused.status() == 400 and form.comes_back_in(refused)
+  })
+}
+
+test "the form names each chosen frame that has changed, even one that would be left out" {
+  with_three_frames(site => {
+    form = open_form(site.ann, site.mill, ["G54", "G55", "G56"])
+      .typed("New X of G55", each("21", "9999"))
+    meanwhile = open_form(site.bo, site.mill, ["G54", "G56"])
+      .typed("New Y of G54", "1")
+      .typed("New Y of G56", "2")
+    _ = destination(send_approval(site.boss, destination(meanwhile.send())))
+
+    refused = form.send()
+    expect refused.status() == 409 and alert(refused).starts_with("G54, G56 changed while")
+    expect shop.cells(refused.body, "G56") == ["not set", "2", "not set"]
+    expect shop.all_between(refused.body, "<tr class='changed'><th><span>", "<") == ["G54", "G56"]
+    expect site.has_none_pending()
+
+    again = form.after(refused)
+    expect again.typing() == form.typing()
+    expect site.bo.get(destination(again.typed("New X of G55", "21").send()))
+      .contains("G55 on Mill")
+  })
+}
+
+test "a wrong, empty or missing password gets the form back, on the revisions that it had" {
+  with_three_frames(site => {
+    form = open_form(site.ann, site.mill, ["G54", "G55"]).typed("New X of G55", "21")
+    site.change("y=1")
+    refused = form.send_with(each("password=bo+password", "password=", ""))
+    expect refused.status() == 403 and form.comes_back_in(refused)
+    expect not refused.contains("bo password") and site.has_none_pending()
+
+    // The script clears the password when the page is left.
+    expect refused.contains("/live.js")
+    address = between(between(refused.body, `id="not-live"`, "Reload"), `href="`, `"`)
+    expect shop.live_parts(site.ann.get(address.replace("&amp;", "&")).body)
+      == shop.live_parts(refused.body)
+  })
+}
+
+test "a form whose rows don't line up is refused, so no value goes to the wrong frame" {
+  with_three_frames(site => {
+    ids = open_form(site.ann, site.mill, ["G54", "G55"]).fields
+      .filter(field => field.name == "frame")
+    (g54, g55) = ("frame={ids[0].value}", "frame={ids[1].value}")
+    rows = each(
+      "{g54}&revision=1&{g55}&revision=1&x=5",
+      "{g54}&revision=1&x=5&x=6",
+      "{g54}&revision=1&x=5&{g55}&x=6",
+      "{g54}&revision=1&x=5&{g54}&revision=1&x=6",
+      "",
+    )
+
+    reply =
+      site.ann.post("{site.mill}/proposals", "{rows}&reason=Worn&password=ann+password", :form)
+    expect reply.status() == 400 and site.has_none_pending()
+  })
+}
