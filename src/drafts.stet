@@ -13,7 +13,8 @@ pub data Row { base_revision: Int, values: Typed }
 // By the frames' own ids.
 pub type Rows = Map<Text, Row> where 1 <= it.size <= max_frames_per_proposal
 
-pub data Draft { rows: Rows, reason: Reason }
+// `distances` are added to every chosen frame's values, and 0 counts as blank.
+pub data Draft { rows: Rows, distances: Typed, reason: Reason }
 
 // The values that this draft gives one of its frames.
 pub fn Draft.changes(self, row: Row, frame: Frame, limits: Limits) -> Offsets {
@@ -24,31 +25,67 @@ pub fn Draft.changes(self, row: Row, frame: Frame, limits: Limits) -> Offsets {
 
   var changes = Offsets()
   for axis in Axis.all {
-    value = row.values.get(axis) else continue
-    if Microns.of(value) is some(microns) and axes.allows(limits, axis, microns) {
-      changes[axis] = microns
-    } else {
-      fail approval.naming(
-        frame.name,
-        error.bad_request("That value of {axis.letter} is outside the machine's travel limits."),
-      )
+    value = @new_value(row, frame, limits, axis) catch failure {
+      fail approval.naming(frame.name, failure)
     }
+
+    if value is some(microns) { changes[axis] = microns }
   }
 
   changes
 }
 
+fn Draft.new_value(self, row: Row, frame: Frame, limits: Limits, axis: Axis) -> Microns? {
+  claim succeeds == @fits_on(row, frame, limits, axis)
+  claim if succeeds { result == @asks_for(row, frame, axis) }
+
+  distance = @distances.get(axis) else 0
+  if distance == 0 {
+    typed = try row.values.get(axis)
+    return allowed(limits, axis, typed) else fail error.bad_request(
+      "That value of {axis.letter} is outside the machine's travel limits."
+    )
+  }
+
+  if row.values.has(axis) {
+    fail error.bad_request("{axis.letter} has both a distance and a new value. Give only one.")
+  }
+
+  from =
+    frame.offsets.get(axis) else fail error.bad_request("{axis.letter} has no value to move from.")
+  to = i128(from) + i128(distance)
+  allowed(limits, axis, to) else fail error.bad_request(
+    "{axis.letter} would be {to}, which is outside the machine's travel limits."
+  )
+}
+
+fn allowed(limits: Limits, axis: Axis, value: i128) -> Microns? {
+  microns = try Microns.of(value)
+  if axes.allows(limits, axis, microns) { microns } else { none }
+}
+
 // The new value that's asked for on this axis, or none if it's to be left alone.
-pub spec fn Draft.asks_for(self, row: Row, _frame: Frame, axis: Axis) -> Int? {
-  row.values.get(axis)
+pub spec fn Draft.asks_for(self, row: Row, frame: Frame, axis: Axis) -> Int? {
+  if @distances.get(axis) is some(distance)
+      and distance != 0
+      and frame.offsets.get(axis) is some(from) {
+    from + distance
+  } else {
+    row.values.get(axis)
+  }
 }
 
 pub spec fn Draft.fits(self, row: Row, frame: Frame, limits: Limits) -> Bool {
-  every axis: Axis {
-    if @asks_for(row, frame, axis) is some(value) {
+  every axis: Axis { @fits_on(row, frame, limits, axis) }
+}
+
+spec fn Draft.fits_on(self, row: Row, frame: Frame, limits: Limits, axis: Axis) -> Bool {
+  (if @distances.get(axis) is some(distance) and distance != 0 {
+    frame.offsets.has(axis) and not row.values.has(axis)
+  })
+    and if @asks_for(row, frame, axis) is some(value) {
       limits.get(axis) is some(travel) and travel.min <= value <= travel.max
     }
-  }
 }
 
 pub spec fn Draft.alters(self, row: Row, frame: Frame) -> Bool {

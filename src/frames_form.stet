@@ -21,6 +21,12 @@ pub data FramesForm is http.Form {
   u: List<Int?>,
   v: List<Int?>,
   w: List<Int?>,
+  move_x: Int?,
+  move_y: Int?,
+  move_z: Int?,
+  move_u: Int?,
+  move_v: Int?,
+  move_w: Int?,
   reason: Reason,
   password: Password?,
 }
@@ -36,8 +42,35 @@ fn FramesForm.column(self, axis: Axis) -> [Int?] {
   }
 }
 
+fn FramesForm.distance(self, axis: Axis) -> Int? {
+  match axis {
+    :x => @move_x
+    :y => @move_y
+    :z => @move_z
+    :u => @move_u
+    :v => @move_v
+    :w => @move_w
+  }
+}
+
+fn FramesForm.distances(self) -> Typed {
+  claim result.get(:x) == @move_x and result.get(:y) == @move_y and result.get(:z) == @move_z
+  claim result.get(:u) == @move_u and result.get(:v) == @move_v and result.get(:w) == @move_w
+
+  var distances = Typed()
+  for axis in Axis.all {
+    if @distance(axis) is some(microns) { distances[axis] = microns }
+  }
+
+  distances
+}
+
 pub fn FramesForm.draft(self) -> Draft {
-  claim if succeeds { result.reason == @reason and result.rows.size == @frame.size }
+  claim if succeeds {
+    result.reason == @reason and result.distances == @distances()
+  }
+
+  claim if succeeds { result.rows.size == @frame.size }
   claim if succeeds {
     every i, id in @frame { result.rows.get(id) == @row(i) }
   }
@@ -53,7 +86,7 @@ pub fn FramesForm.draft(self) -> Draft {
     rows[id] = @row(i)
   }
 
-  Draft { rows: Rows.of(rows) else fail wrong_count(), reason: @reason }
+  Draft { rows: Rows.of(rows) else fail wrong_count(), distances: @distances(), reason: @reason }
 }
 
 pub fn wrong_count() -> error.Error {
@@ -80,29 +113,45 @@ spec fn cell(column: [Int?], i: Int) -> Int? {
 }
 
 // What the form is filled with. `edited` is the ids of the frames to mark as having changed.
-pub data Contents { rows: Map<Text, Row>, reason: Text = "", edited: List<Text> = [] }
+pub data Contents {
+  rows: Map<Text, Row>,
+  distances: Typed = Typed(),
+  reason: Text = "",
+  edited: List<Text> = [],
+}
+
+fn Contents.uses(self, axis: Axis) -> Bool {
+  @distances.has(axis) or @rows.any((_, row) => row.values.has(axis))
+}
 
 pub fn html(state: State, viewer: Viewer, machine_id: Str, contents: Contents) -> Html {
   // The machine may have lost an axis since something was typed for it.
   limits = state.machine(machine_id).limits
-  shown =
-    Axis.all.filter(axis => limits.has(axis) or contents.rows.any((_, row) => row.values.has(axis)))
-
+  shown = Axis.all.filter(axis => limits.has(axis) or contents.uses(axis))
+  moves = shown.map(axis => distance_cell(axis, contents.distances.get(axis)))
   headings = shown.map(axis => layout.axis_heading(axis))
   rows = state.in_table_order(machine_id, contents.rows.keys())
     .map(id => table_row(id, state.frame((machine_id, id)), shown, contents))
   """
     <form method="post" action="/machines/{machine_id}/proposals">
-      <p>Under each live offset, give the new value itself. Leave an axis blank to keep it as it is. A frame that wouldn't change is left out.</p>
+      <p>For each axis, give either a distance to move all of the frames by, or new values under their live offsets. Leave an axis blank to keep it as it is. A frame that wouldn't change is left out.</p>
       <div class="wide"><table>
         <thead><tr><th>Frame</th>{headings}</tr></thead>
-        <tbody>{rows}</tbody>
+        <tbody>
+          <tr class="all"><th>Move all by</th>{moves}</tr>
+          {rows}
+        </tbody>
       </table></div>
       <label>Reason <input name="reason" maxlength="500" value="{contents.reason}" required></label>
       {signing.field(viewer)}
       <button>Send for review</button>
     </form>
     """
+}
+
+fn distance_cell(axis: Axis, typed: Int?) -> Html {
+  input = layout.microns_input("move_{axis.name}", "Move all {axis.letter} by", typed)
+  "<td>{input}</td>"
 }
 
 fn table_row(id: Str, frame: Frame, shown: [Axis], contents: Contents) -> Html {

@@ -47,11 +47,12 @@ pub fn ProposalForm.row(self) -> Row {
 }
 
 pub fn ProposalForm.draft(self, frame_id: Str) -> Draft {
-  claim result.rows.size == 1 and result.rows.get(frame_id) == @row() and result.reason == @reason
+  claim result.rows.size == 1 and result.rows.get(frame_id) == @row()
+  claim result.distances.is_empty() and result.reason == @reason
 
   var rows = Map<Text, Row>()
   rows[frame_id] = @row()
-  Draft { rows, reason: @reason }
+  Draft { rows, distances: Typed(), reason: @reason }
 }
 
 // `typed` and `reason` are from a draft that was refused, to fill the form with.

@@ -79,7 +79,7 @@ fn propose(technician: Technician, request: Request, id: Str, form: FramesForm) 
   }
 
   draft = form.draft()
-  typed = Contents { rows: draft.rows, reason: draft.reason }
+  typed = Contents { rows: draft.rows, distances: draft.distances, reason: draft.reason }
   viewer = access.viewer(technician.caller)
   confirmed = signing.confirm(
     request, technician.caller, form.password,

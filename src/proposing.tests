@@ -53,6 +53,16 @@ test "each chosen frame has a row with its live offsets, and each field is saved
     _ = destination(send_approval(site.bo, destination(form.send())))
     expect site.offsets_of("G55") == ["50", "51", "52", "53", "54", "55", "2"]
     expect site.offsets_of("G56") == ["60", "61", "62", "63", "64", "65", "1"]
+
+    form = open_form(site.ann, site.mill, ["G55", "G56"])
+    expect shop.inputs(form.page, "Move all by") == "xyzuvw".char_list().map(axis => "move_{axis}=")
+    for i, letter in ["X", "Y", "Z", "U", "V", "W"] {
+      form = form.typed("Move all {letter} by", "+{i + 1}")
+    }
+
+    _ = destination(send_approval(site.bo, destination(form.send())))
+    expect site.offsets_of("G55") == ["51", "53", "55", "57", "59", "61", "3"]
+    expect site.offsets_of("G56") == ["61", "63", "65", "67", "69", "71", "2"]
   })
 }
 
@@ -97,9 +107,51 @@ test "a value outside the limits is refused by name, however far out, and the fo
   })
 }
 
+test "a distance of 0 is blank, so it needs no value to move from, and allows a new one" {
+  with_three_frames(site => {
+    form = open_form(site.ann, site.mill, ["G55", "G56"])
+      .typed("Move all X by", "0")
+      .typed("Move all Z by", "0")
+    _ = destination(send_approval(site.bo, destination(form.typed("New X of G55", "21").send())))
+    expect site.csv_rows()[4..] == ["G55,2,X,20,21,1"]
+  })
+}
+
+test "a distance may take a frame to its limit, and no further" {
+  with_three_frames(site => {
+    form = open_form(site.ann, site.mill, ["G54", "G55"])
+    for distance in ["980", "-1010"] {
+      _ = destination(form.typed("Move all X by", distance).send())
+    }
+
+    (distance, problem): (Text, Text) = each(
+      ("981", "G55: X would be 1001,"),
+      ("-1011", "G54: X would be -1001,"),
+      ("9223372036854775807", "G54: X would be 9223372036854775817,"),
+    )
+
+    too_far = form.typed("Move all X by", distance)
+    refused = too_far.send()
+    expect refused.status() == 400 and alert(refused).starts_with(problem)
+    expect too_far.comes_back_in(refused)
+  })
+}
+
+test "a distance may cross the whole of the longest travel" {
+  with_shop(site => {
+    limits = "revision=0&x_min=-1000000000&x_max=1000000000"
+    _ = destination(site.boss.post("{site.mill}/limits", limits, :form))
+    site.change("x=1000000000")
+    form = open_form(site.ann, site.mill, ["G54"]).typed("Move all X by", "-2000000000")
+    _ = destination(send_approval(site.bo, destination(form.send())))
+    expect site.offsets() == ["-1000000000", "2"]
+  })
+}
+
 test "the form keeps a value for an axis that the machine has lost" {
   with_three_frames(site => {
-    form = open_form(site.ann, site.mill, ["G54", "G55"]).typed("New Y of G55", "7")
+    form = open_form(site.ann, site.mill, ["G54", "G55"])
+      .typed(each("New Y of G55", "Move all Y by"), "7")
     limits = "revision=0&x_min=0&x_max=99&z_min=-200&z_max=0"
     _ = destination(site.boss.post("{site.mill}/limits", limits, :form))
     refused = form.send()
@@ -131,7 +183,9 @@ test "the form names each chosen frame that has changed, even one that would be 
 
 test "a wrong, empty or missing password gets the form back, on the revisions that it had" {
   with_three_frames(site => {
-    form = open_form(site.ann, site.mill, ["G54", "G55"]).typed("New X of G55", "21")
+    form = open_form(site.ann, site.mill, ["G54", "G55"])
+      .typed("New X of G55", "21")
+      .typed("Move all Z by", "-1")
     site.change("y=1")
     refused = form.send_with(each("password=bo+password", "password=", ""))
     expect refused.status() == 403 and form.comes_back_in(refused)

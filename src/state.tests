@@ -330,7 +330,7 @@ fn kept_of(values: [(Text, Int)]) -> List<Text> {
     values,
     ((id, x)) => (id, drafts.Row { base_revision: 1, values: Map.of_pairs([(Axis.x, x)]) }),
   )
-  sample().frame_changes("mill", Draft { rows, reason: "Worn" }).keys()
+  sample().frame_changes("mill", Draft { rows, distances: Map(), reason: "Worn" }).keys()
 }
 
 test "a draft comes to the frames that it would change, in the table's order" {

@@ -20,6 +20,7 @@
   input[type=number] { width: 9rem; text-align: right; }
   .wide { overflow-x: auto; }
   .wide th { white-space: nowrap; }
+  .all th, .all td { border-bottom: 3px double #5c6773; background: #e6ebf0; }
   .choices { columns: 14rem; margin: .75rem 0; }
   .choices label { margin: 0; padding: .3rem 0; break-inside: avoid; }
   .choices input { display: inline; width: auto; margin-right: .6rem; }
