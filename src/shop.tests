@@ -72,6 +72,11 @@ pub fn inputs(form: Str, heading: Str) -> List<Text> {
   })
 }
 
+// One frame's part of a card or a review page.
+pub fn section(page: Str, frame_name: Str) -> Text {
+  between(page, "<h3>{frame_name},", "</section>")
+}
+
 // What a card or a review page gives above its first table, such as "-60 µm, on Z of G55".
 pub fn largest_move(page: Str) -> Text {
   top = page.cut_text("<table>").0

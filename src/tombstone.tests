@@ -1,0 +1,229 @@
+// The owner's cases for a proposal of several frames, in order.
+import tasks
+import server/scenarios { kill, start, wait }
+import ./shop {
+  Shop, add_frame, alert, all_between, between, cells, destination, hire, largest_move,
+  linked_proposals, open_form, send_approval, send_proposal, sign_in, with_server,
+}
+
+with scenarios
+
+// `frames` has each frame's path, by its name.
+data Tombstone { site: Shop, frames: Map<Text, Text> }
+
+fn Tombstone.new() -> Tombstone {
+  boss = sign_in("boss")
+  (ann, bo) = (hire(boss, "ann", :technician), hire(boss, "bo", :technician))
+  limits = "x_min=-762000&x_max=0&z_min=-508000&z_max=0"
+  mill = destination(boss.post("/machines", "name=VF-2&{limits}", :form))
+  names: List<Text> = ["G57", "G56", "G55", "G54"]
+  frames = Map.of_pairs(names.map(name => (name, add_frame(ann, mill, name))))
+  site = Shop { boss, ann, bo, olga: hire(boss, "olga", :operator), mill, frame: "" }
+  tombstone = Tombstone { site, frames }
+  tombstone.change("G54", "x=-381000&z=-312450")
+  tombstone.change("G55", "x=-200000&z=-312400")
+  tombstone.change("G56", "x=-20&z=-300000")
+  tombstone
+}
+
+fn Tombstone.path(self, name: Str) -> Text { @frames.get(name) else panic("VF-2 lacks {name}") }
+
+fn Tombstone.links(self, name: Str) -> List<Text> {
+  linked_proposals(@site.olga.get(@path(name)).body)
+}
+
+fn Tombstone.form(self, names: [Text]) -> shop.OpenForm { open_form(@site.ann, @site.mill, names) }
+
+// Bo proposes these values on the frame's own form, and Ann approves them.
+fn Tombstone.change(self, name: Str, values: Str) {
+  proposal = destination(send_proposal(@site.bo, @path(name), values))
+  _ = destination(send_approval(@site.ann, proposal))
+}
+
+// The frame's X, Z and revision.
+fn Tombstone.offsets(self, name: Str) -> Text { @site.offsets_of(name).join(" ") }
+
+// Returns the proposal's path.
+fn Tombstone.ann_moves_two_frames(self) -> Text {
+  form = @form(["G54", "G55"]).typed("Move all X by", "+35").typed("New Z of G55", "-312460")
+  proposal = destination(form.send())
+
+  review = @site.bo.get(proposal).body
+  expect cells(shop.section(review, "G54"), "X") == ["-381000", "-380965", "+35"]
+  expect cells(shop.section(review, "G54"), "Z") == ["-312450", "-312450", "unchanged"]
+  expect cells(shop.section(review, "G55"), "X") == ["-200000", "-199965", "+35"]
+  expect cells(shop.section(review, "G55"), "Z") == ["-312400", "-312460", "-60"]
+
+  list = @site.bo.get("/proposals").body
+  expect list.count("<article>") == 1 and list.contains("2 frames on VF-2")
+  for page in [review, list] { expect largest_move(page) == "-60 µm, on Z of G55" }
+  for name in ["G54", "G55"] { expect @links(name) == ["{proposal} by ann"] }
+  expect @links("G56").is_empty()
+  expect send_approval(@site.ann, proposal).status() == 403
+  proposal
+}
+
+fn Tombstone.bo_approves_it_once(self, proposal: Str) {
+  wait(1h)
+  expect send_approval(@site.bo, proposal).status() == 303
+  expect send_approval(@site.bo, proposal).status() == 409
+  @expect_both_moved(proposal)
+  kill()
+  start([])
+  @expect_both_moved(proposal)
+}
+
+fn Tombstone.expect_both_moved(self, proposal: Str) {
+  expect ["G54", "G55", "G56"].map(name => @offsets(name))
+    == ["-380965 -312450 2", "-199965 -312460 2", "-20 -300000 1"]
+
+  lines = all_between(@site.olga.get("{@site.mill}/history").body, "<th><a ", "</tr>")
+  expect lines.size == 5 and lines[..2].all(line => line.contains(proposal))
+  expect lines[..2].map(line => cells("{line}</tr>", "2027-03-01 10:00 UTC").join(";"))
+    == ["G54;2;X -380965;ann;bo", "G55;2;X -199965, Z -312460;ann;bo"]
+  expect @site.csv_rows()[6..]
+    == ["G54,2,X,-381000,-380965,35", "G55,2,X,-200000,-199965,35", "G55,2,Z,-312400,-312460,-60"]
+}
+
+fn Tombstone.four_forms_are_refused(self) {
+  for (form, problem) in [
+    (@form(["G54", "G56"]).typed("Move all X by", "35"), "G56: X would be 15,"),
+    (@form(["G54", "G57"]).typed("Move all X by", "35"), "G57: X has no value"),
+    (
+      @form(["G54", "G55"]).typed("Move all X by", "35").typed("New X of G55", "-1"),
+      "G55: X has both",
+    ),
+    (@form(["G54", "G55"]).typed("Move all X by", "0"), "Give a new value"),
+  ] {
+    refused = form.send()
+    expect refused.status() == 400 and alert(refused).starts_with(problem)
+    expect form.comes_back_in(refused) and @site.has_none_pending()
+  }
+}
+
+fn Tombstone.one_frame_goes_stale(self) {
+  proposal = destination(@form(["G54", "G55", "G56"]).typed("Move all Z by", "-10").send())
+  expect largest_move(@site.bo.get(proposal).body) == "-10 µm, on Z of G54"
+  expect @links("G54") == ["{proposal} by ann"]
+
+  @change("G56", "x=-25")
+  review = @site.bo.get(proposal).body
+  expect ["G54", "G55", "G56"].map(name => shop.section(review, name).contains("was edited"))
+    == [false, false, true]
+  expect review.contains("This proposal is stale") and @links("G54").is_empty()
+
+  refused = send_approval(@site.bo, proposal)
+  expect refused.status() == 409 and alert(refused).starts_with("G56: The frame has changed")
+  expect [@offsets("G54"), @offsets("G55")] == ["-380965 -312450 2", "-199965 -312460 2"]
+  _ = destination(@site.ann.post("{proposal}/reject", "", :form))
+  expect @site.bo.get(proposal).contains("Withdrawn by")
+}
+
+// Returns the proposal's path.
+fn Tombstone.a_frame_changes_as_ann_types(self) -> Text {
+  form = @form(["G54", "G55"]).typed("Move all Z by", "-10")
+  @change("G55", "z=-312500")
+
+  mistyped = form.send_with("password=a+wrong+one")
+  expect mistyped.status() == 403
+  outdated = form.after(mistyped).send()
+  expect outdated.status() == 409 and alert(outdated).starts_with("G55 changed while")
+  expect cells(outdated.body, "G55") == ["-199965", "-312500"]
+
+  proposal = destination(form.after(outdated).send())
+  review = @site.bo.get(proposal).body
+  expect ["G54", "G55"].map(name => cells(shop.section(review, name), "Z")[1])
+    == ["-312460", "-312510"]
+  proposal
+}
+
+fn Tombstone.boss_narrows_z_and_puts_it_back(self, proposal: Str) {
+  _ = destination(shop.open_limits(@site.boss, @site.mill).save("z_min", -312_505))
+  refused = send_approval(@site.bo, proposal)
+  expect refused.status() == 409
+    and alert(refused).starts_with("G55: The new value of Z is outside")
+  expect @offsets("G54") == "-380965 -312450 2"
+
+  _ = destination(shop.open_limits(@site.boss, @site.mill).save("z_min", -508_000))
+  expect send_approval(@site.bo, proposal).status() == 303
+  expect [@offsets("G54"), @offsets("G55")] == ["-380965 -312460 3", "-199965 -312510 4"]
+}
+
+fn Tombstone.each_approves_the_others_at_once(self) {
+  form = @form(["G54", "G56", "G57"])
+    .typed("New X of G54", "-380965")
+    .typed("New X of G56", "-30")
+    .typed("New X of G57", "-100000")
+  anns = destination(form.send())
+  review = @site.bo.get(anns).body
+  expect all_between(review, "<h3>", ",") == ["G56", "G57"]
+  expect largest_move(review) == "-5 µm, on X of G56"
+
+  bos = destination(
+    open_form(@site.bo, @site.mill, ["G55", "G56"]).typed("Move all Z by", "1").send()
+  )
+  statuses = simulate(
+    only: [],
+    () => tasks.all(
+      () => send_approval(@site.bo, anns).status(),
+      () => send_approval(@site.ann, bos).status(),
+    ),
+  )
+
+  offsets = ["G55", "G56", "G57"].map(name => @offsets(name))
+  if statuses == (303, 409) {
+    expect offsets == ["-199965 -312510 4", "-30 -300000 3", "-100000 not set 1"]
+  } else {
+    expect statuses == (409, 303)
+    expect offsets == ["-199965 -312509 5", "-25 -299999 3", "not set not set 0"]
+  }
+}
+
+test "a tombstone is re-seated" {
+  set_time_limit(5m)
+  with_server(() => {
+    tombstone = Tombstone()
+    tombstone.bo_approves_it_once(tombstone.ann_moves_two_frames())
+    tombstone.four_forms_are_refused()
+    tombstone.one_frame_goes_stale()
+    tombstone.boss_narrows_z_and_puts_it_back(tombstone.a_frame_changes_as_ann_types())
+    tombstone.each_approves_the_others_at_once()
+  })
+}
+
+test "a proposal may set every axis of 50 frames, all of one machine" {
+  set_time_limit(120s)
+  with_server(() => {
+    vf2 = Tombstone()
+    mill = destination(vf2.site.boss.post("/machines", "name=Big&{shop.six_axis_limits}", :form))
+    site = Shop { ..vf2.site, mill }
+    names = List.filled_by(51, i => "P{i.zero_pad(2)}")
+    ids = names.map(name => between("{add_frame(site.ann, mill, name)}/", "/frames/", "/"))
+
+    var form = open_form(site.ann, mill, names[..50]).typed("reason", "🔧".repeat(500))
+    var expected = List<Text>()
+    for i, name in names[..50] {
+      for j, letter in ["X", "Y", "Z", "U", "V", "W"] {
+        form = form.typed("New {letter} of {name}", "{(i + j) % 11}")
+        expected.push("{name},1,{letter},,{(i + j) % 11},")
+      }
+    }
+
+    expect form.typed("frame", between("{vf2.path("G54")}/", "/frames/", "/")).send().status()
+      == 404
+    _ = destination(send_approval(site.bo, destination(form.send())))
+    expect site.csv_rows() == expected
+
+    too_many = shop.choose(site.ann, mill, names)
+    expect too_many.status() == 400 and too_many.body.count(" checked") == 51
+    expect shop.choose(site.ann, mill, []).status() == 400
+    for count in [0, 51] {
+      rows = ids[..count].map(id => "frame={id}&revision=1&x=11&").join("")
+      reply = site.ann.post("{mill}/proposals", "{rows}reason=Worn&password=ann+password", :form)
+      expect reply.status() == 400 and alert(reply) == "Choose 1 to 50 frames."
+    }
+
+    expect site.olga.get("{mill}/propose").status() == 403
+    expect shop.OpenForm { ..form, technician: site.olga }.send().status() == 403
+  })
+}
