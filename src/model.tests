@@ -8,7 +8,7 @@ import ./shop { between, cells, destination, hire, role_path, send_approval, sig
 
 type Person = ann | bo | cy
 type MachineName = mill | router
-type FrameName = g54 | g55
+type FrameName = g54 | g55 | g56
 type Letter = x | y | z | u | v | w
 type Value = Int where -3 <= it <= 3
 type Values = List<(Letter, Value)> where it.size <= 3
@@ -16,11 +16,17 @@ type Age = Int where 0 <= it <= 3  // 0 is the newest proposal.
 
 data Place { machine: MachineName, frame: FrameName }
 
+// What's typed into the form for several frames.
+type Rows = List<(FrameName, Values)> where it.size <= 3
+data Several { machine: MachineName, rows: Rows, distances: Values = [] }
+
 // Where a person is optional, none is the boss, who is always an admin.
 type Action =
   | propose(Person, Place, Values)
   | propose_from_old_form(Person, Place, Values)
   | propose_and_approve(Person, Place, Values)
+  | propose_several(Person, Several)
+  | propose_several_from_old_form(Person, Several, outdated: FrameName)
   | approve(Person?, Age)
   | reject(Person, Age)
   | set_travel(Person?, MachineName, Letter, (Value, Value)?)
@@ -37,21 +43,22 @@ data Machine {
   path: Text,
   travel: Map<Letter, (Int, Int)>,
   revision: Int = 0,
-  page_rows: List<Text> = [],
+  page_rows: List<List<Text>> = [],  // for each proposal
   csv_rows: List<Text> = [],
   entries: List<Text>,
 }
 
 data Frame { path: Text, values: Map<Letter, Int> = Map(), revision: Int = 0 }
 
+data Change { place: Place, base: Frame, values: Map<Letter, Int> }
+
 data Proposal {
   path: Text,
-  place: Place,
+  machine: MachineName,
+  changes: List<Change>,
   by: Person,
   hour: Text,
   reason: Text,
-  base: Frame,
-  values: Map<Letter, Int>,
   is_pending: Bool = true,
 }
 
@@ -128,8 +135,24 @@ fn are_within(values: Map<Letter, Int>, travel: Map<Letter, (Int, Int)>) -> Bool
 fn Model.frame(self, place: Place) -> Frame { @frames.get(place) else panic("every place has one") }
 fn Model.machine(self, place: Place) -> Machine { @machines[Int(place.machine)] }
 
+fn Model.is_edited(self, change: Change) -> Bool {
+  @frame(change.place).revision != change.base.revision
+}
+
 fn Model.is_stale(self, proposal: Proposal) -> Bool {
-  @frame(proposal.place).revision != proposal.base.revision
+  proposal.changes.any(change => @is_edited(change))
+}
+
+fn Model.is_within_travel(self, change: Change) -> Bool {
+  are_within(change.values, @machine(change.place).travel)
+}
+
+fn Change.alters(self) -> Bool {
+  @values.any((letter, value) => @base.values.get(letter) != value)
+}
+
+fn by_letter(typed: Values) -> Map<Letter, Int> {
+  Map.of(typed, ((letter, value)) => (letter, Int(value)))
 }
 
 // Someone else's password. It's tried before each proposal and approval, and has to change nothing.
@@ -139,30 +162,86 @@ fn Model.wrong_password(self, by: Person?) -> Text {
 
 // `lag` is how many revisions ago the form was opened.
 fn Model.propose(edit self, by: Person, place: Place, typed: Values, lag: Int = 0) {
-  (user, base, reason) = (@user(by), @frame(place), "Reason {@proposals.size}")
-  values = Map.of(typed, ((letter, value)) => (letter, Int(value)))
-  fields = values.map((letter, value) => "&{letter}={value}").join("")
-  form = "revision={base.revision - lag}&reason={reason.percent_encode()}{fields}"
-  path = "{base.path}/proposals"
+  change = Change { place, base: @frame(place), values: by_letter(typed) }
+  fields = change.values.map((letter, value) => "&{letter}={value}").join("")
+  refusal = if lag > 0 {
+    some(409)
+  } else if not change.alters() or not @is_within_travel(change) {
+    some(400)
+  } else {
+    none
+  }
+
+  form = "revision={change.base.revision - lag}{fields}"
+  @send(by, "{change.base.path}/proposals", form, refusal, [change])
+}
+
+// The `outdated` frame's row is from a revision ago.
+fn Model.propose_several(edit self, by: Person, several: Several, outdated: FrameName? = none) {
+  rows = Map.of(several.rows, ((name, typed)) => (name, by_letter(typed)))
+  distances = by_letter(several.distances)
+  var fields = distances.map((letter, distance) => "move_{letter}={distance}")
+  for name, typed in rows {
+    frame = @frame(Place { machine: several.machine, frame: name })
+    fields.push("frame={frame.path.last_bytes(32)}")
+    fields.push("revision={frame.revision - if name == outdated { 1 } else { 0 }}")
+    for letter in Letter.all { fields.push("{letter}={shown(typed.get(letter), "")}") }
+  }
+
+  var changes = List<Change>(), is_faulty = false
+  for name in FrameName.all {
+    place = Place { machine: several.machine, frame: name }
+    var change = Change { place, base: @frame(place), values: rows.get(name) else continue }
+    for letter, distance in distances {
+      if distance == 0 { continue }
+      if change.base.values.get(letter) is some(was) and not change.values.has(letter) {
+        change.values[letter] = was + distance
+      } else {
+        is_faulty = true
+      }
+    }
+
+    if not @is_within_travel(change) { is_faulty = true }
+    if change.alters() { changes.push(change) }
+  }
+
+  refusal = if outdated is some(name) and rows.has(name) {
+    some(409)
+  } else if is_faulty or changes.is_empty() {
+    some(400)
+  } else {
+    none
+  }
+
+  path = "{@machines[Int(several.machine)].path}/proposals"
+  if rows.is_empty() {
+    status = @user(by).client.post(path, "reason=None", :form).status()
+    expect status == if @user(by).is_technician() { 400 } else { 403 }
+  } else {
+    @send(by, path, fields.join("&"), refusal, changes)
+  }
+}
+
+// Sends either form. `refusal` is the status that a technician should get, unless it's accepted.
+fn Model.send(edit self, by: Person, path: Str, fields: Str, refusal: Int?, changes: List<Change>) {
+  (user, reason) = (@user(by), "Reason {@proposals.size}")
+  form = "{fields}&reason={reason.percent_encode()}"
   expect user.client.post(path, "{form}&{@wrong_password(by)}", :form).status() == 403
   reply = user.client.post(path, "{form}&{shop.password(user.client)}", :form)
 
-  moves = values.any((letter, value) => base.values.get(letter) != value)
   if not user.is_technician() {
     expect reply.status() == 403
-  } else if lag > 0 {
-    expect reply.status() == 409
-  } else if not moves or not are_within(values, @machine(place).travel) {
-    expect reply.status() == 400
+  } else if refusal is some(status) {
+    expect reply.status() == status
   } else {
+    machine = changes[0].place.machine
     @proposals.push(Proposal {
       path: destination(reply),
-      place,
+      machine,
+      changes,
       by,
       hour: this_hour(),
       reason,
-      base,
-      values,
     })
   }
 }
@@ -174,7 +253,7 @@ fn Model.approval_status(self, by: Person?, proposal: Proposal) -> Int {
 
   is_proper = @user(proposal.by).is_technician()
     and not @is_stale(proposal)
-    and are_within(proposal.values, @machine(proposal.place).travel)
+    and proposal.changes.all(change => @is_within_travel(change))
   if is_proper { 303 } else { 409 }
 }
 
@@ -188,26 +267,30 @@ fn Model.approve(edit self, by: Person?, age: Age) {
   if expected != 303 { return }
 
   @proposals[at].is_pending = false
-  edit frame = @frames.get(proposal.place) else panic("every place has one")
-  edit machine = @machines[Int(proposal.place.machine)]
+  lines = proposal.changes.map(change => @apply(proposal, change, user.name))
+  @machines[Int(proposal.machine)].page_rows.push(lines)
+}
+
+// Returns the frame's line in the history.
+fn Model.apply(edit self, proposal: Proposal, change: Change, approver: Str) -> Text {
+  place = change.place
+  edit frame = @frames.get(place) else panic("every place has one")
+  edit machine = @machines[Int(place.machine)]
   frame.revision += 1
 
-  (place, people) = (proposal.place, "{proposal.by},{user.name}")
   var new_values = List<Text>()
   for letter in Letter.all {
-    value = proposal.values.get(letter) else continue
+    value = change.values.get(letter) else continue
     was = frame.values.get(letter)
     numbers = "{shown(was, "")},{value},{shown(was.map(from => value - from), "")}"
     machine.csv_rows.push(
-      "{this_hour()},{place.machine},{place.frame},{frame.revision},{letter.shown()},{numbers},{proposal.by},{proposal.hour},{user.name},{proposal.reason}"
+      "{this_hour()},{place.machine},{place.frame},{frame.revision},{letter.shown()},{numbers},{proposal.by},{proposal.hour},{approver},{proposal.reason}"
     )
     new_values.push("{letter.shown()} {value}")
     frame.values[letter] = value
   }
 
-  machine.page_rows.push(
-    "{proposal.path},{this_hour()},{place.frame},{frame.revision},{new_values.join(", ")},{people}"
-  )
+  "{proposal.path},{this_hour()},{place.frame},{frame.revision},{new_values.join(", ")},{proposal.by},{approver}"
 }
 
 fn Model.reject(edit self, by: Person, age: Age) {
@@ -275,6 +358,8 @@ fn Model.act(edit self, action: Action) {
       @propose(by, place, values)
       @approve(none, 0)
     }
+    :propose_several(by, several) => @propose_several(by, several)
+    :propose_several_from_old_form(by, several, outdated) => @propose_several(by, several, outdated)
     :approve(by, age) => @approve(by, age)
     :reject(by, age) => @reject(by, age)
     :set_travel(by, machine, letter, ends) => @set_travel(by, machine, letter, ends)
@@ -301,7 +386,8 @@ fn Model.compare_machine(self, name: MachineName) {
   }
 
   expect csv_rows(@watcher.get("{machine.path}/history.csv")) == machine.csv_rows
-  expect page_rows(@watcher.get("{machine.path}/history")) == machine.page_rows.reversed()
+  expect page_rows(@watcher.get("{machine.path}/history"))
+    == machine.page_rows.reversed().flat_map(lines => lines)
 
   entries = shop.limits_entries(@watcher.get("{machine.path}/limits"))
   expect entries.map(line => without_minutes(line)) == machine.entries.reversed()
@@ -324,20 +410,49 @@ fn page_rows(page: Reply) -> List<Text> {
 // What a reviewer is shown of a pending proposal.
 fn Model.compare_card(self, proposal: Proposal, card: Str) {
   expect card.contains(proposal.path)
-  expect card.contains(">{proposal.place.frame} on {proposal.place.machine}<")
+  names = proposal.changes.map(change => Text(change.place.frame.name))
+  subject = if names.size == 1 { names[0] } else { "{names.size} frames" }
+  expect card.contains(">{subject} on {proposal.machine}<")
   expect card.contains("<strong>{proposal.by}</strong> at {proposal.hour}")
   expect card.contains(">{proposal.reason}<")
-  expect card.contains("The frame was edited after") == @is_stale(proposal)
+  expect card.contains("This proposal is stale") == @is_stale(proposal)
+  expect shop.largest_move(card) == largest_move(proposal)
+  expect shop.all_between(card, "<h3>", ",") == names
+  for change in proposal.changes {
+    @compare_section(change, shop.section(card, change.place.frame.name))
+  }
+}
 
+fn Model.compare_section(self, change: Change, section: Str) {
+  expect section.contains("The frame was edited after") == @is_edited(change)
   for letter in Letter.all {
-    was = proposal.base.values.get(letter)
-    if proposal.values.get(letter) is some(value) {
-      moves = was.map(from => "{if value > from { "+" } else { "" }}{value - from}")
-      expect cells(card, letter.shown()) == [shown(was), "{value}", moves else "first value"]
-    } else if @machine(proposal.place).travel.has(letter) {
-      expect cells(card, letter.shown()) == [shown(was), shown(was), "unchanged"]
+    was = change.base.values.get(letter)
+    if change.values.get(letter) is some(value) {
+      moves = was.map(from => signed(value - from))
+      expect cells(section, letter.shown()) == [shown(was), "{value}", moves else "first value"]
+    } else if @machine(change.place).travel.has(letter) {
+      expect cells(section, letter.shown()) == [shown(was), shown(was), "unchanged"]
     }
   }
+}
+
+fn signed(distance: Int) -> Text { "{if distance > 0 { "+" } else { "" }}{distance}" }
+
+// Tries each size that a move can have, from the largest down.
+fn largest_move(proposal: Proposal) -> Text {
+  for size in reverse 1..=6 {
+    for change in proposal.changes {
+      for letter in Letter.all {
+        distance =
+          (change.values.get(letter) else continue) - (change.base.values.get(letter) else continue)
+        if distance.abs() == size {
+          return "{signed(distance)} µm, on {letter.shown()} of {change.place.frame}"
+        }
+      }
+    }
+  }
+
+  "none"
 }
 
 fn Model.compare(self) {
@@ -349,6 +464,14 @@ fn Model.compare(self) {
   expect cards.size == pending.size
   for i, proposal in pending { @compare_card(proposal, cards[i]) }
 
+  for place, frame in @frames {
+    linked = pending.filter(
+      proposal => not @is_stale(proposal) and proposal.changes.any(change => change.place == place)
+    )
+    expect shop.linked_proposals(@watcher.get(frame.path).body)
+      == linked.first_items(20).map(proposal => "{proposal.path} by {proposal.by}")
+  }
+
   for user in @users {
     expect user.client.get("/").status() == if user.role == :no_access { 403 } else { 200 }
   }
@@ -356,12 +479,23 @@ fn Model.compare(self) {
 
 const mill_g54 = Place { machine: :mill, frame: :g54 }
 const mill_g55 = Place { machine: :mill, frame: :g55 }
+const mill_g56 = Place { machine: :mill, frame: :g56 }
 const router_g54 = Place { machine: :router, frame: :g54 }
 
-// A few random actions seldom get this far from an empty shop. It leaves three proposals pending,
-// and the newest two are for one frame.
+// A few random actions seldom get this far from an empty shop. It leaves four proposals pending.
+// The oldest is for two frames, and the newest two are for one of those.
 const opening: List<Action> = [
   :propose_and_approve(:ann, mill_g54, [(:x, 1), (:v, -1)]),
+  :propose_several(:bo, Several {
+    machine: :mill,
+    rows: [(:g56, [(:x, 0), (:v, 1)]), (:g55, [(:x, -1), (:v, 0)])],
+  }),
+  :approve(none, 0),
+  :propose_several(:cy, Several {
+    machine: :mill,
+    rows: [(:g55, []), (:g54, [(:y, 1)])],
+    distances: [(:x, 1)],
+  }),
   :propose(:cy, router_g54, [(:z, 3), (:u, -2), (:w, 1)]),
   :propose(:bo, mill_g54, [(:z, -3), (:u, 2), (:w, -2)]),
   :propose(:ann, mill_g54, [(:x, -2), (:y, 2)]),
@@ -404,4 +538,29 @@ test "the server agrees about an approval, whatever came between it and its prop
   )
 
   run(meanwhile + [:approve(:ann, age), :approve(:bo, age), :approve(:cy, age)])
+}
+
+test "the server agrees about a proposal of several frames, whatever came before its approval"
+    with scenarios {
+  set_time_limit(5m)
+
+  // Each of these ends with the age that Ann's proposal has by then.
+  (meanwhile, age): (List<Action>, Age) = each(
+    ([], 0),
+    ([:propose_and_approve(:bo, mill_g54, [(:y, 2)])], 1),
+    ([:propose_and_approve(:bo, mill_g55, [(:y, 2)])], 1),
+    ([:propose_and_approve(:bo, mill_g56, [(:y, 2)])], 1),
+    ([:set_travel(none, :mill, :v, (-1, 1))], 0),
+    ([:reject(:bo, 0)], 0),
+    ([:set_role(:cy, :ann, :operator), :lose_power], 0),
+  )
+
+  several = Several {
+    machine: :mill,
+    rows: [(:g56, []), (:g55, [])],
+    distances: [(:x, -1), (:v, 1)],
+  }
+
+  proposing: List<Action> = [:propose_several(:ann, several)]
+  run(proposing + meanwhile + [:approve(:ann, age), :approve(:bo, age), :approve(:cy, age)])
 }
