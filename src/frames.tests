@@ -96,13 +96,22 @@ test "a proposal has to move something" {
   })
 }
 
-test "a technician may have 1,000 proposals pending, and no more" {
+test "a technician may have 1,000 proposals pending, of however many frames, and no more" {
   set_time_limit(120s)
   with_shop(site => {
     (path, form) = ("{site.frame}/proposals", "revision=0&reason=Worn&x=1&password=ann+password")
-    for _ in 0..1_000 { expect site.ann.post(path, form, :form).status() == 303 }
+    _ = add_frame(site.ann, site.mill, "G55")
+    pair = shop.open_form(site.ann, site.mill, ["G54", "G55"])
+      .typed("New X of G54", "1")
+      .typed("New X of G55", "1")
+    expect pair.send().status() == 303
+    for _ in 1..1_000 { expect site.ann.post(path, form, :form).status() == 303 }
     refused = site.ann.post(path, form, :form)
     expect refused.status() == 409 and refused.contains("Withdraw one first.")
+
+    pair_refused = pair.send()
+    expect pair_refused.status() == 409 and pair_refused.contains("Withdraw one first.")
+    expect pair.comes_back_in(pair_refused)
   })
 }
 

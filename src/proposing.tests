@@ -1,3 +1,4 @@
+import tasks
 import server/scenarios
 import ./shop { Shop, add_frame, alert, between, destination, open_form, send_approval, with_shop }
 
@@ -215,5 +216,65 @@ test "a form whose rows don't line up is refused, so no value goes to the wrong 
     reply =
       site.ann.post("{site.mill}/proposals", "{rows}&reason=Worn&password=ann+password", :form)
     expect reply.status() == 400 and site.has_none_pending()
+  })
+}
+
+// Returns the path of Ann's proposal to set X of all three frames.
+fn set_every_x(site: Shop) -> Text {
+  var form = open_form(site.ann, site.mill, ["G54", "G55", "G56"])
+  for name in ["G54", "G55", "G56"] { form = form.typed("New X of {name}", "777") }
+  destination(form.send())
+}
+
+// This runs many times, with a crash, a power loss, a full disk or a failed sync at each write.
+test "whatever fails, a proposal is applied to all of its frames or to none" {
+  set_time_limit(5m)
+  with_three_frames(site => {
+    proposal = set_every_x(site)
+    reply = simulate(() => send_approval(site.bo, proposal))
+
+    is_saved = site.olga.get(proposal).contains("Approved by")
+    if reply.end is :status(303) { expect is_saved }
+    expect ["G54", "G55", "G56"].map(name => site.offsets_of(name)[0])
+      == if is_saved { ["777", "777", "777"] } else { ["10", "20", "not set"] }
+    expect site.csv_rows().size == if is_saved { 7 } else { 4 }
+
+    expect send_approval(site.bo, proposal).status() == if is_saved { 409 } else { 303 }
+    expect site.csv_rows()[4..] == ["G54,2,X,10,777,767", "G55,2,X,20,777,757", "G56,1,X,,777,"]
+  })
+}
+
+test "no page or download that's read during an approval shows it partly applied" {
+  set_time_limit(5m)
+  with_three_frames(site => {
+    proposal = set_every_x(site)
+    (path, new_value): (Text, Text) = each(
+      (site.mill, ">777<"),
+      ("{site.mill}/history", "X 777"),
+      ("{site.mill}/history.csv", ",777,"),
+    )
+
+    (_, counts) = simulate(
+      only: [],
+      () => tasks.all(
+        () => destination(send_approval(site.bo, proposal)),
+        () => List.filled_by(3, _ => site.olga.get(path).body.count(new_value)),
+      ),
+    )
+
+    expect counts.all(count => count is 0 | 3)
+    expect site.olga.get(path).body.count(new_value) == 3
+  })
+}
+
+test "a page of the history has all of a proposal's lines, or none" {
+  with_three_frames(site => {
+    _ = destination(send_approval(site.bo, set_every_x(site)))
+    for i in 1..layout.page_size { site.change("y={i}") }
+
+    first = site.olga.get("{site.mill}/history").body
+    second = site.olga.get("{site.mill}/history?from={between(first, "href='?from=", "'")}").body
+    expect (first.count("X 777"), second.count("X 777")) == (3, 0)
+    expect second.contains("X 10, Z -100") and second.contains("X 20, Z -200")
   })
 }

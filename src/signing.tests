@@ -201,6 +201,18 @@ test "a proposal shares the count of wrong guesses, and is judged when it's save
   })
 }
 
+test "the form for several frames shares the count too, and comes back from a try that's too soon" {
+  with_shop(site => {
+    proposal = site.propose(site.ann, "x=100")
+    form = shop.open_form(site.bo, site.mill, ["G54"]).typed("New Y of G54", "1")
+    guess_at_bo(site, proposal)
+    for _ in 0..5 { expect form.send_with("password=a+guess").status() == 403 }
+
+    refused = form.send()
+    expect refused.status() == 429 and form.comes_back_in(refused)
+  })
+}
+
 test "no page, log or file holds a password, whether it's right or wrong" {
   with_shop(site => {
     secret = "Qx7-secret-of-bo"
@@ -208,12 +220,17 @@ test "no page, log or file holds a password, whether it's right or wrong" {
     bo = scenarios.as_user("bo").with_login(changed)
     proposal = site.propose(site.ann, "x=100")
     since = checkpoint()
+    row = "frame={site.frame.last_bytes(32)}&revision=0&reason=Worn"
 
     for (path, form, status) in [
       ("{site.frame}/proposals", "revision=0&reason=Worn&x=1&password={secret}x", 403),
       ("{site.frame}/proposals", "revision=0&reason=Worn&x=9999&password={secret}", 400),
       ("{site.frame}/proposals", "revision=0&reason=Worn&x=1.5&password={secret}", 400),
       ("{site.frame}/proposals", "revision=0&reason=Worn&x=1&password={secret}", 303),
+      ("{site.mill}/proposals", "{row}&x=1&password={secret}x", 403),
+      ("{site.mill}/proposals", "{row}&x=9999&password={secret}", 400),
+      ("{site.mill}/proposals", "{row}&x=1.5&password={secret}", 400),
+      ("{site.mill}/proposals", "{row}&x=1&password={secret}", 303),
       ("{proposal}/approve", "password={secret}x", 403),
       ("{proposal}/approve", "password={secret}&password={secret}", 400),
       ("{proposal}/approve", "password={secret}", 303),

@@ -31,7 +31,7 @@ class Person:
         headers = {"content-type": "application/x-www-form-urlencoded"}
         if self.cookie:
             headers["cookie"] = self.cookie
-        connection.request(method, path, urlencode(form or {}), headers)
+        connection.request(method, path, urlencode(form or {}, doseq=True), headers)
         return connection.getresponse()
 
     def get(self, path):

@@ -1,0 +1,89 @@
+#!/usr/bin/env python3
+"""Takes the built server through proposals of 50 frames, with the longest names, values and reasons.
+
+Each proposal and approval hashes a password, so slow/long_history.sh runs the largest counts of those.
+"""
+import csv
+import io
+import os
+import re
+
+from support.server import Person, start
+
+CHANGES = int(os.environ.get("WIDE_CHANGES", 11))  # in the history, which has no limit
+PENDING = int(os.environ.get("PENDING", 51))  # proposals, up to 1,000
+FRAMES = 50
+MOST = 1_000_000_000
+AXES = "xyzuvw"
+LONGEST_REASON = "🔧" * 500
+
+
+def swing(revision):
+    """Ann's proposal that takes every axis of every frame from one end of its travel to the other."""
+    form = {"frame": ids[:FRAMES], "revision": [revision] * FRAMES, "reason": LONGEST_REASON}
+    if revision % 2 == 0:
+        return form | {axis: [MOST] * FRAMES for axis in AXES} | ann.password
+    return form | {f"move_{axis}": -2 * MOST for axis in AXES} | ann.password
+
+
+def count_on_all_pages(path, text):
+    count, query = 0, "?from="
+    while query:
+        page = ann.get(path + query)
+        count += page.count(text)
+        query = "".join(re.findall(r"href='(\?from=[^']+)'", page))
+    return count
+
+
+server = start()
+try:
+    boss, ann = Person("/login", "boss"), Person("/join", "ann")
+    boss.post(re.search(r"/people/\w+/role", boss.get("/people"))[0], {"role": "technician"})
+
+    limits = {f"{axis}_min": -MOST for axis in AXES} | {f"{axis}_max": MOST for axis in AXES}
+    mill = boss.post("/machines", {"name": "🏭" * 60, **limits})
+    names = [f"{i:03}".rjust(60, "🗜") for i in range(1_000)]
+    frames = [ann.post(f"{mill}/frames", {"name": name}) for name in names]
+    ids = [frame.rsplit("/", 1)[1] for frame in frames]
+
+    assert ann.get(f"{mill}/propose").count("type='checkbox'") == len(frames)
+    chosen = "&".join(f"frame={id}" for id in ids[:FRAMES])
+    assert ann.get(f"{mill}/propose?{chosen}").count("type='number'") == (FRAMES + 1) * len(AXES)
+
+    for revision in range(CHANGES):
+        boss.post(ann.post(f"{mill}/proposals", swing(revision)) + "/approve", boss.password)
+
+    ann.post(f"{mill}/proposals", swing(0), status=409)
+    pending = [ann.post(f"{mill}/proposals", swing(CHANGES)) for _ in range(PENDING)]
+    assert count_on_all_pages("/proposals", "<section>") == PENDING * FRAMES
+    assert ann.get(frames[0]).count("A change to 50 frames") == 20
+
+    # The last frame spoils them all, so the first one's page has to look through every one.
+    last = FRAMES - 1
+    own_form = {"revision": CHANGES, "reason": "Worn", "x": 0, **ann.password}
+    boss.post(ann.post(f"{frames[last]}/proposals", own_form) + "/approve", boss.password)
+
+    server.kill()
+    server.wait()
+    server = start()
+
+    assert "A change to" not in ann.get(frames[0])
+    refused = boss.send("POST", f"{pending[0]}/approve", boss.password)
+    assert refused.status == 409 and f"{names[last]}: The frame has" in refused.read().decode()
+    assert ann.get(pending[0]).count("The frame was edited after") == 1
+    assert count_on_all_pages(f"{mill}/history", "<th><a ") == CHANGES * FRAMES + 1
+
+    file = io.TextIOWrapper(ann.send("GET", f"{mill}/history.csv"), "utf-8-sig", newline="")
+    rows = csv.DictReader(file)
+    for revision in range(1, CHANGES + 1):
+        for name in names[:FRAMES]:
+            for axis in AXES.upper():
+                row = next(rows)
+                assert (row["frame"], row["revision"], row["axis"]) == (name, str(revision), axis)
+                assert row["new_microns"] == str(MOST if revision % 2 else -MOST)
+    assert [row["reason"] for row in rows] == ["Worn"]
+
+    server.terminate()
+    assert server.wait(timeout=15) == 0
+finally:
+    server.kill()
