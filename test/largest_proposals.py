@@ -60,8 +60,8 @@ try:
 
     # The last frame spoils them all, so the first one's page has to look through every one.
     last = FRAMES - 1
-    own_form = {"revision": CHANGES, "reason": "Worn", "x": 0, **ann.password}
-    boss.post(ann.post(f"{frames[last]}/proposals", own_form) + "/approve", boss.password)
+    own_form = {"revision": CHANGES, "reason": "Worn", "x": 0, **boss.password}
+    ann.post(boss.post(f"{frames[last]}/proposals", own_form) + "/approve", ann.password)
 
     server.kill()
     server.wait()
