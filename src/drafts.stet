@@ -2,7 +2,7 @@
 import error
 import ./approval
 import ./axes { Axis, Limits, Microns, Offsets }
-import ./state { Frame, max_frames_per_proposal, Reason }
+import ./state { Frame, FrameChange, max_frames_per_proposal, Reason }
 
 // The numbers that were typed, which may be far outside any limits. A blank axis is left out.
 pub type Typed = Map<Axis, Int>
@@ -16,8 +16,20 @@ pub type Rows = Map<Text, Row> where 1 <= it.size <= max_frames_per_proposal
 // `distances` are added to every chosen frame's values, and 0 counts as blank.
 pub data Draft { rows: Rows, distances: Typed, reason: Reason }
 
-// The values that this draft gives one of its frames.
-pub fn Draft.changes(self, row: Row, frame: Frame, limits: Limits) -> Offsets {
+// What this draft would do to one of its frames, or none if that wouldn't change.
+pub fn Draft.change(self, row: Row, frame: Frame, limits: Limits) -> FrameChange? {
+  claim succeeds == @fits(row, frame, limits)
+  claim if succeeds { @comes_to(row, frame, result) }
+
+  changes = @new_values(row, frame, limits)
+  if Axis.all.all(axis => not changes.has(axis) or changes.get(axis) == frame.offsets.get(axis)) {
+    return none
+  }
+
+  FrameChange { base_revision: row.base_revision, old_offsets: frame.offsets, changes }
+}
+
+fn Draft.new_values(self, row: Row, frame: Frame, limits: Limits) -> Offsets {
   claim succeeds == @fits(row, frame, limits)
   claim if succeeds {
     every axis: Axis { result.get(axis) == @asks_for(row, frame, axis) }
@@ -92,4 +104,14 @@ pub spec fn Draft.alters(self, row: Row, frame: Frame) -> Bool {
   any axis: Axis {
     @asks_for(row, frame, axis) is some(value) and frame.offsets.get(axis) != value
   }
+}
+
+// A frame is kept only if it would change, and then has just the values that were asked for.
+pub spec fn Draft.comes_to(self, row: Row, frame: Frame, kept: FrameChange?) -> Bool {
+  (kept is not none) == @alters(row, frame)
+    and if kept is some(change) {
+      change.base_revision == row.base_revision
+        and change.old_offsets == frame.offsets
+        and every axis: Axis { change.changes.get(axis) == @asks_for(row, frame, axis) }
+    }
 }

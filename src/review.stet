@@ -159,12 +159,22 @@ fn largest_move(proposal: Proposal) -> Move? {
   }
 
   claim every _, change in proposal.frames {
-    every axis: Axis { moved(change, axis).abs() <= (result?.microns else 0).abs() }
+    every axis: Axis { moved(change, axis).abs() <= size_of(result) }
   }
 
   var largest: Move? = none
   for frame_id, change in proposal.frames {
-    for axis in Axis.all {
+    invariant every id, done in proposal.frames {
+      _rest.has(id) or every axis: Axis { moved(done, axis).abs() <= size_of(largest) }
+    }
+
+    spec so_far = size_of(largest)
+    for i, axis in Axis.all {
+      invariant size_of(largest) >= so_far
+      invariant every done: Axis {
+        if Int(done) < i { moved(change, done).abs() <= size_of(largest) }
+      }
+
       to = change.changes.get(axis) else continue
       microns = axes.distance(change.old_offsets.get(axis), to) else continue
       if microns.abs() > (largest?.microns else 0).abs() {
@@ -175,6 +185,8 @@ fn largest_move(proposal: Proposal) -> Move? {
 
   largest
 }
+
+spec fn size_of(move: Move?) -> Int { (move?.microns else 0).abs() }
 
 // A first value doesn't count as a move.
 spec fn moved(change: FrameChange, axis: Axis) -> Int {

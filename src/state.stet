@@ -196,6 +196,11 @@ pub fn State.frame_of(self, proposal: Proposal, frame_id: Str) -> Frame {
 
 // These frames of the machine, in the order of its table. Fails with 404 if it lacks any of them.
 pub fn State.in_table_order(self, machine_id: Str, frame_ids: [Text]) -> List<Text> {
+  claim succeeds == every id in frame_ids { @frames.row((machine_id, id)) is not none }
+  claim if succeeds {
+    every id: Text { result.has(id) == frame_ids.has(id) }
+  }
+
   var keyed = List<(Text, Text)>()
   for id in frame_ids {
     keyed.push((unicode.name_key(@frame((machine_id, id)).name), id))
@@ -359,24 +364,26 @@ fn State.frame_changes(self, machine_id: Str, draft: Draft) -> FrameChanges {
   frame_ids = @in_table_order(machine_id, draft.rows.keys())
 
   // The values were chosen from what the form showed, so that's the revision that they're based on.
-  if draft.rows.any((id, row) => @is_outdated((machine_id, id), row)) {
-    fail error.conflict(
-      "The frame changed while you were writing. Check its new values, and send this again."
-    )
+  for id, row in draft.rows {
+    if @is_outdated((machine_id, id), row) {
+      fail error.conflict(
+        "The frame changed while you were writing. Check its new values, and send this again."
+      )
+    }
   }
 
   var frames = Map<Text, FrameChange>()
-  for id in frame_ids {
-    row = draft.rows.get(id) else panic("these are the draft's own ids")
-    frame = @frame((machine_id, id))
-    changes = draft.changes(row, frame, limits)
-    if changes.all((axis, value) => frame.offsets.get(axis) == value) { continue }
-
-    frames[id] = FrameChange {
-      base_revision: row.base_revision,
-      old_offsets: frame.offsets,
-      changes,
+  for at, id in frame_ids {
+    invariant every i in 0..at { @has_outcome(machine_id, draft, frames, frame_ids[i]) }
+    invariant every kept, _ in frames { @has_outcome(machine_id, draft, frames, kept) }
+    invariant every i in 0..at {
+      draft.rows.get(frame_ids[i]) is some(row)
+        and @frames.row((machine_id, frame_ids[i])) is some(frame)
+        and draft.fits(row, frame, limits)
     }
+
+    row = draft.rows.get(id) else panic("these are the draft's own ids")
+    if draft.change(row, @frame((machine_id, id)), limits) is some(change) { frames[id] = change }
   }
 
   error.check(not frames.is_empty(), "Give a new value for at least one axis.")
@@ -416,19 +423,21 @@ spec fn State.comes_to(
   draft: Draft,
   frames: Map<Text, FrameChange>,
 ) -> Bool {
-  every id: Text {
-    if draft.rows.get(id) is some(row)
-        and @frames.row((machine_id, id)) is some(frame)
-        and draft.alters(row, frame) {
-      frames.get(id) is some(change)
-        and change.base_revision == row.base_revision
-        and change.base_revision == frame.revision
-        and identical(change.old_offsets, frame.offsets)
-        and every axis: Axis { change.changes.get(axis) == draft.asks_for(row, frame, axis) }
-    } else {
-      not frames.has(id)
-    }
-  }
+  (every id, _ in draft.rows { @has_outcome(machine_id, draft, frames, id) })
+    and every id, _ in frames { @has_outcome(machine_id, draft, frames, id) }
+}
+
+spec fn State.has_outcome(
+  self,
+  machine_id: Str,
+  draft: Draft,
+  frames: Map<Text, FrameChange>,
+  id: Text,
+) -> Bool {
+  draft.rows.get(id) is some(row)
+    and @frames.row((machine_id, id)) is some(frame)
+    and row.base_revision == frame.revision
+    and draft.comes_to(row, frame, frames.get(id))
 }
 
 // Why this technician can't approve the proposal now, or none if they can.
@@ -461,6 +470,14 @@ pub fn State.approve(edit self, edit tx: Tx, confirmed: Confirmed, id: Str) {
   if @refusal(proposal, approver.member_id, tx.members) is some(refusal) { fail refusal.error() }
 
   for frame_id, change in proposal.frames {
+    invariant every key: FrameKey {
+      if proposal.change_at(key) is some(done) and not _rest.has(key.1) {
+        is_applied(id, done, (old @frames).row(key), @frames.row(key))
+      } else {
+        identical(@frames.row(key), (old @frames).row(key))
+      }
+    }
+
     var frame = @frame_of(proposal, frame_id)
     frame.offsets = approval.applied(frame.offsets, change.changes)
     frame.revision += 1
@@ -499,12 +516,7 @@ spec fn State.has_applied(self, id: Str, before: State) -> Bool {
     and @proposals.row(id)?.status is some(:approved(_))
     and (every key: FrameKey {
       if proposal.change_at(key) is some(change) {
-        before.frames.row(key) is some(old_frame)
-          and @frames.row(key) is some(frame)
-          and frame.revision == old_frame.revision + 1
-          and every axis: Axis {
-            frame.offsets.get(axis) == (change.changes.get(axis) else old_frame.offsets.get(axis))
-          }
+        is_applied(id, change, before.frames.row(key), @frames.row(key))
       } else {
         identical(@frames.row(key), before.frames.row(key))
       }
@@ -512,6 +524,17 @@ spec fn State.has_applied(self, id: Str, before: State) -> Bool {
     and @proposals.differs_only_at(before.proposals, id)
     and identical(@machines, before.machines)
     and identical(@limits_record, before.limits_record)
+}
+
+spec fn is_applied(id: Str, change: FrameChange, was: Frame?, now: Frame?) -> Bool {
+  was is some(old_frame)
+    and now is some(frame)
+    and frame.name == old_frame.name
+    and frame.revision == old_frame.revision + 1
+    and frame.last_proposal == id
+    and every axis: Axis {
+      frame.offsets.get(axis) == (change.changes.get(axis) else old_frame.offsets.get(axis))
+    }
 }
 
 spec fn Proposal.change_at(self, key: FrameKey) -> FrameChange? {
