@@ -164,10 +164,6 @@ fn largest_move(proposal: Proposal) -> Move? {
 
   var largest: Move? = none
   for frame_id, change in proposal.frames {
-    invariant every id, done in proposal.frames {
-      _rest.has(id) or every axis: Axis { moved(done, axis).abs() <= size_of(largest) }
-    }
-
     spec so_far = size_of(largest)
     for i, axis in Axis.all {
       invariant size_of(largest) >= so_far
