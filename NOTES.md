@@ -41,7 +41,8 @@ There are none.
 - After five wrong passwords at those forms, an account's tries are 1.5 s apart. After ten it has
   one every 30 s, and a try that's too soon gets 429 and the same page, even with the right password.
 - The right password overrides nothing. The other refusals come after it, and are judged when the
-  change is saved. A role that's too low, or a form that can't be read, is refused before it.
+  change is saved. A role that's too low, or a form that can't be read, is refused before it. Such a
+  form, as with a blank reason or a fraction of a micron, isn't shown again.
 - A review page that updates itself keeps a half-typed password, for as long as the proposal can
   be approved.
 - A frame changes only by an approval, so a new one has no values until its first.
@@ -56,6 +57,8 @@ There are none.
 - A proposal changes 1 to 50 frames of one machine. It has one reason, one card and one review page,
   and is approved, rejected or withdrawn as a whole. Its frames are always in the order of the
   machine's table. Choosing none or over 50 gets 400, and a frame of another machine gets 404.
+  Ticking over about 800 makes too long an address, and gets 414.
+- In the form for several frames, the offsets stay as they were shown, and only the limits are live.
 - Each frame is based on the revision that its form showed. If any chosen frame changed while that
   was being typed, even one that would be left out, the form comes back with 409, and names those
   frames with their new offsets. It's to be checked and sent again, with the password typed afresh.
