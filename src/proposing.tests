@@ -267,6 +267,30 @@ test "no page or download that's read during an approval shows it partly applied
   })
 }
 
+test "of two proposals that share a frame and are approved at once, one is applied whole" {
+  set_time_limit(5m)
+  with_three_frames(site => {
+    anns =
+      destination(open_form(site.ann, site.mill, ["G54", "G55"]).typed("Move all X by", "1").send())
+    form = open_form(site.bo, site.mill, ["G55", "G56"])
+      .typed("New X of G55", "7")
+      .typed("New X of G56", "8")
+    bos = destination(form.send())
+    statuses = simulate(
+      only: [],
+      () => tasks.all(
+        () => send_approval(site.bo, anns).status(),
+        () => send_approval(site.ann, bos).status(),
+      ),
+    )
+
+    expect (statuses, ["G54", "G55", "G56"].map(name => site.offsets_of(name)[0]).join(" ")) is (
+      (303, 409),
+      "11 21 not set",
+    ) | ((409, 303), "10 7 8")
+  })
+}
+
 test "a page of the history has all of a proposal's lines, or none" {
   with_three_frames(site => {
     _ = destination(send_approval(site.bo, set_every_x(site)))
