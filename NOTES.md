@@ -2,20 +2,24 @@
 
 ## Open questions about the spec
 
-There are none.
+- Should a rename spoil the frame's pending proposals? The ticket doesn't say. It does here, by rules
+  1 and 5: a proposal that was written or reviewed for G54 mustn't land on what's now G55. The cost
+  is that correcting a typo has them proposed again, and uses up a revision.
+- Should a corrected name reach the history? The ticket doesn't say. It doesn't here, by rule 6, so
+  changes that were approved for "G54 vice" go on saying so.
 
 ## Rules that must always hold
 
 1. An approval never lands on a frame that has changed since the proposal was written. If any of
-   its frames has, it's refused, and nothing changes.
+   its frames has, it's refused, and nothing changes. A rename is such a change.
 2. Nobody approves their own proposal, and no offset changes without two technicians. Both are still
    technicians at the approval.
 3. In each of its frames, an approval sets the axes that its proposal names to the proposed values,
    and leaves the others exactly as they were.
 4. No offset is ever outside its machine's travel limits.
 5. What I reviewed is what's applied: a proposal is never edited, and is decided only once.
-6. Every approved change is in the history, and stays there as it was. So machines, frames and
-   accounts are never renamed or removed.
+6. Every approved change is in the history, and stays there as it was, with the name that its frame
+   had then. So machines and accounts are never renamed or removed, and frames are never removed.
 7. The history says truly who proposed and who approved each change, and when. A frame's live
    offsets are the ones that its latest change there left it with.
 8. Only an admin sets up a machine, and only a technician adds a frame.
@@ -29,6 +33,9 @@ There are none.
     it was. The latest entry for an axis gives the limits in force.
 14. A proposal is applied to all of its frames or to none, even in a crash, and no page or download
     ever shows it partly applied.
+15. Only an admin renames a frame.
+16. A rename never leaves two frames of a machine with the same name, even when two requests come at
+    once.
 
 ## Other rules
 
@@ -45,7 +52,15 @@ There are none.
   form, as with a blank reason or a fraction of a micron, isn't shown again.
 - A review page that updates itself keeps a half-typed password, for as long as the proposal can
   be approved.
-- A frame changes only by an approval, so a new one has no values until its first.
+- A frame's offsets change only by an approval, so a new one has no values until its first.
+- A frame's new name follows the rules for a new frame's, but doesn't clash with its own. Sending the
+  very same name changes nothing. Of two admins' renames, the later one stands.
+- A rename, even of just the case or spacing, raises the frame's revision by one. So its pending
+  proposals become stale, a proposal's form that was open gets 409, and the history skips that number.
+- A proposal's card, review page and refusals, the history and the CSV name each frame as it was when
+  the proposal was written. The card and the review page also give its present name, if that differs.
+- A frame's open page gives its present name above its offsets. Its heading and its forms change only
+  on a reload.
 - There are only linear axes: X, Y, Z, U, V and W.
 - One admin changes a machine's limits. They can't be narrowed past a live offset, even on a frame
   that's no longer used.
@@ -55,9 +70,9 @@ There are none.
 - A machine that's older than the record starts with no entries, and its first has the true old
   limits.
 - A proposal changes 1 to 50 frames of one machine. It has one reason, one card and one review page,
-  and is approved, rejected or withdrawn as a whole. Its frames are always in the order of the
-  machine's table. Choosing none or over 50 gets 400, and a frame of another machine gets 404.
-  Ticking over about 800 makes too long an address, and gets 414.
+  and is approved, rejected or withdrawn as a whole. Its frames stay in the order that the machine's
+  table had when it was written. Choosing none or over 50 gets 400, and a frame of another machine
+  gets 404. Ticking over about 800 makes too long an address, and gets 414.
 - In the form for several frames, the offsets stay as they were shown, and only the limits are live.
 - Each frame is based on the revision that its form showed. If any chosen frame changed while that
   was being typed, even one that would be left out, the form comes back with 409, and names those
