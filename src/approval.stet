@@ -37,8 +37,8 @@ pub fn frame_refusal(change: FrameChange, frame: Frame, limits: Limits) -> Refus
       limits.get(axis) is some(travel) and travel.min <= value <= travel.max
     })
 
-  if is_stale(change, frame) { return :frame_changed(frame.name) }
-  :outside_limits(frame.name, try axes.axis_outside(limits, change.changes))
+  if is_stale(change, frame) { return :frame_changed(change.name_of(frame)) }
+  :outside_limits(change.name_of(frame), try axes.axis_outside(limits, change.changes))
 }
 
 pub fn Refusal.error(self) -> error.Error {

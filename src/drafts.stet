@@ -26,7 +26,12 @@ pub fn Draft.change(self, row: Row, frame: Frame, limits: Limits) -> FrameChange
     return none
   }
 
-  FrameChange { base_revision: row.base_revision, old_offsets: frame.offsets, changes }
+  FrameChange {
+    base_revision: row.base_revision,
+    old_offsets: frame.offsets,
+    changes,
+    frame_name: frame.name,
+  }
 }
 
 fn Draft.new_values(self, row: Row, frame: Frame, limits: Limits) -> Offsets {
@@ -112,6 +117,7 @@ pub spec fn Draft.comes_to(self, row: Row, frame: Frame, kept: FrameChange?) -> 
     and if kept is some(change) {
       change.base_revision == row.base_revision
         and change.old_offsets == frame.offsets
+        and change.frame_name == frame.name
         and every axis: Axis { change.changes.get(axis) == @asks_for(row, frame, axis) }
     }
 }

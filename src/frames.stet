@@ -121,7 +121,7 @@ fn frame_page(state: State, viewer: Viewer, key: FrameKey, refused: RefusedDraft
   layout.member_page(viewer, title(state, key), content, refused?.status else 200)
 }
 
-pub fn title(state: State, key: FrameKey) -> Text {
+fn title(state: State, key: FrameKey) -> Text {
   "{state.frame(key).name} on {state.machine(key.0).name}"
 }
 

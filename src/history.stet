@@ -55,7 +55,7 @@ fn show(operator: Operator, request: Request, id: Str, paging: Paging) -> Respon
 // A line for each frame. Together they're one item of the list, so no page has just some of them.
 fn frame_rows(state: State, id: Str, proposal: Proposal) -> Html {
   lines = proposal.frames.map(
-    (frame_id, change) => row(id, proposal, state.frame_of(proposal, frame_id).name, change)
+    (frame_id, change) => row(id, proposal, state.name_in(proposal, frame_id), change)
   )
   "{lines}"
 }
@@ -118,9 +118,9 @@ const changes_per_batch = 100
 fn write_rows(edit sheet: csv.Writer, state: State, proposal: Proposal) {
   machine = state.machine_of(proposal)
   for frame_id, change in proposal.frames {
-    frame = state.frame_of(proposal, frame_id)
+    frame_name = state.name_in(proposal, frame_id)
     for axis in Axis.all {
-      sheet.write_row(axis_row(machine.name, frame.name, proposal, change, axis) else continue)
+      sheet.write_row(axis_row(machine.name, frame_name, proposal, change, axis) else continue)
     }
   }
 }

@@ -49,9 +49,10 @@ fn card(state: State, id: Str, proposal: Proposal) -> Html {
 }
 
 fn subject(state: State, proposal: Proposal) -> Text {
+  machine = state.machine_of(proposal)
   match proposal.frames.keys() {
-    [frame_id] => frames.title(state, (proposal.machine_id, frame_id))
-    else => "{proposal.frames.size} frames on {state.machine_of(proposal).name}"
+    [frame_id] => "{state.name_in(proposal, frame_id)} on {machine.name}"
+    else => "{proposal.frames.size} frames on {machine.name}"
   }
 }
 
@@ -144,8 +145,8 @@ fn summary(state: State, proposal: Proposal) -> Html {
 fn largest_move_line(state: State, proposal: Proposal) -> Html {
   move =
     largest_move(proposal) else return "<p>Nothing moves, apart from getting a first value.</p>"
-  frame = state.frame_of(proposal, move.frame_id)
-  "<p>Largest move: <strong>{with_sign(move.microns)} µm, on {move.axis.letter} of {frame.name}</strong></p>"
+  name = state.name_in(proposal, move.frame_id)
+  "<p>Largest move: <strong>{with_sign(move.microns)} µm, on {move.axis.letter} of {name}</strong></p>"
 }
 
 data Move { frame_id: Text, axis: Axis, microns: Int }
@@ -210,7 +211,7 @@ fn frame_section(state: State, proposal: Proposal, frame_id: Str, change: FrameC
   rows = shown.map(axis => comparison(change, axis))
   """
     <section>
-      <h3>{frame.name}, for revision {change.base_revision}</h3>{mark}
+      <h3>{change.name_of(frame)}, for revision {change.base_revision}</h3>{mark}
       <table>
         <thead><tr><th>Axis</th><th>Old (µm)</th><th>New (µm)</th><th>Moves (µm)</th></tr></thead>
         <tbody>{rows}</tbody>

@@ -112,7 +112,7 @@ fn fits(offsets: Offsets, limits: Limits) -> Bool {
   )
 }
 
-// The reviewer is shown these old values, and the history keeps them.
+// The reviewer is shown this name and these old values, and the history keeps them.
 pub fn starts_from_frame(before: State, after: State) -> Bool {
   after.proposals.all_changes(before.proposals, (_, old_proposal, saved) => {
     if old_proposal is not none { return true }
@@ -123,6 +123,7 @@ pub fn starts_from_frame(before: State, after: State) -> Bool {
         after.frames.get((proposal.machine_id, frame_id)) is some(frame)
           and change.base_revision == frame.revision
           and change.old_offsets == frame.offsets
+          and change.frame_name == frame.name
       })
   })
 }

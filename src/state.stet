@@ -84,12 +84,21 @@ pub data LimitsEntry { admin: Signature, old_limits: Limits, new_limits: Limits 
 // A proposal that its own proposer rejected is shown as withdrawn.
 pub type Status = pending | approved(Signature) | rejected(Signature)
 
-// What a proposal does to one frame. `old_offsets` is the frame's values at `base_revision`.
-pub data FrameChange { base_revision: Int, old_offsets: Offsets, changes: Offsets }
+// What a proposal does to one frame. `old_offsets` and `frame_name` are the frame's at
+// `base_revision`. Proposals from before frames could be renamed have no `frame_name`.
+pub data FrameChange {
+  base_revision: Int,
+  old_offsets: Offsets,
+  changes: Offsets,
+  frame_name: Name? = none,
+}
+
+// What the frame was called when this change was proposed.
+pub fn FrameChange.name_of(self, frame: Frame) -> Str { @frame_name else frame.name }
 
 pub const max_frames_per_proposal = 50
 
-// By the frames' own ids, in the order of the machine's table.
+// By the frames' own ids, in the order that the machine's table had.
 pub type FrameChanges = Map<Text, FrameChange> where 1 <= it.size <= max_frames_per_proposal
 
 pub data Proposal {
@@ -108,6 +117,7 @@ pub Proposal is store.Row {
       base_revision: old.base_revision,
       old_offsets: old.old_offsets,
       changes: old.changes,
+      frame_name: none,
     }
 
     var frames = Map<Text, FrameChange>()
@@ -192,6 +202,12 @@ pub fn State.machine_of(self, proposal: Proposal) -> Machine {
 
 pub fn State.frame_of(self, proposal: Proposal, frame_id: Str) -> Frame {
   @frames.get((proposal.machine_id, frame_id)) else panic("frames are never removed")
+}
+
+// What the proposal calls one of its frames.
+pub fn State.name_in(self, proposal: Proposal, frame_id: Str) -> Text {
+  change = proposal.frames.get(frame_id) else panic("the frame is one of the proposal's")
+  change.name_of(@frame_of(proposal, frame_id))
 }
 
 // These frames of the machine, in the order of its table. Fails with 404 if it lacks any of them.

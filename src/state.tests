@@ -44,7 +44,8 @@ fn limits_up_to(max: axes.Microns) -> Limits {
 const at_first: Offsets = Map.of_pairs([(Axis.x, 1), (Axis.y, 2)])
 
 fn change_of_x(value: axes.Microns, base_revision: Int = 1) -> FrameChange {
-  FrameChange { base_revision, old_offsets: at_first, changes: Map.of_pairs([(Axis.x, value)]) }
+  changes = Map.of_pairs([(Axis.x, value)])
+  FrameChange { base_revision, old_offsets: at_first, changes, frame_name: "G54" }
 }
 
 fn from_ann(frames: [(Text, FrameChange)]) -> Proposal {
@@ -63,7 +64,7 @@ fn setting_x(value: axes.Microns, base_revision: Int = 1) -> Proposal {
 
 // Her proposal of a proper change to G54, and this one to G59.
 fn with_g59(change: FrameChange) -> Proposal {
-  from_ann([("g54", change_of_x(5)), ("g59", change)])
+  from_ann([("g54", change_of_x(5)), ("g59", FrameChange { ..change, frame_name: "G59" })])
 }
 
 // The boss widens the sample's limits.
@@ -230,6 +231,15 @@ test "a proposal starts from the frame as it is" {
   change =
     each(change_of_x(3, base_revision: 2), FrameChange { ..change_of_x(3), old_offsets: Offsets() })
   proposal = each(from_ann([("g54", change)]), with_g59(change))
+  expect broken_by("ann", state => state.proposals.put("new", proposal))
+    == "a proposal starts from the frame as it is"
+}
+
+test "a proposal has the name of each of its frames" {
+  expect broken_by("ann", state => state.proposals.put("new", with_g59(change_of_x(3)))) == ""
+
+  change = FrameChange { ..change_of_x(3), frame_name: each(none, some("G54")) }
+  proposal = from_ann([("g54", change_of_x(3)), ("g59", change)])
   expect broken_by("ann", state => state.proposals.put("new", proposal))
     == "a proposal starts from the frame as it is"
 }
