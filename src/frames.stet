@@ -3,7 +3,7 @@ import markup { Html }
 import server/http { Request, Response }
 import server/members
 import server/verbs { Verbs }
-import ./access { Operator, Technician, Viewer }
+import ./access { Admin, Operator, Technician, Viewer }
 import ./axes { Axis }
 import ./drafts { Row }
 import ./layout
@@ -15,6 +15,7 @@ import ./state { database, Frame, FrameKey, Name, Proposal, State }
 pub fn add_routes(edit router: http.Router<Text>) {
   router.write("POST /machines/:machine_id/frames", add)
   router.read("GET /machines/:machine_id/frames/:id", show)
+  router.write("POST /machines/:machine_id/frames/:id/name", rename)
   router.with(members.slow, group => {
     group.write("POST /machines/:machine_id/frames/:id/proposals", propose)
   })
@@ -55,11 +56,31 @@ pub fn new_frame_form(machine_id: Str) -> Html {
     """
 }
 
-data NewFrame is http.Form { name: Name }
+data NameForm is http.Form { name: Name }
 
-fn add(technician: Technician, request: Request, machine_id: Str, form: NewFrame) -> Response {
+fn add(technician: Technician, request: Request, machine_id: Str, form: NameForm) -> Response {
   database.write(request, technician.caller, (state, tx) => {
     http.redirect(path(state.add_frame(edit tx, machine_id, form.name)))
+  })
+}
+
+fn rename_form(key: FrameKey, frame: Frame) -> Html {
+  """
+    <details><summary>Rename</summary>
+      <form method="post" action="/machines/{key.0}/frames/{key.1}/name">
+        <label>Name <input name="name" maxlength="60" value="{frame.name}" required></label>
+        <p>Any pending proposals that include this frame will become stale. Its history keeps the names that it had.</p>
+        <button>Rename the frame</button>
+      </form>
+    </details>
+    """
+}
+
+fn rename(admin: Admin, request: Request, machine_id: Str, id: Str, form: NameForm) -> Response {
+  key: FrameKey = (machine_id, id)
+  database.write(request, admin.caller, (state, tx) => {
+    state.rename_frame(edit tx, key, form.name)
+    http.redirect(path(key))
   })
 }
 
@@ -118,6 +139,7 @@ fn frame_page(state: State, viewer: Viewer, key: FrameKey, refused: RefusedDraft
     content.add(proposal_form.html(state, viewer, key, refused?.row, refused?.reason))
   }
 
+  if viewer.has_role(:admin) { content.add(rename_form(key, state.frame(key))) }
   layout.member_page(viewer, title(state, key), content, refused?.status else 200)
 }
 

@@ -164,3 +164,35 @@ test "each input of the proposal form is on its own axis's row" {
     }
   })
 }
+
+test "an admin's form has the frame's name, and a rename keeps its offsets" {
+  with_shop(site => {
+    site.change("x=1")
+    shop.rename(site.boss, site.frame, `"Vise" <b>`)
+    form = between(site.boss.get(site.frame).body, "<summary>Rename", "</form>")
+    expect between(form, `action="`, `"`) == "{site.frame}/name"
+    expect form.contains(`name="name" maxlength="60" value="&quot;Vise&quot; &lt;b&gt;"`)
+
+    shop.rename(site.boss, site.frame, "G55")
+    expect site.offsets_of("G55") == ["1", "not set", "not set", "3"]
+  })
+}
+
+test "a frame may take a name that's been given up, or one from another machine" {
+  with_shop(site => {
+    _ = add_frame(site.ann, add_mill(site.boss, "Other"), "G55")
+    shop.rename(site.boss, site.frame, "G55")
+    expect site.ann.post("{site.mill}/frames", "name=G55", :form).status() == 409
+    shop.rename(site.boss, add_frame(site.ann, site.mill, "G56"), "G54")
+  })
+}
+
+test "sending the very same name leaves the frame and its proposals as they were" {
+  with_shop(site => {
+    proposal = site.propose(site.ann, "x=1")
+    page = site.boss.get(site.frame).body
+    shop.rename(site.boss, site.frame, "G54")
+    expect site.boss.get(site.frame).body == page
+    expect shop.send_approval(site.bo, proposal).status() == 303
+  })
+}

@@ -98,6 +98,7 @@ test "an approved change stays as it was, whatever happens to its people, its fr
 
     expect site.bo.post("{proposal}/reject", "", :form).status() == 409
     site.change("x=1")
+    shop.rename(site.boss, site.frame, "G55")
     expect site.boss.post("{site.mill}/limits", "revision=0&x_min=0&x_max=1", :form).status() == 303
     for name in ["ann", "bo"] { shop.set_role(site.boss, name, :no_access) }
     wait(400h)

@@ -90,7 +90,7 @@ fn set_up_crew(name: Str) -> Customer {
     second.post("{destination(send_proposal(first, frame, "x=2"))}/reject", "", :form)
   )
   for values in ["x=3", "y=3"] { _ = destination(send_proposal(second, frame, values)) }
-  _ = add_frame(first, mill, "{name}+chuck")
+  shop.rename(admin, add_frame(first, mill, "{name}+chuk"), "{name} chuck")
   both = shop.open_form(first, mill, ["{name} chuck", "{name} vise"])
   _ = destination(
     both.typed("New X of {name} chuck", "4").typed("New Y of {name} vise", "4").send()
@@ -111,6 +111,7 @@ fn set_up_crew(name: Str) -> Customer {
       (first, "/people/*"),
       (first, "POST /machines"),
       (first, "POST /machines/:id/limits"),
+      (first, "POST /machines/:machine_id/frames/:id/name"),
     ],
   }
 }

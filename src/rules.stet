@@ -34,10 +34,12 @@ pub fn is_on_base_revision(before: State, after: State) -> Bool {
   })
 }
 
-pub fn changes_only_by_approval(before: State, after: State) -> Bool {
+// `only_renames` tests what a rename does.
+pub fn changes_only_by_approval_or_rename(before: State, after: State) -> Bool {
   after.frames.all_changes(before.frames, (key, old_frame, new_frame) => {
     frame = new_frame else return false
-    if old_frame is none { return frame.offsets.is_empty() }
+    was = old_frame else return frame.offsets.is_empty()
+    if frame.name != was.name { return true }
 
     frame.last_proposal is some(id)
       and before.proposals.get(id)?.status == :pending
@@ -137,13 +139,50 @@ pub fn is_decided_once(before: State, after: State) -> Bool {
   })
 }
 
-// The history shows each machine's and frame's name as it is now. Other rules forbid a removal.
+// The history shows each machine's name as it is now, and a frame's original name for a proposal
+// that has none of its own. Other rules forbid a removal.
 pub fn keeps_names(before: State, after: State) -> Bool {
   after.machines.all_changes(before.machines, (_, was, now) => is_same_name(was?.name, now?.name))
-    and after.frames.all_changes(before.frames, (_, was, now) => is_same_name(was?.name, now?.name))
+    and after.frames.all_changes(
+      before.frames,
+      (_, was, now) => is_same_name(was?.original_name(), now?.original_name()),
+    )
 }
 
 fn is_same_name(was: Str?, now: Str?) -> Bool { was is none or now is none or now == was }
+
+// Tests each frame that the change renames, as it was before and after.
+fn all_renames(before: State, after: State, rule: fn(Frame, Frame) -> Bool) -> Bool {
+  after.frames.all_changes(before.frames, (_, old_frame, saved) => {
+    was = old_frame else return true
+    frame = saved else return true
+    frame.name == was.name or rule(was, frame)
+  })
+}
+
+pub fn is_renamed_by_admin(before: State, after: State, tx: Tx) -> Bool {
+  all_renames(before, after, (_, _) => tx.role >= Role.admin.rank)
+}
+
+// The revision goes up, so no proposal that was written for the old name can follow.
+pub fn only_renames(before: State, after: State) -> Bool {
+  all_renames(before, after, (was, frame) => {
+    frame.revision == was.revision + 1
+      and frame.offsets == was.offsets
+      and frame.last_proposal == was.last_proposal
+  })
+}
+
+// Older data may have two names that look alike, so this tests only those that are new.
+pub fn gives_free_names(before: State, after: State) -> Bool {
+  after.frames.all_changes(before.frames, (key, old_frame, saved) => {
+    frame = saved else return true
+    if old_frame?.name == frame.name { return true }
+
+    alike = after.frames.all_with_key(it => it.appearance, (key.0, state.appearance(frame.name)))
+    alike.keys().all(other => other == key)
+  })
+}
 
 pub fn is_set_up_by_admin(before: State, after: State, tx: Tx) -> Bool {
   after.machines.all_changes(before.machines, (_, _, _) => tx.role >= Role.admin.rank)

@@ -142,6 +142,14 @@ pub fn add_frame(technician: TestClient, machine: Str, name: Str) -> Text {
   destination(technician.post("{machine}/frames", "name={name}", :form))
 }
 
+pub fn send_rename(admin: TestClient, frame: Str, name: Str) -> Reply {
+  admin.post("{frame}/name", "name={name.percent_encode()}", :form)
+}
+
+pub fn rename(admin: TestClient, frame: Str, name: Str) {
+  expect destination(send_rename(admin, frame, name)) == frame
+}
+
 // A shop with two technicians, an operator, and a mill with one frame that has no values yet.
 pub data Shop {
   boss: TestClient,

@@ -25,7 +25,7 @@ fn is_line(text: Str, max_chars: Int) -> Bool {
 
 // The same for names that a page shows alike, or that differ only in case. A browser hides
 // invisible characters, and shows a run of spaces as one.
-fn appearance(name: Str) -> Text {
+pub fn appearance(name: Str) -> Text {
   var visible = ""
   for c in name.chars {
     if not unicode.is_default_ignorable(c) { visible.push_char(c) }
@@ -55,13 +55,17 @@ pub MachineIndexes is store.Indexes<Text, Machine> {
 // The machine's id, and then the frame's own.
 pub type FrameKey = (Text, Text)
 
-// `revision` goes up by one with each approved change, and `last_proposal` is the latest one's id.
+// `revision` goes up by one with each approved change and each rename. `last_proposal` is the
+// latest approved change's id. `first_name` is none until the frame is renamed.
 pub data Frame {
   name: Name,
   revision: Int = 0,
   offsets: Offsets = Offsets(),
   last_proposal: Text? = none,
+  first_name: Name? = none,
 }
+
+pub fn Frame.original_name(self) -> Name { @first_name else @name }
 
 pub data FrameIndexes { name: store.Index<(Text, Text)>, appearance: store.Index<(Text, Text)> }
 
@@ -94,7 +98,7 @@ pub data FrameChange {
 }
 
 // What the frame was called when this change was proposed.
-pub fn FrameChange.name_of(self, frame: Frame) -> Str { @frame_name else frame.name }
+pub fn FrameChange.name_of(self, frame: Frame) -> Text { @frame_name else frame.original_name() }
 
 pub const max_frames_per_proposal = 50
 
@@ -330,14 +334,33 @@ pub fn State.add_frame(edit self, edit tx: Tx, machine_id: Str, name: Name) -> F
     fail error.conflict("A machine can have at most {max_frames_per_machine} frames.")
   }
 
-  require_visible(name)
-  if @frames.count_by(it => it.appearance, (machine_id, appearance(name))) > 0 {
-    fail error.conflict("This machine already has a frame with that name.")
-  }
-
   key: FrameKey = (machine_id, tx.new_id())
+  @require_free_name(key, name)
   @frames.insert(key, Frame { name })
   key
+}
+
+// The revision goes up, so what was written or reviewed for one name can't be applied to another.
+pub fn State.rename_frame(edit self, edit tx: Tx, key: FrameKey, name: Name) {
+  access.require_role(tx, :admin)
+  frame = @frame(key)
+  if name == frame.name { return }
+
+  @require_free_name(key, name)
+  revision = frame.revision + 1
+  @frames.put(key, Frame { ..frame, name, revision, first_name: frame.original_name() })
+}
+
+// Fails unless the name can be seen, and told from those of the machine's other frames.
+fn State.require_free_name(self, key: FrameKey, name: Str) {
+  require_visible(name)
+  if @frames_called(key.0, name).any(other => other != key) {
+    fail error.conflict("This machine already has a frame with that name.")
+  }
+}
+
+fn State.frames_called(self, machine_id: Str, name: Str) -> List<FrameKey> {
+  @frames.all_with_key(it => it.appearance, (machine_id, appearance(name))).keys()
 }
 
 // Returns the new proposal's id.
@@ -591,8 +614,8 @@ pub State is saved_state.Stored {
     proved require on_base_revision
 
     only_by_approval = tx.keeps_rule(
-      "a frame changes only by an approval",
-      rules.changes_only_by_approval(before, after),
+      "a frame changes only by an approval or a rename",
+      rules.changes_only_by_approval_or_rename(before, after),
     )
     proved require only_by_approval
 
@@ -642,9 +665,27 @@ pub State is saved_state.Stored {
     )
     proved require by_technician
 
-    same_names =
-      tx.keeps_rule("a machine or a frame keeps its name", rules.keeps_names(before, after))
+    same_names = tx.keeps_rule(
+      "a machine keeps its name, and a frame its original one",
+      rules.keeps_names(before, after),
+    )
     proved require same_names
+
+    renamed_by_admin =
+      tx.keeps_rule("only an admin renames a frame", rules.is_renamed_by_admin(before, after, tx))
+    proved require renamed_by_admin
+
+    just_renamed = tx.keeps_rule(
+      "a rename raises the frame's revision, and keeps its offsets",
+      rules.only_renames(before, after),
+    )
+    proved require just_renamed
+
+    free_name = tx.keeps_rule(
+      "a frame is given a name that its machine's other frames don't have",
+      rules.gives_free_names(before, after),
+    )
+    proved require free_name
 
     new_revision = tx.keeps_rule(
       "saving a machine raises its revision",

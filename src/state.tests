@@ -154,7 +154,7 @@ test "a proposal is applied to all of its frames, and no others" {
   expect broken_by("bo", state => {
     state.force("good", "bo")
     state.frames.put(g59, Frame { ..state.frame(g54), name: "G59" })
-  }) == "a frame changes only by an approval"
+  }) == "a frame changes only by an approval or a rename"
 }
 
 test "the rules for an approval hold for each of its frames" {
@@ -168,9 +168,9 @@ test "the rules for an approval hold for each of its frames" {
   }) == "an approval sets just the axes that it names"
 }
 
-test "a frame changes only by an approval" {
-  rule = "a frame changes only by an approval"
-  frame = Frame { name: "G55", revision: 2, offsets: at_first, last_proposal: "good" }
+test "a frame changes only by an approval or a rename" {
+  rule = "a frame changes only by an approval or a rename"
+  frame = Frame { name: "G54", revision: 2, offsets: at_first, last_proposal: "good" }
   expect broken_by("boss", state => state.frames.put(g54, frame)) == rule
   expect broken_by("boss", state => state.frames.put(("mill", "g55"), frame)) == rule
   expect broken_by("boss", state => state.frames.remove(g54)) == rule
@@ -327,11 +327,50 @@ test "only a technician adds a frame" {
   expect broken_by("ann", state => state.frames.put(key, frame)) == ""
 }
 
-test "a machine or a frame keeps its name" {
-  rule = "a machine or a frame keeps its name"
+// The rule that refuses this rename of G54, if it comes with this edit of the frame.
+fn broken_by_rename(user: Str, name: Name, edit_frame: fn(edit Frame)) -> Text {
+  var frame = Frame { name, revision: 2, offsets: at_first, first_name: "G54" }
+  edit_frame(edit frame)
+  broken_by(user, state => state.frames.put(g54, frame))
+}
+
+test "a machine keeps its name, and a frame its original one" {
+  rule = "a machine keeps its name, and a frame its original one"
   machine = Machine { name: "Lathe", limits: limits_up_to(10) }
   expect broken_by("boss", state => state.machines.put("mill", machine)) == rule
   expect broken_by_approval_with(frame => frame.name = "G55") == rule
+  expect broken_by_approval_with(frame => frame.first_name = "G55") == rule
+  expect broken_by_rename("boss", "G55", frame => frame.first_name = none) == rule
+}
+
+test "only an admin renames a frame" {
+  expect broken_by_rename("boss", "G55", _ => {}) == ""
+  expect broken_by_rename(each("ann", "olga"), "G55", _ => {}) == "only an admin renames a frame"
+}
+
+test "a rename raises the frame's revision, and keeps its offsets" {
+  rule = "a rename raises the frame's revision, and keeps its offsets"
+  expect broken_by_rename("boss", "G55", frame => frame.revision = 1) == rule
+  expect broken_by_rename("boss", "G55", frame => frame.offsets[Axis.x] = 5) == rule
+  expect broken_by_rename("boss", "G55", frame => frame.last_proposal = "good") == rule
+}
+
+test "a frame is given a name that its machine's other frames don't have" {
+  rule = "a frame is given a name that its machine's other frames don't have"
+  expect broken_by_rename("boss", "g54", _ => {}) == ""
+  expect broken_by_rename("boss", "g59\u{200b}", _ => {}) == rule
+  expect broken_by("ann", state => state.frames.put(("mill", "twin"), Frame {
+    name: "G59\u{200b}",
+  })) == rule
+}
+
+test "of two older frames that look alike, either may keep its name or take a free one" {
+  var state = sample(), tx = saved_state.fake_tx(account("boss").id, now, Role.admin.rank)
+  state.frames.put(g59, Frame { name: "G54\u{200b}" })
+  state.rename_frame(edit tx, g54, "G54")
+  expect state.rename_frame(edit tx, g54, "g54") fails error.Error { status: 409, .. }
+  state.rename_frame(edit tx, g59, "G59")
+  expect [g54, g59].map(key => Text(state.frame(key).name)) == ["G54", "G59"]
 }
 
 // The frames that are kept of a draft which sets X of each of these.
