@@ -158,7 +158,7 @@ fn current_values(state: State, key: FrameKey) -> Html {
   }
 
   """
-    <p>This frame of <a href="/machines/{key.0}">{machine.name}</a> is at revision {frame.revision}.</p>
+    <p>This frame of <a href="/machines/{key.0}">{machine.name}</a> is called <strong>{frame.name}</strong>, and is at revision {frame.revision}.</p>
     <table>
       <thead><tr><th>Axis</th><th>Offset (µm)</th><th>Lowest (µm)</th><th>Highest (µm)</th></tr></thead>
       <tbody>{rows}</tbody>

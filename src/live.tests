@@ -66,6 +66,19 @@ test "an open frame's page comes to link to a new proposal, until that's stale" 
   })
 }
 
+test "open pages come to show a frame's new name" {
+  with_shop(site => {
+    (review, frame) =
+      (site.bo.get(site.propose(site.ann, "x=1")).body, site.bo.get(site.frame).body)
+    expect not review.contains("now called")
+    shop.rename(site.boss, site.frame, "G55")
+
+    expect refreshed(site.bo, frame).contains("is called <strong>G55</strong>")
+    expect shop.section(refreshed(site.bo, review), "G54").contains("now called <strong>G55<")
+    expect not buttons(refreshed(site.bo, review)).contains("/approve")
+  })
+}
+
 fn buttons(review: Str) -> Text { shop.live_parts(review)[1] }
 
 test "an open review's buttons are replaced only when it can no longer be approved, or can again" {

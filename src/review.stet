@@ -205,13 +205,20 @@ fn frame_section(state: State, proposal: Proposal, frame_id: Str, change: FrameC
     ""
   }
 
+  name = change.name_of(frame)
+  renamed: Html = if name == frame.name {
+    ""
+  } else {
+    "<p>It's now called <strong>{frame.name}</strong>.</p>"
+  }
+
   // The machine may have lost an axis since the proposal named it.
   limits = state.machine_of(proposal).limits
   shown = Axis.all.filter(axis => limits.has(axis) or change.changes.has(axis))
   rows = shown.map(axis => comparison(change, axis))
   """
     <section>
-      <h3>{change.name_of(frame)}, for revision {change.base_revision}</h3>{mark}
+      <h3>{name}, for revision {change.base_revision}</h3>{mark}{renamed}
       <table>
         <thead><tr><th>Axis</th><th>Old (µm)</th><th>New (µm)</th><th>Moves (µm)</th></tr></thead>
         <tbody>{rows}</tbody>

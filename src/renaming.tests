@@ -1,0 +1,97 @@
+// What a rename does to the frame's proposals and its history.
+import tasks
+import server/scenarios { power_loss, start }
+import ./shop {
+  Shop, add_frame, alert, all_between, destination, open_form, rename, send_approval, send_proposal,
+  send_rename, with_shop,
+}
+
+with scenarios
+
+test "a proposal for G54 can't land on what's now G55, even once the names are put back" {
+  with_shop(site => {
+    other = add_frame(site.ann, site.mill, "G55")
+    proposal = site.propose(site.ann, "x=1")
+    for (frame, name) in [(site.frame, "Spare"), (other, "G54"), (site.frame, "G55")] {
+      rename(site.boss, frame, name)
+    }
+
+    refused = send_approval(site.bo, proposal)
+    expect refused.status() == 409 and alert(refused).starts_with("G54: The frame has changed")
+    for page in [proposal, "/proposals"] {
+      expect site.bo.get(page).contains("G54 on Mill")
+      expect shop.section(site.bo.get(page).body, "G54").contains("The frame was edited after")
+    }
+
+    rename(site.boss, other, "Spare")
+    rename(site.boss, site.frame, "G54")
+    expect send_approval(site.bo, proposal).status() == 409
+    expect site.csv_rows().is_empty()
+  })
+}
+
+test "a form that was opened before a rename comes back, with the new name" {
+  with_shop(site => {
+    form = open_form(site.ann, site.mill, ["G54"]).typed("New X of G54", "1")
+    rename(site.boss, site.frame, "G55")
+
+    own_form = "revision=0&reason=Worn&x=1&password=ann+password"
+    own_refused = site.ann.post("{site.frame}/proposals", own_form, :form)
+    expect own_refused.status() == 409 and own_refused.contains("G55 on Mill")
+    refused = form.send()
+    expect refused.status() == 409 and alert(refused).starts_with("G55 changed while")
+
+    expect send_approval(site.bo, destination(form.after(refused).send())).status() == 303
+    expect site.csv_rows() == ["G55,2,X,,1,"]
+  })
+}
+
+fn history(site: Shop) -> List<Text> {
+  ["history", "history.csv"].map(page => Text(site.olga.get("{site.mill}/{page}").body))
+}
+
+test "an approved change keeps the names and the order that its frames had" {
+  with_shop(site => {
+    other = add_frame(site.ann, site.mill, "G55")
+    site.change("x=1")
+    form = open_form(site.ann, site.mill, ["G54", "G55"])
+    proposal = destination(form.typed("New X of G54", "2").typed("New X of G55", "3").send())
+    expect send_approval(site.bo, proposal).status() == 303
+    approved = history(site)
+
+    rename(site.boss, site.frame, "G56")
+    rename(site.boss, other, "G54")
+    power_loss()
+    start([])
+    expect history(site) == approved
+    review = site.olga.get(proposal).body
+    expect all_between(review, "<h3>", ",") == ["G54", "G55"]
+    expect shop.largest_move(review) == "+1 µm, on X of G54"
+
+    site.change("x=4")
+    rename(site.boss, site.frame, "G57")
+    expect site.csv_rows() == ["G54,1,X,,1,", "G54,2,X,1,2,1", "G55,1,X,,3,", "G56,4,X,2,4,2"]
+  })
+}
+
+test "an approval at the same moment as a rename comes before it, or is refused" {
+  with_shop(site => {
+    proposal = site.propose(site.ann, "x=1")
+    (approved, renamed) = simulate(
+      only: [],
+      () => tasks.all(
+        () => send_approval(site.bo, proposal).status(),
+        () => send_rename(site.boss, site.frame, "G55").status(),
+      ),
+    )
+
+    expect renamed == 303
+    if approved == 303 {
+      expect site.offsets_of("G55") == ["1", "not set", "not set", "2"]
+      expect site.csv_rows() == ["G54,1,X,,1,"]
+    } else {
+      expect approved == 409 and site.csv_rows().is_empty()
+      expect site.offsets_of("G55") == ["not set", "not set", "not set", "1"]
+    }
+  })
+}
