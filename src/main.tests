@@ -48,6 +48,18 @@ test "whatever fails, new limits are saved with their entry or not at all" with 
   })
 }
 
+test "whatever fails, a rename is saved with its revision or not at all" with scenarios {
+  set_time_limit(5m)
+  with_shop(site => {
+    proposal = site.propose(site.ann, "x=1")
+    reply = simulate(() => shop.send_rename(site.boss, site.frame, "G55"))
+
+    is_saved = shop.frame_names(site.olga.get(site.mill).body) == ["G55"]
+    if reply.end is :status(303) { expect is_saved }
+    expect send_approval(site.bo, proposal).status() == if is_saved { 409 } else { 303 }
+  })
+}
+
 test "another site's form can't approve for a technician who's signed in" with scenarios {
   with_shop(site => {
     proposal = site.propose(site.ann, "x=1")
@@ -173,6 +185,9 @@ test "no two frames, machines or accounts look alike, and none looks blank" (
       expect add_named(site.boss, path, second.spell(letters[..4] + ["1"])) == 303
       expect add_named(site.boss, path, second.spell([" "])) == 400
     }
+
+    expect add_named(site.boss, "{site.frame}/name", second.spell(letters)) == 409
+    expect add_named(site.boss, "{site.frame}/name", second.spell([" "])) == 400
 
     // An account's name has to be typed plainly.
     expect add_named(anonymous(), "/join", "Vise 1") == 303

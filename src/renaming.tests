@@ -1,4 +1,4 @@
-// What a rename does to the frame's proposals and its history.
+// How a rename gets on with proposals, the history and other renames.
 import tasks
 import server/scenarios { power_loss, start }
 import ./shop {
@@ -92,6 +92,26 @@ test "an approval at the same moment as a rename comes before it, or is refused"
     } else {
       expect approved == 409 and site.csv_rows().is_empty()
       expect site.offsets_of("G55") == ["not set", "not set", "not set", "1"]
+    }
+  })
+}
+
+test "of two renames to names that look alike at the same moment, just one takes effect" {
+  with_shop(site => {
+    (other, cy) = (add_frame(site.ann, site.mill, "G55"), shop.hire(site.boss, "cy", :admin))
+    statuses = simulate(
+      only: [],
+      () => tasks.all(
+        () => send_rename(site.boss, site.frame, "Vise 1").status(),
+        () => send_rename(cy, other, "Vise  1").status(),
+      ),
+    )
+
+    names = shop.frame_names(site.olga.get(site.mill).body)
+    if statuses == (303, 409) {
+      expect names == ["G55", "Vise 1"]
+    } else {
+      expect statuses == (409, 303) and names == ["G54", "Vise  1"]
     }
   })
 }

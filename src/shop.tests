@@ -64,6 +64,11 @@ pub fn cells(page: Str, heading: Str) -> List<Text> {
     .map(cell => between(cell, ">", "<"))
 }
 
+// The frames in a page's table of offsets.
+pub fn frame_names(page: Str) -> List<Text> {
+  all_between(page, "<tr><th><a ", "/a>").map(link => between(link, ">", "<"))
+}
+
 // The inputs on the first table row that begins with `heading`, each as "name=value".
 pub fn inputs(form: Str, heading: Str) -> List<Text> {
   between(form, ">{heading}</", "</tr>").split_text("<input").list()[1..].map(input => {
