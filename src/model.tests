@@ -8,11 +8,19 @@ import ./shop { between, cells, destination, hire, role_path, send_approval, sig
 
 type Person = ann | bo | cy
 type MachineName = mill | router
-type FrameName = g54 | g55 | g56
+type FrameName = g54 | g55 | g56  // as they're first called
 type Letter = x | y | z | u | v | w
 type Value = Int where -3 <= it <= 3
 type Values = List<(Letter, Value)> where it.size <= 3
 type Age = Int where 0 <= it <= 3  // 0 is the newest proposal.
+
+table NewName | text: Str {
+  g53         | "g53"
+  g54         | "g54"
+  big_g54     | "G54"
+  g55         | "g55"
+  big_g57     | "G57"
+}
 
 data Place { machine: MachineName, frame: FrameName }
 
@@ -29,6 +37,7 @@ type Action =
   | propose_several_from_old_form(Person, Several, outdated: FrameName)
   | approve(Person?, Age)
   | reject(Person, Age)
+  | rename(Person?, Place, NewName)
   | set_travel(Person?, MachineName, Letter, (Value, Value)?)
   | set_role(Person?, Person, Role)
   | lose_power
@@ -48,7 +57,7 @@ data Machine {
   entries: List<Text>,
 }
 
-data Frame { path: Text, values: Map<Letter, Int> = Map(), revision: Int = 0 }
+data Frame { path: Text, name: Text, values: Map<Letter, Int> = Map(), revision: Int = 0 }
 
 data Change { place: Place, base: Frame, values: Map<Letter, Int> }
 
@@ -93,6 +102,7 @@ fn Model.new() -> Model {
     for frame in FrameName.all {
       model.frames[Place { machine, frame }] = Frame {
         path: shop.add_frame(boss, path, frame.name),
+        name: frame.name,
       }
     }
   }
@@ -134,6 +144,13 @@ fn are_within(values: Map<Letter, Int>, travel: Map<Letter, (Int, Int)>) -> Bool
 
 fn Model.frame(self, place: Place) -> Frame { @frames.get(place) else panic("every place has one") }
 fn Model.machine(self, place: Place) -> Machine { @machines[Int(place.machine)] }
+
+// The machine's frames, in the order of its table.
+fn Model.places(self, machine: MachineName) -> List<Place> {
+  FrameName.all
+    .map(frame => Place { machine, frame })
+    .sorted_by(place => @frame(place).name.lower_ascii())
+}
 
 fn Model.is_edited(self, change: Change) -> Bool {
   @frame(change.place).revision != change.base.revision
@@ -189,9 +206,8 @@ fn Model.propose_several(edit self, by: Person, several: Several, outdated: Fram
   }
 
   var changes = List<Change>(), is_faulty = false
-  for name in FrameName.all {
-    place = Place { machine: several.machine, frame: name }
-    var change = Change { place, base: @frame(place), values: rows.get(name) else continue }
+  for place in @places(several.machine) {
+    var change = Change { place, base: @frame(place), values: rows.get(place.frame) else continue }
     for letter, distance in distances {
       if distance == 0 { continue }
       if change.base.values.get(letter) is some(was) and not change.values.has(letter) {
@@ -284,13 +300,13 @@ fn Model.apply(edit self, proposal: Proposal, change: Change, approver: Str) -> 
     was = frame.values.get(letter)
     numbers = "{shown(was, "")},{value},{shown(was.map(from => value - from), "")}"
     machine.csv_rows.push(
-      "{this_hour()},{place.machine},{place.frame},{frame.revision},{letter.shown()},{numbers},{proposal.by},{proposal.hour},{approver},{proposal.reason}"
+      "{this_hour()},{place.machine},{frame.name},{frame.revision},{letter.shown()},{numbers},{proposal.by},{proposal.hour},{approver},{proposal.reason}"
     )
     new_values.push("{letter.shown()} {value}")
     frame.values[letter] = value
   }
 
-  "{proposal.path},{this_hour()},{place.frame},{frame.revision},{new_values.join(", ")},{proposal.by},{approver}"
+  "{proposal.path},{this_hour()},{frame.name},{frame.revision},{new_values.join(", ")},{proposal.by},{approver}"
 }
 
 fn Model.reject(edit self, by: Person, age: Age) {
@@ -299,6 +315,20 @@ fn Model.reject(edit self, by: Person, age: Age) {
   expected = if not user.is_technician() { 403 } else if proposal.is_pending { 303 } else { 409 }
   expect user.client.post("{proposal.path}/reject", "", :form).status() == expected
   if expected == 303 { proposal.is_pending = false }
+}
+
+fn Model.rename(edit self, by: Person?, place: Place, name: Str) {
+  user = @user(by)
+  is_taken = @places(place.machine)
+    .any(other => other != place and @frame(other).name.equals_no_case_ascii(name))
+  expected = if user.role != :admin { 403 } else if is_taken { 409 } else { 303 }
+
+  edit frame = @frames.get(place) else panic("every place has one")
+  expect shop.send_rename(user.client, frame.path, name).status() == expected
+  if expected == 303 and name != frame.name {
+    frame.name = name
+    frame.revision += 1
+  }
 }
 
 // With no ends, this takes the axis off the machine.
@@ -362,6 +392,7 @@ fn Model.act(edit self, action: Action) {
     :propose_several_from_old_form(by, several, outdated) => @propose_several(by, several, outdated)
     :approve(by, age) => @approve(by, age)
     :reject(by, age) => @reject(by, age)
+    :rename(by, place, name) => @rename(by, place, name.text)
     :set_travel(by, machine, letter, ends) => @set_travel(by, machine, letter, ends)
     :set_role(by, person, role) => @set_role(by, person, role)
     :lose_power => {
@@ -375,9 +406,10 @@ fn Model.compare_machine(self, name: MachineName) {
   machine = @machines[Int(name)]
   page = @watcher.get(machine.path).body
   letters = Letter.all.filter(letter => machine.travel.has(letter))
-  for frame_name in FrameName.all {
-    frame = @frame(Place { machine: name, frame: frame_name })
-    expect cells(page, frame_name.name)
+  frames = @places(name).map(place => @frame(place))
+  expect shop.frame_names(page) == frames.map(frame => frame.name)
+  for frame in frames {
+    expect cells(page, frame.name)
       == letters.map(letter => shown(frame.values.get(letter))) + ["{frame.revision}"]
   }
 
@@ -410,7 +442,7 @@ fn page_rows(page: Reply) -> List<Text> {
 // What a reviewer is shown of a pending proposal.
 fn Model.compare_card(self, proposal: Proposal, card: Str) {
   expect card.contains(proposal.path)
-  names = proposal.changes.map(change => Text(change.place.frame.name))
+  names = proposal.changes.map(change => change.base.name)
   subject = if names.size == 1 { names[0] } else { "{names.size} frames" }
   expect card.contains(">{subject} on {proposal.machine}<")
   expect card.contains("<strong>{proposal.by}</strong> at {proposal.hour}")
@@ -419,12 +451,14 @@ fn Model.compare_card(self, proposal: Proposal, card: Str) {
   expect shop.largest_move(card) == largest_move(proposal)
   expect shop.all_between(card, "<h3>", ",") == names
   for change in proposal.changes {
-    @compare_section(change, shop.section(card, change.place.frame.name))
+    @compare_section(change, shop.section(card, change.base.name))
   }
 }
 
 fn Model.compare_section(self, change: Change, section: Str) {
   expect section.contains("The frame was edited after") == @is_edited(change)
+  name = @frame(change.place).name
+  expect section.contains("now called <strong>{name}<") == (name != change.base.name)
   for letter in Letter.all {
     was = change.base.values.get(letter)
     if change.values.get(letter) is some(value) {
@@ -446,7 +480,7 @@ fn largest_move(proposal: Proposal) -> Text {
         distance =
           (change.values.get(letter) else continue) - (change.base.values.get(letter) else continue)
         if distance.abs() == size {
-          return "{signed(distance)} µm, on {letter.shown()} of {change.place.frame}"
+          return "{signed(distance)} µm, on {letter.shown()} of {change.base.name}"
         }
       }
     }
@@ -528,6 +562,8 @@ test "the server agrees about an approval, whatever came between it and its prop
     ([:approve(:bo, 0)], 0),
     ([:reject(:ann, 0)], 0),
     ([:propose_and_approve(:bo, mill_g55, [(:x, 2)])], 1),
+    ([:rename(none, mill_g54, :big_g54)], 0),
+    ([:rename(none, mill_g54, :g54), :rename(:cy, mill_g55, :g53)], 0),
     ([:set_travel(none, :mill, :x, (-1, 1))], 0),
     ([:set_travel(none, :mill, :x, (-2, 1))], 0),
     ([:set_travel(none, :mill, :y, none)], 0),
@@ -551,6 +587,7 @@ test "the server agrees about a proposal of several frames, whatever came before
     ([:propose_and_approve(:bo, mill_g55, [(:y, 2)])], 1),
     ([:propose_and_approve(:bo, mill_g56, [(:y, 2)])], 1),
     ([:set_travel(none, :mill, :v, (-1, 1))], 0),
+    ([:rename(:cy, mill_g56, :g53)], 0),
     ([:reject(:bo, 0)], 0),
     ([:set_role(:cy, :ann, :operator), :lose_power], 0),
   )
