@@ -73,6 +73,12 @@ try:
     assert ann.get(pending[0]).count("The frame was edited after") == 1
     assert count_on_all_pages(f"{mill}/history", "<th><a ") == CHANGES * FRAMES + 1
 
+    # Every frame is renamed, which turns the table over and leaves the file as it was.
+    for i, frame in enumerate(reversed(frames)):
+        boss.post(f"{frame}/name", {"name": f"{i:03}".rjust(60, "🔩")})
+    assert re.findall(rf"{mill}/frames/\w+", ann.get(mill)) == frames[::-1]
+    assert count_on_all_pages("/proposals", "now called") == PENDING * FRAMES
+
     file = io.TextIOWrapper(ann.send("GET", f"{mill}/history.csv"), "utf-8-sig", newline="")
     rows = csv.DictReader(file)
     for revision in range(1, CHANGES + 1):
