@@ -77,6 +77,10 @@ fn rename_form(key: FrameKey, frame: Frame) -> Html {
 }
 
 fn rename(admin: Admin, request: Request, machine_id: Str, id: Str, form: NameForm) -> Response {
+  claim before State.rename_frame(_, _, renamed, name) {
+    renamed.0 == machine_id and renamed.1 == id and name == form.name
+  }
+
   key: FrameKey = (machine_id, id)
   database.write(request, admin.caller, (state, tx) => {
     state.rename_frame(edit tx, key, form.name)

@@ -342,6 +342,20 @@ pub fn State.add_frame(edit self, edit tx: Tx, machine_id: Str, name: Name) -> F
 
 // The revision goes up, so what was written or reviewed for one name can't be applied to another.
 pub fn State.rename_frame(edit self, edit tx: Tx, key: FrameKey, name: Name) {
+  claim succeeds
+    == (old tx.role >= Role.admin.rank
+      and (old @frames).row(key) is some(was)
+      and (name == was.name or (old self).is_free_name(key, name)))
+  claim if succeeds {
+    (old @frames).row(key) is some(was)
+      and @frames.row(key) is some(now)
+      and now.name == name
+      and now.offsets == was.offsets
+      and if name == was.name { identical(self, old self) }
+  }
+
+  claim @frames.differs_only_at(old @frames, key) and identical(@proposals, old @proposals)
+
   access.require_role(tx, :admin)
   frame = @frame(key)
   if name == frame.name { return }
@@ -353,14 +367,21 @@ pub fn State.rename_frame(edit self, edit tx: Tx, key: FrameKey, name: Name) {
 
 // Fails unless the name can be seen, and told from those of the machine's other frames.
 fn State.require_free_name(self, key: FrameKey, name: Str) {
+  claim succeeds == @is_free_name(key, name)
+
   require_visible(name)
-  if @frames_called(key.0, name).any(other => other != key) {
+  alike = @frames.all_with_key(it => it.appearance, (key.0, appearance(name))).keys()
+  if alike.any(other => other != key) {
     fail error.conflict("This machine already has a frame with that name.")
   }
 }
 
-fn State.frames_called(self, machine_id: Str, name: Str) -> List<FrameKey> {
-  @frames.all_with_key(it => it.appearance, (machine_id, appearance(name))).keys()
+spec fn State.is_free_name(self, key: FrameKey, name: Str) -> Bool {
+  not appearance(name).is_empty() and every other: FrameKey {
+    if other.0 == key.0 and other != key and @frames.row(other) is some(frame) {
+      appearance(frame.name) != appearance(name)
+    }
+  }
 }
 
 // Returns the new proposal's id.
@@ -710,6 +731,7 @@ pub State is saved_state.Stored {
     if not tx.skips_proof {
       proved require if before.is_valid() { within_limits }
       proved require if before.is_valid() { after.is_valid() }
+      proved require if before.is_valid() { after.keeps_proposed_names(before) }
     }
   }
 }

@@ -6,6 +6,7 @@ spec fn State.is_valid(self) -> Bool {
   @is_within_limits()
     and @shows_true_old_values()
     and @agrees_with_history()
+    and @knows_latest_approvals()
     and @has_one_approval_per_revision()
     and @record_gives_limits_in_force()
 }
@@ -16,14 +17,17 @@ spec fn State.is_within_limits(self) -> Bool {
   }
 }
 
-// While a proposal's revision is current, its old values are the ones that it would replace.
+// While a proposal's revision is current, its old values are the ones that it would replace, and it
+// calls the frame by its present name.
 spec fn State.shows_true_old_values(self) -> Bool {
   every id: Text {
     every key: FrameKey {
       if @proposals.row(id) is some(proposal) and proposal.change_at(key) is some(change) {
         @frames.row(key) is some(frame)
           and change.base_revision <= frame.revision
-          and if change.base_revision == frame.revision { change.old_offsets == frame.offsets }
+          and if change.base_revision == frame.revision {
+            change.old_offsets == frame.offsets and change.name_of(frame) == frame.name
+          }
       }
     }
   }
@@ -37,12 +41,26 @@ spec fn State.agrees_with_history(self) -> Bool {
         @proposals.row(id) is some(latest)
           and latest.status is :approved(_)
           and latest.change_at(key) is some(change)
-          and change.base_revision + 1 == frame.revision
+          and change.base_revision < frame.revision
           and every axis: Axis {
             frame.offsets.get(axis) == (change.changes.get(axis) else change.old_offsets.get(axis))
           }
       } else {
-        frame.revision == 0 and frame.offsets.is_empty()
+        frame.offsets.is_empty()
+      }
+    }
+  }
+}
+
+// No approval of a frame was based on a later revision than the one that it holds as its latest.
+spec fn State.knows_latest_approvals(self) -> Bool {
+  every id: Text {
+    every key: FrameKey {
+      if @approved_base(id, key) is some(base) {
+        @frames.row(key) is some(frame)
+          and frame.last_proposal is some(latest_id)
+          and @approved_base(latest_id, key) is some(latest_base)
+          and base <= latest_base
       }
     }
   }
@@ -82,6 +100,25 @@ spec fn State.record_gives_limits_in_force(self) -> Bool {
         }
       }
     }
+  }
+}
+
+// Each proposal that `before` has still calls its frames what it did there.
+spec fn State.keeps_proposed_names(self, before: State) -> Bool {
+  every id: Text {
+    every key: FrameKey {
+      if before.proposed_name(id, key) is some(name) { @proposed_name(id, key) == name }
+    }
+  }
+}
+
+spec fn State.proposed_name(self, id: Text, key: FrameKey) -> Text? {
+  if @proposals.row(id) is some(proposal)
+      and proposal.change_at(key) is some(change)
+      and @frames.row(key) is some(frame) {
+    change.name_of(frame)
+  } else {
+    none
   }
 }
 
