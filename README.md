@@ -15,10 +15,11 @@ Then open http://127.0.0.1:8080.
 4. To change several frames at once, follow **Propose a change to several frames** from the machine's page, and tick them. Give new values, or a distance to **Move all by**.
 5. As another technician, open the proposal from **Pending proposals**, and check its largest move and its tables. Approve it with your password, or reject it.
 6. To see who changed a machine's limits, and when, follow **Changes of limits** from its page or its history.
+7. To correct a frame's name, open **Rename** on its page as an admin. Its pending proposals become stale, and its history keeps the names that it had.
 
-**Admins, sign out of a shared computer.** Giving roles and changing limits ask for no password, so anyone could do those in your name. And nobody should let a shared browser save their password.
+**Admins, sign out of a shared computer.** Giving roles, changing limits and renaming frames ask for no password, so anyone could do those in your name. And nobody should let a shared browser save their password.
 
-Older data opens with the same history and pending proposals. A machine that's older than the record of limits starts with no entries. **Take a backup before you upgrade** if you may go back, since proposals are now saved in a form that earlier builds refuse.
+Older data opens with the same history and pending proposals. A machine that's older than the record of limits starts with no entries. **Take a backup before you upgrade** if you may go back, since proposals and renamed frames are now saved in a form that earlier builds refuse.
 
 | Setting | Meaning |
 |-|-|
@@ -35,7 +36,9 @@ These hold for every route, and each change is also checked against them before 
 - A frame's offsets change only by an approval. The proposer and the approver are different accounts, and both are technicians or admins at the approval, as the proposer was when they wrote it.
 - In every one of its frames, an approval sets the axes that it names to the proposed values, and leaves the others as they were. So no change saves a proposal as partly applied.
 - Every offset is within its machine's travel limits, even after an admin changes those.
-- A proposal is never edited or removed, and is decided only once. Machines and frames are never renamed or removed.
+- A proposal is never edited or removed, and is decided only once. Machines are never renamed or removed, and frames are never removed.
+- Only an admin renames a frame. A rename keeps the frame's offsets and raises its revision, so no proposal that was written before it can be approved.
+- A frame is never added with, or renamed to, a name that another frame of its machine has. Which names count as the same is only tested.
 - Each proposal and decision is saved with the account that made it, that account's name, and the server's time.
 - Only an admin adds a machine or changes its limits, and only a technician or an admin adds a frame.
 - A machine's creation, and each save that changes a limit, adds an entry with the true old and new limits, the admin's account and name, and the server's time. Nothing else adds one, and none is ever edited or removed.
@@ -43,6 +46,8 @@ These hold for every route, and each change is also checked against them before 
 These are proved too, but nothing checks them as the server runs:
 
 - A proposal's old values are the ones that its approval replaces. A frame's live offsets are the ones that its latest approval left, and no two of its approvals were based on the same revision. The latest entry for an axis gives the limits in force. These, and the proof about travel limits, take it that only this program has written the data.
+- A proposal keeps the name that each of its frames had when it was written, whatever they're called later, and can be approved only while they still have those names. This too takes it that only this program has written the data. That the pages and the CSV show those names is only tested.
+- A rename is accepted if, and only if, an admin sends it for a frame of that machine, with its present name or a visible one that the machine's other frames don't have. That frame then has the name, and no other frame or proposal changes. Which refusal comes back is only tested.
 - A machine's history has all of its approved proposals, and nothing else. Putting them in order, and into pages and a file, is only tested.
 - The functions that propose and approve succeed only for an account whose password the server library has just accepted. That the routes pass on the form's password, and that it's still the present one when the change is saved, is only tested.
 - With the right password, an approval is refused only if the proposal doesn't exist or it would break a rule above. One that isn't refused is applied to all of its frames, and no others. A refused one changes nothing.
@@ -61,15 +66,15 @@ The proofs trust the server library's sign-in, check of passwords, accounts, sto
 
 ## What's only tested
 
-- That the routes work from end to end. They're compared with a plain model that has two machines, six frames, all six axes, and people whose roles change.
+- That the routes work from end to end. They're compared with a plain model that has two machines, six frames, all six axes, renames, and people whose roles change.
 - That the Approve and Reject buttons act on the proposal that their page shows, and that a rejection leaves other proposals alone.
 - The rest of what the pages and the CSV show, including the times, the order of the history the warning that a frame was edited, and a frame's links to pending proposals.
 - That no page or download shows a proposal partly applied.
 - That a refused password gets its page back, with a proposal form's values and revisions, that wrong guesses are slowed, and that no page, log or file holds a password.
 - That data from earlier builds opens, and that its proposals are converted truly.
 - Who may read each page, and that someone without a role can't learn what's in the shop from any reply.
-- The smaller rules in NOTES.md, such as unique names and the most frames that a machine may have.
-- Approvals and saves of limits at the same moment as other changes, and during crashes, power losses and disk faults.
+- The smaller rules in NOTES.md, such as unique names for machines and the most frames that a machine may have.
+- Approvals, renames and saves of limits at the same moment as other changes, and during crashes, power losses and disk faults.
 - Live updates, and that they keep a half-typed password. The pages' script is tested against a fake browser, and not a real one.
 
 ## The code
