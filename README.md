@@ -32,43 +32,64 @@ Older data opens with the same history and pending proposals. A machine that's o
 
 These hold for every route, and each change is also checked against them before it's saved:
 
-- A proposal is approved only while each of its frames is at the revision that it was based on, and the approval raises each of those revisions by one.
-- A frame's offsets change only by an approval. The proposer and the approver are different accounts, and both are technicians or admins at the approval, as the proposer was when they wrote it.
-- In every one of its frames, an approval sets the axes that it names to the proposed values, and leaves the others as they were. So no change saves a proposal as partly applied.
+- A proposal is approved only if none of its frames has changed since it was written. Every approval or rename of a frame counts as a change, and raises its revision by one.
+- A frame's offsets change only by an approval.
+- The proposer and the approver are different accounts. Both are technicians or admins at the approval, as the proposer was when they wrote it.
+- In every one of its frames, an approval sets the axes that it names to the proposed values, and leaves the others as they were. So no proposal is saved as partly applied.
 - Every offset is within its machine's travel limits, even after an admin changes those.
 - A proposal is never edited or removed, and is decided only once. Machines are never renamed or removed, and frames are never removed.
-- Only an admin renames a frame. A rename keeps the frame's offsets and raises its revision, so no proposal that was written before it can be approved.
-- A frame is never added with, or renamed to, a name that another frame of its machine has. Which names count as the same is only tested.
-- Each proposal and decision is saved with the account that made it, that account's name, and the server's time.
-- Only an admin adds a machine or changes its limits, and only a technician or an admin adds a frame.
-- A machine's creation, and each save that changes a limit, adds an entry with the true old and new limits, the admin's account and name, and the server's time. Nothing else adds one, and none is ever edited or removed.
+- Only an admin adds a machine, changes its limits or renames a frame. Only a technician or an admin adds a frame.
+- A frame is never given a name that another frame of its machine has at the time.
+- Each proposal and decision is saved with the signed-in account, its name and the server's time.
+- Adding a machine or changing its limits puts the old and new limits on record, with the admin's account and name, and the server's time. Nothing else adds to that record, and nothing in it is edited or removed.
 
-These are proved too, but nothing checks them as the server runs:
+These are proved too, but nothing checks them as the server runs.
 
-- A proposal's old values are the ones that its approval replaces. A frame's live offsets are the ones that its latest approval left, and no two of its approvals were based on the same revision. The latest entry for an axis gives the limits in force. These, and the proof about travel limits, take it that only this program has written the data.
-- A proposal keeps the name that each of its frames had when it was written, whatever they're called later, and can be approved only while they still have those names. This too takes it that only this program has written the data. That the pages and the CSV show those names is only tested.
-- A rename is accepted if, and only if, an admin sends it for a frame of that machine, with its present name or a visible one that the machine's other frames don't have. That frame then has the name, and no other frame or proposal changes. Which refusal comes back is only tested.
-- A machine's history has all of its approved proposals, and nothing else. Putting them in order, and into pages and a file, is only tested.
-- The functions that propose and approve succeed only for an account whose password the server library has just accepted. That the routes pass on the form's password, and that it's still the present one when the change is saved, is only tested.
-- With the right password, an approval is refused only if the proposal doesn't exist or it would break a rule above. One that isn't refused is applied to all of its frames, and no others. A refused one changes nothing.
-- A technician's proposal of 1 to 50 frames is accepted if, and only if, it has the right password, every chosen frame is the machine's and at the revision that the form gave, some value would change, every result is within the limits, each distance has a value to move from and no new value beside it, and they have fewer than 1,000 pending. Which refusal comes back, and what it names, is only tested.
-- A proposal holds just the chosen frames that would change. Each has the values that were typed for it, and its live values plus the distances, and no others. Their order is only tested.
-- Each field of the proposal and limits forms is read for the axis that it's named after, and in the form for several frames, for the frame in the same position. That each input is in the right place on its page is only tested.
-- A distance, on a review page or in the CSV, is the new value less the old. A CSV row has its axis, its old and new values and both people's names in the right columns. A review page works out a table for every frame, with a row for every axis that's named. That the page shows those rows, with each number in its place, is only tested.
-- The move that's picked as a proposal's largest is one of its own, and none is larger. None is picked only if nothing moves, leaving first values aside. Which wins a tie, and that the page shows it, is only tested.
-- The axes that are picked for an entry's rows are just those that changed. That the page shows them, with each number in its place, and the entries' order and pages, is only tested.
-- A limits form is refused if the limits have been saved since the revision that it names. That the page puts the right revision in its form is only tested.
+**Proposing and approving**
+
+- Both need the account's password to have just been accepted. That it's the one from the form, and is still the present one when the change is saved, is only tested.
+- Once the password is accepted, a technician's proposal of 1 to 50 frames is saved if, and only if:
+  - every chosen frame is the machine's, and is still at the revision that the form gave
+  - some value would change, and every new value is within the limits
+  - an axis that's moved by a distance has a value in every chosen frame, and isn't also given a new one
+  - they have fewer than 1,000 proposals pending.
+- A proposal holds just the chosen frames that would change. Each has the values that were typed for it, and its live values plus any distances, and no others.
+- Once the password is accepted, an approval is refused only if the proposal doesn't exist or it would break a rule in the first list. A refused approval changes nothing. One that goes through changes no frame outside its proposal.
+
+**Reviews and the history**
+
+- A proposal's old values are the ones that its approval replaces.
+- A review works out a table for every frame of the proposal, with a row for every axis that it names. A distance, there or in the CSV, is the new value less the old.
+- The "largest move" is one of the proposal's own, and none is larger. It's missing only if nothing moves. An axis's first value isn't a move.
+- A machine's history has all of its approved proposals, and nothing else.
+- A frame's live offsets are the ones that its latest approval left. No two of its approvals were based on the same revision.
+- A proposal keeps the names that its frames had when it was written, and can be approved only while they still have them.
+- A CSV row has its axis, its old and new values and both people's names in the right columns.
+
+**Admins' changes**
+
+- An admin can rename a frame to any valid name that the machine's other frames don't have. No offset, other frame or proposal changes, and sending the very same name changes nothing.
+- A limits form is refused if the limits have been saved since the revision that it gave.
+- In the record of limits, an entry lists just the axes that changed, and the latest entry for an axis gives the limits in force.
 - Only an admin gives a role, and never to themselves. The exception is the admin whom `ADMIN_NAME` adds at startup.
 
 The compiler also refuses code that renames or removes an account, and a handler outside `src/accounts.stet` and `src/live.stet` that takes `Anyone` or `SignedIn` in place of a role.
 
-The proofs trust the server library's sign-in, check of passwords, accounts, store and reading of forms, and the order of the roles in `src/access.stet`. They can't tell if two accounts are one person, or if the clock is right. Those that say a request is accepted are about the function that makes the change, and don't rule out a panic or a failed save.
+### Where the proofs stop
+
+- **They follow a frame, and not its name.** By swapping two frames' names, one admin can change the offsets that the table shows for "G54", with no approval and no line in the history. The history and the CSV can then have two different frames under one name.
+- **What counts as the same name, or a visible one, is only tested.** Two names can still look alike.
+- **What reaches a page or the CSV is only tested.** That includes whether every row is shown, in order, with each number in its place and the right frame's name. It also includes which refusal comes back, and which of two equal moves is called the largest.
+- **How a form is drawn is only tested.** Each offset, distance and limit that's sent is proved to be read for its own axis and frame. It isn't proved that the page puts each field in the right place, or gives the form the right revision.
+- "Is saved" and "can rename" don't rule out a panic or a failed save. And after too many wrong passwords, even the right one has to wait.
+- The proofs take it that only this program has written the data. They trust the server library's sign-in, check of passwords, accounts, store and reading of forms, and the order of the roles in `src/access.stet`.
+- They can't tell if two accounts are one person, or if the clock is right.
 
 ## What's only tested
 
 - That the routes work from end to end. They're compared with a plain model that has two machines, six frames, all six axes, renames, and people whose roles change.
 - That the Approve and Reject buttons act on the proposal that their page shows, and that a rejection leaves other proposals alone.
-- The rest of what the pages and the CSV show, including the times, the order of the history the warning that a frame was edited, and a frame's links to pending proposals.
+- The rest of what the pages and the CSV show, including the times, the order of the history, the warning that a frame was edited, and a frame's links to pending proposals.
 - That no page or download shows a proposal partly applied.
 - That a refused password gets its page back, with a proposal form's values and revisions, that wrong guesses are slowed, and that no page, log or file holds a password.
 - That data from earlier builds opens, and that its proposals are converted truly.
