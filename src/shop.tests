@@ -175,6 +175,26 @@ pub fn with_shop(scene: fn(Shop)) {
   })
 }
 
+// The same people with VF-2, whose G54 is at X -100000 and G55 at X -400000. The shop's own frame
+// is G54, and the scene also gets the path of G55.
+pub fn with_vf2(scene: fn(Shop, Text)) {
+  with_server(() => {
+    boss = sign_in("boss")
+    (ann, bo) = (hire(boss, "ann", :technician), hire(boss, "bo", :technician))
+    mill = destination(boss.post("/machines", "name=VF-2&{vf2_limits(["x", "y", "z"])}", :form))
+    (frame, g55) = (add_frame(ann, mill, "G54"), add_frame(ann, mill, "G55"))
+    site = Shop { boss, ann, bo, olga: hire(boss, "olga", :operator), mill, frame }
+    site.change("x=-100000")
+    Shop { ..site, frame: g55 }.change("x=-400000")
+    scene(site, g55)
+  })
+}
+
+// VF-2's limits, for just these axes.
+pub fn vf2_limits(axes: [Text]) -> Text {
+  axes.map(axis => "{axis}_min=-762000&{axis}_max=0").join("&")
+}
+
 // The frame's X, Y, Z and revision, as the mill's page shows them.
 pub fn Shop.offsets(self) -> List<Text> { @offsets_of("G54") }
 
@@ -242,7 +262,7 @@ fn encoded(fields: [Field]) -> Text {
   fields.map(field => "{field.name}={field.value.percent_encode()}").join("&")
 }
 
-// The form for several frames, as it stays in a browser. `fields` has all but the password.
+// Either form for a proposal, as it stays in a browser. `fields` has all but the password.
 pub data OpenForm { technician: TestClient, page: Text, action: Text, fields: List<Field> }
 
 fn form_in(technician: TestClient, reply: Reply) -> OpenForm {
@@ -260,6 +280,11 @@ fn form_in(technician: TestClient, reply: Reply) -> OpenForm {
 // Chooses these frames, and gives a reason.
 pub fn open_form(technician: TestClient, machine: Str, names: [Text]) -> OpenForm {
   form_in(technician, choose(technician, machine, names)).typed("reason", "Re-seated")
+}
+
+// Opens the form on a frame's own page, and gives a reason.
+pub fn open_own_form(technician: TestClient, frame: Str) -> OpenForm {
+  form_in(technician, technician.get(frame)).typed("reason", "Re-seated")
 }
 
 // Types into the field that has this label or name.
