@@ -1,14 +1,13 @@
 // What a proposal's form holds when it comes back.
-import server/scenarios
-import ./shop { alert, cells, destination, open_own_form, vf2_limits, with_vf2 }
+import server/scenarios { Reply }
+import ./shop { OpenForm, Shop, alert, cells, destination, open_own_form, vf2_limits, with_vf2 }
 
 with scenarios
 
 test "a frame's own form keeps a value for an axis that the machine has lost, until it's cleared" {
   with_vf2((site, _) => {
     form = open_own_form(site.ann, site.frame).typed("New X", "-100020").typed("New Z", "-300000")
-    limits = "revision=0&{vf2_limits(["x", "y"])}"
-    _ = destination(site.boss.post("{site.mill}/limits", limits, :form))
+    keep_axes(site, ["x", "y"])
 
     mistyped = form.send_with("password=a+wrong+one")
     expect mistyped.status() == 403 and form.comes_back_in(mistyped)
@@ -18,5 +17,85 @@ test "a frame's own form keeps a value for an axis that the machine has lost, un
 
     review = site.bo.get(destination(form.after(refused).typed("New Z", "").send())).body
     expect cells(review, "X") == ["-100000", "-100020", "-20"] and not review.contains("-300000")
+  })
+}
+
+type Form = own | several
+
+// The form for several frames has G54 and G55.
+fn Form.open(self, site: Shop) -> OpenForm {
+  match self {
+    :own => open_own_form(site.ann, site.frame)
+    :several => shop.open_form(site.ann, site.mill, ["G54", "G55"])
+  }
+}
+
+// Each line of fields in either form.
+table Line  | form: Form | before_axis: Str | after_axis: Str {
+  own       | :own       | "New"            | ""
+  g54       | :several   | "New"            | " of G54"
+  g55       | :several   | "New"            | " of G55"
+  distances | :several   | "Move all"       | " by"
+}
+
+fn Line.label(self, letter: Str) -> Text { "{@before_axis} {letter}{@after_axis}" }
+
+type Meanwhile = nothing | loses_z | loses_y_and_z | renamed | approved
+
+fn Meanwhile.happen(self, site: Shop) {
+  match self {
+    :nothing => {}
+    :loses_z => keep_axes(site, ["x", "y"])
+    :loses_y_and_z => keep_axes(site, ["x"])
+    :renamed => shop.rename(site.boss, site.frame, "Vise")
+    :approved => site.change("x=-100001")
+  }
+}
+
+fn keep_axes(site: Shop, kept: [Text]) {
+  _ = destination(site.boss.post("{site.mill}/limits", "revision=0&{vf2_limits(kept)}", :form))
+}
+
+// The fields that aren't blank, by their frame's id and their name. A rename may move a frame's
+// row, and changes its labels.
+fn filled_in(form: OpenForm) -> Map<(Text, Text), Text> {
+  var filled = Map<(Text, Text), Text>(), frame = ""
+  for field in form.fields {
+    if field.name == "frame" { frame = field.value }
+    if field.name == "reason" { frame = "" }
+    if not field.value.is_empty() { filled[(frame, field.name)] = field.value }
+  }
+
+  filled
+}
+
+// Returns the form that came back.
+fn expect_back(form: OpenForm, refusal: Reply) -> OpenForm {
+  back = form.after(refusal)
+  var expected = filled_in(form)
+  if refusal.status() == 409 and alert(refusal).contains("changed while you were writing") {
+    for key, value in filled_in(back) {
+      if key.1 == "revision" { expected[key] = value }
+    }
+  }
+
+  expect filled_in(back) == expected
+  back
+}
+
+test "a form that's refused has all that was typed, whatever happened meanwhile" {
+  set_time_limit(5m)
+  with_vf2((site, _) => {
+    line = each(Line.all)
+    var form = line.form.open(site).typed(line.label("X"), each("-20", "999999"))
+    form = form.typed(line.label(each("Y", "Z")), each("0", "-300000"))
+    each(Meanwhile.all).happen(site)
+
+    form = expect_back(form, form.send_with("password=a+wrong+one"))
+    for _ in 0..2 {
+      reply = form.send()
+      if reply.status() == 303 { break }
+      form = expect_back(form, reply)
+    }
   })
 }
