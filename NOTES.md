@@ -50,6 +50,8 @@
 - The right password overrides nothing. The other refusals come after it, and are judged when the
   change is saved. A role that's too low, or a form that can't be read, is refused before it. Such a
   form, as with a blank reason or a fraction of a micron, isn't shown again.
+- A form that comes back keeps a value or a distance for an axis that the machine has since lost, and
+  gets 400 for it until it's cleared.
 - A review page that updates itself keeps a half-typed password, for as long as the proposal can
   be approved.
 - A frame's offsets change only by an approval, so a new one has no values until its first.

@@ -58,7 +58,11 @@ pub fn ProposalForm.draft(self, frame_id: Str) -> Draft {
 // `typed` and `reason` are from a draft that was refused, to fill the form with.
 pub fn html(state: State, viewer: Viewer, key: FrameKey, typed: Row?, reason: Str?) -> Html {
   revision = typed?.base_revision else state.frame(key).revision
-  rows = axes.axes_of(state.machine(key.0).limits).map(axis => row(axis, typed?.values.get(axis)))
+
+  // The machine may have lost an axis since something was typed for it.
+  limits = state.machine(key.0).limits
+  shown = Axis.all.filter(axis => limits.has(axis) or typed?.values.get(axis) is not none)
+  rows = shown.map(axis => row(axis, typed?.values.get(axis)))
   """
     <h2>Propose a change</h2>
     <form method="post" action="/machines/{key.0}/frames/{key.1}/proposals">
