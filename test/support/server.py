@@ -2,15 +2,22 @@
 import http.client
 import os
 import subprocess
+import threading
 from urllib.parse import urlencode
 
 PORT = int(os.environ["PORT"])
 
-connection = http.client.HTTPConnection("127.0.0.1", PORT, timeout=60)
+
+class PerThread(threading.local):
+    def __init__(self):
+        self.connection = http.client.HTTPConnection("127.0.0.1", PORT, timeout=60)
+
+
+this_thread = PerThread()
 
 
 def start():
-    connection.close()
+    this_thread.connection.close()
     settings = {**os.environ, "ADMIN_NAME": "boss", "ADMIN_PASSWORD": "boss password"}
     server = subprocess.Popen(
         [os.environ["PROGRAM"]], env=settings, stdout=subprocess.PIPE, stderr=open("log", "a")
@@ -31,8 +38,8 @@ class Person:
         headers = {"content-type": "application/x-www-form-urlencoded"}
         if self.cookie:
             headers["cookie"] = self.cookie
-        connection.request(method, path, urlencode(form or {}, doseq=True), headers)
-        return connection.getresponse()
+        this_thread.connection.request(method, path, urlencode(form or {}, doseq=True), headers)
+        return this_thread.connection.getresponse()
 
     def get(self, path):
         reply = self.send("GET", path)
