@@ -1,4 +1,5 @@
 // What a proposal's form holds when it comes back.
+import tasks
 import server/scenarios { Reply }
 import ./shop { OpenForm, Shop, alert, cells, destination, open_own_form, vf2_limits, with_vf2 }
 
@@ -97,5 +98,30 @@ test "a form that's refused has all that was typed, whatever happened meanwhile"
       if reply.status() == 303 { break }
       form = expect_back(form, reply)
     }
+  })
+}
+
+// A refusal waits until the changes before it are on the disk, and that's when a frame can change.
+test "a form that's refused just as its frame changes moves on only if it says so" {
+  set_time_limit(5m)
+  with_vf2((site, _) => {
+    line = each(Line.own, Line.g54)
+    form = line.form.open(site).typed(line.label("X"), "5")
+    proposal = each(none, some(site.propose(site.ann, "y=-1")))
+    scenarios.set_disk_fault(:slow(10ms))
+    (_, reply, _) = simulate(
+      only: [],
+      () => tasks.all(
+        () => shop.add_mill(site.boss, "Other"),
+        () => form.send(),
+        () => match proposal {
+          some(path) => destination(shop.send_approval(site.bo, path))
+          none => destination(shop.send_rename(site.boss, site.frame, "Vise"))
+        },
+      ),
+    )
+
+    expect reply.status() == if alert(reply).contains("changed while") { 409 } else { 400 }
+    _ = expect_back(form, reply)
   })
 }
