@@ -36,6 +36,8 @@
 15. Only an admin renames a frame.
 16. A rename never leaves two frames of a machine with the same name, even when two requests come at
     once.
+17. A proposal's form that comes back has all that I typed but my password, and is on a later revision
+    only if it tells me that the frame changed.
 
 ## Other rules
 

@@ -5,11 +5,11 @@ import server/members
 import server/verbs { Verbs }
 import ./access { Admin, Operator, Technician, Viewer }
 import ./axes { Axis }
-import ./drafts { Row }
+import ./drafts { Row, Typed }
 import ./layout
 import ./live
 import ./proposal_form { ProposalForm }
-import ./signing
+import ./sending { Problem }
 import ./state { database, Frame, FrameKey, Name, Proposal, State }
 
 pub fn add_routes(edit router: http.Router<Text>) {
@@ -90,7 +90,11 @@ fn rename(admin: Admin, request: Request, machine_id: Str, id: Str, form: NameFo
 
 fn show(operator: Operator, request: Request, machine_id: Str, id: Str) -> Response {
   viewer = access.viewer(operator.caller)
-  database.read(request, state => frame_page(state, viewer, (machine_id, id), refused: none))
+  key: FrameKey = (machine_id, id)
+  database.read(request, state => {
+    blank = Row { base_revision: state.frame(key).revision, values: Typed() }
+    frame_page(state, viewer, key, blank, reason: "", problem: none)
+  })
 }
 
 fn propose(
@@ -104,47 +108,39 @@ fn propose(
     machine == machine_id and proposed == form.draft(id)
   }
 
-  key: FrameKey = (machine_id, id)
-  (draft, row, reason) = (form.draft(id), form.row(), form.reason)
+  (row, reason) = (form.row(), form.reason)
   viewer = access.viewer(technician.caller)
-  confirmed = signing.confirm(
-    request, technician.caller, form.password,
-  ) catch signing.Refused(why) {
-    refused = RefusedDraft { row, reason, status: why.status, problem: why.problem }
-    return database.read(request, state => frame_page(state, viewer, key, refused))
-  }
+  sending.send(technician, request, machine_id, form.draft(id), form.password, (state, problem) => {
+    frame_page(state, viewer, (machine_id, id), row, reason, problem)
+  })
+}
 
-  database.write(request, technician.caller, (state, tx) => {
-    http.redirect("/proposals/{state.propose(edit tx, confirmed, machine_id, draft)}")
-  }) catch failure {
-    if failure.status is not 400 | 409 { fail failure }
-
-    database.read(request, state => {
-      // They've now been told if the frame changed, so the form moves on to its present revision.
-      refused = RefusedDraft {
-        row: Row { ..row, base_revision: state.frame(key).revision },
-        reason,
-        status: failure.status,
-        problem: "{failure.reason}",  // On its own page, the frame needn't be named.
-      }
-
-      frame_page(state, viewer, key, refused)
-    })
+// On its own page, the frame needn't be named.
+fn explanation(problem: Problem) -> Text {
+  match problem {
+    :frames_changed(_) =>
+      "The frame changed while you were writing. Check its new values, and send this again."
+    :refused(_, _, message) => message
   }
 }
 
-// A refused draft is shown again, so that its values needn't be typed twice.
-data RefusedDraft { row: Row, reason: Text, status: u16, problem: Text }
-
-fn frame_page(state: State, viewer: Viewer, key: FrameKey, refused: RefusedDraft?) -> Response {
+fn frame_page(
+  state: State,
+  viewer: Viewer,
+  key: FrameKey,
+  row: Row,
+  reason: Str,
+  problem: Problem?,
+) -> Response {
   parts = [current_values(state, key), pending_proposals(state, key)]
-  var content: Html = "{layout.alert(refused?.problem)}{live.region(path(key), parts)}"
+  alert = layout.alert(problem.map(it => explanation(it)))
+  var content: Html = "{alert}{live.region(path(key), parts)}"
   if viewer.has_role(:technician) {
-    content.add(proposal_form.html(state, viewer, key, refused?.row, refused?.reason))
+    content.add(proposal_form.html(state, viewer, key, row, reason, problem))
   }
 
   if viewer.has_role(:admin) { content.add(rename_form(key, state.frame(key))) }
-  layout.member_page(viewer, title(state, key), content, refused?.status else 200)
+  layout.member_page(viewer, title(state, key), content, problem?.status() else 200)
 }
 
 fn title(state: State, key: FrameKey) -> Text {

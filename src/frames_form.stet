@@ -7,6 +7,7 @@ import ./access { Viewer }
 import ./axes { Axis }
 import ./drafts { Draft, Row, Rows, Typed }
 import ./layout
+import ./sending { Problem }
 import ./signing
 import ./state { Frame, max_frames_per_proposal, Reason, State }
 
@@ -112,26 +113,28 @@ spec fn cell(column: [Int?], i: Int) -> Int? {
   if 0 <= i < column.size { column[i] } else { none }
 }
 
-// What the form is filled with. `edited` is the ids of the frames to mark as having changed.
-pub data Contents {
-  rows: Map<Text, Row>,
-  distances: Typed = Typed(),
-  reason: Text = "",
-  edited: List<Text> = [],
-}
+// What the form is filled with.
+pub data Contents { rows: Map<Text, Row>, distances: Typed = Typed(), reason: Text = "" }
 
 fn Contents.uses(self, axis: Axis) -> Bool {
   @distances.has(axis) or @rows.any((_, row) => row.values.has(axis))
 }
 
-pub fn html(state: State, viewer: Viewer, machine_id: Str, contents: Contents) -> Html {
+pub fn html(
+  state: State,
+  viewer: Viewer,
+  machine_id: Str,
+  contents: Contents,
+  problem: Problem?,
+) -> Html {
   // The machine may have lost an axis since something was typed for it.
   limits = state.machine(machine_id).limits
   shown = Axis.all.filter(axis => limits.has(axis) or contents.uses(axis))
   moves = shown.map(axis => distance_cell(axis, contents.distances.get(axis)))
   headings = shown.map(axis => layout.axis_heading(axis))
-  rows = state.in_table_order(machine_id, contents.rows.keys())
-    .map(id => table_row(id, state.frame((machine_id, id)), shown, contents))
+  rows = state.in_table_order(machine_id, contents.rows.keys()).map(
+    id => table_row(id, state.frame((machine_id, id)), shown, contents, problem?.new_revision(id))
+  )
   """
     <form method="post" action="/machines/{machine_id}/proposals">
       <p>For each axis, give either a distance to move all of the frames by, or new values under their live offsets. Leave an axis blank to keep it as it is. A frame that wouldn't change is left out.</p>
@@ -154,11 +157,12 @@ fn distance_cell(axis: Axis, typed: Int?) -> Html {
   "<td>{input}</td>"
 }
 
-fn table_row(id: Str, frame: Frame, shown: [Axis], contents: Contents) -> Html {
+fn table_row(id: Str, frame: Frame, shown: [Axis], contents: Contents, new_revision: Int?) -> Html {
   row = contents.rows.get(id) else panic("the table has only the chosen frames")
   cells = shown.map(axis => table_cell(frame, axis, row.values.get(axis)))
-  hidden: Html = "<input type='hidden' name='frame' value='{id}'><input type='hidden' name='revision' value='{row.base_revision}'>"
-  class = if contents.edited.has(id) { "changed" } else { "" }
+  revision = new_revision else row.base_revision
+  hidden: Html = "<input type='hidden' name='frame' value='{id}'><input type='hidden' name='revision' value='{revision}'>"
+  class = if new_revision is not none { "changed" } else { "" }
   "<tr class='{class}'><th><span>{frame.name}</span>{hidden}</th>{cells}</tr>"
 }
 

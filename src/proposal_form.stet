@@ -6,6 +6,7 @@ import ./access { Viewer }
 import ./axes { Axis, Microns }
 import ./drafts { Draft, Row, Typed }
 import ./layout
+import ./sending { Problem }
 import ./signing
 import ./state { FrameKey, Reason, State }
 
@@ -55,14 +56,20 @@ pub fn ProposalForm.draft(self, frame_id: Str) -> Draft {
   Draft { rows, distances: Typed(), reason: @reason }
 }
 
-// `typed` and `reason` are from a draft that was refused, to fill the form with.
-pub fn html(state: State, viewer: Viewer, key: FrameKey, typed: Row?, reason: Str?) -> Html {
-  revision = typed?.base_revision else state.frame(key).revision
+pub fn html(
+  state: State,
+  viewer: Viewer,
+  key: FrameKey,
+  typed: Row,
+  reason: Str,
+  problem: Problem?,
+) -> Html {
+  revision = problem?.new_revision(key.1) else typed.base_revision
 
   // The machine may have lost an axis since something was typed for it.
   limits = state.machine(key.0).limits
-  shown = Axis.all.filter(axis => limits.has(axis) or typed?.values.get(axis) is not none)
-  rows = shown.map(axis => row(axis, typed?.values.get(axis)))
+  shown = Axis.all.filter(axis => limits.has(axis) or typed.values.has(axis))
+  rows = shown.map(axis => row(axis, typed.values.get(axis)))
   """
     <h2>Propose a change</h2>
     <form method="post" action="/machines/{key.0}/frames/{key.1}/proposals">

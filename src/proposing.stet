@@ -11,7 +11,7 @@ import ./frames_form { Contents, FramesForm }
 import ./layout
 import ./live
 import ./machines
-import ./signing
+import ./sending { Problem }
 import ./state { database, Frame, max_frames_per_proposal, State }
 
 pub fn add_routes(edit router: http.Router<Text>) {
@@ -37,7 +37,7 @@ fn show(technician: Technician, request: Request, id: Str, choice: Choice) -> Re
       rows[frame_id] = Row { base_revision: state.frame((id, frame_id)).revision, values: Typed() }
     }
 
-    form_page(state, viewer, id, Contents { rows }, 200, problem: none)
+    form_page(state, viewer, id, Contents { rows }, problem: none)
   })
 }
 
@@ -81,49 +81,21 @@ fn propose(technician: Technician, request: Request, id: Str, form: FramesForm) 
   draft = form.draft()
   typed = Contents { rows: draft.rows, distances: draft.distances, reason: draft.reason }
   viewer = access.viewer(technician.caller)
-  confirmed = signing.confirm(
-    request, technician.caller, form.password,
-  ) catch signing.Refused(why) {
-    return database.read(
-      request,
-      state => form_page(state, viewer, id, typed, why.status, why.problem),
-    )
-  }
-
-  database.write(request, technician.caller, (state, tx) => {
-    http.redirect("/proposals/{state.propose(edit tx, confirmed, id, draft)}")
-  }) catch failure {
-    if failure.status is not 400 | 409 { fail failure }
-    database.read(request, state => refused_page(state, viewer, id, typed, failure))
-  }
+  sending.send(technician, request, id, draft, form.password, (state, problem) => {
+    form_page(state, viewer, id, typed, problem)
+  })
 }
 
-// A row moves on to its frame's present revision only on a page that names the frame as changed.
-fn refused_page(
-  state: State,
-  viewer: Viewer,
-  id: Str,
-  typed: Contents,
-  failure: error.Error,
-) -> Response {
-  var contents = copy typed, names = List<Text>()
-  for frame_id in state.in_table_order(id, typed.rows.keys()) {
-    edit row = contents.rows.get(frame_id) else panic("these are the form's own ids")
-    if not state.is_outdated((id, frame_id), row) { continue }
-
-    frame = state.frame((id, frame_id))
-    row.base_revision = frame.revision
-    contents.edited.push(frame_id)
-    names.push(frame.name)
+fn explanation(state: State, id: Str, problem: Problem) -> Text {
+  match problem {
+    :frames_changed(revisions) => {
+      changed = state.in_table_order(id, revisions.keys())
+      names = changed.map(frame_id => state.frame((id, frame_id)).name).join(", ")
+      "{names} changed while you were writing. Check the new offsets, and send this again."
+    }
+    :refused(_, some(frame_name), message) => "{frame_name}: {message}"
+    :refused(_, none, message) => message
   }
-
-  if names.is_empty() {
-    return form_page(state, viewer, id, typed, failure.status, failure.public_message())
-  }
-
-  problem =
-    "{names.join(", ")} changed while you were writing. Check the new offsets, and send this again."
-  form_page(state, viewer, id, contents, 409, problem)
 }
 
 // Only the limits are live. The offsets stay as they were shown, since the draft is based on those.
@@ -132,12 +104,12 @@ fn form_page(
   viewer: Viewer,
   id: Str,
   contents: Contents,
-  status: u16,
-  problem: Str?,
+  problem: Problem?,
 ) -> Response {
-  form = frames_form.html(state, viewer, id, contents)
+  form = frames_form.html(state, viewer, id, contents, problem)
   query = contents.rows.map((frame_id, _) => "frame={frame_id}").join("&")
   address = Href.on_this_site("/machines/{id}/propose?{query}") else panic("ids are hex digits")
   limits = live.region(address, [machines.limits_table(state.machine(id).limits)])
-  layout.member_page(viewer, title(state, id), "{layout.alert(problem)}{form}{limits}", status)
+  alert = layout.alert(if problem is some(found) { explanation(state, id, found) } else { none })
+  layout.member_page(viewer, title(state, id), "{alert}{form}{limits}", problem?.status() else 200)
 }

@@ -425,10 +425,8 @@ fn State.frame_changes(self, machine_id: Str, draft: Draft) -> FrameChanges {
 
   // The values were chosen from what the form showed, so that's the revision that they're based on.
   for id, row in draft.rows {
-    if @is_outdated((machine_id, id), row) {
-      fail error.conflict(
-        "The frame changed while you were writing. Check its new values, and send this again."
-      )
+    if @frame((machine_id, id)).revision != row.base_revision {
+      fail error.conflict("A frame changed while you were writing.")
     }
   }
 
@@ -448,11 +446,6 @@ fn State.frame_changes(self, machine_id: Str, draft: Draft) -> FrameChanges {
 
   error.check(not frames.is_empty(), "Give a new value for at least one axis.")
   frames
-}
-
-// Whether the frame has changed since a form showed this row.
-pub fn State.is_outdated(self, key: FrameKey, row: drafts.Row) -> Bool {
-  @frame(key).revision != row.base_revision
 }
 
 // All that a proposal needs, but the password.
