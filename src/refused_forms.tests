@@ -125,3 +125,22 @@ test "a form that's refused just as its frame changes moves on only if it says s
     _ = expect_back(form, reply)
   })
 }
+
+test "a decimal point or a bad reason gets the form back, with what's wrong and where" {
+  with_vf2((site, _) => {
+    both = Form.several.open(site).typed("New X of G54", "-100020")
+    good = both.typed("New X of G55", "-400020").typed("reason", "re-seated")
+    (form, problem): (OpenForm, Text) = each(
+      (good.typed("New X of G55", "-400020.0"), "G55: That value of X has to be a whole number"),
+      (good.typed("reason", "re-\tseated"), "The reason has to be one line, with no tabs"),
+      (good.typed("reason", " "), "The reason needs a character that can be seen."),
+      (good.typed("Move all Y by", "1.5"), "The distance for Y has to be a whole number"),
+      (Form.own.open(site).typed("New X", "-100020.0"), "That value of X has to be a whole number"),
+    )
+
+    refused = form.send()
+    expect refused.status() == 400 and form.comes_back_in(refused)
+    expect alert(refused).starts_with(problem)
+    expect not refused.contains("ann password") and site.has_none_pending()
+  })
+}
