@@ -39,6 +39,14 @@ table Line  | form: Form | before_axis: Str | after_axis: Str {
   distances | :several   | "Move all"       | " by"
 }
 
+// How a message about one of its fields begins.
+table Line.subject(self) -> Str {
+  :own       => "That value of"
+  :g54       => "G54: That value of"
+  :g55       => "G55: That value of"
+  :distances => "The distance for"
+}
+
 fn Line.label(self, letter: Str) -> Text { "{@before_axis} {letter}{@after_axis}" }
 
 type Meanwhile = nothing | loses_z | loses_y_and_z | renamed | approved
@@ -142,5 +150,85 @@ test "a decimal point or a bad reason gets the form back, with what's wrong and 
     expect refused.status() == 400 and form.comes_back_in(refused)
     expect alert(refused).starts_with(problem)
     expect not refused.contains("ann password") and site.has_none_pending()
+  })
+}
+
+// A slip is refused before the password is tried, and before the frames are looked at.
+fn expect_slip(site: Shop, form: OpenForm, subject: Str) {
+  site.change("x=-100001")
+  for password in ["password=a+wrong+one", shop.password(site.ann)] {
+    refused = form.send_with(password)
+    expect refused.status() == 400 and form.comes_back_in(refused)
+    expect alert(refused).starts_with(subject) and not refused.contains("ann password")
+  }
+
+  expect site.has_none_pending()
+}
+
+const bad_numbers: List<Text> = [
+  "-381000.0",
+  "-381.000",
+  "-381,000",
+  "-381 000",
+  "-5.",
+  "-1e3",
+  "\u{2212}5",
+  "-",
+  " ",
+  "5 µm",
+  "null",
+  `'"><b>&amp;`,
+  "-9223372036854775809",
+]
+
+test "a number that can't be read, in any field of either form, gets the form back as it was" {
+  set_time_limit(5m)
+  with_vf2((site, _) => {
+    (line, letter) = (each(Line.all), each("X", "Z"))
+    form = line.form.open(site)
+      .typed(line.label("Y"), "-007")
+      .typed(line.label(letter), each(bad_numbers))
+    expect_slip(site, form, "{line.subject()} {letter} ")
+  })
+}
+
+test "a reason that can't be accepted gets either form back as it was" {
+  with_vf2((site, _) => {
+    line = each(Line.own, Line.g55)
+    reason = each<Text>(
+      "",
+      " ",
+      "\u{a0}",
+      "\t",
+      "a\tb",
+      "a\u{202e}b",
+      "a\u{1b}",
+      "<'&\">\t",
+      "é".repeat(501),
+    )
+    form = line.form.open(site).typed(line.label("X"), "+0").typed("reason", reason)
+    expect_slip(site, form, "The reason ")
+  })
+}
+
+test "whatever is typed into either form, it's saved or comes back as it was" (
+  typed: List<(Line, Text)>,
+  reason: Text,
+) {
+  with_vf2((site, _) => {
+    for (line, text) in typed {
+      form = line.form.open(site).typed(line.label("X"), text).typed("reason", reason)
+      reply = form.send()
+      expect reply.status() == 303 or (reply.status() == 400 and form.comes_back_in(reply))
+    }
+  })
+}
+
+test "a number may still have a plus sign, zeros before it, or spaces around it" {
+  with_vf2((site, _) => {
+    line = each(Line.own, Line.g54)
+    (typed, saved) = each(("+0", "0"), ("-007", "-7"), (" -5\t", "-5"))
+    proposal = destination(line.form.open(site).typed(line.label("X"), typed).send())
+    expect cells(site.bo.get(proposal).body, "X")[1] == saved
   })
 }

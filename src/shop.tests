@@ -251,11 +251,20 @@ pub data Field { name: Text, label: Text, value: Text }
 fn field_of(input: Str) -> Field {
   name = attribute(input, "name")
   label = attribute(input, "aria-label")
-  Field { name, label, value: attribute(input, "value") }
+  value = attribute(input, "value")
+
+  // A browser empties a number field that holds "abc" or "+5". In one that began as 1.5, it then
+  // accepts 2.5, and not 2.
+  if attribute(input, "type") == "number" {
+    expect value.is_empty() or value.trim_prefix("-").to_u64() is not none
+  }
+
+  Field { name, label, value }
 }
 
 fn attribute(tag: Str, name: Str) -> Text {
-  (tag.replace("'", `"`).cut_text(" {name}=\"").1 else return "").cut('"').0
+  escaped = (tag.replace("'", `"`).cut_text(" {name}=\"").1 else return "").cut('"').0
+  escaped.replace("&quot;", `"`).replace("&#39;", "'").replace("&lt;", "<").replace("&gt;", ">").replace("&amp;", "&")
 }
 
 fn encoded(fields: [Field]) -> Text {
