@@ -50,8 +50,12 @@
 - After five wrong passwords at those forms, an account's tries are 1.5 s apart. After ten it has
   one every 30 s, and a try that's too soon gets 429 and the same page, even with the right password.
 - The right password overrides nothing. The other refusals come after it, and are judged when the
-  change is saved. A role that's too low, or a form that can't be read, is refused before it. Such a
-  form, as with a blank reason or a fraction of a micron, isn't shown again.
+  change is saved. A role that's too low, or a slip, is refused before it.
+- A slip is a value or a distance that isn't a whole number (even -381.000), a value of over a
+  kilometer, or a reason that can't be accepted. Either form comes back with 400, the slip as it was
+  typed, and the revisions that it had. The message names the first slip from the top, and every field
+  that isn't a whole number is marked. A request that neither form could have sent, or one of over
+  64 KiB, gets an error page.
 - A form that comes back keeps a value or a distance for an axis that the machine has since lost, and
   gets 400 for it until it's cleared.
 - A review page that updates itself keeps a half-typed password, for as long as the proposal can
@@ -81,7 +85,7 @@
 - Each frame is based on the revision that its form showed. If any chosen frame changed while that
   was being typed, even one that would be left out, the form comes back with 409, and names those
   frames with their new offsets. It's to be checked and sent again, with the password typed afresh.
-  That refusal comes before those of the values.
+  That refusal comes after a slip's, and before the other refusals of values.
 - "Move all by" adds a signed distance to an axis of every chosen frame, and 0 counts as blank. The
   proposal holds the results. It's refused if a chosen frame has no value on that axis, or is also
   given a new one. The message names the first frame and axis at fault.

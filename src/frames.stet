@@ -5,12 +5,12 @@ import server/members
 import server/verbs { Verbs }
 import ./access { Admin, Operator, Technician, Viewer }
 import ./axes { Axis }
-import ./drafts { Row, Typed }
 import ./layout
 import ./live
 import ./proposal_form { ProposalForm }
 import ./sending { Problem }
 import ./state { database, Frame, FrameKey, Name, Proposal, State }
+import ./typing { FormRow }
 
 pub fn add_routes(edit router: http.Router<Text>) {
   router.write("POST /machines/:machine_id/frames", add)
@@ -92,7 +92,7 @@ fn show(operator: Operator, request: Request, machine_id: Str, id: Str) -> Respo
   viewer = access.viewer(operator.caller)
   key: FrameKey = (machine_id, id)
   database.read(request, state => {
-    blank = Row { base_revision: state.frame(key).revision, values: Typed() }
+    blank = FormRow { base_revision: state.frame(key).revision }
     frame_page(state, viewer, key, blank, reason: "", problem: none)
   })
 }
@@ -105,13 +105,13 @@ fn propose(
   form: ProposalForm,
 ) -> Response {
   claim before State.propose(_, _, _, machine, proposed) {
-    machine == machine_id and proposed == form.draft(id)
+    machine == machine_id and proposed == form.contents(id).draft()
   }
 
-  (row, reason) = (form.row(), form.reason)
+  (contents, row) = (form.contents(id), form.row())
   viewer = access.viewer(technician.caller)
-  sending.send(technician, request, machine_id, form.draft(id), form.password, (state, problem) => {
-    frame_page(state, viewer, (machine_id, id), row, reason, problem)
+  sending.send(technician, request, machine_id, contents, form.password, (state, problem) => {
+    frame_page(state, viewer, (machine_id, id), row, contents.reason, problem)
   })
 }
 
@@ -128,7 +128,7 @@ fn frame_page(
   state: State,
   viewer: Viewer,
   key: FrameKey,
-  row: Row,
+  row: FormRow,
   reason: Str,
   problem: Problem?,
 ) -> Response {

@@ -5,34 +5,34 @@ import server/account { Password }
 import server/http
 import ./access { Viewer }
 import ./axes { Axis }
-import ./drafts { Draft, Row, Rows, Typed }
 import ./layout
 import ./sending { Problem }
 import ./signing
-import ./state { Frame, max_frames_per_proposal, Reason, State }
+import ./state { Frame, max_frames_per_proposal, State }
+import ./typing { Cells, Contents, FormRow, FormRows }
 
 // Each list is a column of the form's table, and has an item for each frame, even if that's blank.
 // An axis that the form doesn't show has none.
 pub data FramesForm is http.Form {
   frame: List<Text>,
   revision: List<Int>,
-  x: List<Int?>,
-  y: List<Int?>,
-  z: List<Int?>,
-  u: List<Int?>,
-  v: List<Int?>,
-  w: List<Int?>,
-  move_x: Int?,
-  move_y: Int?,
-  move_z: Int?,
-  move_u: Int?,
-  move_v: Int?,
-  move_w: Int?,
-  reason: Reason,
+  x: List<Text?>,
+  y: List<Text?>,
+  z: List<Text?>,
+  u: List<Text?>,
+  v: List<Text?>,
+  w: List<Text?>,
+  move_x: Text?,
+  move_y: Text?,
+  move_z: Text?,
+  move_u: Text?,
+  move_v: Text?,
+  move_w: Text?,
+  reason: Text,
   password: Password?,
 }
 
-fn FramesForm.column(self, axis: Axis) -> [Int?] {
+fn FramesForm.column(self, axis: Axis) -> [Text?] {
   match axis {
     :x => @x
     :y => @y
@@ -43,7 +43,7 @@ fn FramesForm.column(self, axis: Axis) -> [Int?] {
   }
 }
 
-fn FramesForm.distance(self, axis: Axis) -> Int? {
+fn FramesForm.distance(self, axis: Axis) -> Text? {
   match axis {
     :x => @move_x
     :y => @move_y
@@ -54,19 +54,19 @@ fn FramesForm.distance(self, axis: Axis) -> Int? {
   }
 }
 
-fn FramesForm.distances(self) -> Typed {
+fn FramesForm.distances(self) -> Cells {
   claim result.get(:x) == @move_x and result.get(:y) == @move_y and result.get(:z) == @move_z
   claim result.get(:u) == @move_u and result.get(:v) == @move_v and result.get(:w) == @move_w
 
-  var distances = Typed()
+  var distances = Cells()
   for axis in Axis.all {
-    if @distance(axis) is some(microns) { distances[axis] = microns }
+    if @distance(axis) is some(text) { distances[axis] = text }
   }
 
   distances
 }
 
-pub fn FramesForm.draft(self) -> Draft {
+pub fn FramesForm.contents(self) -> Contents {
   claim if succeeds {
     result.reason == @reason and result.distances == @distances()
   }
@@ -81,43 +81,40 @@ pub fn FramesForm.draft(self) -> Draft {
     and Axis.all.all(axis => @column(axis).is_empty() or @column(axis).size == @frame.size)
   error.check(is_whole, "Each frame needs its revision, and a field for each axis.")
 
-  var rows = Map<Text, Row>()
+  var rows = Map<Text, FormRow>()
   for i, id in @frame {
     error.check(not rows.has(id), "A frame can be chosen only once.")
     rows[id] = @row(i)
   }
 
-  Draft { rows: Rows.of(rows) else fail wrong_count(), distances: @distances(), reason: @reason }
+  Contents {
+    rows: FormRows.of(rows) else fail wrong_count(),
+    distances: @distances(),
+    reason: @reason,
+  }
 }
 
 pub fn wrong_count() -> error.Error {
   error.bad_request("Choose 1 to {max_frames_per_proposal} frames.")
 }
 
-fn FramesForm.row(self, i: Size) -> Row {
+fn FramesForm.row(self, i: Size) -> FormRow {
   require i < @revision.size
   claim result.base_revision == @revision[i]
-  claim result.values.get(:x) == cell(@x, i) and result.values.get(:y) == cell(@y, i)
-  claim result.values.get(:z) == cell(@z, i) and result.values.get(:u) == cell(@u, i)
-  claim result.values.get(:v) == cell(@v, i) and result.values.get(:w) == cell(@w, i)
+  claim result.cells.get(:x) == cell(@x, i) and result.cells.get(:y) == cell(@y, i)
+  claim result.cells.get(:z) == cell(@z, i) and result.cells.get(:u) == cell(@u, i)
+  claim result.cells.get(:v) == cell(@v, i) and result.cells.get(:w) == cell(@w, i)
 
-  var values = Typed()
+  var cells = Cells()
   for axis in Axis.all {
-    if @column(axis).get(i) is some(some(value)) { values[axis] = value }
+    if @column(axis).get(i) is some(some(text)) { cells[axis] = text }
   }
 
-  Row { base_revision: @revision[i], values }
+  FormRow { base_revision: @revision[i], cells }
 }
 
-spec fn cell(column: [Int?], i: Int) -> Int? {
+spec fn cell(column: [Text?], i: Int) -> Text? {
   if 0 <= i < column.size { column[i] } else { none }
-}
-
-// What the form is filled with.
-pub data Contents { rows: Map<Text, Row>, distances: Typed = Typed(), reason: Text = "" }
-
-fn Contents.uses(self, axis: Axis) -> Bool {
-  @distances.has(axis) or @rows.any((_, row) => row.values.has(axis))
 }
 
 pub fn html(
@@ -152,22 +149,22 @@ pub fn html(
     """
 }
 
-fn distance_cell(axis: Axis, typed: Int?) -> Html {
-  input = layout.microns_input("move_{axis.name}", "Move all {axis.letter} by", typed)
+fn distance_cell(axis: Axis, typed: Str?) -> Html {
+  input = typing.input("move_{axis.name}", "Move all {axis.letter} by", typed)
   "<td>{input}</td>"
 }
 
 fn table_row(id: Str, frame: Frame, shown: [Axis], contents: Contents, new_revision: Int?) -> Html {
   row = contents.rows.get(id) else panic("the table has only the chosen frames")
-  cells = shown.map(axis => table_cell(frame, axis, row.values.get(axis)))
+  cells = shown.map(axis => table_cell(frame, axis, row.cells.get(axis)))
   revision = new_revision else row.base_revision
   hidden: Html = "<input type='hidden' name='frame' value='{id}'><input type='hidden' name='revision' value='{revision}'>"
   class = if new_revision is not none { "changed" } else { "" }
   "<tr class='{class}'><th><span>{frame.name}</span>{hidden}</th>{cells}</tr>"
 }
 
-fn table_cell(frame: Frame, axis: Axis, typed: Int?) -> Html {
-  input = layout.microns_input(axis.name, "New {axis.letter} of {frame.name}", typed)
+fn table_cell(frame: Frame, axis: Axis, typed: Str?) -> Html {
+  input = typing.input(axis.name, "New {axis.letter} of {frame.name}", typed)
   offset = frame.offsets.get(axis) else return "<td class='number unset'>not set<br>{input}</td>"
   "<td class='number'>{offset}<br>{input}</td>"
 }

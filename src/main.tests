@@ -78,11 +78,27 @@ test "someone without a role can't tell what's in the shop" with scenarios {
     (ann, newcomer, leaver) =
       (hire(boss, "ann", :technician), sign_up("newcomer"), hire(boss, "leaver", :admin))
     shop.set_role(boss, "leaver", :no_access)
-    _ = worlds.secretly(owner: boss, outsiders: [newcomer, leaver, anonymous()], () => {
-      frame = add_frame(ann, shop.add_mill(boss, "Mill"), "G54")
+    outsiders = [newcomer, leaver, anonymous()]
+    added = worlds.secretly(owner: boss, outsiders, () => {
+      mill = shop.add_mill(boss, "Mill")
+      reply = ann.post("{mill}/frames", "name=G54", :form)
+      frame = destination(reply)
       _ = destination(send_approval(boss, destination(send_proposal(ann, frame, "x=1"))))
-      send_proposal(ann, frame, "x=2")
+      _ = destination(send_proposal(ann, frame, "x=2"))
+      reply
     })
+
+    // A form with a slip comes back with no password, and shows the frame's offsets.
+    (machine, frame_id) =
+      (destination(added).cut_text("/frames/").0, destination(added).last_bytes(32))
+    for outsider in outsiders {
+      for x in ["3", "3.0"] {
+        form = "frame={frame_id}&revision=1&x={x}&reason=Worn&{shop.password(outsider)}"
+        for path in [machine, destination(added)] {
+          _ = outsider.post("{path}/proposals", form, :form)
+        }
+      }
+    }
   })
 }
 

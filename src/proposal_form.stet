@@ -3,27 +3,26 @@ import markup { Html }
 import server/account { Password }
 import server/http
 import ./access { Viewer }
-import ./axes { Axis, Microns }
-import ./drafts { Draft, Row, Typed }
-import ./layout
+import ./axes { Axis }
 import ./sending { Problem }
 import ./signing
-import ./state { FrameKey, Reason, State }
+import ./state { FrameKey, State }
+import ./typing { Cells, Contents, FormRow }
 
 // `revision` is the one that the frame's page showed. A blank axis is left as it is.
 pub data ProposalForm is http.Form {
   revision: Int,
-  reason: Reason,
-  x: Microns?,
-  y: Microns?,
-  z: Microns?,
-  u: Microns?,
-  v: Microns?,
-  w: Microns?,
+  reason: Text,
+  x: Text?,
+  y: Text?,
+  z: Text?,
+  u: Text?,
+  v: Text?,
+  w: Text?,
   password: Password?,
 }
 
-fn ProposalForm.value(self, axis: Axis) -> Microns? {
+fn ProposalForm.value(self, axis: Axis) -> Text? {
   match axis {
     :x => @x
     :y => @y
@@ -34,33 +33,33 @@ fn ProposalForm.value(self, axis: Axis) -> Microns? {
   }
 }
 
-pub fn ProposalForm.row(self) -> Row {
+pub fn ProposalForm.row(self) -> FormRow {
   claim result.base_revision == @revision
-  claim result.values.get(:x) == @x and result.values.get(:y) == @y and result.values.get(:z) == @z
-  claim result.values.get(:u) == @u and result.values.get(:v) == @v and result.values.get(:w) == @w
+  claim result.cells.get(:x) == @x and result.cells.get(:y) == @y and result.cells.get(:z) == @z
+  claim result.cells.get(:u) == @u and result.cells.get(:v) == @v and result.cells.get(:w) == @w
 
-  var values = Typed()
+  var cells = Cells()
   for axis in Axis.all {
-    if @value(axis) is some(microns) { values[axis] = microns }
+    if @value(axis) is some(text) { cells[axis] = text }
   }
 
-  Row { base_revision: @revision, values }
+  FormRow { base_revision: @revision, cells }
 }
 
-pub fn ProposalForm.draft(self, frame_id: Str) -> Draft {
+pub fn ProposalForm.contents(self, frame_id: Str) -> Contents {
   claim result.rows.size == 1 and result.rows.get(frame_id) == @row()
   claim result.distances.is_empty() and result.reason == @reason
 
-  var rows = Map<Text, Row>()
+  var rows = Map<Text, FormRow>()
   rows[frame_id] = @row()
-  Draft { rows, distances: Typed(), reason: @reason }
+  Contents { rows, reason: @reason }
 }
 
 pub fn html(
   state: State,
   viewer: Viewer,
   key: FrameKey,
-  typed: Row,
+  typed: FormRow,
   reason: Str,
   problem: Problem?,
 ) -> Html {
@@ -68,8 +67,8 @@ pub fn html(
 
   // The machine may have lost an axis since something was typed for it.
   limits = state.machine(key.0).limits
-  shown = Axis.all.filter(axis => limits.has(axis) or typed.values.has(axis))
-  rows = shown.map(axis => row(axis, typed.values.get(axis)))
+  shown = Axis.all.filter(axis => limits.has(axis) or typed.cells.has(axis))
+  rows = shown.map(axis => row(axis, typed.cells.get(axis)))
   """
     <h2>Propose a change</h2>
     <form method="post" action="/machines/{key.0}/frames/{key.1}/proposals">
@@ -83,6 +82,6 @@ pub fn html(
     """
 }
 
-fn row(axis: Axis, value: Int?) -> Html {
-  "<tr><th>{axis.letter}</th><td>{layout.microns_input(axis.name, "New {axis.letter}", value)}</td></tr>"
+fn row(axis: Axis, cell: Str?) -> Html {
+  "<tr><th>{axis.letter}</th><td>{typing.input(axis.name, "New {axis.letter}", cell)}</td></tr>"
 }

@@ -6,13 +6,13 @@ import server/http { Request, Response }
 import server/members
 import server/verbs { Verbs }
 import ./access { Technician, Viewer }
-import ./drafts { Draft, Row, Typed }
-import ./frames_form { Contents, FramesForm }
+import ./frames_form { FramesForm }
 import ./layout
 import ./live
 import ./machines
 import ./sending { Problem }
 import ./state { database, Frame, max_frames_per_proposal, State }
+import ./typing { Contents, FormRow }
 
 pub fn add_routes(edit router: http.Router<Text>) {
   router.read("GET /machines/:id/propose", show)
@@ -32,9 +32,9 @@ fn show(technician: Technician, request: Request, id: Str, choice: Choice) -> Re
       return choice_page(state, viewer, id, ticked, problem)
     }
 
-    var rows = Map<Text, Row>()
+    var rows = Map<Text, FormRow>()
     for frame_id in ticked {
-      rows[frame_id] = Row { base_revision: state.frame((id, frame_id)).revision, values: Typed() }
+      rows[frame_id] = FormRow { base_revision: state.frame((id, frame_id)).revision }
     }
 
     form_page(state, viewer, id, Contents { rows }, problem: none)
@@ -75,14 +75,13 @@ fn title(state: State, id: Str) -> Text { "Propose a change on {state.machine(id
 
 fn propose(technician: Technician, request: Request, id: Str, form: FramesForm) -> Response {
   claim before State.propose(_, _, _, machine_id, proposed) {
-    machine_id == id and proposed == form.draft()
+    machine_id == id and proposed == form.contents().draft()
   }
 
-  draft = form.draft()
-  typed = Contents { rows: draft.rows, distances: draft.distances, reason: draft.reason }
+  contents = form.contents()
   viewer = access.viewer(technician.caller)
-  sending.send(technician, request, id, draft, form.password, (state, problem) => {
-    form_page(state, viewer, id, typed, problem)
+  sending.send(technician, request, id, contents, form.password, (state, problem) => {
+    form_page(state, viewer, id, contents, problem)
   })
 }
 

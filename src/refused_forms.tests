@@ -192,6 +192,14 @@ test "a number that can't be read, in any field of either form, gets the form ba
   })
 }
 
+test "a value that's over a kilometer is a slip too, in either form" {
+  with_vf2((site, _) => {
+    line = each(Line.own, Line.g55)
+    form = line.form.open(site).typed(line.label("Z"), each("1000000001", "-1000000001"))
+    expect_slip(site, form, "{line.subject()} Z is outside")
+  })
+}
+
 test "a reason that can't be accepted gets either form back as it was" {
   with_vf2((site, _) => {
     line = each(Line.own, Line.g55)

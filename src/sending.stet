@@ -3,9 +3,10 @@ import error
 import server/account { Password }
 import server/http { Request, Response }
 import ./access { Technician }
-import ./drafts { Draft, Row }
+import ./drafts { Row }
 import ./signing
 import ./state { database, State }
+import ./typing { Contents, Slip }
 
 // Only `frames_changed` has new revisions, by the frames' own ids. So a form can't move on to one
 // unless its page is also saying that the frame changed.
@@ -31,10 +32,17 @@ pub fn send(
   technician: Technician,
   request: Request,
   machine_id: Str,
-  draft: Draft,
+  contents: Contents,
   password: Password?,
   form_page: pure fn(State, Problem) -> Response fails error.Error,
 ) -> Response {
+  draft = contents.draft() catch Slip(slip) {
+    return database.read(request, state => {
+      frame_name = if slip.frame_id is some(id) { state.frame((machine_id, id)).name } else { none }
+      form_page(state, :refused(400, frame_name, slip.message))
+    })
+  }
+
   confirmed = signing.confirm(request, technician.caller, password) catch signing.Refused(why) {
     return database.read(
       request,

@@ -264,7 +264,12 @@ fn field_of(input: Str) -> Field {
 
 fn attribute(tag: Str, name: Str) -> Text {
   escaped = (tag.replace("'", `"`).cut_text(" {name}=\"").1 else return "").cut('"').0
-  escaped.replace("&quot;", `"`).replace("&#39;", "'").replace("&lt;", "<").replace("&gt;", ">").replace("&amp;", "&")
+  escaped
+    .replace("&quot;", `"`)
+    .replace("&#39;", "'")
+    .replace("&lt;", "<")
+    .replace("&gt;", ">")
+    .replace("&amp;", "&")
 }
 
 fn encoded(fields: [Field]) -> Text {

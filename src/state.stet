@@ -15,7 +15,11 @@ import ./rules
 import ./signing { Confirmed }
 
 pub type Name = Text where is_line(it, 60), "must be one line of 1 to 60 characters"
-pub type Reason = Text where is_line(it, 500), "must be one line of 1 to 500 characters"
+
+pub type Reason = Text
+  where is_line(it, max_reason_chars), "must be one line of 1 to 500 characters"
+
+pub const max_reason_chars = 500
 
 fn is_line(text: Str, max_chars: Int) -> Bool {
   1 <= unicode.trim(text).size

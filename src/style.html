@@ -17,7 +17,8 @@
   .alert { padding: .6rem 1rem; border-left: 5px solid #b3261e; background: #fde7e5; }
   .number { text-align: right; font-variant-numeric: tabular-nums; white-space: nowrap; }
   .unset { color: #5c6773; font-style: italic; }
-  input[type=number] { width: 9rem; text-align: right; }
+  td input { width: 9rem; text-align: right; }
+  input[aria-invalid=true] { border: 2px solid #b3261e; background: #fde7e5; }
   .wide { overflow-x: auto; }
   .wide th { white-space: nowrap; }
   .all th, .all td { border-bottom: 3px double #5c6773; background: #e6ebf0; }

@@ -1,0 +1,150 @@
+// What was typed into either form for a proposal. It's kept as text, so that a form can come back
+// with a slip still in it.
+import markup { Html }
+import unicode
+import ./axes { Axis, Microns }
+import ./drafts { Draft, Row, Typed }
+import ./layout
+import ./state { max_frames_per_proposal, max_reason_chars, Reason }
+
+// A blank axis is left out.
+pub type Cells = Map<Axis, Text>
+
+// One chosen frame. `base_revision` is the one that the form showed.
+pub data FormRow { base_revision: Int, cells: Cells = Cells() }
+
+// By the frames' own ids.
+pub type FormRows = Map<Text, FormRow> where 1 <= it.size <= max_frames_per_proposal
+
+pub data Contents { rows: FormRows, distances: Cells = Cells(), reason: Text = "" }
+
+pub fn Contents.uses(self, axis: Axis) -> Bool {
+  @distances.has(axis) or @rows.any((_, row) => row.cells.has(axis))
+}
+
+// Something that no machine could accept. `frame_id` is none for a distance or the reason.
+pub data Slip { frame_id: Text? = none, message: Text }
+
+// Fails with the first slip, from the top of the form.
+pub fn Contents.draft(self) -> Draft {
+  claim succeeds == @has_no_slip()
+  claim if succeeds {
+    result.reason == @reason and are_read_as(@distances, result.distances)
+  }
+
+  claim if succeeds {
+    every id: Text {
+      result.rows.has(id) == @rows.has(id)
+        and if @rows.get(id) is some(typed) and result.rows.get(id) is some(row) {
+          row.base_revision == typed.base_revision and are_read_as(typed.cells, row.values)
+        }
+    }
+  }
+
+  distances = read_distances(@distances)
+  var rows = Map<Text, Row>()
+  for id, typed in @rows {
+    rows[id] = Row { base_revision: typed.base_revision, values: read_values(id, typed.cells) }
+  }
+
+  Draft { rows, distances, reason: read_reason(@reason) }
+}
+
+spec fn Contents.has_no_slip(self) -> Bool {
+  are_distances(@distances)
+    and (every _, row in @rows { are_values(row.cells) })
+    and Reason.of(@reason) is not none
+}
+
+spec fn are_read_as(cells: Cells, numbers: Typed) -> Bool {
+  every axis: Axis {
+    if cells.get(axis) is some(text) {
+      numbers.get(axis) is some(number) and text.trim().to_int() == number
+    } else {
+      not numbers.has(axis)
+    }
+  }
+}
+
+spec fn are_distances(cells: Cells) -> Bool {
+  every axis: Axis {
+    if cells.get(axis) is some(text) { text.trim().to_int() is not none }
+  }
+}
+
+spec fn are_values(cells: Cells) -> Bool {
+  every axis: Axis {
+    if cells.get(axis) is some(text) {
+      text.trim().to_int() is some(number) and -1_000_000_000 <= number <= 1_000_000_000
+    }
+  }
+}
+
+// Even -381.000 is refused, since it's likely to be millimeters.
+const must_be_whole = "has to be a whole number of microns, with no decimal point."
+const is_too_far = "is outside the machine's travel limits."
+
+fn read_distances(cells: Cells) -> Typed {
+  claim succeeds == are_distances(cells)
+  claim if succeeds { are_read_as(cells, result) }
+
+  var distances = Typed()
+  for axis in Axis.all {
+    text = cells.get(axis) else continue
+    distances[axis] = text.trim().parse_int() catch failure {
+      fault = if failure is :malformed { must_be_whole } else { "is too large." }
+      fail Slip { message: "The distance for {axis.letter} {fault}" }
+    }
+  }
+
+  distances
+}
+
+fn read_values(frame_id: Str, cells: Cells) -> Typed {
+  claim succeeds == are_values(cells)
+  claim if succeeds { are_read_as(cells, result) }
+
+  var values = Typed()
+  for axis in Axis.all {
+    text = cells.get(axis) else continue
+    number = text.trim().parse_int() catch failure {
+      fail value_slip(
+        frame_id,
+        axis,
+        if failure is :malformed { must_be_whole } else { is_too_far },
+      )
+    }
+
+    values[axis] = Microns.of(number) else fail value_slip(frame_id, axis, is_too_far)
+  }
+
+  values
+}
+
+fn value_slip(frame_id: Str, axis: Axis, fault: Str) -> Slip {
+  Slip { frame_id, message: "That value of {axis.letter} {fault}" }
+}
+
+fn read_reason(text: Str) -> Reason {
+  Reason.of(text) else fail Slip {
+    message: if unicode.trim(text).is_empty() {
+      "The reason needs a character that can be seen."
+    } else if text.char_count() > max_reason_chars {
+      "The reason can have at most {max_reason_chars} characters."
+    } else {
+      "The reason has to be one line, with no tabs or other control characters."
+    },
+  }
+}
+
+// A browser would empty a number field that held "-381,000", and count the steps of one that held
+// 1.5 from there, so that it refused every whole number. So those come back in a text field.
+pub fn input(name: Str, label: Str, cell: Str?) -> Html {
+  text = cell else return layout.microns_input(name, label, none)
+  number = text.trim().to_int()
+  if number is some(microns) and text == "{microns}" {
+    return layout.microns_input(name, label, microns)
+  }
+
+  "<input type='text' name='{name}' aria-label='{label}' value='{text}' aria-invalid='{number is none}'>"
+}
