@@ -1,0 +1,31 @@
+// Characters that show nothing, in names and reasons.
+import server/scenarios
+import ./shop { alert, open_form, open_own_form, send_rename, vf2_limits, with_vf2 }
+
+with scenarios
+
+test "a blank Braille pattern doesn't make a name, or another name" {
+  with_vf2((site, g55) => {
+    (name, status): (Text, Int) = each(("G54\u{2800}", 409), ("\u{2800}", 400))
+    expect site.ann.post("{site.mill}/frames", "name={name.percent_encode()}", :form).status()
+      == status
+    expect send_rename(site.boss, g55, name).status() == status
+
+    machine = "name={name.replace("G54", "VF-2").percent_encode()}&{vf2_limits(["x"])}"
+    expect site.boss.post("/machines", machine, :form).status() == status
+  })
+}
+
+test "a reason that can't be seen gets either form back" {
+  with_vf2((site, _) => {
+    form = each(
+      open_own_form(site.ann, site.frame).typed("New X", "-100020"),
+      open_form(site.ann, site.mill, ["G54", "G55"]).typed("New X of G55", "-400020"),
+    ).typed("reason", each("\u{200b}", "\u{2800}"))
+    for password in ["password=a+wrong+one", shop.password(site.ann)] {
+      refused = form.send_with(password)
+      expect refused.status() == 400 and form.comes_back_in(refused) and site.has_none_pending()
+      expect alert(refused) == "The reason needs a character that can be seen."
+    }
+  })
+}
