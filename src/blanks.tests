@@ -1,5 +1,8 @@
 // Characters that show nothing, in names and reasons.
+import server/account
 import server/scenarios
+import ./state { appearance }
+import ./typing { Contents, FormRow }
 import ./shop { alert, open_form, open_own_form, send_rename, vf2_limits, with_vf2 }
 
 with scenarios
@@ -28,4 +31,27 @@ test "a reason that can't be seen gets either form back" {
       expect alert(refused) == "The reason needs a character that can be seen."
     }
   })
+}
+
+fn is_reason(text: Str) -> Bool {
+  rows = Map.of_pairs([(Text("g54"), FormRow { base_revision: 0 })])
+  _ = Contents { rows, reason: text }.draft() catch _ { return false }
+  true
+}
+
+// The server library keeps a list of its own, for accounts' names.
+test "names, reasons and accounts agree on what can be seen, for every character" {
+  set_time_limit(5m)
+  for code in 0..=0x10ffff {
+    c = Char.of(u32(code)) else continue
+    if c.is_unsafe_to_print() { continue }
+
+    can_be_seen = account.is_visible_name("{c}")
+    expect (code, is_reason("{c}")) == (code, can_be_seen)
+    expect (code, appearance("G54{c}") != appearance("G54")) == (code, can_be_seen)
+  }
+}
+
+test "a blank that takes up room counts as a space" {
+  expect appearance("Vise\u{2800}1") == appearance("Vise 1")
 }

@@ -158,8 +158,8 @@ test "no sequence of requests breaks a rule or gets a 500" (seed: request_search
 
 // Ways to type "Vise 1" that a browser shows no differently.
 type Gap = Int where 0 <= it <= 6
-type Invisible = Int where 0 <= it <= 5
-type Space = Int where 0 <= it <= 3
+type Invisible = Int where 0 <= it <= 6
+type Space = Int where 0 <= it <= 4
 type Insertions = List<(Gap, Invisible)> where it.size <= 3
 data Disguise { space: Space, insertions: Insertions, is_padded: Bool }
 
@@ -170,9 +170,10 @@ const invisibles: List<Text> = [
   "\u{2060}",
   "\u{fe0f}",
   "\u{feff}",
+  "\u{fff9}",
 ]
 
-const spaces: List<Text> = [" ", "  ", "\u{a0}", " \u{202f}"]
+const spaces: List<Text> = [" ", "  ", "\u{a0}", " \u{202f}", "\u{2800}"]
 
 fn Disguise.spell(self, parts: [Text]) -> Text {
   var name = ""
@@ -189,7 +190,7 @@ fn Disguise.spell(self, parts: [Text]) -> Text {
   if @is_padded { " {name} " } else { name }
 }
 
-test "no two frames, machines or accounts look alike, and none looks blank" (
+test "no two frames, machines or accounts look alike, and no name or reason looks blank" (
   first: Disguise,
   second: Disguise,
 ) with scenarios {
@@ -204,6 +205,10 @@ test "no two frames, machines or accounts look alike, and none looks blank" (
 
     expect add_named(site.boss, "{site.frame}/name", second.spell(letters)) == 409
     expect add_named(site.boss, "{site.frame}/name", second.spell([" "])) == 400
+
+    form = shop.open_own_form(site.ann, site.frame).typed("New X", "1")
+    expect form.typed("reason", second.spell([" "])).send().status() == 400
+    expect form.typed("reason", second.spell(letters)).send().status() == 303
 
     // An account's name has to be typed plainly.
     expect add_named(anonymous(), "/join", "Vise 1") == 303
