@@ -108,8 +108,11 @@
   old one to "No access", which also stops them from approving its proposals.
 - Machine names are unique, as are the frame names on one machine, whatever their case, the size of
   their spaces or any invisible characters. An account's name can't have two spaces in a row.
-- Machine and frame names are one line of up to 60 characters, of which at least one can be seen. A
-  reason is one line of up to 500. Values are whole microns, up to a kilometer from zero.
+- Machine and frame names are one line of up to 60 characters, and a reason is one line of up to 500.
+  Each needs a character that can be seen. Values are whole microns, up to a kilometer from zero.
+- What can't be seen is the same for names, reasons and accounts: spaces, the characters that Unicode
+  says to ignore, U+FFF9 to U+FFFB, and the blank Braille pattern U+2800, which counts as a space.
+  Names and reasons that were saved before they were refused stay as they are.
 - A machine has at most 1,000 frames, and a technician at most 1,000 pending proposals.
 - The history has a line for each frame of a proposal, and one page has all of a proposal's lines.
 - The CSV has a row for each axis that a change named, oldest first, and within a proposal by frame

@@ -21,6 +21,9 @@ pub type Reason = Text
 
 pub const max_reason_chars = 500
 
+// Older data may have reasons that can't be seen.
+pub type NewReason = Reason where is_visible(it)
+
 fn is_line(text: Str, max_chars: Int) -> Bool {
   1 <= unicode.trim(text).size
     and text.char_count() <= max_chars
@@ -32,14 +35,20 @@ fn is_line(text: Str, max_chars: Int) -> Bool {
 pub fn appearance(name: Str) -> Text {
   var visible = ""
   for c in name.chars {
-    if not unicode.is_default_ignorable(c) { visible.push_char(c) }
+    match c {
+      '\u{2800}' => visible.push(' ')  // the blank Braille pattern
+      '\u{fff9}'..='\u{fffb}' => {}    // the marks around an annotation
+      else => if not unicode.is_default_ignorable(c) { visible.push_char(c) }
+    }
   }
 
   unicode.name_key(unicode.words(visible).join(" "))
 }
 
+pub fn is_visible(text: Str) -> Bool { not appearance(text).is_empty() }
+
 fn require_visible(name: Str) {
-  error.check(not appearance(name).is_empty(), "A name needs a character that can be seen.")
+  error.check(is_visible(name), "A name needs a character that can be seen.")
 }
 
 // `revision` goes up by one each time that the limits are saved.

@@ -1,11 +1,10 @@
 // What was typed into either form for a proposal. It's kept as text, so that a form can come back
 // with a slip still in it.
 import markup { Html }
-import unicode
 import ./axes { Axis, Microns }
 import ./drafts { Draft, Row, Typed }
 import ./layout
-import ./state { max_frames_per_proposal, max_reason_chars, Reason }
+import ./state { max_frames_per_proposal, max_reason_chars, NewReason }
 
 // A blank axis is left out.
 pub type Cells = Map<Axis, Text>
@@ -53,7 +52,7 @@ pub fn Contents.draft(self) -> Draft {
 spec fn Contents.has_no_slip(self) -> Bool {
   are_distances(@distances)
     and (every _, row in @rows { are_values(row.cells) })
-    and Reason.of(@reason) is not none
+    and NewReason.of(@reason) is not none
 }
 
 spec fn are_read_as(cells: Cells, numbers: Typed) -> Bool {
@@ -125,9 +124,9 @@ fn value_slip(frame_id: Str, axis: Axis, fault: Str) -> Slip {
   Slip { frame_id, message: "That value of {axis.letter} {fault}" }
 }
 
-fn read_reason(text: Str) -> Reason {
-  Reason.of(text) else fail Slip {
-    message: if unicode.trim(text).is_empty() {
+fn read_reason(text: Str) -> NewReason {
+  NewReason.of(text) else fail Slip {
+    message: if not state.is_visible(text) {
       "The reason needs a character that can be seen."
     } else if text.char_count() > max_reason_chars {
       "The reason can have at most {max_reason_chars} characters."
