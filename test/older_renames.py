@@ -1,0 +1,51 @@
+#!/usr/bin/env python3
+"""Starts the built server on data from when any free name could be taken, and blanks passed for text.
+
+On VF-2, G54 was renamed to "spare", a frame "G55" with U+2800 after it was added, and a change to G55
+was approved with a reason of U+200B. The zip file also has its table, history and CSV, as that build
+gave them. On VF-4, G54 and G55 swapped names. One of its frames, and a machine, are named U+2800.
+"""
+import os
+import re
+import zipfile
+from pathlib import Path
+
+from support.server import Person, start
+
+os.umask(0o077)
+zipfile.ZipFile(Path(__file__).parent / "support/older_renames.zip").extractall()
+saved = lambda name: Path(name).read_bytes().decode()
+
+
+def links(page):
+    return {name: path for path, name in re.findall(r"href='(/machines/[\w/]+)'>(.*?)<", page)}
+
+
+def rename(frame, name, status=303):
+    boss.post(f"{frame}/name", {"name": name}, status)
+
+
+server = start()
+try:
+    boss = Person("/login", "boss")
+    machines = links(boss.get("/"))
+    assert list(machines) == ["VF-2", "VF-4", "\u2800"]
+
+    vf2 = machines["VF-2"]
+    assert saved("offsets.html") in boss.get(vf2)
+    assert saved("history.html") in boss.get(f"{vf2}/history")
+    assert saved("history.csv") == boss.get(f"{vf2}/history.csv")
+
+    frames = links(boss.get(vf2))
+    rename(frames["G55"], "G54", 409)
+    rename(frames["spare"], "G54")
+
+    # A present name outranks the history, which gives each of these names to the other frame.
+    frames = links(boss.get(machines["VF-4"]))
+    assert list(frames) == ["G54", "G55", "\u2800"]
+    rename(frames["G54"], "g54")
+    rename(frames["G54"], "vise")
+    rename(frames["G55"], "G54", 409)
+    rename(frames["G54"], "G54")
+finally:
+    server.kill()
