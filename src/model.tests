@@ -55,6 +55,7 @@ data Machine {
   page_rows: List<List<Text>> = [],  // for each proposal
   csv_rows: List<Text> = [],
   entries: List<Text>,
+  owners: Map<Text, FrameName> = Map(),  // of names, in lower case
 }
 
 data Frame { path: Text, name: Text, values: Map<Letter, Int> = Map(), revision: Int = 0 }
@@ -321,7 +322,10 @@ fn Model.rename(edit self, by: Person?, place: Place, name: Str) {
   user = @user(by)
   is_taken = @places(place.machine)
     .any(other => other != place and @frame(other).name.equals_no_case_ascii(name))
-  expected = if user.role != :admin { 403 } else if is_taken { 409 } else { 303 }
+  is_anothers = not @frame(place).values.is_empty()
+    and @machine(place).owners.get(name.lower_ascii()) is some(owner)
+    and owner != place.frame
+  expected = if user.role != :admin { 403 } else if is_taken or is_anothers { 409 } else { 303 }
 
   edit frame = @frames.get(place) else panic("every place has one")
   expect shop.send_rename(user.client, frame.path, name).status() == expected
@@ -399,6 +403,11 @@ fn Model.act(edit self, action: Action) {
       power_loss()
       start([])
     }
+  }
+
+  for place, frame in @frames {
+    if frame.values.is_empty() { continue }
+    @machines[Int(place.machine)].owners[frame.name.lower_ascii()] = place.frame
   }
 }
 
@@ -564,6 +573,7 @@ test "the server agrees about an approval, whatever came between it and its prop
     ([:propose_and_approve(:bo, mill_g55, [(:x, 2)])], 1),
     ([:rename(none, mill_g54, :big_g54)], 0),
     ([:rename(none, mill_g54, :g54), :rename(:cy, mill_g55, :g53)], 0),
+    ([:rename(none, mill_g54, :g53), :rename(:cy, mill_g55, :big_g54)], 0),
     ([:set_travel(none, :mill, :x, (-1, 1))], 0),
     ([:set_travel(none, :mill, :x, (-2, 1))], 0),
     ([:set_travel(none, :mill, :y, none)], 0),

@@ -1,6 +1,8 @@
 // A name belongs to the last frame of its machine that had offsets while so named.
+import random
+import tasks
 import server/scenarios { kill, start }
-import ./shop { Shop, add_frame, alert, rename, send_rename, with_vf2 }
+import ./shop { Shop, add_frame, alert, all_between, between, rename, send_rename, with_vf2 }
 
 with scenarios
 
@@ -46,5 +48,68 @@ test "a name doesn't belong to a frame that had no offsets, or to one of another
     elsewhere = add_frame(site.ann, shop.add_mill(site.boss, "Other"), "G54")
     Shop { ..site, frame: elsewhere }.change("x=1")
     rename(site.boss, elsewhere, "G55")
+  })
+}
+
+// A row of the machine's table, with its name in lower case.
+data Seen { path: Text, name: Text, has_offsets: Bool }
+
+fn table_of(site: Shop) -> List<Seen> {
+  all_between(site.olga.get(site.mill).body, "<tr><th><a href='", "</tr>").map(row => Seen {
+    path: row.cut('\'').0,
+    name: between(row, ">", "<").lower_ascii(),
+    has_offsets: row.count("not set") < 3,
+  })
+}
+
+// This knows only what an operator would, who looked at the table after every change.
+test "only an approval puts one frame's offsets under a name that last stood for another's" {
+  set_time_limit(5m)
+  var rng = random.new(each(0..12))
+  with_vf2((site, _) => {
+    names: List<Text> = ["G54", "g54", "G55", "G56", "G57", "vise", "Vise", "spare", "old"]
+    var stood_for = Map<Text, Text>()
+    for _ in 0..60 {
+      rows = table_of(site)
+      for row in rows {
+        if row.has_offsets { stood_for[row.name] = row.path }
+      }
+
+      (frame, name) = (rows[rng.below(rows.size)], names[rng.below(names.size)])
+      holder = rows.first_where(row => row.name == name.lower_ascii())
+      match rng.below(8) {
+        0 if holder is none and rows.size < 5 => _ = add_frame(site.ann, site.mill, name)
+        1 if not frame.has_offsets => Shop { ..site, frame: frame.path }.change("y=-1")
+        else => {
+          is_in_use = holder is some(row) and row.path != frame.path
+          misleads = frame.has_offsets
+            and stood_for.get(name.lower_ascii()) is some(path)
+            and path != frame.path
+          expect send_rename(site.boss, frame.path, name).status()
+            == if is_in_use or misleads { 409 } else { 303 }
+        }
+      }
+    }
+  })
+}
+
+test "a frame that gets its first offsets as it's renamed doesn't take them to another's name" {
+  with_vf2((site, _) => {
+    rename(site.boss, site.frame, "spare")
+    g56 = add_frame(site.ann, site.mill, "G56")
+    proposal = Shop { ..site, frame: g56 }.propose(site.ann, "x=-1")
+    statuses = simulate(
+      only: [],
+      () => tasks.all(
+        () => shop.send_approval(site.bo, proposal).status(),
+        () => send_rename(site.boss, g56, "G54").status(),
+      ),
+    )
+
+    if statuses == (303, 409) {
+      expect site.offsets_of("G56")[0] == "-1"
+    } else {
+      expect statuses == (409, 303) and site.offsets_of("G54")[0] == "not set"
+    }
   })
 }
