@@ -38,6 +38,7 @@
     once.
 17. A proposal's form that comes back has all that I typed but my password, and is on a later revision
     only if it tells me that the frame changed.
+18. Renames never put one frame's offsets under a name that last stood for another frame's offsets.
 
 ## Other rules
 
@@ -63,6 +64,11 @@
 - A frame's offsets change only by an approval, so a new one has no values until its first.
 - A frame's new name follows the rules for a new frame's, but doesn't clash with its own. Sending the
   very same name changes nothing. Of two admins' renames, the later one stands.
+- A name belongs to the last frame of its machine that had offsets while so named. Renaming another
+  frame that has offsets to it gets 409. A frame with no offsets, new or renamed, may take any name
+  that's not in use, and owns it from its first approval.
+- In data from before that rule, a name belongs to the frame that has it and has offsets, or else to
+  the one in the history's latest line with that name. If it's in neither, it's nobody's.
 - A rename, even of just the case or spacing, raises the frame's revision by one. So its pending
   proposals become stale, a proposal's form that was open gets 409, and the history skips that number.
 - A proposal's card, review page and refusals, the history and the CSV name each frame as it was when

@@ -8,16 +8,11 @@ import server/verbs { Verbs }
 import ./access { Operator }
 import ./axes { Axis }
 import ./layout { Paging }
-import ./state { database, FrameChange, Proposal, Signature, State }
+import ./state { database, FrameChange, Proposal, State }
 
 pub fn add_routes(edit router: http.Router<Text>) {
   router.read("GET /machines/:id/history", show)
   router.stream("GET /machines/:id/history.csv", download)
-}
-
-fn approver(proposal: Proposal) -> Signature {
-  :approved(signature) = proposal.status else panic("the history has only approved proposals")
-  signature
 }
 
 fn show(operator: Operator, request: Request, id: Str, paging: Paging) -> Response {
@@ -61,7 +56,7 @@ fn frame_rows(state: State, id: Str, proposal: Proposal) -> Html {
 }
 
 fn row(id: Str, proposal: Proposal, frame_name: Str, change: FrameChange) -> Html {
-  signature = approver(proposal)
+  signature = proposal.approver()
   values = Axis.all.filter_map(axis => "{axis.letter} {try change.changes.get(axis)}").join(", ")
   """
     <tr>
@@ -147,7 +142,7 @@ fn axis_row(
       and cells[Int(Column.approved_by)] == by.name
   }
 
-  signature = approver(proposal)
+  signature = proposal.approver()
   to = try change.changes.get(axis)
   from = change.old_offsets.get(axis)
   Column.all.map<Text>(column => match column {

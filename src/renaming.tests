@@ -60,7 +60,8 @@ test "an approved change keeps the names and the order that its frames had" {
     approved = history(site)
 
     rename(site.boss, site.frame, "G56")
-    rename(site.boss, other, "G54")
+    rename(site.boss, other, "G53")
+    _ = add_frame(site.ann, site.mill, "G54")
     power_loss()
     start([])
     expect history(site) == approved

@@ -4,7 +4,7 @@
 import server/saved_state { Tx }
 import ./access { Role }
 import ./axes { Axis, Limits, Offsets }
-import ./state { Frame, FrameChange, LimitsKey, Proposal, State }
+import ./state { Frame, FrameChange, FrameKey, LimitsKey, Proposal, State }
 
 // Tests every frame of each proposal that the change approves, as it was before and after. So a
 // proposal that's only partly applied breaks the rules.
@@ -152,21 +152,21 @@ pub fn keeps_names(before: State, after: State) -> Bool {
 fn is_same_name(was: Str?, now: Str?) -> Bool { was is none or now is none or now == was }
 
 // Tests each frame that the change renames, as it was before and after.
-fn all_renames(before: State, after: State, rule: fn(Frame, Frame) -> Bool) -> Bool {
-  after.frames.all_changes(before.frames, (_, old_frame, saved) => {
+fn all_renames(before: State, after: State, rule: fn(FrameKey, Frame, Frame) -> Bool) -> Bool {
+  after.frames.all_changes(before.frames, (key, old_frame, saved) => {
     was = old_frame else return true
     frame = saved else return true
-    frame.name == was.name or rule(was, frame)
+    frame.name == was.name or rule(key, was, frame)
   })
 }
 
 pub fn is_renamed_by_admin(before: State, after: State, tx: Tx) -> Bool {
-  all_renames(before, after, (_, _) => tx.role >= Role.admin.rank)
+  all_renames(before, after, (_, _, _) => tx.role >= Role.admin.rank)
 }
 
 // The revision goes up, so no proposal that was written for the old name can follow.
 pub fn only_renames(before: State, after: State) -> Bool {
-  all_renames(before, after, (was, frame) => {
+  all_renames(before, after, (_, was, frame) => {
     frame.revision == was.revision + 1
       and frame.offsets == was.offsets
       and frame.last_proposal == was.last_proposal
@@ -182,6 +182,29 @@ pub fn gives_free_names(before: State, after: State) -> Bool {
     alike = after.frames.all_with_key(it => it.appearance, (key.0, state.appearance(frame.name)))
     alike.keys().all(other => other == key)
   })
+}
+
+// A name that's in use is left to the rule above, and the rule below keeps the owners true.
+pub fn respects_owners(before: State, after: State) -> Bool {
+  all_renames(before, after, (key, was, frame) => {
+    name = state.appearance(frame.name)
+    owner = before.former_owners.get((key.0, name)) else return true
+    owner == key.1 or frame.offsets.is_empty() or name == state.appearance(was.name)
+  })
+}
+
+pub fn records_owners(before: State, after: State) -> Bool {
+  are_saved = all_renames(before, after, (key, was, _) => {
+    was.offsets.is_empty() or after.former_owners.get((key.0, state.appearance(was.name))) == key.1
+  })
+
+  are_saved
+    and after.former_owners.all_changes(before.former_owners, ((machine_id, name), _, saved) => {
+      saved is some(frame_id)
+        and before.frames.get((machine_id, frame_id)) is some(was)
+        and not was.offsets.is_empty()
+        and state.appearance(was.name) == name
+    })
 }
 
 pub fn is_set_up_by_admin(before: State, after: State, tx: Tx) -> Bool {

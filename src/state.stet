@@ -80,12 +80,21 @@ pub data Frame {
 
 pub fn Frame.original_name(self) -> Name { @first_name else @name }
 
-pub data FrameIndexes { name: store.Index<(Text, Text)>, appearance: store.Index<(Text, Text)> }
+// The machine's id, and a name's `appearance`. These are saved, so a change to that function needs
+// a new version of the keys of `State.former_owners`.
+pub type NameKey = (Text, Text)
+
+pub data FrameIndexes {
+  name: store.Index<(Text, Text)>,
+  appearance: store.Index<NameKey>,
+  first_name: store.Index<NameKey>,
+}
 
 pub FrameIndexes is store.Indexes<FrameKey, Frame> {
   fn add_keys(edit self, key: FrameKey, frame: Frame) {
     @name.add_unique((key.0, unicode.name_key(frame.name)))
     @appearance.add((key.0, appearance(frame.name)))
+    if frame.first_name is some(first) { @first_name.add((key.0, appearance(first))) }
   }
 }
 
@@ -124,6 +133,11 @@ pub data Proposal {
   reason: Reason,
   proposer: Signature,
   status: Status = :pending,
+}
+
+pub fn Proposal.approver(self) -> Signature {
+  :approved(signature) = @status else panic("the history has only approved proposals")
+  signature
 }
 
 pub Proposal is store.Row {
@@ -168,6 +182,10 @@ pub data ProposalIndexes {
   pending_from: store.Index<Text>,
   pending_on: store.Index<(Text, Int)>,  // a frame's own id, and the revision that's proposed on
   history: store.Index<(Text, Text)>,
+
+  // These two order the lines of the history by the approver's signature too.
+  named: store.Index<(Text, Text, Text)>,  // under a `NameKey`
+  unnamed: store.Index<(Text, Text)>,  // under a frame's own id, if the line has no `frame_name`
 }
 
 pub ProposalIndexes is store.Indexes<Text, Proposal> {
@@ -178,15 +196,32 @@ pub ProposalIndexes is store.Indexes<Text, Proposal> {
         @pending_from.add(proposal.proposer.member_id)
         add_frame_keys(edit @pending_on, proposal)
       }
-      :approved(approver) => @history.add((proposal.machine_id, approver.id))
+      :approved(approver) => {
+        @history.add((proposal.machine_id, approver.id))
+        add_line_keys(edit @named, edit @unnamed, proposal, approver)
+      }
       :rejected(_) => {}
     }
   }
 }
 
-// With this loop in `add_keys` itself, a proof couldn't tell what the other indexes hold.
+// With these loops in `add_keys` itself, a proof couldn't tell what the other indexes hold.
 fn add_frame_keys(edit index: store.Index<(Text, Int)>, proposal: Proposal) {
   for frame_id, change in proposal.frames { index.add((frame_id, change.base_revision)) }
+}
+
+fn add_line_keys(
+  edit named: store.Index<(Text, Text, Text)>,
+  edit unnamed: store.Index<(Text, Text)>,
+  proposal: Proposal,
+  approver: Signature,
+) {
+  for frame_id, change in proposal.frames {
+    match change.frame_name {
+      some(name) => named.add((proposal.machine_id, appearance(name), approver.id))
+      none => unnamed.add((frame_id, approver.id))
+    }
+  }
 }
 
 const max_pending_per_technician = 1_000
@@ -201,6 +236,9 @@ pub type State {
   pub readonly proposals: store.Table<Text, Proposal, store.InMemory, ProposalIndexes> =
     store.Table(),
   pub readonly limits_record: store.Table<LimitsKey, LimitsEntry> = store.Table(),
+
+  // The own id of the last frame that had offsets when it was renamed from each name.
+  pub readonly former_owners: store.Table<NameKey, Text> = store.Table(),
   counters: store.Table<Text, Int> = store.Table(),
 }
 
@@ -358,7 +396,9 @@ pub fn State.rename_frame(edit self, edit tx: Tx, key: FrameKey, name: Name) {
   claim succeeds
     == (old tx.role >= Role.admin.rank
       and (old @frames).row(key) is some(was)
-      and (name == was.name or (old self).is_free_name(key, name)))
+      and (name == was.name
+        or ((old self).is_free_name(key, name)
+          and not (old self).is_anothers_name(key, was, name))))
   claim if succeeds {
     (old @frames).row(key) is some(was)
       and @frames.row(key) is some(now)
@@ -374,8 +414,36 @@ pub fn State.rename_frame(edit self, edit tx: Tx, key: FrameKey, name: Name) {
   if name == frame.name { return }
 
   @require_free_name(key, name)
+  if @is_anothers_name(key, frame, name) {
+    fail error.conflict(
+      "That name last stood for another frame's offsets, so giving it to this frame would change them with no approval."
+    )
+  }
+
+  if not frame.offsets.is_empty() { @former_owners.put((key.0, appearance(frame.name)), key.1) }
   revision = frame.revision + 1
   @frames.put(key, Frame { ..frame, name, revision, first_name: frame.original_name() })
+}
+
+// Whether this free name would put the frame's offsets where another frame's last stood.
+fn State.is_anothers_name(self, key: FrameKey, frame: Frame, name: Str) -> Bool {
+  wanted: NameKey = (key.0, appearance(name))
+  if frame.offsets.is_empty() or wanted.1 == appearance(frame.name) { return false }
+
+  // Earlier builds kept no former owners.
+  owner = @former_owners.get(wanted) else @last_in_history(wanted)
+  owner is not none and owner != key.1
+}
+
+// The own id of the frame in the latest line of the history that has this name, which is free.
+fn State.last_in_history(self, name: NameKey) -> Text? {
+  var latest = @proposals.all_by(it => it.named).under(name).reversed().limit(1).values()
+  for key in @frames.all_with_key(it => it.first_name, name).keys() {
+    latest.append(@proposals.all_by(it => it.unnamed).under(key.1).reversed().limit(1).values())
+  }
+
+  proposal = try latest.max_by(it => it.approver().id)
+  proposal.frames.keys().last_where(id => appearance(@name_in(proposal, id)) == name.1)
 }
 
 // Fails unless the name can be seen, and told from those of the machine's other frames.
@@ -632,7 +700,14 @@ pub State is saved_state.Stored {
   // route, including any that's added later.
   fn rules(before: State, after: State, edit tx: Tx) {
     // A new table won't compile until it's listed here, as a reminder to give it a rule.
-    State { machines: _, frames: _, proposals: _, limits_record: _, counters: _ } = after
+    State {
+      machines: _,
+      frames: _,
+      proposals: _,
+      limits_record: _,
+      former_owners: _,
+      counters: _,
+    } = after
 
     on_base_revision = tx.keeps_rule(
       "an approval needs the revision that was proposed on",
@@ -713,6 +788,18 @@ pub State is saved_state.Stored {
       rules.gives_free_names(before, after),
     )
     proved require free_name
+
+    own_name = tx.keeps_rule(
+      "a frame that has offsets isn't renamed to a name that belongs to another",
+      rules.respects_owners(before, after),
+    )
+    proved require own_name
+
+    true_owners = tx.keeps_rule(
+      "a name's former owner is the last frame to leave it with offsets",
+      rules.records_owners(before, after),
+    )
+    proved require true_owners
 
     new_revision = tx.keeps_rule(
       "saving a machine raises its revision",

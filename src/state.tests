@@ -87,6 +87,8 @@ fn sample() -> State {
   state.machines.put("mill", Machine { name: "Mill", limits: limits_up_to(10) })
   state.frames.put(g54, Frame { name: "G54", revision: 1, offsets: at_first })
   state.frames.put(g59, Frame { name: "G59", revision: 1, offsets: at_first })
+  state.former_owners.put(("mill", "vise"), "g59")
+  state.former_owners.put(("mill", "chuck"), "g54")
   state.proposals.put("pair", with_g59(change_of_x(6)))
   state.proposals.put("half stale", with_g59(change_of_x(6, base_revision: 0)))
   state.proposals.put("half too far", with_g59(change_of_x(11)))
@@ -331,7 +333,10 @@ test "only a technician adds a frame" {
 fn broken_by_rename(user: Str, name: Name, edit_frame: fn(edit Frame)) -> Text {
   var frame = Frame { name, revision: 2, offsets: at_first, first_name: "G54" }
   edit_frame(edit frame)
-  broken_by(user, state => state.frames.put(g54, frame))
+  broken_by(user, state => {
+    state.frames.put(g54, frame)
+    state.former_owners.put(("mill", "g54"), "g54")
+  })
 }
 
 test "a machine keeps its name, and a frame its original one" {
@@ -362,6 +367,47 @@ test "a frame is given a name that its machine's other frames don't have" {
   expect broken_by("ann", state => state.frames.put(("mill", "twin"), Frame {
     name: "G59\u{200b}",
   })) == rule
+}
+
+test "a frame that has offsets isn't renamed to a name that belongs to another" {
+  expect broken_by_rename("boss", "Chuck", _ => {}) == ""
+  expect broken_by_rename("boss", "Vise", _ => {})
+    == "a frame that has offsets isn't renamed to a name that belongs to another"
+}
+
+test "a name's former owner is the last frame to leave it with offsets" {
+  rule = "a name's former owner is the last frame to leave it with offsets"
+  renamed = Frame { name: "G55", revision: 2, offsets: at_first, first_name: "G54" }
+  expect broken_by("boss", state => state.frames.put(g54, renamed)) == rule
+  expect broken_by("boss", state => state.former_owners.remove(("mill", "vise"))) == rule
+  expect broken_by("boss", state => state.former_owners.put(("mill", "vise"), "g54")) == rule
+}
+
+// An approval's frame, the name that it saved, and the frame that should own "Vise" after it.
+const older_history: List<(Text, Name?, Text)> = [
+  ("g54", none, "g54"),
+  ("g59", "vise", "g59"),
+  ("g59", "G59", "g59"),
+  ("g54", none, "g54"),
+  ("g59", none, "g54"),
+  ("g59", "VISE\u{2800}", "g59"),
+  ("g54", "Vise", "g54"),
+]
+
+test "in older data, a name belongs to the frame in the history's latest line that has it" {
+  var state = sample()
+  state.former_owners.clear()
+  state.frames.put(g54, Frame { ..state.frame(g54), first_name: "Vise" })
+  for i, (frame_id, frame_name, owner) in older_history {
+    change = FrameChange { ..change_of_x(1), frame_name }
+    status = Status.approved(Signature { ..signature("bo"), id: "{i}" })
+
+    // They were proposed in the opposite order.
+    state.proposals.put("old {9 - i}", Proposal { ..from_ann([(frame_id, change)]), status })
+    for key in [g54, g59] {
+      expect state.is_anothers_name(key, state.frame(key), "Vise") == (key.1 != owner)
+    }
+  }
 }
 
 test "of two older frames that look alike, either may keep its name or take a free one" {
