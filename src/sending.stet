@@ -63,6 +63,14 @@ pub fn send(
 
 // A frame may have changed since the failure too, so this looks at them afresh.
 fn problem(state: State, machine_id: Str, rows: Map<Text, Row>, failure: error.Error) -> Problem {
+  claim if succeeds {
+    every id, row in rows {
+      state.frames.row((machine_id, id)) is some(frame)
+        and result.new_revision(id)
+          == if frame.revision == row.base_revision { none } else { some(frame.revision) }
+    }
+  }
+
   var revisions = Map<Text, Int>()
   for id, row in rows {
     revision = state.frame((machine_id, id)).revision

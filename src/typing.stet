@@ -79,21 +79,14 @@ spec fn are_values(cells: Cells) -> Bool {
   }
 }
 
-// Even -381.000 is refused, since it's likely to be millimeters.
-const must_be_whole = "has to be a whole number of microns, with no decimal point."
-const is_too_far = "is outside the machine's travel limits."
-
 fn read_distances(cells: Cells) -> Typed {
   claim succeeds == are_distances(cells)
   claim if succeeds { are_read_as(cells, result) }
 
   var distances = Typed()
-  for axis in Axis.all {
-    text = cells.get(axis) else continue
-    distances[axis] = text.trim().parse_int() catch failure {
-      fault = if failure is :malformed { must_be_whole } else { "is too large." }
-      fail Slip { message: "The distance for {axis.letter} {fault}" }
-    }
+  for axis, text in cells {
+    distances[axis] = text.trim().to_int()
+      else fail Slip { message: "The distance for {axis.letter} {fault_of(text, "is too large.")}" }
   }
 
   distances
@@ -104,24 +97,27 @@ fn read_values(frame_id: Str, cells: Cells) -> Typed {
   claim if succeeds { are_read_as(cells, result) }
 
   var values = Typed()
-  for axis in Axis.all {
-    text = cells.get(axis) else continue
-    number = text.trim().parse_int() catch failure {
-      fail value_slip(
-        frame_id,
-        axis,
-        if failure is :malformed { must_be_whole } else { is_too_far },
-      )
+  for axis, text in cells {
+    values[axis] = microns_in(text) else fail Slip {
+      frame_id,
+      message: "That value of {axis.letter} {fault_of(text, "is outside the machine's travel limits.")}",
     }
-
-    values[axis] = Microns.of(number) else fail value_slip(frame_id, axis, is_too_far)
   }
 
   values
 }
 
-fn value_slip(frame_id: Str, axis: Axis, fault: Str) -> Slip {
-  Slip { frame_id, message: "That value of {axis.letter} {fault}" }
+fn microns_in(text: Str) -> Microns? { Microns.of(try text.trim().to_int()) }
+
+// Why a number was refused. Even -381.000 is, since it's likely to be millimeters.
+fn fault_of(text: Str, if_too_large: Str) -> Text {
+  _ = text.trim().parse_int() catch failure {
+    if failure is :malformed {
+      return "has to be a whole number of microns, with no decimal point."
+    }
+  }
+
+  if_too_large
 }
 
 fn read_reason(text: Str) -> NewReason {
