@@ -18,7 +18,7 @@ saved = lambda name: Path(name).read_bytes().decode()
 
 
 def links(page):
-    return {name: path for path, name in re.findall(r"href='(/machines/[\w/]+)'>(.*?)<", page)}
+    return {name: path for path, name in re.findall(r"href='(/machines/\w+(?:/frames/\w+)?)'>(.*?)<", page)}
 
 
 def rename(frame, name, status=303):
