@@ -54,6 +54,10 @@ try:
         boss.post(ann.post(f"{mill}/proposals", swing(revision)) + "/approve", boss.password)
 
     ann.post(f"{mill}/proposals", swing(0), status=409)
+    slips = swing(0) | {axis: [f"{MOST}.0"] * FRAMES for axis in AXES}
+    refused = ann.send("POST", f"{mill}/proposals", slips)
+    assert refused.status == 400 and refused.read().decode().count(f"'{MOST}.0'") == FRAMES * len(AXES)
+
     pending = [ann.post(f"{mill}/proposals", swing(CHANGES)) for _ in range(PENDING)]
     assert count_on_all_pages("/proposals", "<section>") == PENDING * FRAMES
     assert ann.get(frames[0]).count("A change to 50 frames") == 20
@@ -77,6 +81,7 @@ try:
     for i, frame in enumerate(reversed(frames)):
         boss.post(f"{frame}/name", {"name": f"{i:03}".rjust(60, "🔩")})
     assert re.findall(rf"{mill}/frames/\w+", ann.get(mill)) == frames[::-1]
+    boss.post(f"{frames[0]}/name", {"name": names[last]}, status=409)
     assert count_on_all_pages("/proposals", "now called") == PENDING * FRAMES
 
     file = io.TextIOWrapper(ann.send("GET", f"{mill}/history.csv"), "utf-8-sig", newline="")
