@@ -2,11 +2,7 @@
 
 ## Open questions about the spec
 
-- Should a rename spoil the frame's pending proposals? The ticket doesn't say. It does here, by rules
-  1 and 5: a proposal that was written or reviewed for G54 mustn't land on what's now G55. The cost
-  is that correcting a typo has them proposed again, and uses up a revision.
-- Should a corrected name reach the history? The ticket doesn't say. It doesn't here, by rule 6, so
-  changes that were approved for "G54 vice" go on saying so.
+None.
 
 ## Rules that must always hold
 
