@@ -78,7 +78,7 @@ These are proved too, but nothing checks them as the server runs.
 
 **Admins' changes**
 
-- An admin can rename a frame to any valid name that the machine's other frames don't have, unless it has offsets and the name belongs to another frame. No offset, other frame or proposal changes, and sending the very same name changes nothing.
+- An admin can rename a frame to any valid name that the machine's other frames don't have, unless it has offsets and the name belongs to another frame. No offset, other frame or proposal changes, and sending the very same name changes nothing. That no name is wrongly taken to be another frame's is only tested.
 - A limits form is refused if the limits have been saved since the revision that it gave.
 - In the record of limits, an entry lists just the axes that changed, and the latest entry for an axis gives the limits in force.
 - Only an admin gives a role, and never to themselves. The exception is the admin whom `ADMIN_NAME` adds at startup.
