@@ -176,6 +176,7 @@ const bad_numbers: List<Text> = [
   "-",
   " ",
   "5 µm",
+  "\r",
   "null",
   `'"><b>&amp;`,
   "-9223372036854775809",
@@ -209,6 +210,7 @@ test "a reason that can't be accepted gets either form back as it was" {
       "\u{a0}",
       "\t",
       "a\tb",
+      "a\r\nb",
       "a\u{202e}b",
       "a\u{1b}",
       "<'&\">\t",

@@ -267,6 +267,7 @@ fn attribute(tag: Str, name: Str) -> Text {
   escaped
     .replace("&quot;", `"`)
     .replace("&#39;", "'")
+    .replace("&#13;", "\r")
     .replace("&lt;", "<")
     .replace("&gt;", ">")
     .replace("&amp;", "&")
