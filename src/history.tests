@@ -108,3 +108,21 @@ test "an approved change stays as it was, whatever happens to its people, its fr
     expect rows(site.olga, site.mill).first_items(1) == first
   })
 }
+
+test "the CSV guards names and reasons that look like formulas or numbers, and not its own numbers" {
+  with_shop(site => {
+    limits = shop.vf2_limits(["x", "y", "z"])
+    mill = destination(site.boss.post("/machines", "name=%3DVF-2&{limits}", :form))
+    frame = add_frame(site.ann, mill, "G54")
+    shop.Shop { ..site, frame }.change("x=-100000")
+    shop.rename(site.boss, frame, "007")
+    form =
+      shop.open_own_form(site.ann, frame).typed("New X", "-100005").typed("reason", "-5 probed")
+    _ = destination(send_approval(site.bo, destination(form.send())))
+
+    [_, last] = rows(site.olga, mill) else panic("two changes were approved")
+    expect last[1..8] == ["'=VF-2", "'007", "3", "X", "-100000", "-100005", "-5"]
+    expect last[11] == "'-5 probed"
+    expect site.olga.get("{mill}/history").contains("<td>007</td>")
+  })
+}

@@ -113,3 +113,19 @@ test "a frame that gets its first offsets as it's renamed doesn't take them to a
     }
   })
 }
+
+test "a frame with no offsets may borrow a name, and that doesn't change whose it is" {
+  with_vf2((site, g55) => {
+    rename(site.boss, site.frame, "spare")
+    g56 = add_frame(site.ann, site.mill, "G56")
+    rename(site.boss, g56, "G54")
+    in_use = send_rename(site.boss, site.frame, "G54")
+    expect in_use.status() == 409
+    expect alert(in_use) == "This machine already has a frame with that name."
+
+    rename(site.boss, g56, "G56")
+    expect_owned(site, g55, "G54")
+    rename(site.boss, site.frame, "G54")
+    expect site.offsets_of("G54") == ["-100000", "not set", "not set", "3"]
+  })
+}

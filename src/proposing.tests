@@ -302,3 +302,35 @@ test "a page of the history has all of a proposal's lines, or none" {
     expect second.contains("X 10, Z -100") and second.contains("X 20, Z -200")
   })
 }
+
+test "a frame that wouldn't change is left out, and one that would keeps all that was typed for it" {
+  shop.with_vf2((site, _) => {
+    form = open_form(site.ann, site.mill, ["G54", "G55"])
+      .typed("New X of G54", "-100000")
+      .typed("New Z of G54", "-5")
+      .typed("New X of G55", "-400000")
+    proposal = destination(form.send())
+    review = site.bo.get(proposal).body
+    expect shop.all_between(review, "<h3>", ",") == ["G54"] and shop.largest_move(review) == "none"
+    expect shop.cells(review, "X") == ["-100000", "-100000", "0"]
+    expect shop.cells(review, "Z") == ["not set", "-5", "first value"]
+
+    _ = destination(send_approval(site.bo, proposal))
+    expect site.csv_rows()[2..] == ["G54,2,X,-100000,-100000,0", "G54,2,Z,,-5,"]
+    expect site.offsets_of("G55") == ["-400000", "not set", "not set", "1"]
+  })
+}
+
+test "a frame that's chosen twice gets one row, and a form that has it twice gets an error page" {
+  shop.with_vf2((site, g55) => {
+    (first, second) = ("frame={site.frame.last_bytes(32)}", "frame={g55.last_bytes(32)}")
+    page = site.ann.get("{site.mill}/propose?{second}&{first}&{second}")
+    expect page.status() == 200 and shop.all_between(page.body, "<span>", "<") == ["G54", "G55"]
+
+    rows = "{first}&revision=1&x=-1&{first}&revision=1&x=-2"
+    refused =
+      site.ann.post("{site.mill}/proposals", "{rows}&reason=Worn&password=ann+password", :form)
+    expect refused.status() == 400 and alert(refused) == "A frame can be chosen only once."
+    expect not refused.contains("<form")
+  })
+}

@@ -242,3 +242,69 @@ test "a number may still have a plus sign, zeros before it, or spaces around it"
     expect cells(site.bo.get(proposal).body, "X")[1] == saved
   })
 }
+
+// The labels of the fields that a page marks as invalid.
+fn marked(page: Reply) -> List<Text> {
+  shop.all_between(page.body, "<input", ">")
+    .filter(input => input.contains("aria-invalid='true'"))
+    .map(input => shop.between(input, "aria-label='", "'"))
+}
+
+test "a form with several slips tells of them one at a time, from the top, and marks them all" {
+  with_vf2((site, _) => {
+    var form = Form.several.open(site)
+      .typed("Move all Y by", "1.5")
+      .typed("New X of G54", "-007")
+      .typed("New Z of G54", "-3,000")
+      .typed("New X of G55", "abc")
+      .typed("reason", " ")
+    slips: List<(Text, Text, Text)> = [
+      ("Move all Y by", "The distance for Y ", ""),
+      ("New Z of G54", "G54: That value of Z ", "-3000"),
+      ("New X of G55", "G55: That value of X ", "-400020"),
+    ]
+
+    for i, (label, subject, correction) in slips {
+      refused = form.send()
+      expect refused.status() == 400 and alert(refused).starts_with(subject)
+      expect marked(refused) == slips[i..].map(slip => slip.0)
+      form = form.after(refused).typed(label, correction)
+    }
+
+    refused = form.send()
+    expect refused.status() == 400 and alert(refused).starts_with("The reason ")
+    expect marked(refused).is_empty()
+  })
+}
+
+test "a form is refused for a slip, then its password, then a changed frame, and then the limits" {
+  with_vf2((site, _) => {
+    var form = Form.own.open(site)
+    site.change("y=-1")
+    for (x, password, status, revision, problem) in [
+      ("5.0", "a+wrong+one", 400, "1", "That value of X has to be a whole number"),
+      ("5", "a+wrong+one", 403, "1", "That isn't your password"),
+      ("5", "ann+password", 409, "2", "The frame changed while you were writing"),
+      ("5", "ann+password", 400, "2", "That value of X is outside the machine's travel limits."),
+    ] {
+      refused = form.typed("New X", x).send_with("password={password}")
+      expect refused.status() == status and alert(refused).starts_with(problem)
+      form = form.after(refused)
+      expect filled_in(form).get(("", "revision")) == revision
+    }
+
+    expect form.typed("New X", "-5").send().status() == 303
+  })
+}
+
+test "either form gets 404 under another machine's address, whatever else is wrong with it" {
+  with_vf2((site, _) => {
+    line = each(Line.own, Line.g54)
+    form = line.form.open(site)
+    action = form.action.replace(site.mill, shop.add_mill(site.boss, "Other"))
+    for (x, password) in [("1.5", "ann+password"), ("-1", "a+wrong+one"), ("-1", "ann+password")] {
+      astray = OpenForm { ..form, action }.typed(line.label("X"), x)
+      expect astray.send_with("password={password}").status() == 404
+    }
+  })
+}

@@ -239,3 +239,11 @@ test "when either person loses their role during an approval, it's applied whole
       }
   })
 }
+
+test "approving a proposal that doesn't exist gets 404, whatever the password" {
+  with_shop(site => {
+    for form in ["password=a+wrong+one", "password=bo+password"] {
+      expect site.bo.post("/proposals/nothing/approve", form, :form).status() == 404
+    }
+  })
+}
