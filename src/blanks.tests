@@ -1,9 +1,9 @@
 // Characters that show nothing, in names and reasons.
 import server/account
 import server/scenarios
-import ./state { appearance }
-import ./typing { Contents, FormRow }
+import ./proposing/typing { Contents, FormRow }
 import ./shop { alert, open_form, open_own_form, send_rename, vf2_limits, with_vf2 }
+import ./state { appearance }
 
 with scenarios
 

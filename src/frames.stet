@@ -1,24 +1,20 @@
-// The pages for fixture frames, where technicians also propose changes.
+// The pages for fixture frames.
 import markup { Html }
 import server/http { Request, Response }
-import server/members
 import server/verbs { Verbs }
 import ./access { Admin, Operator, Technician, Viewer }
 import ./axes { Axis }
 import ./layout
 import ./live
-import ./proposal_form { ProposalForm }
-import ./sending { Problem }
+import ./proposing/one_frame
+import ./proposing/sending { Problem }
+import ./proposing/typing { FormRow }
 import ./state { database, Frame, FrameKey, Name, Proposal, State }
-import ./typing { FormRow }
 
 pub fn add_routes(edit router: http.Router<Text>) {
   router.write("POST /machines/:machine_id/frames", add)
   router.read("GET /machines/:machine_id/frames/:id", show)
   router.write("POST /machines/:machine_id/frames/:id/name", rename)
-  router.with(members.slow, group => {
-    group.write("POST /machines/:machine_id/frames/:id/proposals", propose)
-  })
 }
 
 pub fn path(key: FrameKey) -> Href { "/machines/{key.0}/frames/{key.1}" }
@@ -93,38 +89,11 @@ fn show(operator: Operator, request: Request, machine_id: Str, id: Str) -> Respo
   key: FrameKey = (machine_id, id)
   database.read(request, state => {
     blank = FormRow { base_revision: state.frame(key).revision }
-    frame_page(state, viewer, key, blank, reason: "", problem: none)
+    page(state, viewer, key, blank, reason: "", problem: none)
   })
 }
 
-fn propose(
-  technician: Technician,
-  request: Request,
-  machine_id: Str,
-  id: Str,
-  form: ProposalForm,
-) -> Response {
-  claim before State.propose(_, _, _, machine, proposed) {
-    machine == machine_id and proposed == form.contents(id).draft()
-  }
-
-  (contents, row) = (form.contents(id), form.row())
-  viewer = access.viewer(technician.caller)
-  sending.send(technician, request, machine_id, contents, form.password, (state, problem) => {
-    frame_page(state, viewer, (machine_id, id), row, contents.reason, problem)
-  })
-}
-
-// On its own page, the frame needn't be named.
-fn explanation(problem: Problem) -> Text {
-  match problem {
-    :frames_changed(_) =>
-      "The frame changed while you were writing. Check its new values, and send this again."
-    :refused(_, _, message) => message
-  }
-}
-
-fn frame_page(
+pub fn page(
   state: State,
   viewer: Viewer,
   key: FrameKey,
@@ -133,10 +102,10 @@ fn frame_page(
   problem: Problem?,
 ) -> Response {
   parts = [current_values(state, key), pending_proposals(state, key)]
-  alert = layout.alert(problem.map(it => explanation(it)))
+  alert = layout.alert(problem.map(it => one_frame.explanation(it)))
   var content: Html = "{alert}{live.region(path(key), parts)}"
   if viewer.has_role(:technician) {
-    content.add(proposal_form.html(state, viewer, key, row, reason, problem))
+    content.add(one_frame.html(state, viewer, key, row, reason, problem))
   }
 
   if viewer.has_role(:admin) { content.add(rename_form(key, state.frame(key))) }

@@ -19,7 +19,8 @@ import ./limits_record
 import ./live
 import ./machines
 import ./people
-import ./proposing
+import ./proposing/one_frame
+import ./proposing/several_frames
 import ./review
 import ./state { database }
 
@@ -33,9 +34,10 @@ fn add_routes(edit router: http.Router<Text>) {
   limits_record.add_routes(edit router)
   live.add_routes(edit router)
   machines.add_routes(edit router)
+  one_frame.add_routes(edit router)
   people.add_routes(edit router)
-  proposing.add_routes(edit router)
   review.add_routes(edit router)
+  several_frames.add_routes(edit router)
   router.health("/healthz", () => true)
 }
 

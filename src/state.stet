@@ -10,7 +10,7 @@ import server/store
 import ./access { Role }
 import ./approval
 import ./axes { Axis, Limits, Offsets }
-import ./drafts { Draft }
+import ./proposing/drafts { Draft }
 import ./rules
 import ./signing { Confirmed }
 

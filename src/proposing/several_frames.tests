@@ -1,6 +1,6 @@
 import tasks
 import server/scenarios
-import ./shop { Shop, add_frame, alert, between, destination, open_form, send_approval, with_shop }
+import ../shop { Shop, add_frame, alert, between, destination, open_form, send_approval, with_shop }
 
 with scenarios
 

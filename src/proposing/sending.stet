@@ -2,10 +2,10 @@
 import error
 import server/account { Password }
 import server/http { Request, Response }
-import ./access { Technician }
+import ../access { Technician }
+import ../signing
+import ../state { database, State }
 import ./drafts { Row }
-import ./signing
-import ./state { database, State }
 import ./typing { Contents, Slip }
 
 // Only `frames_changed` has new revisions, by the frames' own ids. So a form can't move on to one

@@ -1,16 +1,25 @@
-// The form in which a technician proposes new values for a frame.
+// The form on a frame's own page, in which a technician proposes new values for it.
 import markup { Html }
 import server/account { Password }
-import server/http
-import ./access { Viewer }
-import ./axes { Axis }
+import server/http { Request, Response }
+import server/members
+import server/verbs { Verbs }
+import ../access { Technician, Viewer }
+import ../axes { Axis }
+import ../frames
+import ../signing
+import ../state { FrameKey, State }
 import ./sending { Problem }
-import ./signing
-import ./state { FrameKey, State }
 import ./typing { Cells, Contents, FormRow }
 
+pub fn add_routes(edit router: http.Router<Text>) {
+  router.with(members.slow, group => {
+    group.write("POST /machines/:machine_id/frames/:id/proposals", propose)
+  })
+}
+
 // `revision` is the one that the frame's page showed. A blank axis is left as it is.
-pub data ProposalForm is http.Form {
+data OneFrameForm is http.Form {
   revision: Int,
   reason: Text,
   x: Text?,
@@ -22,7 +31,7 @@ pub data ProposalForm is http.Form {
   password: Password?,
 }
 
-fn ProposalForm.value(self, axis: Axis) -> Text? {
+fn OneFrameForm.value(self, axis: Axis) -> Text? {
   match axis {
     :x => @x
     :y => @y
@@ -33,7 +42,7 @@ fn ProposalForm.value(self, axis: Axis) -> Text? {
   }
 }
 
-pub fn ProposalForm.row(self) -> FormRow {
+fn OneFrameForm.row(self) -> FormRow {
   claim result.base_revision == @revision
   claim result.cells.get(:x) == @x and result.cells.get(:y) == @y and result.cells.get(:z) == @z
   claim result.cells.get(:u) == @u and result.cells.get(:v) == @v and result.cells.get(:w) == @w
@@ -46,13 +55,40 @@ pub fn ProposalForm.row(self) -> FormRow {
   FormRow { base_revision: @revision, cells }
 }
 
-pub fn ProposalForm.contents(self, frame_id: Str) -> Contents {
+fn OneFrameForm.contents(self, frame_id: Str) -> Contents {
   claim result.rows.size == 1 and result.rows.get(frame_id) == @row()
   claim result.distances.is_empty() and result.reason == @reason
 
   var rows = Map<Text, FormRow>()
   rows[frame_id] = @row()
   Contents { rows, reason: @reason }
+}
+
+fn propose(
+  technician: Technician,
+  request: Request,
+  machine_id: Str,
+  id: Str,
+  form: OneFrameForm,
+) -> Response {
+  claim before State.propose(_, _, _, machine, proposed) {
+    machine == machine_id and proposed == form.contents(id).draft()
+  }
+
+  (contents, row) = (form.contents(id), form.row())
+  viewer = access.viewer(technician.caller)
+  sending.send(technician, request, machine_id, contents, form.password, (state, problem) => {
+    frames.page(state, viewer, (machine_id, id), row, contents.reason, problem)
+  })
+}
+
+// On its own page, the frame needn't be named.
+pub fn explanation(problem: Problem) -> Text {
+  match problem {
+    :frames_changed(_) =>
+      "The frame changed while you were writing. Check its new values, and send this again."
+    :refused(_, _, message) => message
+  }
 }
 
 pub fn html(

@@ -1,10 +1,10 @@
 // What was typed into either form for a proposal. It's kept as text, so that a form can come back
 // with a slip still in it.
 import markup { Html }
-import ./axes { Axis, Microns }
+import ../axes { Axis, Microns }
+import ../layout
+import ../state { max_frames_per_proposal, max_reason_chars, NewReason }
 import ./drafts { Draft, Row, Typed }
-import ./layout
-import ./state { max_frames_per_proposal, max_reason_chars, NewReason }
 
 // A blank axis is left out.
 pub type Cells = Map<Axis, Text>
