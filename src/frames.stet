@@ -8,7 +8,7 @@ import ./layout
 import ./live
 import ./proposing/one_frame
 import ./proposing/sending { Problem }
-import ./proposing/typing { FormRow }
+import ./proposing/typing { Contents }
 import ./state { database, Frame, FrameKey, Name, Proposal, State }
 
 pub fn add_routes(edit router: http.Router<Text>) {
@@ -88,24 +88,23 @@ fn show(operator: Operator, request: Request, machine_id: Str, id: Str) -> Respo
   viewer = access.viewer(operator.caller)
   key: FrameKey = (machine_id, id)
   database.read(request, state => {
-    blank = FormRow { base_revision: state.frame(key).revision }
-    page(state, viewer, key, blank, reason: "", problem: none)
+    page(state, viewer, key, Contents.blank(state, machine_id, [id]), problem: none)
   })
 }
 
+// `contents` and `problem` are those of the page's form for a proposal.
 pub fn page(
   state: State,
   viewer: Viewer,
   key: FrameKey,
-  row: FormRow,
-  reason: Str,
+  contents: Contents,
   problem: Problem?,
 ) -> Response {
   parts = [current_values(state, key), pending_proposals(state, key)]
   alert = layout.alert(problem.map(it => one_frame.explanation(it)))
   var content: Html = "{alert}{live.region(path(key), parts)}"
   if viewer.has_role(:technician) {
-    content.add(one_frame.html(state, viewer, key, row, reason, problem))
+    content.add(one_frame.html(state, viewer, key, contents, problem))
   }
 
   if viewer.has_role(:admin) { content.add(rename_form(key, state.frame(key))) }

@@ -7,8 +7,8 @@ import server/verbs { Verbs }
 import ../access { Technician, Viewer }
 import ../axes { Axis }
 import ../frames
-import ../signing
 import ../state { FrameKey, State }
+import ./drawing
 import ./sending { Problem }
 import ./typing { Cells, Contents, FormRow }
 
@@ -75,10 +75,10 @@ fn propose(
     machine == machine_id and proposed == form.contents(id).draft()
   }
 
-  (contents, row) = (form.contents(id), form.row())
+  contents = form.contents(id)
   viewer = access.viewer(technician.caller)
   sending.send(technician, request, machine_id, contents, form.password, (state, problem) => {
-    frames.page(state, viewer, (machine_id, id), row, contents.reason, problem)
+    frames.page(state, viewer, (machine_id, id), contents, problem)
   })
 }
 
@@ -95,29 +95,23 @@ pub fn html(
   state: State,
   viewer: Viewer,
   key: FrameKey,
-  typed: FormRow,
-  reason: Str,
+  contents: Contents,
   problem: Problem?,
 ) -> Html {
-  revision = problem?.new_revision(key.1) else typed.base_revision
-
-  // The machine may have lost an axis since something was typed for it.
-  limits = state.machine(key.0).limits
-  shown = Axis.all.filter(axis => limits.has(axis) or typed.cells.has(axis))
-  rows = shown.map(axis => row(axis, typed.cells.get(axis)))
+  cells = contents.row(key.1).cells
+  shown = drawing.shown_axes(state.machine(key.0).limits, contents)
+  rows = shown.map(axis => table_row(axis, cells.get(axis)))
   """
     <h2>Propose a change</h2>
     <form method="post" action="/machines/{key.0}/frames/{key.1}/proposals">
-      <input type="hidden" name="revision" value="{revision}">
+      <input type="hidden" name="revision" value="{drawing.shown_revision(contents, key.1, problem)}">
       <p>Give the new value itself, and not the distance to move. Leave an axis blank to keep it as it is.</p>
       <table><thead><tr><th>Axis</th><th>New value (µm)</th></tr></thead><tbody>{rows}</tbody></table>
-      <label>Reason <input name="reason" maxlength="500" value="{reason}" required></label>
-      {signing.field(viewer)}
-      <button>Send for review</button>
+      {drawing.ending(viewer, contents)}
     </form>
     """
 }
 
-fn row(axis: Axis, cell: Str?) -> Html {
-  "<tr><th>{axis.letter}</th><td>{typing.input(axis.name, "New {axis.letter}", cell)}</td></tr>"
+fn table_row(axis: Axis, typed: Str?) -> Html {
+  "<tr><th>{axis.letter}</th><td>{drawing.input(axis.name, "New {axis.letter}", typed)}</td></tr>"
 }

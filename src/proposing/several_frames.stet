@@ -11,8 +11,8 @@ import ../axes { Axis }
 import ../layout
 import ../live
 import ../machines
-import ../signing
 import ../state { database, Frame, max_frames_per_proposal, State }
+import ./drawing
 import ./sending { Problem }
 import ./typing { Cells, Contents, FormRow, FormRows }
 
@@ -34,12 +34,7 @@ fn show(technician: Technician, request: Request, id: Str, choice: Choice) -> Re
       return choice_page(state, viewer, id, ticked, problem)
     }
 
-    var rows = Map<Text, FormRow>()
-    for frame_id in ticked {
-      rows[frame_id] = FormRow { base_revision: state.frame((id, frame_id)).revision }
-    }
-
-    form_page(state, viewer, id, Contents { rows }, problem: none)
+    form_page(state, viewer, id, Contents.blank(state, id, ticked.keys()), problem: none)
   })
 }
 
@@ -228,14 +223,11 @@ fn html(
   contents: Contents,
   problem: Problem?,
 ) -> Html {
-  // The machine may have lost an axis since something was typed for it.
-  limits = state.machine(machine_id).limits
-  shown = Axis.all.filter(axis => limits.has(axis) or contents.uses(axis))
+  shown = drawing.shown_axes(state.machine(machine_id).limits, contents)
   moves = shown.map(axis => distance_cell(axis, contents.distances.get(axis)))
   headings = shown.map(axis => layout.axis_heading(axis))
-  rows = state.in_table_order(machine_id, contents.rows.keys()).map(
-    id => table_row(id, state.frame((machine_id, id)), shown, contents, problem?.new_revision(id))
-  )
+  rows = state.in_table_order(machine_id, contents.rows.keys())
+    .map(id => table_row(id, state.frame((machine_id, id)), shown, contents, problem))
   """
     <form method="post" action="/machines/{machine_id}/proposals">
       <p>For each axis, give either a distance to move all of the frames by, or new values under their live offsets. Leave an axis blank to keep it as it is. A frame that wouldn't change is left out.</p>
@@ -246,29 +238,27 @@ fn html(
           {rows}
         </tbody>
       </table></div>
-      <label>Reason <input name="reason" maxlength="500" value="{contents.reason}" required></label>
-      {signing.field(viewer)}
-      <button>Send for review</button>
+      {drawing.ending(viewer, contents)}
     </form>
     """
 }
 
 fn distance_cell(axis: Axis, typed: Str?) -> Html {
-  input = typing.input("move_{axis.name}", "Move all {axis.letter} by", typed)
+  input = drawing.input("move_{axis.name}", "Move all {axis.letter} by", typed)
   "<td>{input}</td>"
 }
 
-fn table_row(id: Str, frame: Frame, shown: [Axis], contents: Contents, new_revision: Int?) -> Html {
-  row = contents.rows.get(id) else panic("the table has only the chosen frames")
+fn table_row(id: Str, frame: Frame, shown: [Axis], contents: Contents, problem: Problem?) -> Html {
+  row = contents.row(id)
   cells = shown.map(axis => table_cell(frame, axis, row.cells.get(axis)))
-  revision = new_revision else row.base_revision
+  revision = drawing.shown_revision(contents, id, problem)
   hidden: Html = "<input type='hidden' name='frame' value='{id}'><input type='hidden' name='revision' value='{revision}'>"
-  class = if new_revision is not none { "changed" } else { "" }
+  class = if problem?.new_revision(id) is not none { "changed" } else { "" }
   "<tr class='{class}'><th><span>{frame.name}</span>{hidden}</th>{cells}</tr>"
 }
 
 fn table_cell(frame: Frame, axis: Axis, typed: Str?) -> Html {
-  input = typing.input(axis.name, "New {axis.letter} of {frame.name}", typed)
+  input = drawing.input(axis.name, "New {axis.letter} of {frame.name}", typed)
   offset = frame.offsets.get(axis) else return "<td class='number unset'>not set<br>{input}</td>"
   "<td class='number'>{offset}<br>{input}</td>"
 }

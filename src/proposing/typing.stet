@@ -1,9 +1,7 @@
 // What was typed into either form for a proposal. It's kept as text, so that a form can come back
 // with a slip still in it.
-import markup { Html }
 import ../axes { Axis, Microns }
-import ../layout
-import ../state { max_frames_per_proposal, max_reason_chars, NewReason }
+import ../state { max_frames_per_proposal, max_reason_chars, NewReason, State }
 import ./drafts { Draft, Row, Typed }
 
 // A blank axis is left out.
@@ -16,6 +14,20 @@ pub data FormRow { base_revision: Int, cells: Cells = Cells() }
 pub type FormRows = Map<Text, FormRow> where 1 <= it.size <= max_frames_per_proposal
 
 pub data Contents { rows: FormRows, distances: Cells = Cells(), reason: Text = "" }
+
+// A form for these frames that's just been opened. Fails with 404 if the machine lacks any of them.
+pub fn Contents.blank(state: State, machine_id: Str, frame_ids: [Text]) -> Contents {
+  var rows = Map<Text, FormRow>()
+  for id in frame_ids {
+    rows[id] = FormRow { base_revision: state.frame((machine_id, id)).revision }
+  }
+
+  Contents { rows }
+}
+
+pub fn Contents.row(self, frame_id: Str) -> read FormRow {
+  @rows.get(frame_id) else panic("a form shows only its chosen frames")
+}
 
 pub fn Contents.uses(self, axis: Axis) -> Bool {
   @distances.has(axis) or @rows.any((_, row) => row.cells.has(axis))
@@ -130,16 +142,4 @@ fn read_reason(text: Str) -> NewReason {
       "The reason has to be one line, with no tabs or other control characters."
     },
   }
-}
-
-// A browser would empty a number field that held "-381,000", and count the steps of one that held
-// 1.5 from there, so that it refused every whole number. So those come back in a text field.
-pub fn input(name: Str, label: Str, cell: Str?) -> Html {
-  text = cell else return layout.microns_input(name, label, none)
-  number = text.trim().to_int()
-  if number is some(microns) and text == "{microns}" {
-    return layout.microns_input(name, label, microns)
-  }
-
-  "<input type='text' name='{name}' aria-label='{label}' value='{text}' aria-invalid='{number is none}'>"
 }
