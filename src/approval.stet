@@ -63,7 +63,7 @@ pub fn Refusal.error(self) -> error.Error {
 }
 
 // A page shows the frame's name before the message, and the log leaves it out.
-pub fn naming(frame_name: Str, take failure: error.Error) -> error.Error {
+fn naming(frame_name: Str, take failure: error.Error) -> error.Error {
   error.with_field(failure, frame_name, logged_as: "a frame")
 }
 

@@ -10,6 +10,7 @@ import server/store
 import ./access { Role }
 import ./approval
 import ./axes { Axis, Limits, Offsets }
+import ./proposing/blame
 import ./proposing/drafts { Draft }
 import ./rules
 import ./signing { Confirmed }
@@ -522,7 +523,9 @@ fn State.frame_changes(self, machine_id: Str, draft: Draft) -> FrameChanges {
     }
 
     row = draft.rows.get(id) else panic("these are the draft's own ids")
-    if draft.change(row, @frame((machine_id, id)), limits) is some(change) { frames[id] = change }
+    frame = @frame((machine_id, id))
+    kept = draft.change(row, frame, limits) catch failure { fail blame.on_frame(id, failure) }
+    if kept is some(change) { frames[id] = change }
   }
 
   error.check(not frames.is_empty(), "Give a new value for at least one axis.")

@@ -1,6 +1,5 @@
 // What a technician asks for, and the values that it comes to.
 import error
-import ../approval
 import ../axes { Axis, Limits, Microns, Offsets }
 import ../state { Frame, FrameChange, max_frames_per_proposal, NewReason }
 
@@ -42,11 +41,7 @@ fn Draft.new_values(self, row: Row, frame: Frame, limits: Limits) -> Offsets {
 
   var changes = Offsets()
   for axis in Axis.all {
-    value = @new_value(row, frame, limits, axis) catch failure {
-      fail approval.naming(frame.name, failure)
-    }
-
-    if value is some(microns) { changes[axis] = microns }
+    if @new_value(row, frame, limits, axis) is some(microns) { changes[axis] = microns }
   }
 
   changes

@@ -5,14 +5,15 @@ import server/http { Request, Response }
 import ../access { Technician }
 import ../signing
 import ../state { database, State }
+import ./blame
 import ./drafts { Row }
-import ./typing { Contents, Slip }
+import ./typing { Contents }
 
 // Only `frames_changed` has new revisions, by the frames' own ids. So a form can't move on to one
 // unless its page is also saying that the frame changed.
 pub type Problem =
   | frames_changed(revisions: Map<Text, Int>)
-  | refused(status: u16, frame_name: Text?, message: Text)
+  | refused(status: u16, frame_id: Text?, message: Text)
 
 pub fn Problem.status(self) -> u16 {
   match self {
@@ -36,11 +37,8 @@ pub fn send(
   password: Password?,
   form_page: pure fn(State, Problem) -> Response fails error.Error,
 ) -> Response {
-  draft = contents.draft() catch Slip(slip) {
-    return database.read(request, state => {
-      frame_name = if slip.frame_id is some(id) { state.frame((machine_id, id)).name } else { none }
-      form_page(state, :refused(400, frame_name, slip.message))
-    })
+  draft = contents.draft() catch slip {
+    return database.read(request, state => form_page(state, refused_with(slip)))
   }
 
   confirmed = signing.confirm(request, technician.caller, password) catch signing.Refused(why) {
@@ -78,10 +76,9 @@ fn problem(state: State, machine_id: Str, rows: Map<Text, Row>, failure: error.E
   }
 
   if not revisions.is_empty() { return :frames_changed(revisions) }
-  frame_name = error.field_of(failure)
-  :refused(
-    failure.status,
-    if frame_name.is_empty() { none } else { frame_name },
-    "{failure.reason}",
-  )
+  refused_with(failure)
+}
+
+fn refused_with(failure: error.Error) -> Problem {
+  :refused(failure.status, blame.frame_at_fault(failure), "{failure.reason}")
 }

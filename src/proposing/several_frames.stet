@@ -211,7 +211,7 @@ fn explanation(state: State, id: Str, problem: Problem) -> Text {
       names = changed.map(frame_id => state.frame((id, frame_id)).name).join(", ")
       "{names} changed while you were writing. Check the new offsets, and send this again."
     }
-    :refused(_, some(frame_name), message) => "{frame_name}: {message}"
+    :refused(_, some(frame_id), message) => "{state.frame((id, frame_id)).name}: {message}"
     :refused(_, none, message) => message
   }
 }

@@ -1,7 +1,9 @@
 // What was typed into either form for a proposal. It's kept as text, so that a form can come back
 // with a slip still in it.
+import error
 import ../axes { Axis, Microns }
 import ../state { max_frames_per_proposal, max_reason_chars, NewReason, State }
+import ./blame
 import ./drafts { Draft, Row, Typed }
 
 // A blank axis is left out.
@@ -33,10 +35,7 @@ pub fn Contents.uses(self, axis: Axis) -> Bool {
   @distances.has(axis) or @rows.any((_, row) => row.cells.has(axis))
 }
 
-// Something that no machine could accept. `frame_id` is none for a distance or the reason.
-pub data Slip { frame_id: Text? = none, message: Text }
-
-// Fails with the first slip, from the top of the form.
+// Fails with the first slip from the top of the form. A slip is what no machine could accept.
 pub fn Contents.draft(self) -> Draft {
   claim succeeds == @has_no_slip()
   claim if succeeds {
@@ -55,7 +54,8 @@ pub fn Contents.draft(self) -> Draft {
   distances = read_distances(@distances)
   var rows = Map<Text, Row>()
   for id, typed in @rows {
-    rows[id] = Row { base_revision: typed.base_revision, values: read_values(id, typed.cells) }
+    values = read_values(typed.cells) catch slip { fail blame.on_frame(id, slip) }
+    rows[id] = Row { base_revision: typed.base_revision, values }
   }
 
   Draft { rows, distances, reason: read_reason(@reason) }
@@ -97,23 +97,23 @@ fn read_distances(cells: Cells) -> Typed {
 
   var distances = Typed()
   for axis, text in cells {
-    distances[axis] = text.trim().to_int()
-      else fail Slip { message: "The distance for {axis.letter} {fault_of(text, "is too large.")}" }
+    distances[axis] = text.trim().to_int() else fail error.bad_request(
+      "The distance for {axis.letter} {fault_of(text, "is too large.")}"
+    )
   }
 
   distances
 }
 
-fn read_values(frame_id: Str, cells: Cells) -> Typed {
+fn read_values(cells: Cells) -> Typed {
   claim succeeds == are_values(cells)
   claim if succeeds { are_read_as(cells, result) }
 
   var values = Typed()
   for axis, text in cells {
-    values[axis] = microns_in(text) else fail Slip {
-      frame_id,
-      message: "That value of {axis.letter} {fault_of(text, "is outside the machine's travel limits.")}",
-    }
+    values[axis] = microns_in(text) else fail error.bad_request(
+      "That value of {axis.letter} {fault_of(text, "is outside the machine's travel limits.")}"
+    )
   }
 
   values
@@ -122,7 +122,7 @@ fn read_values(frame_id: Str, cells: Cells) -> Typed {
 fn microns_in(text: Str) -> Microns? { Microns.of(try text.trim().to_int()) }
 
 // Why a number was refused. Even -381.000 is, since it's likely to be millimeters.
-fn fault_of(text: Str, if_too_large: Str) -> Text {
+fn fault_of(text: Str, if_too_large: Literal) -> Literal {
   _ = text.trim().parse_int() catch failure {
     if failure is :malformed {
       return "has to be a whole number of microns, with no decimal point."
@@ -133,13 +133,15 @@ fn fault_of(text: Str, if_too_large: Str) -> Text {
 }
 
 fn read_reason(text: Str) -> NewReason {
-  NewReason.of(text) else fail Slip {
-    message: if not state.is_visible(text) {
-      "The reason needs a character that can be seen."
-    } else if text.char_count() > max_reason_chars {
-      "The reason can have at most {max_reason_chars} characters."
-    } else {
-      "The reason has to be one line, with no tabs or other control characters."
-    },
+  NewReason.of(text) else fail error.bad_request(fault_of_reason(text))
+}
+
+fn fault_of_reason(text: Str) -> error.Sentence {
+  if not state.is_visible(text) {
+    "The reason needs a character that can be seen."
+  } else if text.char_count() > max_reason_chars {
+    "The reason can have at most {max_reason_chars} characters."
+  } else {
+    "The reason has to be one line, with no tabs or other control characters."
   }
 }
