@@ -4,16 +4,16 @@ import ../axes { Axis, Limits, Microns, Offsets }
 import ../state { Frame, FrameChange, max_frames_per_proposal, NewReason }
 
 // The numbers that were typed, which may be far outside any limits. A blank axis is left out.
-pub type Typed = Map<Axis, Int>
+pub type Numbers = Map<Axis, Int>
 
 // One chosen frame. `base_revision` is the one that the form showed.
-pub data Row { base_revision: Int, values: Typed }
+pub data Row { base_revision: Int, values: Numbers }
 
 // By the frames' own ids.
 pub type Rows = Map<Text, Row> where 1 <= it.size <= max_frames_per_proposal
 
 // `distances` are added to every chosen frame's values, and 0 counts as blank.
-pub data Draft { rows: Rows, distances: Typed, reason: NewReason }
+pub data Draft { rows: Rows, distances: Numbers, reason: NewReason }
 
 // What this draft would do to one of its frames, or none if that wouldn't change.
 pub fn Draft.change(self, row: Row, frame: Frame, limits: Limits) -> FrameChange? {

@@ -4,7 +4,7 @@ import error
 import ../axes { Axis, Microns }
 import ../state { max_frames_per_proposal, max_reason_chars, NewReason, State }
 import ./blame
-import ./drafts { Draft, Row, Typed }
+import ./drafts { Draft, Row, Numbers }
 
 // A blank axis is left out.
 pub type Cells = Map<Axis, Text>
@@ -67,7 +67,7 @@ spec fn Contents.has_no_slip(self) -> Bool {
     and NewReason.of(@reason) is not none
 }
 
-spec fn are_read_as(cells: Cells, numbers: Typed) -> Bool {
+spec fn are_read_as(cells: Cells, numbers: Numbers) -> Bool {
   every axis: Axis {
     if cells.get(axis) is some(text) {
       numbers.get(axis) is some(number) and text.trim().to_int() == number
@@ -91,11 +91,11 @@ spec fn are_values(cells: Cells) -> Bool {
   }
 }
 
-fn read_distances(cells: Cells) -> Typed {
+fn read_distances(cells: Cells) -> Numbers {
   claim succeeds == are_distances(cells)
   claim if succeeds { are_read_as(cells, result) }
 
-  var distances = Typed()
+  var distances = Numbers()
   for axis, text in cells {
     distances[axis] = text.trim().to_int() else fail error.bad_request(
       "The distance for {axis.letter} {fault_of(text, "is too large.")}"
@@ -105,11 +105,11 @@ fn read_distances(cells: Cells) -> Typed {
   distances
 }
 
-fn read_values(cells: Cells) -> Typed {
+fn read_values(cells: Cells) -> Numbers {
   claim succeeds == are_values(cells)
   claim if succeeds { are_read_as(cells, result) }
 
-  var values = Typed()
+  var values = Numbers()
   for axis, text in cells {
     values[axis] = microns_in(text) else fail error.bad_request(
       "That value of {axis.letter} {fault_of(text, "is outside the machine's travel limits.")}"
