@@ -3,7 +3,7 @@ import server/account
 import server/scenarios
 import ./proposing/typing { Contents, FormRow }
 import ./shop { alert, open_form, open_own_form, send_rename, vf2_limits, with_vf2 }
-import ./state { appearance }
+import ./text_rules { appearance }
 
 with scenarios
 

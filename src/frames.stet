@@ -9,7 +9,8 @@ import ./live
 import ./proposing/one_frame
 import ./proposing/sending { Problem }
 import ./proposing/typing { Contents }
-import ./state { database, Frame, FrameKey, Name, Proposal, State }
+import ./state { database, Frame, FrameKey, Proposal, State }
+import ./text_rules { Name }
 
 pub fn add_routes(edit router: http.Router<Text>) {
   router.write("POST /machines/:machine_id/frames", add)

@@ -9,7 +9,8 @@ import ./frames
 import ./layout
 import ./limits_form { LimitsForm }
 import ./live
-import ./state { database, Machine, Name, State }
+import ./state { database, Machine, State }
+import ./text_rules { Name }
 
 pub fn add_routes(edit router: http.Router<Text>) {
   router.read("GET /", list)

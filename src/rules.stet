@@ -5,6 +5,7 @@ import server/saved_state { Tx }
 import ./access { Role }
 import ./axes { Axis, Limits, Offsets }
 import ./state { Frame, FrameChange, FrameKey, LimitsKey, Proposal, State }
+import ./text_rules { appearance }
 
 // Tests every frame of each proposal that the change approves, as it was before and after. So a
 // proposal that's only partly applied breaks the rules.
@@ -179,7 +180,7 @@ pub fn gives_free_names(before: State, after: State) -> Bool {
     frame = saved else return true
     if old_frame?.name == frame.name { return true }
 
-    alike = after.frames.all_with_key(it => it.appearance, (key.0, state.appearance(frame.name)))
+    alike = after.frames.all_with_key(it => it.appearance, (key.0, appearance(frame.name)))
     alike.keys().all(other => other == key)
   })
 }
@@ -187,15 +188,15 @@ pub fn gives_free_names(before: State, after: State) -> Bool {
 // A name that's in use is left to the rule above, and the rule below keeps the owners true.
 pub fn respects_owners(before: State, after: State) -> Bool {
   all_renames(before, after, (key, was, frame) => {
-    name = state.appearance(frame.name)
+    name = appearance(frame.name)
     owner = before.former_owners.get((key.0, name)) else return true
-    owner == key.1 or frame.offsets.is_empty() or name == state.appearance(was.name)
+    owner == key.1 or frame.offsets.is_empty() or name == appearance(was.name)
   })
 }
 
 pub fn records_owners(before: State, after: State) -> Bool {
   are_saved = all_renames(before, after, (key, was, _) => {
-    was.offsets.is_empty() or after.former_owners.get((key.0, state.appearance(was.name))) == key.1
+    was.offsets.is_empty() or after.former_owners.get((key.0, appearance(was.name))) == key.1
   })
 
   are_saved
@@ -203,7 +204,7 @@ pub fn records_owners(before: State, after: State) -> Bool {
       saved is some(frame_id)
         and before.frames.get((machine_id, frame_id)) is some(was)
         and not was.offsets.is_empty()
-        and state.appearance(was.name) == name
+        and appearance(was.name) == name
     })
 }
 

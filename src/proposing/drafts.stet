@@ -1,7 +1,8 @@
 // What a technician asks for, and the values that it comes to.
 import error
 import ../axes { Axis, Limits, Microns, Offsets }
-import ../state { Frame, FrameChange, max_frames_per_proposal, NewReason }
+import ../state { Frame, FrameChange, max_frames_per_proposal }
+import ../text_rules { NewReason }
 
 // The numbers that were typed, which may be far outside any limits. A blank axis is left out.
 pub type Numbers = Map<Axis, Int>

@@ -4,7 +4,7 @@ import ../access { Viewer }
 import ../axes { Axis, Limits }
 import ../layout
 import ../signing
-import ../state { max_reason_chars }
+import ../text_rules { max_reason_chars }
 import ./sending { Problem }
 import ./typing { Contents }
 

@@ -2,9 +2,10 @@
 // with a slip still in it.
 import error
 import ../axes { Axis, Microns }
-import ../state { max_frames_per_proposal, max_reason_chars, NewReason, State }
+import ../state { max_frames_per_proposal, State }
+import ../text_rules { is_visible, max_reason_chars, NewReason }
 import ./blame
-import ./drafts { Draft, Row, Numbers }
+import ./drafts { Draft, Numbers, Row }
 
 // A blank axis is left out.
 pub type Cells = Map<Axis, Text>
@@ -137,7 +138,7 @@ fn read_reason(text: Str) -> NewReason {
 }
 
 fn fault_of_reason(text: Str) -> error.Sentence {
-  if not state.is_visible(text) {
+  if not is_visible(text) {
     "The reason needs a character that can be seen."
   } else if text.char_count() > max_reason_chars {
     "The reason can have at most {max_reason_chars} characters."
