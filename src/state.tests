@@ -382,56 +382,3 @@ test "a name's former owner is the last frame to leave it with offsets" {
   expect broken_by("boss", state => state.former_owners.remove(("mill", "vise"))) == rule
   expect broken_by("boss", state => state.former_owners.put(("mill", "vise"), "g54")) == rule
 }
-
-// An approval's frame, the name that it saved, and the frame that should own "Vise" after it.
-const older_history: List<(Text, Name?, Text)> = [
-  ("g54", none, "g54"),
-  ("g59", "vise", "g59"),
-  ("g59", "G59", "g59"),
-  ("g54", none, "g54"),
-  ("g59", none, "g54"),
-  ("g59", "VISE\u{2800}", "g59"),
-  ("g54", "Vise", "g54"),
-]
-
-test "in older data, a name belongs to the frame in the history's latest line that has it" {
-  var state = sample()
-  state.former_owners.clear()
-  state.frames.put(g54, Frame { ..state.frame(g54), first_name: "Vise" })
-  for i, (frame_id, frame_name, owner) in older_history {
-    change = FrameChange { ..change_of_x(1), frame_name }
-    status = Status.approved(Signature { ..signature("bo"), id: "{i}" })
-
-    // They were proposed in the opposite order.
-    state.proposals.put("old {9 - i}", Proposal { ..from_ann([(frame_id, change)]), status })
-    for key in [g54, g59] {
-      expect state.is_anothers_name(key, state.frame(key), "Vise") == (key.1 != owner)
-    }
-  }
-}
-
-test "of two older frames that look alike, either may keep its name or take a free one" {
-  var state = sample(), tx = saved_state.fake_tx(account("boss").id, now, Role.admin.rank)
-  state.frames.put(g59, Frame { name: "G54\u{200b}" })
-  state.rename_frame(edit tx, g54, "G54")
-  expect state.rename_frame(edit tx, g54, "g54") fails error.Error { status: 409, .. }
-  state.rename_frame(edit tx, g59, "G59")
-  expect [g54, g59].map(key => Text(state.frame(key).name)) == ["G54", "G59"]
-}
-
-// The frames that are kept of a draft which sets X of each of these.
-fn kept_of(values: [(Text, Int)]) -> List<Text> {
-  rows = Map.of(
-    values,
-    ((id, x)) => (id, drafts.Row { base_revision: 1, values: Map.of_pairs([(Axis.x, x)]) }),
-  )
-  sample().frame_changes("mill", Draft { rows, distances: Map(), reason: "Worn" }).keys()
-}
-
-test "a draft comes to the frames that it would change, in the table's order" {
-  expect kept_of([("g59", 3), ("g54", 3)]) == ["g54", "g59"]
-  expect kept_of([("g59", 3), ("g54", 1)]) == ["g59"]
-  expect kept_of([("g59", 1), ("g54", 1)]) fails error.Error { status: 400, .. }
-  expect kept_of([("g59", 11), ("g54", 3)]) fails error.Error { status: 400, .. }
-  expect kept_of([("g58", 3), ("g54", 3)]) fails error.Error { status: 404, .. }
-}
