@@ -1,4 +1,4 @@
-// These tests break each rule in rules.stet on purpose. The routes never do, so nothing else would
+// These tests break each rule in rules/ on purpose. The routes never do, so nothing else would
 // notice if a rule were weakened or removed.
 import clock { FakeRandom }
 import server/members
@@ -67,15 +67,6 @@ fn with_g59(change: FrameChange) -> Proposal {
   from_ann([("g54", change_of_x(5)), ("g59", FrameChange { ..change, frame_name: "G59" })])
 }
 
-// The boss widens the sample's limits.
-fn widening() -> LimitsEntry {
-  LimitsEntry {
-    admin: signature("boss"),
-    old_limits: limits_up_to(10),
-    new_limits: limits_up_to(99),
-  }
-}
-
 fn sample() -> State {
   var state = State {}
   state.limits_record.put(("mill", 0), LimitsEntry {
@@ -111,6 +102,8 @@ fn broken_by(user: Str, make_edit: fn(edit State)) -> Text {
   saved_state.run_rules(before, after, edit tx)
   "{tx.broken_rule else return ""}"
 }
+
+// The rules in rules/proposals.stet
 
 // Approves a proposal with none of the checks.
 fn State.force(edit self, id: Str, approver: Str) {
@@ -218,17 +211,6 @@ test "an approval sets just the axes that it names" {
   expect broken_by_approval_with(frame => frame.offsets.retain((axis, _) => axis == :x)) == rule
 }
 
-test "every offset is within the travel limits" {
-  rule = "every offset is within the travel limits"
-  expect broken_by("bo", state => state.force("too far", "bo")) == rule
-  expect broken_by("boss", state => {
-    state.machines.put("mill", Machine { name: "Mill", limits: limits_up_to(1), revision: 1 })
-    state.limits_record.put(("mill", 1), LimitsEntry { ..widening(), new_limits: limits_up_to(1) })
-  }) == rule
-
-  expect broken_by("boss", state => state.machines.remove("mill")) == rule
-}
-
 test "a proposal starts from the frame as it is" {
   change =
     each(change_of_x(3, base_revision: 2), FrameChange { ..change_of_x(3), old_offsets: Offsets() })
@@ -253,6 +235,85 @@ test "a proposal is never edited, and is decided once" {
   expect broken_by("ann", state => state.proposals.remove("decided")) == rule
 }
 
+// The rules in rules/frames.stet
+
+// The rule that refuses this rename of G54, if it comes with this edit of the frame.
+fn broken_by_rename(user: Str, name: Name, edit_frame: fn(edit Frame)) -> Text {
+  var frame = Frame { name, revision: 2, offsets: at_first, first_name: "G54" }
+  edit_frame(edit frame)
+  broken_by(user, state => {
+    state.frames.put(g54, frame)
+    state.former_owners.put(("mill", "g54"), "g54")
+  })
+}
+
+test "only a technician adds a frame" {
+  (key, frame): (FrameKey, Frame) = (("mill", "g55"), Frame { name: "G55" })
+  expect broken_by("olga", state => state.frames.put(key, frame))
+    == "only a technician adds a frame"
+  expect broken_by("ann", state => state.frames.put(key, frame)) == ""
+}
+
+test "a machine keeps its name, and a frame its original one" {
+  rule = "a machine keeps its name, and a frame its original one"
+  machine = Machine { name: "Lathe", limits: limits_up_to(10) }
+  expect broken_by("boss", state => state.machines.put("mill", machine)) == rule
+  expect broken_by_approval_with(frame => frame.name = "G55") == rule
+  expect broken_by_approval_with(frame => frame.first_name = "G55") == rule
+  expect broken_by_rename("boss", "G55", frame => frame.first_name = none) == rule
+}
+
+test "only an admin renames a frame" {
+  expect broken_by_rename("boss", "G55", _ => {}) == ""
+  expect broken_by_rename(each("ann", "olga"), "G55", _ => {}) == "only an admin renames a frame"
+}
+
+test "a rename raises the frame's revision, and keeps its offsets" {
+  rule = "a rename raises the frame's revision, and keeps its offsets"
+  expect broken_by_rename("boss", "G55", frame => frame.revision = 1) == rule
+  expect broken_by_rename("boss", "G55", frame => frame.offsets[Axis.x] = 5) == rule
+  expect broken_by_rename("boss", "G55", frame => frame.last_proposal = "good") == rule
+}
+
+test "a frame is given a name that its machine's other frames don't have" {
+  rule = "a frame is given a name that its machine's other frames don't have"
+  expect broken_by_rename("boss", "g54", _ => {}) == ""
+  expect broken_by_rename("boss", "g59\u{200b}", _ => {}) == rule
+  expect broken_by("ann", state => state.frames.put(("mill", "twin"), Frame {
+    name: "G59\u{200b}",
+  })) == rule
+}
+
+test "a frame that has offsets isn't renamed to a name that belongs to another" {
+  expect broken_by_rename("boss", "Chuck", _ => {}) == ""
+  expect broken_by_rename("boss", "Vise", _ => {})
+    == "a frame that has offsets isn't renamed to a name that belongs to another"
+}
+
+test "a name's former owner is the last frame to leave it with offsets" {
+  rule = "a name's former owner is the last frame to leave it with offsets"
+  renamed = Frame { name: "G55", revision: 2, offsets: at_first, first_name: "G54" }
+  expect broken_by("boss", state => state.frames.put(g54, renamed)) == rule
+  expect broken_by("boss", state => state.former_owners.remove(("mill", "vise"))) == rule
+  expect broken_by("boss", state => state.former_owners.put(("mill", "vise"), "g54")) == rule
+}
+
+// The rules in rules/machines.stet
+
+// The boss widens the sample's limits.
+fn widening() -> LimitsEntry {
+  LimitsEntry {
+    admin: signature("boss"),
+    old_limits: limits_up_to(10),
+    new_limits: limits_up_to(99),
+  }
+}
+
+fn State.widen(edit self, entry: LimitsEntry?) {
+  @machines.put("mill", Machine { name: "Mill", limits: limits_up_to(99), revision: 1 })
+  if entry is some(recorded) { @limits_record.put(("mill", 1), recorded) }
+}
+
 test "only an admin sets up a machine" {
   machine = Machine { name: "Mill", limits: limits_up_to(99) }
   expect broken_by("ann", state => state.machines.put("mill", machine))
@@ -264,11 +325,6 @@ test "saving a machine raises its revision" {
   expect broken_by("boss", state => state.machines.put("mill", machine))
     == "saving a machine raises its revision"
   expect broken_by("boss", state => state.widen(widening())) == ""
-}
-
-fn State.widen(edit self, entry: LimitsEntry?) {
-  @machines.put("mill", Machine { name: "Mill", limits: limits_up_to(99), revision: 1 })
-  if entry is some(recorded) { @limits_record.put(("mill", 1), recorded) }
 }
 
 test "every change of limits is on record" {
@@ -322,63 +378,13 @@ test "an entry is never edited, removed or made up" {
   }) == true_entries
 }
 
-test "only a technician adds a frame" {
-  (key, frame): (FrameKey, Frame) = (("mill", "g55"), Frame { name: "G55" })
-  expect broken_by("olga", state => state.frames.put(key, frame))
-    == "only a technician adds a frame"
-  expect broken_by("ann", state => state.frames.put(key, frame)) == ""
-}
+test "every offset is within the travel limits" {
+  rule = "every offset is within the travel limits"
+  expect broken_by("bo", state => state.force("too far", "bo")) == rule
+  expect broken_by("boss", state => {
+    state.machines.put("mill", Machine { name: "Mill", limits: limits_up_to(1), revision: 1 })
+    state.limits_record.put(("mill", 1), LimitsEntry { ..widening(), new_limits: limits_up_to(1) })
+  }) == rule
 
-// The rule that refuses this rename of G54, if it comes with this edit of the frame.
-fn broken_by_rename(user: Str, name: Name, edit_frame: fn(edit Frame)) -> Text {
-  var frame = Frame { name, revision: 2, offsets: at_first, first_name: "G54" }
-  edit_frame(edit frame)
-  broken_by(user, state => {
-    state.frames.put(g54, frame)
-    state.former_owners.put(("mill", "g54"), "g54")
-  })
-}
-
-test "a machine keeps its name, and a frame its original one" {
-  rule = "a machine keeps its name, and a frame its original one"
-  machine = Machine { name: "Lathe", limits: limits_up_to(10) }
-  expect broken_by("boss", state => state.machines.put("mill", machine)) == rule
-  expect broken_by_approval_with(frame => frame.name = "G55") == rule
-  expect broken_by_approval_with(frame => frame.first_name = "G55") == rule
-  expect broken_by_rename("boss", "G55", frame => frame.first_name = none) == rule
-}
-
-test "only an admin renames a frame" {
-  expect broken_by_rename("boss", "G55", _ => {}) == ""
-  expect broken_by_rename(each("ann", "olga"), "G55", _ => {}) == "only an admin renames a frame"
-}
-
-test "a rename raises the frame's revision, and keeps its offsets" {
-  rule = "a rename raises the frame's revision, and keeps its offsets"
-  expect broken_by_rename("boss", "G55", frame => frame.revision = 1) == rule
-  expect broken_by_rename("boss", "G55", frame => frame.offsets[Axis.x] = 5) == rule
-  expect broken_by_rename("boss", "G55", frame => frame.last_proposal = "good") == rule
-}
-
-test "a frame is given a name that its machine's other frames don't have" {
-  rule = "a frame is given a name that its machine's other frames don't have"
-  expect broken_by_rename("boss", "g54", _ => {}) == ""
-  expect broken_by_rename("boss", "g59\u{200b}", _ => {}) == rule
-  expect broken_by("ann", state => state.frames.put(("mill", "twin"), Frame {
-    name: "G59\u{200b}",
-  })) == rule
-}
-
-test "a frame that has offsets isn't renamed to a name that belongs to another" {
-  expect broken_by_rename("boss", "Chuck", _ => {}) == ""
-  expect broken_by_rename("boss", "Vise", _ => {})
-    == "a frame that has offsets isn't renamed to a name that belongs to another"
-}
-
-test "a name's former owner is the last frame to leave it with offsets" {
-  rule = "a name's former owner is the last frame to leave it with offsets"
-  renamed = Frame { name: "G55", revision: 2, offsets: at_first, first_name: "G54" }
-  expect broken_by("boss", state => state.frames.put(g54, renamed)) == rule
-  expect broken_by("boss", state => state.former_owners.remove(("mill", "vise"))) == rule
-  expect broken_by("boss", state => state.former_owners.put(("mill", "vise"), "g54")) == rule
+  expect broken_by("boss", state => state.machines.remove("mill")) == rule
 }
