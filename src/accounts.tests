@@ -1,5 +1,5 @@
 import server/scenarios { anonymous }
-import ./shop { sign_in, sign_up, with_server }
+import ./testing/shop { sign_in, sign_up, with_server }
 
 with scenarios
 

@@ -2,7 +2,9 @@
 import server/account
 import server/scenarios
 import ./proposing/typing { Contents, FormRow }
-import ./shop { alert, open_form, open_own_form, send_rename, vf2_limits, with_vf2 }
+import ./testing/forms { open_form, open_own_form }
+import ./testing/pages { alert }
+import ./testing/shop { password, send_rename, vf2_limits, with_vf2 }
 import ./text_rules { appearance }
 
 with scenarios
@@ -25,7 +27,7 @@ test "a reason that can't be seen gets either form back" {
       open_own_form(site.ann, site.frame).typed("New X", "-100020"),
       open_form(site.ann, site.mill, ["G54", "G55"]).typed("New X of G55", "-400020"),
     ).typed("reason", each("\u{200b}", "\u{2800}"))
-    for password in ["password=a+wrong+one", shop.password(site.ann)] {
+    for password in ["password=a+wrong+one", password(site.ann)] {
       refused = form.send_with(password)
       expect refused.status() == 400 and form.comes_back_in(refused) and site.has_none_pending()
       expect alert(refused) == "The reason needs a character that can be seen."

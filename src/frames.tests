@@ -1,5 +1,9 @@
 import server/scenarios
-import ./shop { add_frame, add_mill, between, cells, inputs, send_proposal, with_shop }
+import ./testing/forms { open_form }
+import ./testing/pages { alert, between, cells, destination, inputs, linked_proposals }
+import ./testing/shop {
+  add_frame, add_mill, send_approval, send_proposal, six_axis_limits, with_shop,
+}
 
 with scenarios
 
@@ -59,7 +63,7 @@ test "a proposal may reach the travel limits, and not pass them" {
 test "a refused proposal comes back with what was typed" {
   with_shop(site => {
     reply = send_proposal(site.ann, site.frame, "x=7&y=9999")
-    expect shop.alert(reply) == "That value of Y is outside the machine's travel limits."
+    expect alert(reply) == "That value of Y is outside the machine's travel limits."
     expect reply.body.contains("aria-label='New X' value='7'") and reply.contains("Probed the vise")
   })
 }
@@ -101,7 +105,7 @@ test "a technician may have 1,000 proposals pending, of however many frames, and
   with_shop(site => {
     (path, form) = ("{site.frame}/proposals", "revision=0&reason=Worn&x=1&password=ann+password")
     _ = add_frame(site.ann, site.mill, "G55")
-    pair = shop.open_form(site.ann, site.mill, ["G54", "G55"])
+    pair = open_form(site.ann, site.mill, ["G54", "G55"])
       .typed("New X of G54", "1")
       .typed("New X of G55", "1")
     expect pair.send().status() == 303
@@ -119,13 +123,13 @@ test "a frame's page links to the oldest 20 proposals that could still be spoile
   with_shop(site => {
     _ = site.propose(site.ann, "x=1")
     site.change("y=1")
-    _ = shop.destination(site.bo.post("{site.propose(site.ann, "x=1")}/reject", "", :form))
-    _ = shop.destination(send_proposal(site.ann, add_frame(site.ann, site.mill, "G55"), "x=1"))
+    _ = destination(site.bo.post("{site.propose(site.ann, "x=1")}/reject", "", :form))
+    _ = destination(send_proposal(site.ann, add_frame(site.ann, site.mill, "G55"), "x=1"))
 
     var links = List<Text>()
     for count in 0..=21 {
       page = site.olga.get(site.frame).body
-      expect shop.linked_proposals(page) == links.first_items(20)
+      expect linked_proposals(page) == links.first_items(20)
       expect page.contains("There are more") == (count > 20)
 
       author = if count % 2 == 0 { site.ann } else { site.bo }
@@ -136,7 +140,7 @@ test "a frame's page links to the oldest 20 proposals that could still be spoile
 
 test "each field of the forms goes to its own axis" {
   with_shop(site => {
-    expect site.boss.post("{site.mill}/limits", "revision=0&{shop.six_axis_limits}", :form).status()
+    expect site.boss.post("{site.mill}/limits", "revision=0&{six_axis_limits}", :form).status()
       == 303
     site.change("x=1&y=2&z=3&u=4&v=5&w=6")
     expect site.offsets() == ["1", "2", "3", "4", "5", "6", "1"]
@@ -151,7 +155,7 @@ test "each field of the forms goes to its own axis" {
 // The test above and the proofs go by the fields' names, which nobody sees.
 test "each input of the proposal form is on its own axis's row" {
   with_shop(site => {
-    expect site.boss.post("{site.mill}/limits", "revision=0&{shop.six_axis_limits}", :form).status()
+    expect site.boss.post("{site.mill}/limits", "revision=0&{six_axis_limits}", :form).status()
       == 303
     form = between(site.ann.get(site.frame).body, "Propose a change", "</form>")
     expect between(form, `action="`, `"`) == "{site.frame}/proposals"
@@ -193,6 +197,6 @@ test "sending the very same name leaves the frame and its proposals as they were
     page = site.boss.get(site.frame).body
     shop.rename(site.boss, site.frame, "G54")
     expect site.boss.get(site.frame).body == page
-    expect shop.send_approval(site.bo, proposal).status() == 303
+    expect send_approval(site.bo, proposal).status() == 303
   })
 }

@@ -1,5 +1,9 @@
 import server/scenarios { TestClient, move_clock, power_loss, start, wait }
-import ./shop { add_frame, add_mill, between, destination, send_approval, send_proposal, with_shop }
+import ./testing/forms { open_own_form }
+import ./testing/pages { between, destination }
+import ./testing/shop {
+  add_frame, add_mill, rename, send_approval, send_proposal, set_role, Shop, vf2_limits, with_shop,
+}
 
 with scenarios
 
@@ -98,9 +102,9 @@ test "an approved change stays as it was, whatever happens to its people, its fr
 
     expect site.bo.post("{proposal}/reject", "", :form).status() == 409
     site.change("x=1")
-    shop.rename(site.boss, site.frame, "G55")
+    rename(site.boss, site.frame, "G55")
     expect site.boss.post("{site.mill}/limits", "revision=0&x_min=0&x_max=1", :form).status() == 303
-    for name in ["ann", "bo"] { shop.set_role(site.boss, name, :no_access) }
+    for name in ["ann", "bo"] { set_role(site.boss, name, :no_access) }
     wait(400h)
     power_loss()
     start([])
@@ -111,13 +115,12 @@ test "an approved change stays as it was, whatever happens to its people, its fr
 
 test "the CSV guards names and reasons that look like formulas or numbers, and not its own numbers" {
   with_shop(site => {
-    limits = shop.vf2_limits(["x", "y", "z"])
+    limits = vf2_limits(["x", "y", "z"])
     mill = destination(site.boss.post("/machines", "name=%3DVF-2&{limits}", :form))
     frame = add_frame(site.ann, mill, "G54")
-    shop.Shop { ..site, frame }.change("x=-100000")
-    shop.rename(site.boss, frame, "007")
-    form =
-      shop.open_own_form(site.ann, frame).typed("New X", "-100005").typed("reason", "-5 probed")
+    Shop { ..site, frame }.change("x=-100000")
+    rename(site.boss, frame, "007")
+    form = open_own_form(site.ann, frame).typed("New X", "-100005").typed("reason", "-5 probed")
     _ = destination(send_approval(site.bo, destination(form.send())))
 
     [_, last] = rows(site.olga, mill) else panic("two changes were approved")

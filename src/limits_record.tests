@@ -1,11 +1,13 @@
 import server/scenarios { move_clock, power_loss, start, wait }
-import ./shop { add_mill, between, hire, limits_entries, open_limits, with_shop }
+import ./testing/forms { open_limits }
+import ./testing/pages { between, destination, limits_entries }
+import ./testing/shop { add_mill, hire, set_role, Shop, with_shop }
 
 with scenarios
 
 const set_up = "Set up by boss at 2027-03-01 09:00 UTC: X none none -1000 1000, Y none none -2000 2000, Z none none -500 -10"
 
-fn entries(site: shop.Shop) -> List<Text> { limits_entries(site.olga.get("{site.mill}/limits")) }
+fn entries(site: Shop) -> List<Text> { limits_entries(site.olga.get("{site.mill}/limits")) }
 
 test "a machine's page and its history lead to its own record, which begins with its creation" {
   with_shop(site => {
@@ -28,7 +30,7 @@ test "an entry has its admin, its time and just the axes that changed, and stays
     move_clock(-1h)
     expect open_limits(site.boss, site.mill).save("x_min", -1).status() == 303
 
-    shop.set_role(site.boss, "cy", :no_access)
+    set_role(site.boss, "cy", :no_access)
     power_loss()
     start([])
     expect entries(site) == [
@@ -56,7 +58,7 @@ test "a save that's refused, or changes no limit, makes no entry" {
 test "a long record has each entry once, newest first, though it grows while it's read" {
   with_shop(site => {
     for i in 0..=layout.page_size {
-      _ = shop.destination(open_limits(site.boss, site.mill).save("x_max", i))
+      _ = destination(open_limits(site.boss, site.mill).save("x_max", i))
     }
 
     first = site.olga.get("{site.mill}/limits")

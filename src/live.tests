@@ -1,5 +1,9 @@
 import server/scenarios { OpenStream, TestClient, anonymous }
-import ./shop { between, cells, send_approval, send_proposal, with_shop }
+import ./testing/forms { open_limits }
+import ./testing/pages { between, cells, linked_proposals, live_parts, section }
+import ./testing/shop {
+  add_frame, rename, send_approval, send_proposal, set_role, sign_in, sign_up, with_shop,
+}
 
 with scenarios
 
@@ -58,11 +62,11 @@ test "an open frame's page comes to link to a new proposal, until that's stale" 
   with_shop(site => {
     page = site.bo.get(site.frame).body
     proposal = site.propose(site.ann, "x=1")
-    expect shop.linked_proposals(refreshed(site.bo, page)) == ["{proposal} by ann"]
-    expect shop.live_parts(refreshed(site.bo, page)).size == shop.live_parts(page).size
+    expect linked_proposals(refreshed(site.bo, page)) == ["{proposal} by ann"]
+    expect live_parts(refreshed(site.bo, page)).size == live_parts(page).size
 
     site.change("y=7")
-    expect shop.linked_proposals(refreshed(site.bo, page)).is_empty()
+    expect linked_proposals(refreshed(site.bo, page)).is_empty()
   })
 }
 
@@ -71,15 +75,15 @@ test "open pages come to show a frame's new name" {
     (review, frame) =
       (site.bo.get(site.propose(site.ann, "x=1")).body, site.bo.get(site.frame).body)
     expect not review.contains("now called")
-    shop.rename(site.boss, site.frame, "G55")
+    rename(site.boss, site.frame, "G55")
 
     expect refreshed(site.bo, frame).contains("is called <strong>G55</strong>")
-    expect shop.section(refreshed(site.bo, review), "G54").contains("now called <strong>G55<")
+    expect section(refreshed(site.bo, review), "G54").contains("now called <strong>G55<")
     expect not buttons(refreshed(site.bo, review)).contains("/approve")
   })
 }
 
-fn buttons(review: Str) -> Text { shop.live_parts(review)[1] }
+fn buttons(review: Str) -> Text { live_parts(review)[1] }
 
 test "an open review's buttons are replaced only when it can no longer be approved, or can again" {
   with_shop(site => {
@@ -87,18 +91,18 @@ test "an open review's buttons are replaced only when it can no longer be approv
     review = site.bo.get(proposal).body
     expect buttons(review).contains("{proposal}/approve")
 
-    _ = shop.add_frame(site.ann, site.mill, "G55")
+    _ = add_frame(site.ann, site.mill, "G55")
     expect site.boss.post("{site.mill}/limits", "revision=0&x_min=0&x_max=100", :form).status()
       == 303
     expect refreshed(site.bo, review).contains("G55")
     expect buttons(refreshed(site.bo, review)) == buttons(review)
 
-    expect shop.open_limits(site.boss, site.mill).save("x_max", 99).status() == 303
+    expect open_limits(site.boss, site.mill).save("x_max", 99).status() == 303
     expect not refreshed(site.bo, review).contains("{proposal}/approve")
-    expect shop.open_limits(site.boss, site.mill).save("x_max", 100).status() == 303
+    expect open_limits(site.boss, site.mill).save("x_max", 100).status() == 303
     expect buttons(refreshed(site.bo, review)) == buttons(review)
 
-    shop.set_role(site.boss, "bo", :operator)
+    set_role(site.boss, "bo", :operator)
     expect buttons(refreshed(site.bo, review)) == "</div>"
   })
 }
@@ -109,7 +113,7 @@ test "news takes a role, and stops when that's lost" {
     expect anonymous().get("/events").status() == 401
 
     events = site.olga.stream("/events")
-    shop.set_role(site.boss, "olga", :no_access)
+    set_role(site.boss, "olga", :no_access)
     _ = events.wait_for_close(1m)
     expect site.olga.get("/events").status() == 403
   })
@@ -117,11 +121,11 @@ test "news takes a role, and stops when that's lost" {
 
 test "a stranger who signs in doesn't make open pages fetch themselves" {
   with_shop(site => {
-    _ = shop.sign_up("stranger")
+    _ = sign_up("stranger")
     events = site.olga.stream("/events")
     expect has_news(events)
 
-    _ = shop.sign_in("stranger")
+    _ = sign_in("stranger")
     expect not has_news(events)
   })
 }
@@ -131,7 +135,7 @@ test "nothing that someone without a role does is news, but a change of role is"
     proposal = site.propose(site.ann, "x=1")
     events = site.olga.stream("/events")
     expect has_news(events)
-    shop.set_role(site.boss, "ann", :no_access)
+    set_role(site.boss, "ann", :no_access)
     expect has_news(events)
 
     (path, form, status): (Text, Text, Int) = each(

@@ -1,6 +1,11 @@
 import tasks
 import server/scenarios { anonymous }
-import ./shop { add_mill, cells, hire, mill_limits, send_approval, sign_in, with_server, with_shop }
+import ./testing/forms { open_limits }
+import ./testing/pages { between, cells, inputs, limits_entries }
+import ./testing/shop {
+  add_mill, hire, mill_limits, send_approval, Shop, sign_in, six_axis_limits, with_server,
+  with_shop,
+}
 
 with scenarios
 
@@ -62,11 +67,11 @@ test "limits can be narrowed as far as the live offsets, and no further" {
 
 test "the limits form starts with each limit in its own place, so saving it moves none" {
   with_shop(site => {
-    expect site.boss.post("{site.mill}/limits", "revision=0&{shop.six_axis_limits}", :form).status()
+    expect site.boss.post("{site.mill}/limits", "revision=0&{six_axis_limits}", :form).status()
       == 303
-    form = shop.between(site.boss.get(site.mill).body, "Change the travel limits", "</form>")
-    fields = ["X", "Y", "Z", "U", "V", "W"].flat_map(letter => shop.inputs(form, letter))
-    expect fields.join("&") == shop.six_axis_limits
+    form = between(site.boss.get(site.mill).body, "Change the travel limits", "</form>")
+    fields = ["X", "Y", "Z", "U", "V", "W"].flat_map(letter => inputs(form, letter))
+    expect fields.join("&") == six_axis_limits
   })
 }
 
@@ -102,9 +107,9 @@ test "when limits are narrowed during an approval that passes them, one of the t
 test "a form that was opened before another admin narrowed a limit can't widen it again" {
   with_shop(site => {
     too_deep = site.propose(site.ann, "z=-400")
-    old_form = shop.open_limits(site.boss, site.mill)
+    old_form = open_limits(site.boss, site.mill)
     cy = hire(site.boss, "cy", :admin)
-    expect shop.open_limits(cy, site.mill).save("z_min", -100).status() == 303
+    expect open_limits(cy, site.mill).save("z_min", -100).status() == 303
 
     reply = old_form.save("x_max", 900)
     expect send_approval(site.bo, too_deep).status() == 409
@@ -115,14 +120,13 @@ test "a form that was opened before another admin narrowed a limit can't widen i
 
 test "of two admins who save the limits at the same time, one is refused" {
   with_shop(site => {
-    forms =
-      [site.boss, hire(site.boss, "cy", :admin)].map(admin => shop.open_limits(admin, site.mill))
+    forms = [site.boss, hire(site.boss, "cy", :admin)].map(admin => open_limits(admin, site.mill))
     statuses = simulate(only: [], () => tasks.map_index(2, i => forms[i].save("x_max", i).status()))
     expect statuses.sorted() == [303, 409]
     expect cells(site.olga.get(site.mill).body, "X")[1]
       == if statuses[0] == 303 { "0" } else { "1" }
 
-    entries = shop.limits_entries(site.olga.get("{site.mill}/limits"))
+    entries = limits_entries(site.olga.get("{site.mill}/limits"))
     expect entries.size == 2
       and entries[0].starts_with(
         if statuses[0] == 303 { "Changed by boss" } else { "Changed by cy" }
@@ -136,7 +140,7 @@ type FormStep = reload(Tab) | save(Tab, LimitField)
 type FormSteps = List<FormStep> where it.size <= 8
 
 // The limits that the mill's page shows, in the order of `LimitField`.
-fn shown_limits(site: shop.Shop) -> List<Text> {
+fn shown_limits(site: Shop) -> List<Text> {
   page = site.olga.get(site.mill).body
   ["X", "Y", "Z"].flat_map(letter => cells(page, letter))
 }
@@ -146,12 +150,12 @@ test "however old its form is, a save moves no limit but the one that was typed"
 ) {
   with_shop(site => {
     admins = [site.boss, site.boss, hire(site.boss, "cy", :admin)]
-    var forms = admins.map(admin => shop.open_limits(admin, site.mill))
+    var forms = admins.map(admin => open_limits(admin, site.mill))
     var is_current = [true; 3]
     for i, step in steps {
       match step {
         :reload(tab) => {
-          forms[tab] = shop.open_limits(admins[tab], site.mill)
+          forms[tab] = open_limits(admins[tab], site.mill)
           is_current[tab] = true
         }
         :save(tab, field) => {

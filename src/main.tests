@@ -4,12 +4,14 @@ import server/access_test { Customer }
 import server/request_search
 import server/scenarios { anonymous }
 import server/two_worlds
-import ./shop {
-  add_frame, destination, hire, send_approval, send_proposal, sign_in, sign_up, with_server,
-  with_shop,
+import ./testing/forms { open_form, open_limits, open_own_form }
+import ./testing/pages { cells, destination, frame_names, limits_entries }
+import ./testing/shop {
+  add_frame, add_mill, hire, mill_limits, password, rename, send_approval, send_proposal,
+  send_rename, set_role, Shop, sign_in, sign_up, six_axis_limits, with_server, with_shop,
 }
 
-fn history_rows(site: shop.Shop) -> List<Text> {
+fn history_rows(site: Shop) -> List<Text> {
   file = site.olga.get("{site.mill}/history.csv").body
   csv.rows(file, ',')[1..].map(row => row[3..9].join(","))
 }
@@ -38,13 +40,12 @@ test "whatever fails, an approval is saved whole or not at all, and an acknowled
 test "whatever fails, new limits are saved with their entry or not at all" with scenarios {
   set_time_limit(5m)
   with_shop(site => {
-    form = shop.open_limits(site.boss, site.mill)
+    form = open_limits(site.boss, site.mill)
     reply = simulate(() => form.save("x_max", 5))
 
-    is_saved = shop.cells(site.olga.get(site.mill).body, "X") == ["-1000", "5"]
+    is_saved = cells(site.olga.get(site.mill).body, "X") == ["-1000", "5"]
     if reply.end is :status(303) { expect is_saved }
-    expect shop.limits_entries(site.olga.get("{site.mill}/limits")).size
-      == if is_saved { 2 } else { 1 }
+    expect limits_entries(site.olga.get("{site.mill}/limits")).size == if is_saved { 2 } else { 1 }
   })
 }
 
@@ -52,9 +53,9 @@ test "whatever fails, a rename is saved with its revision or not at all" with sc
   set_time_limit(5m)
   with_shop(site => {
     proposal = site.propose(site.ann, "x=1")
-    reply = simulate(() => shop.send_rename(site.boss, site.frame, "G55"))
+    reply = simulate(() => send_rename(site.boss, site.frame, "G55"))
 
-    is_saved = shop.frame_names(site.olga.get(site.mill).body) == ["G55"]
+    is_saved = frame_names(site.olga.get(site.mill).body) == ["G55"]
     if reply.end is :status(303) { expect is_saved }
     expect send_approval(site.bo, proposal).status() == if is_saved { 409 } else { 303 }
   })
@@ -77,10 +78,10 @@ test "someone without a role can't tell what's in the shop" with scenarios {
     boss = sign_in("boss")
     (ann, newcomer, leaver) =
       (hire(boss, "ann", :technician), sign_up("newcomer"), hire(boss, "leaver", :admin))
-    shop.set_role(boss, "leaver", :no_access)
+    set_role(boss, "leaver", :no_access)
     outsiders = [newcomer, leaver, anonymous()]
     added = worlds.secretly(owner: boss, outsiders, () => {
-      mill = shop.add_mill(boss, "Mill")
+      mill = add_mill(boss, "Mill")
       reply = ann.post("{mill}/frames", "name=G54", :form)
       frame = destination(reply)
       _ = destination(send_approval(boss, destination(send_proposal(ann, frame, "x=1"))))
@@ -93,7 +94,7 @@ test "someone without a role can't tell what's in the shop" with scenarios {
       (destination(added).cut_text("/frames/").0, destination(added).last_bytes(32))
     for outsider in outsiders {
       for x in ["3", "3.0"] {
-        form = "frame={frame_id}&revision=1&x={x}&reason=Worn&{shop.password(outsider)}"
+        form = "frame={frame_id}&revision=1&x={x}&reason=Worn&{password(outsider)}"
         for path in [machine, destination(added)] {
           _ = outsider.post("{path}/proposals", form, :form)
         }
@@ -109,7 +110,7 @@ fn set_up_crew(name: Str) -> Customer {
   (first, second) = (hire(boss, "{name}-one", :technician), hire(boss, "{name}-two", :technician))
   (operator, newcomer) = (hire(boss, "{name}-operator", :operator), sign_up("{name}-new"))
 
-  mill = destination(admin.post("/machines", "name={name}+mill&{shop.six_axis_limits}", :form))
+  mill = destination(admin.post("/machines", "name={name}+mill&{six_axis_limits}", :form))
   frame = add_frame(first, mill, "{name}+vise")
   _ = destination(
     send_approval(second, destination(send_proposal(first, frame, "x=1&y=2&z=3&u=4&v=5&w=6")))
@@ -118,12 +119,12 @@ fn set_up_crew(name: Str) -> Customer {
     second.post("{destination(send_proposal(first, frame, "x=2"))}/reject", "", :form)
   )
   for values in ["x=3", "y=3"] { _ = destination(send_proposal(second, frame, values)) }
-  shop.rename(admin, add_frame(first, mill, "{name}+chuk"), "{name} chuck")
-  both = shop.open_form(first, mill, ["{name} chuck", "{name} vise"])
+  rename(admin, add_frame(first, mill, "{name}+chuk"), "{name} chuck")
+  both = open_form(first, mill, ["{name} chuck", "{name} vise"])
   _ = destination(
     both.typed("New X of {name} chuck", "4").typed("New Y of {name} vise", "4").send()
   )
-  _ = destination(admin.post("{mill}/limits", "revision=0&{shop.six_axis_limits}", :form))
+  _ = destination(admin.post("{mill}/limits", "revision=0&{six_axis_limits}", :form))
 
   passwords = "current={name}-spare+password&password=a+new+password"
   _ = destination(sign_up("{name}-spare").post("/password", passwords, :form))
@@ -206,7 +207,7 @@ test "no two frames, machines or accounts look alike, and no name or reason look
     expect add_named(site.boss, "{site.frame}/name", second.spell(letters)) == 409
     expect add_named(site.boss, "{site.frame}/name", second.spell([" "])) == 400
 
-    form = shop.open_own_form(site.ann, site.frame).typed("New X", "1")
+    form = open_own_form(site.ann, site.frame).typed("New X", "1")
     expect form.typed("reason", second.spell([" "])).send().status() == 400
     expect form.typed("reason", second.spell(letters)).send().status() == 303
 
@@ -219,6 +220,6 @@ test "no two frames, machines or accounts look alike, and no name or reason look
 
 // Each form ignores the fields that are for the others.
 fn add_named(client: scenarios.TestClient, path: Str, name: Str) -> Int {
-  form = "name={name.percent_encode()}&password=a+fine+password&{shop.mill_limits}"
+  form = "name={name.percent_encode()}&password=a+fine+password&{mill_limits}"
   client.post(path, form, :form).status()
 }

@@ -1,9 +1,9 @@
 // The owner's cases for renaming a frame, in order.
 import tasks
 import server/scenarios { kill, start }
-import ./shop {
-  Shop, add_frame, all_between, between, destination, hire, rename, send_approval, send_rename,
-  sign_in, with_server,
+import ./testing/pages { all_between, between, destination, frame_names }
+import ./testing/shop {
+  add_frame, add_mill, hire, rename, send_approval, send_rename, Shop, sign_in, with_server,
 }
 
 with scenarios
@@ -15,7 +15,7 @@ fn Misnamed.new() -> Misnamed {
   boss = sign_in("boss")
   (ann, bo) = (hire(boss, "ann", :technician), hire(boss, "bo", :technician))
   mill = destination(boss.post("/machines", "name=VF-2&x_min=-762000&x_max=0", :form))
-  vf4 = shop.add_mill(boss, "VF-4")
+  vf4 = add_mill(boss, "VF-4")
   frame = add_frame(ann, mill, "G45")
   Misnamed {
     site: Shop { boss, ann, bo, olga: hire(boss, "olga", :operator), mill, frame },
@@ -26,7 +26,7 @@ fn Misnamed.new() -> Misnamed {
   }
 }
 
-fn Misnamed.names(self) -> List<Text> { shop.frame_names(@site.olga.get(@site.mill).body) }
+fn Misnamed.names(self) -> List<Text> { frame_names(@site.olga.get(@site.mill).body) }
 
 fn Misnamed.boss_renames_g45(self) {
   events = @site.olga.stream("/events")
@@ -44,7 +44,7 @@ fn Misnamed.boss_renames_g45(self) {
 fn Misnamed.expect_g54_in_its_place(self) {
   expect between(@site.boss.get(@site.frame).body, "<h1>", "</h1>") == "G54 on VF-2"
   live = between(@site.olga.get(@site.mill).body, `<div id="live">`, "<script")
-  expect shop.frame_names(live) == ["G53", "G54", "G56 vice"]
+  expect frame_names(live) == ["G53", "G54", "G56 vice"]
   boxes = all_between(@site.ann.get("{@site.mill}/propose").body, "<label><input", "</label>")
   expect boxes.map(box => between(box, ">", "<")) == ["G53", "G54", "G56 vice"]
 }
@@ -78,7 +78,7 @@ fn Misnamed.others_try(self) {
 
   expect send_rename(@site.boss, @vf4_frame.replace(@vf4, @site.mill), "G58").status() == 404
   expect @names() == ["G53", "G54", "G56 vise"]
-  expect shop.frame_names(@site.olga.get(@vf4).body) == ["G54"]
+  expect frame_names(@site.olga.get(@vf4).body) == ["G54"]
 }
 
 fn Misnamed.both_want_g57(self) {

@@ -4,7 +4,13 @@ import csv
 import time
 import server/scenarios { Reply, TestClient, power_loss, start, wait }
 import ./access { Role }
-import ./shop { between, cells, destination, hire, role_path, send_approval, sign_in, with_server }
+import ./testing/pages {
+  all_between, between, cells, destination, frame_names, limits_entries, linked_proposals, section,
+}
+import ./testing/shop {
+  add_frame, hire, password, rename, role_path, send_approval, send_rename, set_role, sign_in,
+  with_server,
+}
 
 type Person = ann | bo | cy
 type MachineName = mill | router
@@ -102,7 +108,7 @@ fn Model.new() -> Model {
     model.machines.push(Machine { path, travel, entries: [entry("Set up by boss", Map(), travel)] })
     for frame in FrameName.all {
       model.frames[Place { machine, frame }] = Frame {
-        path: shop.add_frame(boss, path, frame.name),
+        path: add_frame(boss, path, frame.name),
         name: frame.name,
       }
     }
@@ -175,7 +181,7 @@ fn by_letter(typed: Values) -> Map<Letter, Int> {
 
 // Someone else's password. It's tried before each proposal and approval, and has to change nothing.
 fn Model.wrong_password(self, by: Person?) -> Text {
-  shop.password(@user(if by == :ann { :bo } else { :ann }).client)
+  password(@user(if by == :ann { :bo } else { :ann }).client)
 }
 
 // `lag` is how many revisions ago the form was opened.
@@ -244,7 +250,7 @@ fn Model.send(edit self, by: Person, path: Str, fields: Str, refusal: Int?, chan
   (user, reason) = (@user(by), "Reason {@proposals.size}")
   form = "{fields}&reason={reason.percent_encode()}"
   expect user.client.post(path, "{form}&{@wrong_password(by)}", :form).status() == 403
-  reply = user.client.post(path, "{form}&{shop.password(user.client)}", :form)
+  reply = user.client.post(path, "{form}&{password(user.client)}", :form)
 
   if not user.is_technician() {
     expect reply.status() == 403
@@ -328,7 +334,7 @@ fn Model.rename(edit self, by: Person?, place: Place, name: Str) {
   expected = if user.role != :admin { 403 } else if is_taken or is_anothers { 409 } else { 303 }
 
   edit frame = @frames.get(place) else panic("every place has one")
-  expect shop.send_rename(user.client, frame.path, name).status() == expected
+  expect send_rename(user.client, frame.path, name).status() == expected
   if expected == 303 and name != frame.name {
     frame.name = name
     frame.revision += 1
@@ -416,7 +422,7 @@ fn Model.compare_machine(self, name: MachineName) {
   page = @watcher.get(machine.path).body
   letters = Letter.all.filter(letter => machine.travel.has(letter))
   frames = @places(name).map(place => @frame(place))
-  expect shop.frame_names(page) == frames.map(frame => frame.name)
+  expect frame_names(page) == frames.map(frame => frame.name)
   for frame in frames {
     expect cells(page, frame.name)
       == letters.map(letter => shown(frame.values.get(letter))) + ["{frame.revision}"]
@@ -430,7 +436,7 @@ fn Model.compare_machine(self, name: MachineName) {
   expect page_rows(@watcher.get("{machine.path}/history"))
     == machine.page_rows.reversed().flat_map(lines => lines)
 
-  entries = shop.limits_entries(@watcher.get("{machine.path}/limits"))
+  entries = limits_entries(@watcher.get("{machine.path}/limits"))
   expect entries.map(line => without_minutes(line)) == machine.entries.reversed()
 }
 
@@ -457,11 +463,9 @@ fn Model.compare_card(self, proposal: Proposal, card: Str) {
   expect card.contains("<strong>{proposal.by}</strong> at {proposal.hour}")
   expect card.contains(">{proposal.reason}<")
   expect card.contains("This proposal is stale") == @is_stale(proposal)
-  expect shop.largest_move(card) == largest_move(proposal)
-  expect shop.all_between(card, "<h3>", ",") == names
-  for change in proposal.changes {
-    @compare_section(change, shop.section(card, change.base.name))
-  }
+  expect pages.largest_move(card) == largest_move(proposal)
+  expect all_between(card, "<h3>", ",") == names
+  for change in proposal.changes { @compare_section(change, section(card, change.base.name)) }
 }
 
 fn Model.compare_section(self, change: Change, section: Str) {
@@ -511,7 +515,7 @@ fn Model.compare(self) {
     linked = pending.filter(
       proposal => not @is_stale(proposal) and proposal.changes.any(change => change.place == place)
     )
-    expect shop.linked_proposals(@watcher.get(frame.path).body)
+    expect linked_proposals(@watcher.get(frame.path).body)
       == linked.first_items(20).map(proposal => "{proposal.path} by {proposal.by}")
   }
 

@@ -2,7 +2,8 @@
 import random
 import tasks
 import server/scenarios { kill, start }
-import ./shop { Shop, add_frame, alert, all_between, between, rename, send_rename, with_vf2 }
+import ./testing/pages { alert, all_between, between }
+import ./testing/shop { add_frame, add_mill, rename, send_approval, send_rename, Shop, with_vf2 }
 
 with scenarios
 
@@ -45,7 +46,7 @@ test "a name doesn't belong to a frame that had no offsets, or to one of another
     rename(site.boss, add_frame(site.ann, site.mill, "G56"), "G57")
     rename(site.boss, g55, "G56")
 
-    elsewhere = add_frame(site.ann, shop.add_mill(site.boss, "Other"), "G54")
+    elsewhere = add_frame(site.ann, add_mill(site.boss, "Other"), "G54")
     Shop { ..site, frame: elsewhere }.change("x=1")
     rename(site.boss, elsewhere, "G55")
   })
@@ -101,7 +102,7 @@ test "a frame that gets its first offsets as it's renamed doesn't take them to a
     statuses = simulate(
       only: [],
       () => tasks.all(
-        () => shop.send_approval(site.bo, proposal).status(),
+        () => send_approval(site.bo, proposal).status(),
         () => send_rename(site.boss, g56, "G54").status(),
       ),
     )

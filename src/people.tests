@@ -1,6 +1,6 @@
 import tasks
 import server/scenarios
-import ./shop { hire, role_path, sign_in, sign_up, with_server }
+import ./testing/shop { hire, role_path, sign_in, sign_up, with_server }
 
 with scenarios
 

@@ -1,7 +1,11 @@
 // What a proposal's form holds when it comes back.
 import tasks
 import server/scenarios { Reply }
-import ./shop { OpenForm, Shop, alert, cells, destination, open_own_form, vf2_limits, with_vf2 }
+import ./testing/forms { open_form, open_own_form, OpenForm }
+import ./testing/pages { alert, all_between, between, cells, destination }
+import ./testing/shop {
+  add_mill, password, rename, send_approval, send_rename, Shop, vf2_limits, with_vf2,
+}
 
 with scenarios
 
@@ -27,7 +31,7 @@ type Form = own | several
 fn Form.open(self, site: Shop) -> OpenForm {
   match self {
     :own => open_own_form(site.ann, site.frame)
-    :several => shop.open_form(site.ann, site.mill, ["G54", "G55"])
+    :several => open_form(site.ann, site.mill, ["G54", "G55"])
   }
 }
 
@@ -56,7 +60,7 @@ fn Meanwhile.happen(self, site: Shop) {
     :nothing => {}
     :loses_z => keep_axes(site, ["x", "y"])
     :loses_y_and_z => keep_axes(site, ["x"])
-    :renamed => shop.rename(site.boss, site.frame, "Vise")
+    :renamed => rename(site.boss, site.frame, "Vise")
     :approved => site.change("x=-100001")
   }
 }
@@ -120,11 +124,11 @@ test "a form that's refused just as its frame changes moves on only if it says s
     (_, reply, _) = simulate(
       only: [],
       () => tasks.all(
-        () => shop.add_mill(site.boss, "Other"),
+        () => add_mill(site.boss, "Other"),
         () => form.send(),
         () => match proposal {
-          some(path) => destination(shop.send_approval(site.bo, path))
-          none => destination(shop.send_rename(site.boss, site.frame, "Vise"))
+          some(path) => destination(send_approval(site.bo, path))
+          none => destination(send_rename(site.boss, site.frame, "Vise"))
         },
       ),
     )
@@ -156,7 +160,7 @@ test "a decimal point or a bad reason gets the form back, with what's wrong and 
 // A slip is refused before the password is tried, and before the frames are looked at.
 fn expect_slip(site: Shop, form: OpenForm, subject: Str) {
   site.change("x=-100001")
-  for password in ["password=a+wrong+one", shop.password(site.ann)] {
+  for password in ["password=a+wrong+one", password(site.ann)] {
     refused = form.send_with(password)
     expect refused.status() == 400 and form.comes_back_in(refused)
     expect alert(refused).starts_with(subject) and not refused.contains("ann password")
@@ -245,9 +249,9 @@ test "a number may still have a plus sign, zeros before it, or spaces around it"
 
 // The labels of the fields that a page marks as invalid.
 fn marked(page: Reply) -> List<Text> {
-  shop.all_between(page.body, "<input", ">")
+  all_between(page.body, "<input", ">")
     .filter(input => input.contains("aria-invalid='true'"))
-    .map(input => shop.between(input, "aria-label='", "'"))
+    .map(input => between(input, "aria-label='", "'"))
 }
 
 test "a form with several slips tells of them one at a time, from the top, and marks them all" {
@@ -301,7 +305,7 @@ test "either form gets 404 under another machine's address, whatever else is wro
   with_vf2((site, _) => {
     line = each(Line.own, Line.g54)
     form = line.form.open(site)
-    action = form.action.replace(site.mill, shop.add_mill(site.boss, "Other"))
+    action = form.action.replace(site.mill, add_mill(site.boss, "Other"))
     for (x, password) in [("1.5", "ann+password"), ("-1", "a+wrong+one"), ("-1", "ann+password")] {
       astray = OpenForm { ..form, action }.typed(line.label("X"), x)
       expect astray.send_with("password={password}").status() == 404

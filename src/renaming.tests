@@ -1,10 +1,9 @@
 // How a rename gets on with proposals, the history and other renames.
 import tasks
 import server/scenarios { power_loss, start }
-import ./shop {
-  Shop, add_frame, alert, all_between, destination, open_form, rename, send_approval, send_proposal,
-  send_rename, with_shop,
-}
+import ./testing/forms { open_form }
+import ./testing/pages { alert, all_between, destination, frame_names, largest_move, section }
+import ./testing/shop { add_frame, hire, rename, send_approval, send_rename, Shop, with_shop }
 
 with scenarios
 
@@ -20,7 +19,7 @@ test "a proposal for G54 can't land on what's now G55, even once the names are p
     expect refused.status() == 409 and alert(refused).starts_with("G54: The frame has changed")
     for page in [proposal, "/proposals"] {
       expect site.bo.get(page).contains("G54 on Mill")
-      expect shop.section(site.bo.get(page).body, "G54").contains("The frame was edited after")
+      expect section(site.bo.get(page).body, "G54").contains("The frame was edited after")
     }
 
     rename(site.boss, other, "Spare")
@@ -67,7 +66,7 @@ test "an approved change keeps the names and the order that its frames had" {
     expect history(site) == approved
     review = site.olga.get(proposal).body
     expect all_between(review, "<h3>", ",") == ["G54", "G55"]
-    expect shop.largest_move(review) == "+1 µm, on X of G54"
+    expect largest_move(review) == "+1 µm, on X of G54"
 
     site.change("x=4")
     rename(site.boss, site.frame, "G57")
@@ -99,7 +98,7 @@ test "an approval at the same moment as a rename comes before it, or is refused"
 
 test "of two renames to names that look alike at the same moment, just one takes effect" {
   with_shop(site => {
-    (other, cy) = (add_frame(site.ann, site.mill, "G55"), shop.hire(site.boss, "cy", :admin))
+    (other, cy) = (add_frame(site.ann, site.mill, "G55"), hire(site.boss, "cy", :admin))
     statuses = simulate(
       only: [],
       () => tasks.all(
@@ -108,7 +107,7 @@ test "of two renames to names that look alike at the same moment, just one takes
       ),
     )
 
-    names = shop.frame_names(site.olga.get(site.mill).body)
+    names = frame_names(site.olga.get(site.mill).body)
     if statuses == (303, 409) {
       expect names == ["G55", "Vise 1"]
     } else {

@@ -1,6 +1,7 @@
 import tasks
 import server/scenarios
-import ./shop { add_frame, cells, destination, send_approval, send_proposal, with_shop }
+import ./testing/pages { between, cells, destination }
+import ./testing/shop { add_frame, role_path, send_approval, send_proposal, set_role, with_shop }
 
 with scenarios
 
@@ -33,7 +34,7 @@ test "a card and a review page give the largest move, by size, and the first sho
     )
 
     for path in [site.propose(site.ann, values), "/proposals"] {
-      expect shop.largest_move(site.olga.get(path).body) == expected
+      expect pages.largest_move(site.olga.get(path).body) == expected
     }
   })
 }
@@ -166,7 +167,7 @@ test "a long list goes on to another page" {
   with_shop(site => {
     proposals = List.filled_by(layout.page_size + 1, i => site.propose(site.ann, "x={i}"))
     first = site.bo.get("/proposals").body
-    second = site.bo.get("/proposals?from={shop.between(first, "href='?from=", "'")}").body
+    second = site.bo.get("/proposals?from={between(first, "href='?from=", "'")}").body
     expect proposals.filter(proposal => not first.contains(proposal)) == proposals.last_items(1)
     expect proposals.filter(proposal => second.contains(proposal)) == proposals.last_items(1)
   })
@@ -175,7 +176,7 @@ test "a long list goes on to another page" {
 test "a later page that has emptied doesn't say that no proposals are waiting" {
   with_shop(site => {
     proposals = List.filled_by(layout.page_size + 1, i => site.propose(site.ann, "x={i}"))
-    second = "/proposals?from={shop.between(site.bo.get("/proposals").body, "href='?from=", "'")}"
+    second = "/proposals?from={between(site.bo.get("/proposals").body, "href='?from=", "'")}"
     expect site.bo.post("{proposals[layout.page_size]}/reject", "", :form).status() == 303
     expect not site.bo.get(second).contains("No proposals are waiting.")
   })
@@ -185,7 +186,7 @@ test "whichever are decided, each open page of the list says truly whether any a
   with_shop(site => {
     size = layout.page_size
     proposals = List.filled_by(size + 2, i => site.propose(site.ann, "x={i}"))
-    second = "/proposals?from={shop.between(site.bo.get("/proposals").body, "href='?from=", "'")}"
+    second = "/proposals?from={between(site.bo.get("/proposals").body, "href='?from=", "'")}"
 
     (left_on_first, left_on_second) = (each(0, 1, size), each(0, 1, 2))
     for proposal in proposals[left_on_first..size] + proposals[size + left_on_second..] {
@@ -207,10 +208,10 @@ test "whichever are decided, each open page of the list says truly whether any a
 test "both people have to be technicians at the time of the approval" {
   with_shop(site => {
     proposal = site.propose(site.ann, "x=100")
-    shop.set_role(site.boss, "bo", :operator)
+    set_role(site.boss, "bo", :operator)
     expect send_approval(site.bo, proposal).status() == 403
 
-    shop.set_role(site.boss, "ann", :operator)
+    set_role(site.boss, "ann", :operator)
     refused = send_approval(site.boss, proposal)
     expect refused.status() == 409 and refused.contains("no longer a technician")
     expect site.offsets() == ["not set", "not set", "not set", "0"]
@@ -221,7 +222,7 @@ test "when either person loses their role during an approval, it's applied whole
   with_shop(site => {
     proposal = site.propose(site.ann, "x=100")
     (name, refusal) = each(("ann", 409), ("bo", 403))
-    role_path = shop.role_path(site.boss, name)
+    role_path = role_path(site.boss, name)
     (approved, lowered) = simulate(
       only: [],
       () => tasks.all(

@@ -1,6 +1,8 @@
 import tasks
 import server/scenarios { checkpoint, count_writes_containing, wait }
-import ./shop { between, send_approval, with_shop }
+import ./testing/forms { open_form, open_limits }
+import ./testing/pages { between, destination, inputs }
+import ./testing/shop { send_approval, send_proposal, set_role, Shop, sign_in, with_shop }
 
 with scenarios
 
@@ -43,13 +45,13 @@ test "each approval needs the password, however lately it was given" {
   with_shop(site => {
     site.change("x=1")
     proposal = site.propose(site.ann, "x=2")
-    expect shop.sign_in("bo").post("{proposal}/approve", "", :form).status() == 403
+    expect sign_in("bo").post("{proposal}/approve", "", :form).status() == 403
     expect site.bo.post("{proposal}/approve", "", :form).status() == 403
   })
 }
 
 // Uses up Bo's quick tries, so that his next password waits for over a second.
-fn guess_at_bo(site: shop.Shop, proposal: Str) {
+fn guess_at_bo(site: Shop, proposal: Str) {
   for i in 0..5 {
     expect site.bo.post("{proposal}/approve", "password=guess+{i}", :form).status() == 403
   }
@@ -95,14 +97,12 @@ test "an approval is judged when it's saved, and not before its password has wai
       () => {
         wait(500ms)
         match meanwhile {
-          :frame_changes =>
-            _ = shop.destination(send_approval(site.boss, site.propose(site.ann, "y=1")))
-          :limits_narrow =>
-            _ = shop.destination(shop.open_limits(site.boss, site.mill).save("x_max", 99))
-          :withdrawn => _ = shop.destination(site.ann.post("{proposal}/reject", "", :form))
-          :ann_leaves => shop.set_role(site.boss, "ann", :operator)
-          :bo_leaves => shop.set_role(site.boss, "bo", :operator)
-          :bo_signs_out => _ = shop.destination(site.bo.post("/logout", "", :form))
+          :frame_changes => _ = destination(send_approval(site.boss, site.propose(site.ann, "y=1")))
+          :limits_narrow => _ = destination(open_limits(site.boss, site.mill).save("x_max", 99))
+          :withdrawn => _ = destination(site.ann.post("{proposal}/reject", "", :form))
+          :ann_leaves => set_role(site.boss, "ann", :operator)
+          :bo_leaves => set_role(site.boss, "bo", :operator)
+          :bo_signs_out => _ = destination(site.bo.post("/logout", "", :form))
         }
       },
     )
@@ -125,7 +125,7 @@ test "someone who loses their role while a guess waits isn't shown the page" {
       () => site.bo.post("{proposal}/approve", "password=a+guess", :form),
       () => {
         wait(500ms)
-        shop.set_role(site.boss, "bo", :no_access)
+        set_role(site.boss, "bo", :no_access)
       },
     )
 
@@ -136,7 +136,7 @@ test "someone who loses their role while a guess waits isn't shown the page" {
 test "a password that's replaced while its approval is on the way doesn't sign it" {
   with_shop(site => {
     proposal = site.propose(site.ann, "x=100")
-    elsewhere = shop.sign_in("bo")
+    elsewhere = sign_in("bo")
     guess_at_bo(site, proposal)
     (changed, approved) = tasks.all(
       () => elsewhere.post("/password", "current=bo+password&password=a+new+password", :form),
@@ -165,7 +165,7 @@ test "a proposal with a wrong, empty or missing password comes back as it was, w
     expect site.bo.get("/proposals").contains("No proposals are waiting.")
 
     form = between(reply.body, "Propose a change", "</form>")
-    expect ["X", "Y", "Z"].flat_map(letter => shop.inputs(form, letter)) == ["x=7", "y=", "z=-20"]
+    expect ["X", "Y", "Z"].flat_map(letter => inputs(form, letter)) == ["x=7", "y=", "z=-20"]
     expect form.contains(`value="Worn"`)
     expect between(form, "Password for ann <input ", ">")
       == `name="password" type="password" autocomplete="new-password" required`
@@ -190,7 +190,7 @@ test "a proposal shares the count of wrong guesses, and is judged when it's save
     proposal = site.propose(site.ann, "x=100")
     guess_at_bo(site, proposal)
     (reply, _) = tasks.all(
-      () => shop.send_proposal(site.bo, site.frame, "y=1"),
+      () => send_proposal(site.bo, site.frame, "y=1"),
       () => {
         wait(500ms)
         expect send_approval(site.boss, proposal).status() == 303
@@ -204,7 +204,7 @@ test "a proposal shares the count of wrong guesses, and is judged when it's save
 test "the form for several frames shares the count too, and comes back from a try that's too soon" {
   with_shop(site => {
     proposal = site.propose(site.ann, "x=100")
-    form = shop.open_form(site.bo, site.mill, ["G54"]).typed("New Y of G54", "1")
+    form = open_form(site.bo, site.mill, ["G54"]).typed("New Y of G54", "1")
     guess_at_bo(site, proposal)
     for _ in 0..5 { expect form.send_with("password=a+guess").status() == 403 }
 

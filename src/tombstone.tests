@@ -1,9 +1,12 @@
 // The owner's cases for a proposal of several frames, in order.
 import tasks
 import server/scenarios { kill, start, wait }
-import ./shop {
-  Shop, add_frame, alert, all_between, between, cells, destination, hire, largest_move,
-  linked_proposals, open_form, send_approval, send_proposal, sign_in, with_server,
+import ./testing/forms { choose, open_form, open_limits, OpenForm }
+import ./testing/pages {
+  alert, all_between, between, cells, destination, largest_move, linked_proposals, section,
+}
+import ./testing/shop {
+  add_frame, hire, send_approval, send_proposal, Shop, sign_in, six_axis_limits, with_server,
 }
 
 with scenarios
@@ -32,7 +35,7 @@ fn Tombstone.links(self, name: Str) -> List<Text> {
   linked_proposals(@site.olga.get(@path(name)).body)
 }
 
-fn Tombstone.form(self, names: [Text]) -> shop.OpenForm { open_form(@site.ann, @site.mill, names) }
+fn Tombstone.form(self, names: [Text]) -> OpenForm { open_form(@site.ann, @site.mill, names) }
 
 // Bo proposes these values on the frame's own form, and Ann approves them.
 fn Tombstone.change(self, name: Str, values: Str) {
@@ -49,10 +52,10 @@ fn Tombstone.ann_moves_two_frames(self) -> Text {
   proposal = destination(form.send())
 
   review = @site.bo.get(proposal).body
-  expect cells(shop.section(review, "G54"), "X") == ["-381000", "-380965", "+35"]
-  expect cells(shop.section(review, "G54"), "Z") == ["-312450", "-312450", "unchanged"]
-  expect cells(shop.section(review, "G55"), "X") == ["-200000", "-199965", "+35"]
-  expect cells(shop.section(review, "G55"), "Z") == ["-312400", "-312460", "-60"]
+  expect cells(section(review, "G54"), "X") == ["-381000", "-380965", "+35"]
+  expect cells(section(review, "G54"), "Z") == ["-312450", "-312450", "unchanged"]
+  expect cells(section(review, "G55"), "X") == ["-200000", "-199965", "+35"]
+  expect cells(section(review, "G55"), "Z") == ["-312400", "-312460", "-60"]
 
   list = @site.bo.get("/proposals").body
   expect list.count("<article>") == 1 and list.contains("2 frames on VF-2")
@@ -108,7 +111,7 @@ fn Tombstone.one_frame_goes_stale(self) {
 
   @change("G56", "x=-25")
   review = @site.bo.get(proposal).body
-  expect ["G54", "G55", "G56"].map(name => shop.section(review, name).contains("was edited"))
+  expect ["G54", "G55", "G56"].map(name => section(review, name).contains("was edited"))
     == [false, false, true]
   expect review.contains("This proposal is stale") and @links("G54").is_empty()
 
@@ -132,19 +135,18 @@ fn Tombstone.a_frame_changes_as_ann_types(self) -> Text {
 
   proposal = destination(form.after(outdated).send())
   review = @site.bo.get(proposal).body
-  expect ["G54", "G55"].map(name => cells(shop.section(review, name), "Z")[1])
-    == ["-312460", "-312510"]
+  expect ["G54", "G55"].map(name => cells(section(review, name), "Z")[1]) == ["-312460", "-312510"]
   proposal
 }
 
 fn Tombstone.boss_narrows_z_and_puts_it_back(self, proposal: Str) {
-  _ = destination(shop.open_limits(@site.boss, @site.mill).save("z_min", -312_505))
+  _ = destination(open_limits(@site.boss, @site.mill).save("z_min", -312_505))
   refused = send_approval(@site.bo, proposal)
   expect refused.status() == 409
     and alert(refused).starts_with("G55: The new value of Z is outside")
   expect @offsets("G54") == "-380965 -312450 2"
 
-  _ = destination(shop.open_limits(@site.boss, @site.mill).save("z_min", -508_000))
+  _ = destination(open_limits(@site.boss, @site.mill).save("z_min", -508_000))
   expect send_approval(@site.bo, proposal).status() == 303
   expect [@offsets("G54"), @offsets("G55")] == ["-380965 -312460 3", "-199965 -312510 4"]
 }
@@ -195,7 +197,7 @@ test "a proposal may set every axis of 50 frames, all of one machine" {
   set_time_limit(120s)
   with_server(() => {
     vf2 = Tombstone()
-    mill = destination(vf2.site.boss.post("/machines", "name=Big&{shop.six_axis_limits}", :form))
+    mill = destination(vf2.site.boss.post("/machines", "name=Big&{six_axis_limits}", :form))
     site = Shop { ..vf2.site, mill }
     names = List.filled_by(51, i => "P{i.zero_pad(2)}")
     ids = names.map(name => between("{add_frame(site.ann, mill, name)}/", "/frames/", "/"))
@@ -214,9 +216,9 @@ test "a proposal may set every axis of 50 frames, all of one machine" {
     _ = destination(send_approval(site.bo, destination(form.send())))
     expect site.csv_rows() == expected
 
-    too_many = shop.choose(site.ann, mill, names)
+    too_many = choose(site.ann, mill, names)
     expect too_many.status() == 400 and too_many.body.count(" checked") == 51
-    expect shop.choose(site.ann, mill, []).status() == 400
+    expect choose(site.ann, mill, []).status() == 400
     for count in [0, 51] {
       rows = ids[..count].map(id => "frame={id}&revision=1&x=11&").join("")
       reply = site.ann.post("{mill}/proposals", "{rows}reason=Worn&password=ann+password", :form)
@@ -224,6 +226,6 @@ test "a proposal may set every axis of 50 frames, all of one machine" {
     }
 
     expect site.olga.get("{mill}/propose").status() == 403
-    expect shop.OpenForm { ..form, technician: site.olga }.send().status() == 403
+    expect OpenForm { ..form, technician: site.olga }.send().status() == 403
   })
 }

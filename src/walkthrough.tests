@@ -1,9 +1,9 @@
 // The owner's cases for passwords and the record of limits, in order. test/older_data.py has the
 // one about data from an earlier build.
 import server/scenarios { Reply, TestClient, as_user, kill, start }
-import ./shop {
-  Shop, between, destination, hire, send_approval, send_proposal, sign_in, with_server,
-}
+import ./testing/forms { open_limits }
+import ./testing/pages { between, destination, inputs, limits_entries, live_parts }
+import ./testing/shop { add_frame, hire, send_approval, Shop, sign_in, sign_up, with_server }
 
 with scenarios
 
@@ -13,7 +13,7 @@ fn set_up_vf2() -> Shop {
   boss = sign_in("boss")
   (ann, bo) = (hire(boss, "ann", :technician), hire(boss, "bo", :technician))
   mill = destination(boss.post("/machines", "name=VF-2&{x_travel}&z_min=-508000&z_max=0", :form))
-  frame = shop.add_frame(ann, mill, "G54")
+  frame = add_frame(ann, mill, "G54")
   site = Shop { boss, ann, bo, olga: hire(boss, "olga", :operator), mill, frame }
   site.change("x=-381000&z=-312450")
   site
@@ -30,7 +30,7 @@ fn ann_mistypes_her_password(site: Shop) -> Text {
   expect site.olga.get("/proposals").contains("No proposals are waiting.")
 
   form = between(refused.body, "Propose a change", "</form>")
-  expect shop.inputs(form, "Z") == ["z=-312455"] and form.contains(`value="re-probed"`)
+  expect inputs(form, "Z") == ["z=-312455"] and form.contains(`value="re-probed"`)
   expect not between(form, "Password for ann", ">").contains("value")
   destination(propose_with(site.ann, site, "revision=1&z=-312455", "ann+password"))
 }
@@ -48,9 +48,9 @@ fn ann_tries_to_approve_it(site: Shop, proposal: Str) {
 
 // live.js leaves a part of the page alone if it comes back the same.
 fn bo_approves_as_a_frame_is_added(site: Shop, proposal: Str) {
-  opened = shop.live_parts(site.bo.get(proposal).body)
-  _ = shop.add_frame(site.ann, site.mill, "G55")
-  fresh = shop.live_parts(site.bo.get(proposal).body)
+  opened = live_parts(site.bo.get(proposal).body)
+  _ = add_frame(site.ann, site.mill, "G55")
+  fresh = live_parts(site.bo.get(proposal).body)
   expect fresh[2].contains("G55") and fresh[1] == opened[1] and fresh[1].contains("Password for bo")
 
   expect send_approval(site.bo, proposal).status() == 303
@@ -81,14 +81,14 @@ fn boss_widens_z_and_puts_it_back(site: Shop, boss: TestClient) {
     ("z_min", -900_000, 303),
     ("x_min", -1_000, 409),
   ] {
-    expect shop.open_limits(boss, site.mill).save(field, typed).status() == status
+    expect open_limits(boss, site.mill).save(field, typed).status() == status
   }
 
   put_back = "revision=2&{x_travel}&y_min=-406000&y_max=0&z_min=-508000&z_max=0"
   expect boss.post("{site.mill}/limits", put_back, :form).status() == 303
 
   page = site.olga.get("{site.mill}/limits")
-  expect shop.limits_entries(page) == [
+  expect limits_entries(page) == [
     "Changed by boss at 2027-03-01 09:00 UTC: Y none none -406000 0, Z -900000 0 -508000 0",
     "Changed by boss at 2027-03-01 09:00 UTC: Z -508000 0 -900000 0",
     "Set up by boss at 2027-03-01 09:00 UTC: X none none -762000 0, Z none none -508000 0",
@@ -100,7 +100,7 @@ fn boss_widens_z_and_puts_it_back(site: Shop, boss: TestClient) {
 }
 
 fn a_newcomer_looks_for_the_record(site: Shop) {
-  newcomer = shop.sign_up("newcomer")
+  newcomer = sign_up("newcomer")
   (real, made_up) = (newcomer.get("{site.mill}/limits"), newcomer.get("/machines/nothing/limits"))
   expect (real.status(), made_up.status()) == (403, 403) and real.body == made_up.body
 }

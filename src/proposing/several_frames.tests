@@ -1,6 +1,10 @@
 import tasks
 import server/scenarios
-import ../shop { Shop, add_frame, alert, between, destination, open_form, send_approval, with_shop }
+import ../testing/forms { choose, open_form }
+import ../testing/pages {
+  alert, all_between, between, cells, destination, inputs, largest_move, live_parts,
+}
+import ../testing/shop { add_frame, add_mill, send_approval, Shop, with_shop, with_vf2 }
 
 with scenarios
 
@@ -26,9 +30,9 @@ test "only a technician is led to the frames, and has to choose some of this mac
     expect site.ann.get("/machines/nothing/propose").status() == 404
     expect site.ann.get("{path}?frame=nothing").status() == 404
 
-    refused = shop.choose(site.ann, site.mill, [])
+    refused = choose(site.ann, site.mill, [])
     expect refused.status() == 400 and alert(refused) == "Choose 1 to 50 frames."
-    expect site.ann.get("{shop.add_mill(site.boss, "Other")}/propose").contains("no frames yet")
+    expect site.ann.get("{add_mill(site.boss, "Other")}/propose").contains("no frames yet")
   })
 }
 
@@ -42,9 +46,8 @@ test "each chosen frame has a row with its live offsets, and each field is saved
       )
     )
     var form = open_form(site.ann, site.mill, ["G56", "G55"])
-    expect shop.cells(form.page, "G55")
-      == ["20", "not set", "-200", "not set", "not set", "not set"]
-    expect shop.inputs(form.page, "G55")[2..] == ["x=", "y=", "z=", "u=", "v=", "w="]
+    expect cells(form.page, "G55") == ["20", "not set", "-200", "not set", "not set", "not set"]
+    expect inputs(form.page, "G55")[2..] == ["x=", "y=", "z=", "u=", "v=", "w="]
     expect not form.page.contains("G54")
 
     for i, letter in ["X", "Y", "Z", "U", "V", "W"] {
@@ -56,7 +59,7 @@ test "each chosen frame has a row with its live offsets, and each field is saved
     expect site.offsets_of("G56") == ["60", "61", "62", "63", "64", "65", "1"]
 
     form = open_form(site.ann, site.mill, ["G55", "G56"])
-    expect shop.inputs(form.page, "Move all by") == "xyzuvw".char_list().map(axis => "move_{axis}=")
+    expect inputs(form.page, "Move all by") == "xyzuvw".char_list().map(axis => "move_{axis}=")
     for i, letter in ["X", "Y", "Z", "U", "V", "W"] {
       form = form.typed("Move all {letter} by", "+{i + 1}")
     }
@@ -83,13 +86,13 @@ test "a proposal's frames are everywhere in the table's order, however they were
 
     in_order: List<Text> = ["a", "a b", "G10", "g9", "Z", "é"]
     table = between(site.olga.get(site.mill).body, "<tbody>", "</tbody>")
-    expect shop.all_between(table, "<th><a ", "</a>")
+    expect all_between(table, "<th><a ", "</a>")
         .map(link => between(link, ">", "<"))
         .filter(name => name != "G54")
       == in_order
-    expect shop.all_between(form, "<span>", "<") == in_order
-    for page in [review, list] { expect shop.all_between(page, "<h3>", ",") == in_order }
-    expect shop.all_between(site.olga.get("{site.mill}/history").body, "  <td>", "<")
+    expect all_between(form, "<span>", "<") == in_order
+    for page in [review, list] { expect all_between(page, "<h3>", ",") == in_order }
+    expect all_between(site.olga.get("{site.mill}/history").body, "  <td>", "<")
         .filter(cell => cell != "X 1")
       == in_order
     expect site.csv_rows().map(row => Text(row.cut(',').0)) == in_order
@@ -171,8 +174,8 @@ test "the form names each chosen frame that has changed, even one that would be 
 
     refused = form.send()
     expect refused.status() == 409 and alert(refused).starts_with("G54, G56 changed while")
-    expect shop.cells(refused.body, "G56") == ["not set", "2", "not set"]
-    expect shop.all_between(refused.body, "<tr class='changed'><th><span>", "<") == ["G54", "G56"]
+    expect cells(refused.body, "G56") == ["not set", "2", "not set"]
+    expect all_between(refused.body, "<tr class='changed'><th><span>", "<") == ["G54", "G56"]
     expect site.has_none_pending()
 
     again = form.after(refused)
@@ -195,8 +198,7 @@ test "a wrong, empty or missing password gets the form back, on the revisions th
     // The script clears the password when the page is left.
     expect refused.contains("/live.js")
     address = between(between(refused.body, `id="not-live"`, "Reload"), `href="`, `"`)
-    expect shop.live_parts(site.ann.get(address.replace("&amp;", "&")).body)
-      == shop.live_parts(refused.body)
+    expect live_parts(site.ann.get(address.replace("&amp;", "&")).body) == live_parts(refused.body)
   })
 }
 
@@ -304,16 +306,16 @@ test "a page of the history has all of a proposal's lines, or none" {
 }
 
 test "a frame that wouldn't change is left out, and one that would keeps all that was typed for it" {
-  shop.with_vf2((site, _) => {
+  with_vf2((site, _) => {
     form = open_form(site.ann, site.mill, ["G54", "G55"])
       .typed("New X of G54", "-100000")
       .typed("New Z of G54", "-5")
       .typed("New X of G55", "-400000")
     proposal = destination(form.send())
     review = site.bo.get(proposal).body
-    expect shop.all_between(review, "<h3>", ",") == ["G54"] and shop.largest_move(review) == "none"
-    expect shop.cells(review, "X") == ["-100000", "-100000", "0"]
-    expect shop.cells(review, "Z") == ["not set", "-5", "first value"]
+    expect all_between(review, "<h3>", ",") == ["G54"] and largest_move(review) == "none"
+    expect cells(review, "X") == ["-100000", "-100000", "0"]
+    expect cells(review, "Z") == ["not set", "-5", "first value"]
 
     _ = destination(send_approval(site.bo, proposal))
     expect site.csv_rows()[2..] == ["G54,2,X,-100000,-100000,0", "G54,2,Z,,-5,"]
@@ -322,10 +324,10 @@ test "a frame that wouldn't change is left out, and one that would keeps all tha
 }
 
 test "a frame that's chosen twice gets one row, and a form that has it twice gets an error page" {
-  shop.with_vf2((site, g55) => {
+  with_vf2((site, g55) => {
     (first, second) = ("frame={site.frame.last_bytes(32)}", "frame={g55.last_bytes(32)}")
     page = site.ann.get("{site.mill}/propose?{second}&{first}&{second}")
-    expect page.status() == 200 and shop.all_between(page.body, "<span>", "<") == ["G54", "G55"]
+    expect page.status() == 200 and all_between(page.body, "<span>", "<") == ["G54", "G55"]
 
     rows = "{first}&revision=1&x=-1&{first}&revision=1&x=-2"
     refused =
