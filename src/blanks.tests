@@ -4,17 +4,17 @@ import server/scenarios
 import ./proposing/typing { Contents, FormRow }
 import ./testing/forms { open_form, open_own_form }
 import ./testing/pages { alert }
-import ./testing/shop { password, send_rename, vf2_limits, with_vf2 }
+import ./testing/shop { password, send_rename, vf2, vf2_limits, with_shop }
 import ./text_rules { appearance }
 
 with scenarios
 
 test "a blank Braille pattern doesn't make a name, or another name" {
-  with_vf2((site, g55) => {
+  with_shop(vf2, site => {
     (name, status): (Text, Int) = each(("G54\u{2800}", 409), ("\u{2800}", 400))
-    expect site.ann.post("{site.mill}/frames", "name={name.percent_encode()}", :form).status()
+    expect site.ann.post("{site.machine}/frames", "name={name.percent_encode()}", :form).status()
       == status
-    expect send_rename(site.boss, g55, name).status() == status
+    expect send_rename(site.boss, site.frame("G55"), name).status() == status
 
     machine = "name={name.replace("G54", "VF-2").percent_encode()}&{vf2_limits(["x"])}"
     expect site.boss.post("/machines", machine, :form).status() == status
@@ -22,10 +22,10 @@ test "a blank Braille pattern doesn't make a name, or another name" {
 }
 
 test "a reason that can't be seen gets either form back" {
-  with_vf2((site, _) => {
+  with_shop(vf2, site => {
     form = each(
-      open_own_form(site.ann, site.frame).typed("New X", "-100020"),
-      open_form(site.ann, site.mill, ["G54", "G55"]).typed("New X of G55", "-400020"),
+      open_own_form(site.ann, site.frame("G54")).typed("New X", "-100020"),
+      open_form(site.ann, site.machine, ["G54", "G55"]).typed("New X of G55", "-400020"),
     ).typed("reason", each("\u{200b}", "\u{2800}"))
     for password in ["password=a+wrong+one", password(site.ann)] {
       refused = form.send_with(password)

@@ -2,76 +2,77 @@ import server/scenarios
 import ./testing/forms { open_form }
 import ./testing/pages { alert, between, cells, destination, inputs, linked_proposals }
 import ./testing/shop {
-  add_frame, add_mill, send_approval, send_proposal, six_axis_limits, with_shop,
+  add_frame, add_machine, mill, send_approval, send_proposal, send_rename, six_axis_limits,
+  with_shop,
 }
 
 with scenarios
 
 test "a new frame has no values" {
-  with_shop(site => {
-    expect site.offsets() == ["not set", "not set", "not set", "0"]
-    expect cells(site.olga.get(site.frame).body, "Z") == ["not set", "-500", "-10"]
+  with_shop(mill, site => {
+    expect site.offsets("G54") == ["not set", "not set", "not set", "0"]
+    expect cells(site.olga.get(site.frame("G54")).body, "Z") == ["not set", "-500", "-10"]
   })
 }
 
 test "a frame's name is its own on its machine, and other machines don't show it" {
-  with_shop(site => {
-    expect site.bo.post("{site.mill}/frames", "name=g54", :form).status() == 409
+  with_shop(mill, site => {
+    expect site.bo.post("{site.machine}/frames", "name=g54", :form).status() == 409
 
-    other = add_mill(site.boss, "Other")
+    other = add_machine(site.boss, "Other")
     expect site.olga.get(other).contains("This machine has no frames yet.")
-    expect site.olga.get(site.frame.replace(site.mill, other)).status() == 404
+    expect site.olga.get(site.frame("G54").replace(site.machine, other)).status() == 404
     _ = add_frame(site.bo, other, "G54")
   })
 }
 
 test "two frames can't have names that a page shows alike" {
-  with_shop(site => {
-    _ = add_frame(site.ann, site.mill, "Vise+1")
-    expect site.bo.post("{site.mill}/frames", "name=Vise++1", :form).status() == 409
+  with_shop(mill, site => {
+    _ = add_frame(site.ann, site.machine, "Vise 1")
+    expect site.bo.post("{site.machine}/frames", "name=Vise++1", :form).status() == 409
   })
 }
 
 test "adding a frame takes a technician and a machine" {
-  with_shop(site => {
-    expect site.olga.post("{site.mill}/frames", "name=G55", :form).status() == 403
+  with_shop(mill, site => {
+    expect site.olga.post("{site.machine}/frames", "name=G55", :form).status() == 403
     expect site.ann.post("/machines/nothing/frames", "name=G55", :form).status() == 404
   })
 }
 
 test "a proposal is shown beside the old values, and changes nothing yet" {
-  with_shop(site => {
-    page = site.bo.get(site.propose(site.ann, "x=250&y=&z=-20"))
+  with_shop(mill, site => {
+    page = site.bo.get(site.propose(site.ann, "G54", "x=250&y=&z=-20"))
     expect page.contains("<strong>ann</strong> at 2027-03-01 09:00 UTC")
       and page.contains("Probed the vise")
     expect cells(page.body, "X") == ["not set", "250", "first value"]
     expect cells(page.body, "Y") == ["not set", "not set", "unchanged"]
-    expect site.offsets() == ["not set", "not set", "not set", "0"]
+    expect site.offsets("G54") == ["not set", "not set", "not set", "0"]
   })
 }
 
 test "a proposal may reach the travel limits, and not pass them" {
-  with_shop(site => {
-    for values in ["x=-1000", "x=1000", "z=-10"] { _ = site.propose(site.ann, values) }
+  with_shop(mill, site => {
+    for values in ["x=-1000", "x=1000", "z=-10"] { _ = site.propose(site.ann, "G54", values) }
     for values in ["x=-1001", "x=1001", "z=0", "x=5&u=0"] {
-      reply = send_proposal(site.ann, site.frame, values)
+      reply = send_proposal(site.ann, site.frame("G54"), values)
       expect reply.status() == 400 and reply.contains("is outside the machine's travel limits")
     }
   })
 }
 
 test "a refused proposal comes back with what was typed" {
-  with_shop(site => {
-    reply = send_proposal(site.ann, site.frame, "x=7&y=9999")
+  with_shop(mill, site => {
+    reply = send_proposal(site.ann, site.frame("G54"), "x=7&y=9999")
     expect alert(reply) == "That value of Y is outside the machine's travel limits."
     expect reply.body.contains("aria-label='New X' value='7'") and reply.contains("Probed the vise")
   })
 }
 
 test "a proposal needs a technician, whole microns and a reason" {
-  with_shop(site => {
-    path = "{site.frame}/proposals"
-    expect not site.olga.get(site.frame).contains("Propose a change")
+  with_shop(mill, site => {
+    path = "{site.frame("G54")}/proposals"
+    expect not site.olga.get(site.frame("G54")).contains("Propose a change")
     expect site.olga.post(path, "revision=0&reason=Worn&x=1&password=olga+password", :form).status()
       == 403
     for form in ["reason=Worn&x=", "reason=Worn&x=1.5", "reason=+&x=1", "x=1"] {
@@ -81,10 +82,10 @@ test "a proposal needs a technician, whole microns and a reason" {
 }
 
 test "a form that was opened before the frame changed comes back, with the new revision" {
-  with_shop(site => {
-    site.change("x=1")
+  with_shop(mill, site => {
+    site.change("G54", "x=1")
     reply = site.bo.post(
-      "{site.frame}/proposals",
+      "{site.frame("G54")}/proposals",
       "revision=0&reason=Worn&y=7&password=bo+password",
       :form,
     )
@@ -94,18 +95,19 @@ test "a form that was opened before the frame changed comes back, with the new r
 }
 
 test "a proposal has to move something" {
-  with_shop(site => {
-    site.change("x=1")
-    expect send_proposal(site.ann, site.frame, "x=1").status() == 400
+  with_shop(mill, site => {
+    site.change("G54", "x=1")
+    expect send_proposal(site.ann, site.frame("G54"), "x=1").status() == 400
   })
 }
 
 test "a technician may have 1,000 proposals pending, of however many frames, and no more" {
   set_time_limit(120s)
-  with_shop(site => {
-    (path, form) = ("{site.frame}/proposals", "revision=0&reason=Worn&x=1&password=ann+password")
-    _ = add_frame(site.ann, site.mill, "G55")
-    pair = open_form(site.ann, site.mill, ["G54", "G55"])
+  with_shop(mill, site => {
+    (path, form) =
+      ("{site.frame("G54")}/proposals", "revision=0&reason=Worn&x=1&password=ann+password")
+    _ = add_frame(site.ann, site.machine, "G55")
+    pair = open_form(site.ann, site.machine, ["G54", "G55"])
       .typed("New X of G54", "1")
       .typed("New X of G55", "1")
     expect pair.send().status() == 303
@@ -120,32 +122,32 @@ test "a technician may have 1,000 proposals pending, of however many frames, and
 }
 
 test "a frame's page links to the oldest 20 proposals that could still be spoiled" {
-  with_shop(site => {
-    _ = site.propose(site.ann, "x=1")
-    site.change("y=1")
-    _ = destination(site.bo.post("{site.propose(site.ann, "x=1")}/reject", "", :form))
-    _ = destination(send_proposal(site.ann, add_frame(site.ann, site.mill, "G55"), "x=1"))
+  with_shop(mill, site => {
+    _ = site.propose(site.ann, "G54", "x=1")
+    site.change("G54", "y=1")
+    _ = destination(site.bo.post("{site.propose(site.ann, "G54", "x=1")}/reject", "", :form))
+    _ = destination(send_proposal(site.ann, add_frame(site.ann, site.machine, "G55"), "x=1"))
 
     var links = List<Text>()
     for count in 0..=21 {
-      page = site.olga.get(site.frame).body
+      page = site.olga.get(site.frame("G54")).body
       expect linked_proposals(page) == links.first_items(20)
       expect page.contains("There are more") == (count > 20)
 
       author = if count % 2 == 0 { site.ann } else { site.bo }
-      links.push("{site.propose(author, "x={count}")} by {author.name}")
+      links.push("{site.propose(author, "G54", "x={count}")} by {author.name}")
     }
   })
 }
 
 test "each field of the forms goes to its own axis" {
-  with_shop(site => {
-    expect site.boss.post("{site.mill}/limits", "revision=0&{six_axis_limits}", :form).status()
+  with_shop(mill, site => {
+    expect site.boss.post("{site.machine}/limits", "revision=0&{six_axis_limits}", :form).status()
       == 303
-    site.change("x=1&y=2&z=3&u=4&v=5&w=6")
-    expect site.offsets() == ["1", "2", "3", "4", "5", "6", "1"]
+    site.change("G54", "x=1&y=2&z=3&u=4&v=5&w=6")
+    expect site.offsets("G54") == ["1", "2", "3", "4", "5", "6", "1"]
 
-    page = site.olga.get(site.frame).body
+    page = site.olga.get(site.frame("G54")).body
     for i, letter in ["X", "Y", "Z", "U", "V", "W"] {
       expect cells(page, letter) == ["{i + 1}", "-{i + 1}", "{i + 11}"]
     }
@@ -154,13 +156,13 @@ test "each field of the forms goes to its own axis" {
 
 // The test above and the proofs go by the fields' names, which nobody sees.
 test "each input of the proposal form is on its own axis's row" {
-  with_shop(site => {
-    expect site.boss.post("{site.mill}/limits", "revision=0&{six_axis_limits}", :form).status()
+  with_shop(mill, site => {
+    expect site.boss.post("{site.machine}/limits", "revision=0&{six_axis_limits}", :form).status()
       == 303
-    form = between(site.ann.get(site.frame).body, "Propose a change", "</form>")
-    expect between(form, `action="`, `"`) == "{site.frame}/proposals"
+    form = between(site.ann.get(site.frame("G54")).body, "Propose a change", "</form>")
+    expect between(form, `action="`, `"`) == "{site.frame("G54")}/proposals"
 
-    refused = send_proposal(site.ann, site.frame, "x=91&y=92&z=93&u=94&v=95&w=96").body
+    refused = send_proposal(site.ann, site.frame("G54"), "x=91&y=92&z=93&u=94&v=95&w=96").body
     for i, letter in ["X", "Y", "Z", "U", "V", "W"] {
       expect inputs(form, letter) == ["{letter.lower_ascii()}="]
       expect inputs(between(refused, "Propose a change", "</form>"), letter)
@@ -170,33 +172,35 @@ test "each input of the proposal form is on its own axis's row" {
 }
 
 test "an admin's form has the frame's name, and a rename keeps its offsets" {
-  with_shop(site => {
-    site.change("x=1")
-    shop.rename(site.boss, site.frame, `"Vise" <b>`)
-    form = between(site.boss.get(site.frame).body, "<summary>Rename", "</form>")
-    expect between(form, `action="`, `"`) == "{site.frame}/name"
+  with_shop(mill, site => {
+    site.change("G54", "x=1")
+    frame = site.frame("G54")
+    site.rename("G54", `"Vise" <b>`)
+    form = between(site.boss.get(frame).body, "<summary>Rename", "</form>")
+    expect between(form, `action="`, `"`) == "{frame}/name"
     expect form.contains(`name="name" maxlength="60" value="&quot;Vise&quot; &lt;b&gt;"`)
 
-    shop.rename(site.boss, site.frame, "G55")
-    expect site.offsets_of("G55") == ["1", "not set", "not set", "3"]
+    expect destination(send_rename(site.boss, frame, "G55")) == frame
+    expect site.offsets("G55") == ["1", "not set", "not set", "3"]
   })
 }
 
 test "a frame may take a name that's been given up, or one from another machine" {
-  with_shop(site => {
-    _ = add_frame(site.ann, add_mill(site.boss, "Other"), "G55")
-    shop.rename(site.boss, site.frame, "G55")
-    expect site.ann.post("{site.mill}/frames", "name=G55", :form).status() == 409
-    shop.rename(site.boss, add_frame(site.ann, site.mill, "G56"), "G54")
+  with_shop(mill, site => {
+    _ = add_frame(site.ann, add_machine(site.boss, "Other"), "G55")
+    site.rename("G54", "G55")
+    expect site.ann.post("{site.machine}/frames", "name=G55", :form).status() == 409
+    _ = add_frame(site.ann, site.machine, "G56")
+    site.rename("G56", "G54")
   })
 }
 
 test "sending the very same name leaves the frame and its proposals as they were" {
-  with_shop(site => {
-    proposal = site.propose(site.ann, "x=1")
-    page = site.boss.get(site.frame).body
-    shop.rename(site.boss, site.frame, "G54")
-    expect site.boss.get(site.frame).body == page
+  with_shop(mill, site => {
+    proposal = site.propose(site.ann, "G54", "x=1")
+    page = site.boss.get(site.frame("G54")).body
+    site.rename("G54", "G54")
+    expect site.boss.get(site.frame("G54")).body == page
     expect send_approval(site.bo, proposal).status() == 303
   })
 }

@@ -2,7 +2,7 @@ import server/scenarios { TestClient, move_clock, power_loss, start, wait }
 import ./testing/forms { open_own_form }
 import ./testing/pages { between, destination }
 import ./testing/shop {
-  add_frame, add_mill, rename, send_approval, send_proposal, set_role, Shop, vf2_limits, with_shop,
+  add_frame, add_machine, mill, send_approval, send_proposal, set_role, Setup, vf2, with_shop,
 }
 
 with scenarios
@@ -13,17 +13,17 @@ fn rows(client: TestClient, machine: Str) -> List<List<Text>> {
 }
 
 test "an operator downloads a row for each axis of each approved change" {
-  with_shop(site => {
-    site.change("z=-300&x=100")
-    site.change("x=-40")
-    file = site.olga.get("{site.mill}/history.csv")
+  with_shop(mill, site => {
+    site.change("G54", "z=-300&x=100")
+    site.change("G54", "x=-40")
+    file = site.olga.get("{site.machine}/history.csv")
     expect file.header("content-type") == sheets.content_type
     expect file.header("content-disposition").contains("Mill offset history.csv")
     expect file.body.contains(
       "approved_at,machine,frame,revision,axis,old_microns,new_microns,move_microns,proposed_by,proposed_at,approved_by,reason"
     )
 
-    history = rows(site.olga, site.mill)
+    history = rows(site.olga, site.machine)
     expect history.map(cells => cells[1..9].join(",")) == [
       "Mill,G54,1,X,,100,,ann",
       "Mill,G54,1,Z,,-300,,ann",
@@ -35,57 +35,58 @@ test "an operator downloads a row for each axis of each approved change" {
 }
 
 test "the history has only this machine's approved changes" {
-  with_shop(site => {
-    other = add_mill(site.boss, "Other")
+  with_shop(mill, site => {
+    other = add_machine(site.boss, "Other")
     elsewhere = destination(send_proposal(site.ann, add_frame(site.ann, other, "G54"), "x=1"))
     expect send_approval(site.bo, elsewhere).status() == 303
-    _ = site.propose(site.ann, "x=2")
-    expect site.bo.post("{site.propose(site.ann, "x=3")}/reject", "", :form).status() == 303
+    _ = site.propose(site.ann, "G54", "x=2")
+    expect site.bo.post("{site.propose(site.ann, "G54", "x=3")}/reject", "", :form).status() == 303
 
-    expect rows(site.olga, site.mill).is_empty() and rows(site.olga, other).size == 1
-    expect site.olga.get("{site.mill}/history").contains("No changes have been approved yet.")
+    expect rows(site.olga, site.machine).is_empty() and rows(site.olga, other).size == 1
+    expect site.olga.get("{site.machine}/history").contains("No changes have been approved yet.")
     expect site.olga.get("/machines/nothing/history.csv").status() == 404
   })
 }
 
 test "the history is in the order of approval, even if the clock is set back" {
-  with_shop(site => {
+  with_shop(mill, site => {
     written_first =
-      destination(send_proposal(site.ann, add_frame(site.ann, site.mill, "G55"), "x=2"))
-    site.change("x=1")
+      destination(send_proposal(site.ann, add_frame(site.ann, site.machine, "G55"), "x=2"))
+    site.change("G54", "x=1")
     move_clock(-1h)
     expect send_approval(site.bo, written_first).status() == 303
 
-    expect rows(site.olga, site.mill).map(cells => cells[2]) == ["G54", "G55"]
-    expect between(site.olga.get("{site.mill}/history").body, "<td>G55", "<td>G54").contains("X 2")
+    expect rows(site.olga, site.machine).map(cells => cells[2]) == ["G54", "G55"]
+    expect between(site.olga.get("{site.machine}/history").body, "<td>G55", "<td>G54")
+      .contains("X 2")
   })
 }
 
 test "a reason can't run as a formula, or as markup" {
-  with_shop(site => {
+  with_shop(mill, site => {
     reason = `=SUM(1,2) "<b>"`
     proposal = destination(
       site.ann.post(
-        "{site.frame}/proposals",
+        "{site.frame("G54")}/proposals",
         "revision=0&x=1&reason={reason.percent_encode()}&password=ann+password",
         :form,
       )
     )
     expect not site.bo.get(proposal).body.contains("<b>")
     expect send_approval(site.bo, proposal).status() == 303
-    expect rows(site.olga, site.mill)[0][11] == "'{reason}"
+    expect rows(site.olga, site.machine)[0][11] == "'{reason}"
   })
 }
 
 test "a history of several batches and pages has each change once, in order" {
-  with_shop(site => {
+  with_shop(mill, site => {
     count = changes_per_batch + 1
-    for i in 0..count { site.change("x={i}") }
-    expect rows(site.olga, site.mill).map(cells => cells[6]) == List.filled_by(count, i => "{i}")
+    for i in 0..count { site.change("G54", "x={i}") }
+    expect rows(site.olga, site.machine).map(cells => cells[6]) == List.filled_by(count, i => "{i}")
 
     var newest_first = List<Text>(), cursor = ""
     for _ in 0..count.ceil_div(layout.page_size) {
-      page = site.olga.get("{site.mill}/history?from={cursor}").body
+      page = site.olga.get("{site.machine}/history?from={cursor}").body
       newest_first.append(page.split_text("<td>X ").list()[1..].map(rest => Text(rest.cut('<').0)))
       cursor = if page.contains("Next page") { between(page, "href='?from=", "'") } else { "" }
     }
@@ -95,37 +96,36 @@ test "a history of several batches and pages has each change once, in order" {
 }
 
 test "an approved change stays as it was, whatever happens to its people, its frame and its machine" {
-  with_shop(site => {
-    proposal = site.propose(site.ann, "x=100")
+  with_shop(mill, site => {
+    proposal = site.propose(site.ann, "G54", "x=100")
     expect send_approval(site.bo, proposal).status() == 303
-    first = rows(site.olga, site.mill)
+    first = rows(site.olga, site.machine)
 
     expect site.bo.post("{proposal}/reject", "", :form).status() == 409
-    site.change("x=1")
-    rename(site.boss, site.frame, "G55")
-    expect site.boss.post("{site.mill}/limits", "revision=0&x_min=0&x_max=1", :form).status() == 303
+    site.change("G54", "x=1")
+    site.rename("G54", "G55")
+    expect site.boss.post("{site.machine}/limits", "revision=0&x_min=0&x_max=1", :form).status()
+      == 303
     for name in ["ann", "bo"] { set_role(site.boss, name, :no_access) }
     wait(400h)
     power_loss()
     start([])
 
-    expect rows(site.olga, site.mill).first_items(1) == first
+    expect rows(site.olga, site.machine).first_items(1) == first
   })
 }
 
 test "the CSV guards names and reasons that look like formulas or numbers, and not its own numbers" {
-  with_shop(site => {
-    limits = vf2_limits(["x", "y", "z"])
-    mill = destination(site.boss.post("/machines", "name=%3DVF-2&{limits}", :form))
-    frame = add_frame(site.ann, mill, "G54")
-    Shop { ..site, frame }.change("x=-100000")
-    rename(site.boss, frame, "007")
-    form = open_own_form(site.ann, frame).typed("New X", "-100005").typed("reason", "-5 probed")
+  with_shop(Setup { ..vf2, name: "=VF-2" }, site => {
+    site.rename("G54", "007")
+    form = open_own_form(site.ann, site.frame("007"))
+      .typed("New X", "-100005")
+      .typed("reason", "-5 probed")
     _ = destination(send_approval(site.bo, destination(form.send())))
 
-    [_, last] = rows(site.olga, mill) else panic("two changes were approved")
+    [_, _, last] = rows(site.olga, site.machine) else panic("three changes were approved")
     expect last[1..8] == ["'=VF-2", "'007", "3", "X", "-100000", "-100005", "-5"]
     expect last[11] == "'-5 probed"
-    expect site.olga.get("{mill}/history").contains("<td>007</td>")
+    expect site.olga.get("{site.machine}/history").contains("<td>007</td>")
   })
 }

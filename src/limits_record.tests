@@ -1,19 +1,19 @@
 import server/scenarios { move_clock, power_loss, start, wait }
 import ./testing/forms { open_limits }
 import ./testing/pages { between, destination, limits_entries }
-import ./testing/shop { add_mill, hire, set_role, Shop, with_shop }
+import ./testing/shop { add_machine, hire, mill, set_role, Shop, with_shop }
 
 with scenarios
 
 const set_up = "Set up by boss at 2027-03-01 09:00 UTC: X none none -1000 1000, Y none none -2000 2000, Z none none -500 -10"
 
-fn entries(site: Shop) -> List<Text> { limits_entries(site.olga.get("{site.mill}/limits")) }
+fn entries(site: Shop) -> List<Text> { limits_entries(site.olga.get("{site.machine}/limits")) }
 
 test "a machine's page and its history lead to its own record, which begins with its creation" {
-  with_shop(site => {
-    expect open_limits(site.boss, add_mill(site.boss, "Other")).save("x_max", 5).status() == 303
-    for path in [site.mill, "{site.mill}/history"] {
-      expect site.olga.get(path).contains("<a href=\"{site.mill}/limits\">")
+  with_shop(mill, site => {
+    expect open_limits(site.boss, add_machine(site.boss, "Other")).save("x_max", 5).status() == 303
+    for path in [site.machine, "{site.machine}/history"] {
+      expect site.olga.get(path).contains("<a href=\"{site.machine}/limits\">")
     }
 
     expect entries(site) == [set_up]
@@ -22,13 +22,13 @@ test "a machine's page and its history lead to its own record, which begins with
 }
 
 test "an entry has its admin, its time and just the axes that changed, and stays as it was" {
-  with_shop(site => {
+  with_shop(mill, site => {
     cy = hire(site.boss, "cy", :admin)
     wait(2h)
     form = "revision=0&x_min=-1000&x_max=1000&z_min=-500&z_max=-9&w_min=0&w_max=0"
-    expect cy.post("{site.mill}/limits", form, :form).status() == 303
+    expect cy.post("{site.machine}/limits", form, :form).status() == 303
     move_clock(-1h)
-    expect open_limits(site.boss, site.mill).save("x_min", -1).status() == 303
+    expect open_limits(site.boss, site.machine).save("x_min", -1).status() == 303
 
     set_role(site.boss, "cy", :no_access)
     power_loss()
@@ -42,28 +42,28 @@ test "an entry has its admin, its time and just the axes that changed, and stays
 }
 
 test "a save that's refused, or changes no limit, makes no entry" {
-  with_shop(site => {
-    site.change("x=100")
-    old_form = open_limits(site.boss, site.mill)
+  with_shop(mill, site => {
+    site.change("G54", "x=100")
+    old_form = open_limits(site.boss, site.machine)
     expect old_form.save("x_max", 99).status() == 409
     expect old_form.save("x_max", -1001).status() == 400
     expect old_form.save("x_max", 1000).status() == 303
     expect old_form.save("x_max", 500).status() == 409
-    expect site.ann.post("{site.mill}/limits", "revision=1&x_min=0&x_max=500", :form).status()
+    expect site.ann.post("{site.machine}/limits", "revision=1&x_min=0&x_max=500", :form).status()
       == 403
     expect entries(site) == [set_up]
   })
 }
 
 test "a long record has each entry once, newest first, though it grows while it's read" {
-  with_shop(site => {
+  with_shop(mill, site => {
     for i in 0..=layout.page_size {
-      _ = destination(open_limits(site.boss, site.mill).save("x_max", i))
+      _ = destination(open_limits(site.boss, site.machine).save("x_max", i))
     }
 
-    first = site.olga.get("{site.mill}/limits")
-    expect open_limits(site.boss, site.mill).save("x_max", 999).status() == 303
-    second = site.olga.get("{site.mill}/limits?from={between(first.body, "href='?from=", "'")}")
+    first = site.olga.get("{site.machine}/limits")
+    expect open_limits(site.boss, site.machine).save("x_max", 999).status() == 303
+    second = site.olga.get("{site.machine}/limits?from={between(first.body, "href='?from=", "'")}")
 
     all = limits_entries(first) + limits_entries(second)
     expect limits_entries(first).size == layout.page_size and not second.contains("Next page")

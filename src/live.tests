@@ -2,7 +2,7 @@ import server/scenarios { OpenStream, TestClient, anonymous }
 import ./testing/forms { open_limits }
 import ./testing/pages { between, cells, linked_proposals, live_parts, section }
 import ./testing/shop {
-  add_frame, rename, send_approval, send_proposal, set_role, sign_in, sign_up, with_shop,
+  add_frame, mill, send_approval, send_proposal, set_role, sign_in, sign_up, with_shop,
 }
 
 with scenarios
@@ -16,11 +16,11 @@ fn refreshed(client: TestClient, page: Str) -> Text {
 }
 
 test "an open page hears of each change to a proposal, a frame or a machine" {
-  with_shop(site => {
+  with_shop(mill, site => {
     events = site.olga.stream("/events")
     expect has_news(events) and not has_news(events)
 
-    (first, second) = (site.propose(site.ann, "x=1"), site.propose(site.ann, "x=2"))
+    (first, second) = (site.propose(site.ann, "G54", "x=1"), site.propose(site.ann, "G54", "x=2"))
     expect has_news(events)
     _ = send_approval(site.bo, first)
     expect has_news(events)
@@ -28,18 +28,18 @@ test "an open page hears of each change to a proposal, a frame or a machine" {
     expect not has_news(events)
     _ = site.bo.post("{second}/reject", "", :form)
     expect has_news(events)
-    _ = site.boss.post("{site.mill}/limits", "revision=0&x_min=0&x_max=9", :form)
+    _ = site.boss.post("{site.machine}/limits", "revision=0&x_min=0&x_max=9", :form)
     expect has_news(events)
   })
 }
 
 test "an open review comes to show the new offsets, and that its proposal is stale" {
-  with_shop(site => {
-    proposal = site.propose(site.ann, "x=1")
+  with_shop(mill, site => {
+    proposal = site.propose(site.ann, "G54", "x=1")
     (review, pending) = (site.boss.get(proposal).body, site.boss.get("/proposals").body)
-    (machine, frame) = (site.boss.get(site.mill).body, site.boss.get(site.frame).body)
-    refused_form = send_proposal(site.boss, site.frame, "x=9999").body
-    site.change("y=7")
+    (machine, frame) = (site.boss.get(site.machine).body, site.boss.get(site.frame("G54")).body)
+    refused_form = send_proposal(site.boss, site.frame("G54"), "x=9999").body
+    site.change("G54", "y=7")
 
     for page in [review, pending] {
       expect refreshed(site.boss, page).contains("The frame was edited after")
@@ -59,23 +59,23 @@ test "an open review comes to show the new offsets, and that its proposal is sta
 }
 
 test "an open frame's page comes to link to a new proposal, until that's stale" {
-  with_shop(site => {
-    page = site.bo.get(site.frame).body
-    proposal = site.propose(site.ann, "x=1")
+  with_shop(mill, site => {
+    page = site.bo.get(site.frame("G54")).body
+    proposal = site.propose(site.ann, "G54", "x=1")
     expect linked_proposals(refreshed(site.bo, page)) == ["{proposal} by ann"]
     expect live_parts(refreshed(site.bo, page)).size == live_parts(page).size
 
-    site.change("y=7")
+    site.change("G54", "y=7")
     expect linked_proposals(refreshed(site.bo, page)).is_empty()
   })
 }
 
 test "open pages come to show a frame's new name" {
-  with_shop(site => {
+  with_shop(mill, site => {
     (review, frame) =
-      (site.bo.get(site.propose(site.ann, "x=1")).body, site.bo.get(site.frame).body)
+      (site.bo.get(site.propose(site.ann, "G54", "x=1")).body, site.bo.get(site.frame("G54")).body)
     expect not review.contains("now called")
-    rename(site.boss, site.frame, "G55")
+    site.rename("G54", "G55")
 
     expect refreshed(site.bo, frame).contains("is called <strong>G55</strong>")
     expect section(refreshed(site.bo, review), "G54").contains("now called <strong>G55<")
@@ -86,20 +86,20 @@ test "open pages come to show a frame's new name" {
 fn buttons(review: Str) -> Text { live_parts(review)[1] }
 
 test "an open review's buttons are replaced only when it can no longer be approved, or can again" {
-  with_shop(site => {
-    proposal = site.propose(site.ann, "x=100")
+  with_shop(mill, site => {
+    proposal = site.propose(site.ann, "G54", "x=100")
     review = site.bo.get(proposal).body
     expect buttons(review).contains("{proposal}/approve")
 
-    _ = add_frame(site.ann, site.mill, "G55")
-    expect site.boss.post("{site.mill}/limits", "revision=0&x_min=0&x_max=100", :form).status()
+    _ = add_frame(site.ann, site.machine, "G55")
+    expect site.boss.post("{site.machine}/limits", "revision=0&x_min=0&x_max=100", :form).status()
       == 303
     expect refreshed(site.bo, review).contains("G55")
     expect buttons(refreshed(site.bo, review)) == buttons(review)
 
-    expect open_limits(site.boss, site.mill).save("x_max", 99).status() == 303
+    expect open_limits(site.boss, site.machine).save("x_max", 99).status() == 303
     expect not refreshed(site.bo, review).contains("{proposal}/approve")
-    expect open_limits(site.boss, site.mill).save("x_max", 100).status() == 303
+    expect open_limits(site.boss, site.machine).save("x_max", 100).status() == 303
     expect buttons(refreshed(site.bo, review)) == buttons(review)
 
     set_role(site.boss, "bo", :operator)
@@ -108,7 +108,7 @@ test "an open review's buttons are replaced only when it can no longer be approv
 }
 
 test "news takes a role, and stops when that's lost" {
-  with_shop(site => {
+  with_shop(mill, site => {
     expect anonymous().get("/live.js").contains("EventSource")
     expect anonymous().get("/events").status() == 401
 
@@ -120,7 +120,7 @@ test "news takes a role, and stops when that's lost" {
 }
 
 test "a stranger who signs in doesn't make open pages fetch themselves" {
-  with_shop(site => {
+  with_shop(mill, site => {
     _ = sign_up("stranger")
     events = site.olga.stream("/events")
     expect has_news(events)
@@ -131,8 +131,8 @@ test "a stranger who signs in doesn't make open pages fetch themselves" {
 }
 
 test "nothing that someone without a role does is news, but a change of role is" {
-  with_shop(site => {
-    proposal = site.propose(site.ann, "x=1")
+  with_shop(mill, site => {
+    proposal = site.propose(site.ann, "G54", "x=1")
     events = site.olga.stream("/events")
     expect has_news(events)
     set_role(site.boss, "ann", :no_access)

@@ -3,7 +3,7 @@ import server/scenarios { anonymous }
 import ./testing/forms { open_limits }
 import ./testing/pages { between, cells, inputs, limits_entries }
 import ./testing/shop {
-  add_mill, hire, mill_limits, send_approval, Shop, sign_in, six_axis_limits, with_server,
+  add_machine, hire, mill, mill_limits, send_approval, Shop, sign_in, six_axis_limits, with_server,
   with_shop,
 }
 
@@ -20,9 +20,9 @@ test "an admin adds a machine, and an operator sees its limits" {
   with_server(() => {
     boss = sign_in("boss")
     olga = hire(boss, "olga", :operator)
-    mill = add_mill(boss, "Mill+<1>")
-    expect olga.get("/").body.contains("{mill}'>Mill &lt;1&gt;</a>")
-    expect cells(olga.get(mill).body, "Z") == ["-500", "-10"]
+    machine = add_machine(boss, "Mill <1>")
+    expect olga.get("/").body.contains("{machine}'>Mill &lt;1&gt;</a>")
+    expect cells(olga.get(machine).body, "Z") == ["-500", "-10"]
     expect olga.get("/machines/nothing").status() == 404
   })
 }
@@ -37,7 +37,7 @@ test "a technician can't add a machine" {
 test "a machine needs a name of its own, and limits that make sense" {
   with_server(() => {
     boss = sign_in("boss")
-    _ = add_mill(boss, "Mill")
+    _ = add_machine(boss, "Mill")
     expect boss.post("/machines", "name=+MILL&{mill_limits}", :form).status() == 409
     for form in [
       "name=+&x_min=0&x_max=1",
@@ -54,49 +54,51 @@ test "a machine needs a name of its own, and limits that make sense" {
 }
 
 test "limits can be narrowed as far as the live offsets, and no further" {
-  with_shop(site => {
-    site.change("x=100")
-    path = "{site.mill}/limits"
+  with_shop(mill, site => {
+    site.change("G54", "x=100")
+    path = "{site.machine}/limits"
     expect site.ann.post(path, "revision=0&x_min=0&x_max=100", :form).status() == 403
     expect site.boss.post(path, "revision=0&x_min=0&x_max=99", :form).status() == 409
     expect site.boss.post(path, "revision=0&y_min=0&y_max=100", :form).status() == 409
     expect site.boss.post(path, "revision=0&x_min=0&x_max=100", :form).status() == 303
-    expect cells(site.olga.get(site.frame).body, "X") == ["100", "0", "100"]
+    expect cells(site.olga.get(site.frame("G54")).body, "X") == ["100", "0", "100"]
   })
 }
 
 test "the limits form starts with each limit in its own place, so saving it moves none" {
-  with_shop(site => {
-    expect site.boss.post("{site.mill}/limits", "revision=0&{six_axis_limits}", :form).status()
+  with_shop(mill, site => {
+    expect site.boss.post("{site.machine}/limits", "revision=0&{six_axis_limits}", :form).status()
       == 303
-    form = between(site.boss.get(site.mill).body, "Change the travel limits", "</form>")
+    form = between(site.boss.get(site.machine).body, "Change the travel limits", "</form>")
     fields = ["X", "Y", "Z", "U", "V", "W"].flat_map(letter => inputs(form, letter))
     expect fields.join("&") == six_axis_limits
   })
 }
 
 test "an approval goes by the limits as they are now" {
-  with_shop(site => {
-    (too_far, lost_axis) = (site.propose(site.ann, "x=100"), site.propose(site.ann, "y=1"))
-    expect site.boss.post("{site.mill}/limits", "revision=0&x_min=0&x_max=99", :form).status()
+  with_shop(mill, site => {
+    (too_far, lost_axis) =
+      (site.propose(site.ann, "G54", "x=100"), site.propose(site.ann, "G54", "y=1"))
+    expect site.boss.post("{site.machine}/limits", "revision=0&x_min=0&x_max=99", :form).status()
       == 303
     for proposal in [too_far, lost_axis] {
       expect send_approval(site.bo, proposal).contains("is outside the machine's travel limits")
     }
 
     expect cells(site.bo.get(lost_axis).body, "Y") == ["not set", "1", "first value"]
-    expect site.offsets() == ["not set", "0"]
+    expect site.offsets("G54") == ["not set", "0"]
   })
 }
 
 test "when limits are narrowed during an approval that passes them, one of the two is refused" {
-  with_shop(site => {
-    proposal = site.propose(site.ann, "x=100")
+  with_shop(mill, site => {
+    proposal = site.propose(site.ann, "G54", "x=100")
     (approved, narrowed) = simulate(
       only: [],
       () => tasks.all(
         () => send_approval(site.bo, proposal).status(),
-        () => site.boss.post("{site.mill}/limits", "revision=0&x_min=0&x_max=99", :form).status(),
+        () => site.boss.post("{site.machine}/limits", "revision=0&x_min=0&x_max=99", :form)
+          .status(),
       ),
     )
 
@@ -105,28 +107,29 @@ test "when limits are narrowed during an approval that passes them, one of the t
 }
 
 test "a form that was opened before another admin narrowed a limit can't widen it again" {
-  with_shop(site => {
-    too_deep = site.propose(site.ann, "z=-400")
-    old_form = open_limits(site.boss, site.mill)
+  with_shop(mill, site => {
+    too_deep = site.propose(site.ann, "G54", "z=-400")
+    old_form = open_limits(site.boss, site.machine)
     cy = hire(site.boss, "cy", :admin)
-    expect open_limits(cy, site.mill).save("z_min", -100).status() == 303
+    expect open_limits(cy, site.machine).save("z_min", -100).status() == 303
 
     reply = old_form.save("x_max", 900)
     expect send_approval(site.bo, too_deep).status() == 409
-    expect cells(site.olga.get(site.mill).body, "Z") == ["-100", "-10"]
+    expect cells(site.olga.get(site.machine).body, "Z") == ["-100", "-10"]
     expect reply.status() == 409 and reply.contains("changed after you opened this form")
   })
 }
 
 test "of two admins who save the limits at the same time, one is refused" {
-  with_shop(site => {
-    forms = [site.boss, hire(site.boss, "cy", :admin)].map(admin => open_limits(admin, site.mill))
+  with_shop(mill, site => {
+    forms =
+      [site.boss, hire(site.boss, "cy", :admin)].map(admin => open_limits(admin, site.machine))
     statuses = simulate(only: [], () => tasks.map_index(2, i => forms[i].save("x_max", i).status()))
     expect statuses.sorted() == [303, 409]
-    expect cells(site.olga.get(site.mill).body, "X")[1]
+    expect cells(site.olga.get(site.machine).body, "X")[1]
       == if statuses[0] == 303 { "0" } else { "1" }
 
-    entries = limits_entries(site.olga.get("{site.mill}/limits"))
+    entries = limits_entries(site.olga.get("{site.machine}/limits"))
     expect entries.size == 2
       and entries[0].starts_with(
         if statuses[0] == 303 { "Changed by boss" } else { "Changed by cy" }
@@ -141,21 +144,21 @@ type FormSteps = List<FormStep> where it.size <= 8
 
 // The limits that the mill's page shows, in the order of `LimitField`.
 fn shown_limits(site: Shop) -> List<Text> {
-  page = site.olga.get(site.mill).body
+  page = site.olga.get(site.machine).body
   ["X", "Y", "Z"].flat_map(letter => cells(page, letter))
 }
 
 test "however old its form is, a save moves no limit but the one that was typed" (
   steps: FormSteps,
 ) {
-  with_shop(site => {
+  with_shop(mill, site => {
     admins = [site.boss, site.boss, hire(site.boss, "cy", :admin)]
-    var forms = admins.map(admin => open_limits(admin, site.mill))
+    var forms = admins.map(admin => open_limits(admin, site.machine))
     var is_current = [true; 3]
     for i, step in steps {
       match step {
         :reload(tab) => {
-          forms[tab] = open_limits(admins[tab], site.mill)
+          forms[tab] = open_limits(admins[tab], site.machine)
           is_current[tab] = true
         }
         :save(tab, field) => {

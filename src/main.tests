@@ -7,12 +7,12 @@ import server/two_worlds
 import ./testing/forms { open_form, open_limits, open_own_form }
 import ./testing/pages { cells, destination, frame_names, limits_entries }
 import ./testing/shop {
-  add_frame, add_mill, hire, mill_limits, password, rename, send_approval, send_proposal,
+  add_frame, add_machine, hire, mill, mill_limits, password, send_approval, send_proposal,
   send_rename, set_role, Shop, sign_in, sign_up, six_axis_limits, with_server, with_shop,
 }
 
 fn history_rows(site: Shop) -> List<Text> {
-  file = site.olga.get("{site.mill}/history.csv").body
+  file = site.olga.get("{site.machine}/history.csv").body
   csv.rows(file, ',')[1..].map(row => row[3..9].join(","))
 }
 
@@ -20,50 +20,52 @@ fn history_rows(site: Shop) -> List<Text> {
 test "whatever fails, an approval is saved whole or not at all, and an acknowledged one is kept"
     with scenarios {
   set_time_limit(5m)
-  with_shop(site => {
-    proposal = site.propose(site.ann, "x=1&y=2")
+  with_shop(mill, site => {
+    proposal = site.propose(site.ann, "G54", "x=1&y=2")
     reply = simulate(() => send_approval(site.bo, proposal))
 
     is_saved = site.olga.get(proposal).contains("Approved by")
     if reply.end is :status(303) { expect is_saved }
     if not is_saved {
-      expect site.offsets() == ["not set", "not set", "not set", "0"]
+      expect site.offsets("G54") == ["not set", "not set", "not set", "0"]
         and history_rows(site).is_empty()
     }
 
     expect send_approval(site.bo, proposal).status() == if is_saved { 409 } else { 303 }
-    expect site.offsets() == ["1", "2", "not set", "1"]
+    expect site.offsets("G54") == ["1", "2", "not set", "1"]
     expect history_rows(site) == ["1,X,,1,,ann", "1,Y,,2,,ann"]
   })
 }
 
 test "whatever fails, new limits are saved with their entry or not at all" with scenarios {
   set_time_limit(5m)
-  with_shop(site => {
-    form = open_limits(site.boss, site.mill)
+  with_shop(mill, site => {
+    form = open_limits(site.boss, site.machine)
     reply = simulate(() => form.save("x_max", 5))
 
-    is_saved = cells(site.olga.get(site.mill).body, "X") == ["-1000", "5"]
+    is_saved = cells(site.olga.get(site.machine).body, "X") == ["-1000", "5"]
     if reply.end is :status(303) { expect is_saved }
-    expect limits_entries(site.olga.get("{site.mill}/limits")).size == if is_saved { 2 } else { 1 }
+    expect limits_entries(site.olga.get("{site.machine}/limits")).size
+      == if is_saved { 2 } else { 1 }
   })
 }
 
 test "whatever fails, a rename is saved with its revision or not at all" with scenarios {
   set_time_limit(5m)
-  with_shop(site => {
-    proposal = site.propose(site.ann, "x=1")
-    reply = simulate(() => send_rename(site.boss, site.frame, "G55"))
+  with_shop(mill, site => {
+    proposal = site.propose(site.ann, "G54", "x=1")
+    frame = site.frame("G54")
+    reply = simulate(() => send_rename(site.boss, frame, "G55"))
 
-    is_saved = frame_names(site.olga.get(site.mill).body) == ["G55"]
+    is_saved = frame_names(site.olga.get(site.machine).body) == ["G55"]
     if reply.end is :status(303) { expect is_saved }
     expect send_approval(site.bo, proposal).status() == if is_saved { 409 } else { 303 }
   })
 }
 
 test "another site's form can't approve for a technician who's signed in" with scenarios {
-  with_shop(site => {
-    proposal = site.propose(site.ann, "x=1")
+  with_shop(mill, site => {
+    proposal = site.propose(site.ann, "G54", "x=1")
     var browser = anonymous().with_cookies()
     _ = browser.post("/login", "name=bo&password=bo+password")
     expect browser.post_cross_site("{proposal}/approve", "password=bo+password").status() == 403
@@ -81,8 +83,8 @@ test "someone without a role can't tell what's in the shop" with scenarios {
     set_role(boss, "leaver", :no_access)
     outsiders = [newcomer, leaver, anonymous()]
     added = worlds.secretly(owner: boss, outsiders, () => {
-      mill = add_mill(boss, "Mill")
-      reply = ann.post("{mill}/frames", "name=G54", :form)
+      machine = add_machine(boss, "Mill")
+      reply = ann.post("{machine}/frames", "name=G54", :form)
       frame = destination(reply)
       _ = destination(send_approval(boss, destination(send_proposal(ann, frame, "x=1"))))
       _ = destination(send_proposal(ann, frame, "x=2"))
@@ -110,8 +112,8 @@ fn set_up_crew(name: Str) -> Customer {
   (first, second) = (hire(boss, "{name}-one", :technician), hire(boss, "{name}-two", :technician))
   (operator, newcomer) = (hire(boss, "{name}-operator", :operator), sign_up("{name}-new"))
 
-  mill = destination(admin.post("/machines", "name={name}+mill&{six_axis_limits}", :form))
-  frame = add_frame(first, mill, "{name}+vise")
+  machine = add_machine(admin, "{name} mill", six_axis_limits)
+  frame = add_frame(first, machine, "{name} vise")
   _ = destination(
     send_approval(second, destination(send_proposal(first, frame, "x=1&y=2&z=3&u=4&v=5&w=6")))
   )
@@ -119,12 +121,12 @@ fn set_up_crew(name: Str) -> Customer {
     second.post("{destination(send_proposal(first, frame, "x=2"))}/reject", "", :form)
   )
   for values in ["x=3", "y=3"] { _ = destination(send_proposal(second, frame, values)) }
-  rename(admin, add_frame(first, mill, "{name}+chuk"), "{name} chuck")
-  both = open_form(first, mill, ["{name} chuck", "{name} vise"])
+  _ = destination(send_rename(admin, add_frame(first, machine, "{name} chuk"), "{name} chuck"))
+  both = open_form(first, machine, ["{name} chuck", "{name} vise"])
   _ = destination(
     both.typed("New X of {name} chuck", "4").typed("New Y of {name} vise", "4").send()
   )
-  _ = destination(admin.post("{mill}/limits", "revision=0&{six_axis_limits}", :form))
+  _ = destination(admin.post("{machine}/limits", "revision=0&{six_axis_limits}", :form))
 
   passwords = "current={name}-spare+password&password=a+new+password"
   _ = destination(sign_up("{name}-spare").post("/password", passwords, :form))
@@ -195,19 +197,19 @@ test "no two frames, machines or accounts look alike, and no name or reason look
   first: Disguise,
   second: Disguise,
 ) with scenarios {
-  with_shop(site => {
+  with_shop(mill, site => {
     letters: List<Text> = ["V", "i", "s", "e", " ", "1"]
-    for path in ["{site.mill}/frames", "/machines"] {
+    for path in ["{site.machine}/frames", "/machines"] {
       expect add_named(site.boss, path, first.spell(letters)) == 303
       expect add_named(site.boss, path, second.spell(letters)) == 409
       expect add_named(site.boss, path, second.spell(letters[..4] + ["1"])) == 303
       expect add_named(site.boss, path, second.spell([" "])) == 400
     }
 
-    expect add_named(site.boss, "{site.frame}/name", second.spell(letters)) == 409
-    expect add_named(site.boss, "{site.frame}/name", second.spell([" "])) == 400
+    expect add_named(site.boss, "{site.frame("G54")}/name", second.spell(letters)) == 409
+    expect add_named(site.boss, "{site.frame("G54")}/name", second.spell([" "])) == 400
 
-    form = open_own_form(site.ann, site.frame).typed("New X", "1")
+    form = open_own_form(site.ann, site.frame("G54")).typed("New X", "1")
     expect form.typed("reason", second.spell([" "])).send().status() == 400
     expect form.typed("reason", second.spell(letters)).send().status() == 303
 

@@ -8,8 +8,7 @@ import ./testing/pages {
   all_between, between, cells, destination, frame_names, limits_entries, linked_proposals, section,
 }
 import ./testing/shop {
-  add_frame, hire, password, rename, role_path, send_approval, send_rename, set_role, sign_in,
-  with_server,
+  add_frame, hire, password, role_path, send_approval, send_rename, set_role, sign_in, with_server,
 }
 
 type Person = ann | bo | cy

@@ -4,14 +4,15 @@ import server/scenarios { Reply }
 import ./testing/forms { open_form, open_own_form, OpenForm }
 import ./testing/pages { alert, all_between, between, cells, destination }
 import ./testing/shop {
-  add_mill, password, rename, send_approval, send_rename, Shop, vf2_limits, with_vf2,
+  add_machine, password, send_approval, send_rename, Shop, vf2, vf2_limits, with_shop,
 }
 
 with scenarios
 
 test "a frame's own form keeps a value for an axis that the machine has lost, until it's cleared" {
-  with_vf2((site, _) => {
-    form = open_own_form(site.ann, site.frame).typed("New X", "-100020").typed("New Z", "-300000")
+  with_shop(vf2, site => {
+    form =
+      open_own_form(site.ann, site.frame("G54")).typed("New X", "-100020").typed("New Z", "-300000")
     keep_axes(site, ["x", "y"])
 
     mistyped = form.send_with("password=a+wrong+one")
@@ -30,8 +31,8 @@ type Form = own | several
 // The form for several frames has G54 and G55.
 fn Form.open(self, site: Shop) -> OpenForm {
   match self {
-    :own => open_own_form(site.ann, site.frame)
-    :several => open_form(site.ann, site.mill, ["G54", "G55"])
+    :own => open_own_form(site.ann, site.frame("G54"))
+    :several => open_form(site.ann, site.machine, ["G54", "G55"])
   }
 }
 
@@ -60,13 +61,13 @@ fn Meanwhile.happen(self, site: Shop) {
     :nothing => {}
     :loses_z => keep_axes(site, ["x", "y"])
     :loses_y_and_z => keep_axes(site, ["x"])
-    :renamed => rename(site.boss, site.frame, "Vise")
-    :approved => site.change("x=-100001")
+    :renamed => site.rename("G54", "Vise")
+    :approved => site.change("G54", "x=-100001")
   }
 }
 
 fn keep_axes(site: Shop, kept: [Text]) {
-  _ = destination(site.boss.post("{site.mill}/limits", "revision=0&{vf2_limits(kept)}", :form))
+  _ = destination(site.boss.post("{site.machine}/limits", "revision=0&{vf2_limits(kept)}", :form))
 }
 
 // The fields that aren't blank, by their frame's id and their name. A rename may move a frame's
@@ -98,7 +99,7 @@ fn expect_back(form: OpenForm, refusal: Reply) -> OpenForm {
 
 test "a form that's refused has all that was typed, whatever happened meanwhile" {
   set_time_limit(5m)
-  with_vf2((site, _) => {
+  with_shop(vf2, site => {
     line = each(Line.all)
     var form = line.form.open(site).typed(line.label("X"), each("-20", "999999"))
     form = form.typed(line.label(each("Y", "Z")), each("0", "-300000"))
@@ -116,19 +117,20 @@ test "a form that's refused has all that was typed, whatever happened meanwhile"
 // A refusal waits until the changes before it are on the disk, and that's when a frame can change.
 test "a form that's refused just as its frame changes moves on only if it says so" {
   set_time_limit(5m)
-  with_vf2((site, _) => {
+  with_shop(vf2, site => {
     line = each(Line.own, Line.g54)
     form = line.form.open(site).typed(line.label("X"), "5")
-    proposal = each(none, some(site.propose(site.ann, "y=-1")))
+    proposal = each(none, some(site.propose(site.ann, "G54", "y=-1")))
+    frame = site.frame("G54")
     scenarios.set_disk_fault(:slow(10ms))
     (_, reply, _) = simulate(
       only: [],
       () => tasks.all(
-        () => add_mill(site.boss, "Other"),
+        () => add_machine(site.boss, "Other"),
         () => form.send(),
         () => match proposal {
           some(path) => destination(send_approval(site.bo, path))
-          none => destination(send_rename(site.boss, site.frame, "Vise"))
+          none => destination(send_rename(site.boss, frame, "Vise"))
         },
       ),
     )
@@ -139,7 +141,7 @@ test "a form that's refused just as its frame changes moves on only if it says s
 }
 
 test "a decimal point or a bad reason gets the form back, with what's wrong and where" {
-  with_vf2((site, _) => {
+  with_shop(vf2, site => {
     both = Form.several.open(site).typed("New X of G54", "-100020")
     good = both.typed("New X of G55", "-400020").typed("reason", "re-seated")
     (form, problem): (OpenForm, Text) = each(
@@ -159,7 +161,7 @@ test "a decimal point or a bad reason gets the form back, with what's wrong and 
 
 // A slip is refused before the password is tried, and before the frames are looked at.
 fn expect_slip(site: Shop, form: OpenForm, subject: Str) {
-  site.change("x=-100001")
+  site.change("G54", "x=-100001")
   for password in ["password=a+wrong+one", password(site.ann)] {
     refused = form.send_with(password)
     expect refused.status() == 400 and form.comes_back_in(refused)
@@ -188,7 +190,7 @@ const bad_numbers: List<Text> = [
 
 test "a number that can't be read, in any field of either form, gets the form back as it was" {
   set_time_limit(5m)
-  with_vf2((site, _) => {
+  with_shop(vf2, site => {
     (line, letter) = (each(Line.all), each("X", "Z"))
     form = line.form.open(site)
       .typed(line.label("Y"), "-007")
@@ -198,7 +200,7 @@ test "a number that can't be read, in any field of either form, gets the form ba
 }
 
 test "a value that's over a kilometer is a slip too, in either form" {
-  with_vf2((site, _) => {
+  with_shop(vf2, site => {
     line = each(Line.own, Line.g55)
     form = line.form.open(site).typed(line.label("Z"), each("1000000001", "-1000000001"))
     expect_slip(site, form, "{line.subject()} Z is outside")
@@ -206,7 +208,7 @@ test "a value that's over a kilometer is a slip too, in either form" {
 }
 
 test "a reason that can't be accepted gets either form back as it was" {
-  with_vf2((site, _) => {
+  with_shop(vf2, site => {
     line = each(Line.own, Line.g55)
     reason = each<Text>(
       "",
@@ -229,7 +231,7 @@ test "whatever is typed into either form, it's saved or comes back as it was" (
   typed: List<(Line, Text)>,
   reason: Text,
 ) {
-  with_vf2((site, _) => {
+  with_shop(vf2, site => {
     for (line, text) in typed {
       form = line.form.open(site).typed(line.label("X"), text).typed("reason", reason)
       reply = form.send()
@@ -239,7 +241,7 @@ test "whatever is typed into either form, it's saved or comes back as it was" (
 }
 
 test "a number may still have a plus sign, zeros before it, or spaces around it" {
-  with_vf2((site, _) => {
+  with_shop(vf2, site => {
     line = each(Line.own, Line.g54)
     (typed, saved) = each(("+0", "0"), ("-007", "-7"), (" -5\t", "-5"))
     proposal = destination(line.form.open(site).typed(line.label("X"), typed).send())
@@ -255,7 +257,7 @@ fn marked(page: Reply) -> List<Text> {
 }
 
 test "a form with several slips tells of them one at a time, from the top, and marks them all" {
-  with_vf2((site, _) => {
+  with_shop(vf2, site => {
     var form = Form.several.open(site)
       .typed("Move all Y by", "1.5")
       .typed("New X of G54", "-007")
@@ -282,9 +284,9 @@ test "a form with several slips tells of them one at a time, from the top, and m
 }
 
 test "a form is refused for a slip, then its password, then a changed frame, and then the limits" {
-  with_vf2((site, _) => {
+  with_shop(vf2, site => {
     var form = Form.own.open(site)
-    site.change("y=-1")
+    site.change("G54", "y=-1")
     for (x, password, status, revision, problem) in [
       ("5.0", "a+wrong+one", 400, "1", "That value of X has to be a whole number"),
       ("5", "a+wrong+one", 403, "1", "That isn't your password"),
@@ -302,10 +304,10 @@ test "a form is refused for a slip, then its password, then a changed frame, and
 }
 
 test "either form gets 404 under another machine's address, whatever else is wrong with it" {
-  with_vf2((site, _) => {
+  with_shop(vf2, site => {
     line = each(Line.own, Line.g54)
     form = line.form.open(site)
-    action = form.action.replace(site.mill, add_mill(site.boss, "Other"))
+    action = form.action.replace(site.machine, add_machine(site.boss, "Other"))
     for (x, password) in [("1.5", "ann+password"), ("-1", "a+wrong+one"), ("-1", "ann+password")] {
       astray = OpenForm { ..form, action }.typed(line.label("X"), x)
       expect astray.send_with("password={password}").status() == 404

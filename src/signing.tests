@@ -2,15 +2,15 @@ import tasks
 import server/scenarios { checkpoint, count_writes_containing, wait }
 import ./testing/forms { open_form, open_limits }
 import ./testing/pages { between, destination, inputs }
-import ./testing/shop { send_approval, send_proposal, set_role, Shop, sign_in, with_shop }
+import ./testing/shop { mill, send_approval, send_proposal, set_role, Shop, sign_in, with_shop }
 
 with scenarios
 
 const no_values: List<Text> = ["not set", "not set", "not set", "0"]
 
 test "an approval with a wrong, empty or missing password gets its page back, and changes nothing" {
-  with_shop(site => {
-    proposal = site.propose(site.ann, "x=100")
+  with_shop(mill, site => {
+    proposal = site.propose(site.ann, "G54", "x=100")
     page = site.bo.get(proposal).body
     expect between(page, "{proposal}/approve", "</form>")
       .contains(`Password for bo <input name="password" type="password"`)
@@ -28,23 +28,23 @@ test "an approval with a wrong, empty or missing password gets its page back, an
     reply = site.bo.post("{proposal}/approve", form, :form)
     expect reply.status() == 403 and reply.contains(problem)
     expect reply.body.cut_text(`id="not-live"`).1 == page.cut_text(`id="not-live"`).1
-    expect site.offsets() == no_values and site.bo.get(proposal).body == page
+    expect site.offsets("G54") == no_values and site.bo.get(proposal).body == page
     expect send_approval(site.bo, proposal).status() == 303
   })
 }
 
 test "an approval with no form at all is refused for its password" {
-  with_shop(site => {
-    path = "{site.propose(site.ann, "x=100")}/approve"
+  with_shop(mill, site => {
+    path = "{site.propose(site.ann, "G54", "x=100")}/approve"
     reply = each(site.bo.call_with_bytes("POST", path, []), site.bo.post(path, ""))
     expect reply.status() == 403 and reply.contains("Enter your password.")
   })
 }
 
 test "each approval needs the password, however lately it was given" {
-  with_shop(site => {
-    site.change("x=1")
-    proposal = site.propose(site.ann, "x=2")
+  with_shop(mill, site => {
+    site.change("G54", "x=1")
+    proposal = site.propose(site.ann, "G54", "x=2")
     expect sign_in("bo").post("{proposal}/approve", "", :form).status() == 403
     expect site.bo.post("{proposal}/approve", "", :form).status() == 403
   })
@@ -58,8 +58,8 @@ fn guess_at_bo(site: Shop, proposal: Str) {
 }
 
 test "guesses wait after the fifth, and after the tenth there's one try every half minute" {
-  with_shop(site => {
-    proposal = site.propose(site.ann, "x=100")
+  with_shop(mill, site => {
+    proposal = site.propose(site.ann, "G54", "x=100")
     began = Clock.now()
     guess_at_bo(site, proposal)
     expect Clock.now() - began < 1s
@@ -73,8 +73,8 @@ test "guesses wait after the fifth, and after the tenth there's one try every ha
 }
 
 test "guesses at the same time get no more tries, and those that are turned away are told why" {
-  with_shop(site => {
-    path = "{site.propose(site.ann, "x=100")}/approve"
+  with_shop(mill, site => {
+    path = "{site.propose(site.ann, "G54", "x=100")}/approve"
     replies = tasks.map_index(20, i => site.bo.post(path, "password=guess+{i}", :form))
     turned_away = replies.filter(reply => reply.status() != 403)
     expect turned_away.size >= 10
@@ -87,8 +87,8 @@ test "guesses at the same time get no more tries, and those that are turned away
 type Meanwhile = frame_changes | limits_narrow | withdrawn | ann_leaves | bo_leaves | bo_signs_out
 
 test "an approval is judged when it's saved, and not before its password has waited" {
-  with_shop(site => {
-    proposal = site.propose(site.ann, "x=100")
+  with_shop(mill, site => {
+    proposal = site.propose(site.ann, "G54", "x=100")
     guess_at_bo(site, proposal)
 
     meanwhile = each(Meanwhile.all)
@@ -97,8 +97,9 @@ test "an approval is judged when it's saved, and not before its password has wai
       () => {
         wait(500ms)
         match meanwhile {
-          :frame_changes => _ = destination(send_approval(site.boss, site.propose(site.ann, "y=1")))
-          :limits_narrow => _ = destination(open_limits(site.boss, site.mill).save("x_max", 99))
+          :frame_changes =>
+            _ = destination(send_approval(site.boss, site.propose(site.ann, "G54", "y=1")))
+          :limits_narrow => _ = destination(open_limits(site.boss, site.machine).save("x_max", 99))
           :withdrawn => _ = destination(site.ann.post("{proposal}/reject", "", :form))
           :ann_leaves => set_role(site.boss, "ann", :operator)
           :bo_leaves => set_role(site.boss, "bo", :operator)
@@ -113,13 +114,13 @@ test "an approval is judged when it's saved, and not before its password has wai
       else => 409
     }
 
-    expect site.offsets()[0] == "not set"
+    expect site.offsets("G54")[0] == "not set"
   })
 }
 
 test "someone who loses their role while a guess waits isn't shown the page" {
-  with_shop(site => {
-    proposal = site.propose(site.ann, "x=100")
+  with_shop(mill, site => {
+    proposal = site.propose(site.ann, "G54", "x=100")
     guess_at_bo(site, proposal)
     (reply, _) = tasks.all(
       () => site.bo.post("{proposal}/approve", "password=a+guess", :form),
@@ -134,8 +135,8 @@ test "someone who loses their role while a guess waits isn't shown the page" {
 }
 
 test "a password that's replaced while its approval is on the way doesn't sign it" {
-  with_shop(site => {
-    proposal = site.propose(site.ann, "x=100")
+  with_shop(mill, site => {
+    proposal = site.propose(site.ann, "G54", "x=100")
     elsewhere = sign_in("bo")
     guess_at_bo(site, proposal)
     (changed, approved) = tasks.all(
@@ -147,20 +148,23 @@ test "a password that's replaced while its approval is on the way doesn't sign i
     )
 
     expect (changed.status(), approved.status()) == (303, 403)
-    expect site.offsets() == no_values
+    expect site.offsets("G54") == no_values
   })
 }
 
 test "a proposal with a wrong, empty or missing password comes back as it was, without the password" {
-  with_shop(site => {
+  with_shop(mill, site => {
     (field, problem): (Text, Text) = each(
       ("&password=bo+password", "That isn't your password"),
       ("&password=", "Enter your password."),
       ("", "Enter your password."),
     )
 
-    reply =
-      site.ann.post("{site.frame}/proposals", "revision=0&reason=Worn&x=7&z=-20{field}", :form)
+    reply = site.ann.post(
+      "{site.frame("G54")}/proposals",
+      "revision=0&reason=Worn&x=7&z=-20{field}",
+      :form,
+    )
     expect reply.status() == 403 and reply.contains(problem)
     expect site.bo.get("/proposals").contains("No proposals are waiting.")
 
@@ -173,12 +177,12 @@ test "a proposal with a wrong, empty or missing password comes back as it was, w
 }
 
 test "a wrong password doesn't move a proposal on to a revision that its writer hasn't been told of" {
-  with_shop(site => {
-    site.change("x=1")
+  with_shop(mill, site => {
+    site.change("G54", "x=1")
     var revision = "0"
     for (password, status, next_revision) in [("a+guess", 403, "0"), ("bo+password", 409, "1")] {
       form = "revision={revision}&reason=Worn&y=7&password={password}"
-      reply = site.bo.post("{site.frame}/proposals", form, :form)
+      reply = site.bo.post("{site.frame("G54")}/proposals", form, :form)
       revision = between(reply.body, `name="revision" value="`, `"`)
       expect reply.status() == status and revision == next_revision
     }
@@ -186,11 +190,12 @@ test "a wrong password doesn't move a proposal on to a revision that its writer 
 }
 
 test "a proposal shares the count of wrong guesses, and is judged when it's saved" {
-  with_shop(site => {
-    proposal = site.propose(site.ann, "x=100")
+  with_shop(mill, site => {
+    proposal = site.propose(site.ann, "G54", "x=100")
+    frame = site.frame("G54")
     guess_at_bo(site, proposal)
     (reply, _) = tasks.all(
-      () => send_proposal(site.bo, site.frame, "y=1"),
+      () => send_proposal(site.bo, frame, "y=1"),
       () => {
         wait(500ms)
         expect send_approval(site.boss, proposal).status() == 303
@@ -202,9 +207,9 @@ test "a proposal shares the count of wrong guesses, and is judged when it's save
 }
 
 test "the form for several frames shares the count too, and comes back from a try that's too soon" {
-  with_shop(site => {
-    proposal = site.propose(site.ann, "x=100")
-    form = open_form(site.bo, site.mill, ["G54"]).typed("New Y of G54", "1")
+  with_shop(mill, site => {
+    proposal = site.propose(site.ann, "G54", "x=100")
+    form = open_form(site.bo, site.machine, ["G54"]).typed("New Y of G54", "1")
     guess_at_bo(site, proposal)
     for _ in 0..5 { expect form.send_with("password=a+guess").status() == 403 }
 
@@ -214,23 +219,23 @@ test "the form for several frames shares the count too, and comes back from a tr
 }
 
 test "no page, log or file holds a password, whether it's right or wrong" {
-  with_shop(site => {
+  with_shop(mill, site => {
     secret = "Qx7-secret-of-bo"
     changed = site.bo.post("/password", "current=bo+password&password={secret}", :form)
     bo = scenarios.as_user("bo").with_login(changed)
-    proposal = site.propose(site.ann, "x=100")
+    proposal = site.propose(site.ann, "G54", "x=100")
     since = checkpoint()
-    row = "frame={site.frame.last_bytes(32)}&revision=0&reason=Worn"
+    row = "frame={site.frame("G54").last_bytes(32)}&revision=0&reason=Worn"
 
     for (path, form, status) in [
-      ("{site.frame}/proposals", "revision=0&reason=Worn&x=1&password={secret}x", 403),
-      ("{site.frame}/proposals", "revision=0&reason=Worn&x=9999&password={secret}", 400),
-      ("{site.frame}/proposals", "revision=0&reason=Worn&x=1.5&password={secret}", 400),
-      ("{site.frame}/proposals", "revision=0&reason=Worn&x=1&password={secret}", 303),
-      ("{site.mill}/proposals", "{row}&x=1&password={secret}x", 403),
-      ("{site.mill}/proposals", "{row}&x=9999&password={secret}", 400),
-      ("{site.mill}/proposals", "{row}&x=1.5&password={secret}", 400),
-      ("{site.mill}/proposals", "{row}&x=1&password={secret}", 303),
+      ("{site.frame("G54")}/proposals", "revision=0&reason=Worn&x=1&password={secret}x", 403),
+      ("{site.frame("G54")}/proposals", "revision=0&reason=Worn&x=9999&password={secret}", 400),
+      ("{site.frame("G54")}/proposals", "revision=0&reason=Worn&x=1.5&password={secret}", 400),
+      ("{site.frame("G54")}/proposals", "revision=0&reason=Worn&x=1&password={secret}", 303),
+      ("{site.machine}/proposals", "{row}&x=1&password={secret}x", 403),
+      ("{site.machine}/proposals", "{row}&x=9999&password={secret}", 400),
+      ("{site.machine}/proposals", "{row}&x=1.5&password={secret}", 400),
+      ("{site.machine}/proposals", "{row}&x=1&password={secret}", 303),
       ("{proposal}/approve", "password={secret}x", 403),
       ("{proposal}/approve", "password={secret}&password={secret}", 400),
       ("{proposal}/approve", "password={secret}", 303),

@@ -6,45 +6,38 @@ import ./testing/pages {
   alert, all_between, between, cells, destination, largest_move, linked_proposals, section,
 }
 import ./testing/shop {
-  add_frame, hire, send_approval, send_proposal, Shop, sign_in, six_axis_limits, with_server,
+  Shop, add_frame, send_approval, send_proposal, Setup, six_axis_limits, with_shop,
 }
 
 with scenarios
 
-// `frames` has each frame's path, by its name.
-data Tombstone { site: Shop, frames: Map<Text, Text> }
+data Tombstone { site: Shop }
 
-fn Tombstone.new() -> Tombstone {
-  boss = sign_in("boss")
-  (ann, bo) = (hire(boss, "ann", :technician), hire(boss, "bo", :technician))
-  limits = "x_min=-762000&x_max=0&z_min=-508000&z_max=0"
-  mill = destination(boss.post("/machines", "name=VF-2&{limits}", :form))
-  names: List<Text> = ["G57", "G56", "G55", "G54"]
-  frames = Map.of_pairs(names.map(name => (name, add_frame(ann, mill, name))))
-  site = Shop { boss, ann, bo, olga: hire(boss, "olga", :operator), mill, frame: "" }
-  tombstone = Tombstone { site, frames }
-  tombstone.change("G54", "x=-381000&z=-312450")
-  tombstone.change("G55", "x=-200000&z=-312400")
-  tombstone.change("G56", "x=-20&z=-300000")
-  tombstone
+const four_frames = Setup {
+  name: "VF-2",
+  limits: "x_min=-762000&x_max=0&z_min=-508000&z_max=0",
+  frames: ["G57", "G56", "G55", "G54"],
+  changes: [
+    ("G54", "x=-381000&z=-312450"),
+    ("G55", "x=-200000&z=-312400"),
+    ("G56", "x=-20&z=-300000"),
+  ],
 }
-
-fn Tombstone.path(self, name: Str) -> Text { @frames.get(name) else panic("VF-2 lacks {name}") }
 
 fn Tombstone.links(self, name: Str) -> List<Text> {
-  linked_proposals(@site.olga.get(@path(name)).body)
+  linked_proposals(@site.olga.get(@site.frame(name)).body)
 }
 
-fn Tombstone.form(self, names: [Text]) -> OpenForm { open_form(@site.ann, @site.mill, names) }
+fn Tombstone.form(self, names: [Text]) -> OpenForm { open_form(@site.ann, @site.machine, names) }
 
 // Bo proposes these values on the frame's own form, and Ann approves them.
 fn Tombstone.change(self, name: Str, values: Str) {
-  proposal = destination(send_proposal(@site.bo, @path(name), values))
+  proposal = destination(send_proposal(@site.bo, @site.frame(name), values))
   _ = destination(send_approval(@site.ann, proposal))
 }
 
 // The frame's X, Z and revision.
-fn Tombstone.offsets(self, name: Str) -> Text { @site.offsets_of(name).join(" ") }
+fn Tombstone.offsets(self, name: Str) -> Text { @site.offsets(name).join(" ") }
 
 // Returns the proposal's path.
 fn Tombstone.ann_moves_two_frames(self) -> Text {
@@ -80,7 +73,7 @@ fn Tombstone.expect_both_moved(self, proposal: Str) {
   expect ["G54", "G55", "G56"].map(name => @offsets(name))
     == ["-380965 -312450 2", "-199965 -312460 2", "-20 -300000 1"]
 
-  lines = all_between(@site.olga.get("{@site.mill}/history").body, "<th><a ", "</tr>")
+  lines = all_between(@site.olga.get("{@site.machine}/history").body, "<th><a ", "</tr>")
   expect lines.size == 5 and lines[..2].all(line => line.contains(proposal))
   expect lines[..2].map(line => cells("{line}</tr>", "2027-03-01 10:00 UTC").join(";"))
     == ["G54;2;X -380965;ann;bo", "G55;2;X -199965, Z -312460;ann;bo"]
@@ -140,13 +133,13 @@ fn Tombstone.a_frame_changes_as_ann_types(self) -> Text {
 }
 
 fn Tombstone.boss_narrows_z_and_puts_it_back(self, proposal: Str) {
-  _ = destination(open_limits(@site.boss, @site.mill).save("z_min", -312_505))
+  _ = destination(open_limits(@site.boss, @site.machine).save("z_min", -312_505))
   refused = send_approval(@site.bo, proposal)
   expect refused.status() == 409
     and alert(refused).starts_with("G55: The new value of Z is outside")
   expect @offsets("G54") == "-380965 -312450 2"
 
-  _ = destination(open_limits(@site.boss, @site.mill).save("z_min", -508_000))
+  _ = destination(open_limits(@site.boss, @site.machine).save("z_min", -508_000))
   expect send_approval(@site.bo, proposal).status() == 303
   expect [@offsets("G54"), @offsets("G55")] == ["-380965 -312460 3", "-199965 -312510 4"]
 }
@@ -162,7 +155,7 @@ fn Tombstone.each_approves_the_others_at_once(self) {
   expect largest_move(review) == "-5 µm, on X of G56"
 
   bos = destination(
-    open_form(@site.bo, @site.mill, ["G55", "G56"]).typed("Move all Z by", "1").send()
+    open_form(@site.bo, @site.machine, ["G55", "G56"]).typed("Move all Z by", "1").send()
   )
   statuses = simulate(
     only: [],
@@ -183,8 +176,8 @@ fn Tombstone.each_approves_the_others_at_once(self) {
 
 test "a tombstone is re-seated" {
   set_time_limit(5m)
-  with_server(() => {
-    tombstone = Tombstone()
+  with_shop(four_frames, site => {
+    tombstone = Tombstone { site }
     tombstone.bo_approves_it_once(tombstone.ann_moves_two_frames())
     tombstone.four_forms_are_refused()
     tombstone.one_frame_goes_stale()
@@ -195,14 +188,12 @@ test "a tombstone is re-seated" {
 
 test "a proposal may set every axis of 50 frames, all of one machine" {
   set_time_limit(120s)
-  with_server(() => {
-    vf2 = Tombstone()
-    mill = destination(vf2.site.boss.post("/machines", "name=Big&{six_axis_limits}", :form))
-    site = Shop { ..vf2.site, mill }
+  with_shop(four_frames, elsewhere => {
+    site = elsewhere.at_new_machine(Setup { name: "Big", limits: six_axis_limits, frames: [] })
     names = List.filled_by(51, i => "P{i.zero_pad(2)}")
-    ids = names.map(name => between("{add_frame(site.ann, mill, name)}/", "/frames/", "/"))
+    ids = names.map(name => between("{add_frame(site.ann, site.machine, name)}/", "/frames/", "/"))
 
-    var form = open_form(site.ann, mill, names[..50]).typed("reason", "🔧".repeat(500))
+    var form = open_form(site.ann, site.machine, names[..50]).typed("reason", "🔧".repeat(500))
     var expected = List<Text>()
     for i, name in names[..50] {
       for j, letter in ["X", "Y", "Z", "U", "V", "W"] {
@@ -211,21 +202,24 @@ test "a proposal may set every axis of 50 frames, all of one machine" {
       }
     }
 
-    expect form.typed("frame", between("{vf2.path("G54")}/", "/frames/", "/")).send().status()
+    expect form.typed("frame", between("{elsewhere.frame("G54")}/", "/frames/", "/"))
+        .send()
+        .status()
       == 404
     _ = destination(send_approval(site.bo, destination(form.send())))
     expect site.csv_rows() == expected
 
-    too_many = choose(site.ann, mill, names)
+    too_many = choose(site.ann, site.machine, names)
     expect too_many.status() == 400 and too_many.body.count(" checked") == 51
-    expect choose(site.ann, mill, []).status() == 400
+    expect choose(site.ann, site.machine, []).status() == 400
     for count in [0, 51] {
       rows = ids[..count].map(id => "frame={id}&revision=1&x=11&").join("")
-      reply = site.ann.post("{mill}/proposals", "{rows}reason=Worn&password=ann+password", :form)
+      reply =
+        site.ann.post("{site.machine}/proposals", "{rows}reason=Worn&password=ann+password", :form)
       expect reply.status() == 400 and alert(reply) == "Choose 1 to 50 frames."
     }
 
-    expect site.olga.get("{mill}/propose").status() == 403
+    expect site.olga.get("{site.machine}/propose").status() == 403
     expect OpenForm { ..form, technician: site.olga }.send().status() == 403
   })
 }

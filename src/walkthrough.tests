@@ -3,24 +3,25 @@
 import server/scenarios { Reply, TestClient, as_user, kill, start }
 import ./testing/forms { open_limits }
 import ./testing/pages { between, destination, inputs, limits_entries, live_parts }
-import ./testing/shop { add_frame, hire, send_approval, Shop, sign_in, sign_up, with_server }
+import ./testing/shop { add_frame, send_approval, Setup, Shop, sign_up, with_shop }
 
 with scenarios
 
 const x_travel = "x_min=-762000&x_max=0"
 
-fn set_up_vf2() -> Shop {
-  boss = sign_in("boss")
-  (ann, bo) = (hire(boss, "ann", :technician), hire(boss, "bo", :technician))
-  mill = destination(boss.post("/machines", "name=VF-2&{x_travel}&z_min=-508000&z_max=0", :form))
-  frame = add_frame(ann, mill, "G54")
-  site = Shop { boss, ann, bo, olga: hire(boss, "olga", :operator), mill, frame }
-  site.change("x=-381000&z=-312450")
-  site
+const probed_vf2 = Setup {
+  name: "VF-2",
+  limits: "{x_travel}&z_min=-508000&z_max=0",
+  frames: ["G54"],
+  changes: [("G54", "x=-381000&z=-312450")],
 }
 
 fn propose_with(technician: TestClient, site: Shop, fields: Str, password: Str) -> Reply {
-  technician.post("{site.frame}/proposals", "reason=re-probed&{fields}&password={password}", :form)
+  technician.post(
+    "{site.frame("G54")}/proposals",
+    "reason=re-probed&{fields}&password={password}",
+    :form,
+  )
 }
 
 // Returns the proposal's path.
@@ -43,26 +44,28 @@ fn ann_tries_to_approve_it(site: Shop, proposal: Str) {
   own = send_approval(site.ann, proposal)
   expect own.status() == 403 and own.contains("You wrote this proposal")
   expect site.olga.get("/proposals").contains(proposal)
-  expect site.offsets() == ["-381000", "-312450", "1"]
+  expect site.offsets("G54") == ["-381000", "-312450", "1"]
 }
 
 // live.js leaves a part of the page alone if it comes back the same.
 fn bo_approves_as_a_frame_is_added(site: Shop, proposal: Str) {
   opened = live_parts(site.bo.get(proposal).body)
-  _ = add_frame(site.ann, site.mill, "G55")
+  _ = add_frame(site.ann, site.machine, "G55")
   fresh = live_parts(site.bo.get(proposal).body)
   expect fresh[2].contains("G55") and fresh[1] == opened[1] and fresh[1].contains("Password for bo")
 
   expect send_approval(site.bo, proposal).status() == 303
-  expect site.offsets() == ["-381000", "-312455", "2"]
-  expect site.olga.get("{site.mill}/history").contains("<td>Z -312455</td><td>ann</td><td>bo</td>")
+  expect site.offsets("G54") == ["-381000", "-312455", "2"]
+  expect site.olga.get("{site.machine}/history")
+    .contains("<td>Z -312455</td><td>ann</td><td>bo</td>")
 }
 
 fn the_right_password_overrides_nothing(site: Shop) {
-  (first, second) = (site.propose(site.ann, "x=-381010"), site.propose(site.ann, "z=-312460"))
+  (first, second) =
+    (site.propose(site.ann, "G54", "x=-381010"), site.propose(site.ann, "G54", "z=-312460"))
   expect send_approval(site.bo, first).status() == 303
   expect send_approval(site.bo, second).status() == 409
-  expect site.offsets() == ["-381010", "-312455", "3"]
+  expect site.offsets("G54") == ["-381010", "-312455", "3"]
   expect site.bo.post("{second}/reject", "", :form).status() == 303
 }
 
@@ -81,13 +84,13 @@ fn boss_widens_z_and_puts_it_back(site: Shop, boss: TestClient) {
     ("z_min", -900_000, 303),
     ("x_min", -1_000, 409),
   ] {
-    expect open_limits(boss, site.mill).save(field, typed).status() == status
+    expect open_limits(boss, site.machine).save(field, typed).status() == status
   }
 
   put_back = "revision=2&{x_travel}&y_min=-406000&y_max=0&z_min=-508000&z_max=0"
-  expect boss.post("{site.mill}/limits", put_back, :form).status() == 303
+  expect boss.post("{site.machine}/limits", put_back, :form).status() == 303
 
-  page = site.olga.get("{site.mill}/limits")
+  page = site.olga.get("{site.machine}/limits")
   expect limits_entries(page) == [
     "Changed by boss at 2027-03-01 09:00 UTC: Y none none -406000 0, Z -900000 0 -508000 0",
     "Changed by boss at 2027-03-01 09:00 UTC: Z -508000 0 -900000 0",
@@ -96,18 +99,18 @@ fn boss_widens_z_and_puts_it_back(site: Shop, boss: TestClient) {
 
   kill()
   start([])
-  expect site.olga.get("{site.mill}/limits").body == page.body
+  expect site.olga.get("{site.machine}/limits").body == page.body
 }
 
 fn a_newcomer_looks_for_the_record(site: Shop) {
   newcomer = sign_up("newcomer")
-  (real, made_up) = (newcomer.get("{site.mill}/limits"), newcomer.get("/machines/nothing/limits"))
+  (real, made_up) =
+    (newcomer.get("{site.machine}/limits"), newcomer.get("/machines/nothing/limits"))
   expect (real.status(), made_up.status()) == (403, 403) and real.body == made_up.body
 }
 
 test "a day at the VF-2" {
-  with_server(() => {
-    site = set_up_vf2()
+  with_shop(probed_vf2, site => {
     proposal = ann_mistypes_her_password(site)
     ann_tries_to_approve_it(site, proposal)
     bo_approves_as_a_frame_is_added(site, proposal)

@@ -4,48 +4,42 @@ import ../testing/forms { choose, open_form }
 import ../testing/pages {
   alert, all_between, between, cells, destination, inputs, largest_move, live_parts,
 }
-import ../testing/shop { add_frame, add_mill, send_approval, Shop, with_shop, with_vf2 }
+import ../testing/shop { add_frame, add_machine, mill, send_approval, Setup, Shop, vf2, with_shop }
 
 with scenarios
 
-// The mill has G54 at X 10 and Z -100, G55 at X 20 and Z -200, and G56 with no values.
-fn with_three_frames(scene: fn(Shop)) {
-  with_shop(site => {
-    for name in ["G56", "G55"] { _ = add_frame(site.ann, site.mill, name) }
-    form = open_form(site.ann, site.mill, ["G54", "G55"])
-      .typed("New X of G54", "10")
-      .typed("New Z of G54", "-100")
-      .typed("New X of G55", "20")
-      .typed("New Z of G55", "-200")
-    _ = destination(send_approval(site.bo, destination(form.send())))
-    scene(site)
-  })
+// G56 has no values, and is added before G55.
+const three_frames = Setup {
+  ..mill,
+  frames: ["G54", "G56", "G55"],
+  changes: [("G54", "x=10&z=-100"), ("G55", "x=20&z=-200")],
 }
 
 test "only a technician is led to the frames, and has to choose some of this machine's" {
-  with_three_frames(site => {
-    path = "{site.mill}/propose"
-    expect site.ann.get(site.mill).contains(path) and not site.olga.get(site.mill).contains(path)
+  with_shop(three_frames, site => {
+    path = "{site.machine}/propose"
+    expect site.ann.get(site.machine).contains(path)
+      and not site.olga.get(site.machine).contains(path)
     expect site.ann.get(path).status() == 200 and site.olga.get(path).status() == 403
     expect site.ann.get("/machines/nothing/propose").status() == 404
     expect site.ann.get("{path}?frame=nothing").status() == 404
 
-    refused = choose(site.ann, site.mill, [])
+    refused = choose(site.ann, site.machine, [])
     expect refused.status() == 400 and alert(refused) == "Choose 1 to 50 frames."
-    expect site.ann.get("{add_mill(site.boss, "Other")}/propose").contains("no frames yet")
+    expect site.ann.get("{add_machine(site.boss, "Other")}/propose").contains("no frames yet")
   })
 }
 
 test "each chosen frame has a row with its live offsets, and each field is saved for its own cell" {
-  with_three_frames(site => {
+  with_shop(three_frames, site => {
     _ = destination(
       site.boss.post(
-        "{site.mill}/limits",
+        "{site.machine}/limits",
         "revision=0&x_min=0&x_max=99&y_min=0&y_max=99&z_min=-200&z_max=99&u_min=0&u_max=99&v_min=0&v_max=99&w_min=0&w_max=99",
         :form,
       )
     )
-    var form = open_form(site.ann, site.mill, ["G56", "G55"])
+    var form = open_form(site.ann, site.machine, ["G56", "G55"])
     expect cells(form.page, "G55") == ["20", "not set", "-200", "not set", "not set", "not set"]
     expect inputs(form.page, "G55")[2..] == ["x=", "y=", "z=", "u=", "v=", "w="]
     expect not form.page.contains("G54")
@@ -55,44 +49,44 @@ test "each chosen frame has a row with its live offsets, and each field is saved
     }
 
     _ = destination(send_approval(site.bo, destination(form.send())))
-    expect site.offsets_of("G55") == ["50", "51", "52", "53", "54", "55", "2"]
-    expect site.offsets_of("G56") == ["60", "61", "62", "63", "64", "65", "1"]
+    expect site.offsets("G55") == ["50", "51", "52", "53", "54", "55", "2"]
+    expect site.offsets("G56") == ["60", "61", "62", "63", "64", "65", "1"]
 
-    form = open_form(site.ann, site.mill, ["G55", "G56"])
+    form = open_form(site.ann, site.machine, ["G55", "G56"])
     expect inputs(form.page, "Move all by") == "xyzuvw".char_list().map(axis => "move_{axis}=")
     for i, letter in ["X", "Y", "Z", "U", "V", "W"] {
       form = form.typed("Move all {letter} by", "+{i + 1}")
     }
 
     _ = destination(send_approval(site.bo, destination(form.send())))
-    expect site.offsets_of("G55") == ["51", "53", "55", "57", "59", "61", "3"]
-    expect site.offsets_of("G56") == ["61", "63", "65", "67", "69", "71", "2"]
+    expect site.offsets("G55") == ["51", "53", "55", "57", "59", "61", "3"]
+    expect site.offsets("G56") == ["61", "63", "65", "67", "69", "71", "2"]
   })
 }
 
 test "a proposal's frames are everywhere in the table's order, however they were sent" {
-  with_shop(site => {
+  with_shop(mill, site => {
     ids = ["é", "g9", "G10", "Z", "a b", "a"].map(name => {
-      Text(add_frame(site.ann, site.mill, name.percent_encode()).cut_last('/').1 else "")
+      Text(add_frame(site.ann, site.machine, name).cut_last('/').1 else "")
     })
 
     rows = ids.map(id => "frame={id}&revision=0&x=1").join("&")
     proposal = destination(
-      site.ann.post("{site.mill}/proposals", "{rows}&reason=New&password=ann+password", :form)
+      site.ann.post("{site.machine}/proposals", "{rows}&reason=New&password=ann+password", :form)
     )
-    form = site.ann.get("{site.mill}/propose?frame={ids.join("&frame=")}").body
+    form = site.ann.get("{site.machine}/propose?frame={ids.join("&frame=")}").body
     (review, list) = (site.bo.get(proposal).body, site.bo.get("/proposals").body)
     _ = destination(send_approval(site.bo, proposal))
 
     in_order: List<Text> = ["a", "a b", "G10", "g9", "Z", "é"]
-    table = between(site.olga.get(site.mill).body, "<tbody>", "</tbody>")
+    table = between(site.olga.get(site.machine).body, "<tbody>", "</tbody>")
     expect all_between(table, "<th><a ", "</a>")
         .map(link => between(link, ">", "<"))
         .filter(name => name != "G54")
       == in_order
     expect all_between(form, "<span>", "<") == in_order
     for page in [review, list] { expect all_between(page, "<h3>", ",") == in_order }
-    expect all_between(site.olga.get("{site.mill}/history").body, "  <td>", "<")
+    expect all_between(site.olga.get("{site.machine}/history").body, "  <td>", "<")
         .filter(cell => cell != "X 1")
       == in_order
     expect site.csv_rows().map(row => Text(row.cut(',').0)) == in_order
@@ -100,8 +94,8 @@ test "a proposal's frames are everywhere in the table's order, however they were
 }
 
 test "a value outside the limits is refused by name, however far out, and the form is kept" {
-  with_three_frames(site => {
-    form = open_form(site.ann, site.mill, ["G54", "G55"])
+  with_shop(three_frames, site => {
+    form = open_form(site.ann, site.machine, ["G54", "G55"])
       .typed("New X of G54", "11")
       .typed("New Z of G55", each("-9", "-501", "-2000000000", "9223372036854775807"))
     refused = form.send()
@@ -112,8 +106,8 @@ test "a value outside the limits is refused by name, however far out, and the fo
 }
 
 test "a distance of 0 is blank, so it needs no value to move from, and allows a new one" {
-  with_three_frames(site => {
-    form = open_form(site.ann, site.mill, ["G55", "G56"])
+  with_shop(three_frames, site => {
+    form = open_form(site.ann, site.machine, ["G55", "G56"])
       .typed("Move all X by", "0")
       .typed("Move all Z by", "0")
     _ = destination(send_approval(site.bo, destination(form.typed("New X of G55", "21").send())))
@@ -122,8 +116,8 @@ test "a distance of 0 is blank, so it needs no value to move from, and allows a 
 }
 
 test "a distance may take a frame to its limit, and no further" {
-  with_three_frames(site => {
-    form = open_form(site.ann, site.mill, ["G54", "G55"])
+  with_shop(three_frames, site => {
+    form = open_form(site.ann, site.machine, ["G54", "G55"])
     for distance in ["980", "-1010"] {
       _ = destination(form.typed("Move all X by", distance).send())
     }
@@ -142,32 +136,32 @@ test "a distance may take a frame to its limit, and no further" {
 }
 
 test "a distance may cross the whole of the longest travel" {
-  with_shop(site => {
+  with_shop(mill, site => {
     limits = "revision=0&x_min=-1000000000&x_max=1000000000"
-    _ = destination(site.boss.post("{site.mill}/limits", limits, :form))
-    site.change("x=1000000000")
-    form = open_form(site.ann, site.mill, ["G54"]).typed("Move all X by", "-2000000000")
+    _ = destination(site.boss.post("{site.machine}/limits", limits, :form))
+    site.change("G54", "x=1000000000")
+    form = open_form(site.ann, site.machine, ["G54"]).typed("Move all X by", "-2000000000")
     _ = destination(send_approval(site.bo, destination(form.send())))
-    expect site.offsets() == ["-1000000000", "2"]
+    expect site.offsets("G54") == ["-1000000000", "2"]
   })
 }
 
 test "the form keeps a value for an axis that the machine has lost" {
-  with_three_frames(site => {
-    form = open_form(site.ann, site.mill, ["G54", "G55"])
+  with_shop(three_frames, site => {
+    form = open_form(site.ann, site.machine, ["G54", "G55"])
       .typed(each("New Y of G55", "Move all Y by"), "7")
     limits = "revision=0&x_min=0&x_max=99&z_min=-200&z_max=0"
-    _ = destination(site.boss.post("{site.mill}/limits", limits, :form))
+    _ = destination(site.boss.post("{site.machine}/limits", limits, :form))
     refused = form.send()
     expect refused.status() == 400 and form.comes_back_in(refused)
   })
 }
 
 test "the form names each chosen frame that has changed, even one that would be left out" {
-  with_three_frames(site => {
-    form = open_form(site.ann, site.mill, ["G54", "G55", "G56"])
+  with_shop(three_frames, site => {
+    form = open_form(site.ann, site.machine, ["G54", "G55", "G56"])
       .typed("New X of G55", each("21", "9999"))
-    meanwhile = open_form(site.bo, site.mill, ["G54", "G56"])
+    meanwhile = open_form(site.bo, site.machine, ["G54", "G56"])
       .typed("New Y of G54", "1")
       .typed("New Y of G56", "2")
     _ = destination(send_approval(site.boss, destination(meanwhile.send())))
@@ -186,11 +180,11 @@ test "the form names each chosen frame that has changed, even one that would be 
 }
 
 test "a wrong, empty or missing password gets the form back, on the revisions that it had" {
-  with_three_frames(site => {
-    form = open_form(site.ann, site.mill, ["G54", "G55"])
+  with_shop(three_frames, site => {
+    form = open_form(site.ann, site.machine, ["G54", "G55"])
       .typed("New X of G55", "21")
       .typed("Move all Z by", "-1")
-    site.change("y=1")
+    site.change("G54", "y=1")
     refused = form.send_with(each("password=bo+password", "password=", ""))
     expect refused.status() == 403 and form.comes_back_in(refused)
     expect not refused.contains("bo password") and site.has_none_pending()
@@ -203,8 +197,8 @@ test "a wrong, empty or missing password gets the form back, on the revisions th
 }
 
 test "a form whose rows don't line up is refused, so no value goes to the wrong frame" {
-  with_three_frames(site => {
-    ids = open_form(site.ann, site.mill, ["G54", "G55"]).fields
+  with_shop(three_frames, site => {
+    ids = open_form(site.ann, site.machine, ["G54", "G55"]).fields
       .filter(field => field.name == "frame")
     (g54, g55) = ("frame={ids[0].value}", "frame={ids[1].value}")
     rows = each(
@@ -216,14 +210,14 @@ test "a form whose rows don't line up is refused, so no value goes to the wrong 
     )
 
     reply =
-      site.ann.post("{site.mill}/proposals", "{rows}&reason=Worn&password=ann+password", :form)
+      site.ann.post("{site.machine}/proposals", "{rows}&reason=Worn&password=ann+password", :form)
     expect reply.status() == 400 and site.has_none_pending()
   })
 }
 
 // Returns the path of Ann's proposal to set X of all three frames.
 fn set_every_x(site: Shop) -> Text {
-  var form = open_form(site.ann, site.mill, ["G54", "G55", "G56"])
+  var form = open_form(site.ann, site.machine, ["G54", "G55", "G56"])
   for name in ["G54", "G55", "G56"] { form = form.typed("New X of {name}", "777") }
   destination(form.send())
 }
@@ -231,13 +225,13 @@ fn set_every_x(site: Shop) -> Text {
 // This runs many times, with a crash, a power loss, a full disk or a failed sync at each write.
 test "whatever fails, a proposal is applied to all of its frames or to none" {
   set_time_limit(5m)
-  with_three_frames(site => {
+  with_shop(three_frames, site => {
     proposal = set_every_x(site)
     reply = simulate(() => send_approval(site.bo, proposal))
 
     is_saved = site.olga.get(proposal).contains("Approved by")
     if reply.end is :status(303) { expect is_saved }
-    expect ["G54", "G55", "G56"].map(name => site.offsets_of(name)[0])
+    expect ["G54", "G55", "G56"].map(name => site.offsets(name)[0])
       == if is_saved { ["777", "777", "777"] } else { ["10", "20", "not set"] }
     expect site.csv_rows().size == if is_saved { 7 } else { 4 }
 
@@ -248,12 +242,12 @@ test "whatever fails, a proposal is applied to all of its frames or to none" {
 
 test "no page or download that's read during an approval shows it partly applied" {
   set_time_limit(5m)
-  with_three_frames(site => {
+  with_shop(three_frames, site => {
     proposal = set_every_x(site)
     (path, new_value): (Text, Text) = each(
-      (site.mill, ">777<"),
-      ("{site.mill}/history", "X 777"),
-      ("{site.mill}/history.csv", ",777,"),
+      (site.machine, ">777<"),
+      ("{site.machine}/history", "X 777"),
+      ("{site.machine}/history.csv", ",777,"),
     )
 
     (_, counts) = simulate(
@@ -271,10 +265,11 @@ test "no page or download that's read during an approval shows it partly applied
 
 test "of two proposals that share a frame and are approved at once, one is applied whole" {
   set_time_limit(5m)
-  with_three_frames(site => {
-    anns =
-      destination(open_form(site.ann, site.mill, ["G54", "G55"]).typed("Move all X by", "1").send())
-    form = open_form(site.bo, site.mill, ["G55", "G56"])
+  with_shop(three_frames, site => {
+    anns = destination(
+      open_form(site.ann, site.machine, ["G54", "G55"]).typed("Move all X by", "1").send()
+    )
+    form = open_form(site.bo, site.machine, ["G55", "G56"])
       .typed("New X of G55", "7")
       .typed("New X of G56", "8")
     bos = destination(form.send())
@@ -286,7 +281,7 @@ test "of two proposals that share a frame and are approved at once, one is appli
       ),
     )
 
-    expect (statuses, ["G54", "G55", "G56"].map(name => site.offsets_of(name)[0]).join(" ")) is (
+    expect (statuses, ["G54", "G55", "G56"].map(name => site.offsets(name)[0]).join(" ")) is (
       (303, 409),
       "11 21 not set",
     ) | ((409, 303), "10 7 8")
@@ -294,20 +289,26 @@ test "of two proposals that share a frame and are approved at once, one is appli
 }
 
 test "a page of the history has all of a proposal's lines, or none" {
-  with_three_frames(site => {
+  with_shop(Setup { ..three_frames, changes: [] }, site => {
+    form = open_form(site.ann, site.machine, ["G54", "G55"])
+      .typed("New X of G54", "10")
+      .typed("New Z of G54", "-100")
+      .typed("New X of G55", "20")
+      .typed("New Z of G55", "-200")
+    _ = destination(send_approval(site.bo, destination(form.send())))
     _ = destination(send_approval(site.bo, set_every_x(site)))
-    for i in 1..layout.page_size { site.change("y={i}") }
+    for i in 1..layout.page_size { site.change("G54", "y={i}") }
 
-    first = site.olga.get("{site.mill}/history").body
-    second = site.olga.get("{site.mill}/history?from={between(first, "href='?from=", "'")}").body
+    first = site.olga.get("{site.machine}/history").body
+    second = site.olga.get("{site.machine}/history?from={between(first, "href='?from=", "'")}").body
     expect (first.count("X 777"), second.count("X 777")) == (3, 0)
     expect second.contains("X 10, Z -100") and second.contains("X 20, Z -200")
   })
 }
 
 test "a frame that wouldn't change is left out, and one that would keeps all that was typed for it" {
-  with_vf2((site, _) => {
-    form = open_form(site.ann, site.mill, ["G54", "G55"])
+  with_shop(vf2, site => {
+    form = open_form(site.ann, site.machine, ["G54", "G55"])
       .typed("New X of G54", "-100000")
       .typed("New Z of G54", "-5")
       .typed("New X of G55", "-400000")
@@ -319,19 +320,20 @@ test "a frame that wouldn't change is left out, and one that would keeps all tha
 
     _ = destination(send_approval(site.bo, proposal))
     expect site.csv_rows()[2..] == ["G54,2,X,-100000,-100000,0", "G54,2,Z,,-5,"]
-    expect site.offsets_of("G55") == ["-400000", "not set", "not set", "1"]
+    expect site.offsets("G55") == ["-400000", "not set", "not set", "1"]
   })
 }
 
 test "a frame that's chosen twice gets one row, and a form that has it twice gets an error page" {
-  with_vf2((site, g55) => {
-    (first, second) = ("frame={site.frame.last_bytes(32)}", "frame={g55.last_bytes(32)}")
-    page = site.ann.get("{site.mill}/propose?{second}&{first}&{second}")
+  with_shop(vf2, site => {
+    (first, second) =
+      ("frame={site.frame("G54").last_bytes(32)}", "frame={site.frame("G55").last_bytes(32)}")
+    page = site.ann.get("{site.machine}/propose?{second}&{first}&{second}")
     expect page.status() == 200 and all_between(page.body, "<span>", "<") == ["G54", "G55"]
 
     rows = "{first}&revision=1&x=-1&{first}&revision=1&x=-2"
     refused =
-      site.ann.post("{site.mill}/proposals", "{rows}&reason=Worn&password=ann+password", :form)
+      site.ann.post("{site.machine}/proposals", "{rows}&reason=Worn&password=ann+password", :form)
     expect refused.status() == 400 and alert(refused) == "A frame can be chosen only once."
     expect not refused.contains("<form")
   })

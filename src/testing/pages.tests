@@ -35,6 +35,13 @@ pub fn frame_names(page: Str) -> List<Text> {
   all_between(page, "<tr><th><a ", "/a>").map(link => between(link, ">", "<"))
 }
 
+// The path of the frame that has this name in a page's table of offsets.
+pub fn frame_link(page: Str, name: Str) -> Text {
+  link = all_between(page, "<tr><th><a href='", "</a>").first_where(it => it.ends_with("'>{name}"))
+    else panic("the table lacks {name}")
+  link.cut('\'').0
+}
+
 // The inputs on the first table row that begins with `heading`, each as "name=value".
 pub fn inputs(form: Str, heading: Str) -> List<Text> {
   between(form, ">{heading}</", "</tr>").split_text("<input").list()[1..].map(input => {

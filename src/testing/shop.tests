@@ -3,7 +3,7 @@ import csv
 import server/scenarios { Reply, TestClient, anonymous, as_user }
 import ../access { Role }
 import ../main
-import ./pages { between, cells, destination }
+import ./pages { between, cells, destination, frame_link }
 
 pub fn with_server(scene: fn()) {
   scenarios.run(main.main, settings: ["ADMIN_NAME=boss", "ADMIN_PASSWORD=boss password"], scene)
@@ -40,76 +40,23 @@ pub const mill_limits = "x_min=-1000&x_max=1000&y_min=-2000&y_max=2000&z_min=-50
 
 pub const six_axis_limits = "x_min=-1&x_max=11&y_min=-2&y_max=12&z_min=-3&z_max=13&u_min=-4&u_max=14&v_min=-5&v_max=15&w_min=-6&w_max=16"
 
-// Returns the machine's path.
-pub fn add_mill(admin: TestClient, name: Str) -> Text {
-  destination(admin.post("/machines", "name={name}&{mill_limits}", :form))
-}
-
-// Returns the frame's path.
-pub fn add_frame(technician: TestClient, machine: Str, name: Str) -> Text {
-  destination(technician.post("{machine}/frames", "name={name}", :form))
-}
-
-pub fn send_rename(admin: TestClient, frame: Str, name: Str) -> Reply {
-  admin.post("{frame}/name", "name={name.percent_encode()}", :form)
-}
-
-pub fn rename(admin: TestClient, frame: Str, name: Str) {
-  expect destination(send_rename(admin, frame, name)) == frame
-}
-
-// A shop with two technicians, an operator, and a mill with one frame that has no values yet.
-pub data Shop {
-  boss: TestClient,
-  ann: TestClient,
-  bo: TestClient,
-  olga: TestClient,
-  mill: Text,
-  frame: Text,
-}
-
-pub fn with_shop(scene: fn(Shop)) {
-  with_server(() => {
-    boss = sign_in("boss")
-    (ann, bo) = (hire(boss, "ann", :technician), hire(boss, "bo", :technician))
-    mill = add_mill(boss, "Mill")
-    frame = add_frame(ann, mill, "G54")
-    scene(Shop { boss, ann, bo, olga: hire(boss, "olga", :operator), mill, frame })
-  })
-}
-
-// The same people with VF-2, whose G54 is at X -100000 and G55 at X -400000. The shop's own frame
-// is G54, and the scene also gets the path of G55.
-pub fn with_vf2(scene: fn(Shop, Text)) {
-  with_server(() => {
-    boss = sign_in("boss")
-    (ann, bo) = (hire(boss, "ann", :technician), hire(boss, "bo", :technician))
-    mill = destination(boss.post("/machines", "name=VF-2&{vf2_limits(["x", "y", "z"])}", :form))
-    (frame, g55) = (add_frame(ann, mill, "G54"), add_frame(ann, mill, "G55"))
-    site = Shop { boss, ann, bo, olga: hire(boss, "olga", :operator), mill, frame }
-    site.change("x=-100000")
-    Shop { ..site, frame: g55 }.change("x=-400000")
-    scene(site, g55)
-  })
-}
-
 // VF-2's limits, for just these axes.
 pub fn vf2_limits(axes: [Text]) -> Text {
   axes.map(axis => "{axis}_min=-762000&{axis}_max=0").join("&")
 }
 
-// The frame's X, Y, Z and revision, as the mill's page shows them.
-pub fn Shop.offsets(self) -> List<Text> { @offsets_of("G54") }
-
-pub fn Shop.offsets_of(self, name: Str) -> List<Text> { cells(@olga.get(@mill).body, name) }
-
-pub fn Shop.has_none_pending(self) -> Bool {
-  @olga.get("/proposals").contains("No proposals are waiting.")
+// Returns the machine's path.
+pub fn add_machine(admin: TestClient, name: Str, limits: Str = mill_limits) -> Text {
+  destination(admin.post("/machines", "name={name.percent_encode()}&{limits}", :form))
 }
 
-// The mill's CSV, with each row as "FRAME,REVISION,AXIS,OLD,NEW,MOVE".
-pub fn Shop.csv_rows(self) -> List<Text> {
-  csv.rows(@olga.get("{@mill}/history.csv").body, ',')[1..].map(row => row[2..8].join(","))
+// Returns the frame's path.
+pub fn add_frame(technician: TestClient, machine: Str, name: Str) -> Text {
+  destination(technician.post("{machine}/frames", "name={name.percent_encode()}", :form))
+}
+
+pub fn send_rename(admin: TestClient, frame: Str, name: Str) -> Reply {
+  admin.post("{frame}/name", "name={name.percent_encode()}", :form)
 }
 
 // Opens the frame's page and sends its form, with `values` such as "x=5&z=-20".
@@ -122,16 +69,76 @@ pub fn send_proposal(technician: TestClient, frame: Str, values: Str) -> Reply {
   )
 }
 
-// Returns the proposal's path.
-pub fn Shop.propose(self, technician: TestClient, values: Str) -> Text {
-  destination(send_proposal(technician, @frame, values))
-}
-
 pub fn send_approval(technician: TestClient, proposal: Str) -> Reply {
   technician.post("{proposal}/approve", password(technician), :form)
 }
 
+// A machine as a test first finds it. Its frames are added in this order, and then each of
+// `changes` is approved, such as ("G54", "x=5").
+pub data Setup { name: Text, limits: Text, frames: List<Text>, changes: List<(Text, Text)> = [] }
+
+pub const mill = Setup { name: "Mill", limits: mill_limits, frames: ["G54"] }
+
+pub const vf2 = Setup {
+  name: "VF-2",
+  limits: vf2_limits(["x", "y", "z"]),
+  frames: ["G54", "G55"],
+  changes: [("G54", "x=-100000"), ("G55", "x=-400000")],
+}
+
+// An admin, two technicians and an operator, at the machine that has this path. The methods take a
+// frame by the name that it has at the time.
+pub data Shop { boss: TestClient, ann: TestClient, bo: TestClient, olga: TestClient, machine: Text }
+
+pub fn with_shop(setup: Setup, scene: fn(Shop)) {
+  with_server(() => {
+    boss = sign_in("boss")
+    (ann, bo) = (hire(boss, "ann", :technician), hire(boss, "bo", :technician))
+    olga = hire(boss, "olga", :operator)
+    site = Shop { boss, ann, bo, olga, machine: add_machine(boss, setup.name, setup.limits) }
+    site.set_up_frames(setup)
+    scene(site)
+  })
+}
+
+// The same people, at a machine that they've just set up.
+pub fn Shop.at_new_machine(self, setup: Setup) -> Shop {
+  site = Shop { ..self, machine: add_machine(@boss, setup.name, setup.limits) }
+  site.set_up_frames(setup)
+  site
+}
+
+fn Shop.set_up_frames(self, setup: Setup) {
+  for name in setup.frames { _ = add_frame(@ann, @machine, name) }
+  for (name, values) in setup.changes { @change(name, values) }
+}
+
+// The frame's path. This reads the machine's page, so call it before a race or a fault begins.
+pub fn Shop.frame(self, name: Str) -> Text { frame_link(@olga.get(@machine).body, name) }
+
+// The frame's value on each axis and then its revision, as the machine's page shows them.
+pub fn Shop.offsets(self, name: Str) -> List<Text> { cells(@olga.get(@machine).body, name) }
+
+pub fn Shop.has_none_pending(self) -> Bool {
+  @olga.get("/proposals").contains("No proposals are waiting.")
+}
+
+// The machine's CSV, with each row as "FRAME,REVISION,AXIS,OLD,NEW,MOVE".
+pub fn Shop.csv_rows(self) -> List<Text> {
+  csv.rows(@olga.get("{@machine}/history.csv").body, ',')[1..].map(row => row[2..8].join(","))
+}
+
+// Returns the proposal's path.
+pub fn Shop.propose(self, technician: TestClient, name: Str, values: Str) -> Text {
+  destination(send_proposal(technician, @frame(name), values))
+}
+
 // Ann proposes these values, and Bo approves them.
-pub fn Shop.change(self, values: Str) {
-  expect send_approval(@bo, @propose(@ann, values)).status() == 303
+pub fn Shop.change(self, name: Str, values: Str) {
+  expect send_approval(@bo, @propose(@ann, name, values)).status() == 303
+}
+
+pub fn Shop.rename(self, name: Str, new_name: Str) {
+  frame = @frame(name)
+  expect destination(send_rename(@boss, frame, new_name)) == frame
 }
