@@ -2,7 +2,7 @@ import server/scenarios
 import ./testing/forms { open_form }
 import ./testing/pages { alert, between, cells, destination, inputs, linked_proposals }
 import ./testing/shop {
-  add_frame, add_machine, mill, send_approval, send_proposal, send_rename, six_axis_limits,
+  add_frame, add_machine, mill, reject, send_approval, send_proposal, send_rename, six_axis_limits,
   with_shop,
 }
 
@@ -125,7 +125,7 @@ test "a frame's page links to the oldest 20 proposals that could still be spoile
   with_shop(mill, site => {
     _ = site.propose(site.ann, "G54", "x=1")
     site.change("G54", "y=1")
-    _ = destination(site.bo.post("{site.propose(site.ann, "G54", "x=1")}/reject", "", :form))
+    reject(site.bo, site.propose(site.ann, "G54", "x=1"))
     _ = destination(send_proposal(site.ann, add_frame(site.ann, site.machine, "G55"), "x=1"))
 
     var links = List<Text>()
@@ -142,8 +142,7 @@ test "a frame's page links to the oldest 20 proposals that could still be spoile
 
 test "each field of the forms goes to its own axis" {
   with_shop(mill, site => {
-    expect site.boss.post("{site.machine}/limits", "revision=0&{six_axis_limits}", :form).status()
-      == 303
+    site.set_limits(six_axis_limits)
     site.change("G54", "x=1&y=2&z=3&u=4&v=5&w=6")
     expect site.offsets("G54") == ["1", "2", "3", "4", "5", "6", "1"]
 
@@ -157,8 +156,7 @@ test "each field of the forms goes to its own axis" {
 // The test above and the proofs go by the fields' names, which nobody sees.
 test "each input of the proposal form is on its own axis's row" {
   with_shop(mill, site => {
-    expect site.boss.post("{site.machine}/limits", "revision=0&{six_axis_limits}", :form).status()
-      == 303
+    site.set_limits(six_axis_limits)
     form = between(site.ann.get(site.frame("G54")).body, "Propose a change", "</form>")
     expect between(form, `action="`, `"`) == "{site.frame("G54")}/proposals"
 

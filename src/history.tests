@@ -1,16 +1,12 @@
-import server/scenarios { TestClient, move_clock, power_loss, start, wait }
+import server/scenarios { move_clock, power_loss, start, wait }
 import ./testing/forms { open_own_form }
 import ./testing/pages { between, destination }
 import ./testing/shop {
-  add_frame, add_machine, mill, send_approval, send_proposal, set_role, Setup, vf2, with_shop,
+  add_frame, approve, mill, reject, send_approval, send_proposal, send_rejection, set_role, Setup,
+  vf2, with_shop,
 }
 
 with scenarios
-
-// The file's rows, without its header.
-fn rows(client: TestClient, machine: Str) -> List<List<Text>> {
-  copy csv.rows(client.get("{machine}/history.csv").body, ',')[1..]
-}
 
 test "an operator downloads a row for each axis of each approved change" {
   with_shop(mill, site => {
@@ -23,7 +19,7 @@ test "an operator downloads a row for each axis of each approved change" {
       "approved_at,machine,frame,revision,axis,old_microns,new_microns,move_microns,proposed_by,proposed_at,approved_by,reason"
     )
 
-    history = rows(site.olga, site.machine)
+    history = site.csv_cells()
     expect history.map(cells => cells[1..9].join(",")) == [
       "Mill,G54,1,X,,100,,ann",
       "Mill,G54,1,Z,,-300,,ann",
@@ -36,13 +32,12 @@ test "an operator downloads a row for each axis of each approved change" {
 
 test "the history has only this machine's approved changes" {
   with_shop(mill, site => {
-    other = add_machine(site.boss, "Other")
-    elsewhere = destination(send_proposal(site.ann, add_frame(site.ann, other, "G54"), "x=1"))
-    expect send_approval(site.bo, elsewhere).status() == 303
+    other = site.at_new_machine(Setup { ..mill, name: "Other" })
+    other.change("G54", "x=1")
     _ = site.propose(site.ann, "G54", "x=2")
-    expect site.bo.post("{site.propose(site.ann, "G54", "x=3")}/reject", "", :form).status() == 303
+    reject(site.bo, site.propose(site.ann, "G54", "x=3"))
 
-    expect rows(site.olga, site.machine).is_empty() and rows(site.olga, other).size == 1
+    expect site.csv_cells().is_empty() and other.csv_rows().size == 1
     expect site.olga.get("{site.machine}/history").contains("No changes have been approved yet.")
     expect site.olga.get("/machines/nothing/history.csv").status() == 404
   })
@@ -56,7 +51,7 @@ test "the history is in the order of approval, even if the clock is set back" {
     move_clock(-1h)
     expect send_approval(site.bo, written_first).status() == 303
 
-    expect rows(site.olga, site.machine).map(cells => cells[2]) == ["G54", "G55"]
+    expect site.csv_cells().map(cells => cells[2]) == ["G54", "G55"]
     expect between(site.olga.get("{site.machine}/history").body, "<td>G55", "<td>G54")
       .contains("X 2")
   })
@@ -74,7 +69,7 @@ test "a reason can't run as a formula, or as markup" {
     )
     expect not site.bo.get(proposal).body.contains("<b>")
     expect send_approval(site.bo, proposal).status() == 303
-    expect rows(site.olga, site.machine)[0][11] == "'{reason}"
+    expect site.csv_cells()[0][11] == "'{reason}"
   })
 }
 
@@ -82,7 +77,7 @@ test "a history of several batches and pages has each change once, in order" {
   with_shop(mill, site => {
     count = changes_per_batch + 1
     for i in 0..count { site.change("G54", "x={i}") }
-    expect rows(site.olga, site.machine).map(cells => cells[6]) == List.filled_by(count, i => "{i}")
+    expect site.csv_cells().map(cells => cells[6]) == List.filled_by(count, i => "{i}")
 
     var newest_first = List<Text>(), cursor = ""
     for _ in 0..count.ceil_div(layout.page_size) {
@@ -99,19 +94,18 @@ test "an approved change stays as it was, whatever happens to its people, its fr
   with_shop(mill, site => {
     proposal = site.propose(site.ann, "G54", "x=100")
     expect send_approval(site.bo, proposal).status() == 303
-    first = rows(site.olga, site.machine)
+    first = site.csv_cells()
 
-    expect site.bo.post("{proposal}/reject", "", :form).status() == 409
+    expect send_rejection(site.bo, proposal).status() == 409
     site.change("G54", "x=1")
     site.rename("G54", "G55")
-    expect site.boss.post("{site.machine}/limits", "revision=0&x_min=0&x_max=1", :form).status()
-      == 303
+    site.set_limits("x_min=0&x_max=1")
     for name in ["ann", "bo"] { set_role(site.boss, name, :no_access) }
     wait(400h)
     power_loss()
     start([])
 
-    expect rows(site.olga, site.machine).first_items(1) == first
+    expect site.csv_cells().first_items(1) == first
   })
 }
 
@@ -121,9 +115,9 @@ test "the CSV guards names and reasons that look like formulas or numbers, and n
     form = open_own_form(site.ann, site.frame("007"))
       .typed("New X", "-100005")
       .typed("reason", "-5 probed")
-    _ = destination(send_approval(site.bo, destination(form.send())))
+    approve(site.bo, destination(form.send()))
 
-    [_, _, last] = rows(site.olga, site.machine) else panic("three changes were approved")
+    [_, _, last] = site.csv_cells() else panic("three changes were approved")
     expect last[1..8] == ["'=VF-2", "'007", "3", "X", "-100000", "-100005", "-5"]
     expect last[11] == "'-5 probed"
     expect site.olga.get("{site.machine}/history").contains("<td>007</td>")

@@ -1,7 +1,7 @@
 import server/scenarios { move_clock, power_loss, start, wait }
 import ./testing/forms { open_limits }
-import ./testing/pages { between, destination, limits_entries }
-import ./testing/shop { add_machine, hire, mill, set_role, Shop, with_shop }
+import ./testing/pages { destination, limits_entries, next_page }
+import ./testing/shop { add_machine, hire, mill, send_limits, set_role, Shop, with_shop }
 
 with scenarios
 
@@ -25,8 +25,8 @@ test "an entry has its admin, its time and just the axes that changed, and stays
   with_shop(mill, site => {
     cy = hire(site.boss, "cy", :admin)
     wait(2h)
-    form = "revision=0&x_min=-1000&x_max=1000&z_min=-500&z_max=-9&w_min=0&w_max=0"
-    expect cy.post("{site.machine}/limits", form, :form).status() == 303
+    limits = "x_min=-1000&x_max=1000&z_min=-500&z_max=-9&w_min=0&w_max=0"
+    expect send_limits(cy, site.machine, 0, limits).status() == 303
     move_clock(-1h)
     expect open_limits(site.boss, site.machine).save("x_min", -1).status() == 303
 
@@ -49,8 +49,7 @@ test "a save that's refused, or changes no limit, makes no entry" {
     expect old_form.save("x_max", -1001).status() == 400
     expect old_form.save("x_max", 1000).status() == 303
     expect old_form.save("x_max", 500).status() == 409
-    expect site.ann.post("{site.machine}/limits", "revision=1&x_min=0&x_max=500", :form).status()
-      == 403
+    expect send_limits(site.ann, site.machine, 1, "x_min=0&x_max=500").status() == 403
     expect entries(site) == [set_up]
   })
 }
@@ -63,7 +62,7 @@ test "a long record has each entry once, newest first, though it grows while it'
 
     first = site.olga.get("{site.machine}/limits")
     expect open_limits(site.boss, site.machine).save("x_max", 999).status() == 303
-    second = site.olga.get("{site.machine}/limits?from={between(first.body, "href='?from=", "'")}")
+    second = site.olga.get("{site.machine}/limits{next_page(first.body)}")
 
     all = limits_entries(first) + limits_entries(second)
     expect limits_entries(first).size == layout.page_size and not second.contains("Next page")

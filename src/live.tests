@@ -2,7 +2,7 @@ import server/scenarios { OpenStream, TestClient, anonymous }
 import ./testing/forms { open_limits }
 import ./testing/pages { between, cells, linked_proposals, live_parts, section }
 import ./testing/shop {
-  add_frame, mill, send_approval, send_proposal, set_role, sign_in, sign_up, with_shop,
+  add_frame, mill, reject, send_approval, send_proposal, set_role, sign_in, sign_up, with_shop,
 }
 
 with scenarios
@@ -26,9 +26,9 @@ test "an open page hears of each change to a proposal, a frame or a machine" {
     expect has_news(events)
     expect send_approval(site.bo, second).status() == 409
     expect not has_news(events)
-    _ = site.bo.post("{second}/reject", "", :form)
+    reject(site.bo, second)
     expect has_news(events)
-    _ = site.boss.post("{site.machine}/limits", "revision=0&x_min=0&x_max=9", :form)
+    site.set_limits("x_min=0&x_max=9")
     expect has_news(events)
   })
 }
@@ -92,8 +92,7 @@ test "an open review's buttons are replaced only when it can no longer be approv
     expect buttons(review).contains("{proposal}/approve")
 
     _ = add_frame(site.ann, site.machine, "G55")
-    expect site.boss.post("{site.machine}/limits", "revision=0&x_min=0&x_max=100", :form).status()
-      == 303
+    site.set_limits("x_min=0&x_max=100")
     expect refreshed(site.bo, review).contains("G55")
     expect buttons(refreshed(site.bo, review)) == buttons(review)
 

@@ -3,8 +3,8 @@ import server/scenarios { anonymous }
 import ./testing/forms { open_limits }
 import ./testing/pages { between, cells, inputs, limits_entries }
 import ./testing/shop {
-  add_machine, hire, mill, mill_limits, send_approval, Shop, sign_in, six_axis_limits, with_server,
-  with_shop,
+  add_machine, hire, mill, mill_limits, send_approval, send_limits, Shop, sign_in, six_axis_limits,
+  with_server, with_shop,
 }
 
 with scenarios
@@ -56,19 +56,17 @@ test "a machine needs a name of its own, and limits that make sense" {
 test "limits can be narrowed as far as the live offsets, and no further" {
   with_shop(mill, site => {
     site.change("G54", "x=100")
-    path = "{site.machine}/limits"
-    expect site.ann.post(path, "revision=0&x_min=0&x_max=100", :form).status() == 403
-    expect site.boss.post(path, "revision=0&x_min=0&x_max=99", :form).status() == 409
-    expect site.boss.post(path, "revision=0&y_min=0&y_max=100", :form).status() == 409
-    expect site.boss.post(path, "revision=0&x_min=0&x_max=100", :form).status() == 303
+    expect send_limits(site.ann, site.machine, 0, "x_min=0&x_max=100").status() == 403
+    expect send_limits(site.boss, site.machine, 0, "x_min=0&x_max=99").status() == 409
+    expect send_limits(site.boss, site.machine, 0, "y_min=0&y_max=100").status() == 409
+    expect send_limits(site.boss, site.machine, 0, "x_min=0&x_max=100").status() == 303
     expect cells(site.olga.get(site.frame("G54")).body, "X") == ["100", "0", "100"]
   })
 }
 
 test "the limits form starts with each limit in its own place, so saving it moves none" {
   with_shop(mill, site => {
-    expect site.boss.post("{site.machine}/limits", "revision=0&{six_axis_limits}", :form).status()
-      == 303
+    site.set_limits(six_axis_limits)
     form = between(site.boss.get(site.machine).body, "Change the travel limits", "</form>")
     fields = ["X", "Y", "Z", "U", "V", "W"].flat_map(letter => inputs(form, letter))
     expect fields.join("&") == six_axis_limits
@@ -79,8 +77,7 @@ test "an approval goes by the limits as they are now" {
   with_shop(mill, site => {
     (too_far, lost_axis) =
       (site.propose(site.ann, "G54", "x=100"), site.propose(site.ann, "G54", "y=1"))
-    expect site.boss.post("{site.machine}/limits", "revision=0&x_min=0&x_max=99", :form).status()
-      == 303
+    site.set_limits("x_min=0&x_max=99")
     for proposal in [too_far, lost_axis] {
       expect send_approval(site.bo, proposal).contains("is outside the machine's travel limits")
     }
@@ -97,8 +94,7 @@ test "when limits are narrowed during an approval that passes them, one of the t
       only: [],
       () => tasks.all(
         () => send_approval(site.bo, proposal).status(),
-        () => site.boss.post("{site.machine}/limits", "revision=0&x_min=0&x_max=99", :form)
-          .status(),
+        () => send_limits(site.boss, site.machine, 0, "x_min=0&x_max=99").status(),
       ),
     )
 

@@ -1,5 +1,4 @@
 // Tests of the server as a whole: under faults, and with generated requests.
-import csv
 import server/access_test { Customer }
 import server/request_search
 import server/scenarios { anonymous }
@@ -7,13 +6,9 @@ import server/two_worlds
 import ./testing/forms { open_form, open_limits, open_own_form }
 import ./testing/pages { cells, destination, frame_names, limits_entries }
 import ./testing/shop {
-  add_frame, add_machine, hire, mill, mill_limits, password, send_approval, send_proposal,
-  send_rename, set_role, Shop, sign_in, sign_up, six_axis_limits, with_server, with_shop,
-}
-
-fn history_rows(site: Shop) -> List<Text> {
-  file = site.olga.get("{site.machine}/history.csv").body
-  csv.rows(file, ',')[1..].map(row => row[3..9].join(","))
+  add_frame, add_machine, approve, hire, mill, mill_limits, password, reject, send_approval,
+  send_limits, send_proposal, send_rename, set_role, sign_in, sign_up, six_axis_limits, with_server,
+  with_shop,
 }
 
 // This runs many times, with a crash, a power loss, a full disk or a failed sync at each write.
@@ -28,12 +23,12 @@ test "whatever fails, an approval is saved whole or not at all, and an acknowled
     if reply.end is :status(303) { expect is_saved }
     if not is_saved {
       expect site.offsets("G54") == ["not set", "not set", "not set", "0"]
-        and history_rows(site).is_empty()
+        and site.csv_rows().is_empty()
     }
 
     expect send_approval(site.bo, proposal).status() == if is_saved { 409 } else { 303 }
     expect site.offsets("G54") == ["1", "2", "not set", "1"]
-    expect history_rows(site) == ["1,X,,1,,ann", "1,Y,,2,,ann"]
+    expect site.csv_cells().map(row => row[3..9].join(",")) == ["1,X,,1,,ann", "1,Y,,2,,ann"]
   })
 }
 
@@ -86,7 +81,7 @@ test "someone without a role can't tell what's in the shop" with scenarios {
       machine = add_machine(boss, "Mill")
       reply = ann.post("{machine}/frames", "name=G54", :form)
       frame = destination(reply)
-      _ = destination(send_approval(boss, destination(send_proposal(ann, frame, "x=1"))))
+      approve(boss, destination(send_proposal(ann, frame, "x=1")))
       _ = destination(send_proposal(ann, frame, "x=2"))
       reply
     })
@@ -114,19 +109,15 @@ fn set_up_crew(name: Str) -> Customer {
 
   machine = add_machine(admin, "{name} mill", six_axis_limits)
   frame = add_frame(first, machine, "{name} vise")
-  _ = destination(
-    send_approval(second, destination(send_proposal(first, frame, "x=1&y=2&z=3&u=4&v=5&w=6")))
-  )
-  _ = destination(
-    second.post("{destination(send_proposal(first, frame, "x=2"))}/reject", "", :form)
-  )
+  approve(second, destination(send_proposal(first, frame, "x=1&y=2&z=3&u=4&v=5&w=6")))
+  reject(second, destination(send_proposal(first, frame, "x=2")))
   for values in ["x=3", "y=3"] { _ = destination(send_proposal(second, frame, values)) }
   _ = destination(send_rename(admin, add_frame(first, machine, "{name} chuk"), "{name} chuck"))
   both = open_form(first, machine, ["{name} chuck", "{name} vise"])
   _ = destination(
     both.typed("New X of {name} chuck", "4").typed("New Y of {name} vise", "4").send()
   )
-  _ = destination(admin.post("{machine}/limits", "revision=0&{six_axis_limits}", :form))
+  _ = destination(send_limits(admin, machine, 0, six_axis_limits))
 
   passwords = "current={name}-spare+password&password=a+new+password"
   _ = destination(sign_up("{name}-spare").post("/password", passwords, :form))

@@ -1,14 +1,15 @@
 // Tests the server against a plain model, which is written from SPEC.md and NOTES.md and calls none
 // of the server's code.
-import csv
 import time
 import server/scenarios { Reply, TestClient, power_loss, start, wait }
 import ./access { Role }
 import ./testing/pages {
-  all_between, between, cells, destination, frame_names, limits_entries, linked_proposals, section,
+  all_between, between, cells, csv_body, destination, frame_names, limits_entries, linked_proposals,
+  section,
 }
 import ./testing/shop {
-  add_frame, hire, password, role_path, send_approval, send_rename, set_role, sign_in, with_server,
+  add_frame, hire, password, role_path, send_approval, send_limits, send_rejection, send_rename,
+  sign_in, with_server,
 }
 
 type Person = ann | bo | cy
@@ -319,7 +320,7 @@ fn Model.reject(edit self, by: Person, age: Age) {
   user = @user(by)
   edit proposal = @proposals.get(@proposals.size - 1 - age) else return
   expected = if not user.is_technician() { 403 } else if proposal.is_pending { 303 } else { 409 }
-  expect user.client.post("{proposal.path}/reject", "", :form).status() == expected
+  expect send_rejection(user.client, proposal.path).status() == expected
   if expected == 303 { proposal.is_pending = false }
 }
 
@@ -368,8 +369,8 @@ fn Model.set_travel(
   }
 
   edit machine = @machines[Int(name)]
-  form = "revision={machine.revision}&{limits_form(travel)}"
-  expect user.client.post("{machine.path}/limits", form, :form).status() == expected
+  reply = send_limits(user.client, machine.path, machine.revision, limits_form(travel))
+  expect reply.status() == expected
   if expected == 303 {
     if travel != machine.travel {
       machine.entries.push(entry("Changed by {user.name}", machine.travel, travel))
@@ -442,7 +443,7 @@ fn Model.compare_machine(self, name: MachineName) {
 fn without_minutes(line: Str) -> Text { line.replace(":{between(line, ":", ":")}", "") }
 
 fn csv_rows(file: Reply) -> List<Text> {
-  csv.rows(file.body, ',')[1..]
+  csv_body(file)
     .map(row => "{hour_of(row[0])},{row[1..9].join(",")},{hour_of(row[9])},{row[10..].join(",")}")
 }
 

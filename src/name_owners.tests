@@ -4,7 +4,7 @@ import tasks
 import server/scenarios { kill, start }
 import ./testing/pages { alert, all_between, between, destination }
 import ./testing/shop {
-  add_frame, mill, send_approval, send_proposal, send_rename, Setup, Shop, vf2, with_shop,
+  add_frame, approve, mill, send_approval, send_proposal, send_rename, Setup, Shop, vf2, with_shop,
 }
 
 with scenarios
@@ -84,9 +84,8 @@ test "only an approval puts one frame's offsets under a name that last stood for
       holder = rows.first_where(row => row.name == name.lower_ascii())
       match rng.below(8) {
         0 if holder is none and rows.size < 5 => _ = add_frame(site.ann, site.machine, name)
-        1 if not frame.has_offsets => _ = destination(
-          send_approval(site.bo, destination(send_proposal(site.ann, frame.path, "y=-1")))
-        )
+        1 if not frame.has_offsets =>
+          approve(site.bo, destination(send_proposal(site.ann, frame.path, "y=-1")))
         else => {
           is_in_use = holder is some(row) and row.path != frame.path
           misleads = frame.has_offsets

@@ -66,9 +66,7 @@ fn Meanwhile.happen(self, site: Shop) {
   }
 }
 
-fn keep_axes(site: Shop, kept: [Text]) {
-  _ = destination(site.boss.post("{site.machine}/limits", "revision=0&{vf2_limits(kept)}", :form))
-}
+fn keep_axes(site: Shop, kept: [Text]) { site.set_limits(vf2_limits(kept)) }
 
 // The fields that aren't blank, by their frame's id and their name. A rename may move a frame's
 // row, and changes its labels.

@@ -1,8 +1,8 @@
 import tasks
 import server/scenarios
-import ./testing/pages { between, cells, destination }
+import ./testing/pages { cells, destination, next_page }
 import ./testing/shop {
-  add_frame, mill, role_path, send_approval, send_proposal, set_role, with_shop,
+  add_frame, mill, role_path, send_approval, send_proposal, send_rejection, set_role, with_shop,
 }
 
 with scenarios
@@ -120,8 +120,8 @@ test "a proposal that's rejected or withdrawn can't be approved, and changes not
   with_shop(mill, site => {
     for (technician, outcome) in [(site.bo, "Rejected by"), (site.ann, "Withdrawn by")] {
       proposal = site.propose(site.ann, "G54", "x=100")
-      expect site.olga.post("{proposal}/reject", "", :form).status() == 403
-      expect technician.post("{proposal}/reject", "", :form).status() == 303
+      expect send_rejection(site.olga, proposal).status() == 403
+      shop.reject(technician, proposal)
       expect site.olga.get(proposal).contains(outcome)
       expect send_approval(site.bo, proposal).status() == 409
     }
@@ -137,7 +137,7 @@ test "when a proposal is approved and rejected at the same time, just one of tho
       only: [],
       () => tasks.all(
         () => send_approval(site.bo, proposal).status(),
-        () => site.ann.post("{proposal}/reject", "", :form).status(),
+        () => send_rejection(site.ann, proposal).status(),
       ),
     )
 
@@ -169,7 +169,7 @@ test "a long list goes on to another page" {
   with_shop(mill, site => {
     proposals = List.filled_by(layout.page_size + 1, i => site.propose(site.ann, "G54", "x={i}"))
     first = site.bo.get("/proposals").body
-    second = site.bo.get("/proposals?from={between(first, "href='?from=", "'")}").body
+    second = site.bo.get("/proposals{next_page(first)}").body
     expect proposals.filter(proposal => not first.contains(proposal)) == proposals.last_items(1)
     expect proposals.filter(proposal => second.contains(proposal)) == proposals.last_items(1)
   })
@@ -178,8 +178,8 @@ test "a long list goes on to another page" {
 test "a later page that has emptied doesn't say that no proposals are waiting" {
   with_shop(mill, site => {
     proposals = List.filled_by(layout.page_size + 1, i => site.propose(site.ann, "G54", "x={i}"))
-    second = "/proposals?from={between(site.bo.get("/proposals").body, "href='?from=", "'")}"
-    expect site.bo.post("{proposals[layout.page_size]}/reject", "", :form).status() == 303
+    second = "/proposals{next_page(site.bo.get("/proposals").body)}"
+    shop.reject(site.bo, proposals[layout.page_size])
     expect not site.bo.get(second).contains("No proposals are waiting.")
   })
 }
@@ -188,11 +188,11 @@ test "whichever are decided, each open page of the list says truly whether any a
   with_shop(mill, site => {
     size = layout.page_size
     proposals = List.filled_by(size + 2, i => site.propose(site.ann, "G54", "x={i}"))
-    second = "/proposals?from={between(site.bo.get("/proposals").body, "href='?from=", "'")}"
+    second = "/proposals{next_page(site.bo.get("/proposals").body)}"
 
     (left_on_first, left_on_second) = (each(0, 1, size), each(0, 1, 2))
     for proposal in proposals[left_on_first..size] + proposals[size + left_on_second..] {
-      expect site.bo.post("{proposal}/reject", "", :form).status() == 303
+      shop.reject(site.bo, proposal)
     }
 
     left = left_on_first + left_on_second

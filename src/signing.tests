@@ -1,8 +1,10 @@
 import tasks
 import server/scenarios { checkpoint, count_writes_containing, wait }
 import ./testing/forms { open_form, open_limits }
-import ./testing/pages { between, destination, inputs }
-import ./testing/shop { mill, send_approval, send_proposal, set_role, Shop, sign_in, with_shop }
+import ./testing/pages { between, destination, form_revision, inputs }
+import ./testing/shop {
+  approve, mill, reject, send_approval, send_proposal, set_role, Shop, sign_in, with_shop,
+}
 
 with scenarios
 
@@ -97,10 +99,9 @@ test "an approval is judged when it's saved, and not before its password has wai
       () => {
         wait(500ms)
         match meanwhile {
-          :frame_changes =>
-            _ = destination(send_approval(site.boss, site.propose(site.ann, "G54", "y=1")))
+          :frame_changes => approve(site.boss, site.propose(site.ann, "G54", "y=1"))
           :limits_narrow => _ = destination(open_limits(site.boss, site.machine).save("x_max", 99))
-          :withdrawn => _ = destination(site.ann.post("{proposal}/reject", "", :form))
+          :withdrawn => reject(site.ann, proposal)
           :ann_leaves => set_role(site.boss, "ann", :operator)
           :bo_leaves => set_role(site.boss, "bo", :operator)
           :bo_signs_out => _ = destination(site.bo.post("/logout", "", :form))
@@ -179,11 +180,11 @@ test "a proposal with a wrong, empty or missing password comes back as it was, w
 test "a wrong password doesn't move a proposal on to a revision that its writer hasn't been told of" {
   with_shop(mill, site => {
     site.change("G54", "x=1")
-    var revision = "0"
-    for (password, status, next_revision) in [("a+guess", 403, "0"), ("bo+password", 409, "1")] {
+    var revision = 0
+    for (password, status, next_revision) in [("a+guess", 403, 0), ("bo+password", 409, 1)] {
       form = "revision={revision}&reason=Worn&y=7&password={password}"
       reply = site.bo.post("{site.frame("G54")}/proposals", form, :form)
-      revision = between(reply.body, `name="revision" value="`, `"`)
+      revision = form_revision(reply.body)
       expect reply.status() == status and revision == next_revision
     }
   })

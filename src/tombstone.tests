@@ -6,7 +6,7 @@ import ./testing/pages {
   alert, all_between, between, cells, destination, largest_move, linked_proposals, section,
 }
 import ./testing/shop {
-  Shop, add_frame, send_approval, send_proposal, Setup, six_axis_limits, with_shop,
+  add_frame, approve, reject, send_approval, send_proposal, Setup, Shop, six_axis_limits, with_shop,
 }
 
 with scenarios
@@ -33,7 +33,7 @@ fn Tombstone.form(self, names: [Text]) -> OpenForm { open_form(@site.ann, @site.
 // Bo proposes these values on the frame's own form, and Ann approves them.
 fn Tombstone.change(self, name: Str, values: Str) {
   proposal = destination(send_proposal(@site.bo, @site.frame(name), values))
-  _ = destination(send_approval(@site.ann, proposal))
+  approve(@site.ann, proposal)
 }
 
 // The frame's X, Z and revision.
@@ -111,7 +111,7 @@ fn Tombstone.one_frame_goes_stale(self) {
   refused = send_approval(@site.bo, proposal)
   expect refused.status() == 409 and alert(refused).starts_with("G56: The frame has changed")
   expect [@offsets("G54"), @offsets("G55")] == ["-380965 -312450 2", "-199965 -312460 2"]
-  _ = destination(@site.ann.post("{proposal}/reject", "", :form))
+  reject(@site.ann, proposal)
   expect @site.bo.get(proposal).contains("Withdrawn by")
 }
 
@@ -206,7 +206,7 @@ test "a proposal may set every axis of 50 frames, all of one machine" {
         .send()
         .status()
       == 404
-    _ = destination(send_approval(site.bo, destination(form.send())))
+    approve(site.bo, destination(form.send()))
     expect site.csv_rows() == expected
 
     too_many = choose(site.ann, site.machine, names)

@@ -3,7 +3,9 @@
 import server/scenarios { Reply, TestClient, as_user, kill, start }
 import ./testing/forms { open_limits }
 import ./testing/pages { between, destination, inputs, limits_entries, live_parts }
-import ./testing/shop { add_frame, send_approval, Setup, Shop, sign_up, with_shop }
+import ./testing/shop {
+  add_frame, reject, send_approval, send_limits, Setup, Shop, sign_up, with_shop,
+}
 
 with scenarios
 
@@ -66,7 +68,7 @@ fn the_right_password_overrides_nothing(site: Shop) {
   expect send_approval(site.bo, first).status() == 303
   expect send_approval(site.bo, second).status() == 409
   expect site.offsets("G54") == ["-381010", "-312455", "3"]
-  expect site.bo.post("{second}/reject", "", :form).status() == 303
+  reject(site.bo, second)
 }
 
 // Returns his new session.
@@ -87,8 +89,8 @@ fn boss_widens_z_and_puts_it_back(site: Shop, boss: TestClient) {
     expect open_limits(boss, site.machine).save(field, typed).status() == status
   }
 
-  put_back = "revision=2&{x_travel}&y_min=-406000&y_max=0&z_min=-508000&z_max=0"
-  expect boss.post("{site.machine}/limits", put_back, :form).status() == 303
+  put_back = "{x_travel}&y_min=-406000&y_max=0&z_min=-508000&z_max=0"
+  expect send_limits(boss, site.machine, 2, put_back).status() == 303
 
   page = site.olga.get("{site.machine}/limits")
   expect limits_entries(page) == [

@@ -2,9 +2,11 @@ import tasks
 import server/scenarios
 import ../testing/forms { choose, open_form }
 import ../testing/pages {
-  alert, all_between, between, cells, destination, inputs, largest_move, live_parts,
+  alert, all_between, between, cells, destination, inputs, largest_move, live_parts, next_page,
 }
-import ../testing/shop { add_frame, add_machine, mill, send_approval, Setup, Shop, vf2, with_shop }
+import ../testing/shop {
+  add_frame, add_machine, approve, mill, send_approval, Setup, Shop, vf2, with_shop,
+}
 
 with scenarios
 
@@ -32,12 +34,8 @@ test "only a technician is led to the frames, and has to choose some of this mac
 
 test "each chosen frame has a row with its live offsets, and each field is saved for its own cell" {
   with_shop(three_frames, site => {
-    _ = destination(
-      site.boss.post(
-        "{site.machine}/limits",
-        "revision=0&x_min=0&x_max=99&y_min=0&y_max=99&z_min=-200&z_max=99&u_min=0&u_max=99&v_min=0&v_max=99&w_min=0&w_max=99",
-        :form,
-      )
+    site.set_limits(
+      "x_min=0&x_max=99&y_min=0&y_max=99&z_min=-200&z_max=99&u_min=0&u_max=99&v_min=0&v_max=99&w_min=0&w_max=99"
     )
     var form = open_form(site.ann, site.machine, ["G56", "G55"])
     expect cells(form.page, "G55") == ["20", "not set", "-200", "not set", "not set", "not set"]
@@ -48,7 +46,7 @@ test "each chosen frame has a row with its live offsets, and each field is saved
       form = form.typed("New {letter} of G55", "5{i}").typed("New {letter} of G56", "6{i}")
     }
 
-    _ = destination(send_approval(site.bo, destination(form.send())))
+    approve(site.bo, destination(form.send()))
     expect site.offsets("G55") == ["50", "51", "52", "53", "54", "55", "2"]
     expect site.offsets("G56") == ["60", "61", "62", "63", "64", "65", "1"]
 
@@ -58,7 +56,7 @@ test "each chosen frame has a row with its live offsets, and each field is saved
       form = form.typed("Move all {letter} by", "+{i + 1}")
     }
 
-    _ = destination(send_approval(site.bo, destination(form.send())))
+    approve(site.bo, destination(form.send()))
     expect site.offsets("G55") == ["51", "53", "55", "57", "59", "61", "3"]
     expect site.offsets("G56") == ["61", "63", "65", "67", "69", "71", "2"]
   })
@@ -76,7 +74,7 @@ test "a proposal's frames are everywhere in the table's order, however they were
     )
     form = site.ann.get("{site.machine}/propose?frame={ids.join("&frame=")}").body
     (review, list) = (site.bo.get(proposal).body, site.bo.get("/proposals").body)
-    _ = destination(send_approval(site.bo, proposal))
+    approve(site.bo, proposal)
 
     in_order: List<Text> = ["a", "a b", "G10", "g9", "Z", "é"]
     table = between(site.olga.get(site.machine).body, "<tbody>", "</tbody>")
@@ -110,7 +108,7 @@ test "a distance of 0 is blank, so it needs no value to move from, and allows a 
     form = open_form(site.ann, site.machine, ["G55", "G56"])
       .typed("Move all X by", "0")
       .typed("Move all Z by", "0")
-    _ = destination(send_approval(site.bo, destination(form.typed("New X of G55", "21").send())))
+    approve(site.bo, destination(form.typed("New X of G55", "21").send()))
     expect site.csv_rows()[4..] == ["G55,2,X,20,21,1"]
   })
 }
@@ -137,11 +135,10 @@ test "a distance may take a frame to its limit, and no further" {
 
 test "a distance may cross the whole of the longest travel" {
   with_shop(mill, site => {
-    limits = "revision=0&x_min=-1000000000&x_max=1000000000"
-    _ = destination(site.boss.post("{site.machine}/limits", limits, :form))
+    site.set_limits("x_min=-1000000000&x_max=1000000000")
     site.change("G54", "x=1000000000")
     form = open_form(site.ann, site.machine, ["G54"]).typed("Move all X by", "-2000000000")
-    _ = destination(send_approval(site.bo, destination(form.send())))
+    approve(site.bo, destination(form.send()))
     expect site.offsets("G54") == ["-1000000000", "2"]
   })
 }
@@ -150,8 +147,7 @@ test "the form keeps a value for an axis that the machine has lost" {
   with_shop(three_frames, site => {
     form = open_form(site.ann, site.machine, ["G54", "G55"])
       .typed(each("New Y of G55", "Move all Y by"), "7")
-    limits = "revision=0&x_min=0&x_max=99&z_min=-200&z_max=0"
-    _ = destination(site.boss.post("{site.machine}/limits", limits, :form))
+    site.set_limits("x_min=0&x_max=99&z_min=-200&z_max=0")
     refused = form.send()
     expect refused.status() == 400 and form.comes_back_in(refused)
   })
@@ -164,7 +160,7 @@ test "the form names each chosen frame that has changed, even one that would be 
     meanwhile = open_form(site.bo, site.machine, ["G54", "G56"])
       .typed("New Y of G54", "1")
       .typed("New Y of G56", "2")
-    _ = destination(send_approval(site.boss, destination(meanwhile.send())))
+    approve(site.boss, destination(meanwhile.send()))
 
     refused = form.send()
     expect refused.status() == 409 and alert(refused).starts_with("G54, G56 changed while")
@@ -295,12 +291,12 @@ test "a page of the history has all of a proposal's lines, or none" {
       .typed("New Z of G54", "-100")
       .typed("New X of G55", "20")
       .typed("New Z of G55", "-200")
-    _ = destination(send_approval(site.bo, destination(form.send())))
-    _ = destination(send_approval(site.bo, set_every_x(site)))
+    approve(site.bo, destination(form.send()))
+    approve(site.bo, set_every_x(site))
     for i in 1..layout.page_size { site.change("G54", "y={i}") }
 
     first = site.olga.get("{site.machine}/history").body
-    second = site.olga.get("{site.machine}/history?from={between(first, "href='?from=", "'")}").body
+    second = site.olga.get("{site.machine}/history{next_page(first)}").body
     expect (first.count("X 777"), second.count("X 777")) == (3, 0)
     expect second.contains("X 10, Z -100") and second.contains("X 20, Z -200")
   })
@@ -318,7 +314,7 @@ test "a frame that wouldn't change is left out, and one that would keeps all tha
     expect cells(review, "X") == ["-100000", "-100000", "0"]
     expect cells(review, "Z") == ["not set", "-5", "first value"]
 
-    _ = destination(send_approval(site.bo, proposal))
+    approve(site.bo, proposal)
     expect site.csv_rows()[2..] == ["G54,2,X,-100000,-100000,0", "G54,2,Z,,-5,"]
     expect site.offsets("G55") == ["-400000", "not set", "not set", "1"]
   })

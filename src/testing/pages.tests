@@ -1,4 +1,5 @@
 // Reads what a reply shows.
+import csv
 import server/scenarios { Reply }
 
 // The text between the first `start` and the `end` that follows it.
@@ -85,3 +86,14 @@ pub fn limits_entries(page: Reply) -> List<Text> {
     "{heading}: {rows.join(", ")}"
   })
 }
+
+// The revision that a frame's own form, or a machine's form for its limits, would be sent with.
+pub fn form_revision(page: Str) -> Int {
+  between(page, `name="revision" value="`, `"`).to_int() else panic("a revision is a number")
+}
+
+// The query that leads to a list's next page.
+pub fn next_page(page: Str) -> Text { "?from={between(page, "href='?from=", "'")}" }
+
+// A CSV file's rows, without its header.
+pub fn csv_body(file: Reply) -> List<List<Text>> { copy csv.rows(file.body, ',')[1..] }

@@ -1,9 +1,8 @@
 // Runs the real server on a simulated network, disk and clock, sets up a shop, and acts in it.
-import csv
 import server/scenarios { Reply, TestClient, anonymous, as_user }
 import ../access { Role }
 import ../main
-import ./pages { between, cells, destination, frame_link }
+import ./pages { between, cells, csv_body, destination, form_revision, frame_link }
 
 pub fn with_server(scene: fn()) {
   scenarios.run(main.main, settings: ["ADMIN_NAME=boss", "ADMIN_PASSWORD=boss password"], scene)
@@ -50,6 +49,11 @@ pub fn add_machine(admin: TestClient, name: Str, limits: Str = mill_limits) -> T
   destination(admin.post("/machines", "name={name.percent_encode()}&{limits}", :form))
 }
 
+// `revision` is the one that the machine had when the form was opened.
+pub fn send_limits(admin: TestClient, machine: Str, revision: Int, limits: Str) -> Reply {
+  admin.post("{machine}/limits", "revision={revision}&{limits}", :form)
+}
+
 // Returns the frame's path.
 pub fn add_frame(technician: TestClient, machine: Str, name: Str) -> Text {
   destination(technician.post("{machine}/frames", "name={name.percent_encode()}", :form))
@@ -61,7 +65,7 @@ pub fn send_rename(admin: TestClient, frame: Str, name: Str) -> Reply {
 
 // Opens the frame's page and sends its form, with `values` such as "x=5&z=-20".
 pub fn send_proposal(technician: TestClient, frame: Str, values: Str) -> Reply {
-  revision = between(technician.get(frame).body, `name="revision" value="`, `"`)
+  revision = form_revision(technician.get(frame).body)
   technician.post(
     "{frame}/proposals",
     "revision={revision}&reason=Probed+the+vise&{values}&{password(technician)}",
@@ -71,6 +75,18 @@ pub fn send_proposal(technician: TestClient, frame: Str, values: Str) -> Reply {
 
 pub fn send_approval(technician: TestClient, proposal: Str) -> Reply {
   technician.post("{proposal}/approve", password(technician), :form)
+}
+
+pub fn approve(technician: TestClient, proposal: Str) {
+  expect destination(send_approval(technician, proposal)) == proposal
+}
+
+pub fn send_rejection(technician: TestClient, proposal: Str) -> Reply {
+  technician.post("{proposal}/reject", "", :form)
+}
+
+pub fn reject(technician: TestClient, proposal: Str) {
+  expect destination(send_rejection(technician, proposal)) == proposal
 }
 
 // A machine as a test first finds it. Its frames are added in this order, and then each of
@@ -123,10 +139,11 @@ pub fn Shop.has_none_pending(self) -> Bool {
   @olga.get("/proposals").contains("No proposals are waiting.")
 }
 
-// The machine's CSV, with each row as "FRAME,REVISION,AXIS,OLD,NEW,MOVE".
-pub fn Shop.csv_rows(self) -> List<Text> {
-  csv.rows(@olga.get("{@machine}/history.csv").body, ',')[1..].map(row => row[2..8].join(","))
-}
+// The cells of the machine's CSV, without its header.
+pub fn Shop.csv_cells(self) -> List<List<Text>> { csv_body(@olga.get("{@machine}/history.csv")) }
+
+// Each row of the machine's CSV, as "FRAME,REVISION,AXIS,OLD,NEW,MOVE".
+pub fn Shop.csv_rows(self) -> List<Text> { @csv_cells().map(row => row[2..8].join(",")) }
 
 // Returns the proposal's path.
 pub fn Shop.propose(self, technician: TestClient, name: Str, values: Str) -> Text {
@@ -134,11 +151,15 @@ pub fn Shop.propose(self, technician: TestClient, name: Str, values: Str) -> Tex
 }
 
 // Ann proposes these values, and Bo approves them.
-pub fn Shop.change(self, name: Str, values: Str) {
-  expect send_approval(@bo, @propose(@ann, name, values)).status() == 303
-}
+pub fn Shop.change(self, name: Str, values: Str) { approve(@bo, @propose(@ann, name, values)) }
 
 pub fn Shop.rename(self, name: Str, new_name: Str) {
   frame = @frame(name)
   expect destination(send_rename(@boss, frame, new_name)) == frame
+}
+
+// The boss replaces all of the machine's limits.
+pub fn Shop.set_limits(self, limits: Str) {
+  revision = form_revision(@boss.get(@machine).body)
+  expect destination(send_limits(@boss, @machine, revision, limits)) == @machine
 }
