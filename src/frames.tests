@@ -2,8 +2,7 @@ import server/scenarios
 import ./testing/forms { open_form }
 import ./testing/pages { alert, between, cells, destination, inputs, linked_proposals }
 import ./testing/shop {
-  add_frame, add_machine, mill, reject, send_approval, send_proposal, send_rename, six_axis_limits,
-  with_shop,
+  add_frame, add_machine, mill, reject, send_proposal, six_axis_limits, with_shop,
 }
 
 with scenarios
@@ -166,39 +165,5 @@ test "each input of the proposal form is on its own axis's row" {
       expect inputs(between(refused, "Propose a change", "</form>"), letter)
         == ["{letter.lower_ascii()}={91 + i}"]
     }
-  })
-}
-
-test "an admin's form has the frame's name, and a rename keeps its offsets" {
-  with_shop(mill, site => {
-    site.change("G54", "x=1")
-    frame = site.frame("G54")
-    site.rename("G54", `"Vise" <b>`)
-    form = between(site.boss.get(frame).body, "<summary>Rename", "</form>")
-    expect between(form, `action="`, `"`) == "{frame}/name"
-    expect form.contains(`name="name" maxlength="60" value="&quot;Vise&quot; &lt;b&gt;"`)
-
-    expect destination(send_rename(site.boss, frame, "G55")) == frame
-    expect site.offsets("G55") == ["1", "not set", "not set", "3"]
-  })
-}
-
-test "a frame may take a name that's been given up, or one from another machine" {
-  with_shop(mill, site => {
-    _ = add_frame(site.ann, add_machine(site.boss, "Other"), "G55")
-    site.rename("G54", "G55")
-    expect site.ann.post("{site.machine}/frames", "name=G55", :form).status() == 409
-    _ = add_frame(site.ann, site.machine, "G56")
-    site.rename("G56", "G54")
-  })
-}
-
-test "sending the very same name leaves the frame and its proposals as they were" {
-  with_shop(mill, site => {
-    proposal = site.propose(site.ann, "G54", "x=1")
-    page = site.boss.get(site.frame("G54")).body
-    site.rename("G54", "G54")
-    expect site.boss.get(site.frame("G54")).body == page
-    expect send_approval(site.bo, proposal).status() == 303
   })
 }

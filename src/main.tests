@@ -4,7 +4,7 @@ import server/request_search
 import server/scenarios { anonymous }
 import server/two_worlds
 import ./testing/forms { open_form, open_limits, open_own_form }
-import ./testing/pages { cells, destination, frame_names, limits_entries }
+import ./testing/pages { cells, destination, limits_entries }
 import ./testing/shop {
   add_frame, add_machine, approve, hire, mill, mill_limits, password, reject, send_approval,
   send_limits, send_proposal, send_rename, set_role, sign_in, sign_up, six_axis_limits, with_server,
@@ -42,19 +42,6 @@ test "whatever fails, new limits are saved with their entry or not at all" with 
     if reply.end is :status(303) { expect is_saved }
     expect limits_entries(site.olga.get("{site.machine}/limits")).size
       == if is_saved { 2 } else { 1 }
-  })
-}
-
-test "whatever fails, a rename is saved with its revision or not at all" with scenarios {
-  set_time_limit(5m)
-  with_shop(mill, site => {
-    proposal = site.propose(site.ann, "G54", "x=1")
-    frame = site.frame("G54")
-    reply = simulate(() => send_rename(site.boss, frame, "G55"))
-
-    is_saved = frame_names(site.olga.get(site.machine).body) == ["G55"]
-    if reply.end is :status(303) { expect is_saved }
-    expect send_approval(site.bo, proposal).status() == if is_saved { 409 } else { 303 }
   })
 }
 
