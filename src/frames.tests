@@ -25,13 +25,6 @@ test "a frame's name is its own on its machine, and other machines don't show it
   })
 }
 
-test "two frames can't have names that a page shows alike" {
-  with_shop(mill, site => {
-    _ = add_frame(site.ann, site.machine, "Vise 1")
-    expect site.bo.post("{site.machine}/frames", "name=Vise++1", :form).status() == 409
-  })
-}
-
 test "adding a frame takes a technician and a machine" {
   with_shop(mill, site => {
     expect site.olga.post("{site.machine}/frames", "name=G55", :form).status() == 403

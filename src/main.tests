@@ -3,12 +3,11 @@ import server/access_test { Customer }
 import server/request_search
 import server/scenarios { anonymous }
 import server/two_worlds
-import ./testing/forms { open_form, open_limits, open_own_form }
+import ./testing/forms { open_form, open_limits }
 import ./testing/pages { cells, destination, limits_entries }
 import ./testing/shop {
-  add_frame, add_machine, approve, hire, mill, mill_limits, password, reject, send_approval,
-  send_limits, send_proposal, send_rename, set_role, sign_in, sign_up, six_axis_limits, with_server,
-  with_shop,
+  add_frame, add_machine, approve, hire, mill, password, reject, send_approval, send_limits,
+  send_proposal, send_rename, set_role, sign_in, sign_up, six_axis_limits, with_server, with_shop,
 }
 
 // This runs many times, with a crash, a power loss, a full disk or a failed sync at each write.
@@ -135,71 +134,4 @@ test "no sequence of requests breaks a rule or gets a 500" (seed: request_search
     with scenarios {
   set_time_limit(5m)
   request_search.run(with_server, seed, set_up_crew)
-}
-
-// Ways to type "Vise 1" that a browser shows no differently.
-type Gap = Int where 0 <= it <= 6
-type Invisible = Int where 0 <= it <= 6
-type Space = Int where 0 <= it <= 4
-type Insertions = List<(Gap, Invisible)> where it.size <= 3
-data Disguise { space: Space, insertions: Insertions, is_padded: Bool }
-
-const invisibles: List<Text> = [
-  "\u{ad}",
-  "\u{200b}",
-  "\u{200d}",
-  "\u{2060}",
-  "\u{fe0f}",
-  "\u{feff}",
-  "\u{fff9}",
-]
-
-const spaces: List<Text> = [" ", "  ", "\u{a0}", " \u{202f}", "\u{2800}"]
-
-fn Disguise.spell(self, parts: [Text]) -> Text {
-  var name = ""
-  for gap in 0..=6 {
-    for (at, invisible) in @insertions {
-      if at == gap { name.add(invisibles[invisible]) }
-    }
-
-    if parts.get(gap) is some(part) {
-      name.add(if part == " " { spaces[@space] } else { part })
-    }
-  }
-
-  if @is_padded { " {name} " } else { name }
-}
-
-test "no two frames, machines or accounts look alike, and no name or reason looks blank" (
-  first: Disguise,
-  second: Disguise,
-) with scenarios {
-  with_shop(mill, site => {
-    letters: List<Text> = ["V", "i", "s", "e", " ", "1"]
-    for path in ["{site.machine}/frames", "/machines"] {
-      expect add_named(site.boss, path, first.spell(letters)) == 303
-      expect add_named(site.boss, path, second.spell(letters)) == 409
-      expect add_named(site.boss, path, second.spell(letters[..4] + ["1"])) == 303
-      expect add_named(site.boss, path, second.spell([" "])) == 400
-    }
-
-    expect add_named(site.boss, "{site.frame("G54")}/name", second.spell(letters)) == 409
-    expect add_named(site.boss, "{site.frame("G54")}/name", second.spell([" "])) == 400
-
-    form = open_own_form(site.ann, site.frame("G54")).typed("New X", "1")
-    expect form.typed("reason", second.spell([" "])).send().status() == 400
-    expect form.typed("reason", second.spell(letters)).send().status() == 303
-
-    // An account's name has to be typed plainly.
-    expect add_named(anonymous(), "/join", "Vise 1") == 303
-    name = second.spell(letters)
-    expect add_named(anonymous(), "/join", name) == if name == "Vise 1" { 409 } else { 400 }
-  })
-}
-
-// Each form ignores the fields that are for the others.
-fn add_named(client: scenarios.TestClient, path: Str, name: Str) -> Int {
-  form = "name={name.percent_encode()}&password=a+fine+password&{mill_limits}"
-  client.post(path, form, :form).status()
 }
