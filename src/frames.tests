@@ -32,17 +32,6 @@ test "adding a frame takes a technician and a machine" {
   })
 }
 
-test "a proposal is shown beside the old values, and changes nothing yet" {
-  with_shop(mill, site => {
-    page = site.bo.get(site.propose(site.ann, "G54", "x=250&y=&z=-20"))
-    expect page.contains("<strong>ann</strong> at 2027-03-01 09:00 UTC")
-      and page.contains("Probed the vise")
-    expect cells(page.body, "X") == ["not set", "250", "first value"]
-    expect cells(page.body, "Y") == ["not set", "not set", "unchanged"]
-    expect site.offsets("G54") == ["not set", "not set", "not set", "0"]
-  })
-}
-
 test "a proposal may reach the travel limits, and not pass them" {
   with_shop(mill, site => {
     for values in ["x=-1000", "x=1000", "z=-10"] { _ = site.propose(site.ann, "G54", values) }

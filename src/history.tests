@@ -1,9 +1,9 @@
 import server/scenarios { move_clock, power_loss, start, wait }
-import ./testing/forms { open_own_form }
-import ./testing/pages { between, destination }
+import ./testing/forms { open_form, open_own_form }
+import ./testing/pages { between, destination, next_page }
 import ./testing/shop {
   add_frame, approve, mill, reject, send_approval, send_proposal, send_rejection, set_role, Setup,
-  vf2, with_shop,
+  three_frames, vf2, with_shop,
 }
 
 with scenarios
@@ -87,6 +87,26 @@ test "a history of several batches and pages has each change once, in order" {
     }
 
     expect cursor == "" and newest_first.reversed() == List.filled_by(count, i => "{i}")
+  })
+}
+
+test "a page of the history has all of a proposal's lines, or none" {
+  with_shop(Setup { ..three_frames, changes: [] }, site => {
+    form = open_form(site.ann, site.machine, ["G54", "G55"])
+      .typed("New X of G54", "10")
+      .typed("New Z of G54", "-100")
+      .typed("New X of G55", "20")
+      .typed("New Z of G55", "-200")
+    approve(site.bo, destination(form.send()))
+    var all_three = open_form(site.ann, site.machine, ["G54", "G55", "G56"])
+    for name in ["G54", "G55", "G56"] { all_three = all_three.typed("New X of {name}", "777") }
+    approve(site.bo, destination(all_three.send()))
+    for i in 1..layout.page_size { site.change("G54", "y={i}") }
+
+    first = site.olga.get("{site.machine}/history").body
+    second = site.olga.get("{site.machine}/history{next_page(first)}").body
+    expect (first.count("X 777"), second.count("X 777")) == (3, 0)
+    expect second.contains("X 10, Z -100") and second.contains("X 20, Z -200")
   })
 }
 

@@ -1,6 +1,6 @@
 import server/scenarios { move_clock, power_loss, start, wait }
 import ./testing/forms { open_limits }
-import ./testing/pages { destination, limits_entries, next_page }
+import ./testing/pages { cells, destination, limits_entries, next_page }
 import ./testing/shop { add_machine, hire, mill, send_limits, set_role, Shop, with_shop }
 
 with scenarios
@@ -68,5 +68,18 @@ test "a long record has each entry once, newest first, though it grows while it'
     expect limits_entries(first).size == layout.page_size and not second.contains("Next page")
     expect all.map(entry => Text(entry.cut_last(' ').1 else "")).reversed()
       == ["-10"] + List.filled_by(layout.page_size + 1, i => "{i}")
+  })
+}
+
+test "whatever fails, new limits are saved with their entry or not at all" {
+  set_time_limit(5m)
+  with_shop(mill, site => {
+    form = open_limits(site.boss, site.machine)
+    reply = simulate(() => form.save("x_max", 5))
+
+    is_saved = cells(site.olga.get(site.machine).body, "X") == ["-1000", "5"]
+    if reply.end is :status(303) { expect is_saved }
+    expect limits_entries(site.olga.get("{site.machine}/limits")).size
+      == if is_saved { 2 } else { 1 }
   })
 }

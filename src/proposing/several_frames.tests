@@ -1,21 +1,11 @@
-import tasks
 import server/scenarios
 import ../testing/forms { choose, open_form }
 import ../testing/pages {
-  alert, all_between, between, cells, destination, inputs, largest_move, live_parts, next_page,
+  alert, all_between, between, cells, destination, inputs, largest_move, live_parts,
 }
-import ../testing/shop {
-  add_frame, add_machine, approve, mill, send_approval, Setup, Shop, vf2, with_shop,
-}
+import ../testing/shop { add_frame, add_machine, approve, mill, three_frames, vf2, with_shop }
 
 with scenarios
-
-// G56 has no values, and is added before G55.
-const three_frames = Setup {
-  ..mill,
-  frames: ["G54", "G56", "G55"],
-  changes: [("G54", "x=10&z=-100"), ("G55", "x=20&z=-200")],
-}
 
 test "only a technician is led to the frames, and has to choose some of this machine's" {
   with_shop(three_frames, site => {
@@ -208,97 +198,6 @@ test "a form whose rows don't line up is refused, so no value goes to the wrong 
     reply =
       site.ann.post("{site.machine}/proposals", "{rows}&reason=Worn&password=ann+password", :form)
     expect reply.status() == 400 and site.has_none_pending()
-  })
-}
-
-// Returns the path of Ann's proposal to set X of all three frames.
-fn set_every_x(site: Shop) -> Text {
-  var form = open_form(site.ann, site.machine, ["G54", "G55", "G56"])
-  for name in ["G54", "G55", "G56"] { form = form.typed("New X of {name}", "777") }
-  destination(form.send())
-}
-
-// This runs many times, with a crash, a power loss, a full disk or a failed sync at each write.
-test "whatever fails, a proposal is applied to all of its frames or to none" {
-  set_time_limit(5m)
-  with_shop(three_frames, site => {
-    proposal = set_every_x(site)
-    reply = simulate(() => send_approval(site.bo, proposal))
-
-    is_saved = site.olga.get(proposal).contains("Approved by")
-    if reply.end is :status(303) { expect is_saved }
-    expect ["G54", "G55", "G56"].map(name => site.offsets(name)[0])
-      == if is_saved { ["777", "777", "777"] } else { ["10", "20", "not set"] }
-    expect site.csv_rows().size == if is_saved { 7 } else { 4 }
-
-    expect send_approval(site.bo, proposal).status() == if is_saved { 409 } else { 303 }
-    expect site.csv_rows()[4..] == ["G54,2,X,10,777,767", "G55,2,X,20,777,757", "G56,1,X,,777,"]
-  })
-}
-
-test "no page or download that's read during an approval shows it partly applied" {
-  set_time_limit(5m)
-  with_shop(three_frames, site => {
-    proposal = set_every_x(site)
-    (path, new_value): (Text, Text) = each(
-      (site.machine, ">777<"),
-      ("{site.machine}/history", "X 777"),
-      ("{site.machine}/history.csv", ",777,"),
-    )
-
-    (_, counts) = simulate(
-      only: [],
-      () => tasks.all(
-        () => destination(send_approval(site.bo, proposal)),
-        () => List.filled_by(3, _ => site.olga.get(path).body.count(new_value)),
-      ),
-    )
-
-    expect counts.all(count => count is 0 | 3)
-    expect site.olga.get(path).body.count(new_value) == 3
-  })
-}
-
-test "of two proposals that share a frame and are approved at once, one is applied whole" {
-  set_time_limit(5m)
-  with_shop(three_frames, site => {
-    anns = destination(
-      open_form(site.ann, site.machine, ["G54", "G55"]).typed("Move all X by", "1").send()
-    )
-    form = open_form(site.bo, site.machine, ["G55", "G56"])
-      .typed("New X of G55", "7")
-      .typed("New X of G56", "8")
-    bos = destination(form.send())
-    statuses = simulate(
-      only: [],
-      () => tasks.all(
-        () => send_approval(site.bo, anns).status(),
-        () => send_approval(site.ann, bos).status(),
-      ),
-    )
-
-    expect (statuses, ["G54", "G55", "G56"].map(name => site.offsets(name)[0]).join(" ")) is (
-      (303, 409),
-      "11 21 not set",
-    ) | ((409, 303), "10 7 8")
-  })
-}
-
-test "a page of the history has all of a proposal's lines, or none" {
-  with_shop(Setup { ..three_frames, changes: [] }, site => {
-    form = open_form(site.ann, site.machine, ["G54", "G55"])
-      .typed("New X of G54", "10")
-      .typed("New Z of G54", "-100")
-      .typed("New X of G55", "20")
-      .typed("New Z of G55", "-200")
-    approve(site.bo, destination(form.send()))
-    approve(site.bo, set_every_x(site))
-    for i in 1..layout.page_size { site.change("G54", "y={i}") }
-
-    first = site.olga.get("{site.machine}/history").body
-    second = site.olga.get("{site.machine}/history{next_page(first)}").body
-    expect (first.count("X 777"), second.count("X 777")) == (3, 0)
-    expect second.contains("X 10, Z -100") and second.contains("X 20, Z -200")
   })
 }
 

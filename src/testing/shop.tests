@@ -102,6 +102,13 @@ pub const vf2 = Setup {
   changes: [("G54", "x=-100000"), ("G55", "x=-400000")],
 }
 
+// G56 has no values, and is added before G55.
+pub const three_frames = Setup {
+  ..mill,
+  frames: ["G54", "G56", "G55"],
+  changes: [("G54", "x=10&z=-100"), ("G55", "x=20&z=-200")],
+}
+
 // An admin, two technicians and an operator, at the machine that has this path. The methods take a
 // frame by the name that it has at the time.
 pub data Shop { boss: TestClient, ann: TestClient, bo: TestClient, olga: TestClient, machine: Text }
