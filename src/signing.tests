@@ -1,9 +1,10 @@
 import tasks
 import server/scenarios { checkpoint, count_writes_containing, wait }
 import ./testing/forms { open_form, open_limits }
-import ./testing/pages { between, destination, form_revision, inputs }
+import ./testing/pages { between, destination, form_revision, inputs, live_parts }
 import ./testing/shop {
-  approve, mill, reject, send_approval, send_proposal, set_role, Shop, sign_in, with_shop,
+  approve, mill, reject, send_approval, send_proposal, set_role, Shop, sign_in, three_frames,
+  with_shop,
 }
 
 with scenarios
@@ -174,6 +175,23 @@ test "a proposal with a wrong, empty or missing password comes back as it was, w
     expect form.contains(`value="Worn"`)
     expect between(form, "Password for ann <input ", ">")
       == `name="password" type="password" autocomplete="new-password" required`
+  })
+}
+
+test "a wrong, empty or missing password gets the form for several frames back, on its revisions" {
+  with_shop(three_frames, site => {
+    form = open_form(site.ann, site.machine, ["G54", "G55"])
+      .typed("New X of G55", "21")
+      .typed("Move all Z by", "-1")
+    site.change("G54", "y=1")
+    refused = form.send_with(each("password=bo+password", "password=", ""))
+    expect refused.status() == 403 and form.comes_back_in(refused)
+    expect not refused.contains("bo password") and site.has_none_pending()
+
+    // The script clears the password when the page is left.
+    expect refused.contains("/live.js")
+    address = between(between(refused.body, `id="not-live"`, "Reload"), `href="`, `"`)
+    expect live_parts(site.ann.get(address.replace("&amp;", "&")).body) == live_parts(refused.body)
   })
 }
 

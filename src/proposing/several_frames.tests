@@ -1,8 +1,6 @@
 import server/scenarios
 import ../testing/forms { choose, open_form }
-import ../testing/pages {
-  alert, all_between, between, cells, destination, inputs, largest_move, live_parts,
-}
+import ../testing/pages { alert, all_between, between, cells, destination, inputs, largest_move }
 import ../testing/shop { add_frame, add_machine, approve, mill, three_frames, vf2, with_shop }
 
 with scenarios
@@ -130,55 +128,6 @@ test "a distance may cross the whole of the longest travel" {
     form = open_form(site.ann, site.machine, ["G54"]).typed("Move all X by", "-2000000000")
     approve(site.bo, destination(form.send()))
     expect site.offsets("G54") == ["-1000000000", "2"]
-  })
-}
-
-test "the form keeps a value for an axis that the machine has lost" {
-  with_shop(three_frames, site => {
-    form = open_form(site.ann, site.machine, ["G54", "G55"])
-      .typed(each("New Y of G55", "Move all Y by"), "7")
-    site.set_limits("x_min=0&x_max=99&z_min=-200&z_max=0")
-    refused = form.send()
-    expect refused.status() == 400 and form.comes_back_in(refused)
-  })
-}
-
-test "the form names each chosen frame that has changed, even one that would be left out" {
-  with_shop(three_frames, site => {
-    form = open_form(site.ann, site.machine, ["G54", "G55", "G56"])
-      .typed("New X of G55", each("21", "9999"))
-    meanwhile = open_form(site.bo, site.machine, ["G54", "G56"])
-      .typed("New Y of G54", "1")
-      .typed("New Y of G56", "2")
-    approve(site.boss, destination(meanwhile.send()))
-
-    refused = form.send()
-    expect refused.status() == 409 and alert(refused).starts_with("G54, G56 changed while")
-    expect cells(refused.body, "G56") == ["not set", "2", "not set"]
-    expect all_between(refused.body, "<tr class='changed'><th><span>", "<") == ["G54", "G56"]
-    expect site.has_none_pending()
-
-    again = form.after(refused)
-    expect again.typing() == form.typing()
-    expect site.bo.get(destination(again.typed("New X of G55", "21").send()))
-      .contains("G55 on Mill")
-  })
-}
-
-test "a wrong, empty or missing password gets the form back, on the revisions that it had" {
-  with_shop(three_frames, site => {
-    form = open_form(site.ann, site.machine, ["G54", "G55"])
-      .typed("New X of G55", "21")
-      .typed("Move all Z by", "-1")
-    site.change("G54", "y=1")
-    refused = form.send_with(each("password=bo+password", "password=", ""))
-    expect refused.status() == 403 and form.comes_back_in(refused)
-    expect not refused.contains("bo password") and site.has_none_pending()
-
-    // The script clears the password when the page is left.
-    expect refused.contains("/live.js")
-    address = between(between(refused.body, `id="not-live"`, "Reload"), `href="`, `"`)
-    expect live_parts(site.ann.get(address.replace("&amp;", "&")).body) == live_parts(refused.body)
   })
 }
 

@@ -1,10 +1,11 @@
-// What a proposal's form holds when it comes back.
+// What a proposal's form holds when it comes back. signing.tests has more on wrong passwords.
 import tasks
 import server/scenarios { Reply }
-import ./testing/forms { open_form, open_own_form, OpenForm }
-import ./testing/pages { alert, all_between, between, cells, destination }
-import ./testing/shop {
-  add_machine, password, send_approval, send_rename, Shop, vf2, vf2_limits, with_shop,
+import ../testing/forms { open_form, open_own_form, OpenForm }
+import ../testing/pages { alert, all_between, between, cells, destination }
+import ../testing/shop {
+  add_machine, approve, mill, password, send_approval, send_proposal, send_rename, Shop,
+  three_frames, vf2, vf2_limits, with_shop,
 }
 
 with scenarios
@@ -23,6 +24,59 @@ test "a frame's own form keeps a value for an axis that the machine has lost, un
 
     review = site.bo.get(destination(form.after(refused).typed("New Z", "").send())).body
     expect cells(review, "X") == ["-100000", "-100020", "-20"] and not review.contains("-300000")
+  })
+}
+
+test "a refused proposal comes back with what was typed" {
+  with_shop(mill, site => {
+    reply = send_proposal(site.ann, site.frame("G54"), "x=7&y=9999")
+    expect alert(reply) == "That value of Y is outside the machine's travel limits."
+    expect reply.body.contains("aria-label='New X' value='7'") and reply.contains("Probed the vise")
+  })
+}
+
+test "a form that was opened before the frame changed comes back, with the new revision" {
+  with_shop(mill, site => {
+    site.change("G54", "x=1")
+    reply = site.bo.post(
+      "{site.frame("G54")}/proposals",
+      "revision=0&reason=Worn&y=7&password=bo+password",
+      :form,
+    )
+    expect reply.status() == 409 and reply.contains("The frame changed while you were writing.")
+    expect reply.body.contains(`name="revision" value="1"`) and cells(reply.body, "X")[0] == "1"
+  })
+}
+
+test "the form for several frames keeps a value for an axis that the machine has lost" {
+  with_shop(three_frames, site => {
+    form = open_form(site.ann, site.machine, ["G54", "G55"])
+      .typed(each("New Y of G55", "Move all Y by"), "7")
+    site.set_limits("x_min=0&x_max=99&z_min=-200&z_max=0")
+    refused = form.send()
+    expect refused.status() == 400 and form.comes_back_in(refused)
+  })
+}
+
+test "the form for several frames names each that has changed, even one that would be left out" {
+  with_shop(three_frames, site => {
+    form = open_form(site.ann, site.machine, ["G54", "G55", "G56"])
+      .typed("New X of G55", each("21", "9999"))
+    meanwhile = open_form(site.bo, site.machine, ["G54", "G56"])
+      .typed("New Y of G54", "1")
+      .typed("New Y of G56", "2")
+    approve(site.boss, destination(meanwhile.send()))
+
+    refused = form.send()
+    expect refused.status() == 409 and alert(refused).starts_with("G54, G56 changed while")
+    expect cells(refused.body, "G56") == ["not set", "2", "not set"]
+    expect all_between(refused.body, "<tr class='changed'><th><span>", "<") == ["G54", "G56"]
+    expect site.has_none_pending()
+
+    again = form.after(refused)
+    expect again.typing() == form.typing()
+    expect site.bo.get(destination(again.typed("New X of G55", "21").send()))
+      .contains("G55 on Mill")
   })
 }
 
