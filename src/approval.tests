@@ -1,11 +1,11 @@
 // Approving and rejecting proposals. signing.tests has the passwords, and limits.tests the limits.
 import tasks
-import server/scenarios
+import server/scenarios { kill, start, wait }
 import ./testing/forms { open_form }
-import ./testing/pages { cells, destination }
+import ./testing/pages { alert, all_between, cells, destination, largest_move, section }
 import ./testing/shop {
-  add_frame, mill, reject, role_path, send_approval, send_proposal, send_rejection, set_role, Shop,
-  three_frames, with_shop,
+  add_frame, approve, mill, reject, role_path, send_approval, send_proposal, send_rejection,
+  set_role, Shop, three_frames, tombstone, with_shop,
 }
 
 with scenarios
@@ -195,6 +195,59 @@ test "whatever fails, an approval is saved whole or not at all, and an acknowled
   })
 }
 
+// Each frame's offsets and revision, with spaces between them.
+fn rows_of(site: Shop, names: [Text]) -> List<Text> {
+  names.map(name => site.offsets(name).join(" "))
+}
+
+fn expect_both_moved(site: Shop, proposal: Str) {
+  expect rows_of(site, ["G54", "G55", "G56"])
+    == ["-380965 -312450 2", "-199965 -312460 2", "-20 -300000 1"]
+
+  lines = all_between(site.olga.get("{site.machine}/history").body, "<th><a ", "</tr>")
+  expect lines.size == 5 and lines[..2].all(line => line.contains(proposal))
+  expect lines[..2].map(line => cells("{line}</tr>", "2027-03-01 10:00 UTC").join(";"))
+    == ["G54;2;X -380965;ann;bo", "G55;2;X -199965, Z -312460;ann;bo"]
+  expect site.csv_rows()[6..]
+    == ["G54,2,X,-381000,-380965,35", "G55,2,X,-200000,-199965,35", "G55,2,Z,-312400,-312460,-60"]
+}
+
+test "a proposal of several frames is applied once, to just those, and survives a kill" {
+  with_shop(tombstone, site => {
+    form = open_form(site.ann, site.machine, ["G54", "G55"])
+    proposal =
+      destination(form.typed("Move all X by", "+35").typed("New Z of G55", "-312460").send())
+    wait(1h)
+    approve(site.bo, proposal)
+    expect send_approval(site.bo, proposal).status() == 409
+    expect_both_moved(site, proposal)
+    kill()
+    start([])
+    expect_both_moved(site, proposal)
+  })
+}
+
+test "one edited frame makes its whole proposal stale, and the refusal names it" {
+  with_shop(tombstone, site => {
+    names: List<Text> = ["G54", "G55", "G56"]
+    proposal =
+      destination(open_form(site.ann, site.machine, names).typed("Move all Z by", "-10").send())
+    expect largest_move(site.bo.get(proposal).body) == "-10 µm, on Z of G54"
+    expect site.links("G54") == ["{proposal} by ann"]
+
+    approve(site.ann, site.propose(site.bo, "G56", "x=-25"))
+    review = site.bo.get(proposal).body
+    expect names.map(name => section(review, name).contains("was edited")) == [false, false, true]
+    expect review.contains("This proposal is stale") and site.links("G54").is_empty()
+
+    refused = send_approval(site.bo, proposal)
+    expect refused.status() == 409 and alert(refused).starts_with("G56: The frame has changed")
+    expect rows_of(site, ["G54", "G55"]) == ["-381000 -312450 1", "-200000 -312400 1"]
+    reject(site.ann, proposal)
+    expect site.bo.get(proposal).contains("Withdrawn by")
+  })
+}
+
 // Returns the path of Ann's proposal to set X of all three frames.
 fn set_every_x(site: Shop) -> Text {
   var form = open_form(site.ann, site.machine, ["G54", "G55", "G56"])
@@ -264,5 +317,38 @@ test "of two proposals that share a frame and are approved at once, one is appli
       (303, 409),
       "11 21 not set",
     ) | ((409, 303), "10 7 8")
+  })
+}
+
+test "of two technicians' proposals that are approved at once, the refused one changes no revision" {
+  set_time_limit(5m)
+  with_shop(tombstone, site => {
+    form = open_form(site.ann, site.machine, ["G54", "G56", "G57"])
+      .typed("New X of G54", "-381000")
+      .typed("New X of G56", "-25")
+      .typed("New X of G57", "-100000")
+    anns = destination(form.send())
+    review = site.bo.get(anns).body
+    expect all_between(review, "<h3>", ",") == ["G56", "G57"]
+    expect largest_move(review) == "-5 µm, on X of G56"
+
+    bos = destination(
+      open_form(site.bo, site.machine, ["G55", "G56"]).typed("Move all Z by", "1").send()
+    )
+    statuses = simulate(
+      only: [],
+      () => tasks.all(
+        () => send_approval(site.bo, anns).status(),
+        () => send_approval(site.ann, bos).status(),
+      ),
+    )
+
+    offsets = rows_of(site, ["G55", "G56", "G57"])
+    if statuses == (303, 409) {
+      expect offsets == ["-200000 -312400 1", "-25 -300000 2", "-100000 not set 1"]
+    } else {
+      expect statuses == (409, 303)
+      expect offsets == ["-200000 -312399 2", "-20 -299999 2", "not set not set 0"]
+    }
   })
 }

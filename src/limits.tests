@@ -1,9 +1,11 @@
 // Changing a machine's travel limits. limits_record.tests has the record of those changes.
 import tasks
 import server/scenarios
-import ./testing/forms { open_limits }
-import ./testing/pages { between, cells, inputs, limits_entries }
-import ./testing/shop { hire, mill, send_approval, send_limits, Shop, six_axis_limits, with_shop }
+import ./testing/forms { open_form, open_limits }
+import ./testing/pages { alert, between, cells, destination, inputs, limits_entries }
+import ./testing/shop {
+  approve, hire, mill, send_approval, send_limits, Shop, six_axis_limits, tombstone, with_shop,
+}
 
 with scenarios
 
@@ -38,6 +40,25 @@ test "an approval goes by the limits as they are now" {
 
     expect cells(site.bo.get(lost_axis).body, "Y") == ["not set", "1", "first value"]
     expect site.offsets("G54") == ["not set", "0"]
+  })
+}
+
+test "one frame outside new limits holds up its whole proposal, until they're put back" {
+  with_shop(tombstone, site => {
+    site.change("G55", "z=-312500")
+    proposal = destination(
+      open_form(site.ann, site.machine, ["G54", "G55"]).typed("Move all Z by", "-10").send()
+    )
+    _ = destination(open_limits(site.boss, site.machine).save("z_min", -312_505))
+    refused = send_approval(site.bo, proposal)
+    expect refused.status() == 409
+    expect alert(refused).starts_with("G55: The new value of Z is outside")
+    expect site.offsets("G54") == ["-381000", "-312450", "1"]
+
+    _ = destination(open_limits(site.boss, site.machine).save("z_min", -508_000))
+    approve(site.bo, proposal)
+    expect site.offsets("G54") == ["-381000", "-312460", "2"]
+    expect site.offsets("G55") == ["-200000", "-312510", "3"]
   })
 }
 

@@ -2,10 +2,10 @@
 import tasks
 import server/scenarios { Reply }
 import ../testing/forms { open_form, open_own_form, OpenForm }
-import ../testing/pages { alert, all_between, between, cells, destination }
+import ../testing/pages { alert, all_between, between, cells, destination, section }
 import ../testing/shop {
   add_machine, approve, mill, password, send_approval, send_proposal, send_rename, Shop,
-  three_frames, vf2, vf2_limits, with_shop,
+  three_frames, tombstone, vf2, vf2_limits, with_shop,
 }
 
 with scenarios
@@ -77,6 +77,23 @@ test "the form for several frames names each that has changed, even one that wou
     expect again.typing() == form.typing()
     expect site.bo.get(destination(again.typed("New X of G55", "21").send()))
       .contains("G55 on Mill")
+  })
+}
+
+test "a distance that's sent again after its frame changed is added to the new offsets" {
+  with_shop(tombstone, site => {
+    form = open_form(site.ann, site.machine, ["G54", "G55"]).typed("Move all Z by", "-10")
+    approve(site.ann, site.propose(site.bo, "G55", "z=-312500"))
+
+    mistyped = form.send_with("password=a+wrong+one")
+    expect mistyped.status() == 403
+    outdated = form.after(mistyped).send()
+    expect outdated.status() == 409 and alert(outdated).starts_with("G55 changed while")
+    expect cells(outdated.body, "G55") == ["-200000", "-312500"]
+
+    review = site.bo.get(destination(form.after(outdated).send())).body
+    expect ["G54", "G55"].map(name => cells(section(review, name), "Z")[1])
+      == ["-312460", "-312510"]
   })
 }
 

@@ -1,7 +1,12 @@
 import server/scenarios
-import ../testing/forms { choose, open_form }
-import ../testing/pages { alert, all_between, between, cells, destination, inputs, largest_move }
-import ../testing/shop { add_frame, add_machine, approve, mill, three_frames, vf2, with_shop }
+import ../testing/forms { choose, open_form, OpenForm }
+import ../testing/pages {
+  alert, all_between, between, cells, destination, inputs, largest_move, section,
+}
+import ../testing/shop {
+  add_frame, add_machine, approve, mill, send_approval, Setup, six_axis_limits, three_frames,
+  tombstone, vf2, with_shop,
+}
 
 with scenarios
 
@@ -88,6 +93,45 @@ test "a value outside the limits is refused by name, however far out, and the fo
     expect refused.status() == 400 and form.comes_back_in(refused)
     expect alert(refused) == "G55: That value of Z is outside the machine's travel limits."
     expect site.has_none_pending()
+  })
+}
+
+test "one proposal may move all of its frames by a distance, and give one of them a new value" {
+  with_shop(tombstone, site => {
+    form = open_form(site.ann, site.machine, ["G54", "G55"])
+    proposal =
+      destination(form.typed("Move all X by", "+35").typed("New Z of G55", "-312460").send())
+
+    review = site.bo.get(proposal).body
+    expect cells(section(review, "G54"), "X") == ["-381000", "-380965", "+35"]
+    expect cells(section(review, "G54"), "Z") == ["-312450", "-312450", "unchanged"]
+    expect cells(section(review, "G55"), "X") == ["-200000", "-199965", "+35"]
+    expect cells(section(review, "G55"), "Z") == ["-312400", "-312460", "-60"]
+
+    list = site.bo.get("/proposals").body
+    expect list.count("<article>") == 1 and list.contains("2 frames on VF-2")
+    for page in [review, list] { expect largest_move(page) == "-60 µm, on Z of G55" }
+    for name in ["G54", "G55"] { expect site.links(name) == ["{proposal} by ann"] }
+    expect site.links("G56").is_empty()
+    expect send_approval(site.ann, proposal).status() == 403
+  })
+}
+
+test "a distance needs a value to move from, room to move, and no new value beside it" {
+  with_shop(tombstone, site => {
+    for (other, distance, new_x, problem) in [
+      ("G56", "35", "", "G56: X would be 15,"),
+      ("G57", "35", "", "G57: X has no value"),
+      ("G55", "35", "-1", "G55: X has both"),
+      ("G55", "0", "", "Give a new value"),
+    ] {
+      form = open_form(site.ann, site.machine, ["G54", other])
+        .typed("Move all X by", distance)
+        .typed("New X of {other}", new_x)
+      refused = form.send()
+      expect refused.status() == 400 and alert(refused).starts_with(problem)
+      expect form.comes_back_in(refused) and site.has_none_pending()
+    }
   })
 }
 
@@ -180,5 +224,43 @@ test "a frame that's chosen twice gets one row, and a form that has it twice get
       site.ann.post("{site.machine}/proposals", "{rows}&reason=Worn&password=ann+password", :form)
     expect refused.status() == 400 and alert(refused) == "A frame can be chosen only once."
     expect not refused.contains("<form")
+  })
+}
+
+test "a proposal may set every axis of 50 frames, all of one machine" {
+  set_time_limit(120s)
+  with_shop(tombstone, elsewhere => {
+    site = elsewhere.at_new_machine(Setup { name: "Big", limits: six_axis_limits, frames: [] })
+    names = List.filled_by(51, i => "P{i.zero_pad(2)}")
+    ids = names.map(name => between("{add_frame(site.ann, site.machine, name)}/", "/frames/", "/"))
+
+    var form = open_form(site.ann, site.machine, names[..50]).typed("reason", "🔧".repeat(500))
+    var expected = List<Text>()
+    for i, name in names[..50] {
+      for j, letter in ["X", "Y", "Z", "U", "V", "W"] {
+        form = form.typed("New {letter} of {name}", "{(i + j) % 11}")
+        expected.push("{name},1,{letter},,{(i + j) % 11},")
+      }
+    }
+
+    expect form.typed("frame", between("{elsewhere.frame("G54")}/", "/frames/", "/"))
+        .send()
+        .status()
+      == 404
+    approve(site.bo, destination(form.send()))
+    expect site.csv_rows() == expected
+
+    too_many = choose(site.ann, site.machine, names)
+    expect too_many.status() == 400 and too_many.body.count(" checked") == 51
+    expect choose(site.ann, site.machine, []).status() == 400
+    for count in [0, 51] {
+      rows = ids[..count].map(id => "frame={id}&revision=1&x=11&").join("")
+      reply =
+        site.ann.post("{site.machine}/proposals", "{rows}reason=Worn&password=ann+password", :form)
+      expect reply.status() == 400 and alert(reply) == "Choose 1 to 50 frames."
+    }
+
+    expect site.olga.get("{site.machine}/propose").status() == 403
+    expect OpenForm { ..form, technician: site.olga }.send().status() == 403
   })
 }

@@ -2,7 +2,9 @@
 import server/scenarios { Reply, TestClient, anonymous, as_user }
 import ../access { Role }
 import ../main
-import ./pages { between, cells, csv_body, destination, form_revision, frame_link }
+import ./pages {
+  between, cells, csv_body, destination, form_revision, frame_link, linked_proposals,
+}
 
 pub fn with_server(scene: fn()) {
   scenarios.run(main.main, settings: ["ADMIN_NAME=boss", "ADMIN_PASSWORD=boss password"], scene)
@@ -109,6 +111,18 @@ pub const three_frames = Setup {
   changes: [("G54", "x=10&z=-100"), ("G55", "x=20&z=-200")],
 }
 
+// VF-2 with only X and Z, and a fixture of four faces. G57 has no values.
+pub const tombstone = Setup {
+  name: "VF-2",
+  limits: "x_min=-762000&x_max=0&z_min=-508000&z_max=0",
+  frames: ["G57", "G56", "G55", "G54"],
+  changes: [
+    ("G54", "x=-381000&z=-312450"),
+    ("G55", "x=-200000&z=-312400"),
+    ("G56", "x=-20&z=-300000"),
+  ],
+}
+
 // An admin, two technicians and an operator, at the machine that has this path. The methods take a
 // frame by the name that it has at the time.
 pub data Shop { boss: TestClient, ann: TestClient, bo: TestClient, olga: TestClient, machine: Text }
@@ -170,3 +184,6 @@ pub fn Shop.set_limits(self, limits: Str) {
   revision = form_revision(@boss.get(@machine).body)
   expect destination(send_limits(@boss, @machine, revision, limits)) == @machine
 }
+
+// The proposals that the frame's page links to, each as "PATH by NAME".
+pub fn Shop.links(self, name: Str) -> List<Text> { linked_proposals(@olga.get(@frame(name)).body) }
