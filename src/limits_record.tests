@@ -1,7 +1,9 @@
-import server/scenarios { move_clock, power_loss, start, wait }
+import server/scenarios { kill, move_clock, power_loss, start, wait }
 import ./testing/forms { open_limits }
 import ./testing/pages { cells, destination, limits_entries, next_page }
-import ./testing/shop { add_machine, hire, mill, send_limits, set_role, Shop, with_shop }
+import ./testing/shop {
+  add_machine, hire, mill, send_limits, set_role, Shop, sign_up, tombstone, with_shop,
+}
 
 with scenarios
 
@@ -51,6 +53,41 @@ test "a save that's refused, or changes no limit, makes no entry" {
     expect old_form.save("x_max", 500).status() == 409
     expect send_limits(site.ann, site.machine, 1, "x_min=0&x_max=500").status() == 403
     expect entries(site) == [set_up]
+  })
+}
+
+test "a limit that's widened and put back leaves both changes on record, through a kill" {
+  with_shop(tombstone, site => {
+    for (field, typed, status) in [
+      ("z_min", -900_000, 303),
+      ("z_min", -900_000, 303),
+      ("x_min", -1_000, 409),
+    ] {
+      expect open_limits(site.boss, site.machine).save(field, typed).status() == status
+    }
+
+    put_back = "{tombstone.limits}&y_min=-406000&y_max=0"
+    expect send_limits(site.boss, site.machine, 2, put_back).status() == 303
+
+    page = site.olga.get("{site.machine}/limits")
+    expect limits_entries(page) == [
+      "Changed by boss at 2027-03-01 09:00 UTC: Y none none -406000 0, Z -900000 0 -508000 0",
+      "Changed by boss at 2027-03-01 09:00 UTC: Z -508000 0 -900000 0",
+      "Set up by boss at 2027-03-01 09:00 UTC: X none none -762000 0, Z none none -508000 0",
+    ]
+
+    kill()
+    start([])
+    expect site.olga.get("{site.machine}/limits").body == page.body
+  })
+}
+
+test "someone without a role can't tell a machine's record from one that doesn't exist" {
+  with_shop(mill, site => {
+    newcomer = sign_up("newcomer")
+    real = newcomer.get("{site.machine}/limits")
+    made_up = newcomer.get("/machines/nothing/limits")
+    expect (real.status(), made_up.status()) == (403, 403) and real.body == made_up.body
   })
 }
 

@@ -2,7 +2,8 @@ import server/scenarios { OpenStream, TestClient, anonymous }
 import ./testing/forms { open_limits }
 import ./testing/pages { between, cells, linked_proposals, live_parts, section }
 import ./testing/shop {
-  add_frame, mill, reject, send_approval, send_proposal, set_role, sign_in, sign_up, with_shop,
+  add_frame, approve, mill, reject, send_approval, send_proposal, set_role, sign_in, sign_up,
+  tombstone, with_shop,
 }
 
 with scenarios
@@ -103,6 +104,23 @@ test "an open review's buttons are replaced only when it can no longer be approv
 
     set_role(site.boss, "bo", :operator)
     expect buttons(refreshed(site.bo, review)) == "</div>"
+  })
+}
+
+// live.js leaves a part of the page alone if it comes back the same.
+test "a password that's being typed outlasts a new frame, and then approves the proposal" {
+  with_shop(tombstone, site => {
+    proposal = site.propose(site.ann, "G54", "z=-312455")
+    opened = site.bo.get(proposal).body
+    _ = add_frame(site.ann, site.machine, "G58")
+    fresh = site.bo.get(proposal).body
+    expect live_parts(fresh)[2].contains("G58")
+    expect buttons(fresh) == buttons(opened) and buttons(fresh).contains("Password for bo")
+
+    approve(site.bo, proposal)
+    expect site.offsets("G54") == ["-381000", "-312455", "2"]
+    expect site.olga.get("{site.machine}/history")
+      .contains("<td>Z -312455</td><td>ann</td><td>bo</td>")
   })
 }
 

@@ -1,10 +1,10 @@
 import tasks
 import server/scenarios { checkpoint, count_writes_containing, wait }
-import ./testing/forms { open_form, open_limits }
+import ./testing/forms { open_form, open_limits, open_own_form }
 import ./testing/pages { between, destination, form_revision, inputs, live_parts }
 import ./testing/shop {
   approve, mill, reject, send_approval, send_proposal, set_role, Shop, sign_in, three_frames,
-  with_shop,
+  tombstone, with_shop,
 }
 
 with scenarios
@@ -50,6 +50,31 @@ test "each approval needs the password, however lately it was given" {
     proposal = site.propose(site.ann, "G54", "x=2")
     expect sign_in("bo").post("{proposal}/approve", "", :form).status() == 403
     expect site.bo.post("{proposal}/approve", "", :form).status() == 403
+  })
+}
+
+test "at Bo's open session, Ann's password doesn't approve her proposal, nor does it at her own" {
+  with_shop(tombstone, site => {
+    proposal = site.propose(site.ann, "G54", "z=-312455")
+    for form in ["password=ann+password", ""] {
+      expect site.bo.post("{proposal}/approve", form, :form).status() == 403
+    }
+
+    own = send_approval(site.ann, proposal)
+    expect own.status() == 403 and own.contains("You wrote this proposal")
+    expect site.olga.get("/proposals").contains(proposal)
+    expect site.offsets("G54") == ["-381000", "-312450", "1"]
+  })
+}
+
+test "the right password doesn't make a stale proposal good, and rejecting it takes none" {
+  with_shop(tombstone, site => {
+    first = site.propose(site.ann, "G54", "x=-381010")
+    second = site.propose(site.ann, "G54", "z=-312460")
+    approve(site.bo, first)
+    expect send_approval(site.bo, second).status() == 409
+    expect site.offsets("G54") == ["-381010", "-312450", "2"]
+    reject(site.bo, second)
   })
 }
 
@@ -175,6 +200,32 @@ test "a proposal with a wrong, empty or missing password comes back as it was, w
     expect form.contains(`value="Worn"`)
     expect between(form, "Password for ann <input ", ">")
       == `name="password" type="password" autocomplete="new-password" required`
+  })
+}
+
+test "a mistyped password isn't in the page that comes back, and the right one then saves the form" {
+  with_shop(tombstone, site => {
+    form = open_own_form(site.ann, site.frame("G54"))
+      .typed("New Z", "-312455")
+      .typed("reason", "re-probed")
+    refused = form.send_with("password=a+wrong+one")
+    expect refused.status() == 403 and not refused.contains("a wrong one")
+    expect site.has_none_pending()
+
+    back = between(refused.body, "Propose a change", "</form>")
+    expect inputs(back, "Z") == ["z=-312455"] and back.contains(`value="re-probed"`)
+    expect not between(back, "Password for ann", ">").contains("value")
+    expect form.send().status() == 303
+  })
+}
+
+test "once a password is changed, only the new one signs a proposal" {
+  with_shop(tombstone, site => {
+    changed = site.boss.post("/password", "current=boss+password&password=a+new+password", :form)
+    boss = scenarios.as_user("boss").with_login(changed)
+    form = open_own_form(boss, site.frame("G54")).typed("New X", "-1")
+    expect form.send_with("password=boss+password").status() == 403
+    expect form.send_with("password=a+new+password").status() == 303
   })
 }
 
