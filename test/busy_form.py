@@ -1,14 +1,13 @@
 #!/usr/bin/env python3
 """Has a form refused just as its frame changes, many times over, on a built server that's busy."""
 import itertools
-import os
 import random
 import re
 import threading
 import time
 from concurrent.futures import ThreadPoolExecutor
 
-from support.server import Person, start
+from support.server import Server, boss_and_ann
 
 RENAMES = 200
 APPROVALS = 100
@@ -31,10 +30,8 @@ def send_past_limits(revision):
     return reply.status, reply.read().decode()
 
 
-server = start()
-try:
-    boss, ann = Person("/login", "boss"), Person("/join", "ann")
-    boss.post(re.search(r"/people/\w+/role", boss.get("/people"))[0], {"role": "technician"})
+with Server():
+    boss, ann = boss_and_ann()
     limits = {"x_min": -762_000, "x_max": 0}
     vf2, vf4 = (boss.post("/machines", {"name": name, **limits}) for name in ["VF-2", "VF-4"])
     g54 = ann.post(f"{vf2}/frames", {"name": "G54"})
@@ -67,5 +64,3 @@ try:
             is_done.set()
         for caller in busy:
             caller.result()
-finally:
-    server.kill()

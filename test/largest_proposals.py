@@ -8,14 +8,13 @@ import io
 import os
 import re
 
-from support.server import Person, start
+from support.largest_machine import (
+    AXES, FRAME_NAMES, LONGEST_REASON, MOST, PENDING, add_largest_machine,
+)
+from support.server import Server, boss_and_ann
 
 CHANGES = int(os.environ.get("WIDE_CHANGES", 11))  # in the history, which has no limit
-PENDING = int(os.environ.get("PENDING", 51))  # proposals, up to 1,000
 FRAMES = 50
-MOST = 1_000_000_000
-AXES = "xyzuvw"
-LONGEST_REASON = "🔧" * 500
 
 
 def swing(revision):
@@ -26,24 +25,9 @@ def swing(revision):
     return form | {f"move_{axis}": -2 * MOST for axis in AXES} | ann.password
 
 
-def count_on_all_pages(path, text):
-    count, query = 0, "?from="
-    while query:
-        page = ann.get(path + query)
-        count += page.count(text)
-        query = "".join(re.findall(r"href='(\?from=[^']+)'", page))
-    return count
-
-
-server = start()
-try:
-    boss, ann = Person("/login", "boss"), Person("/join", "ann")
-    boss.post(re.search(r"/people/\w+/role", boss.get("/people"))[0], {"role": "technician"})
-
-    limits = {f"{axis}_min": -MOST for axis in AXES} | {f"{axis}_max": MOST for axis in AXES}
-    mill = boss.post("/machines", {"name": "🏭" * 60, **limits})
-    names = [f"{i:03}".rjust(60, "🗜") for i in range(1_000)]
-    frames = [ann.post(f"{mill}/frames", {"name": name}) for name in names]
+with Server() as server:
+    boss, ann = boss_and_ann()
+    mill, frames = add_largest_machine(boss, ann)
     ids = [frame.rsplit("/", 1)[1] for frame in frames]
 
     assert ann.get(f"{mill}/propose").count("type='checkbox'") == len(frames)
@@ -59,7 +43,7 @@ try:
     assert refused.status == 400 and refused.read().decode().count(f"'{MOST}.0'") == FRAMES * len(AXES)
 
     pending = [ann.post(f"{mill}/proposals", swing(CHANGES)) for _ in range(PENDING)]
-    assert count_on_all_pages("/proposals", "<section>") == PENDING * FRAMES
+    assert ann.count_on_all_pages("/proposals", "<section>") == PENDING * FRAMES
     assert ann.get(frames[0]).count("A change to 50 frames") == 20
 
     # The last frame spoils them all, so the first one's page has to look through every one.
@@ -67,34 +51,29 @@ try:
     own_form = {"revision": CHANGES, "reason": "Worn", "x": 0, **boss.password}
     ann.post(boss.post(f"{frames[last]}/proposals", own_form) + "/approve", ann.password)
 
-    server.kill()
-    server.wait()
-    server = start()
+    server.kill_and_restart()
 
     assert "A change to" not in ann.get(frames[0])
     refused = boss.send("POST", f"{pending[0]}/approve", boss.password)
-    assert refused.status == 409 and f"{names[last]}: The frame has" in refused.read().decode()
+    assert refused.status == 409 and f"{FRAME_NAMES[last]}: The frame has" in refused.read().decode()
     assert ann.get(pending[0]).count("The frame was edited after") == 1
-    assert count_on_all_pages(f"{mill}/history", "<th><a ") == CHANGES * FRAMES + 1
+    assert ann.count_on_all_pages(f"{mill}/history", "<th><a ") == CHANGES * FRAMES + 1
 
     # Every frame is renamed, which turns the table over and leaves the file as it was.
     for i, frame in enumerate(reversed(frames)):
         boss.post(f"{frame}/name", {"name": f"{i:03}".rjust(60, "🔩")})
     assert re.findall(rf"{mill}/frames/\w+", ann.get(mill)) == frames[::-1]
-    boss.post(f"{frames[0]}/name", {"name": names[last]}, status=409)
-    assert count_on_all_pages("/proposals", "now called") == PENDING * FRAMES
+    boss.post(f"{frames[0]}/name", {"name": FRAME_NAMES[last]}, status=409)
+    assert ann.count_on_all_pages("/proposals", "now called") == PENDING * FRAMES
 
     file = io.TextIOWrapper(ann.send("GET", f"{mill}/history.csv"), "utf-8-sig", newline="")
     rows = csv.DictReader(file)
     for revision in range(1, CHANGES + 1):
-        for name in names[:FRAMES]:
+        for name in FRAME_NAMES[:FRAMES]:
             for axis in AXES.upper():
                 row = next(rows)
                 assert (row["frame"], row["revision"], row["axis"]) == (name, str(revision), axis)
                 assert row["new_microns"] == str(MOST if revision % 2 else -MOST)
     assert [row["reason"] for row in rows] == ["Worn"]
 
-    server.terminate()
-    assert server.wait(timeout=15) == 0
-finally:
-    server.kill()
+    server.stop_cleanly()

@@ -9,14 +9,13 @@ import re
 import zipfile
 from pathlib import Path
 
-from support.server import Person, start
+from support.server import Server, sign_in_boss
 
 os.umask(0o077)
 zipfile.ZipFile(Path(__file__).parent / "support/older_data.zip").extractall("data")
 
-server = start()
-try:
-    boss = Person("/login", "boss")
+with Server():
+    boss = sign_in_boss()
     machine = re.search(r"/machines/\w+", boss.get("/"))[0]
     assert "<article>" not in boss.get(f"{machine}/limits")
 
@@ -32,5 +31,3 @@ try:
     assert re.findall(r">([^<]+)</t[hd]>", entry.split("<tbody>")[1]) == [
         "Z", "-508000", "0", "-500000", "0"
     ]
-finally:
-    server.kill()

@@ -9,23 +9,20 @@ import re
 import zipfile
 from pathlib import Path
 
-from support.server import Person, start
+from support.server import Server, sign_in_boss
 
 os.umask(0o077)
 zipfile.ZipFile(Path(__file__).parent / "support/older_names.zip").extractall()
 old_csv, old_table = (Path(name).read_bytes().decode() for name in ["history.csv", "history.html"])
 
-server = start()
-try:
-    boss = Person("/login", "boss")
+with Server() as server:
+    boss = sign_in_boss()
     machine = re.search(r"/machines/\w+", boss.get("/"))[0]
     vice, g55 = re.findall(rf"{machine}/frames/\w+", boss.get(machine))
     for name in ["G54 vise", "G56"]:
         boss.post(f"{vice}/name", {"name": name})
 
-    server.kill()
-    server.wait()
-    server = start()
+    server.kill_and_restart()
 
     assert "<h1>G56 on VF-2</h1>" in boss.get(vice)
     assert boss.get(f"{machine}/history.csv") == old_csv
@@ -39,5 +36,3 @@ try:
     boss.post(f"{g55}/name", {"name": "G57"})
     [added] = boss.get(f"{machine}/history.csv").removeprefix(old_csv).splitlines()
     assert '"G55","2","X","-200000","-100000"' in added
-finally:
-    server.kill()

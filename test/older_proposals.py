@@ -9,15 +9,14 @@ import re
 import zipfile
 from pathlib import Path
 
-from support.server import Person, start
+from support.server import Server, sign_in_boss
 
 os.umask(0o077)
 zipfile.ZipFile(Path(__file__).parent / "support/older_proposals.zip").extractall()
 old_csv, old_table = (Path(name).read_bytes().decode() for name in ["history.csv", "history.html"])
 
-server = start()
-try:
-    boss = Person("/login", "boss")
+with Server() as server:
+    boss = sign_in_boss()
     machine = re.search(r"/machines/\w+", boss.get("/"))[0]
     assert boss.get(f"{machine}/history.csv") == old_csv
     assert old_table in boss.get(f"{machine}/history")
@@ -27,13 +26,9 @@ try:
     boss.post(f"{waiting}/approve", boss.password)
 
     # The data now has proposals that each build wrote.
-    server.kill()
-    server.wait()
-    server = start()
+    server.kill_and_restart()
 
     new_csv = boss.get(f"{machine}/history.csv")
     assert new_csv.startswith(old_csv)
     [added] = new_csv.removeprefix(old_csv).splitlines()
     assert '"G54","3","X","-381000","-381010","-10","ann"' in added
-finally:
-    server.kill()

@@ -10,7 +10,7 @@ import re
 import zipfile
 from pathlib import Path
 
-from support.server import Person, start
+from support.server import Server, sign_in_boss
 
 os.umask(0o077)
 zipfile.ZipFile(Path(__file__).parent / "support/older_renames.zip").extractall()
@@ -25,9 +25,8 @@ def rename(frame, name, status=303):
     boss.post(f"{frame}/name", {"name": name}, status)
 
 
-server = start()
-try:
-    boss = Person("/login", "boss")
+with Server():
+    boss = sign_in_boss()
     machines = links(boss.get("/"))
     assert list(machines) == ["VF-2", "VF-4", "\u2800"]
 
@@ -47,5 +46,3 @@ try:
     rename(frames["G54"], "vise")
     rename(frames["G55"], "G54", 409)
     rename(frames["G54"], "G54")
-finally:
-    server.kill()

@@ -1,6 +1,7 @@
 """Starts the built server, and calls it as a browser would."""
 import http.client
 import os
+import re
 import subprocess
 import threading
 from urllib.parse import urlencode
@@ -16,14 +17,32 @@ class PerThread(threading.local):
 this_thread = PerThread()
 
 
-def start():
-    this_thread.connection.close()
-    settings = {**os.environ, "ADMIN_NAME": "boss", "ADMIN_PASSWORD": "boss password"}
-    server = subprocess.Popen(
-        [os.environ["PROGRAM"]], env=settings, stdout=subprocess.PIPE, stderr=open("log", "a")
-    )
-    assert server.stdout.readline().startswith(b"ready"), open("log").read()
-    return server
+class Server:
+    """Runs for the length of a `with` block, on the data in the working folder."""
+
+    def __enter__(self):
+        self.start()
+        return self
+
+    def __exit__(self, *_):
+        self.process.kill()
+
+    def start(self):
+        this_thread.connection.close()
+        settings = {**os.environ, "ADMIN_NAME": "boss", "ADMIN_PASSWORD": "boss password"}
+        self.process = subprocess.Popen(
+            [os.environ["PROGRAM"]], env=settings, stdout=subprocess.PIPE, stderr=open("log", "a")
+        )
+        assert self.process.stdout.readline().startswith(b"ready"), open("log").read()
+
+    def kill_and_restart(self):
+        self.process.kill()
+        self.process.wait()
+        self.start()
+
+    def stop_cleanly(self):
+        self.process.terminate()
+        assert self.process.wait(timeout=15) == 0
 
 
 class Person:
@@ -51,3 +70,22 @@ class Person:
         assert reply.status == status, (path, reply.status)
         reply.read()
         return reply.getheader("location")
+
+    def count_on_all_pages(self, path, text):
+        count, query = 0, "?from="
+        while query:
+            page = self.get(path + query)
+            count += page.count(text)
+            query = "".join(re.findall(r"href='(\?from=[^']+)'", page))
+        return count
+
+
+def sign_in_boss():
+    return Person("/login", "boss")
+
+
+def boss_and_ann():
+    """Signs in the admin of a new shop, who makes Ann its technician."""
+    boss, ann = sign_in_boss(), Person("/join", "ann")
+    boss.post(re.search(r"/people/\w+/role", boss.get("/people"))[0], {"role": "technician"})
+    return boss, ann
