@@ -5,16 +5,12 @@ On VF-2, G54 was renamed to "spare", a frame "G55" with U+2800 after it was adde
 was approved with a reason of U+200B. The zip file also has its table, history and CSV, as that build
 gave them. On VF-4, G54 and G55 swapped names. One of its frames, and a machine, are named U+2800.
 """
-import os
 import re
-import zipfile
-from pathlib import Path
 
+from support.older_data import as_it_was, unpack
 from support.server import Server, sign_in_boss
 
-os.umask(0o077)
-zipfile.ZipFile(Path(__file__).parent / "support/older_renames.zip").extractall()
-saved = lambda name: Path(name).read_bytes().decode()
+unpack("older_data_4_before_name_owners")
 
 
 def links(page):
@@ -31,9 +27,9 @@ with Server():
     assert list(machines) == ["VF-2", "VF-4", "\u2800"]
 
     vf2 = machines["VF-2"]
-    assert saved("offsets.html") in boss.get(vf2)
-    assert saved("history.html") in boss.get(f"{vf2}/history")
-    assert saved("history.csv") == boss.get(f"{vf2}/history.csv")
+    assert as_it_was("offsets.html") in boss.get(vf2)
+    assert as_it_was("history.html") in boss.get(f"{vf2}/history")
+    assert as_it_was("history.csv") == boss.get(f"{vf2}/history.csv")
 
     frames = links(boss.get(vf2))
     rename(frames["G55"], "G54", 409)

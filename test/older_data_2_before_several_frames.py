@@ -4,16 +4,13 @@
 The zip file also has the history's table and the CSV, as that build gave them. Ann has two proposals
 pending for G54, which is at revision 2. The first is stale, and the second sets X to -381010.
 """
-import os
 import re
-import zipfile
-from pathlib import Path
 
+from support.older_data import as_it_was, unpack
 from support.server import Server, sign_in_boss
 
-os.umask(0o077)
-zipfile.ZipFile(Path(__file__).parent / "support/older_proposals.zip").extractall()
-old_csv, old_table = (Path(name).read_bytes().decode() for name in ["history.csv", "history.html"])
+unpack("older_data_2_before_several_frames")
+old_csv, old_table = as_it_was("history.csv"), as_it_was("history.html")
 
 with Server() as server:
     boss = sign_in_boss()

@@ -4,15 +4,12 @@
 In that data, VF-2's limits have been saved once, to X -762000 to 0 and Z -508000 to 0. Its frame G54
 is at revision 1, and Ann has proposed Z -312455.
 """
-import os
 import re
-import zipfile
-from pathlib import Path
 
+from support.older_data import unpack
 from support.server import Server, sign_in_boss
 
-os.umask(0o077)
-zipfile.ZipFile(Path(__file__).parent / "support/older_data.zip").extractall("data")
+unpack("older_data_1_before_limits_record", into="data")
 
 with Server():
     boss = sign_in_boss()

@@ -4,16 +4,13 @@
 The zip file also has the history's table and the CSV, as that build gave them. One approved proposal
 set both "G54 vice" and G55, and Ann has another pending for each.
 """
-import os
 import re
-import zipfile
-from pathlib import Path
 
+from support.older_data import as_it_was, unpack
 from support.server import Server, sign_in_boss
 
-os.umask(0o077)
-zipfile.ZipFile(Path(__file__).parent / "support/older_names.zip").extractall()
-old_csv, old_table = (Path(name).read_bytes().decode() for name in ["history.csv", "history.html"])
+unpack("older_data_3_before_renames")
+old_csv, old_table = as_it_was("history.csv"), as_it_was("history.html")
 
 with Server() as server:
     boss = sign_in_boss()
