@@ -20,6 +20,9 @@ this_thread = PerThread()
 class Server:
     """Runs for the length of a `with` block, on the data in the working folder."""
 
+    def __init__(self, admin_password="boss password"):
+        self.admin_password = admin_password
+
     def __enter__(self):
         self.start()
         return self
@@ -29,7 +32,7 @@ class Server:
 
     def start(self):
         this_thread.connection.close()
-        settings = {**os.environ, "ADMIN_NAME": "boss", "ADMIN_PASSWORD": "boss password"}
+        settings = {**os.environ, "ADMIN_NAME": "boss", "ADMIN_PASSWORD": self.admin_password}
         self.process = subprocess.Popen(
             [os.environ["PROGRAM"]], env=settings, stdout=subprocess.PIPE, stderr=open("log", "a")
         )
