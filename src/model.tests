@@ -1,5 +1,5 @@
-// Tests the server against a plain model, which is written from SPEC.md and NOTES.md and calls none
-// of the server's code.
+// Tests the server against a plain model, which is written from SPEC.md, README.md and NOTES.md and
+// calls none of the server's code.
 import time
 import server/scenarios { Reply, TestClient, power_loss, start, wait }
 import ./access { Role }
