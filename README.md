@@ -84,16 +84,16 @@ Everyone makes their own account, and an admin gives it a role under **People**.
 
 The compiler proves these for every request. `stet prove --list-claims` gives their exact terms.
 
-- **Two people make every change.** Offsets change only by an approval, and the approver's account is never the proposer's. Both are technicians or admins at the time, and each has just had their password accepted.
+- **Two people make every change.** Offsets change only by an approval, and the approver's account is never the proposer's. Both are technicians or admins at the approval, and neither can sign unless their password has just been accepted.
 - **What was reviewed is what's applied.** A proposal is never edited, is decided only once, and can't be approved once it's stale. In every one of its frames, an approval sets the axes that it names and leaves the others as they were. A refused approval changes nothing.
-- **No offset is outside its machine's travel limits,** even after an admin changes those.
+- **No offset is outside its machine's travel limits,** even after an admin changes those. New limits are refused if others have been saved since the revision that their form gave.
 - **A proposal holds what was asked for.** Each number is read as it was typed, and a distance is added to the frame's live value. A move, in a review or the CSV, is the new value less the old, and no move in a proposal is larger than its "largest move".
-- **Good work isn't refused.** Once the password is accepted, a proposal or an approval that keeps the rules in NOTES.md goes through, unless the server panics or can't save it.
+- **Good work isn't refused.** Once the password is accepted, a technician's proposal is saved if its frames are unchanged, it gives at least one a different value, every value and distance fits, and they have fewer than 1,000 pending. An approval is refused only if it would break one of the promises above. A panic or a failed save isn't ruled out.
 - **The history is true.** It has all of a machine's approved proposals and nothing else, with who signed each one and when, and the names that its frames had. A frame's live offsets are the ones that its latest approval left. Every change of limits is on record too, and stays as it was.
 - **Each job takes its role.** Only an admin adds a machine, changes its limits, renames a frame or gives a role, apart from the role that `ADMIN_NAME` gives. Only a technician or an admin adds a frame.
-- **A rename keeps a frame's offsets.** It never gives a frame a name that's in use on its machine, nor gives one that has offsets a name that's saved as another frame's.
+- **A rename keeps a frame's offsets.** It never gives a frame a name that another frame of its machine has. If the frame has offsets, it also can't take a name that's saved as having stood for another frame's.
 
-The proofs take it that only this program has written the data, and they trust the server library's sign-in, passwords, store and reading of forms. They can't tell if two accounts are one person, or if the clock is right.
+The proofs take it that only this program has written the data, and they trust the order of the roles, and the server library's sign-in, passwords, store and reading of forms. They can't tell if two accounts are one person, or if the clock is right.
 
 ## What's only tested
 
