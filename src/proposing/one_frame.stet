@@ -87,7 +87,8 @@ pub fn explanation(problem: Problem) -> Text {
   match problem {
     :frames_changed(_) =>
       "The frame changed while you were writing. Check its new values, and send this again."
-    :refused(_, _, message) => message
+    :unsigned(why) => why.problem
+    :refused(failure) => "{failure.reason}"
   }
 }
 

@@ -383,3 +383,12 @@ test "either form gets 404 under another machine's address, whatever else is wro
     }
   })
 }
+
+test "the form for several frames says which header is at fault, when no frame is" {
+  with_shop(vf2, site => {
+    form = Form.several.open(site).typed("New X of G54", "-1")
+    refused = OpenForm { ..form, technician: site.ann.with_header("idempotency-key", " ") }.send()
+    expect refused.status() == 400 and form.comes_back_in(refused)
+    expect alert(refused) == "idempotency-key: must be sent once, and can't be empty"
+  })
+}

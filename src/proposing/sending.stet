@@ -5,7 +5,6 @@ import server/http { Request, Response }
 import ../access { Technician }
 import ../signing
 import ../state { database, State }
-import ./blame
 import ./drafts { Row }
 import ./typing { Contents }
 
@@ -13,12 +12,14 @@ import ./typing { Contents }
 // unless its page is also saying that the frame changed.
 pub type Problem =
   | frames_changed(revisions: Map<Text, Int>)
-  | refused(status: u16, frame_id: Text?, message: Text)
+  | unsigned(signing.Refused)
+  | refused(error.Error)
 
 pub fn Problem.status(self) -> u16 {
   match self {
     :frames_changed(_) => 409
-    :refused(status, _, _) => status
+    :unsigned(why) => why.status
+    :refused(failure) => failure.status
   }
 }
 
@@ -38,14 +39,11 @@ pub fn send(
   form_page: pure fn(State, Problem) -> Response fails error.Error,
 ) -> Response {
   draft = contents.draft() catch slip {
-    return database.read(request, state => form_page(state, refused_with(slip)))
+    return database.read(request, state => form_page(state, :refused(slip)))
   }
 
   confirmed = signing.confirm(request, technician.caller, password) catch signing.Refused(why) {
-    return database.read(
-      request,
-      state => form_page(state, :refused(why.status, none, why.problem)),
-    )
+    return database.read(request, state => form_page(state, :unsigned(why)))
   }
 
   database.write(request, technician.caller, (state, tx) => {
@@ -76,9 +74,5 @@ fn problem(state: State, machine_id: Str, rows: Map<Text, Row>, failure: error.E
   }
 
   if not revisions.is_empty() { return :frames_changed(revisions) }
-  refused_with(failure)
-}
-
-fn refused_with(failure: error.Error) -> Problem {
-  :refused(failure.status, blame.frame_at_fault(failure), "{failure.reason}")
+  :refused(failure)
 }

@@ -12,6 +12,7 @@ import ../layout
 import ../live
 import ../machines
 import ../state { database, Frame, max_frames_per_proposal, State }
+import ./blame
 import ./drawing
 import ./sending { Problem }
 import ./typing { Cells, Contents, FormRow, FormRows }
@@ -211,8 +212,11 @@ fn explanation(state: State, id: Str, problem: Problem) -> Text {
       names = changed.map(frame_id => state.frame((id, frame_id)).name).join(", ")
       "{names} changed while you were writing. Check the new offsets, and send this again."
     }
-    :refused(_, some(frame_id), message) => "{state.frame((id, frame_id)).name}: {message}"
-    :refused(_, none, message) => message
+    :unsigned(why) => why.problem
+    :refused(failure) => {
+      frame_id = blame.frame_at_fault(failure) else return failure.public_message()
+      "{state.frame((id, frame_id)).name}: {failure.reason}"
+    }
   }
 }
 
